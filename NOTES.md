@@ -1,0 +1,20 @@
+# Notes
+
+## Open questions
+- **May the work budget change where automatic anchors land?** SPEC.md only says that it can't
+  change a finished route. We take the stricter reading: events wait in a queue and none is skipped,
+  so the budget changes nothing but the wait. The price is that a lasso with too small a budget falls
+  behind the pointer.
+- **What is the search window?** SPEC.md doesn't say. Here it's a box around the last anchor that
+  always takes in the pointer and a margin, so no pointer is too far away.
+- **What's inside an outline that crosses itself?** We select whatever it winds around, so going
+  around twice doesn't cut a hole.
+
+## Rules that must always hold
+1. My outline never has a gap, and never leaves the picture, even while a search is under way.
+2. Once the search has finished, no route inside its window is cheaper than the one that I see.
+3. What I've anchored stays exactly as it is until I back up over its anchor.
+4. I get the same outline on a slow machine as on a fast one: the budget only changes the wait.
+5. A frame never takes more steps than I allowed, and with any budget the lasso catches up in the end.
+6. The lasso only anchors by itself what had stopped changing.
+7. The mask is my outline and what it encloses, and nothing else.
