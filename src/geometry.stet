@@ -1,0 +1,77 @@
+// Pixels, boxes of pixels, and chains of neighboring pixels.
+
+// A pixel. x counts columns from the left, and y counts rows from the top.
+pub data Point { x: Int, y: Int }
+
+// A box of pixels, which includes all four of its sides.
+pub data Window { left: Size, top: Size, right: Size, bottom: Size }
+  where left <= right and top <= bottom
+
+pub fn Window.width(self) -> Int { @right - @left + 1 }
+pub fn Window.height(self) -> Int { @bottom - @top + 1 }
+
+pub fn Window.has(self, point: Point) -> Bool {
+  @left <= point.x <= @right and @top <= point.y <= @bottom
+}
+
+// The window's pixel that's closest to a point, which may be anywhere.
+pub fn Window.nearest(self, point: Point) -> Point {
+  claim @has(result)
+  claim if @has(point) { result == point }
+
+  Point { x: point.x.clamp(@left, @right), y: point.y.clamp(@top, @bottom) }
+}
+
+// The fewest steps from one pixel to another, where a step may be diagonal.
+pub fn steps_between(a: Point, b: Point) -> Int { max((a.x - b.x).abs(), (a.y - b.y).abs()) }
+
+// The pixels nearest to the straight line between two points, including both of them.
+pub fn straight_line(from: Point, to: Point) -> List<Point> {
+  claim joins(result, from, to)
+  claim every point in result { is_between(point, from, to) }
+
+  across = (to.x - from.x).abs()
+  down = (to.y - from.y).abs()
+
+  // This is Bresenham's algorithm. error says which side of the true line the next diagonal step
+  // would land on.
+  var line: List<Point> = [from], at = from, error = across - down
+  while at != to {
+    invariant joins(line, from, at)
+    decreases (to.x - at.x).abs() + (to.y - at.y).abs()
+
+    goes_across = at.x != to.x and (2 * error >= -down or at.y == to.y)
+    goes_down = at.y != to.y and (2 * error <= across or not goes_across)
+    if goes_across {
+      at.x += (to.x - at.x).sign()
+      error -= down
+    }
+
+    if goes_down {
+      at.y += (to.y - at.y).sign()
+      error += across
+    }
+
+    line.push(at)
+  }
+
+  line
+}
+
+// Two different pixels that share a side or a corner.
+pub spec fn are_neighbors(a: Point, b: Point) -> Bool {
+  a != b and -1 <= a.x - b.x <= 1 and -1 <= a.y - b.y <= 1
+}
+
+pub spec fn is_chain(points: [Point]) -> Bool {
+  every i in 1..points.size { are_neighbors(points[i - 1], points[i]) }
+}
+
+// Whether points is an unbroken chain that begins at from and ends at to.
+pub spec fn joins(points: [Point], from: Point, to: Point) -> Bool {
+  points.size > 0 and points[0] == from and points[points.size - 1] == to and is_chain(points)
+}
+
+pub spec fn is_between(point: Point, a: Point, b: Point) -> Bool {
+  min(a.x, b.x) <= point.x <= max(a.x, b.x) and min(a.y, b.y) <= point.y <= max(a.y, b.y)
+}
