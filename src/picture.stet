@@ -1,0 +1,98 @@
+// Turns a grid of brightness values into the price of passing through each pixel.
+
+import ./geometry { Point, Window }
+
+// An edge of this strength halves a pixel's toll. It's a change of 4 levels of brightness.
+const halving_strength = 16
+
+// 7 / 5 is close to the square root of 2, so that no direction is much cheaper than another.
+const side_length = 5
+const diagonal_length = 7
+
+const flat_toll = 255
+pub const max_step_cost = flat_toll * diagonal_length
+
+// The price of leaving a pixel, which is lowest on the strongest edges.
+pub type Toll = u8 where it >= 1
+
+// Copies of a picture share its memory, so any number of lassos can use one.
+pub type Picture { pub readonly bounds: Window, tolls: Frozen<List<Toll>> }
+  where bounds.left == 0 and bounds.top == 0, tolls.size == (bounds.right + 1) * (bounds.bottom + 1)
+
+pub type BadPicture = no_pixels | wrong_size(width: Int, height: Int, values: Int)
+
+pub BadPicture is Shown {
+  fn text(self) -> Text {
+    match self {
+      :no_pixels => "a picture needs a width and a height of at least 1"
+      :wrong_size(width, height, values) => "{values} values aren't a {width} by {height} picture"
+    }
+  }
+}
+
+// brightness has one value for each pixel, a row at a time from the top left.
+pub fn Picture.new(width: Int, height: Int, brightness: [u8]) -> Picture fails BadPicture {
+  claim succeeds == (width >= 1 and height >= 1 and brightness.size == width * height)
+  claim if succeeds {
+    result.bounds.width() == width and result.bounds.height() == height
+  }
+
+  if width < 1 or height < 1 { fail :no_pixels }
+  if width.checked_mul(height) != brightness.size {
+    fail :wrong_size(width, height, brightness.size)
+  }
+
+  var tolls = List<Toll>.filled(brightness.size, flat_toll)
+  for y in 0..height {
+    // The border is repeated outward, so that it doesn't look like an edge.
+    above = brightness[max(y - 1, 0) * width..][..width]
+    row = brightness[y * width..][..width]
+    below = brightness[min(y + 1, height - 1) * width..][..width]
+    fill_tolls(above, row, below, edit tolls[y * width..][..width])
+  }
+
+  Picture {
+    bounds: Window { left: 0, top: 0, right: width - 1, bottom: height - 1 },
+    tolls: Frozen.of(tolls),
+  }
+}
+
+pub fn Picture.toll(self, point: Point) -> Toll {
+  require @bounds.has(point)
+
+  @tolls[point.y * @bounds.width() + point.x]
+}
+
+// The cost of a step from a pixel with this toll to its neighbor.
+pub fn step_cost(toll: Toll, from: Point, to: Point) -> Int {
+  Int(toll) * if from.x == to.x or from.y == to.y { side_length } else { diagonal_length }
+}
+
+simd fn fill_tolls(above: [u8], row: [u8], below: [u8], edit tolls: [Toll]) {
+  require row.size > 0, above.size == row.size, below.size == row.size, tolls.size == row.size
+
+  last = row.size - 1
+  tolls[0] = sobel_toll(above, row, below, 0, 0, min(1, last))
+  for x in 1..last { tolls[x] = sobel_toll(above, row, below, x - 1, x, x + 1) }
+  tolls[last] = sobel_toll(above, row, below, max(last - 1, 0), last, last)
+}
+
+// The toll falls in inverse proportion to the edge's strength, and isn't scaled to the picture's
+// strongest edge. That way a faint edge pulls just as well when there's a glaring one elsewhere.
+inline fn sobel_toll(
+  above: [u8],
+  row: [u8],
+  below: [u8],
+  left: Size,
+  x: Size,
+  right: Size,
+) -> Toll {
+  across =
+    blend(above[right], row[right], below[right]) - blend(above[left], row[left], below[left])
+  down = blend(below[left], below[x], below[right]) - blend(above[left], above[x], above[right])
+  strength = F32(across * across + down * down).sqrt()
+  toll = F32(flat_toll * halving_strength) / (F32(halving_strength) + strength)
+  u8(toll.to_int_clamped(1, flat_toll))
+}
+
+fn blend(before: u8, middle: u8, after: u8) -> i32 { i32(before) + 2 * i32(middle) + i32(after) }
