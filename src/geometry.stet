@@ -9,9 +9,14 @@ pub data Window { left: Size, top: Size, right: Size, bottom: Size }
 
 pub fn Window.width(self) -> Int { @right - @left + 1 }
 pub fn Window.height(self) -> Int { @bottom - @top + 1 }
+pub fn Window.area(self) -> Int { @width() * @height() }
 
 pub fn Window.has(self, point: Point) -> Bool {
   @left <= point.x <= @right and @top <= point.y <= @bottom
+}
+
+pub fn Window.covers(self, inner: Window) -> Bool {
+  @left <= inner.left and inner.right <= @right and @top <= inner.top and inner.bottom <= @bottom
 }
 
 // The window's pixel that's closest to a point, which may be anywhere.
@@ -20,6 +25,11 @@ pub fn Window.nearest(self, point: Point) -> Point {
   claim if @has(point) { result == point }
 
   Point { x: point.x.clamp(@left, @right), y: point.y.clamp(@top, @bottom) }
+}
+
+// Where a pixel comes in a list of the window's pixels, a row at a time from the top left.
+pub fn Window.index_of(self, point: Point) -> Int {
+  (point.y - @top) * @width() + (point.x - @left)
 }
 
 // The fewest steps from one pixel to another, where a step may be diagonal.

@@ -10,7 +10,6 @@ const side_length = 5
 const diagonal_length = 7
 
 const flat_toll = 255
-pub const max_step_cost = flat_toll * diagonal_length
 
 // The price of leaving a pixel, which is lowest on the strongest edges.
 pub type Toll = u8 where it >= 1
@@ -60,7 +59,7 @@ pub fn Picture.new(width: Int, height: Int, brightness: [u8]) -> Picture fails B
 pub fn Picture.toll(self, point: Point) -> Toll {
   require @bounds.has(point)
 
-  @tolls[point.y * @bounds.width() + point.x]
+  @tolls[@bounds.index_of(point)]
 }
 
 // The cost of a step from a pixel with this toll to its neighbor.

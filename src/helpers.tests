@@ -1,0 +1,78 @@
+// Sample pictures, and slow, plain versions of the package's rules.
+
+import random
+import ./geometry { Point, Window }
+import ./picture { Picture }
+
+pub type Side = Int where 1 <= it <= 12
+
+// Blocks give many routes of the same cost, and noise gives few.
+pub type Texture = flat | blocks | faint_noise | noise
+pub data Sample { width: Side, height: Side, texture: Texture, seed: u16 }
+
+pub fn Sample.picture(self) -> Picture {
+  var rng = random.new(@seed)
+  blocks = List.filled_by(16, _ => 100 * rng.below(3))
+  draw(@width, @height, (x, y) => match @texture {
+    :flat => 90
+    :blocks => blocks[y / 3 * 4 + x / 3]
+    :faint_noise => rng.below(8)
+    :noise => rng.below(256)
+  })
+}
+
+pub fn draw(width: Int, height: Int, level: fn(Int, Int) -> Int) -> Picture {
+  brightness = List.filled_by(width * height, i => u8(level(i % width, i / width)))
+  Picture.new(width, height, brightness) catch e { panic("{e}") }
+}
+
+pub fn at(x: Int, y: Int) -> Point { Point { x, y } }
+
+pub fn pixels_of(window: Window) -> List<Point> {
+  var pixels = List<Point>()
+  for y in window.top..=window.bottom {
+    for x in window.left..=window.right { pixels.push(at(x, y)) }
+  }
+
+  pixels
+}
+
+// 5 for a step to the side, 7 for a diagonal one, and none if the pixels aren't neighbors.
+fn step_length(a: Point, b: Point) -> Int? {
+  match ((a.x - b.x).abs(), (a.y - b.y).abs()) {
+    (0, 1) | (1, 0) => 5
+    (1, 1) => 7
+    else => none
+  }
+}
+
+// This is none if the route has a gap.
+pub fn plain_cost(picture: Picture, route: [Point]) -> Int? {
+  var total = 0
+  for i in 1..route.size {
+    total += Int(picture.toll(route[i - 1])) * try step_length(route[i - 1], route[i])
+  }
+
+  total
+}
+
+// The least cost from start to each pixel, found by trying every step until none helps.
+pub fn plain_least_costs(picture: Picture, window: Window, start: Point) -> Map<Point, Int> {
+  var least = Map.of_pairs([(start, 0)]), has_changed = true
+  while has_changed {
+    has_changed = false
+    for from in least.keys() {
+      for y in max(from.y - 1, window.top)..=min(from.y + 1, window.bottom) {
+        for x in max(from.x - 1, window.left)..=min(from.x + 1, window.right) {
+          length = step_length(from, at(x, y)) else continue
+          cost = (least.get(from) else panic("it's a key")) + Int(picture.toll(from)) * length
+          if least.get(at(x, y)) is some(known) and known <= cost { continue }
+          least[at(x, y)] = cost
+          has_changed = true
+        }
+      }
+    }
+  }
+
+  least
+}

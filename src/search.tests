@@ -1,0 +1,70 @@
+import arrays
+import ./helpers { Sample, at, draw, pixels_of, plain_cost, plain_least_costs }
+
+type Budget = Int where 1 <= it <= 40
+
+fn Search.finish(edit self, goal: Point, budget: Size = 1_000_000) -> List<Point> {
+  while not @has_reached(goal) { expect 1 <= @advance(goal, budget) <= budget }
+  @route_to(goal)
+}
+
+// Picks a pixel of the window, as evenly as the number was picked.
+fn pick(window: Window, number: u16) -> Point { pixels_of(window)[Int(number) % window.area()] }
+
+test "every route is as cheap as a plain search finds" (
+  sample: Sample,
+  inset: [Bool; 4],
+  start_number: u16,
+) {
+  picture = sample.picture()
+  left = min(Int(inset[0]), picture.bounds.right)
+  top = min(Int(inset[1]), picture.bounds.bottom)
+  right = max(picture.bounds.right - Int(inset[2]), left)
+  bottom = max(picture.bounds.bottom - Int(inset[3]), top)
+  window = Window { left, top, right, bottom }
+  start = pick(window, start_number)
+  least = plain_least_costs(picture, window, start)
+
+  var search = Search.new(picture, window, start)
+  for goal in pixels_of(window) {
+    route = search.finish(goal)
+    expect route.first() == start and route.last() == goal
+    expect route.all(point => window.has(point))
+    expect plain_cost(picture, route) == least.get(goal)
+  }
+}
+
+test "neither the budget nor an earlier goal changes a route" (
+  sample: Sample,
+  numbers: [u16; 3],
+  budget: Budget,
+) {
+  picture = sample.picture()
+  [start, earlier, goal] = arrays.map(numbers, number => pick(picture.bounds, number))
+  var at_once = Search.new(picture, picture.bounds, start)
+  var in_pieces = Search.new(picture, picture.bounds, start)
+  _ = in_pieces.finish(earlier, budget)
+  expect in_pieces.finish(goal, budget) == at_once.finish(goal)
+}
+
+test "a route goes out of its way to follow an edge, but only inside the window" {
+  picture = draw(40, 12, (_, y) => if y < 8 { 30 } else { 200 })
+  var wide = Search.new(picture, picture.bounds, at(0, 4))
+  expect wide.finish(at(39, 4)).count(point => point.y == 7) >= 34
+
+  var narrow = Search.new(picture, Window { ..picture.bounds, bottom: 6 }, at(0, 4))
+  expect narrow.finish(at(39, 4)).all(point => point.y == 4)
+}
+
+test "a route across flat ground is straight" {
+  picture = draw(9, 9, (_, _) => 90)
+  var search = Search.new(picture, picture.bounds, at(0, 0))
+  expect search.finish(at(6, 2)).map(point => point.y) == [0, 0, 1, 1, 1, 2, 2]
+}
+
+test "even clearing a window comes out of the budget" {
+  picture = draw(100, 100, (_, _) => 90)
+  var search = Search.new(picture, picture.bounds, at(0, 0))
+  expect search.advance(at(1, 1), 0) == 0 and search.costs.is_empty()
+  expect search.advance(at(1, 1), 3) == 3 and search.costs.size == 24
+}
