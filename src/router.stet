@@ -1,0 +1,54 @@
+// Chooses the window for each route, and keeps the search going from one call to the next.
+
+import ./geometry { Point, Window }
+import ./picture { Picture }
+import ./search { Search }
+
+pub type Margin = Int where it >= 1
+
+pub type Router { pub readonly picture: Picture, pub readonly margin: Margin, search: Search? }
+
+pub fn Router.new(picture: Picture, margin: Margin) -> Router {
+  Router { picture, margin, search: none }
+}
+
+// The window that's searched for a route. It depends on nothing but the route's ends.
+pub fn Router.window(self, from: Point, to: Point) -> Window {
+  require @picture.bounds.has(from), @picture.bounds.has(to)
+
+  bounds = @picture.bounds
+  Window {
+    left: from.x - reach(from.x - to.x, @margin, from.x - bounds.left),
+    top: from.y - reach(from.y - to.y, @margin, from.y - bounds.top),
+    right: from.x + reach(to.x - from.x, @margin, bounds.right - from.x),
+    bottom: from.y + reach(to.y - from.y, @margin, bounds.bottom - from.y),
+  }
+}
+
+// How far a window extends to one side, to leave a margin beyond a goal that's this far away. A new
+// window means a new search, so it grows by doubling, and most moves of the pointer leave it alone.
+fn reach(distance: Int, margin: Margin, room: Size) -> Size {
+  claim min(max(distance, 0) + margin, room) <= result <= room
+
+  var reach: Int = margin
+  while reach < room and reach - margin < max(distance, 1) { reach *= 2 }
+  min(reach, room)
+}
+
+// Returns the cheapest route, and takes the steps that it needed out of budget. If that runs out it
+// returns none, and a call for the same route carries on from there.
+pub fn Router.route(edit self, from: Point, to: Point, edit budget: Size) -> List<Point>? {
+  require @picture.bounds.has(from), @picture.bounds.has(to)
+
+  window = @window(from, to)
+  if not (@search is some(last) and last.start == from and last.window == window) {
+    @search = Search.new(@picture, window, from)
+  }
+
+  edit search = @search else panic("there's a search by now")
+  budget -= search.advance(to, budget)
+  if budget == 0 { return none }
+
+  budget -= 1  // Reading the route out is a step too.
+  search.route_to(to)
+}

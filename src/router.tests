@@ -1,0 +1,29 @@
+import ./helpers { at, draw }
+
+fn router_with(margin: Margin) -> Router { Router.new(draw(100, 60, (_, _) => 0), margin) }
+
+test "a window starts at twice the margin, and doubles on the pointer's side" {
+  router = router_with(4)
+  anchor = at(50, 30)
+  expect router.window(anchor, anchor) == Window { left: 42, top: 22, right: 58, bottom: 38 }
+  expect router.window(anchor, at(54, 26)) == router.window(anchor, anchor)
+  expect router.window(anchor, at(55, 25)) == Window { left: 42, top: 14, right: 66, bottom: 38 }
+  expect router.window(anchor, at(37, 43)) == Window { left: 18, top: 22, right: 58, bottom: 59 }
+}
+
+test "a huge margin searches the whole picture" {
+  router = router_with(Int.max_value())
+  expect router.window(at(3, 4), at(5, 6)) == router.picture.bounds
+}
+
+test "a route in the same window reuses the search" {
+  var router = router_with(4), budget: Size = 100_000
+  expect router.route(at(50, 30), at(54, 34), edit budget)?.size == 5
+
+  budget = 1
+  expect router.route(at(50, 30), at(47, 30), edit budget)?.size == 4
+  expect budget == 0
+
+  budget = 1
+  expect router.route(at(51, 30), at(47, 30), edit budget) is none
+}
