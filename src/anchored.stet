@@ -3,8 +3,8 @@
 import ./geometry { Point, is_chain }
 
 pub type Anchored {
-  pub readonly points: List<Point> = [],
-  pub readonly ends: List<Size> = [],  // For each anchor, how many of the points it holds in place.
+  pub readonly points: List<Point>,
+  pub readonly ends: List<Size>,  // For each anchor, how many of the points it holds in place.
 }
   claim is_chain(@points)
   claim @points.size == if @ends.is_empty() { 0 } else { @ends[@ends.size - 1] }
@@ -12,6 +12,8 @@ pub type Anchored {
   claim every i in 0..@ends.size {
     every j in 0..i { @ends[j] <= @ends[i] }
   }
+
+pub fn Anchored.new() -> Anchored { Anchored { points: [], ends: [] } }
 
 pub fn Anchored.anchors(self) -> List<Point> { @ends.map(end => @points[end - 1]) }
 

@@ -1,7 +1,7 @@
 import ./helpers { at }
 
 test "stretches share their anchors, and come off in the opposite order" {
-  var anchored = Anchored {}
+  var anchored = Anchored.new()
   anchored.add([at(0, 0)])
   anchored.add([at(0, 0), at(1, 1), at(2, 1)])
   anchored.add([at(2, 1), at(2, 2)])
@@ -13,7 +13,7 @@ test "stretches share their anchors, and come off in the opposite order" {
   anchored.remove_last()
   expect anchored.points == [at(0, 0)]
   anchored.remove_last()
-  expect anchored == Anchored {}
+  expect anchored == Anchored.new()
   anchored.remove_last()
-  expect anchored == Anchored {}
+  expect anchored == Anchored.new()
 }

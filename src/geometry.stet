@@ -28,7 +28,7 @@ pub fn Window.nearest(self, point: Point) -> Point {
 }
 
 // Where a pixel comes in a list of the window's pixels, a row at a time from the top left.
-pub fn Window.index_of(self, point: Point) -> Int {
+internal fn Window.index_of(self, point: Point) -> Int {
   (point.y - @top) * @width() + (point.x - @left)
 }
 

@@ -56,7 +56,7 @@ pub fn Picture.new(width: Int, height: Int, brightness: [u8]) -> Picture fails B
   }
 }
 
-pub fn Picture.toll(self, point: Point) -> Toll {
+internal fn Picture.toll(self, point: Point) -> Toll {
   require @bounds.has(point)
 
   @tolls[@bounds.index_of(point)]
