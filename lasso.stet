@@ -9,7 +9,7 @@ pub module
 import ./src/anchored { Anchored }
 import ./src/geometry { straight_line }
 import ./src/picture
-import ./src/router { Router }
+import ./src/router { Route, Router }
 
 pub type Point = geometry.Point
 pub type Window = geometry.Window
@@ -23,19 +23,23 @@ pub data Options {
   margin: Distance = 32,
 }
 
-type Event = move(Point) | click(Point)
+// How the outline gets from the last anchor to a point.
+pub type Mode = cling | straight
+
+data Aim { point: Point, mode: Mode }
+type Event = move(Aim) | click(Aim) | back_up
 
 pub type Lasso {
   router: Router,
   fixed: Anchored = Anchored.new(),
 
   // The route from the last anchor to the pointer, as of the events that have been handled.
-  live: List<Point> = [],
+  live: Route = Route { points: [] },
 
   events: Deque<Event> = Deque(),
 
   // Where the newest event left the pointer, whether or not that has been handled.
-  pointer: Point = Point { x: 0, y: 0 },
+  pointer: Aim = Aim { point: Point { x: 0, y: 0 }, mode: :cling },
 }
 
 pub fn Lasso.new(picture: Picture, options: Options = Options {}) -> Lasso {
@@ -43,15 +47,22 @@ pub fn Lasso.new(picture: Picture, options: Options = Options {}) -> Lasso {
 }
 
 // The pointer has moved. Here and in `click`, a point outside the picture means its nearest pixel.
-pub fn Lasso.move_to(edit self, point: Point) {
-  @pointer = @bounds().nearest(point)
+pub fn Lasso.move_to(edit self, point: Point, mode: Mode = :cling) {
+  @pointer = Aim { point: @bounds().nearest(point), mode }
   @events.push_back(:move(@pointer))
 }
 
 // Anchors the route to point. The first click starts the outline.
-pub fn Lasso.click(edit self, point: Point) {
-  @pointer = @bounds().nearest(point)
+pub fn Lasso.click(edit self, point: Point, mode: Mode = :cling) {
+  @pointer = Aim { point: @bounds().nearest(point), mode }
   @events.push_back(:click(@pointer))
+}
+
+// Removes the last anchor and the stretch that led to it. The route to the pointer then starts from
+// the anchor before. Without its first anchor, the outline is empty again.
+pub fn Lasso.back_up(edit self) {
+  @events.push_back(:back_up)
+  @events.push_back(:move(@pointer))
 }
 
 // Works on the waiting events for at most budget steps, and returns how many it took.
@@ -70,8 +81,8 @@ pub fn Lasso.is_caught_up(self) -> Bool { @events.is_empty() }
 // The whole chain of pixels from the first anchor to the pointer. Until the lasso has caught up, a
 // straight line stands in for the part that it hasn't found yet.
 pub fn Lasso.outline(self) -> List<Point> {
-  tip = @live.last() else return []
-  @fixed.points + @live[1..] + straight_line(tip, @pointer)[1..]
+  tip = @live.points.last() else return []
+  @fixed.points + @live.points[1..] + straight_line(tip, @pointer.point)[1..]
 }
 
 // The part of the outline that's fixed, from the first anchor to the last.
@@ -79,8 +90,8 @@ pub fn Lasso.anchored(self) -> [Point] { @fixed.points }
 
 pub fn Lasso.anchors(self) -> List<Point> { @fixed.anchors() }
 
-// The window that the route from the last anchor was chosen in.
-pub fn Lasso.window(self) -> Window? { @router.window(try @live.first(), try @live.last()) }
+// The window that the route from the last anchor was chosen in, or none if it took no search.
+pub fn Lasso.window(self) -> Window? { @live.window }
 
 fn Lasso.bounds(self) -> Window { @router.picture.bounds }
 
@@ -88,24 +99,41 @@ fn Lasso.bounds(self) -> Window { @router.picture.bounds }
 fn Lasso.handle(edit self, event: Event, edit budget: Size) -> Bool {
   anchor = @fixed.points.last() else {
     budget -= 1
-    if event is :click(point) { @anchor([point]) }
+    if event is :click(aim) { @anchor([aim.point]) }
     return true
   }
 
   match event {
-    :move(point) => @live = @router.route(anchor, point, edit budget) else return false
-    :click(point) => {
-      route = @router.route(anchor, point, edit budget) else return false
+    :move(aim) => @live = @route(anchor, aim, edit budget) else return false
+    :click(aim) => {
+      route = @route(anchor, aim, edit budget) else return false
 
       // A second click in the same place adds no anchor.
-      if route.size > 1 { @anchor(route) } else { @live = route }
+      if route.points.size > 1 { @anchor(route.points) } else { @restart_live() }
+    }
+    :back_up => {
+      budget -= 1
+      @fixed.remove_last()
+      @restart_live()
     }
   }
 
   true
 }
 
+fn Lasso.route(edit self, anchor: Point, aim: Aim, edit budget: Size) -> Route? {
+  match aim.mode {
+    :cling => @router.route(anchor, aim.point, edit budget)
+    :straight => {
+      budget -= 1
+      Route { points: straight_line(anchor, aim.point) }
+    }
+  }
+}
+
 fn Lasso.anchor(edit self, stretch: [Point]) {
   @fixed.add(stretch)
-  @live = [stretch[stretch.size - 1]]
+  @restart_live()
 }
+
+fn Lasso.restart_live(edit self) { @live = Route { points: @fixed.points.last_items(1) } }

@@ -54,3 +54,39 @@ test "a pointer outside the picture counts as its nearest pixel" {
   lasso.catch_up()
   expect lasso.outline().first() == at(0, 2) and lasso.outline().last() == at(39, 0)
 }
+
+test "a straight segment cuts the corner, and the next one clings again" {
+  var lasso = Lasso.new(square())
+  diagonal = List.filled_by(18, i => at(12 + i, 10 + i))
+  lasso.click(at(12, 10))
+  lasso.move_to(at(29, 27), :straight)
+  lasso.catch_up()
+  expect lasso.outline() == diagonal and lasso.window() is none
+
+  lasso.click(at(29, 27), :straight)
+  lasso.move_to(at(10, 22))
+  lasso.catch_up()
+  expect lasso.anchored() == diagonal
+  expect lasso.outline()[18..].all(is_on_square)
+  expect lasso.window() == square().bounds
+}
+
+test "backing up removes one anchor at a time, and finds a new route to the pointer" {
+  var lasso = Lasso.new(square())
+  lasso.click(at(12, 10))
+  lasso.click(at(20, 10))
+  lasso.click(at(20, 20), :straight)
+  lasso.move_to(at(29, 27))
+  lasso.back_up()
+  lasso.catch_up()
+  expect lasso.anchored() == List.filled_by(9, i => at(12 + i, 10))
+  expect lasso.outline().all(is_on_square) and lasso.outline().last() == at(29, 27)
+
+  for _ in 0..3 { lasso.back_up() }
+  lasso.catch_up()
+  expect lasso.outline().is_empty() and lasso.anchors().is_empty()
+
+  lasso.click(at(3, 4))
+  lasso.catch_up()
+  expect lasso.outline() == [at(3, 4)]
+}

@@ -6,6 +6,9 @@ import ./search { Search }
 
 pub type Margin = Int where it >= 1
 
+// window is where the route was searched for, and is none if it wasn't.
+pub data Route { points: List<Point>, window: Window? = none }
+
 pub type Router { pub readonly picture: Picture, pub readonly margin: Margin, search: Search? }
 
 pub fn Router.new(picture: Picture, margin: Margin) -> Router {
@@ -37,7 +40,7 @@ fn reach(distance: Int, margin: Margin, room: Size) -> Size {
 
 // Returns the cheapest route, and takes the steps that it needed out of budget. If that runs out it
 // returns none, and a call for the same route carries on from there.
-pub fn Router.route(edit self, from: Point, to: Point, edit budget: Size) -> List<Point>? {
+pub fn Router.route(edit self, from: Point, to: Point, edit budget: Size) -> Route? {
   require @picture.bounds.has(from), @picture.bounds.has(to)
 
   window = @window(from, to)
@@ -50,5 +53,5 @@ pub fn Router.route(edit self, from: Point, to: Point, edit budget: Size) -> Lis
   if budget == 0 { return none }
 
   budget -= 1  // Reading the route out is a step too.
-  search.route_to(to)
+  Route { points: search.route_to(to), window }
 }

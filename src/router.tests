@@ -18,10 +18,10 @@ test "a huge margin searches the whole picture" {
 
 test "a route in the same window reuses the search" {
   var router = router_with(4), budget: Size = 100_000
-  expect router.route(at(50, 30), at(54, 34), edit budget)?.size == 5
+  expect router.route(at(50, 30), at(54, 34), edit budget)?.points.size == 5
 
   budget = 1
-  expect router.route(at(50, 30), at(47, 30), edit budget)?.size == 4
+  expect router.route(at(50, 30), at(47, 30), edit budget)?.points.size == 4
   expect budget == 0
 
   budget = 1
