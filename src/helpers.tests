@@ -76,3 +76,17 @@ pub fn plain_least_costs(picture: Picture, window: Window, start: Point) -> Map<
 
   least
 }
+
+// Whether a point is on a closed outline, or sees it go all the way around. This adds up angles, so
+// that it has nothing in common with filling by rows.
+pub fn plain_is_selected(outline: [Point], point: Point) -> Bool {
+  if outline.has(point) { return true }
+  var angle = 0.0
+  for i in 1..outline.size {
+    a = at(outline[i - 1].x - point.x, outline[i - 1].y - point.y)
+    b = at(outline[i].x - point.x, outline[i].y - point.y)
+    angle += F64(a.x * b.y - a.y * b.x).atan2(F64(a.x * b.x + a.y * b.y))
+  }
+
+  angle.abs() > 3.0  // It's either 0 or at least a whole turn.
+}
