@@ -8,6 +8,7 @@ pub module
 
 import ./src/anchored { Anchored }
 import ./src/geometry { straight_line }
+import ./src/mask
 import ./src/picture
 import ./src/router { Route, Router }
 
@@ -15,6 +16,7 @@ pub type Point = geometry.Point
 pub type Window = geometry.Window
 pub type Picture = picture.Picture
 pub type BadPicture = picture.BadPicture
+pub type Mask = mask.Mask
 
 pub type Distance = Int where it >= 1  // In pixels.
 
@@ -27,7 +29,7 @@ pub data Options {
 pub type Mode = cling | straight
 
 data Aim { point: Point, mode: Mode }
-type Event = move(Aim) | click(Aim) | back_up
+type Event = move(Aim) | click(Aim) | close(Mode) | back_up
 
 pub type Lasso {
   router: Router,
@@ -58,6 +60,10 @@ pub fn Lasso.click(edit self, point: Point, mode: Mode = :cling) {
   @events.push_back(:click(@pointer))
 }
 
+// Joins the last anchor to the first. Moves and clicks then leave the outline alone, until
+// `back_up` opens it again. To keep the route to the pointer, click first.
+pub fn Lasso.close(edit self, mode: Mode = :cling) { @events.push_back(:close(mode)) }
+
 // Removes the last anchor and the stretch that led to it. The route to the pointer then starts from
 // the anchor before. Without its first anchor, the outline is empty again.
 pub fn Lasso.back_up(edit self) {
@@ -82,6 +88,7 @@ pub fn Lasso.is_caught_up(self) -> Bool { @events.is_empty() }
 // straight line stands in for the part that it hasn't found yet.
 pub fn Lasso.outline(self) -> List<Point> {
   tip = @live.points.last() else return []
+  if @fixed.is_closed { return @fixed.points }
   @fixed.points + @live.points[1..] + straight_line(tip, @pointer.point)[1..]
 }
 
@@ -92,6 +99,14 @@ pub fn Lasso.anchors(self) -> List<Point> { @fixed.anchors() }
 
 // The window that the route from the last anchor was chosen in, or none if it took no search.
 pub fn Lasso.window(self) -> Window? { @live.window }
+
+// Whether the outline has been closed, and no `back_up` is waiting to open it.
+pub fn Lasso.is_closed(self) -> Bool { @fixed.is_closed and not @events.has(:back_up) }
+
+// The outline and all that it encloses, or none if it isn't closed yet.
+pub fn Lasso.mask(self) -> Mask? {
+  if @is_closed() { mask.fill(@bounds(), @fixed.points) } else { none }
+}
 
 fn Lasso.bounds(self) -> Window { @router.picture.bounds }
 
@@ -104,6 +119,12 @@ fn Lasso.handle(edit self, event: Event, edit budget: Size) -> Bool {
   }
 
   match event {
+    :back_up => {
+      budget -= 1
+      @fixed.remove_last()
+      @restart_live()
+    }
+    _ if @fixed.is_closed => budget -= 1
     :move(aim) => @live = @route(anchor, aim, edit budget) else return false
     :click(aim) => {
       route = @route(anchor, aim, edit budget) else return false
@@ -111,9 +132,9 @@ fn Lasso.handle(edit self, event: Event, edit budget: Size) -> Bool {
       // A second click in the same place adds no anchor.
       if route.points.size > 1 { @anchor(route.points) } else { @restart_live() }
     }
-    :back_up => {
-      budget -= 1
-      @fixed.remove_last()
+    :close(mode) => {
+      route = @route(anchor, Aim { point: @fixed.points[0], mode }, edit budget) else return false
+      @fixed.close(route.points)
       @restart_live()
     }
   }

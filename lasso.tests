@@ -1,4 +1,4 @@
-import ./src/helpers { at, draw }
+import ./src/helpers { at, draw, pixels_of }
 
 fn Lasso.catch_up(edit self) {
   while not @is_caught_up() { @work(100_000) }
@@ -89,4 +89,63 @@ test "backing up removes one anchor at a time, and finds a new route to the poin
   lasso.click(at(3, 4))
   lasso.catch_up()
   expect lasso.outline() == [at(3, 4)]
+}
+
+fn around_square() -> Lasso {
+  var lasso = Lasso.new(square())
+  for point in [at(20, 10), at(29, 24), at(10, 24)] { lasso.click(point) }
+  lasso.close()
+  lasso
+}
+
+test "closing the outline gives a mask of the square" {
+  var lasso = around_square()
+  expect lasso.mask() is none
+
+  lasso.catch_up()
+  expect lasso.anchors() == [at(20, 10), at(29, 24), at(10, 24), at(20, 10)]
+  selection = lasso.mask() else panic("it's closed")
+
+  // One diagonal step is cheaper than two straight ones, so each corner's pixel is cut off.
+  for point in pixels_of(selection.bounds) {
+    is_corner = point.x is 10 | 29 and point.y is 10 | 29
+    expect selection.has(point) == (10 <= point.x < 30 and 10 <= point.y < 30 and not is_corner)
+  }
+}
+
+test "a closed outline stays as it is until it's backed up" {
+  var lasso = around_square()
+  lasso.catch_up()
+  closed = lasso.outline()
+  lasso.click(at(1, 1))
+  lasso.close(:straight)
+  lasso.move_to(at(10, 15))
+  expect lasso.outline() == closed and lasso.mask() is not none
+  lasso.catch_up()
+  expect lasso.outline() == closed
+
+  lasso.back_up()
+  expect lasso.mask() is none
+  lasso.catch_up()
+  expect lasso.anchors().size == 3 and lasso.outline().last() == at(10, 15)
+
+  lasso.close(:straight)
+  lasso.catch_up()
+  expect lasso.mask()?.has(at(12, 12)) == false
+}
+
+test "closing takes at least one anchor" {
+  var lasso = Lasso.new(square())
+  lasso.close()
+  lasso.click(at(5, 5))
+  lasso.catch_up()
+  expect not lasso.is_closed()
+
+  lasso.close()
+  lasso.catch_up()
+  expect lasso.mask()?.count() == 1
+
+  lasso.back_up()
+  lasso.catch_up()
+  expect lasso.anchors() == [at(5, 5)] and not lasso.is_closed()
 }
