@@ -11,6 +11,7 @@ import ./src/geometry { straight_line }
 import ./src/mask
 import ./src/picture
 import ./src/router { Route, Router }
+import ./src/steadiness { Steadiness }
 
 pub type Point = geometry.Point
 pub type Window = geometry.Window
@@ -23,6 +24,17 @@ pub type Distance = Int where it >= 1  // In pixels.
 pub data Options {
   // The search window extends at least this far around the last anchor and the pointer.
   margin: Distance = 32,
+
+  // With none, only clicks make anchors.
+  auto_anchors: AutoAnchors? = AutoAnchors {},
+}
+
+pub data AutoAnchors {
+  // A stretch is fixed once it has stayed the same while the pointer drew this much further away.
+  steady_for: Distance = 20,
+
+  // A stretch of fewer steps than this isn't fixed, so that there aren't too many to back up over.
+  min_stretch: Distance = 24,
 }
 
 // How the outline gets from the last anchor to a point.
@@ -33,10 +45,12 @@ type Event = move(Aim) | click(Aim) | close(Mode) | back_up
 
 pub type Lasso {
   router: Router,
+  auto_anchors: AutoAnchors?,
   fixed: Anchored = Anchored.new(),
 
   // The route from the last anchor to the pointer, as of the events that have been handled.
   live: Route = Route { points: [] },
+  steadiness: Steadiness = Steadiness.new(),
 
   events: Deque<Event> = Deque(),
 
@@ -45,7 +59,7 @@ pub type Lasso {
 }
 
 pub fn Lasso.new(picture: Picture, options: Options = Options {}) -> Lasso {
-  Lasso { router: Router.new(picture, options.margin) }
+  Lasso { router: Router.new(picture, options.margin), auto_anchors: options.auto_anchors }
 }
 
 // The pointer has moved. Here and in `click`, a point outside the picture means its nearest pixel.
@@ -125,7 +139,14 @@ fn Lasso.handle(edit self, event: Event, edit budget: Size) -> Bool {
       @restart_live()
     }
     _ if @fixed.is_closed => budget -= 1
-    :move(aim) => @live = @route(anchor, aim, edit budget) else return false
+    :move(aim) => {
+      @live = @route(anchor, aim, edit budget) else return false
+      if aim.mode == :straight {
+        @steadiness = Steadiness.new()
+      } else if @anchor_steady_stretch() {
+        return false  // The new anchor has its own window, so the rest needs a new search.
+      }
+    }
     :click(aim) => {
       route = @route(anchor, aim, edit budget) else return false
 
@@ -152,9 +173,25 @@ fn Lasso.route(edit self, anchor: Point, aim: Aim, edit budget: Size) -> Route? 
   }
 }
 
+// Anchors as much of the live route as has stopped changing, and returns whether there was any.
+fn Lasso.anchor_steady_stretch(edit self) -> Bool {
+  rule = @auto_anchors else return false
+  @steadiness.observe(@live.points)
+  end = @steadiness.last_steady(rule.steady_for) else return false
+  if end < rule.min_stretch { return false }
+
+  @fixed.add(@live.points[..=end])
+  @live = Route { points: @live.points[end..] }
+  @steadiness.start_at(end)
+  true
+}
+
 fn Lasso.anchor(edit self, stretch: [Point]) {
   @fixed.add(stretch)
   @restart_live()
 }
 
-fn Lasso.restart_live(edit self) { @live = Route { points: @fixed.points.last_items(1) } }
+fn Lasso.restart_live(edit self) {
+  @live = Route { points: @fixed.points.last_items(1) }
+  @steadiness = Steadiness.new()
+}

@@ -149,3 +149,41 @@ test "closing takes at least one anchor" {
   lasso.catch_up()
   expect lasso.anchors() == [at(5, 5)] and not lasso.is_closed()
 }
+
+// A level edge just below row 9.
+fn horizon() -> Picture {
+  draw(200, 20, (_, y) => if y < 10 { 200 } else { 30 })
+}
+
+// Follows the horizon from the left, a few pixels above it.
+fn along_horizon(to: Int, options: Options = Options {}, mode: Mode = :cling) -> Lasso {
+  var lasso = Lasso.new(horizon(), options)
+  lasso.click(at(0, 9))
+  for x in 1..=to { lasso.move_to(at(x, 7), mode) }
+  lasso.catch_up()
+  lasso
+}
+
+test "anchors are laid by themselves, on the edge and behind the pointer" {
+  lasso = along_horizon(110)
+  expect lasso.anchors() == [at(0, 9), at(24, 9), at(48, 9), at(72, 9)]
+  expect lasso.anchored().all(point => point.y == 9)
+  expect lasso.outline().last() == at(110, 7)
+}
+
+test "no anchors are laid when that's turned off, or along a straight segment" {
+  expect along_horizon(110, Options { auto_anchors: none }).anchors().size == 1
+  expect along_horizon(110, mode: :straight).anchors().size == 1
+}
+
+test "an automatic anchor that was removed stays away until the pointer goes on" {
+  var lasso = along_horizon(110)
+  lasso.back_up()
+  for x in reverse 80..110 { lasso.move_to(at(x, 7)) }
+  lasso.catch_up()
+  expect lasso.anchors().last() == at(48, 9)
+
+  for x in 80..=100 { lasso.move_to(at(x, 7)) }
+  lasso.catch_up()
+  expect lasso.anchors().size == 4
+}
