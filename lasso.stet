@@ -11,6 +11,7 @@ import ./src/geometry { straight_line }
 import ./src/mask
 import ./src/picture
 import ./src/router { Route, Router }
+import ./src/search
 import ./src/steadiness { Steadiness }
 
 pub type Point = geometry.Point
@@ -20,6 +21,9 @@ pub type BadPicture = picture.BadPicture
 pub type Mask = mask.Mask
 
 pub type Distance = Int where it >= 1  // In pixels.
+
+// An amount of work. One step is about what it takes to visit one pixel.
+pub type Steps = search.Steps
 
 pub data Options {
   // The search window extends at least this far around the last anchor and the pointer.
@@ -86,13 +90,18 @@ pub fn Lasso.back_up(edit self) {
 }
 
 // Works on the waiting events for at most budget steps, and returns how many it took.
-pub fn Lasso.work(edit self, budget: Size) -> ignorable Size {
-  var left = budget
+pub fn Lasso.work(edit self, budget: Steps) -> ignorable Steps {
+  var left: Steps = budget
   while left > 0 and @events.first() is some(event) {
     if @handle(event, edit left) { @events.pop_front() }
   }
 
   budget - left
+}
+
+// Handles all the waiting events, however long that takes.
+pub fn Lasso.catch_up(edit self) {
+  while not @is_caught_up() { @work(Int.max_value()) }
 }
 
 // Whether every event has been handled, so that the search has finished.
@@ -125,7 +134,7 @@ pub fn Lasso.mask(self) -> Mask? {
 fn Lasso.bounds(self) -> Window { @router.picture.bounds }
 
 // Returns false if the event has to be handled again, as when the budget runs out.
-fn Lasso.handle(edit self, event: Event, edit budget: Size) -> Bool {
+fn Lasso.handle(edit self, event: Event, edit budget: Steps) -> Bool {
   anchor = @fixed.points.last() else {
     budget -= 1
     if event is :click(aim) { @anchor([aim.point]) }
@@ -163,7 +172,7 @@ fn Lasso.handle(edit self, event: Event, edit budget: Size) -> Bool {
   true
 }
 
-fn Lasso.route(edit self, anchor: Point, aim: Aim, edit budget: Size) -> Route? {
+fn Lasso.route(edit self, anchor: Point, aim: Aim, edit budget: Steps) -> Route? {
   match aim.mode {
     :cling => @router.route(anchor, aim.point, edit budget)
     :straight => {

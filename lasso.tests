@@ -1,9 +1,5 @@
 import ./src/helpers { at, draw, pixels_of }
 
-fn Lasso.catch_up(edit self) {
-  while not @is_caught_up() { @work(100_000) }
-}
-
 // A bright square on a dark ground, from (10, 10) to (29, 29).
 fn square() -> Picture {
   draw(40, 40, (x, y) => if 10 <= x < 30 and 10 <= y < 30 { 200 } else { 30 })

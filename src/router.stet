@@ -2,7 +2,7 @@
 
 import ./geometry { Point, Window }
 import ./picture { Picture }
-import ./search { Search }
+import ./search { Search, Steps }
 
 pub type Margin = Int where it >= 1
 
@@ -40,7 +40,7 @@ fn reach(distance: Int, margin: Margin, room: Size) -> Size {
 
 // Returns the cheapest route, and takes the steps that it needed out of budget. If that runs out it
 // returns none, and a call for the same route carries on from there.
-pub fn Router.route(edit self, from: Point, to: Point, edit budget: Size) -> Route? {
+pub fn Router.route(edit self, from: Point, to: Point, edit budget: Steps) -> Route? {
   require @picture.bounds.has(from), @picture.bounds.has(to)
 
   window = @window(from, to)

@@ -17,7 +17,7 @@ test "a huge margin searches the whole picture" {
 }
 
 test "a route in the same window reuses the search" {
-  var router = router_with(4), budget: Size = 100_000
+  var router = router_with(4), budget: Steps = 100_000
   expect router.route(at(50, 30), at(54, 34), edit budget)?.points.size == 5
 
   budget = 1

@@ -17,6 +17,8 @@ const buckets_skipped_per_step = 16
 
 const directions = [(1, 0), (0, 1), (-1, 0), (0, -1), (1, 1), (-1, 1), (-1, -1), (1, -1)]
 
+pub type Steps = Int where it >= 0
+
 pub type Search {
   pub readonly picture: Picture,
   pub readonly window: Window,
@@ -49,7 +51,7 @@ pub fn Search.has_reached(self, goal: Point) -> Bool {
 }
 
 // Searches until it has reached goal or the budget is spent, and returns the steps that it took.
-pub fn Search.advance(edit self, goal: Point, budget: Size) -> Size {
+pub fn Search.advance(edit self, goal: Point, budget: Steps) -> Steps {
   require @window.has(goal)
 
   for taken in 0..budget {

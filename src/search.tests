@@ -3,7 +3,7 @@ import ./helpers { Sample, at, draw, pixels_of, plain_cost, plain_least_costs }
 
 type Budget = Int where 1 <= it <= 40
 
-fn Search.finish(edit self, goal: Point, budget: Size = 1_000_000) -> List<Point> {
+fn Search.finish(edit self, goal: Point, budget: Steps = 1_000_000) -> List<Point> {
   while not @has_reached(goal) { expect 1 <= @advance(goal, budget) <= budget }
   @route_to(goal)
 }

@@ -1,0 +1,166 @@
+// Checks the rules in NOTES.md on generated sessions, through the calls that a user has.
+
+import lasso { AutoAnchors, Lasso, Mode, Options, Picture, Point }
+import random
+import ../src/helpers { Sample, at, pixels_of, plain_cost, plain_is_selected, plain_least_costs }
+
+type Small = Int where 1 <= it <= 3
+type Action = move(Point, Mode) | click(Point, Mode) | close(Mode) | back_up
+
+data Session { sample: Sample, margin: Small, steady_for: Small, min_stretch: Small, seed: u32 }
+
+fn Session.lasso(self) -> Lasso {
+  auto_anchors = AutoAnchors { steady_for: @steady_for, min_stretch: @min_stretch }
+  Lasso.new(@sample.picture(), Options { margin: @margin, auto_anchors })
+}
+
+// These are mostly moves, as a hand's are, since it takes a run of them to lay an anchor. The
+// pointer wanders a little outside the picture too.
+fn Session.actions(self) -> List<Action> {
+  var rng = random.new(@seed), pointer = at(0, 0)
+  List.filled_by(60, i => {
+    pointer = at(
+      (pointer.x + rng.below(9) - 4).clamp(-1, @sample.width),
+      (pointer.y + rng.below(9) - 4).clamp(-1, @sample.height),
+    )
+
+    mode = if rng.below(8) == 0 { Mode.straight } else { Mode.cling }
+    match if i == 0 { 0 } else { rng.below(30) } {
+      0..=2 => Action.click(pointer, mode)
+      3 => Action.close(mode)
+      4..=7 => Action.back_up
+      else => Action.move(pointer, mode)
+    }
+  })
+}
+
+fn send(edit tool: Lasso, action: Action) {
+  match action {
+    :move(point, mode) => tool.move_to(point, mode)
+    :click(point, mode) => tool.click(point, mode)
+    :close(mode) => tool.close(mode)
+    :back_up => tool.back_up()
+  }
+}
+
+fn starts_with(points: [Point], prefix: [Point]) -> Bool {
+  points.first_items(prefix.size) == prefix
+}
+
+fn distance(a: Point, b: Point) -> Int { max((a.x - b.x).abs(), (a.y - b.y).abs()) }
+
+fn expect_unbroken(tool: Lasso, picture: Picture) {
+  outline = tool.outline()
+  expect outline.all(point => picture.bounds.has(point))
+  expect plain_cost(picture, outline) is not none
+  expect starts_with(outline, tool.anchored())
+}
+
+test "whatever the budget, the outline is unbroken and ends up the same" (session: Session) {
+  picture = session.sample.picture()
+  var quick = session.lasso(), slow = session.lasso(), rng = random.new(session.seed)
+  for i, action in session.actions() {
+    send(edit quick, action)
+    quick.catch_up()
+
+    send(edit slow, action)
+    expect_unbroken(slow, picture)
+    budget = rng.below(200)
+    taken = slow.work(budget)
+    expect taken == budget or (taken < budget and slow.is_caught_up())
+    expect_unbroken(slow, picture)
+
+    if i % 20 == 19 {
+      while not slow.is_caught_up() { expect slow.work(1) == 1 }
+    }
+
+    if slow.is_caught_up() {
+      expect slow.outline() == quick.outline() and slow.anchors() == quick.anchors()
+      expect slow.window() == quick.window() and slow.is_closed() == quick.is_closed()
+    }
+  }
+}
+
+test "the route to the pointer is the cheapest in a window with a margin" (session: Session) {
+  picture = session.sample.picture()
+  var tool = session.lasso()
+  for action in session.actions() {
+    send(edit tool, action)
+    tool.catch_up()
+    :move(point, :cling) = action else continue
+    anchor = tool.anchors().last() else continue
+    if tool.is_closed() { continue }
+
+    pointer = picture.bounds.nearest(point)
+    window = tool.window() else panic("a route that clings has a window")
+    for pixel in pixels_of(picture.bounds) {
+      is_near = min(distance(pixel, anchor), distance(pixel, pointer)) <= session.margin
+      expect window.has(pixel) or not is_near
+    }
+
+    route = tool.outline()[tool.anchored().size - 1..]
+    expect route.first() == anchor and route.last() == pointer
+    expect route.all(pixel => window.has(pixel))
+    expect plain_cost(picture, route) == plain_least_costs(picture, window, anchor).get(pointer)
+  }
+}
+
+test "only backing up undoes anything, and it goes back exactly one anchor" (session: Session) {
+  var tool = session.lasso()
+  for action in session.actions() {
+    (anchors, anchored) = (tool.anchors(), copy tool.anchored())
+    send(edit tool, action)
+    tool.catch_up()
+    if action == :back_up {
+      expect tool.anchors() == anchors[..max(anchors.size - 1, 0)]
+      expect starts_with(anchored, tool.anchored())
+    } else {
+      expect starts_with(tool.anchors(), anchors) and starts_with(tool.anchored(), anchored)
+    }
+
+    expect tool.anchored().last() == tool.anchors().last()
+  }
+}
+
+test "a move only anchors what has been on show unchanged" (session: Session) {
+  var tool = session.lasso(), shown = List<List<Point>>()
+  for action in session.actions() {
+    size_before = tool.anchored().size
+    send(edit tool, action)
+    tool.catch_up()
+    outline = tool.outline()
+    anchored = tool.anchored()
+    if action is :move(_, _) and anchored.size > size_before {
+      expect anchored.size - size_before >= session.min_stretch
+
+      anchor = anchored[anchored.size - 1]
+      changed_at = shown.find_last_where(earlier => not starts_with(earlier, anchored)) else -1
+      gaps =
+        (shown[changed_at + 1..] + [outline]).map(each => distance(anchor, each[each.size - 1]))
+      expect gaps.any(gap => gaps[gaps.size - 1] - gap >= session.steady_for)
+    }
+
+    shown.push(outline)
+  }
+}
+
+test "there's a mask just when the outline is closed, and it's what that encloses" (
+  session: Session,
+) {
+  picture = session.sample.picture()
+  var tool = session.lasso(), is_closed = false
+  for action in session.actions() {
+    if action is :close(_) and not tool.anchors().is_empty() { is_closed = true }
+    if action == :back_up { is_closed = false }
+    send(edit tool, action)
+    tool.catch_up()
+    expect (tool.mask() is not none) == is_closed
+
+    if action is :close(_) and tool.mask() is some(mask) {
+      outline = tool.outline()
+      expect outline.first() == outline.last()
+      expect pixels_of(picture.bounds)
+        .all(pixel => mask.has(pixel) == plain_is_selected(outline, pixel))
+    }
+  }
+}
