@@ -190,7 +190,7 @@ fn Lasso.anchor_steady_stretch(edit self) -> Bool {
   if end < rule.min_stretch { return false }
 
   @fixed.add(@live.points[..=end])
-  @live = Route { points: @live.points[end..] }
+  @live = Route { points: copy @live.points[end..] }
   @steadiness.start_at(end)
   true
 }
