@@ -1,0 +1,97 @@
+// Runs the package on a 24-megapixel picture, checks its answers and prints how long it took.
+
+import error
+import lasso { Lasso, Picture, Point }
+import math { tau }
+import random
+
+const width = 6000
+const height = 4000
+const radius = 1800
+const steps_per_frame = 100_000
+
+data Frames { count: Int = 0, total: Duration = 0s, slowest: Duration = 0s }
+
+fn Frames.run(edit self, edit tool: Lasso) {
+  start = Clock.monotonic()
+  tool.work(steps_per_frame)
+  check(not tool.outline().is_empty(), "there's no outline")
+  taken = Clock.monotonic() - start
+  @count += 1
+  @total += taken
+  @slowest = max(@slowest, taken)
+}
+
+fn Frames.print(self, title: Str) {
+  Console.print("{title}: {@count} frames, {@total / @count} each, the slowest {@slowest}")
+}
+
+fn check(is_right: Bool, problem: LogLine) {
+  if not is_right { fail error.other(problem) }
+}
+
+fn is_within(reach: Int, x: Int, y: Int) -> Bool {
+  (x - width / 2).pow(2) + (y - height / 2).pow(2) < reach * reach
+}
+
+fn around_disc(angle: F64, reach: Int) -> Point {
+  Point {
+    x: width / 2 + (F64(reach) * angle.cos()).to_int_clamped(-reach, reach),
+    y: height / 2 + (F64(reach) * angle.sin()).to_int_clamped(-reach, reach),
+  }
+}
+
+// The hand goes about 10 pixels a frame, and strays up to 8 from the edge.
+fn trace_disc(picture: Picture) {
+  var tool = Lasso.new(picture), frames = Frames {}, rng = random.new(2)
+  tool.click(around_disc(0.0, radius))
+  for i in 1..1100 {
+    tool.move_to(around_disc(tau * F64(i) / 1100.0, radius + rng.below(17) - 8))
+    frames.run(edit tool)
+    check(tool.is_caught_up(), "the lasso fell behind the hand")
+  }
+
+  frames.print("tracing a disc")
+  tool.close()
+  tool.catch_up()
+  start = Clock.monotonic()
+  mask = tool.mask() else fail error.other("there's no mask")
+  Console.print("its mask: {Clock.monotonic() - start}")
+  for y in 0..height {
+    for x in 0..width {
+      is_selected = mask.has(Point { x, y })
+      check(is_selected or not is_within(radius - 2, x, y), "part of the disc was left out")
+      check(not is_selected or is_within(radius + 2, x, y), "some background was selected")
+    }
+  }
+}
+
+// This is the largest search that there can be, since its window is the whole picture.
+fn jump_between_corners(picture: Picture) {
+  var tool = Lasso.new(picture), frames = Frames {}
+  tool.click(Point { x: 0, y: 0 })
+  tool.move_to(Point { x: width - 1, y: height - 1 })
+  while not tool.is_caught_up() { frames.run(edit tool) }
+  check(tool.window() == picture.bounds, "the window isn't the whole picture")
+  on_edge = tool.outline()
+    .count(p => is_within(radius + 2, p.x, p.y) and not is_within(radius - 2, p.x, p.y))
+  check(on_edge > 2 * radius, "the route didn't go around the disc")
+
+  // Letting go of that search is work too.
+  tool.move_to(Point { x: 5, y: 5 })
+  frames.run(edit tool)
+  frames.print("jumping between corners")
+}
+
+fn main() {
+  var rng = random.new(1)
+  brightness = List.filled_by(width * height, i => {
+    u8(rng.below(20) + if is_within(radius, i % width, i / width) { 150 } else { 70 })
+  })
+
+  start = Clock.monotonic()
+  picture = Picture.new(width, height, brightness)
+  Console.print("finding the edges: {Clock.monotonic() - start}")
+  trace_disc(picture)
+  jump_between_corners(picture)
+}
