@@ -35,6 +35,23 @@ internal fn Window.index_of(self, point: Point) -> Int {
 // The fewest steps from one pixel to another, where a step may be diagonal.
 pub fn steps_between(a: Point, b: Point) -> Int { max((a.x - b.x).abs(), (a.y - b.y).abs()) }
 
+// The eight pixels around one, with those at its sides first.
+pub inline fn neighbors(point: Point) -> [Point; 8] {
+  claim every other: Point { result.has(other) == are_neighbors(point, other) }
+
+  Point { x, y } = point
+  [
+    Point { x: x + 1, y },
+    Point { x, y: y + 1 },
+    Point { x: x - 1, y },
+    Point { x, y: y - 1 },
+    Point { x: x + 1, y: y + 1 },
+    Point { x: x - 1, y: y + 1 },
+    Point { x: x - 1, y: y - 1 },
+    Point { x: x + 1, y: y - 1 },
+  ]
+}
+
 // The pixels nearest to the straight line between two points, including both of them.
 pub fn straight_line(from: Point, to: Point) -> List<Point> {
   claim joins(result, from, to)
@@ -80,6 +97,10 @@ pub spec fn is_chain(points: [Point]) -> Bool {
 // Whether points is an unbroken chain that begins at from and ends at to.
 pub spec fn joins(points: [Point], from: Point, to: Point) -> Bool {
   points.size > 0 and points[0] == from and points[points.size - 1] == to and is_chain(points)
+}
+
+pub spec fn stays_in(points: [Point], window: Window) -> Bool {
+  every point in points { window.has(point) }
 }
 
 pub spec fn is_between(point: Point, a: Point, b: Point) -> Bool {

@@ -1,6 +1,6 @@
 // Turns a grid of brightness values into the price of passing through each pixel.
 
-import ./geometry { Point, Window }
+import ./geometry { Point, Window, is_chain, joins, stays_in }
 
 // An edge of this strength halves a pixel's toll. It's a change of 4 levels of brightness.
 const halving_strength = 16
@@ -62,9 +62,40 @@ internal fn Picture.toll(self, point: Point) -> Toll {
   @tolls[@bounds.index_of(point)]
 }
 
-// The cost of a step from a pixel with this toll to its neighbor.
-pub fn step_cost(toll: Toll, from: Point, to: Point) -> Int {
-  Int(toll) * if from.x == to.x or from.y == to.y { side_length } else { diagonal_length }
+// The cost of a step from a pixel to its neighbor.
+internal inline fn Picture.step_cost(self, from: Point, to: Point) -> Int {
+  require @bounds.has(from)
+  claim result == @price(from, to)
+
+  Int(@toll(from)) * if from.x == to.x or from.y == to.y { side_length } else { diagonal_length }
+}
+
+// What a step costs, for claims: the toll of the pixel that it leaves, times 5 if it goes to the
+// side and 7 if it's diagonal.
+pub spec fn Picture.price(self, from: Point, to: Point) -> Int {
+  opaque
+
+  claim 1 <= result <= 255 * 7
+
+  index = from.y * (@bounds.right + 1) + from.x
+  toll = if 0 <= index < @tolls.size { Int(@tolls[index]) } else { 1 }
+  if from.x != to.x and from.y != to.y { 7 * toll } else { 5 * toll }
+}
+
+pub spec fn Picture.route_cost(self, route: [Point]) -> Int {
+  if route.size < 2 { return 0 }
+  last = route.size - 1
+  @route_cost(route[..last]) + @price(route[last - 1], route[last])
+}
+
+// Whether route is a chain inside window, and no other with the same ends costs less.
+pub spec fn Picture.is_cheapest(self, route: [Point], window: Window) -> Bool {
+  opaque
+  route.size > 0 and is_chain(route) and stays_in(route, window) and every other: List<Point> {
+    if joins(other, route[0], route[route.size - 1]) and stays_in(other, window) {
+      @route_cost(route) <= @route_cost(other)
+    }
+  }
 }
 
 simd fn fill_tolls(above: [u8], row: [u8], below: [u8], edit tolls: [Toll]) {

@@ -44,7 +44,7 @@ pub fn Router.route(edit self, from: Point, to: Point, edit budget: Steps) -> Ro
   require @picture.bounds.has(from), @picture.bounds.has(to)
 
   window = @window(from, to)
-  if not (@search is some(last) and last.start == from and last.window == window) {
+  if not (@search is some(last) and last.start == from and last.window() == window) {
     @search = Search.new(@picture, window, from)
   }
 

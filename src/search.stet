@@ -1,60 +1,61 @@
 // Finds cheapest routes from one pixel to the others in a window, a few steps at a time.
 //
-// This is Dijkstra's algorithm with Dial's queue: a ring of buckets, one for each cost. It doesn't
-// depend on the goal, so one search serves the pointer for as long as it stays in the window.
+// This is Dijkstra's algorithm. It doesn't depend on the goal, so one search serves the pointer for
+// as long as it stays in the window.
 
-import ./geometry { Point, Window }
-import ./picture { Picture, step_cost }
-
-const unreached = Int.max_value()
-
-// This is more than any step costs, so two costs that are waiting never share a bucket.
-const bucket_count = 2048
+import ./cost_table { CostTable, unreached }
+import ./frontier { Cost, Frontier, ring_size }
+import ./geometry { Point, Window, are_neighbors, is_chain, joins, neighbors, stays_in }
+import ./picture { Picture }
 
 // These make each kind of step take about as long as visiting a pixel does.
-const cells_cleared_per_step = 8
-const buckets_skipped_per_step = 16
-
-const directions = [(1, 0), (0, 1), (-1, 0), (0, -1), (1, 1), (-1, 1), (-1, -1), (1, -1)]
+const cells_prepared_per_step = 8
+const levels_tried_per_step = 16
 
 pub type Steps = Int where it >= 0
 
 pub type Search {
   pub readonly picture: Picture,
-  pub readonly window: Window,
   pub readonly start: Point,
+  costs: CostTable,
 
-  // The cost of the best route so far to each pixel. Filling this for a large window would hold up
-  // a frame, so it starts empty, and the search's first steps fill it.
-  costs: List<Int>,
-
-  // The pixels to visit, by their cost. One that has since got cheaper is also left in its old
-  // place.
-  buckets: List<List<Point>>,
+  // A pixel that has got cheaper since it was added is also left here at its old cost.
+  frontier: Frontier,
 
   // The cost that's being visited. Every cost up to this one is final.
-  level: Int,
-} where buckets.size == bucket_count
+  level: Cost,
+}
+  claim @picture.bounds.covers(@costs.window) and @costs.window.has(@start)
+  claim if @costs.is_ready() {
+    @costs.cost(@start) == 0
+  } else {
+    @level == 0 and every point: Point { @costs.cost(point) == unreached }
+  }
+  claim overlooks_nothing(@picture, @costs, @frontier, @level)
 
 pub fn Search.new(picture: Picture, window: Window, start: Point) -> Search {
   require picture.bounds.covers(window), window.has(start)
+  claim identical(result.picture, picture) and result.window() == window and result.start == start
 
-  var costs = List<Int>(), buckets = List.filled(bucket_count, List<Point>())
-  costs.reserve(window.area())
-  buckets[0].push(start)
-  Search { picture, window, start, costs, buckets, level: 0 }
+  Search { picture, start, costs: CostTable.new(window), frontier: Frontier.new(), level: 0 }
 }
+
+pub fn Search.window(self) -> Window { @costs.window }
 
 // Whether the cheapest route to goal is known.
 pub fn Search.has_reached(self, goal: Point) -> Bool {
-  @window.has(goal) and @is_cleared() and @cost_at(goal) <= @level
+  @window().has(goal) and @costs.is_ready() and @costs.get(goal) <= @level
 }
 
 // Searches until it has reached goal or the budget is spent, and returns the steps that it took.
 pub fn Search.advance(edit self, goal: Point, budget: Steps) -> Steps {
-  require @window.has(goal)
+  require @window().has(goal)
+  claim result == budget or (result < budget and @has_reached(goal))
+  claim @has_task_of(old self)
 
   for taken in 0..budget {
+    invariant @has_task_of(old self)
+
     if @has_reached(goal) { return taken }
     @step()
   }
@@ -68,25 +69,45 @@ pub fn Search.advance(edit self, goal: Point, budget: Steps) -> Steps {
 // far past goal the search has gone.
 pub fn Search.route_to(self, goal: Point) -> List<Point> {
   require @has_reached(goal)
+  claim joins(result, @start, goal) and stays_in(result, @window())
+  claim @picture.is_cheapest(result, @window())
 
-  var route: List<Point> = [goal], at = goal
+  var backward: List<Point> = [goal], at = goal
   while at != @start {
-    at = @pixel_before(at, goal) else panic("a pixel gets its cost from one of its neighbors")
-    route.push(at)
+    invariant joins(backward, goal, at) and stays_in(backward, @window())
+    invariant @costs.cost(at) + @picture.route_cost(backward.reversed()) <= @costs.cost(goal)
+
+    before = @pixel_before(at, goal) else panic("a pixel gets its cost from one of its neighbors")
+    proof cost_of_first_step(@picture, before, backward.reversed())
+    prove (backward + [before]).reversed() == [before] + backward.reversed()
+    at = before
+    backward.push(at)
   }
 
-  route.reverse()
+  route = backward.reversed()
+  prove every other: List<Point> {
+    if joins(other, @start, goal) and stays_in(other, @window()) {
+      @costs.cost(goal) <= @picture.route_cost(other)
+    }
+  } by {
+    no_route_is_cheaper(self, other)
+  }
+
   route
 }
 
 // A neighbor from which a cheapest route comes to point. Of several, it picks the one nearest to
 // the line from the start to goal, so that a route across flat ground is straight and not a dogleg.
 fn Search.pixel_before(self, point: Point, goal: Point) -> Point? {
+  proved require @costs.is_ready() and @window().has(point)
+  claim if result is some(from) { @leads_to(from, point) }
+
   var best: Point? = none
-  for (across, down) in directions {
-    from = Point { x: point.x + across, y: point.y + down }
-    if not @window.has(from) { continue }
-    if @cost_at(from) > @cost_at(point) - step_cost(@picture.toll(from), from, point) { continue }
+  for from in neighbors(point) {
+    invariant if best is some(rival) { @leads_to(rival, point) }
+
+    if not @window().has(from) { continue }
+    if @costs.get(from) > @costs.get(point) - @picture.step_cost(from, point) { continue }
     if best is some(rival) and detour(rival, @start, goal) <= detour(from, @start, goal) {
       continue
     }
@@ -102,44 +123,146 @@ fn detour(point: Point, a: Point, b: Point) -> Int {
   ((point.x - a.x) * (b.y - a.y) - (point.y - a.y) * (b.x - a.x)).abs()
 }
 
-fn Search.is_cleared(self) -> Bool { @costs.size == @window.area() }
-fn Search.cost_at(self, point: Point) -> Int { @costs[@window.index_of(point)] }
-
-// One unit of the budget. It takes a bounded time, whatever the window's size.
+// One unit of the budget. Its work doesn't grow with the window's size.
 fn Search.step(edit self) {
-  if not @is_cleared() {
-    @clear_cells()
-  } else if @buckets[@level % bucket_count].is_empty() {
-    @skip_empty_buckets()
-  } else {
-    @visit_next()
+  claim @has_task_of(old self)
+
+  if not @costs.is_ready() {
+    @costs.prepare(cells_prepared_per_step)
+    if @costs.is_ready() {
+      @costs.set(@start, 0)
+      @frontier.push(@start, 0)
+    }
+
+    return
   }
-}
 
-fn Search.clear_cells(edit self) {
-  @costs.grow_by(min(cells_cleared_per_step, @window.area() - @costs.size), unreached)
-  if @is_cleared() { @costs[@window.index_of(@start)] = 0 }
-}
+  for _ in 0..levels_tried_per_step {
+    invariant @has_task_of(old self) and identical(@costs, old @costs)
+    invariant overlooks_nothing(@picture, @costs, @frontier, @level)
 
-fn Search.skip_empty_buckets(edit self) {
-  for _ in 0..buckets_skipped_per_step {
-    if not @buckets[@level % bucket_count].is_empty() { return }
+    if @frontier.pop(@level) is some(point) {
+      // At any other cost, it has been visited already by a cheaper route.
+      if @costs.window.has(point) and @costs.get(point) == @level {
+        visit(@picture, edit @costs, edit @frontier, point, @level)
+      }
+
+      return
+    }
+
     @level += 1
   }
 }
 
-fn Search.visit_next(edit self) {
-  from = @buckets[@level % bucket_count].pop() else panic("the bucket isn't empty")
-  if @cost_at(from) < @level { return }  // It has been visited already, by a cheaper route.
+// Offers each of a pixel's neighbors a route through it.
+fn visit(
+  picture: Picture,
+  edit costs: CostTable,
+  edit frontier: Frontier,
+  from: Point,
+  level: Cost,
+) {
+  proved require costs.is_ready() and picture.bounds.covers(costs.window)
+  proved require costs.window.has(from) and costs.cost(from) == level
+  claim costs.is_ready() and costs.window == old costs.window
+  claim is_visited(picture, costs, from)
+  claim has_only_improved(old costs, old frontier, costs, frontier, level)
 
-  toll = @picture.toll(from)
-  for (across, down) in directions {
-    to = Point { x: from.x + across, y: from.y + down }
-    if not @window.has(to) { continue }
-    cost = @level + step_cost(toll, from, to)
-    if cost < @cost_at(to) {
-      @costs[@window.index_of(to)] = cost
-      @buckets[cost % bucket_count].push(to)
+  around = neighbors(from)
+  for i, to in around {
+    invariant costs.is_ready() and costs.window == old costs.window
+    invariant has_only_improved(old costs, old frontier, costs, frontier, level)
+    invariant every done in around[..i] {
+      if costs.window.has(done) { costs.cost(done) <= level + picture.price(from, done) }
     }
+
+    if not costs.window.has(to) { continue }
+    cost = level + picture.step_cost(from, to)
+    if cost < costs.get(to) {
+      costs.set(to, cost)
+      frontier.push(to, cost)
+    }
+  }
+}
+
+// The rest is for the proof, and is never compiled.
+
+pub spec fn Search.has_task_of(self, other: Search) -> Bool {
+  identical(@picture, other.picture)
+    and @costs.window == other.costs.window
+    and @start == other.start
+}
+
+// Each pixel has either been visited at its present cost, or is waiting for that.
+spec fn overlooks_nothing(
+  picture: Picture,
+  costs: CostTable,
+  frontier: Frontier,
+  level: Int,
+) -> Bool {
+  every point: Point {
+    is_visited(picture, costs, point) or is_waiting(frontier, level, point, costs.cost(point))
+  }
+}
+
+// No neighbor would be cheaper by way of this pixel.
+spec fn is_visited(picture: Picture, costs: CostTable, from: Point) -> Bool {
+  every to: Point {
+    if are_neighbors(from, to) and costs.window.has(from) and costs.window.has(to) {
+      costs.cost(to) <= costs.cost(from) + picture.price(from, to)
+    }
+  }
+}
+
+spec fn is_waiting(frontier: Frontier, level: Int, point: Point, cost: Int) -> Bool {
+  level <= cost < level + ring_size and frontier.holds(point, cost)
+}
+
+// Nothing has left the frontier, and each pixel whose cost changed got cheaper and joined it.
+spec fn has_only_improved(
+  costs_before: CostTable,
+  frontier_before: Frontier,
+  costs: CostTable,
+  frontier: Frontier,
+  level: Int,
+) -> Bool {
+  every point: Point {
+    (before, now) = (costs_before.cost(point), costs.cost(point))
+    if now == before {
+      if is_waiting(frontier_before, level, point, now) { is_waiting(frontier, level, point, now) }
+    } else {
+      level < now < before and is_waiting(frontier, level, point, now)
+    }
+  }
+}
+
+spec fn Search.leads_to(self, from: Point, to: Point) -> Bool {
+  are_neighbors(from, to)
+    and @costs.window.has(from)
+    and @costs.cost(from) + @picture.price(from, to) <= @costs.cost(to)
+}
+
+// A route either goes through visited pixels alone, and costs at least what the table says, or it
+// meets one that's waiting, and costs at least the level.
+proof fn no_route_is_cheaper(search: Search, route: [Point]) {
+  require search.costs.is_ready()
+  require route.size > 0,
+    route[0] == search.start,
+    is_chain(route),
+    stays_in(route, search.costs.window)
+  claim search.picture.route_cost(route)
+    >= min(search.costs.cost(route[route.size - 1]), search.level)
+
+  if route.size > 1 { no_route_is_cheaper(search, route[..route.size - 1]) }
+}
+
+proof fn cost_of_first_step(picture: Picture, first: Point, rest: [Point]) {
+  require rest.size > 0
+  claim picture.route_cost([first] + rest)
+    == picture.price(first, rest[0]) + picture.route_cost(rest)
+
+  if rest.size > 1 {
+    cost_of_first_step(picture, first, rest[..rest.size - 1])
+    prove ([first] + rest)[..rest.size] == [first] + rest[..rest.size - 1]
   }
 }

@@ -62,9 +62,10 @@ test "a route across flat ground is straight" {
   expect search.finish(at(6, 2)).map(point => point.y) == [0, 0, 1, 1, 1, 2, 2]
 }
 
-test "even clearing a window comes out of the budget" {
+test "even preparing a window comes out of the budget" {
   picture = draw(100, 100, (_, _) => 90)
   var search = Search.new(picture, picture.bounds, at(0, 0))
-  expect search.advance(at(1, 1), 0) == 0 and search.costs.is_empty()
-  expect search.advance(at(1, 1), 3) == 3 and search.costs.size == 24
+  expect search.advance(at(0, 0), 0) == 0
+  expect search.advance(at(0, 0), 1249) == 1249 and not search.has_reached(at(0, 0))
+  expect search.advance(at(0, 0), 1000) == 1
 }
