@@ -6,11 +6,11 @@
 
 pub module
 
-import ./src/anchored { Anchored }
-import ./src/geometry { straight_line }
+import ./src/geometry { is_chain, joins, stays_in, straight_line }
 import ./src/mask
+import ./src/outline { Outline, Route }
 import ./src/picture
-import ./src/router { Route, Router }
+import ./src/router { Router }
 import ./src/search
 import ./src/steadiness { Steadiness }
 
@@ -50,31 +50,54 @@ type Event = move(Aim) | click(Aim) | close(Mode) | back_up
 pub type Lasso {
   router: Router,
   auto_anchors: AutoAnchors?,
-  fixed: Anchored = Anchored.new(),
-
-  // The route from the last anchor to the pointer, as of the events that have been handled.
-  live: Route = Route { points: [] },
+  traced: Outline,  // This is as of the events that have been handled.
   steadiness: Steadiness = Steadiness.new(),
-
   events: Deque<Event> = Deque(),
 
   // Where the newest event left the pointer, whether or not that has been handled.
   pointer: Aim = Aim { point: Point { x: 0, y: 0 }, mode: :cling },
 }
+  claim @traced.bounds == @router.picture.bounds and @traced.bounds.has(@pointer.point)
+  claim every event in @events {
+    if event is :move(aim) | :click(aim) { @traced.bounds.has(aim.point) }
+  }
+
+  claim if @traced.live.window is some(window) { @router.is_best(@traced.live.points, window) }
+  claim match @events.last() {
+    some(:move(aim)) | some(:click(aim)) => aim == @pointer
+    some(:close(_)) => true
+    some(:back_up) => false
+    none => has_arrived(@traced, @pointer)
+  }
+
+  // Each `back_up` can take away one anchor, and nothing else touches what's anchored.
+  claim every pub method { @traced.keeps(old @traced, (old self).lasting_anchors()) }
+  claim every pub method except [back_up] { @lasting_anchors() >= (old self).lasting_anchors() }
+  claim every pub method { @router.has_setup_of(old @router) }
 
 pub fn Lasso.new(picture: Picture, options: Options = Options {}) -> Lasso {
-  Lasso { router: Router.new(picture, options.margin), auto_anchors: options.auto_anchors }
+  claim identical(result.router.picture, picture) and result.router.margin == options.margin
+
+  Lasso {
+    router: Router.new(picture, options.margin),
+    auto_anchors: options.auto_anchors,
+    traced: Outline.new(picture.bounds),
+  }
 }
 
 // The pointer has moved. Here and in `click`, a point outside the picture means its nearest pixel.
 pub fn Lasso.move_to(edit self, point: Point, mode: Mode = :cling) {
-  @pointer = Aim { point: @bounds().nearest(point), mode }
+  claim @pointer == Aim { point: @router.picture.bounds.nearest(point), mode }
+
+  @pointer = Aim { point: @traced.bounds.nearest(point), mode }
   @events.push_back(:move(@pointer))
 }
 
 // Anchors the route to point. The first click starts the outline.
 pub fn Lasso.click(edit self, point: Point, mode: Mode = :cling) {
-  @pointer = Aim { point: @bounds().nearest(point), mode }
+  claim @pointer == Aim { point: @router.picture.bounds.nearest(point), mode }
+
+  @pointer = Aim { point: @traced.bounds.nearest(point), mode }
   @events.push_back(:click(@pointer))
 }
 
@@ -85,14 +108,23 @@ pub fn Lasso.close(edit self, mode: Mode = :cling) { @events.push_back(:close(mo
 // Removes the last anchor and the stretch that led to it. The route to the pointer then starts from
 // the anchor before. Without its first anchor, the outline is empty again.
 pub fn Lasso.back_up(edit self) {
+  claim @lasting_anchors() == (old self).lasting_anchors() - 1
+
   @events.push_back(:back_up)
   @events.push_back(:move(@pointer))
 }
 
 // Works on the waiting events for at most budget steps, and returns how many it took.
 pub fn Lasso.work(edit self, budget: Steps) -> ignorable Steps {
+  claim result == budget or (result < budget and @is_caught_up())
+
   var left: Steps = budget
   while left > 0 and @events.first() is some(event) {
+    invariant @router.has_setup_of(old @router)
+    invariant @lasting_anchors() >= (old self).lasting_anchors()
+    invariant @traced.keeps(old @traced, (old self).lasting_anchors())
+    decreases left
+
     if @handle(event, edit left) { @events.pop_front() }
   }
 
@@ -101,7 +133,13 @@ pub fn Lasso.work(edit self, budget: Steps) -> ignorable Steps {
 
 // Handles all the waiting events, however long that takes.
 pub fn Lasso.catch_up(edit self) {
-  while not @is_caught_up() { @work(Int.max_value()) }
+  while not @is_caught_up() {
+    invariant @router.has_setup_of(old @router)
+    invariant @lasting_anchors() >= (old self).lasting_anchors()
+    invariant @traced.keeps(old @traced, (old self).lasting_anchors())
+
+    @work(Int.max_value())
+  }
 }
 
 // Whether every event has been handled, so that the search has finished.
@@ -110,97 +148,130 @@ pub fn Lasso.is_caught_up(self) -> Bool { @events.is_empty() }
 // The whole chain of pixels from the first anchor to the pointer. Until the lasso has caught up, a
 // straight line stands in for the part that it hasn't found yet.
 pub fn Lasso.outline(self) -> List<Point> {
-  tip = @live.points.last() else return []
-  if @fixed.is_closed { return @fixed.points }
-  @fixed.points + @live.points[1..] + straight_line(tip, @pointer.point)[1..]
+  claim is_chain(result) and stays_in(result, @router.picture.bounds)
+  claim @anchored().is_prefix_of(result)
+
+  // A finished search gives a cheapest route from the last anchor to the pointer.
+  claim if @is_caught_up() and not @is_closed() and @pointer.mode == :cling and result.size > 0 {
+    route = result[@anchored().size - 1..]
+    route.last() == @pointer.point
+      and (route.size == 1 or @window() is some(window) and @router.is_best(route, window))
+  }
+
+  @traced.points_to(@pointer.point)
 }
 
 // The part of the outline that's fixed, from the first anchor to the last.
-pub fn Lasso.anchored(self) -> [Point] { @fixed.points }
+pub fn Lasso.anchored(self) -> [Point] { @traced.anchored }
 
-pub fn Lasso.anchors(self) -> List<Point> { @fixed.anchors() }
+pub fn Lasso.anchors(self) -> List<Point> { @traced.anchors() }
 
 // The window that the route from the last anchor was chosen in, or none if it took no search.
-pub fn Lasso.window(self) -> Window? { @live.window }
+pub fn Lasso.window(self) -> Window? { @traced.live.window }
 
 // Whether the outline has been closed, and no `back_up` is waiting to open it.
-pub fn Lasso.is_closed(self) -> Bool { @fixed.is_closed and not @events.has(:back_up) }
+pub fn Lasso.is_closed(self) -> Bool { @traced.is_closed and not @events.has(:back_up) }
 
 // The outline and all that it encloses, or none if it isn't closed yet.
 pub fn Lasso.mask(self) -> Mask? {
-  if @is_closed() { mask.fill(@bounds(), @fixed.points) } else { none }
+  if @is_closed() { mask.fill(@traced.bounds, @traced.anchored) } else { none }
 }
-
-fn Lasso.bounds(self) -> Window { @router.picture.bounds }
 
 // Returns false if the event has to be handled again, as when the budget runs out.
 fn Lasso.handle(edit self, event: Event, edit budget: Steps) -> Bool {
-  anchor = @fixed.points.last() else {
-    budget -= 1
-    if event is :click(aim) { @anchor([aim.point]) }
-    return true
+  proved require budget > 0 and @events.first() == event
+  claim budget < old budget and identical(@events, old @events) and @pointer == old @pointer
+  claim @router.has_setup_of(old @router)
+  claim @traced.keeps(old @traced, old @traced.ends.size - Int(event == :back_up))
+  claim if result {
+    match event {
+      :move(aim) | :click(aim) => has_arrived(@traced, aim)
+      :close(_) => @traced.is_closed or @traced.anchored.is_empty()
+      :back_up => true
+    }
+  } else {
+    event != :back_up
   }
 
   match event {
     :back_up => {
       budget -= 1
-      @fixed.remove_last()
-      @restart_live()
+      @traced.back_up()
     }
-    _ if @fixed.is_closed => budget -= 1
+    :click(aim) if @traced.anchored.is_empty() => {
+      budget -= 1
+      @traced.start(aim.point)
+    }
+    _ if @traced.anchored.is_empty() or @traced.is_closed => budget -= 1
     :move(aim) => {
-      @live = @route(anchor, aim, edit budget) else return false
-      if aim.mode == :straight {
-        @steadiness = Steadiness.new()
-      } else if @anchor_steady_stretch() {
-        return false  // The new anchor has its own window, so the rest needs a new search.
-      }
+      if not @route_to(aim, edit budget) { return false }
+
+      // A new anchor has its own window, so the rest of the route then needs a new search.
+      if aim.mode == :cling { return not @anchor_steady_stretch() }
     }
     :click(aim) => {
-      route = @route(anchor, aim, edit budget) else return false
+      if not @route_to(aim, edit budget) { return false }
 
       // A second click in the same place adds no anchor.
-      if route.points.size > 1 { @anchor(route.points) } else { @restart_live() }
+      if @traced.live.points.size > 1 { @traced.anchor(@traced.live.points.size - 1) }
     }
     :close(mode) => {
-      route = @route(anchor, Aim { point: @fixed.points[0], mode }, edit budget) else return false
-      @fixed.close(route.points)
-      @restart_live()
+      if not @route_to(Aim { point: @traced.anchored[0], mode }, edit budget) { return false }
+      @traced.close()
     }
   }
 
+  // Only a run of moves that cling can show that a route is steady.
+  @steadiness = Steadiness.new()
   true
 }
 
-fn Lasso.route(edit self, anchor: Point, aim: Aim, edit budget: Steps) -> Route? {
-  match aim.mode {
-    :cling => @router.route(anchor, aim.point, edit budget)
+// Makes the live route end at aim, or returns false if the budget runs out first.
+fn Lasso.route_to(edit self, aim: Aim, edit budget: Steps) -> Bool {
+  proved require budget > 0 and not @is_caught_up()
+  proved require @traced.anchored.size > 0 and @traced.bounds.has(aim.point)
+  claim budget < old budget and identical(@events, old @events) and @pointer == old @pointer
+  claim @router.has_setup_of(old @router)
+  claim @traced.anchored == old @traced.anchored and @traced.ends == old @traced.ends
+  claim @traced.is_closed == old @traced.is_closed
+  claim if result { has_arrived(@traced, aim) }
+
+  anchor = @traced.anchored[@traced.anchored.size - 1]
+  route = match aim.mode {
+    :cling => @router.route(anchor, aim.point, edit budget) else return false
     :straight => {
       budget -= 1
       Route { points: straight_line(anchor, aim.point) }
     }
   }
+
+  @traced.follow(route)
+  true
 }
 
 // Anchors as much of the live route as has stopped changing, and returns whether there was any.
 fn Lasso.anchor_steady_stretch(edit self) -> Bool {
+  proved require not @is_caught_up() and @traced.anchored.size > 0 and not @traced.is_closed
+
   rule = @auto_anchors else return false
-  @steadiness.observe(@live.points)
+  @steadiness.observe(@traced.live.points)
   end = @steadiness.last_steady(rule.steady_for) else return false
   if end < rule.min_stretch { return false }
 
-  @fixed.add(@live.points[..=end])
-  @live = Route { points: copy @live.points[end..] }
+  @traced.anchor(end)
   @steadiness.start_at(end)
   true
 }
 
-fn Lasso.anchor(edit self, stretch: [Point]) {
-  @fixed.add(stretch)
-  @restart_live()
+// The number of anchors that the waiting events can't remove.
+spec fn Lasso.lasting_anchors(self) -> Int {
+  @traced.ends.size - @events.items().count(event => event == :back_up)
 }
 
-fn Lasso.restart_live(edit self) {
-  @live = Route { points: @fixed.points.last_items(1) }
-  @steadiness = Steadiness.new()
+// Whether the live route, if one is on show, ends at aim and was searched for if it had to be.
+spec fn has_arrived(traced: Outline, aim: Aim) -> Bool {
+  live = traced.live
+  if traced.is_closed or live.points.is_empty() { return true }
+  live.points.last() == aim.point
+    and (aim.mode == :straight or live.points.size == 1 or live.window is not none)
 }

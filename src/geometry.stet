@@ -56,6 +56,7 @@ pub inline fn neighbors(point: Point) -> [Point; 8] {
 pub fn straight_line(from: Point, to: Point) -> List<Point> {
   claim joins(result, from, to)
   claim every point in result { is_between(point, from, to) }
+  claim if from == to { result.size == 1 }
 
   across = (to.x - from.x).abs()
   down = (to.y - from.y).abs()

@@ -1,15 +1,14 @@
 // Chooses the window for each route, and keeps the search going from one call to the next.
 
-import ./geometry { Point, Window }
+import ./geometry { Point, Window, joins, stays_in }
+import ./outline { Route }
 import ./picture { Picture }
 import ./search { Search, Steps }
 
 pub type Margin = Int where it >= 1
 
-// window is where the route was searched for, and is none if it wasn't.
-pub data Route { points: List<Point>, window: Window? = none }
-
 pub type Router { pub readonly picture: Picture, pub readonly margin: Margin, search: Search? }
+  claim if @search is some(search) { identical(search.picture, @picture) }
 
 pub fn Router.new(picture: Picture, margin: Margin) -> Router {
   Router { picture, margin, search: none }
@@ -18,6 +17,9 @@ pub fn Router.new(picture: Picture, margin: Margin) -> Router {
 // The window that's searched for a route. It depends on nothing but the route's ends.
 pub fn Router.window(self, from: Point, to: Point) -> Window {
   require @picture.bounds.has(from), @picture.bounds.has(to)
+  claim @picture.bounds.covers(result) and result.has(from) and result.has(to)
+  claim has_margin(result, from, @margin, @picture.bounds)
+    and has_margin(result, to, @margin, @picture.bounds)
 
   bounds = @picture.bounds
   Window {
@@ -42,6 +44,15 @@ fn reach(distance: Int, margin: Margin, room: Size) -> Size {
 // returns none, and a call for the same route carries on from there.
 pub fn Router.route(edit self, from: Point, to: Point, edit budget: Steps) -> Route? {
   require @picture.bounds.has(from), @picture.bounds.has(to)
+  proved require budget > 0
+  claim @has_setup_of(old self)
+  claim budget < old budget and (result is not none or budget == 0)
+  claim if result is some(route) {
+    joins(route.points, from, to)
+      and stays_in(route.points, @picture.bounds)
+      and route.window is some(window)
+      and @is_best(route.points, window)
+  }
 
   window = @window(from, to)
   if not (@search is some(last) and last.start == from and last.window() == window) {
@@ -54,4 +65,23 @@ pub fn Router.route(edit self, from: Point, to: Point, edit budget: Steps) -> Ro
 
   budget -= 1  // Reading the route out is a step too.
   Route { points: search.route_to(to), window }
+}
+
+pub spec fn Router.has_setup_of(self, other: Router) -> Bool {
+  identical(@picture, other.picture) and @margin == other.margin
+}
+
+// Whether route is the cheapest in a window that leaves the margin around both of its ends.
+pub spec fn Router.is_best(self, route: [Point], window: Window) -> Bool {
+  route.size > 0
+    and @picture.is_cheapest(route, window)
+    and has_margin(window, route[0], @margin, @picture.bounds)
+    and has_margin(window, route[route.size - 1], @margin, @picture.bounds)
+}
+
+spec fn has_margin(window: Window, point: Point, margin: Int, bounds: Window) -> Bool {
+  window.left <= max(point.x - margin, bounds.left)
+    and window.right >= min(point.x + margin, bounds.right)
+    and window.top <= max(point.y - margin, bounds.top)
+    and window.bottom >= min(point.y + margin, bounds.bottom)
 }

@@ -13,9 +13,12 @@ pub type Steadiness { route: List<Watched> }
 
 pub fn Steadiness.new() -> Steadiness { Steadiness { route: [] } }
 
+pub spec fn Steadiness.size(self) -> Int { @route.size }
+
 // Takes note of the newest route, which ends at the pointer.
 pub fn Steadiness.observe(edit self, route: [Point]) {
   require route.size > 0
+  claim @size() == route.size
 
   var unchanged = 0
   while unchanged < min(route.size, @route.size) and @route[unchanged].point == route[unchanged] {
@@ -35,6 +38,8 @@ pub fn Steadiness.observe(edit self, route: [Point]) {
 
 // The position in the newest route of its last steady pixel.
 pub fn Steadiness.last_steady(self, distance: Int) -> Size? {
+  claim if result is some(position) { position < @size() }
+
   pointer = (try @route.last()).point
   @route.find_last_where(
     watched => steps_between(watched.point, pointer) - watched.nearest >= distance
