@@ -3,6 +3,8 @@
 // This is Dijkstra's algorithm. It doesn't depend on the goal, so one search serves the pointer for
 // as long as it stays in the window.
 
+part search_proof
+
 import ./cost_table { CostTable, unreached }
 import ./frontier { Cost, Frontier, ring_size }
 import ./geometry { Point, Window, are_neighbors, is_chain, joins, neighbors, stays_in }
@@ -32,6 +34,7 @@ pub type Search {
     @level == 0 and every point: Point { @costs.cost(point) == unreached }
   }
   claim overlooks_nothing(@picture, @costs, @frontier, @level)
+  claim has_real_costs(@picture, @costs, @start)
 
 pub fn Search.new(picture: Picture, window: Window, start: Point) -> Search {
   require picture.bounds.covers(window), window.has(start)
@@ -71,11 +74,15 @@ pub fn Search.route_to(self, goal: Point) -> List<Point> {
   require @has_reached(goal)
   claim joins(result, @start, goal) and stays_in(result, @window())
   claim @picture.is_cheapest(result, @window())
+  claim @is_traced(result, goal)
 
   var backward: List<Point> = [goal], at = goal
   while at != @start {
     invariant joins(backward, goal, at) and stays_in(backward, @window())
     invariant @costs.cost(at) + @picture.route_cost(backward.reversed()) <= @costs.cost(goal)
+    invariant @costs.cost(at) <= @costs.cost(goal)
+    invariant every i in 1..backward.size { @is_traced_step(backward[i], backward[i - 1], goal) }
+    decreases @costs.cost(at)
 
     before = @pixel_before(at, goal) else panic("a pixel gets its cost from one of its neighbors")
     proof cost_of_first_step(@picture, before, backward.reversed())
@@ -100,27 +107,37 @@ pub fn Search.route_to(self, goal: Point) -> List<Point> {
 // the line from the start to goal, so that a route across flat ground is straight and not a dogleg.
 fn Search.pixel_before(self, point: Point, goal: Point) -> Point? {
   proved require @costs.is_ready() and @window().has(point)
-  claim if result is some(from) { @leads_to(from, point) }
+  claim if point != @start and @has_reached(point) { result is not none }
+  claim if result is some(from) {
+    @is_first_choice(from, point, goal)
+  } else {
+    every from: Point { not leads_to(@picture, @costs, from, point) }
+  }
 
   var best: Point? = none
-  for from in neighbors(point) {
-    invariant if best is some(rival) { @leads_to(rival, point) }
+  around = neighbors(point)
+  for i, from in around {
+    invariant if best is some(rival) { leads_to(@picture, @costs, rival, point) }
+    invariant every done in around[..i] {
+      if leads_to(@picture, @costs, done, point) {
+        best is some(rival) and ranks_first(rival, done, @start, goal)
+      }
+    }
 
     if not @window().has(from) { continue }
     if @costs.get(from) > @costs.get(point) - @picture.step_cost(from, point) { continue }
-    if best is some(rival) and detour(rival, @start, goal) <= detour(from, @start, goal) {
-      continue
-    }
-
+    if best is some(rival) and rank(rival, @start, goal) <= rank(from, @start, goal) { continue }
     best = from
   }
 
   best
 }
 
-// This is proportional to point's distance from the line through a and b.
-fn detour(point: Point, a: Point, b: Point) -> Int {
-  ((point.x - a.x) * (b.y - a.y) - (point.y - a.y) * (b.x - a.x)).abs()
+// Orders pixels by their distance from the line through a and b, and then by their place.
+fn rank(point: Point, a: Point, b: Point) -> (Int, Int, Int) {
+  claim result.0 == detour(point, a, b) and result.1 == point.y and result.2 == point.x
+
+  (((point.x - a.x) * (b.y - a.y) - (point.y - a.y) * (b.x - a.x)).abs(), point.y, point.x)
 }
 
 // One unit of the budget. Its work doesn't grow with the window's size.
@@ -167,11 +184,18 @@ fn visit(
   claim costs.is_ready() and costs.window == old costs.window
   claim is_visited(picture, costs, from)
   claim has_only_improved(old costs, old frontier, costs, frontier, level)
+  claim every to: Point {
+    costs.cost(to) == (old costs).cost(to) or leads_to(picture, costs, from, to)
+  }
 
   around = neighbors(from)
   for i, to in around {
     invariant costs.is_ready() and costs.window == old costs.window
     invariant has_only_improved(old costs, old frontier, costs, frontier, level)
+    invariant every other: Point {
+      costs.cost(other) == (old costs).cost(other) or leads_to(picture, costs, from, other)
+    }
+
     invariant every done in around[..i] {
       if costs.window.has(done) { costs.cost(done) <= level + picture.price(from, done) }
     }
@@ -185,84 +209,17 @@ fn visit(
   }
 }
 
-// The rest is for the proof, and is never compiled.
+// Two searches with the same task give the same route, however far each has gone and in whatever
+// pieces. So the budget can't affect a finished search's route.
+pub proof fn finished_searches_agree(a: Search, b: Search, goal: Point) {
+  require a.has_task_of(b), a.has_reached(goal), b.has_reached(goal)
+  claim a.route_to(goal) == b.route_to(goal)
+
+  traced_routes_agree(a, b, a.route_to(goal), b.route_to(goal), goal)
+}
 
 pub spec fn Search.has_task_of(self, other: Search) -> Bool {
   identical(@picture, other.picture)
     and @costs.window == other.costs.window
     and @start == other.start
-}
-
-// Each pixel has either been visited at its present cost, or is waiting for that.
-spec fn overlooks_nothing(
-  picture: Picture,
-  costs: CostTable,
-  frontier: Frontier,
-  level: Int,
-) -> Bool {
-  every point: Point {
-    is_visited(picture, costs, point) or is_waiting(frontier, level, point, costs.cost(point))
-  }
-}
-
-// No neighbor would be cheaper by way of this pixel.
-spec fn is_visited(picture: Picture, costs: CostTable, from: Point) -> Bool {
-  every to: Point {
-    if are_neighbors(from, to) and costs.window.has(from) and costs.window.has(to) {
-      costs.cost(to) <= costs.cost(from) + picture.price(from, to)
-    }
-  }
-}
-
-spec fn is_waiting(frontier: Frontier, level: Int, point: Point, cost: Int) -> Bool {
-  level <= cost < level + ring_size and frontier.holds(point, cost)
-}
-
-// Nothing has left the frontier, and each pixel whose cost changed got cheaper and joined it.
-spec fn has_only_improved(
-  costs_before: CostTable,
-  frontier_before: Frontier,
-  costs: CostTable,
-  frontier: Frontier,
-  level: Int,
-) -> Bool {
-  every point: Point {
-    (before, now) = (costs_before.cost(point), costs.cost(point))
-    if now == before {
-      if is_waiting(frontier_before, level, point, now) { is_waiting(frontier, level, point, now) }
-    } else {
-      level < now < before and is_waiting(frontier, level, point, now)
-    }
-  }
-}
-
-spec fn Search.leads_to(self, from: Point, to: Point) -> Bool {
-  are_neighbors(from, to)
-    and @costs.window.has(from)
-    and @costs.cost(from) + @picture.price(from, to) <= @costs.cost(to)
-}
-
-// A route either goes through visited pixels alone, and costs at least what the table says, or it
-// meets one that's waiting, and costs at least the level.
-proof fn no_route_is_cheaper(search: Search, route: [Point]) {
-  require search.costs.is_ready()
-  require route.size > 0,
-    route[0] == search.start,
-    is_chain(route),
-    stays_in(route, search.costs.window)
-  claim search.picture.route_cost(route)
-    >= min(search.costs.cost(route[route.size - 1]), search.level)
-
-  if route.size > 1 { no_route_is_cheaper(search, route[..route.size - 1]) }
-}
-
-proof fn cost_of_first_step(picture: Picture, first: Point, rest: [Point]) {
-  require rest.size > 0
-  claim picture.route_cost([first] + rest)
-    == picture.price(first, rest[0]) + picture.route_cost(rest)
-
-  if rest.size > 1 {
-    cost_of_first_step(picture, first, rest[..rest.size - 1])
-    prove ([first] + rest)[..rest.size] == [first] + rest[..rest.size - 1]
-  }
 }
