@@ -120,7 +120,6 @@ pub fn Lasso.work(edit self, budget: Steps) -> ignorable Steps {
 
   var left: Steps = budget
   while left > 0 and @events.first() is some(event) {
-    invariant @router.has_setup_of(old @router)
     invariant @lasting_anchors() >= (old self).lasting_anchors()
     invariant @traced.keeps(old @traced, (old self).lasting_anchors())
     decreases left
@@ -134,7 +133,6 @@ pub fn Lasso.work(edit self, budget: Steps) -> ignorable Steps {
 // Handles all the waiting events, however long that takes.
 pub fn Lasso.catch_up(edit self) {
   while not @is_caught_up() {
-    invariant @router.has_setup_of(old @router)
     invariant @lasting_anchors() >= (old self).lasting_anchors()
     invariant @traced.keeps(old @traced, (old self).lasting_anchors())
 

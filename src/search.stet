@@ -57,8 +57,6 @@ pub fn Search.advance(edit self, goal: Point, budget: Steps) -> Steps {
   claim @has_task_of(old self)
 
   for taken in 0..budget {
-    invariant @has_task_of(old self)
-
     if @has_reached(goal) { return taken }
     @step()
   }
@@ -80,13 +78,11 @@ pub fn Search.route_to(self, goal: Point) -> List<Point> {
   while at != @start {
     invariant joins(backward, goal, at) and stays_in(backward, @window())
     invariant @costs.cost(at) + @picture.route_cost(backward.reversed()) <= @costs.cost(goal)
-    invariant @costs.cost(at) <= @costs.cost(goal)
     invariant every i in 1..backward.size { @is_traced_step(backward[i], backward[i - 1], goal) }
     decreases @costs.cost(at)
 
     before = @pixel_before(at, goal) else panic("a pixel gets its cost from one of its neighbors")
     proof cost_of_first_step(@picture, before, backward.reversed())
-    prove (backward + [before]).reversed() == [before] + backward.reversed()
     at = before
     backward.push(at)
   }
@@ -155,7 +151,6 @@ fn Search.step(edit self) {
   }
 
   for _ in 0..levels_tried_per_step {
-    invariant @has_task_of(old self) and identical(@costs, old @costs)
     invariant overlooks_nothing(@picture, @costs, @frontier, @level)
 
     if @frontier.pop(@level) is some(point) {
@@ -190,11 +185,7 @@ fn visit(
 
   around = neighbors(from)
   for i, to in around {
-    invariant costs.is_ready() and costs.window == old costs.window
     invariant has_only_improved(old costs, old frontier, costs, frontier, level)
-    invariant every other: Point {
-      costs.cost(other) == (old costs).cost(other) or leads_to(picture, costs, from, other)
-    }
 
     invariant every done in around[..i] {
       if costs.window.has(done) { costs.cost(done) <= level + picture.price(from, done) }

@@ -116,8 +116,8 @@ proof fn choices_agree(a: Search, b: Search, from: Point, to: Point) {
   require leads_to(a.picture, a.costs, from, to)
   claim leads_to(b.picture, b.costs, from, to)
 
+  // In b, from is no dearer than it is in a, and to is no cheaper.
   costs_agree(a, b, from)
-  costs_agree(a, b, to)
   costs_agree(b, a, to)
 }
 
@@ -156,8 +156,5 @@ proof fn cost_of_first_step(picture: Picture, first: Point, rest: [Point]) {
   claim picture.route_cost([first] + rest)
     == picture.price(first, rest[0]) + picture.route_cost(rest)
 
-  if rest.size > 1 {
-    cost_of_first_step(picture, first, rest[..rest.size - 1])
-    prove ([first] + rest)[..rest.size] == [first] + rest[..rest.size - 1]
-  }
+  if rest.size > 1 { cost_of_first_step(picture, first, rest[..rest.size - 1]) }
 }
