@@ -18,3 +18,20 @@
 5. A frame never takes more steps than I allowed, and with any budget the lasso catches up in the end.
 6. The lasso only anchors by itself what had stopped changing.
 7. The mask is my outline and what it encloses, and nothing else.
+
+## Other rules
+- A click on the last anchor adds nothing, so a double click takes one `back_up` to undo.
+- A click on the first anchor doesn't close the outline. The caller decides what's near enough, and
+  calls `close`.
+- `close` adds an anchor on top of the first, and does nothing if there's no first. A closed outline
+  ignores moves and clicks.
+- `back_up` waits its turn like any event. If the lasso is behind, the anchor that it removes may be
+  an automatic one that wasn't on show yet.
+- A click, a `back_up` or a straight move starts the watch for steadiness again. So an automatic anchor
+  that was removed only comes back if the pointer goes on away from it.
+- A window extends twice the margin to each side of the anchor, and doubles on a side until the pointer
+  has its margin.
+- Of equally cheap routes, the lasso prefers steps near the straight line to the pointer.
+- The picture's border isn't an edge.
+- The mask has no soft edge, and includes the outline's own pixels. The outline may run on either side
+  of a sharp edge, and cuts one pixel off a sharp corner.
