@@ -1,4 +1,3 @@
-import arrays
 import ./helpers { Sample, at, draw, pixels_of, plain_cost, plain_least_costs }
 
 type Budget = Int where 1 <= it <= 40
@@ -40,7 +39,9 @@ test "neither the budget nor an earlier goal changes a route" (
   budget: Budget,
 ) {
   picture = sample.picture()
-  [start, earlier, goal] = arrays.map(numbers, number => pick(picture.bounds, number))
+  start = pick(picture.bounds, numbers[0])
+  earlier = pick(picture.bounds, numbers[1])
+  goal = pick(picture.bounds, numbers[2])
   var at_once = Search.new(picture, picture.bounds, start)
   var in_pieces = Search.new(picture, picture.bounds, start)
   _ = in_pieces.finish(earlier, budget)
