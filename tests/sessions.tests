@@ -164,3 +164,20 @@ test "there's a mask just when the outline is closed, and it's what that enclose
     }
   }
 }
+
+test "a click where the pointer is anchors just what was on show" (session: Session) {
+  var tool = session.lasso()
+  for action in session.actions() {
+    :click(point, mode) = action else {
+      send(edit tool, action)
+      continue
+    }
+
+    tool.move_to(point, mode)
+    tool.catch_up()
+    shown = tool.outline()
+    tool.click(point, mode)
+    tool.catch_up()
+    if not shown.is_empty() { expect tool.anchored() == shown }
+  }
+}
