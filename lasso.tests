@@ -87,6 +87,16 @@ test "backing up removes one anchor at a time, and finds a new route to the poin
   expect lasso.outline() == [at(3, 4)]
 }
 
+test "a straight live segment is still straight after backing up" {
+  var lasso = Lasso.new(square())
+  lasso.click(at(12, 10))
+  lasso.click(at(20, 10))
+  lasso.move_to(at(29, 27), :straight)
+  lasso.back_up()
+  lasso.catch_up()
+  expect lasso.outline() == List.filled_by(18, i => at(12 + i, 10 + i)) and lasso.window() is none
+}
+
 fn around_square() -> Lasso {
   var lasso = Lasso.new(square())
   for point in [at(20, 10), at(29, 24), at(10, 24)] { lasso.click(point) }
@@ -165,6 +175,26 @@ test "anchors are laid by themselves, on the edge and behind the pointer" {
   expect lasso.anchors() == [at(0, 9), at(24, 9), at(48, 9), at(72, 9)]
   expect lasso.anchored().all(point => point.y == 9)
   expect lasso.outline().last() == at(110, 7)
+}
+
+test "the defaults are those in README.md" {
+  auto_anchors = AutoAnchors { steady_for: 20, min_stretch: 24 }
+  expect Options {} == Options { margin: 32, auto_anchors }
+
+  // A lasso that's given no options has them. Its first window extends twice the margin.
+  var lasso = Lasso.new(horizon())
+  lasso.click(at(0, 9))
+  lasso.move_to(at(1, 9))
+  lasso.catch_up()
+  expect lasso.window()?.right == 2 * 32
+
+  for x in 2..=24 + 20 {
+    expect lasso.anchors() == [at(0, 9)]
+    lasso.move_to(at(x, 9))
+    lasso.catch_up()
+  }
+
+  expect lasso.anchors() == [at(0, 9), at(24, 9)]
 }
 
 test "no anchors are laid when that's turned off, or along a straight segment" {
