@@ -1,53 +1,9 @@
 // Checks the rules in NOTES.md on generated sessions, through the calls that a user has.
 
-import lasso { AutoAnchors, Lasso, Mode, Options, Picture, Point }
+import lasso { Lasso, Picture, Point }
 import random
-import ../src/helpers { Sample, at, pixels_of, plain_cost, plain_is_selected, plain_least_costs }
-
-type Small = Int where 1 <= it <= 3
-type Action = move(Point, Mode) | click(Point, Mode) | close(Mode) | back_up
-
-data Session { sample: Sample, margin: Small, steady_for: Small, min_stretch: Small, seed: u32 }
-
-fn Session.lasso(self) -> Lasso {
-  auto_anchors = AutoAnchors { steady_for: @steady_for, min_stretch: @min_stretch }
-  Lasso.new(@sample.picture(), Options { margin: @margin, auto_anchors })
-}
-
-// These are mostly moves, as a hand's are, since it takes a run of them to lay an anchor. The
-// pointer wanders a little outside the picture too.
-fn Session.actions(self) -> List<Action> {
-  var rng = random.new(@seed), pointer = at(0, 0)
-  List.filled_by(60, i => {
-    pointer = at(
-      (pointer.x + rng.below(9) - 4).clamp(-1, @sample.width),
-      (pointer.y + rng.below(9) - 4).clamp(-1, @sample.height),
-    )
-
-    mode = if rng.below(8) == 0 { Mode.straight } else { Mode.cling }
-    match if i == 0 { 0 } else { rng.below(30) } {
-      0..=2 => Action.click(pointer, mode)
-      3 => Action.close(mode)
-      4..=7 => Action.back_up
-      else => Action.move(pointer, mode)
-    }
-  })
-}
-
-fn send(edit tool: Lasso, action: Action) {
-  match action {
-    :move(point, mode) => tool.move_to(point, mode)
-    :click(point, mode) => tool.click(point, mode)
-    :close(mode) => tool.close(mode)
-    :back_up => tool.back_up()
-  }
-}
-
-fn starts_with(points: [Point], prefix: [Point]) -> Bool {
-  points.first_items(prefix.size) == prefix
-}
-
-fn distance(a: Point, b: Point) -> Int { max((a.x - b.x).abs(), (a.y - b.y).abs()) }
+import ../src/helpers { pixels_of, plain_cost, plain_is_selected, plain_least_costs }
+import ./hand { Session, distance, route_between, send, starts_with }
 
 fn expect_unbroken(tool: Lasso, picture: Picture) {
   outline = tool.outline()
@@ -179,5 +135,29 @@ test "a click where the pointer is anchors just what was on show" (session: Sess
     tool.click(point, mode)
     tool.catch_up()
     if not shown.is_empty() { expect tool.anchored() == shown }
+  }
+}
+
+test "a click or a close that clings anchors a cheapest stretch" (session: Session) {
+  picture = session.sample.picture()
+  var tool = session.lasso()
+  for action in session.actions() {
+    (before, was_closed) = (copy tool.anchored(), tool.is_closed())
+    send(edit tool, action)
+    tool.catch_up()
+    from = before.last() else continue
+    to = match action {
+      :click(point, :cling) if not was_closed => picture.bounds.nearest(point)
+      :close(:cling) if not was_closed => before[0]
+      else => continue
+    }
+
+    // An anchored stretch has no window on show, so another lasso is asked for it.
+    window = route_between(picture, session.margin, from, to, :cling).window()
+      else panic("a route that clings has a window")
+    stretch = tool.anchored()[before.size - 1..]
+    expect stretch.first() == from and stretch.last() == to
+    expect stretch.all(pixel => window.has(pixel))
+    expect plain_cost(picture, stretch) == plain_least_costs(picture, window, from).get(to)
   }
 }

@@ -1,0 +1,61 @@
+// Generates what a person might do with a lasso.
+
+import lasso { AutoAnchors, Lasso, Mode, Options, Picture, Point }
+import random
+import ../src/helpers { Sample, at }
+
+pub type Small = Int where 1 <= it <= 3
+pub type Action = move(Point, Mode) | click(Point, Mode) | close(Mode) | back_up
+
+pub data Session { sample: Sample, margin: Small, steady_for: Small, min_stretch: Small, seed: u32 }
+
+pub fn Session.options(self) -> Options {
+  auto_anchors = AutoAnchors { steady_for: @steady_for, min_stretch: @min_stretch }
+  Options { margin: @margin, auto_anchors }
+}
+
+pub fn Session.lasso(self) -> Lasso { Lasso.new(@sample.picture(), @options()) }
+
+// These are mostly moves, as a hand's are, since it takes a run of them to lay an anchor. The
+// pointer wanders a little outside the picture too.
+pub fn Session.actions(self) -> List<Action> {
+  var rng = random.new(@seed), pointer = at(0, 0)
+  List.filled_by(60, i => {
+    pointer = at(
+      (pointer.x + rng.below(9) - 4).clamp(-1, @sample.width),
+      (pointer.y + rng.below(9) - 4).clamp(-1, @sample.height),
+    )
+
+    mode = if rng.below(8) == 0 { Mode.straight } else { Mode.cling }
+    match if i == 0 { 0 } else { rng.below(30) } {
+      0..=2 => Action.click(pointer, mode)
+      3 => Action.close(mode)
+      4..=7 => Action.back_up
+      else => Action.move(pointer, mode)
+    }
+  })
+}
+
+pub fn send(edit tool: Lasso, action: Action) {
+  match action {
+    :move(point, mode) => tool.move_to(point, mode)
+    :click(point, mode) => tool.click(point, mode)
+    :close(mode) => tool.close(mode)
+    :back_up => tool.back_up()
+  }
+}
+
+// A new lasso that has found this one route, and nothing else.
+pub fn route_between(picture: Picture, margin: Int, from: Point, to: Point, mode: Mode) -> Lasso {
+  var tool = Lasso.new(picture, Options { margin, auto_anchors: none })
+  tool.click(from)
+  tool.move_to(to, mode)
+  tool.catch_up()
+  tool
+}
+
+pub fn starts_with(points: [Point], prefix: [Point]) -> Bool {
+  points.first_items(prefix.size) == prefix
+}
+
+pub fn distance(a: Point, b: Point) -> Int { max((a.x - b.x).abs(), (a.y - b.y).abs()) }
