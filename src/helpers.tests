@@ -10,12 +10,16 @@ pub type Side = Int where 1 <= it <= 12
 pub type Texture = flat | blocks | faint_noise | noise
 pub data Sample { width: Side, height: Side, texture: Texture, seed: u16 }
 
-pub fn Sample.picture(self) -> Picture {
-  var rng = random.new(@seed)
+pub fn Sample.picture(self) -> Picture { @texture.picture(@width, @height, @seed) }
+
+// Whatever its size, a picture of blocks has at most 4 by 4 of them.
+pub fn Texture.picture(self, width: Int, height: Int, seed: Int) -> Picture {
+  var rng = random.new(seed)
   blocks = List.filled_by(16, _ => 100 * rng.below(3))
-  draw(@width, @height, (x, y) => match @texture {
+  side = max(max(width, height).ceil_div(4), 3)
+  draw(width, height, (x, y) => match self {
     :flat => 90
-    :blocks => blocks[y / 3 * 4 + x / 3]
+    :blocks => blocks[y / side * 4 + x / side]
     :faint_noise => rng.below(8)
     :noise => rng.below(256)
   })

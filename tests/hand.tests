@@ -1,6 +1,7 @@
 // Generates what a person might do with a lasso.
 
 import lasso { AutoAnchors, Lasso, Mode, Options, Picture, Point }
+import math { tau }
 import random
 import ../src/helpers { Sample, at }
 
@@ -32,6 +33,27 @@ pub fn Session.actions(self) -> List<Action> {
       3 => Action.close(mode)
       4..=7 => Action.back_up
       else => Action.move(pointer, mode)
+    }
+  })
+}
+
+// A hand that goes once around a picture of 300 by 200, in long runs of moves.
+pub fn long_walk(seed: Int) -> List<Action> {
+  var rng = random.new(seed)
+  List.filled_by(101, i => {
+    angle = tau * F64(i) / 100.0
+    pointer = at(
+      (145.0 + 140.0 * angle.cos()).to_int_clamped(0, 300) + rng.below(11),
+      (95.0 + 90.0 * angle.sin()).to_int_clamped(0, 200) + rng.below(11),
+    )
+
+    match i {
+      0 | 30 => Action.click(pointer, :cling)
+      50 | 51 | 72 => Action.back_up
+      70 | 71 => Action.move(pointer, :straight)
+      73 => Action.click(pointer, :straight)
+      100 => Action.close(:cling)
+      else => Action.move(pointer, :cling)
     }
   })
 }

@@ -1,0 +1,141 @@
+// Compares the lasso with a plain one, which has no queue, no budget and no search to reuse. It
+// keeps every outline that it has seen, and works out from those what's steady.
+
+import lasso { Lasso, Mode, Options, Picture, Point, Window }
+import random
+import ../src/helpers { Texture, at }
+import ./hand { Action, Session, distance, long_walk, route_between, send, starts_with }
+
+type PlainLasso {
+  picture: Picture,
+  options: Options,
+  outline: List<Point> = [],
+  anchor_positions: List<Int> = [],
+  window: Window? = none,
+  is_closed: Bool = false,
+  pointer: Point = at(0, 0),
+  mode: Mode = :cling,
+
+  // The outlines of the latest run of moves that cling, oldest first.
+  seen: List<List<Point>> = [],
+}
+
+fn PlainLasso.apply(edit self, action: Action) {
+  if action is :move(point, mode) | :click(point, mode) {
+    @pointer = @picture.bounds.nearest(point)
+    @mode = mode
+  }
+
+  if action is not :move(_, :cling) { @seen.clear() }
+  is_tracing = not @outline.is_empty() and not @is_closed
+  match action {
+    :move(_, _) => if is_tracing { @follow_pointer() }
+    :click(_, _) if @outline.is_empty() => {
+      @outline = [@pointer]
+      @anchor_positions = [0]
+    }
+    :click(_, mode) => if is_tracing {
+      @route_to(@pointer, mode)
+      if @outline.size > @anchored_size() { @anchor(@outline.size - 1) }
+    }
+    :close(mode) => if is_tracing {
+      @route_to(@outline[0], mode)
+      @anchor(@outline.size - 1)
+      @is_closed = true
+    }
+    :back_up => {
+      _ = @anchor_positions.pop()
+      @outline.truncate(@anchored_size())
+      @window = none
+      @is_closed = false
+      if not @outline.is_empty() { @follow_pointer() }
+    }
+  }
+}
+
+fn PlainLasso.anchored_size(self) -> Int { (@anchor_positions.last() else -1) + 1 }
+
+fn PlainLasso.anchor(edit self, position: Int) {
+  @anchor_positions.push(position)
+  @window = none
+}
+
+fn PlainLasso.route_to(edit self, to: Point, mode: Mode) {
+  last = @anchored_size() - 1
+  found = route_between(@picture, @options.margin, @outline[last], to, mode)
+  @outline = @outline[..last] + found.outline()
+  @window = found.window()
+}
+
+fn PlainLasso.follow_pointer(edit self) {
+  @route_to(@pointer, @mode)
+  rule = @options.auto_anchors else return
+  if @mode == :straight { return }
+
+  @seen.push(@outline)
+  for position in reverse @anchored_size() - 1 + rule.min_stretch..@outline.size {
+    if @has_been_left_by(rule.steady_for, position) {
+      @anchor(position)
+      @follow_pointer()
+      return
+    }
+  }
+}
+
+// Whether the pointer has drawn this far away from a pixel, with no change to the outline up to it.
+fn PlainLasso.has_been_left_by(self, gain: Int, position: Int) -> Bool {
+  pixel = @outline[position]
+  for _, earlier in reverse @seen {
+    if not starts_with(earlier, @outline[..=position]) { return false }
+    if distance(pixel, @pointer) - distance(pixel, earlier[earlier.size - 1]) >= gain {
+      return true
+    }
+  }
+
+  false
+}
+
+fn expect_same(tool: Lasso, plain: PlainLasso) {
+  expect tool.anchors() == plain.anchor_positions.map(position => plain.outline[position])
+  expect tool.anchored() == plain.outline[..plain.anchored_size()]
+  expect tool.outline() == plain.outline
+  expect tool.window() == plain.window and tool.is_closed() == plain.is_closed
+}
+
+test "the lasso does just what a plain one does, after every event" (session: Session) {
+  var tool = session.lasso()
+  var plain = PlainLasso { picture: session.sample.picture(), options: session.options() }
+  for action in session.actions() {
+    send(edit tool, action)
+    tool.catch_up()
+    plain.apply(action)
+    expect_same(tool, plain)
+  }
+}
+
+test "on a larger picture with the default options, it does the same on any budget" {
+  set_time_limit(120s)
+  texture = each(Texture.all)
+  picture = texture.picture(300, 200, seed: 1)
+  var plain = PlainLasso { picture, options: Options {} }, rng = random.new(2)
+  var quick = Lasso.new(picture), slow = Lasso.new(picture)
+  for i, action in long_walk(seed: Int(texture)) {
+    plain.apply(action)
+    send(edit quick, action)
+    quick.catch_up()
+    expect_same(quick, plain)
+
+    // This one falls many events behind, and is stopped in every part of its work.
+    send(edit slow, action)
+    slow.work(rng.below(500))
+    if i % 25 == 0 {
+      while not slow.is_caught_up() { slow.work(1 + rng.below(40)) }
+      expect_same(slow, plain)
+    }
+  }
+
+  // The walk's clicks and close lay 4 anchors, so any more are automatic. That takes some grain,
+  // since on flat ground the whole route swings with the pointer.
+  expect plain.is_closed
+  if texture is :faint_noise | :noise { expect plain.anchor_positions.size > 4 }
+}
