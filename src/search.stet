@@ -9,6 +9,7 @@ import ./cost_table { CostTable, unreached }
 import ./frontier { Cost, Frontier, ring_size }
 import ./geometry { Point, Window, are_neighbors, is_chain, joins, neighbors, stays_in }
 import ./picture { Picture }
+import ./task { Task, detour, ranks_first }
 
 // These make each kind of step take about as long as visiting a pixel does.
 const cells_prepared_per_step = 8
@@ -72,17 +73,18 @@ pub fn Search.route_to(self, goal: Point) -> List<Point> {
   require @has_reached(goal)
   claim joins(result, @start, goal) and stays_in(result, @window())
   claim @picture.is_cheapest(result, @window())
-  claim @is_traced(result, goal)
+  claim result == @task().route_to(goal)
 
   var backward: List<Point> = [goal], at = goal
   while at != @start {
     invariant joins(backward, goal, at) and stays_in(backward, @window())
     invariant @costs.cost(at) + @picture.route_cost(backward.reversed()) <= @costs.cost(goal)
-    invariant every i in 1..backward.size { @is_traced_step(backward[i], backward[i - 1], goal) }
+    invariant @task().route_as_far_as(at, goal) + backward.reversed()[1..] == @task().route_to(goal)
     decreases @costs.cost(at)
 
     before = @pixel_before(at, goal) else panic("a pixel gets its cost from one of its neighbors")
     proof cost_of_first_step(@picture, before, backward.reversed())
+    proof step_back(self, before, at, goal)
     at = before
     backward.push(at)
   }
@@ -205,8 +207,10 @@ fn visit(
 pub proof fn finished_searches_agree(a: Search, b: Search, goal: Point) {
   require a.has_task_of(b), a.has_reached(goal), b.has_reached(goal)
   claim a.route_to(goal) == b.route_to(goal)
+}
 
-  traced_routes_agree(a, b, a.route_to(goal), b.route_to(goal), goal)
+pub spec fn Search.task(self) -> Task {
+  Task { picture: @picture, window: @costs.window, start: @start }
 }
 
 pub spec fn Search.has_task_of(self, other: Search) -> Bool {

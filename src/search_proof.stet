@@ -62,79 +62,74 @@ spec fn has_real_costs(picture: Picture, costs: CostTable, start: Point) -> Bool
   }
 }
 
-spec fn detour(point: Point, a: Point, b: Point) -> Int {
-  opaque
-  ((point.x - a.x) * (b.y - a.y) - (point.y - a.y) * (b.x - a.x)).abs()
-}
-
-spec fn ranks_first(point: Point, other: Point, a: Point, b: Point) -> Bool {
-  if detour(point, a, b) != detour(other, a, b) { return detour(point, a, b) < detour(other, a, b) }
-  if point.y != other.y { point.y < other.y } else { point.x <= other.x }
-}
-
 spec fn Search.is_first_choice(self, from: Point, to: Point, goal: Point) -> Bool {
   leads_to(@picture, @costs, from, to) and every other: Point {
     if leads_to(@picture, @costs, other, to) { ranks_first(from, other, @start, goal) }
   }
 }
 
-spec fn Search.is_traced_step(self, from: Point, to: Point, goal: Point) -> Bool {
-  opaque
-  to != @start
-    and @costs.window.has(to)
-    and @costs.cost(to) <= @level
-    and @is_first_choice(from, to, goal)
-}
-
-// Whether route is what tracing back from its end gives.
-spec fn Search.is_traced(self, route: [Point], goal: Point) -> Bool {
-  route.size > 0
-    and route[0] == @start
-    and every i in 1..route.size { @is_traced_step(route[i - 1], route[i], goal) }
-}
-
-proof fn traced_routes_agree(a: Search, b: Search, in_a: [Point], in_b: [Point], goal: Point) {
-  require a.has_task_of(b), a.costs.is_ready(), b.costs.is_ready()
-  require a.is_traced(in_a, goal), b.is_traced(in_b, goal), in_a.last() == in_b.last()
-  claim in_a == in_b
-  decreases in_a.size
-
-  (i, j) = (in_a.size - 1, in_b.size - 1)
-  if i > 0 { prove a.is_traced_step(in_a[i - 1], in_a[i], goal) }
-  if j > 0 { prove b.is_traced_step(in_b[j - 1], in_b[j], goal) }
-  if i > 0 and j > 0 {
-    choices_agree(a, b, in_a[i - 1], in_a[i])
-    choices_agree(b, a, in_b[j - 1], in_a[i])
-    prove in_a[i - 1] == in_b[j - 1]
-    traced_routes_agree(a, b, in_a[..i], in_b[..j], goal)
+// A cost in the table is that of some real chain.
+proof fn cost_is_real(search: Search, point: Point) {
+  require search.costs.window.has(point), search.costs.cost(point) <= search.level
+  claim every cost: Int {
+    if cost >= search.costs.cost(point) { search.task().can_reach(point, cost) }
   }
-}
 
-proof fn choices_agree(a: Search, b: Search, from: Point, to: Point) {
-  require a.has_task_of(b), a.costs.is_ready(), b.costs.is_ready(), a.costs.window.has(to)
-  require a.costs.cost(to) <= a.level, b.costs.cost(to) <= b.level
-  require leads_to(a.picture, a.costs, from, to)
-  claim leads_to(b.picture, b.costs, from, to)
-
-  // In b, from is no dearer than it is in a, and to is no cheaper.
-  costs_agree(a, b, from)
-  costs_agree(b, a, to)
-}
-
-// What one search has found, another has matched, unless it hasn't got that far.
-proof fn costs_agree(a: Search, b: Search, point: Point) {
-  require a.has_task_of(b), a.costs.is_ready(), b.costs.is_ready(), a.costs.window.has(point)
-  require a.costs.cost(point) <= a.level
-  claim b.costs.cost(point) <= a.costs.cost(point) or b.level < a.costs.cost(point)
-  decreases a.costs.cost(point)
+  decreases search.costs.cost(point)
 
   prove every from: Point {
-    if leads_to(a.picture, a.costs, from, point) {
-      b.costs.cost(point) <= a.costs.cost(point) or b.level < a.costs.cost(point)
+    if leads_to(search.picture, search.costs, from, point) {
+      every cost: Int {
+        if cost >= search.costs.cost(point) { search.task().can_reach(point, cost) }
+      }
     }
   } by {
-    costs_agree(a, b, from)
+    cost_is_real(search, from)
   }
+}
+
+// The search has found whatever can be reached for less than its level.
+proof fn nothing_is_missed(search: Search, point: Point, cost: Int) {
+  require search.costs.is_ready(), search.task().can_reach(point, cost)
+  claim cost >= min(search.costs.cost(point), search.level)
+  decreases max(cost + 1, 0)
+
+  prove every from: Point {
+    rest = cost - search.picture.price(from, point)
+    if are_neighbors(from, point) and search.task().can_reach(from, rest) {
+      cost >= min(search.costs.cost(point), search.level)
+    }
+  } by {
+    nothing_is_missed(search, from, cost - search.picture.price(from, point))
+  }
+}
+
+// Up to the level, the table has the least costs that there are.
+proof fn cost_is_least(search: Search, point: Point) {
+  require search.costs.is_ready(), search.costs.window.has(point)
+
+  spec (found, least) = (search.costs.cost(point), search.task().least_cost(point))
+  claim if found <= search.level or least < search.level { found == least }
+
+  if found <= search.level { cost_is_real(search, point) }
+  if least < unreached { nothing_is_missed(search, point, least) }
+}
+
+// The search's choice of the pixel before a point is the task's.
+proof fn step_back(search: Search, from: Point, to: Point, goal: Point) {
+  require search.costs.is_ready(), search.costs.window.has(to), to != search.start
+  require search.costs.cost(to) <= search.level, search.is_first_choice(from, to, goal)
+  claim search.task().route_as_far_as(to, goal) == search.task().route_as_far_as(from, goal) + [to]
+
+  cost_is_least(search, to)
+  prove every other: Point {
+    search.task().leads_to(other, to) == leads_to(search.picture, search.costs, other, to)
+  } by {
+    if search.costs.window.has(other) { cost_is_least(search, other) }
+  }
+
+  prove search.task().is_first_choice(from, to, goal)
+  prove neighbors(to).has(from)
 }
 
 // A route either goes through visited pixels alone, and costs at least what the table says, or it

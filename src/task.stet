@@ -1,0 +1,71 @@
+// Defines the one route that a search has to find, without saying how to search for it. A budget
+// has no part in the definition, so it can't affect the route. None of this is compiled.
+
+import ./cost_table { unreached }
+import ./geometry { Point, Window, are_neighbors, neighbors }
+import ./picture { Picture }
+
+pub spec data Task { picture: Picture, window: Window, start: Point }
+
+// The cheapest route from the start to goal. Where there are several, each step back from goal goes
+// to the pixel that's nearest to the line between the two.
+pub spec fn Task.route_to(self, goal: Point) -> [Point] { @route_as_far_as(goal, goal) }
+
+// The part of the route to goal that ends at point.
+pub spec fn Task.route_as_far_as(self, point: Point, goal: Point) -> [Point] {
+  opaque
+
+  claim result.size > 0 and result[result.size - 1] == point
+  decreases @least_cost(point)
+
+  if point == @start or not @window.has(point) { return [point] }
+  before =
+    neighbors(point).first_where(from => @is_first_choice(from, point, goal)) else return [point]
+  @route_as_far_as(before, goal) + [point]
+}
+
+pub spec fn Task.is_first_choice(self, from: Point, to: Point, goal: Point) -> Bool {
+  @leads_to(from, to) and every other: Point {
+    if @leads_to(other, to) { ranks_first(from, other, @start, goal) }
+  }
+}
+
+// Whether some cheapest route ends with this step.
+pub spec fn Task.leads_to(self, from: Point, to: Point) -> Bool {
+  are_neighbors(from, to)
+    and @window.has(from)
+    and @least_cost(from) + @picture.price(from, to) <= @least_cost(to)
+}
+
+pub spec fn Task.least_cost(self, point: Point) -> Int {
+  opaque
+
+  claim 0 <= result <= unreached
+  claim result == unreached or @can_reach(point, result)
+  claim every cost in 0..result { not @can_reach(point, cost) }
+
+  range_list(0, unreached).find_where(cost => @can_reach(point, cost)) else unreached
+}
+
+// Whether some chain inside the window gets from the start to point for at most this cost.
+pub spec fn Task.can_reach(self, point: Point, cost: Int) -> Bool {
+  opaque
+
+  decreases max(cost + 1, 0)
+
+  if cost < 0 or not @window.has(point) { return false }
+  point == @start or any from: Point {
+    are_neighbors(from, point) and @can_reach(from, cost - @picture.price(from, point))
+  }
+}
+
+// Orders pixels by their distance from the line through a and b, and then by their place.
+pub spec fn ranks_first(point: Point, other: Point, a: Point, b: Point) -> Bool {
+  if detour(point, a, b) != detour(other, a, b) { return detour(point, a, b) < detour(other, a, b) }
+  if point.y != other.y { point.y < other.y } else { point.x <= other.x }
+}
+
+pub spec fn detour(point: Point, a: Point, b: Point) -> Int {
+  opaque
+  ((point.x - a.x) * (b.y - a.y) - (point.y - a.y) * (b.x - a.x)).abs()
+}
