@@ -6,12 +6,12 @@
 
 pub module
 
+import ./src/budget as budgets { spend, straight_pixels_per_step }
 import ./src/geometry { is_chain, joins, stays_in, straight_line }
 import ./src/mask
 import ./src/outline { Outline, Route }
 import ./src/picture
 import ./src/router { Router }
-import ./src/search
 import ./src/steadiness { Steadiness }
 
 pub type Point = geometry.Point
@@ -23,7 +23,7 @@ pub type Mask = mask.Mask
 pub type Distance = Int where it >= 1  // In pixels.
 
 // An amount of work. One step is about what it takes to visit one pixel.
-pub type Steps = search.Steps
+pub type Steps = budgets.Steps
 
 pub data Options {
   // The search window extends at least this far around the last anchor and the pointer.
@@ -238,8 +238,9 @@ fn Lasso.route_to(edit self, aim: Aim, edit budget: Steps) -> Bool {
   route = match aim.mode {
     :cling => @router.route(anchor, aim.point, edit budget) else return false
     :straight => {
-      budget -= 1
-      Route { points: straight_line(anchor, aim.point) }
+      points = straight_line(anchor, aim.point)
+      spend(edit budget, points.size.ceil_div(straight_pixels_per_step))
+      Route { points }
     }
   }
 

@@ -213,3 +213,24 @@ test "an automatic anchor that was removed stays away until the pointer goes on"
   lasso.catch_up()
   expect lasso.anchors().size == 4
 }
+
+test "a long route comes out of the budget each time that it's read, even with no searching to do" {
+  var lasso = Lasso.new(horizon(), Options { auto_anchors: none })
+  lasso.click(at(0, 9))
+  lasso.move_to(at(199, 9))
+  lasso.catch_up()
+
+  for _ in 0..10 { lasso.move_to(at(149, 9)) }
+  expect lasso.work(100_000) == 10 * 150
+
+  for _ in 0..10 { lasso.move_to(at(160, 9), :straight) }
+  expect lasso.work(100_000) == 10 * 21  // That's a step for every 8 pixels, or part of 8.
+}
+
+test "starting a search comes out of the budget, however small its window is" {
+  var lasso = Lasso.new(draw(1, 1, (_, _) => 0))
+  lasso.click(at(0, 0))
+  lasso.catch_up()
+  lasso.move_to(at(0, 0))
+  expect lasso.work(100_000) == 64 + 2  // It also prepares one cell, and reads out one pixel.
+}

@@ -1,9 +1,10 @@
 // Chooses the window for each route, and keeps the search going from one call to the next.
 
+import ./budget { Steps, spend, steps_to_start_search }
 import ./geometry { Point, Window, joins, stays_in }
 import ./outline { Route }
 import ./picture { Picture }
-import ./search { Search, Steps }
+import ./search { Search }
 
 pub type Margin = Int where it >= 1
 
@@ -57,14 +58,14 @@ pub fn Router.route(edit self, from: Point, to: Point, edit budget: Steps) -> Ro
   window = @window(from, to)
   if not (@search is some(last) and last.start == from and last.window() == window) {
     @search = Search.new(@picture, window, from)
+    spend(edit budget, steps_to_start_search)
   }
 
   edit search = @search else panic("there's a search by now")
   budget -= search.advance(to, budget)
   if budget == 0 { return none }
 
-  budget -= 1  // Reading the route out is a step too.
-  Route { points: search.route_to(to), window }
+  Route { points: try search.read_route(to, edit budget), window }
 }
 
 pub spec fn Router.has_setup_of(self, other: Router) -> Bool {

@@ -20,10 +20,10 @@ test "a route in the same window reuses the search" {
   var router = router_with(4), budget: Steps = 100_000
   expect router.route(at(50, 30), at(54, 34), edit budget)?.points.size == 5
 
-  budget = 1
+  budget = 4  // This is just enough to read out 4 pixels.
   expect router.route(at(50, 30), at(47, 30), edit budget)?.points.size == 4
   expect budget == 0
 
-  budget = 1
+  budget = 4
   expect router.route(at(51, 30), at(47, 30), edit budget) is none
 }

@@ -5,17 +5,12 @@
 
 part search_proof
 
+import ./budget { Steps, cells_prepared_per_step, levels_tried_per_step }
 import ./cost_table { CostTable, unreached }
 import ./frontier { Cost, Frontier, ring_size }
 import ./geometry { Point, Window, are_neighbors, is_chain, joins, neighbors, stays_in }
 import ./picture { Picture }
 import ./task { Task, detour, ranks_first }
-
-// These make each kind of step take about as long as visiting a pixel does.
-const cells_prepared_per_step = 8
-const levels_tried_per_step = 16
-
-pub type Steps = Int where it >= 0
 
 pub type Search {
   pub readonly picture: Picture,
@@ -27,6 +22,9 @@ pub type Search {
 
   // The cost that's being visited. Every cost up to this one is final.
   level: Cost,
+
+  // What has been read out so far of a route, from its goal backward.
+  trail: List<Point> = [],
 }
   claim @picture.bounds.covers(@costs.window) and @costs.window.has(@start)
   claim if @costs.is_ready() {
@@ -36,6 +34,7 @@ pub type Search {
   }
   claim overlooks_nothing(@picture, @costs, @frontier, @level)
   claim has_real_costs(@picture, @costs, @start)
+  claim is_trail(Task { picture: @picture, window: @costs.window, start: @start }, @trail)
 
 pub fn Search.new(picture: Picture, window: Window, start: Point) -> Search {
   require picture.bounds.covers(window), window.has(start)
@@ -65,40 +64,66 @@ pub fn Search.advance(edit self, goal: Point, budget: Steps) -> Steps {
   budget
 }
 
-// The cheapest route from the start to goal, including both.
+// The cheapest route from the start to goal, including both. Each of its pixels takes a step out of
+// budget. If that runs out it returns none, and a call for the same goal carries on from there.
 //
 // It's read from final costs alone, and not from the order of the visits, so it's the same however
 // far past goal the search has gone.
-pub fn Search.route_to(self, goal: Point) -> List<Point> {
+pub fn Search.read_route(edit self, goal: Point, edit budget: Steps) -> List<Point>? {
   require @has_reached(goal)
-  claim joins(result, @start, goal) and stays_in(result, @window())
-  claim @picture.is_cheapest(result, @window())
-  claim result == @task().route_to(goal)
-
-  var backward: List<Point> = [goal], at = goal
-  while at != @start {
-    invariant joins(backward, goal, at) and stays_in(backward, @window())
-    invariant @costs.cost(at) + @picture.route_cost(backward.reversed()) <= @costs.cost(goal)
-    invariant @task().route_as_far_as(at, goal) + backward.reversed()[1..] == @task().route_to(goal)
-    decreases @costs.cost(at)
-
-    before = @pixel_before(at, goal) else panic("a pixel gets its cost from one of its neighbors")
-    proof cost_of_first_step(@picture, before, backward.reversed())
-    proof step_back(self, before, at, goal)
-    at = before
-    backward.push(at)
+  claim @has_task_of(old self) and @has_reached(goal)
+  claim if result is some(route) {
+    route == @task().route_to(goal)
+      and joins(route, @start, goal)
+      and stays_in(route, @window())
+      and @picture.is_cheapest(route, @window())
   }
 
-  route = backward.reversed()
-  prove every other: List<Point> {
-    if joins(other, @start, goal) and stays_in(other, @window()) {
-      @costs.cost(goal) <= @picture.route_cost(other)
+  claim if result is none { budget == 0 } else { budget < old budget and @pixels_read(goal) == 0 }
+
+  // No pixel is read out for nothing.
+  claim (old self).pixels_read(goal) + old budget - budget
+    == if result is some(route) { route.size } else { @pixels_read(goal) }
+
+  if @trail.first() != goal { @trail.clear() }
+  while budget > 0 {
+    invariant @trail.is_empty() or @trail[0] == goal
+    invariant @trail.size == (old self).pixels_read(goal) + old budget - budget
+    invariant is_trail(@task(), @trail)
+    decreases budget
+
+    budget -= 1
+    next = @next_in_trail(goal)
+    @trail.push(next)
+    if next == @start {
+      route = @trail.reversed()
+      @trail.clear()
+      proof route_is_cheapest(self, goal)
+      return route
     }
-  } by {
-    no_route_is_cheaper(self, other)
   }
 
-  route
+  none
+}
+
+fn Search.next_in_trail(self, goal: Point) -> Point {
+  proved require @has_reached(goal) and (@trail.is_empty() or @trail[0] == goal)
+  claim if result == @start {
+    (@trail + [result]).reversed() == @task().route_to(goal)
+  } else {
+    is_trail(@task(), @trail + [result])
+  }
+
+  last = @trail.last() else return goal
+  proof trail_is_reached(self)
+  before = @pixel_before(last, goal) else panic("a pixel gets its cost from one of its neighbors")
+  proof step_back(self, before, last, goal)
+  prove @task().least_cost(before) < @task().least_cost(last) by {
+    cost_is_least(self, before)
+    cost_is_least(self, last)
+  }
+
+  before
 }
 
 // A neighbor from which a cheapest route comes to point. Of several, it picks the one nearest to
@@ -202,11 +227,9 @@ fn visit(
   }
 }
 
-// Two searches with the same task give the same route, however far each has gone and in whatever
-// pieces. So the budget can't affect a finished search's route.
-pub proof fn finished_searches_agree(a: Search, b: Search, goal: Point) {
-  require a.has_task_of(b), a.has_reached(goal), b.has_reached(goal)
-  claim a.route_to(goal) == b.route_to(goal)
+// How many pixels of the route to goal have been paid for by earlier calls.
+pub spec fn Search.pixels_read(self, goal: Point) -> Int {
+  if @trail.first() == goal { @trail.size } else { 0 }
 }
 
 pub spec fn Search.task(self) -> Task {

@@ -4,7 +4,10 @@ type Budget = Int where 1 <= it <= 40
 
 fn Search.finish(edit self, goal: Point, budget: Steps = 1_000_000) -> List<Point> {
   while not @has_reached(goal) { expect 1 <= @advance(goal, budget) <= budget }
-  @route_to(goal)
+  loop {
+    var left: Steps = budget
+    if @read_route(goal, edit left) is some(route) { return route }
+  }
 }
 
 // Picks a pixel of the window, as evenly as the number was picked.
@@ -69,4 +72,20 @@ test "even preparing a window comes out of the budget" {
   expect search.advance(at(0, 0), 0) == 0
   expect search.advance(at(0, 0), 1249) == 1249 and not search.has_reached(at(0, 0))
   expect search.advance(at(0, 0), 1000) == 1
+}
+
+test "reading a route out takes a step for each pixel, and carries on where it stopped" {
+  picture = draw(100, 1, (_, _) => 90)
+  var search = Search.new(picture, picture.bounds, at(0, 0))
+  whole = search.finish(at(99, 0))
+
+  var budget: Steps = 60
+  expect search.read_route(at(99, 0), edit budget) is none and budget == 0
+  budget = 60
+  expect search.read_route(at(99, 0), edit budget) == whole and budget == 20
+
+  // A route that was left half read has no effect on the next.
+  expect search.read_route(at(99, 0), edit budget) is none
+  budget = 60
+  expect search.read_route(at(49, 0), edit budget) == whole[..50] and budget == 10
 }

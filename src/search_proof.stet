@@ -68,6 +68,16 @@ spec fn Search.is_first_choice(self, from: Point, to: Point, goal: Point) -> Boo
   }
 }
 
+// Whether trail is the end of a route, backward, with more of it still to be read.
+spec fn is_trail(task: Task, trail: [Point]) -> Bool {
+  last = trail.last() else return true
+  goal = trail[0]
+  last != task.start
+    and task.window.has(last)
+    and (last == goal or task.least_cost(last) < task.least_cost(goal))
+    and task.route_as_far_as(last, goal) + trail[..trail.size - 1].reversed() == task.route_to(goal)
+}
+
 // A cost in the table is that of some real chain.
 proof fn cost_is_real(search: Search, point: Point) {
   require search.costs.window.has(point), search.costs.cost(point) <= search.level
@@ -115,11 +125,22 @@ proof fn cost_is_least(search: Search, point: Point) {
   if least < unreached { nothing_is_missed(search, point, least) }
 }
 
-// The search's choice of the pixel before a point is the task's.
-proof fn step_back(search: Search, from: Point, to: Point, goal: Point) {
+proof fn trail_is_reached(search: Search) {
+  require search.trail.size > 0, search.has_reached(search.trail[0])
+
+  spec (goal, last) = (search.trail[0], search.trail[search.trail.size - 1])
+  claim search.costs.cost(last) <= search.level
+
+  cost_is_least(search, goal)
+  cost_is_least(search, last)
+}
+
+// A pixel that the search has reached has the same pixel before it as it has in the task.
+proof fn choices_agree(search: Search, to: Point, goal: Point) {
   require search.costs.is_ready(), search.costs.window.has(to), to != search.start
-  require search.costs.cost(to) <= search.level, search.is_first_choice(from, to, goal)
-  claim search.task().route_as_far_as(to, goal) == search.task().route_as_far_as(from, goal) + [to]
+  require search.costs.cost(to) <= search.level
+  claim search.task().first_choice(neighbors(to), to, goal) is some(from)
+    and search.is_first_choice(from, to, goal)
 
   cost_is_least(search, to)
   prove every other: Point {
@@ -127,9 +148,15 @@ proof fn step_back(search: Search, from: Point, to: Point, goal: Point) {
   } by {
     if search.costs.window.has(other) { cost_is_least(search, other) }
   }
+}
 
-  prove search.task().is_first_choice(from, to, goal)
-  prove neighbors(to).has(from)
+proof fn step_back(search: Search, from: Point, to: Point, goal: Point) {
+  require search.costs.is_ready(), search.costs.window.has(to), to != search.start
+  require search.costs.cost(to) <= search.level, search.is_first_choice(from, to, goal)
+  claim search.task().route_as_far_as(to, goal) == search.task().route_as_far_as(from, goal) + [to]
+
+  choices_agree(search, to, goal)
+  prove search.task().first_choice(neighbors(to), to, goal) == from
 }
 
 // A route either goes through visited pixels alone, and costs at least what the table says, or it
@@ -146,10 +173,38 @@ proof fn no_route_is_cheaper(search: Search, route: [Point]) {
   if route.size > 1 { no_route_is_cheaper(search, route[..route.size - 1]) }
 }
 
-proof fn cost_of_first_step(picture: Picture, first: Point, rest: [Point]) {
-  require rest.size > 0
-  claim picture.route_cost([first] + rest)
-    == picture.price(first, rest[0]) + picture.route_cost(rest)
+// As far as any pixel that the search has reached, the task's route costs what the table says.
+proof fn route_has_its_cost(search: Search, point: Point, goal: Point) {
+  require search.costs.is_ready(), search.costs.window.has(point)
+  require search.costs.cost(point) <= search.level
 
-  if rest.size > 1 { cost_of_first_step(picture, first, rest[..rest.size - 1]) }
+  spec route = search.task().route_as_far_as(point, goal)
+  claim joins(route, search.start, point) and stays_in(route, search.costs.window)
+  claim search.picture.route_cost(route) <= search.costs.cost(point)
+
+  decreases search.costs.cost(point)
+
+  if point == search.start { return }
+  choices_agree(search, point, goal)
+  if search.task().first_choice(neighbors(point), point, goal) is some(before) {
+    step_back(search, before, point, goal)
+    route_has_its_cost(search, before, goal)
+  }
+}
+
+proof fn route_is_cheapest(search: Search, goal: Point) {
+  require search.has_reached(goal)
+
+  spec route = search.task().route_to(goal)
+  claim joins(route, search.start, goal) and stays_in(route, search.costs.window)
+  claim search.picture.is_cheapest(route, search.costs.window)
+
+  route_has_its_cost(search, goal, goal)
+  prove every other: List<Point> {
+    if joins(other, search.start, goal) and stays_in(other, search.costs.window) {
+      search.costs.cost(goal) <= search.picture.route_cost(other)
+    }
+  } by {
+    no_route_is_cheaper(search, other)
+  }
 }

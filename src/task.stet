@@ -19,15 +19,25 @@ pub spec fn Task.route_as_far_as(self, point: Point, goal: Point) -> [Point] {
   decreases @least_cost(point)
 
   if point == @start or not @window.has(point) { return [point] }
-  before =
-    neighbors(point).first_where(from => @is_first_choice(from, point, goal)) else return [point]
+  before = @first_choice(neighbors(point), point, goal) else return [point]
   @route_as_far_as(before, goal) + [point]
 }
 
-pub spec fn Task.is_first_choice(self, from: Point, to: Point, goal: Point) -> Bool {
-  @leads_to(from, to) and every other: Point {
-    if @leads_to(other, to) { ranks_first(from, other, @start, goal) }
+// Of the candidates that lead to a pixel, the one that ranks first.
+pub spec fn Task.first_choice(self, candidates: [Point], to: Point, goal: Point) -> Point? {
+  opaque
+
+  claim if result is some(from) { @leads_to(from, to) }
+  claim every other in candidates {
+    if @leads_to(other, to) {
+      result is some(from) and ranks_first(from, other, @start, goal)
+    }
   }
+
+  from = candidates.last() else return none
+  best = @first_choice(candidates[..candidates.size - 1], to, goal)
+  if not @leads_to(from, to) { return best }
+  if best is some(rival) and ranks_first(rival, from, @start, goal) { rival } else { from }
 }
 
 // Whether some cheapest route ends with this step.

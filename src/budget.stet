@@ -1,0 +1,17 @@
+// The unit of work, and what each job counts for. These rates make every kind of step take about as
+// long as visiting a pixel does, and test/frame_times.stet checks that they still do.
+
+pub type Steps = Int where it >= 0
+
+pub const steps_to_start_search = 64
+pub const cells_prepared_per_step = 8
+pub const levels_tried_per_step = 16
+pub const straight_pixels_per_step = 8
+
+// Pays for a short job that's done in one piece. If there isn't enough, it takes all that's left,
+// so that any budget makes progress and a frame overruns by no more than that one job.
+pub fn spend(edit budget: Steps, price: Steps) {
+  claim budget == max(old budget - price, 0)
+
+  budget -= min(price, budget)
+}

@@ -1,0 +1,77 @@
+// Checks that a budget limits time, and not only a count. Whatever fills a frame's budget on a
+// 24-megapixel picture, that frame may not take much longer than one that's spent searching.
+
+import error
+import lasso { Lasso, Options, Picture, Point }
+import random
+
+const steps_per_frame = 100_000
+
+// Frames take up to about twice as long as usual. Work that went uncounted made it 17 to 70 times.
+const greatest_ratio = 8
+
+const center = Point { x: 3000, y: 2000 }
+
+// How long each frame takes until the lasso has caught up. Each time is the best of three runs, so
+// that whatever else the machine is doing doesn't count.
+fn frame_times(behind: Lasso) -> List<Duration> {
+  var best = List<Duration>()
+  for _ in 0..3 {
+    var tool = copy behind, frame = 0
+    while not tool.is_caught_up() {
+      start = Clock.monotonic()
+      tool.work(steps_per_frame)
+      taken = Clock.monotonic() - start
+      if frame == best.size { best.push(taken) } else { best[frame] = min(best[frame], taken) }
+      frame += 1
+    }
+  }
+
+  best
+}
+
+fn check(job: LogLine, times: [Duration], usual: Duration) {
+  slowest = times.max() else fail error.other("{job}: there was nothing to do")
+  Console.print("{job}: {times.size} frames, the slowest {slowest}")
+  if slowest > usual * greatest_ratio {
+    fail error.other("{job}: a frame took {slowest}, and one of searching takes {usual}")
+  }
+}
+
+fn main() {
+  var rng = random.new(1)
+  picture = Picture.new(6000, 4000, List.filled_by(6000 * 4000, _ => u8(100 + rng.below(8))))
+  var tool = Lasso.new(picture)
+  tool.click(center)
+  tool.move_to(Point { x: 5900, y: 3900 })
+  searching = frame_times(tool)
+  usual = searching.sorted()[searching.size / 2]
+  check("searching", searching, usual)
+
+  // The search has been past all of these, so each one only has a long route to read out.
+  tool.catch_up()
+  for _ in 0..2000 {
+    tool.move_to(Point { x: 5800 + rng.below(5), y: 3800 + rng.below(5) })
+  }
+
+  check("trembling far from the anchor", frame_times(tool), usual)
+
+  tool = Lasso.new(picture)
+  tool.click(center)
+  for i in 0..20_000 { tool.move_to(Point { x: 5800, y: i % 4000 }, :straight) }
+  check("swinging a straight segment", frame_times(tool), usual)
+
+  tool = Lasso.new(picture)
+  tool.click(center)
+  for _ in 0..10_000 {
+    tool.click(Point { x: 0, y: 0 }, :straight)
+    tool.back_up()
+  }
+
+  check("anchoring and backing up", frame_times(tool), usual)
+
+  // Each click starts a search that's over almost at once.
+  tool = Lasso.new(Picture.new(2, 1, [0, 255]), Options { margin: 1 })
+  for i in 0..50_000 { tool.click(Point { x: i % 2, y: 0 }) }
+  check("starting searches", frame_times(tool), usual)
+}
