@@ -41,17 +41,27 @@ fn around_disc(angle: F64, reach: Int) -> Point {
   }
 }
 
-// The hand goes about 10 pixels a frame, and strays up to 8 from the edge.
+// The hand goes about 10 pixels a frame, and strays up to 8 from the edge. A second lasso follows
+// it on a budget that's far too small.
 fn trace_disc(picture: Picture) {
-  var tool = Lasso.new(picture), frames = Frames {}, rng = random.new(2)
+  var tool = Lasso.new(picture), slow = Lasso.new(picture), frames = Frames {}, rng = random.new(2)
   tool.click(around_disc(0.0, radius))
+  slow.click(around_disc(0.0, radius))
   for i in 1..1100 {
-    tool.move_to(around_disc(tau * F64(i) / 1100.0, radius + rng.below(17) - 8))
+    pointer = around_disc(tau * F64(i) / 1100.0, radius + rng.below(17) - 8)
+    tool.move_to(pointer)
     frames.run(edit tool)
     check(tool.is_caught_up(), "the lasso fell behind the hand")
+    slow.move_to(pointer)
+    slow.work(100)
   }
 
   frames.print("tracing a disc")
+  check(not slow.is_caught_up(), "the slow lasso never fell behind")
+  while not slow.is_caught_up() { slow.work(7) }
+  check(slow.outline() == tool.outline(), "the budget changed the outline")
+  check(slow.anchors() == tool.anchors(), "the budget changed the anchors")
+
   tool.close()
   tool.catch_up()
   start = Clock.monotonic()
