@@ -6,6 +6,7 @@
 
 pub module
 
+import cost
 import ./src/budget as budgets { spend, straight_pixels_per_step }
 import ./src/geometry { is_chain, joins, stays_in, straight_line }
 import ./src/mask
@@ -118,10 +119,14 @@ pub fn Lasso.back_up(edit self) {
 pub fn Lasso.work(edit self, budget: Steps) -> ignorable Steps {
   claim result == budget or (result < budget and @is_caught_up())
 
+  // The steps limit the work that's really done, however many events are waiting.
+  claim cost.steps() <= @work_covered_by(result, old self, is_spent: result == budget)
+
   var left: Steps = budget
   while left > 0 and @events.first() is some(event) {
     invariant @lasting_anchors() >= (old self).lasting_anchors()
     invariant @traced.keeps(old @traced, (old self).lasting_anchors())
+    invariant cost.steps() <= @work_covered_by(budget - left, old self, is_spent: left == 0)
     decreases left
 
     if @handle(event, edit left) { @events.pop_front() }
@@ -181,6 +186,7 @@ fn Lasso.handle(edit self, event: Event, edit budget: Steps) -> Bool {
   claim budget < old budget and identical(@events, old @events) and @pointer == old @pointer
   claim @router.has_setup_of(old @router)
   claim @traced.keeps(old @traced, old @traced.ends.size - Int(event == :back_up))
+  claim cost.steps() + 10 <= @work_covered_by(old budget - budget, old self, is_spent: budget == 0)
   claim if result {
     match event {
       :move(aim) | :click(aim) => has_arrived(@traced, aim)
@@ -233,6 +239,8 @@ fn Lasso.route_to(edit self, aim: Aim, edit budget: Steps) -> Bool {
   claim @traced.anchored == old @traced.anchored and @traced.ends == old @traced.ends
   claim @traced.is_closed == old @traced.is_closed
   claim if result { has_arrived(@traced, aim) }
+  claim cost.steps() + 30 + (if result { 24 * @traced.live.points.size } else { 0 })
+    <= @work_covered_by(old budget - budget, old self, is_spent: budget == 0)
 
   anchor = @traced.anchored[@traced.anchored.size - 1]
   route = match aim.mode {
@@ -260,6 +268,19 @@ fn Lasso.anchor_steady_stretch(edit self) -> Bool {
   @traced.anchor(end)
   @steadiness.start_at(end)
   true
+}
+
+// The most work that some steps of the budget may stand for, as cost.steps counts it, which is
+// about one for each pass of a loop.
+// - A step covers a fixed amount, whatever the size of the picture, the route or the queue.
+// - A route that's read out over several frames is taken in by the last of them. So each pixel that
+//   has been read holds a little of its step back for that.
+// - A frame that spends its whole budget may overrun by starting one search or drawing one line.
+spec fn Lasso.work_covered_by(self, steps: Int, before: Lasso, is_spent: Bool) -> Int {
+  bounds = @traced.bounds
+  400 * steps
+    + 32 * (before.router.pixels_read() - @router.pixels_read())
+    + if is_spent { 5000 + 32 * (bounds.right + bounds.bottom) } else { 0 }
 }
 
 // The number of anchors that the waiting events can't remove.

@@ -1,5 +1,6 @@
 // Chooses the window for each route, and keeps the search going from one call to the next.
 
+import cost
 import ./budget { Steps, spend, steps_to_start_search }
 import ./geometry { Point, Window, joins, stays_in }
 import ./outline { Route }
@@ -35,9 +36,17 @@ pub fn Router.window(self, from: Point, to: Point) -> Window {
 // window means a new search, so it grows by doubling, and most moves of the pointer leave it alone.
 fn reach(distance: Int, margin: Margin, room: Size) -> Size {
   claim min(max(distance, 0) + margin, room) <= result <= room
+  claim cost.steps() <= 60
 
   var reach: Int = margin
-  while reach < room and reach - margin < max(distance, 1) { reach *= 2 }
+  spec var doublings = 0
+  while reach < room and reach - margin < max(distance, 1) {
+    invariant 0 <= doublings <= 56 and 1 << doublings <= reach and cost.steps() <= doublings + 1
+
+    reach *= 2
+    spec doublings += 1
+  }
+
   min(reach, room)
 }
 
@@ -55,6 +64,13 @@ pub fn Router.route(edit self, from: Point, to: Point, edit budget: Steps) -> Ro
       and @is_best(route.points, window)
   }
 
+  // Each pixel of a route is paid for, and only a call that runs out does more than it pays for.
+  claim @pixels_read() + (if result is some(route) { route.points.size } else { 0 })
+    <= (old self).pixels_read() + old budget - budget
+  claim cost.steps()
+    <= 300 * (old budget - budget)
+      + (if result is some(route) { 4 * route.points.size } else { 5000 })
+
   window = @window(from, to)
   if not (@search is some(last) and last.start == from and last.window() == window) {
     @search = Search.new(@picture, window, from)
@@ -66,6 +82,10 @@ pub fn Router.route(edit self, from: Point, to: Point, edit budget: Steps) -> Ro
   if budget == 0 { return none }
 
   Route { points: try search.read_route(to, edit budget), window }
+}
+
+pub spec fn Router.pixels_read(self) -> Int {
+  if @search is some(search) { search.pixels_read() } else { 0 }
 }
 
 pub spec fn Router.has_setup_of(self, other: Router) -> Bool {

@@ -5,6 +5,7 @@
 
 part search_proof
 
+import cost
 import ./budget { Steps, cells_prepared_per_step, levels_tried_per_step }
 import ./cost_table { CostTable, unreached }
 import ./frontier { Cost, Frontier, ring_size }
@@ -54,7 +55,8 @@ pub fn Search.has_reached(self, goal: Point) -> Bool {
 pub fn Search.advance(edit self, goal: Point, budget: Steps) -> Steps {
   require @window().has(goal)
   claim result == budget or (result < budget and @has_reached(goal))
-  claim @has_task_of(old self)
+  claim @has_task_of(old self) and @pixels_read() == (old self).pixels_read()
+  claim cost.steps() <= 32 * result + 1
 
   for taken in 0..budget {
     if @has_reached(goal) { return taken }
@@ -79,16 +81,18 @@ pub fn Search.read_route(edit self, goal: Point, edit budget: Steps) -> List<Poi
       and @picture.is_cheapest(route, @window())
   }
 
-  claim if result is none { budget == 0 } else { budget < old budget and @pixels_read(goal) == 0 }
+  claim if result is none { budget == 0 } else { budget < old budget and @pixels_read() == 0 }
 
   // No pixel is read out for nothing.
-  claim (old self).pixels_read(goal) + old budget - budget
-    == if result is some(route) { route.size } else { @pixels_read(goal) }
+  claim @pixels_read() + (if result is some(route) { route.size } else { 0 })
+    <= (old self).pixels_read() + old budget - budget
+  claim cost.steps()
+    <= 32 * (old budget - budget) + 1 + if result is some(route) { 4 * route.size } else { 0 }
 
   if @trail.first() != goal { @trail.clear() }
   while budget > 0 {
     invariant @trail.is_empty() or @trail[0] == goal
-    invariant @trail.size == (old self).pixels_read(goal) + old budget - budget
+    invariant @trail.size <= (old self).pixels_read() + old budget - budget
     invariant is_trail(@task(), @trail)
     decreases budget
 
@@ -219,18 +223,16 @@ fn visit(
     }
 
     if not costs.window.has(to) { continue }
-    cost = level + picture.step_cost(from, to)
-    if cost < costs.get(to) {
-      costs.set(to, cost)
-      frontier.push(to, cost)
+    offer = level + picture.step_cost(from, to)
+    if offer < costs.get(to) {
+      costs.set(to, offer)
+      frontier.push(to, offer)
     }
   }
 }
 
-// How many pixels of the route to goal have been paid for by earlier calls.
-pub spec fn Search.pixels_read(self, goal: Point) -> Int {
-  if @trail.first() == goal { @trail.size } else { 0 }
-}
+// How much has been read out, and paid for, of a route that isn't finished yet.
+pub spec fn Search.pixels_read(self) -> Int { @trail.size }
 
 pub spec fn Search.task(self) -> Task {
   Task { picture: @picture, window: @costs.window, start: @start }

@@ -4,6 +4,7 @@
 // distance further away from it. That's measured in pixels, and not in time or events, so a hand
 // that rests, trembles or goes back over its track doesn't make anything steady.
 
+import cost
 import ./geometry { Point, steps_between }
 
 // nearest is the closest that the pointer has been since the route up to here last changed.
@@ -19,6 +20,7 @@ pub spec fn Steadiness.size(self) -> Int { @route.size }
 pub fn Steadiness.observe(edit self, route: [Point]) {
   require route.size > 0
   claim @size() == route.size
+  claim cost.steps() <= 8 * route.size
 
   var unchanged = 0
   while unchanged < min(route.size, @route.size) and @route[unchanged].point == route[unchanged] {
