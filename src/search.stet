@@ -9,9 +9,9 @@ import cost
 import ./budget { Steps, cells_prepared_per_step, levels_tried_per_step }
 import ./cost_table { CostTable, unreached }
 import ./frontier { Cost, Frontier, ring_size }
-import ./geometry { Point, Window, are_neighbors, is_chain, joins, neighbors, stays_in }
+import ./geometry { Point, Window, are_neighbors, joins, neighbors, stays_in }
 import ./picture { Picture }
-import ./task { Task, detour, ranks_first }
+import ./task { Task, detour, ranks_first, route_is_cheapest }
 
 pub type Search {
   pub readonly picture: Picture,
@@ -102,7 +102,7 @@ pub fn Search.read_route(edit self, goal: Point, edit budget: Steps) -> List<Poi
     if next == @start {
       route = @trail.reversed()
       @trail.clear()
-      proof route_is_cheapest(self, goal)
+      proof route_is_cheapest(@task(), goal)
       return route
     }
   }

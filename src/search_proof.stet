@@ -158,53 +158,3 @@ proof fn step_back(search: Search, from: Point, to: Point, goal: Point) {
   choices_agree(search, to, goal)
   prove search.task().first_choice(neighbors(to), to, goal) == from
 }
-
-// A route either goes through visited pixels alone, and costs at least what the table says, or it
-// meets one that's waiting, and costs at least the level.
-proof fn no_route_is_cheaper(search: Search, route: [Point]) {
-  require search.costs.is_ready()
-  require route.size > 0,
-    route[0] == search.start,
-    is_chain(route),
-    stays_in(route, search.costs.window)
-  claim search.picture.route_cost(route)
-    >= min(search.costs.cost(route[route.size - 1]), search.level)
-
-  if route.size > 1 { no_route_is_cheaper(search, route[..route.size - 1]) }
-}
-
-// As far as any pixel that the search has reached, the task's route costs what the table says.
-proof fn route_has_its_cost(search: Search, point: Point, goal: Point) {
-  require search.costs.is_ready(), search.costs.window.has(point)
-  require search.costs.cost(point) <= search.level
-
-  spec route = search.task().route_as_far_as(point, goal)
-  claim joins(route, search.start, point) and stays_in(route, search.costs.window)
-  claim search.picture.route_cost(route) <= search.costs.cost(point)
-
-  decreases search.costs.cost(point)
-
-  if point == search.start { return }
-  choices_agree(search, point, goal)
-  if search.task().first_choice(neighbors(point), point, goal) is some(before) {
-    step_back(search, before, point, goal)
-    route_has_its_cost(search, before, goal)
-  }
-}
-
-proof fn route_is_cheapest(search: Search, goal: Point) {
-  require search.has_reached(goal)
-
-  spec route = search.task().route_to(goal)
-  claim joins(route, search.start, goal) and stays_in(route, search.costs.window)
-  claim search.picture.is_cheapest(route, search.costs.window)
-
-  route_has_its_cost(search, goal, goal)
-  prove every other: List<Point> {
-    if joins(other, search.start, goal) and stays_in(other, search.costs.window) {
-      search.costs.cost(goal) <= search.picture.route_cost(other)
-    }
-  } by {
-    no_route_is_cheaper(search, other)
-  }
-}

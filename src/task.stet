@@ -2,8 +2,8 @@
 // has no part in the definition, so it can't affect the route. None of this is compiled.
 
 import ./cost_table { unreached }
-import ./geometry { Point, Window, are_neighbors, neighbors }
-import ./picture { Picture }
+import ./geometry { Point, Window, are_neighbors, is_chain, joins, neighbors, stays_in }
+import ./picture { Picture, sides_are_limited }
 
 pub spec data Task { picture: Picture, window: Window, start: Point }
 
@@ -78,4 +78,69 @@ pub spec fn ranks_first(point: Point, other: Point, a: Point, b: Point) -> Bool 
 pub spec fn detour(point: Point, a: Point, b: Point) -> Int {
   opaque
   ((point.x - a.x) * (b.y - a.y) - (point.y - a.y) * (b.x - a.x)).abs()
+}
+
+// The definition is right: every goal has a route, and no chain in the window is cheaper.
+pub proof fn route_is_cheapest(task: Task, goal: Point) {
+  require task.picture.bounds.covers(task.window),
+    task.window.has(task.start),
+    task.window.has(goal)
+
+  spec route = task.route_to(goal)
+  claim joins(route, task.start, goal) and stays_in(route, task.window)
+  claim task.picture.is_cheapest(route, task.window)
+
+  all_can_be_reached(task, goal)
+  sides_are_limited(task.picture)
+  route_has_least_cost(task, goal, goal)
+  prove every other: List<Point> {
+    if joins(other, task.start, goal) and stays_in(other, task.window) {
+      task.least_cost(goal) <= task.picture.route_cost(other)
+    }
+  } by {
+    chain_reaches_its_end(task, other)
+  }
+}
+
+proof fn route_has_least_cost(task: Task, point: Point, goal: Point) {
+  require task.least_cost(point) < unreached
+
+  spec route = task.route_as_far_as(point, goal)
+  claim joins(route, task.start, point) and stays_in(route, task.window)
+  claim task.picture.route_cost(route) <= task.least_cost(point)
+
+  decreases task.least_cost(point)
+
+  prove task.window.has(point)
+  if point == task.start { return }
+  prove any from: Point { task.leads_to(from, point) } by {
+    unfold task.can_reach(point, task.least_cost(point)) 1
+  }
+
+  if task.first_choice(neighbors(point), point, goal) is some(before) {
+    route_has_least_cost(task, before, goal)
+  }
+}
+
+proof fn chain_reaches_its_end(task: Task, chain: [Point]) {
+  require chain.size > 0, chain[0] == task.start, is_chain(chain), stays_in(chain, task.window)
+  claim task.can_reach(chain[chain.size - 1], task.picture.route_cost(chain))
+
+  if chain.size > 1 { chain_reaches_its_end(task, chain[..chain.size - 1]) }
+}
+
+proof fn all_can_be_reached(task: Task, point: Point) {
+  require task.window.has(task.start), task.window.has(point)
+
+  spec (across, down) = (point.x - task.start.x, point.y - task.start.y)
+  claim every cost: Int {
+    if cost >= 255 * 7 * (across.abs() + down.abs()) { task.can_reach(point, cost) }
+  }
+
+  decreases across.abs() + down.abs()
+
+  if point == task.start { return }
+  nearer = Point { x: point.x - across.sign(), y: point.y - down.sign() }
+  all_can_be_reached(task, nearer)
+  prove are_neighbors(nearer, point)
 }
