@@ -35,7 +35,11 @@ internal fn Window.index_of(self, point: Point) -> Int {
 }
 
 // The fewest steps from one pixel to another, where a step may be diagonal.
-pub fn steps_between(a: Point, b: Point) -> Int { max((a.x - b.x).abs(), (a.y - b.y).abs()) }
+pub fn steps_between(a: Point, b: Point) -> Int {
+  claim result == distance(a, b)
+
+  max((a.x - b.x).abs(), (a.y - b.y).abs())
+}
 
 // The eight pixels around one, with those at its sides first.
 pub inline fn neighbors(point: Point) -> [Point; 8] {
@@ -88,6 +92,10 @@ pub fn straight_line(from: Point, to: Point) -> List<Point> {
   }
 
   line
+}
+
+pub spec fn distance(a: Point, b: Point) -> Int {
+  max(max(a.x - b.x, b.x - a.x), max(a.y - b.y, b.y - a.y))
 }
 
 // Two different pixels that share a side or a corner.

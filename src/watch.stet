@@ -1,0 +1,66 @@
+// Defines what's steady, from every route that has been seen. Steadiness keeps only a summary of
+// those, and is proved to give the same answers. None of this is compiled.
+
+import ./geometry { Point, distance }
+
+pub spec data Watch {
+  // Each route since the watch began, oldest first, from where it began to the pointer.
+  seen: List<List<Point>> = [],
+
+  // What has been anchored of the newest route, up to but not including the last anchor.
+  fixed: List<Point> = [],
+}
+
+// route goes from the last anchor to the pointer.
+pub spec fn Watch.observe(self, route: [Point]) -> Watch {
+  Watch { ..self, seen: @seen + [@fixed + route] }
+}
+
+// An anchor has been laid at this position in the live route.
+pub spec fn Watch.start_at(self, position: Int) -> Watch {
+  require 0 <= position <= @live_size()
+
+  Watch { ..self, fixed: @newest()[..min(@fixed.size + position, @newest().size)] }
+}
+
+pub spec fn Watch.newest(self) -> [Point] { @seen.last() else [] }
+
+pub spec fn Watch.live_size(self) -> Int { max(@newest().size - @fixed.size, 0) }
+
+// The position in the live route of its last steady pixel.
+pub spec fn Watch.last_steady(self, steady_for: Int) -> Int? {
+  opaque
+
+  claim if result is some(position) { @is_steady(position, steady_for) }
+  claim every later in (result else -1) + 1..@live_size() { not @is_steady(later, steady_for) }
+
+  range_list(0, @live_size()).find_last_where(position => @is_steady(position, steady_for))
+}
+
+// Whether the pointer has drawn this much further from a pixel of the live route, while the route
+// up to that pixel stayed the same.
+pub spec fn Watch.is_steady(self, position: Int, steady_for: Int) -> Bool {
+  if not (0 <= position < @live_size()) { return false }
+  part = @newest()[..=@fixed.size + position]
+  gap(part, @newest()) - least_gap(part, @seen) >= steady_for
+}
+
+// The closest that the pointer has been to the end of part, since part last changed.
+pub spec fn least_gap(part: [Point], seen: [List<Point>]) -> Int {
+  newest = seen.last() else return 0
+  earlier = seen[..seen.size - 1]
+  if earlier.last() is some(previous) and part.is_prefix_of(previous) {
+    min(gap(part, newest), least_gap(part, earlier))
+  } else {
+    gap(part, newest)
+  }
+}
+
+// How far the pointer, at the end of route, is from the end of part.
+pub spec fn gap(part: [Point], route: [Point]) -> Int {
+  if part.last() is some(pixel) and route.last() is some(pointer) {
+    distance(pixel, pointer)
+  } else {
+    0
+  }
+}
