@@ -6,14 +6,18 @@
 
 pub module
 
+part src/rules
+
 import cost
 import ./src/budget as budgets { spend, straight_pixels_per_step }
 import ./src/geometry { is_chain, joins, stays_in, straight_line }
 import ./src/mask
 import ./src/outline { Outline, Route }
 import ./src/picture
-import ./src/router { Router }
+import ./src/router { Router, window_for }
 import ./src/steadiness { Steadiness }
+import ./src/task { Task }
+import ./src/watch { Watch, nothing_steady_is_left }
 
 pub type Point = geometry.Point
 pub type Window = geometry.Window
@@ -74,10 +78,16 @@ pub type Lasso {
   // Each `back_up` can take away one anchor, and nothing else touches what's anchored.
   claim every pub method { @traced.keeps(old @traced, (old self).lasting_anchors()) }
   claim every pub method except [back_up] { @lasting_anchors() >= (old self).lasting_anchors() }
-  claim every pub method { @router.has_setup_of(old @router) }
+  claim every pub method { identical(@rules(), (old self).rules()) }
 
 pub fn Lasso.new(picture: Picture, options: Options = Options {}) -> Lasso {
-  claim identical(result.router.picture, picture) and result.router.margin == options.margin
+  claim identical(result.rules(), Rules {
+    picture,
+    margin: options.margin,
+    auto_anchors: options.auto_anchors,
+  })
+
+  claim result.outcome() == State {} and result.is_caught_up()
 
   Lasso {
     router: Router.new(picture, options.margin),
@@ -89,6 +99,7 @@ pub fn Lasso.new(picture: Picture, options: Options = Options {}) -> Lasso {
 // The pointer has moved. Here and in `click`, a point outside the picture means its nearest pixel.
 pub fn Lasso.move_to(edit self, point: Point, mode: Mode = :cling) {
   claim @pointer == Aim { point: @router.picture.bounds.nearest(point), mode }
+  claim @outcome() == @rules().after((old self).outcome(), :move(@pointer))
 
   @pointer = Aim { point: @traced.bounds.nearest(point), mode }
   @events.push_back(:move(@pointer))
@@ -97,6 +108,7 @@ pub fn Lasso.move_to(edit self, point: Point, mode: Mode = :cling) {
 // Anchors the route to point. The first click starts the outline.
 pub fn Lasso.click(edit self, point: Point, mode: Mode = :cling) {
   claim @pointer == Aim { point: @router.picture.bounds.nearest(point), mode }
+  claim @outcome() == @rules().after((old self).outcome(), :click(@pointer))
 
   @pointer = Aim { point: @traced.bounds.nearest(point), mode }
   @events.push_back(:click(@pointer))
@@ -104,12 +116,19 @@ pub fn Lasso.click(edit self, point: Point, mode: Mode = :cling) {
 
 // Joins the last anchor to the first. Moves and clicks then leave the outline alone, until
 // `back_up` opens it again. To keep the route to the pointer, click first.
-pub fn Lasso.close(edit self, mode: Mode = :cling) { @events.push_back(:close(mode)) }
+pub fn Lasso.close(edit self, mode: Mode = :cling) {
+  claim @outcome() == @rules().after((old self).outcome(), :close(mode))
+    and @pointer == old @pointer
+
+  @events.push_back(:close(mode))
+}
 
 // Removes the last anchor and the stretch that led to it. The route to the pointer then starts from
 // the anchor before. Without its first anchor, the outline is empty again.
 pub fn Lasso.back_up(edit self) {
   claim @lasting_anchors() == (old self).lasting_anchors() - 1
+  claim @pointer == old @pointer
+  claim @outcome() == @rules().after((old self).outcome().backed_up(), :move(@pointer))
 
   @events.push_back(:back_up)
   @events.push_back(:move(@pointer))
@@ -119,6 +138,9 @@ pub fn Lasso.back_up(edit self) {
 pub fn Lasso.work(edit self, budget: Steps) -> ignorable Steps {
   claim result == budget or (result < budget and @is_caught_up())
 
+  // Work only brings the outcome nearer, and never changes it.
+  claim @outcome() == (old self).outcome() and @pointer == old @pointer
+
   // The steps limit the work that's really done, however many events are waiting.
   claim cost.steps() <= @work_covered_by(result, old self, is_spent: result == budget)
 
@@ -126,6 +148,7 @@ pub fn Lasso.work(edit self, budget: Steps) -> ignorable Steps {
   while left > 0 and @events.first() is some(event) {
     invariant @lasting_anchors() >= (old self).lasting_anchors()
     invariant @traced.keeps(old @traced, (old self).lasting_anchors())
+    invariant @outcome() == (old self).outcome()
     invariant cost.steps() <= @work_covered_by(budget - left, old self, is_spent: left == 0)
     decreases left
 
@@ -137,9 +160,12 @@ pub fn Lasso.work(edit self, budget: Steps) -> ignorable Steps {
 
 // Handles all the waiting events, however long that takes.
 pub fn Lasso.catch_up(edit self) {
+  claim @is_caught_up() and @state() == (old self).outcome() and @pointer == old @pointer
+
   while not @is_caught_up() {
     invariant @lasting_anchors() >= (old self).lasting_anchors()
     invariant @traced.keeps(old @traced, (old self).lasting_anchors())
+    invariant @outcome() == (old self).outcome()
 
     @work(Int.max_value())
   }
@@ -197,6 +223,9 @@ fn Lasso.handle(edit self, event: Event, edit budget: Steps) -> Bool {
     event != :back_up
   }
 
+  claim @rules().after((old self).state(), event)
+    == if result { @state() } else { @rules().after(@state(), event) }
+
   match event {
     :back_up => {
       budget -= 1
@@ -211,7 +240,12 @@ fn Lasso.handle(edit self, event: Event, edit budget: Steps) -> Bool {
       if not @route_to(aim, edit budget) { return false }
 
       // A new anchor has its own window, so the rest of the route then needs a new search.
-      if aim.mode == :cling { return not @anchor_steady_stretch() }
+      if aim.mode == :cling {
+        spec due = @rules().steady_end(@rules().watched(@state()))
+        has_anchored = @anchor_steady_stretch()
+        proof if due is some(end) { move_resumes(@rules(), (old self).state(), aim, end) }
+        return not has_anchored
+      }
     }
     :click(aim) => {
       if not @route_to(aim, edit budget) { return false }
@@ -239,6 +273,8 @@ fn Lasso.route_to(edit self, aim: Aim, edit budget: Steps) -> Bool {
   claim @traced.anchored == old @traced.anchored and @traced.ends == old @traced.ends
   claim @traced.is_closed == old @traced.is_closed
   claim if result { has_arrived(@traced, aim) }
+  claim @state()
+    == if result { @rules().aimed((old self).state(), aim) } else { (old self).state() }
   claim cost.steps() + 30 + (if result { 24 * @traced.live.points.size } else { 0 })
     <= @work_covered_by(old budget - budget, old self, is_spent: budget == 0)
 
@@ -259,6 +295,11 @@ fn Lasso.route_to(edit self, aim: Aim, edit budget: Steps) -> Bool {
 // Anchors as much of the live route as has stopped changing, and returns whether there was any.
 fn Lasso.anchor_steady_stretch(edit self) -> Bool {
   proved require not @is_caught_up() and @traced.anchored.size > 0 and not @traced.is_closed
+  spec watched = (old self).rules().watched((old self).state())
+  claim match @rules().steady_end(watched) {
+    some(end) => result and @state() == watched.auto_anchored_at(end)
+    none => not result and @state() == watched
+  }
 
   rule = @auto_anchors else return false
   @steadiness.observe(@traced.live.points)

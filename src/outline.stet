@@ -86,7 +86,7 @@ pub fn Outline.close(edit self) {
 pub fn Outline.back_up(edit self) {
   claim @ends == (old @ends)[..max(old @ends.size - 1, 0)]
   claim @anchored.is_prefix_of(old @anchored)
-  claim not @is_closed and @live.window is none
+  claim not @is_closed and @live.window is none and @live.points.size <= 1
 
   _ = @ends.pop()
   @anchored.truncate(@ends.last() else 0)

@@ -6,6 +6,7 @@ import ./geometry { Point, Window, joins, stays_in }
 import ./outline { Route }
 import ./picture { Picture }
 import ./search { Search }
+import ./task { Task }
 
 pub type Margin = Int where it >= 1
 
@@ -16,19 +17,19 @@ pub fn Router.new(picture: Picture, margin: Margin) -> Router {
   Router { picture, margin, search: none }
 }
 
-// The window that's searched for a route. It depends on nothing but the route's ends.
-pub fn Router.window(self, from: Point, to: Point) -> Window {
-  require @picture.bounds.has(from), @picture.bounds.has(to)
-  claim @picture.bounds.covers(result) and result.has(from) and result.has(to)
-  claim has_margin(result, from, @margin, @picture.bounds)
-    and has_margin(result, to, @margin, @picture.bounds)
+// The window that's searched for a route. It doesn't depend on any earlier route.
+pub fn window_for(bounds: Window, margin: Margin, from: Point, to: Point) -> Window {
+  require bounds.has(from), bounds.has(to)
+  claim never panics
+  claim terminates
+  claim bounds.covers(result) and result.has(from) and result.has(to)
+  claim has_margin(result, from, margin, bounds) and has_margin(result, to, margin, bounds)
 
-  bounds = @picture.bounds
   Window {
-    left: from.x - reach(from.x - to.x, @margin, from.x - bounds.left),
-    top: from.y - reach(from.y - to.y, @margin, from.y - bounds.top),
-    right: from.x + reach(to.x - from.x, @margin, bounds.right - from.x),
-    bottom: from.y + reach(to.y - from.y, @margin, bounds.bottom - from.y),
+    left: from.x - reach(from.x - to.x, margin, from.x - bounds.left),
+    top: from.y - reach(from.y - to.y, margin, from.y - bounds.top),
+    right: from.x + reach(to.x - from.x, margin, bounds.right - from.x),
+    bottom: from.y + reach(to.y - from.y, margin, bounds.bottom - from.y),
   }
 }
 
@@ -62,6 +63,8 @@ pub fn Router.route(edit self, from: Point, to: Point, edit budget: Steps) -> Ro
       and stays_in(route.points, @picture.bounds)
       and route.window is some(window)
       and @is_best(route.points, window)
+      and window == window_for(@picture.bounds, @margin, from, to)
+      and route.points == Task { picture: @picture, window, start: from }.route_to(to)
   }
 
   // Each pixel of a route is paid for, and only a call that runs out does more than it pays for.
@@ -71,7 +74,7 @@ pub fn Router.route(edit self, from: Point, to: Point, edit budget: Steps) -> Ro
     <= 300 * (old budget - budget)
       + (if result is some(route) { 4 * route.points.size } else { 5000 })
 
-  window = @window(from, to)
+  window = window_for(@picture.bounds, @margin, from, to)
   if not (@search is some(last) and last.start == from and last.window() == window) {
     @search = Search.new(@picture, window, from)
     spend(edit budget, steps_to_start_search)

@@ -1,23 +1,24 @@
 import ./helpers { at, draw }
 
-fn router_with(margin: Margin) -> Router { Router.new(draw(100, 60, (_, _) => 0), margin) }
+const bounds = Window { left: 0, top: 0, right: 99, bottom: 59 }
 
 test "a window starts at twice the margin, and doubles on the pointer's side" {
-  router = router_with(4)
   anchor = at(50, 30)
-  expect router.window(anchor, anchor) == Window { left: 42, top: 22, right: 58, bottom: 38 }
-  expect router.window(anchor, at(54, 26)) == router.window(anchor, anchor)
-  expect router.window(anchor, at(55, 25)) == Window { left: 42, top: 14, right: 66, bottom: 38 }
-  expect router.window(anchor, at(37, 43)) == Window { left: 18, top: 22, right: 58, bottom: 59 }
+  expect window_for(bounds, 4, anchor, anchor)
+    == Window { left: 42, top: 22, right: 58, bottom: 38 }
+  expect window_for(bounds, 4, anchor, at(54, 26)) == window_for(bounds, 4, anchor, anchor)
+  expect window_for(bounds, 4, anchor, at(55, 25))
+    == Window { left: 42, top: 14, right: 66, bottom: 38 }
+  expect window_for(bounds, 4, anchor, at(37, 43))
+    == Window { left: 18, top: 22, right: 58, bottom: 59 }
 }
 
 test "a huge margin searches the whole picture" {
-  router = router_with(Int.max_value())
-  expect router.window(at(3, 4), at(5, 6)) == router.picture.bounds
+  expect window_for(bounds, Int.max_value(), at(3, 4), at(5, 6)) == bounds
 }
 
 test "a route in the same window reuses the search" {
-  var router = router_with(4), budget: Steps = 100_000
+  var router = Router.new(draw(100, 60, (_, _) => 0), 4), budget: Steps = 100_000
   expect router.route(at(50, 30), at(54, 34), edit budget)?.points.size == 5
 
   budget = 4  // This is just enough to read out 4 pixels.

@@ -18,9 +18,7 @@ pub spec fn Watch.observe(self, route: [Point]) -> Watch {
 
 // An anchor has been laid at this position in the live route.
 pub spec fn Watch.start_at(self, position: Int) -> Watch {
-  require 0 <= position <= @live_size()
-
-  Watch { ..self, fixed: @newest()[..min(@fixed.size + position, @newest().size)] }
+  Watch { ..self, fixed: @newest()[..min(@fixed.size + max(position, 0), @newest().size)] }
 }
 
 pub spec fn Watch.newest(self) -> [Point] { @seen.last() else [] }
@@ -62,5 +60,23 @@ pub spec fn gap(part: [Point], route: [Point]) -> Int {
     distance(pixel, pointer)
   } else {
     0
+  }
+}
+
+// Once the last steady pixel has been anchored, nothing past it is steady until the pointer moves.
+pub proof fn nothing_steady_is_left(watch: Watch, steady_for: Int, end: Int, route: [Point]) {
+  require steady_for >= 1,
+    watch.last_steady(steady_for) == end,
+    route.last() == watch.newest().last()
+
+  spec after = watch.start_at(end).observe(route)
+  claim (after.last_steady(steady_for) else 0) == 0
+
+  if after.last_steady(steady_for) is some(position) and position > 0 {
+    part = after.newest()[..=after.fixed.size + position]
+    prove after.seen[..after.seen.size - 1] == watch.seen
+    prove part.is_prefix_of(watch.newest())
+    prove part == watch.newest()[..=watch.fixed.size + end + position]
+    prove watch.is_steady(end + position, steady_for)
   }
 }

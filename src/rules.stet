@@ -1,0 +1,148 @@
+// Defines what each event does to a lasso, with no queue, no search and no budget. lasso.stet is
+// proved to follow these rules. None of this is compiled.
+
+part of lasso
+
+internal spec data Rules { picture: Picture, margin: Distance, auto_anchors: AutoAnchors? }
+
+// ends says how many anchored points each anchor holds in place, and live begins at the last
+// anchor.
+internal spec data State {
+  anchored: List<Point> = [],
+  ends: List<Int> = [],
+  live: List<Point> = [],
+  window: Window? = none,
+  is_closed: Bool = false,
+  watch: Watch = Watch {},
+}
+
+internal spec fn Lasso.rules(self) -> Rules {
+  Rules { picture: @router.picture, margin: @router.margin, auto_anchors: @auto_anchors }
+}
+
+// This is as of the events that have been handled.
+internal spec fn Lasso.state(self) -> State {
+  State {
+    anchored: @traced.anchored,
+    ends: @traced.ends,
+    live: @traced.live.points,
+    window: @traced.live.window,
+    is_closed: @traced.is_closed,
+    watch: @steadiness.watch,
+  }
+}
+
+// What the state will be once the lasso has caught up.
+internal spec fn Lasso.outcome(self) -> State { @rules().after_all(@state(), @events.items()) }
+
+spec fn Rules.after_all(self, state: State, events: [Event]) -> State {
+  first = events.first() else return state
+  @after_all(@after(state, first), events[1..])
+}
+
+spec fn Rules.after(self, state: State, event: Event) -> State {
+  opaque
+
+  // Only a run of moves that cling keeps its watch.
+  unwatched = State { ..state, watch: Watch {} }
+  match event {
+    :back_up => state.backed_up()
+    :click(aim) if state.anchored.is_empty() => {
+      State { anchored: [aim.point], ends: [1], live: [aim.point] }
+    }
+    _ if state.anchored.is_empty() or state.is_closed => unwatched
+    :move(aim) if aim.mode == :cling => @followed(state, aim)
+    :move(aim) => @aimed(unwatched, aim)
+    :click(aim) => {
+      aimed = @aimed(unwatched, aim)
+      if aimed.live.size > 1 { aimed.anchored_at(aimed.live.size - 1) } else { aimed }
+    }
+    :close(mode) => {
+      aimed = @aimed(unwatched, Aim { point: state.anchored[0], mode })
+      State { ..aimed.anchored_at(aimed.live.size - 1), is_closed: true }
+    }
+  }
+}
+
+// The live route goes from the last anchor to aim.
+spec fn Rules.aimed(self, state: State, aim: Aim) -> State {
+  from = state.anchored.last() else return state
+  if not (@picture.bounds.has(from) and @picture.bounds.has(aim.point)) { return state }
+  match aim.mode {
+    :straight => State { ..state, live: straight_line(from, aim.point), window: none }
+    :cling => {
+      window = window_for(@picture.bounds, @margin, from, aim.point)
+      State {
+        ..state,
+        live: Task { picture: @picture, window, start: from }.route_to(aim.point),
+        window,
+      }
+    }
+  }
+}
+
+// A move that clings anchors all that's steady, and then goes on from the new anchor.
+spec fn Rules.followed(self, state: State, aim: Aim) -> State {
+  watched = @watched(@aimed(state, aim))
+  end = @steady_end(watched) else return watched
+  @watched(@aimed(watched.auto_anchored_at(end), aim))
+}
+
+spec fn Rules.watched(self, state: State) -> State {
+  if @auto_anchors is none {
+    state
+  } else {
+    State { ..state, watch: state.watch.observe(state.live) }
+  }
+}
+
+// The position in the live route at which an automatic anchor is due, if one is.
+spec fn Rules.steady_end(self, state: State) -> Int? {
+  rule = try @auto_anchors
+  end = try state.watch.last_steady(rule.steady_for)
+  if end >= rule.min_stretch { end } else { none }
+}
+
+spec fn State.auto_anchored_at(self, position: Int) -> State {
+  State { ..@anchored_at(position), watch: @watch.start_at(position) }
+}
+
+spec fn State.anchored_at(self, position: Int) -> State {
+  if not (0 <= position < @live.size) { return self }
+  anchored = @anchored + @live[1..=position]
+  State { ..self, anchored, ends: @ends + [anchored.size], live: @live[position..], window: none }
+}
+
+spec fn State.backed_up(self) -> State {
+  ends = @ends[..max(@ends.size - 1, 0)]
+  anchored = @anchored[..min(max(ends.last() else 0, 0), @anchored.size)]
+  State { anchored, ends, live: anchored[max(anchored.size - 1, 0)..] }
+}
+
+proof fn one_more_event(rules: Rules, state: State, events: [Event], last: Event) {
+  about rules.after_all(state, events + [last])
+  claim rules.after_all(state, events + [last]) == rules.after(rules.after_all(state, events), last)
+
+  if events.first() is some(first) {
+    one_more_event(rules, rules.after(state, first), events[1..], last)
+  }
+}
+
+// A move that has laid an anchor stays in the queue, and is handled again. That lays no second
+// anchor, so it comes to the same as if the move had been handled in one go.
+proof fn move_resumes(rules: Rules, state: State, aim: Aim, end: Int) {
+  spec watched = rules.watched(rules.aimed(state, aim))
+
+  require aim.mode == :cling, state.anchored.size > 0, not state.is_closed
+  require rules.picture.bounds.has(aim.point), stays_in(watched.live, rules.picture.bounds)
+  require watched.live.last() == aim.point, rules.steady_end(watched) == end
+
+  claim rules.after(watched.auto_anchored_at(end), :move(aim)) == rules.after(state, :move(aim))
+
+  again = rules.aimed(watched.auto_anchored_at(end), aim)
+  if rules.auto_anchors is some(rule) {
+    prove again.live.last() == aim.point
+    nothing_steady_is_left(watched.watch, rule.steady_for, end, again.live)
+    prove rules.steady_end(rules.watched(again)) is none
+  }
+}
