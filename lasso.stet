@@ -179,6 +179,9 @@ pub fn Lasso.is_caught_up(self) -> Bool { @events.is_empty() }
 pub fn Lasso.outline(self) -> List<Point> {
   claim is_chain(result) and stays_in(result, @router.picture.bounds)
   claim @anchored().is_prefix_of(result)
+  claim if @is_caught_up() and not @is_closed() and result.size > 0 {
+    result == @state().anchored + @state().live[1..]
+  }
 
   // A finished search gives a cheapest route from the last anchor to the pointer.
   claim if @is_caught_up() and not @is_closed() and @pointer.mode == :cling and result.size > 0 {

@@ -103,7 +103,7 @@ pub spec fn Router.is_best(self, route: [Point], window: Window) -> Bool {
     and has_margin(window, route[route.size - 1], @margin, @picture.bounds)
 }
 
-spec fn has_margin(window: Window, point: Point, margin: Int, bounds: Window) -> Bool {
+pub spec fn has_margin(window: Window, point: Point, margin: Int, bounds: Window) -> Bool {
   window.left <= max(point.x - margin, bounds.left)
     and window.right >= min(point.x + margin, bounds.right)
     and window.top <= max(point.y - margin, bounds.top)

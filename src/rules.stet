@@ -35,6 +35,11 @@ internal spec fn Lasso.state(self) -> State {
 // What the state will be once the lasso has caught up.
 internal spec fn Lasso.outcome(self) -> State { @rules().after_all(@state(), @events.items()) }
 
+// Whether two lassos will come to the same, though one may be further behind.
+internal spec fn Lasso.is_in_step_with(self, other: Lasso) -> Bool {
+  identical(@rules(), other.rules()) and @outcome() == other.outcome() and @pointer == other.pointer
+}
+
 spec fn Rules.after_all(self, state: State, events: [Event]) -> State {
   first = events.first() else return state
   @after_all(@after(state, first), events[1..])

@@ -1,0 +1,106 @@
+// Claims about several calls of a lasso. Each function makes the calls that a user would, and is
+// proved for all of its arguments. Nothing runs them.
+
+import ./lasso { Lasso, Mode, Options, Picture, Point, Steps }
+import ./src/geometry { Window, joins }
+import ./src/router { has_margin, window_for }
+import ./src/task { Task, route_is_cheapest }
+
+// With `nothing`, there can be any number of frames between two events.
+pub type Input = move(Point, Mode) | click(Point, Mode) | close(Mode) | back_up | nothing
+
+// A frame on two machines. A budget may be 0, so there can be any number of events between frames.
+pub data Frame { input: Input, budget_of_a: Steps, budget_of_b: Steps }
+
+// Two lassos that get the same events show the same once they've caught up, whatever their budgets.
+pub fn budgets_change_nothing(picture: Picture, options: Options, frames: [Frame]) -> Bool {
+  claim result
+
+  var a = Lasso.new(picture, options), b = Lasso.new(picture, options)
+  for frame in frames {
+    invariant a.is_in_step_with(b)
+
+    send(edit a, frame.input)
+    send(edit b, frame.input)
+    a.work(frame.budget_of_a)
+    b.work(frame.budget_of_b)
+  }
+
+  if not a.is_caught_up() or not b.is_caught_up() { return true }
+  a.outline() == b.outline()
+    and a.anchored() == b.anchored()
+    and a.anchors() == b.anchors()
+    and a.window() == b.window()
+    and a.is_closed() == b.is_closed()
+    and a.mask()?.pixels == b.mask()?.pixels
+}
+
+// A click that clings anchors a cheapest route from the last anchor, however far behind the lasso
+// is.
+pub fn click_anchors_cheapest(take tool: Lasso, point: Point) -> ProofOnly<Bool> {
+  claim result
+
+  before = caught_up(tool)
+  if before.anchored().is_empty() or before.is_closed() { return proof_only(true) }
+  tool.click(point)
+  tool.catch_up()
+
+  spec target = tool.rules().picture.bounds.nearest(point)
+  proof stretch_is_cheapest(before, target)
+  proof_only(adds_cheapest_stretch(before, tool, target))
+}
+
+// So does a `close` that clings, to the first anchor.
+pub fn close_anchors_cheapest(take tool: Lasso) -> ProofOnly<Bool> {
+  claim result
+
+  before = caught_up(tool)
+  if before.anchored().is_empty() or before.is_closed() { return proof_only(true) }
+  tool.close()
+  tool.catch_up()
+
+  proof stretch_is_cheapest(before, before.anchored()[0])
+  proof_only(tool.is_closed() and adds_cheapest_stretch(before, tool, before.anchored()[0]))
+}
+
+fn send(edit tool: Lasso, input: Input) {
+  match input {
+    :move(point, mode) => tool.move_to(point, mode)
+    :click(point, mode) => tool.click(point, mode)
+    :close(mode) => tool.close(mode)
+    :back_up => tool.back_up()
+    :nothing => {}
+  }
+}
+
+fn caught_up(take tool: Lasso) -> Lasso {
+  tool.catch_up()
+  tool
+}
+
+// Whether after has anchored a route from before's last anchor to target, and that's the cheapest
+// in a window that leaves the margin around both.
+spec fn adds_cheapest_stretch(before: Lasso, after: Lasso, target: Point) -> Bool {
+  from = before.anchored().last() else return false
+  if not before.anchored().is_prefix_of(after.anchored()) { return false }
+  stretch = after.anchored()[before.anchored().size - 1..]
+  rules = before.rules()
+  joins(stretch, from, target) and any window: Window {
+    rules.picture.is_cheapest(stretch, window)
+      and has_margin(window, from, rules.margin, rules.picture.bounds)
+      and has_margin(window, target, rules.margin, rules.picture.bounds)
+  }
+}
+
+proof fn stretch_is_cheapest(tool: Lasso, target: Point) {
+  spec rules = tool.rules()
+  spec start = tool.anchored()[tool.anchored().size - 1]
+
+  require tool.anchored().size > 0, rules.picture.bounds.has(target)
+
+  spec window = window_for(rules.picture.bounds, rules.margin, start, target)
+  spec route = Task { picture: rules.picture, window, start }.route_to(target)
+  claim joins(route, start, target) and rules.picture.is_cheapest(route, window)
+
+  route_is_cheapest(Task { picture: rules.picture, window, start }, target)
+}
