@@ -179,6 +179,7 @@ pub fn Lasso.is_caught_up(self) -> Bool { @events.is_empty() }
 pub fn Lasso.outline(self) -> List<Point> {
   claim is_chain(result) and stays_in(result, @router.picture.bounds)
   claim @anchored().is_prefix_of(result)
+  claim if not @state().is_closed and result.size > 0 { result.last() == @pointer.point }
   claim if @is_caught_up() and not @is_closed() and result.size > 0 {
     result == @state().anchored + @state().live[1..]
   }
@@ -202,7 +203,16 @@ pub fn Lasso.anchors(self) -> List<Point> { @traced.anchors() }
 pub fn Lasso.window(self) -> Window? { @traced.live.window }
 
 // Whether the outline has been closed, and no `back_up` is waiting to open it.
-pub fn Lasso.is_closed(self) -> Bool { @traced.is_closed and not @events.has(:back_up) }
+pub fn Lasso.is_closed(self) -> Bool {
+  claim if @is_caught_up() { result == @state().is_closed }
+
+  // So a mask is never one that the waiting events would change.
+  claim if result { @outcome().is_closed and @outcome().anchored == @anchored() } by {
+    stays_closed(@rules(), @state(), @events.items())
+  }
+
+  @traced.is_closed and not @events.has(:back_up)
+}
 
 // The outline and all that it encloses, or none if it isn't closed yet.
 pub fn Lasso.mask(self) -> Mask? {

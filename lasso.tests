@@ -140,6 +140,14 @@ test "a closed outline stays as it is until it's backed up" {
   expect lasso.mask()?.has(at(12, 12)) == false
 }
 
+test "there's no mask while a back_up is waiting, even behind other events" {
+  var lasso = around_square()
+  lasso.catch_up()
+  lasso.move_to(at(10, 15))
+  lasso.back_up()
+  expect not lasso.is_closed() and lasso.mask() is none
+}
+
 test "closing takes at least one anchor" {
   var lasso = Lasso.new(square())
   lasso.close()

@@ -133,6 +133,15 @@ proof fn one_more_event(rules: Rules, state: State, events: [Event], last: Event
   }
 }
 
+proof fn stays_closed(rules: Rules, state: State, events: [Event]) {
+  require state.is_closed, state.anchored.size > 0, not events.has(:back_up)
+
+  spec after = rules.after_all(state, events)
+  claim after.is_closed and after.anchored == state.anchored
+
+  if events.first() is some(first) { stays_closed(rules, rules.after(state, first), events[1..]) }
+}
+
 // A move that has laid an anchor stays in the queue, and is handled again. That lays no second
 // anchor, so it comes to the same as if the move had been handled in one go.
 proof fn move_resumes(rules: Rules, state: State, aim: Aim, end: Int) {
