@@ -1,3 +1,5 @@
+import random
+
 fn tolls_of(width: Int, height: Int, brightness: [u8]) -> List<Int> {
   picture = Picture.new(width, height, brightness)
   List.filled_by(brightness.size, i => Int(picture.toll(Point { x: i % width, y: i / width })))
@@ -26,4 +28,32 @@ test "a stronger edge is cheaper, whichever way it faces" {
 
 test "a bright dot is ringed by edges" {
   expect tolls_of(3, 3, [0, 0, 0, 0, 100, 0, 0, 0, 0]) == [25, 18, 25, 18, 255, 18, 25, 18, 25]
+}
+
+// Sobel's measure at one pixel, with the picture's border repeated outward.
+fn plain_toll(width: Int, height: Int, brightness: [u8], x: Int, y: Int) -> Int {
+  var across = 0, down = 0
+  for dy in -1..=1 {
+    for dx in -1..=1 {
+      level = Int(brightness[(y + dy).clamp(0, height - 1) * width + (x + dx).clamp(0, width - 1)])
+      across += level * dx * (2 - dy.abs())
+      down += level * dy * (2 - dx.abs())
+    }
+  }
+
+  strength = F32(across * across + down * down).sqrt()
+  (255.0 * 16.0 / (16.0 + strength)).to_int_clamped(0, 255)
+}
+
+// The rows are filled with vector instructions, so they have to be long enough for several vectors.
+type Width = Int where 1 <= it <= 150
+type Height = Int where 1 <= it <= 5
+
+test "every toll is what a plain version gives" (width: Width, height: Height, top: u8, seed: u16) {
+  var rng = random.new(seed)
+  brightness = List.filled_by(width * height, _ => u8(rng.below(Int(top) + 1)))
+  expect tolls_of(width, height, brightness) == List.filled_by(
+    width * height,
+    i => plain_toll(width, height, brightness, i % width, i / width),
+  )
 }
