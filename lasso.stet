@@ -216,6 +216,11 @@ pub fn Lasso.is_closed(self) -> Bool {
 
 // The outline and all that it encloses, or none if it isn't closed yet.
 pub fn Lasso.mask(self) -> Mask? {
+  claim (result is not none) == @is_closed()
+  claim if result is some(selection) {
+    selection.is_selection_of(@anchored(), @router.picture.bounds)
+  }
+
   if @is_closed() { mask.fill(@traced.bounds, @traced.anchored) } else { none }
 }
 
