@@ -138,7 +138,8 @@ pub fn Lasso.back_up(edit self) {
 pub fn Lasso.work(edit self, budget: Steps) -> ignorable Steps {
   claim result == budget or (result < budget and @is_caught_up())
 
-  // Work only brings the outcome nearer, and never changes it.
+  // Any work brings the outcome nearer, and never changes it.
+  claim if budget > 0 and not (old self).is_caught_up() { @work_left() < (old self).work_left() }
   claim @outcome() == (old self).outcome() and @pointer == old @pointer
 
   // The steps limit the work that's really done, however many events are waiting.
@@ -149,6 +150,12 @@ pub fn Lasso.work(edit self, budget: Steps) -> ignorable Steps {
     invariant @lasting_anchors() >= (old self).lasting_anchors()
     invariant @traced.keeps(old @traced, (old self).lasting_anchors())
     invariant @outcome() == (old self).outcome()
+    invariant if left == budget {
+      identical(self, old self)
+    } else {
+      @work_left() < (old self).work_left()
+    }
+
     invariant cost.steps() <= @work_covered_by(budget - left, old self, is_spent: left == 0)
     decreases left
 
@@ -161,11 +168,15 @@ pub fn Lasso.work(edit self, budget: Steps) -> ignorable Steps {
 // Handles all the waiting events, however long that takes.
 pub fn Lasso.catch_up(edit self) {
   claim @is_caught_up() and @state() == (old self).outcome() and @pointer == old @pointer
+  claim terminates
 
   while not @is_caught_up() {
+    spec left = @work_left()
+
     invariant @lasting_anchors() >= (old self).lasting_anchors()
     invariant @traced.keeps(old @traced, (old self).lasting_anchors())
     invariant @outcome() == (old self).outcome()
+    decreases (left.0, left.1, left.2, left.3, left.4, left.5, left.6)
 
     @work(Int.max_value())
   }
@@ -243,6 +254,7 @@ fn Lasso.handle(edit self, event: Event, edit budget: Steps) -> Bool {
 
   claim @rules().after((old self).state(), event)
     == if result { @state() } else { @rules().after(@state(), event) }
+  claim result or @work_left() < (old self).work_left()
 
   match event {
     :back_up => {
@@ -291,6 +303,8 @@ fn Lasso.route_to(edit self, aim: Aim, edit budget: Steps) -> Bool {
   claim @traced.anchored == old @traced.anchored and @traced.ends == old @traced.ends
   claim @traced.is_closed == old @traced.is_closed
   claim if result { has_arrived(@traced, aim) }
+  spec start = (old @traced.anchored)[old @traced.anchored.size - 1]
+  claim result or @router.work_left(start, aim.point) < (old @router).work_left(start, aim.point)
   claim @state()
     == if result { @rules().aimed((old self).state(), aim) } else { (old self).state() }
   claim cost.steps() + 30 + (if result { 24 * @traced.live.points.size } else { 0 })

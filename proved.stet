@@ -35,6 +35,20 @@ pub fn budgets_change_nothing(picture: Picture, options: Options, frames: [Frame
     and a.mask()?.pixels == b.mask()?.pixels
 }
 
+// The lasso catches up in the end, on any budget but 0.
+pub fn catches_up(edit tool: Lasso, budget: Steps) {
+  require budget > 0
+  claim terminates
+
+  while not tool.is_caught_up() {
+    spec left = tool.work_left()
+
+    decreases (left.0, left.1, left.2, left.3, left.4, left.5, left.6)
+
+    tool.work(budget)
+  }
+}
+
 // A click that clings anchors a cheapest route from the last anchor, however far behind the lasso
 // is.
 pub fn click_anchors_cheapest(take tool: Lasso, point: Point) -> ProofOnly<Bool> {

@@ -22,7 +22,7 @@ pub fn CostTable.is_ready(self) -> Bool { @cells.size == @window.area() }
 
 // Fills up to count more cells.
 pub fn CostTable.prepare(edit self, count: Size) {
-  claim @window == old @window
+  claim @window == old @window and @cells_left() == max((old self).cells_left() - count, 0)
   claim every point: Point { @cost(point) == (old self).cost(point) }
 
   @cells.grow_by(min(count, @window.area() - @cells.size), unreached)
@@ -43,6 +43,10 @@ pub fn CostTable.set(edit self, point: Point, cost: Int) {
   }
 
   @cells[@window.index_of(point)] = cost
+}
+
+pub spec fn CostTable.cells_left(self) -> Int {
+  (@window.right - @window.left + 1) * (@window.bottom - @window.top + 1) - @cells.size
 }
 
 pub spec fn CostTable.cost(self, point: Point) -> Int {

@@ -14,6 +14,10 @@ pub fn Frontier.new() -> Frontier { Frontier { buckets: List.filled(ring_size, L
 
 pub fn Frontier.push(edit self, point: Point, cost: Cost) {
   claim @holds(point, cost)
+  claim every at: Cost {
+    if at % ring_size != cost % ring_size { @waiting_at(at) == (old self).waiting_at(at) }
+  }
+
   claim every other: Point, at: Cost {
     if (old self).holds(other, at) { @holds(other, at) }
   }
@@ -23,6 +27,7 @@ pub fn Frontier.push(edit self, point: Point, cost: Cost) {
 
 // Removes a pixel that's waiting at this cost, if there is one.
 pub fn Frontier.pop(edit self, cost: Cost) -> Point? {
+  claim @waiting_at(cost) == (old self).waiting_at(cost) - Int(result is not none)
   claim if result is none {
     every point: Point { not @holds(point, cost) }
   }
@@ -35,6 +40,8 @@ pub fn Frontier.pop(edit self, cost: Cost) -> Point? {
 
   @buckets[cost % ring_size].pop()
 }
+
+pub spec fn Frontier.waiting_at(self, cost: Cost) -> Int { @buckets[cost % ring_size].size }
 
 pub spec fn Frontier.holds(self, point: Point, cost: Int) -> Bool {
   opaque

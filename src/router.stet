@@ -67,6 +67,8 @@ pub fn Router.route(edit self, from: Point, to: Point, edit budget: Steps) -> Ro
       and route.points == Task { picture: @picture, window, start: from }.route_to(to)
   }
 
+  claim if result is none { @work_left(from, to) < (old self).work_left(from, to) }
+
   // Each pixel of a route is paid for, and only a call that runs out does more than it pays for.
   claim @pixels_read() + (if result is some(route) { route.points.size } else { 0 })
     <= (old self).pixels_read() + old budget - budget
@@ -85,6 +87,20 @@ pub fn Router.route(edit self, from: Point, to: Point, edit budget: Steps) -> Ro
   if budget == 0 { return none }
 
   Route { points: try search.read_route(to, edit budget), window }
+}
+
+// The searches that have to be started for a route, and then what's left of the one under way.
+pub spec fn Router.work_left(self, from: Point, to: Point) -> (Int, Int, Int, Int, Int) {
+  if @picture.bounds.has(from)
+      and @picture.bounds.has(to)
+      and @search is some(search)
+      and search.start == from
+      and search.window() == window_for(@picture.bounds, @margin, from, to) {
+    (cells, levels, waiting, unread) = search.work_left(to)
+    return (0, cells, levels, waiting, unread)
+  }
+
+  (1, 0, 0, 0, 0)
 }
 
 pub spec fn Router.pixels_read(self) -> Int {

@@ -40,6 +40,17 @@ internal spec fn Lasso.is_in_step_with(self, other: Lasso) -> Bool {
   identical(@rules(), other.rules()) and @outcome() == other.outcome() and @pointer == other.pointer
 }
 
+// What's left before the lasso has caught up: the events, an automatic anchor that the first of
+// them may lay, and the route that it waits for. A part may grow when an earlier one shrinks.
+internal spec fn Lasso.work_left(self) -> (Int, Int, Int, Int, Int, Int, Int) {
+  event = @events.items().first() else return (0, 0, 0, 0, 0, 0, 0)
+  from = @traced.anchored.last() else return (@events.size, 0, 0, 0, 0, 0, 0)
+  to = if event is :move(aim) | :click(aim) { aim.point } else { @traced.anchored[0] }
+  is_due = event is :move(aim) and @rules().is_anchor_due(@state(), aim)
+  (searches, cells, levels, waiting, unread) = @router.work_left(from, to)
+  (@events.size, Int(is_due), searches, cells, levels, waiting, unread)
+}
+
 spec fn Rules.after_all(self, state: State, events: [Event]) -> State {
   first = events.first() else return state
   @after_all(@after(state, first), events[1..])
@@ -91,6 +102,10 @@ spec fn Rules.followed(self, state: State, aim: Aim) -> State {
   watched = @watched(@aimed(state, aim))
   end = @steady_end(watched) else return watched
   @watched(@aimed(watched.auto_anchored_at(end), aim))
+}
+
+spec fn Rules.is_anchor_due(self, state: State, aim: Aim) -> Bool {
+  @steady_end(@watched(@aimed(state, aim))) is not none
 }
 
 spec fn Rules.watched(self, state: State) -> State {
@@ -152,6 +167,7 @@ proof fn move_resumes(rules: Rules, state: State, aim: Aim, end: Int) {
   require watched.live.last() == aim.point, rules.steady_end(watched) == end
 
   claim rules.after(watched.auto_anchored_at(end), :move(aim)) == rules.after(state, :move(aim))
+  claim not rules.is_anchor_due(watched.auto_anchored_at(end), aim)
 
   again = rules.aimed(watched.auto_anchored_at(end), aim)
   if rules.auto_anchors is some(rule) {

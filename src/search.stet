@@ -57,10 +57,23 @@ pub fn Search.advance(edit self, goal: Point, budget: Steps) -> Steps {
   claim result == budget or (result < budget and @has_reached(goal))
   claim @has_task_of(old self) and @pixels_read() == (old self).pixels_read()
   claim cost.steps() <= 32 * result + 1
+  claim if result == 0 {
+    identical(self, old self)
+  } else {
+    @work_left(goal) < (old self).work_left(goal)
+  }
 
   for taken in 0..budget {
+    invariant if taken == 0 {
+      identical(self, old self)
+    } else {
+      @work_left(goal) < (old self).work_left(goal)
+    }
+
     if @has_reached(goal) { return taken }
+    spec before = self
     @step()
+    proof step_is_progress(before, self, goal)
   }
 
   budget
@@ -83,6 +96,8 @@ pub fn Search.read_route(edit self, goal: Point, edit budget: Steps) -> List<Poi
 
   claim if result is none { budget == 0 } else { budget < old budget and @pixels_read() == 0 }
 
+  claim if result is none and old budget > 0 { @work_left(goal) < (old self).work_left(goal) }
+
   // No pixel is read out for nothing.
   claim @pixels_read() + (if result is some(route) { route.size } else { 0 })
     <= (old self).pixels_read() + old budget - budget
@@ -93,6 +108,7 @@ pub fn Search.read_route(edit self, goal: Point, edit budget: Steps) -> List<Poi
   while budget > 0 {
     invariant @trail.is_empty() or @trail[0] == goal
     invariant @trail.size <= (old self).pixels_read() + old budget - budget
+    invariant @trail.size == (old self).pixels_read_of(goal) + old budget - budget
     invariant is_trail(@task(), @trail)
     decreases budget
 
@@ -169,7 +185,7 @@ fn rank(point: Point, a: Point, b: Point) -> (Int, Int, Int) {
 
 // One unit of the budget. Its work doesn't grow with the window's size.
 fn Search.step(edit self) {
-  claim @has_task_of(old self)
+  claim @has_task_of(old self) and @is_further_than(old self)
 
   if not @costs.is_ready() {
     @costs.prepare(cells_prepared_per_step)
@@ -181,7 +197,9 @@ fn Search.step(edit self) {
     return
   }
 
-  for _ in 0..levels_tried_per_step {
+  for tried in 0..levels_tried_per_step {
+    invariant @level == old @level + tried
+    invariant tried > 0 or identical(@frontier, old @frontier)
     invariant overlooks_nothing(@picture, @costs, @frontier, @level)
 
     if @frontier.pop(@level) is some(point) {
@@ -209,6 +227,7 @@ fn visit(
   proved require costs.window.has(from) and costs.cost(from) == level
   claim costs.is_ready() and costs.window == old costs.window
   claim is_visited(picture, costs, from)
+  claim frontier.waiting_at(level) == (old frontier).waiting_at(level)
   claim has_only_improved(old costs, old frontier, costs, frontier, level)
   claim every to: Point {
     costs.cost(to) == (old costs).cost(to) or leads_to(picture, costs, from, to)
@@ -217,6 +236,7 @@ fn visit(
   around = neighbors(from)
   for i, to in around {
     invariant has_only_improved(old costs, old frontier, costs, frontier, level)
+    invariant frontier.waiting_at(level) == (old frontier).waiting_at(level)
 
     invariant every done in around[..i] {
       if costs.window.has(done) { costs.cost(done) <= level + picture.price(from, done) }
@@ -233,6 +253,19 @@ fn visit(
 
 // How much has been read out, and paid for, of a route that isn't finished yet.
 pub spec fn Search.pixels_read(self) -> Int { @trail.size }
+
+// What's left to do before the route to goal has been read out: cells to prepare, levels to visit,
+// pixels that wait at this level, and pixels to read. A part may grow when an earlier one shrinks.
+pub spec fn Search.work_left(self, goal: Point) -> (Int, Int, Int, Int) {
+  claim result.0 >= 0 and result.1 >= 0 and result.2 >= 0 and result.3 >= 0
+
+  if @costs.cells_left() > 0 { return (@costs.cells_left(), 0, 0, 0) }
+  if @costs.cost(goal) > @level {
+    return (0, max(@task().least_cost(goal) - @level, 0) + 1, @frontier.waiting_at(@level), 0)
+  }
+
+  (0, 0, 0, max(@task().route_to(goal).size - @pixels_read_of(goal), 0))
+}
 
 pub spec fn Search.task(self) -> Task {
   Task { picture: @picture, window: @costs.window, start: @start }

@@ -158,3 +158,24 @@ proof fn step_back(search: Search, from: Point, to: Point, goal: Point) {
   choices_agree(search, to, goal)
   prove search.task().first_choice(neighbors(to), to, goal) == from
 }
+
+spec fn Search.pixels_read_of(self, goal: Point) -> Int {
+  if @trail.first() == goal { @trail.size } else { 0 }
+}
+
+spec fn Search.is_further_than(self, before: Search) -> Bool {
+  if before.costs.cells_left() > 0 { return @costs.cells_left() < before.costs.cells_left() }
+  @costs.cells_left() == 0
+    and (@level > before.level
+      or (@level == before.level
+        and @frontier.waiting_at(@level) < before.frontier.waiting_at(@level)))
+}
+
+// The level can't pass a goal's least cost without reaching it.
+proof fn step_is_progress(before: Search, after: Search, goal: Point) {
+  require after.has_task_of(before), after.is_further_than(before)
+  require before.costs.window.has(goal), not before.has_reached(goal)
+  claim after.work_left(goal) < before.work_left(goal)
+
+  if after.costs.is_ready() { cost_is_least(after, goal) }
+}
