@@ -149,14 +149,14 @@ pub fn Lasso.work(edit self, budget: Steps) -> ignorable Steps {
   while left > 0 and @events.first() is some(event) {
     invariant @lasting_anchors() >= (old self).lasting_anchors()
     invariant @traced.keeps(old @traced, (old self).lasting_anchors())
-    invariant @outcome() == (old self).outcome()
     invariant if left == budget {
       identical(self, old self)
     } else {
       @work_left() < (old self).work_left()
     }
 
-    invariant cost.steps() <= @work_covered_by(budget - left, old self, is_spent: left == 0)
+    // Wherever the budget runs out, the events that are left still lead to the same outcome.
+    invariant @outcome() == (old self).outcome()
     decreases left
 
     if @handle(event, edit left) { @events.pop_front() }

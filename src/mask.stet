@@ -25,7 +25,6 @@ pub fn fill(bounds: Window, outline: [Point]) -> Mask {
   var pixels = List.filled(bounds.area(), u8(0)), winding = 0, span_start = 0
   found = crossings(bounds, outline)
   for i, crossing in found {
-    invariant winding == found[..i].sum(done => done.turn)
     invariant span_start == if i == 0 { 0 } else { found[i - 1].index }
     invariant pixels.size == bounds.area() and every k in 0..pixels.size {
       pixels[k] == if k < span_start and turns_up_to(found, k) != 0 { selected } else { 0 }

@@ -98,11 +98,6 @@ pub spec fn Picture.is_cheapest(self, route: [Point], window: Window) -> Bool {
   }
 }
 
-// No list is longer than this, so the cost of crossing a picture fits in an Int.
-pub proof fn sides_are_limited(picture: Picture) {
-  claim picture.bounds.right < 1 << 48 and picture.bounds.bottom < 1 << 48
-}
-
 simd fn fill_tolls(above: [u8], row: [u8], below: [u8], edit tolls: [Toll]) {
   require row.size > 0, above.size == row.size, below.size == row.size, tolls.size == row.size
 

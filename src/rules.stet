@@ -171,8 +171,6 @@ proof fn move_resumes(rules: Rules, state: State, aim: Aim, end: Int) {
 
   again = rules.aimed(watched.auto_anchored_at(end), aim)
   if rules.auto_anchors is some(rule) {
-    prove again.live.last() == aim.point
     nothing_steady_is_left(watched.watch, rule.steady_for, end, again.live)
-    prove rules.steady_end(rules.watched(again)) is none
   }
 }

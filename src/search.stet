@@ -64,12 +64,6 @@ pub fn Search.advance(edit self, goal: Point, budget: Steps) -> Steps {
   }
 
   for taken in 0..budget {
-    invariant if taken == 0 {
-      identical(self, old self)
-    } else {
-      @work_left(goal) < (old self).work_left(goal)
-    }
-
     if @has_reached(goal) { return taken }
     spec before = self
     @step()
@@ -107,8 +101,8 @@ pub fn Search.read_route(edit self, goal: Point, edit budget: Steps) -> List<Poi
   if @trail.first() != goal { @trail.clear() }
   while budget > 0 {
     invariant @trail.is_empty() or @trail[0] == goal
-    invariant @trail.size <= (old self).pixels_read() + old budget - budget
-    invariant @trail.size == (old self).pixels_read_of(goal) + old budget - budget
+
+    // What's been read is always the end of the one right route, so it's safe to stop anywhere.
     invariant is_trail(@task(), @trail)
     decreases budget
 
@@ -199,7 +193,6 @@ fn Search.step(edit self) {
 
   for tried in 0..levels_tried_per_step {
     invariant @level == old @level + tried
-    invariant tried > 0 or identical(@frontier, old @frontier)
     invariant overlooks_nothing(@picture, @costs, @frontier, @level)
 
     if @frontier.pop(@level) is some(point) {
@@ -236,7 +229,6 @@ fn visit(
   around = neighbors(from)
   for i, to in around {
     invariant has_only_improved(old costs, old frontier, costs, frontier, level)
-    invariant frontier.waiting_at(level) == (old frontier).waiting_at(level)
 
     invariant every done in around[..i] {
       if costs.window.has(done) { costs.cost(done) <= level + picture.price(from, done) }

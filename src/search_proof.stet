@@ -132,7 +132,6 @@ proof fn trail_is_reached(search: Search) {
   claim search.costs.cost(last) <= search.level
 
   cost_is_least(search, goal)
-  cost_is_least(search, last)
 }
 
 // A pixel that the search has reached has the same pixel before it as it has in the task.
@@ -145,8 +144,6 @@ proof fn choices_agree(search: Search, to: Point, goal: Point) {
   cost_is_least(search, to)
   prove every other: Point {
     search.task().leads_to(other, to) == leads_to(search.picture, search.costs, other, to)
-  } by {
-    if search.costs.window.has(other) { cost_is_least(search, other) }
   }
 }
 
@@ -156,7 +153,6 @@ proof fn step_back(search: Search, from: Point, to: Point, goal: Point) {
   claim search.task().route_as_far_as(to, goal) == search.task().route_as_far_as(from, goal) + [to]
 
   choices_agree(search, to, goal)
-  prove search.task().first_choice(neighbors(to), to, goal) == from
 }
 
 spec fn Search.pixels_read_of(self, goal: Point) -> Int {

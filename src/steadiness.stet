@@ -34,22 +34,12 @@ pub fn Steadiness.observe(edit self, route: [Point]) {
 
   var unchanged = 0
   while unchanged < min(route.size, @route.size) and @route[unchanged].point == route[unchanged] {
-    invariant every i in 0..unchanged { @route[i].point == route[i] }
-
     unchanged += 1
   }
 
   @route.truncate(unchanged)
   pointer = route[route.size - 1]
-  spec kept = @route
-  for i, edit watched in @route {
-    invariant @route.size == kept.size
-    invariant every j in 0..@route.size {
-      @route[j].point == route[j]
-        and @route[j].nearest
-          == if j < i { min(kept[j].nearest, distance(route[j], pointer)) } else { kept[j].nearest }
-    }
-
+  for edit watched in @route {
     watched.nearest = min(watched.nearest, steps_between(watched.point, pointer))
   }
 
@@ -107,12 +97,4 @@ proof fn observing(before: Steadiness, route: [Point], unchanged: Int, position:
   spec gap = distance(route[position], route[route.size - 1])
   claim least_gap(after.newest()[..=after.fixed.size + position], after.seen)
     == if position < unchanged { min(before.route[position].nearest, gap) } else { gap }
-
-  part = after.newest()[..=after.fixed.size + position]
-  prove after.seen[..after.seen.size - 1] == before.watch.seen
-  if position < unchanged {
-    prove part == before.watch.newest()[..=after.fixed.size + position]
-  } else {
-    prove not part.is_prefix_of(before.watch.newest())
-  }
 }

@@ -3,7 +3,7 @@
 
 import ./cost_table { unreached }
 import ./geometry { Point, Window, are_neighbors, is_chain, joins, neighbors, stays_in }
-import ./picture { Picture, sides_are_limited }
+import ./picture { Picture }
 
 pub spec data Task { picture: Picture, window: Window, start: Point }
 
@@ -91,7 +91,6 @@ pub proof fn route_is_cheapest(task: Task, goal: Point) {
   claim task.picture.is_cheapest(route, task.window)
 
   all_can_be_reached(task, goal)
-  sides_are_limited(task.picture)
   route_has_least_cost(task, goal, goal)
   prove every other: List<Point> {
     if joins(other, task.start, goal) and stays_in(other, task.window) {
@@ -113,9 +112,6 @@ proof fn route_has_least_cost(task: Task, point: Point, goal: Point) {
 
   prove task.window.has(point)
   if point == task.start { return }
-  prove any from: Point { task.leads_to(from, point) } by {
-    unfold task.can_reach(point, task.least_cost(point)) 1
-  }
 
   if task.first_choice(neighbors(point), point, goal) is some(before) {
     route_has_least_cost(task, before, goal)
@@ -142,5 +138,4 @@ proof fn all_can_be_reached(task: Task, point: Point) {
   if point == task.start { return }
   nearer = Point { x: point.x - across.sign(), y: point.y - down.sign() }
   all_can_be_reached(task, nearer)
-  prove are_neighbors(nearer, point)
 }

@@ -74,9 +74,6 @@ pub proof fn nothing_steady_is_left(watch: Watch, steady_for: Int, end: Int, rou
 
   if after.last_steady(steady_for) is some(position) and position > 0 {
     part = after.newest()[..=after.fixed.size + position]
-    prove after.seen[..after.seen.size - 1] == watch.seen
     prove part.is_prefix_of(watch.newest())
-    prove part == watch.newest()[..=watch.fixed.size + end + position]
-    prove watch.is_steady(end + position, steady_for)
   }
 }
