@@ -12,11 +12,13 @@
 
 ## Rules that must always hold
 1. My outline never has a gap, and never leaves the picture, even while a search is under way.
-2. Once the search has finished, no route inside its window is cheaper than the one that I see.
+2. Once the search has finished, no route inside its window is cheaper than the one that I see, or
+   the one that my click or `close` anchors.
 3. What I've anchored stays exactly as it is until I back up over its anchor.
 4. I get the same outline on a slow machine as on a fast one: the budget only changes the wait.
-5. A frame never takes more steps than I allowed, and with any budget the lasso catches up in the end.
-6. The lasso only anchors by itself what had stopped changing.
+5. A frame never takes more steps than I allowed, no step hides a long job, and with any budget the
+   lasso catches up in the end.
+6. The lasso anchors by itself what has stopped changing, and nothing else.
 7. The mask is my outline and what it encloses, and nothing else.
 
 ## Other rules
@@ -27,6 +29,7 @@
   ignores moves and clicks.
 - `back_up` waits its turn like any event. If the lasso is behind, the anchor that it removes may be
   an automatic one that wasn't on show yet.
+- After a `back_up`, the route to the pointer is straight if the last move or click was.
 - A click, a `back_up` or a straight move starts the watch for steadiness again. So an automatic anchor
   that was removed only comes back if the pointer goes on away from it.
 - A window extends twice the margin to each side of the anchor, and doubles on a side until the pointer

@@ -60,32 +60,38 @@ For a straight segment, pass `:straight` to `move_to`, `click` or `close`, as in
 ## Costs
 Each pixel has a toll, from 255 on flat ground down to 3 on the sharpest edge (by Sobel's measure). A step costs the toll of the pixel that it leaves, times 5 to the side or 7 diagonally.
 
-One step of the budget is about the work of visiting a pixel. The step that ends a search also reads out its route, and `outline()` and `mask()` aren't part of the budget. These times are for 6000 by 4000 pixels and a budget of 100,000 (test/photograph.stet):
+One step of the budget is about the work of visiting a pixel. Reading a route out takes a step for each of its pixels, even if there was nothing left to search, and a straight segment takes one for every 8. Starting a search takes 64. A frame can overrun by starting one search or drawing one straight segment, and by copying a route whose pixels earlier frames paid for. Only `work` has a budget, so `outline()` and `mask()` aren't part of it.
+
+These times are for 6000 by 4000 pixels and a budget of 100,000 (test/photograph.stet and test/frame_times.stet):
 
 | Job | Time |
 |-|-|
 | `Picture.new` | 40 ms |
-| A frame of ordinary tracing | 0.2 ms, and 2 ms at worst |
-| A frame that spends its whole budget | 5 to 10 ms |
-| A jump from corner to corner, which is the largest search | 400 such frames, and about 200 MB |
-| `mask()` | 7 ms |
+| A frame of ordinary tracing | 0.2 ms, and 4 ms at worst |
+| A frame that spends its whole budget, on any kind of work | 3 to 15 ms |
+| A jump from corner to corner, which is the largest search | 400 such frames, a few of them up to 50 ms, and about 200 MB |
+| `mask()` | 15 ms |
 
 No event is skipped, so a pointer that's flung across a large picture leaves the lasso a second or more behind.
 
 ## What's proved
-These hold for every picture and any events, of each call that returns.
-- The outline is an unbroken chain of neighboring pixels inside the picture, even in the middle of a search.
-- Once the lasso has caught up, a live route that clings ends at the pointer, and no chain inside its window is cheaper. That window has the full margin, as far as the picture goes.
-- Each `back_up` can remove only the last anchor and its stretch. Nothing else changes what's anchored.
-- Two finished searches from the same pixel, in the same window of a picture, give the same route to a goal, however their work was divided up.
-- `work` counts no more steps than its budget, and stops short only if it has caught up.
+These hold for every picture, any options and any events, of each call that returns. The claims about several calls are in proved.stet.
+- **The outline** is an unbroken chain of neighboring pixels inside the picture, even in the middle of a search. While it's open, it ends at the pointer.
+- **Routes are cheapest.** Once the lasso has caught up, no chain inside the window is cheaper than a live route that clings. The same goes for the stretch that a `click` or `close` anchors, if it clings. The window has the full margin, as far as the picture goes. Cheapest means by the picture's tolls, and working those out is only tested.
+- **What's anchored stays.** Each `back_up` removes the last anchor and its stretch, if there is one, and leaves the pointer and its mode alone. Nothing else changes what's anchored.
+- **The budget changes only the wait.** Two lassos with the same picture, options and events have the same outline, anchors, window and mask once both have caught up, whatever their budgets were and whenever they worked.
+- **Each event does just what src/rules.stet says.** In particular, a move that clings lays an anchor if and only if a stretch of at least `min_stretch` is steady, and lays it at the last steady pixel. src/watch.stet defines steady. Those rules call the package's own code to size a window and to draw a straight line.
+- **A frame keeps to its budget.** `work` takes no more steps than it's given, and stops short only if it has caught up. The work that it really does is at most a fixed amount for each step, apart from the overruns under Costs, however long the queue or the route. That's by Stet's count of loops and copying, and the amount is generous, so it rules out work that grows and doesn't promise a time.
+- **The lasso catches up** in the end, on any budget of at least 1.
+- **The mask** has the outline's own pixels and those that it winds around, and no others. There's a mask just when `is_closed()`, and no event that's still waiting can change it.
 
 ## What's only tested
-- The tolls, and that cheap routes follow real edges.
-- That the budget changes nothing in a whole session, including the automatic anchors, and that the lasso catches up even on a budget of 1.
-- That a click anchors the route that was on show, and that `back_up` does remove an anchor.
-- That only steady stretches are anchored automatically.
-- That straight segments are straight.
-- The mask, which is compared with a count of the outline's turns around each pixel.
+- The tolls, which are compared with a plain version of Sobel's measure, and that cheap routes follow real edges.
+- How long a frame takes. On 24 megapixels, no kind of work may take more than 8 times as long as a usual frame of searching.
+- The options' defaults, and how far a window goes beyond its margin.
+- That straight segments are straight. It's only proved that they join their ends without a gap.
+- That `anchors()` lists the right pixels, and the number that `Mask.count()` gives.
+- That the rules in src/rules.stet are the ones that a person would expect. Generated sessions are checked against NOTES.md, and against a plain lasso in tests/model.tests.
 
-Arithmetic and indexes that the compiler doesn't prove safe are checked at run time.
+## What's checked at run time
+Arithmetic and indexes that the compiler doesn't prove safe are checked at run time, and would panic. The proofs don't rule that out, or running out of memory.

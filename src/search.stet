@@ -89,7 +89,6 @@ pub fn Search.read_route(edit self, goal: Point, edit budget: Steps) -> List<Poi
   }
 
   claim if result is none { budget == 0 } else { budget < old budget and @pixels_read() == 0 }
-
   claim if result is none and old budget > 0 { @work_left(goal) < (old self).work_left(goal) }
 
   // No pixel is read out for nothing.
