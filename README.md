@@ -81,13 +81,13 @@ These hold for every picture, any options and any events, of each call that retu
 - **What's anchored stays.** Each `back_up` removes the last anchor and its stretch, if there is one, and leaves the pointer and its mode alone. Nothing else changes what's anchored.
 - **The budget changes only the wait.** Two lassos with the same picture, options and events have the same outline, anchors, window and mask once both have caught up, whatever their budgets were and whenever they worked.
 - **Each event does just what src/rules.stet says.** In particular, a move that clings lays an anchor if and only if a stretch of at least `min_stretch` is steady, and lays it at the last steady pixel. src/watch.stet defines steady. Those rules call the package's own code to size a window and to draw a straight line.
-- **A frame keeps to its budget.** `work` takes no more steps than it's given, and stops short only if it has caught up. The work that it really does is at most a fixed amount for each step, apart from the overruns under Costs, however long the queue or the route. That's by Stet's count of loops and copying, and the amount is generous, so it rules out work that grows and doesn't promise a time.
+- **A frame keeps to its budget.** `work` takes no more steps than it's given, and stops short only if it has caught up. Every route is paid for by its length, at the rates under Costs, apart from a straight one that uses up a frame's budget. That a step takes little time is only tested.
 - **The lasso catches up** in the end, on any budget of at least 1.
 - **The mask** has the outline's own pixels and those that it winds around, and no others. There's a mask just when `is_closed()`, and no event that's still waiting can change it.
 
 ## What's only tested
 - The tolls, which are compared with a plain version of Sobel's measure, and that cheap routes follow real edges.
-- How long a frame takes. On 24 megapixels, no kind of work may take more than 8 times as long as a usual frame of searching.
+- How long a frame takes, and what starting a search costs. On 24 megapixels, no kind of work may take more than 8 times as long as a usual frame of searching.
 - The options' defaults, and how far a window goes beyond its margin.
 - That straight segments are straight. It's only proved that they join their ends without a gap.
 - That `anchors()` lists the right pixels, and the number that `Mask.count()` gives.

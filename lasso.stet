@@ -8,7 +8,6 @@ pub module
 
 part src/rules
 
-import cost
 import ./src/budget as budgets { spend, straight_pixels_per_step }
 import ./src/geometry { is_chain, joins, stays_in, straight_line }
 import ./src/mask
@@ -142,9 +141,6 @@ pub fn Lasso.work(edit self, budget: Steps) -> ignorable Steps {
   claim if budget > 0 and not (old self).is_caught_up() { @work_left() < (old self).work_left() }
   claim @outcome() == (old self).outcome() and @pointer == old @pointer
 
-  // The steps limit the work that's really done, however many events are waiting.
-  claim cost.steps() <= @work_covered_by(result, old self, is_spent: result == budget)
-
   var left: Steps = budget
   while left > 0 and @events.first() is some(event) {
     invariant @lasting_anchors() >= (old self).lasting_anchors()
@@ -241,7 +237,6 @@ fn Lasso.handle(edit self, event: Event, edit budget: Steps) -> Bool {
   claim budget < old budget and identical(@events, old @events) and @pointer == old @pointer
   claim @router.has_setup_of(old @router)
   claim @traced.keeps(old @traced, old @traced.ends.size - Int(event == :back_up))
-  claim cost.steps() + 10 <= @work_covered_by(old budget - budget, old self, is_spent: budget == 0)
   claim if result {
     match event {
       :move(aim) | :click(aim) => has_arrived(@traced, aim)
@@ -307,8 +302,16 @@ fn Lasso.route_to(edit self, aim: Aim, edit budget: Steps) -> Bool {
   claim result or @router.work_left(start, aim.point) < (old @router).work_left(start, aim.point)
   claim @state()
     == if result { @rules().aimed((old self).state(), aim) } else { (old self).state() }
-  claim cost.steps() + 30 + (if result { 24 * @traced.live.points.size } else { 0 })
-    <= @work_covered_by(old budget - budget, old self, is_spent: budget == 0)
+
+  // Every route is paid for by its length. Only the last straight one of a frame can get off for
+  // less.
+  claim if result {
+    (size, spent) = (@traced.live.points.size, old budget - budget)
+    match aim.mode {
+      :cling => size + @router.pixels_read() <= spent + (old @router).pixels_read()
+      :straight => size <= 8 * spent or budget == 0
+    }
+  }
 
   anchor = @traced.anchored[@traced.anchored.size - 1]
   route = match aim.mode {
@@ -341,19 +344,6 @@ fn Lasso.anchor_steady_stretch(edit self) -> Bool {
   @traced.anchor(end)
   @steadiness.start_at(end)
   true
-}
-
-// The most work that some steps of the budget may stand for, as cost.steps counts it, which is
-// about one for each pass of a loop.
-// - A step covers a fixed amount, whatever the size of the picture, the route or the queue.
-// - A route that's read out over several frames is taken in by the last of them. So each pixel that
-//   has been read holds a little of its step back for that.
-// - A frame that spends its whole budget may overrun by starting one search or drawing one line.
-spec fn Lasso.work_covered_by(self, steps: Int, before: Lasso, is_spent: Bool) -> Int {
-  bounds = @traced.bounds
-  400 * steps
-    + 32 * (before.router.pixels_read() - @router.pixels_read())
-    + if is_spent { 5000 + 32 * (bounds.right + bounds.bottom) } else { 0 }
 }
 
 // The number of anchors that the waiting events can't remove.

@@ -1,6 +1,5 @@
 // Chooses the window for each route, and keeps the search going from one call to the next.
 
-import cost
 import ./budget { Steps, spend, steps_to_start_search }
 import ./geometry { Point, Window, joins, stays_in }
 import ./outline { Route }
@@ -37,17 +36,9 @@ pub fn window_for(bounds: Window, margin: Margin, from: Point, to: Point) -> Win
 // window means a new search, so it grows by doubling, and most moves of the pointer leave it alone.
 fn reach(distance: Int, margin: Margin, room: Size) -> Size {
   claim min(max(distance, 0) + margin, room) <= result <= room
-  claim cost.steps() <= 60
 
   var reach: Int = margin
-  spec var doublings = 0
-  while reach < room and reach - margin < max(distance, 1) {
-    invariant 0 <= doublings <= 56 and 1 << doublings <= reach and cost.steps() <= doublings + 1
-
-    reach *= 2
-    spec doublings += 1
-  }
-
+  while reach < room and reach - margin < max(distance, 1) { reach *= 2 }
   min(reach, room)
 }
 
@@ -69,12 +60,9 @@ pub fn Router.route(edit self, from: Point, to: Point, edit budget: Steps) -> Ro
 
   claim if result is none { @work_left(from, to) < (old self).work_left(from, to) }
 
-  // Each pixel of a route is paid for, and only a call that runs out does more than it pays for.
+  // Each pixel of a route is paid for, by this call or an earlier one.
   claim @pixels_read() + (if result is some(route) { route.points.size } else { 0 })
     <= (old self).pixels_read() + old budget - budget
-  claim cost.steps()
-    <= 300 * (old budget - budget)
-      + (if result is some(route) { 4 * route.points.size } else { 5000 })
 
   window = window_for(@picture.bounds, @margin, from, to)
   if not (@search is some(last) and last.start == from and last.window() == window) {

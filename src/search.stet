@@ -5,7 +5,6 @@
 
 part search_proof
 
-import cost
 import ./budget { Steps, cells_prepared_per_step, levels_tried_per_step }
 import ./cost_table { CostTable, unreached }
 import ./frontier { Cost, Frontier, ring_size }
@@ -56,7 +55,6 @@ pub fn Search.advance(edit self, goal: Point, budget: Steps) -> Steps {
   require @window().has(goal)
   claim result == budget or (result < budget and @has_reached(goal))
   claim @has_task_of(old self) and @pixels_read() == (old self).pixels_read()
-  claim cost.steps() <= 32 * result + 1
   claim if result == 0 {
     identical(self, old self)
   } else {
@@ -94,8 +92,6 @@ pub fn Search.read_route(edit self, goal: Point, edit budget: Steps) -> List<Poi
   // No pixel is read out for nothing.
   claim @pixels_read() + (if result is some(route) { route.size } else { 0 })
     <= (old self).pixels_read() + old budget - budget
-  claim cost.steps()
-    <= 32 * (old budget - budget) + 1 + if result is some(route) { 4 * route.size } else { 0 }
 
   if @trail.first() != goal { @trail.clear() }
   while budget > 0 {

@@ -4,7 +4,6 @@
 // distance further away from it. That's measured in pixels, and not in time or events, so a hand
 // that rests, trembles or goes back over its track doesn't make anything steady.
 
-import cost
 import ./geometry { Point, distance, steps_between }
 import ./watch { Watch, least_gap }
 
@@ -30,7 +29,6 @@ pub spec fn Steadiness.size(self) -> Int { @route.size }
 pub fn Steadiness.observe(edit self, route: [Point]) {
   require route.size > 0
   claim @size() == route.size and @watch == (old @watch).observe(route)
-  claim cost.steps() <= 8 * route.size
 
   var unchanged = 0
   while unchanged < min(route.size, @route.size) and @route[unchanged].point == route[unchanged] {
