@@ -70,6 +70,12 @@ fn main() {
 
   check("anchoring and backing up", frame_times(tool), usual)
 
+  // Each of these takes one step, so none may look through the rest of the queue.
+  tool = Lasso.new(picture)
+  tool.click(center)
+  for _ in 0..100_000 { tool.move_to(center) }
+  check("resting behind a long queue", frame_times(tool), usual)
+
   // Each click starts a search that's over almost at once.
   tool = Lasso.new(Picture.new(2, 1, [0, 255]), Options { margin: 1 })
   for i in 0..50_000 { tool.click(Point { x: i % 2, y: 0 }) }
