@@ -76,7 +76,7 @@ No event is skipped, so a pointer that's flung across a large picture leaves the
 
 ## What's proved
 These hold for every picture, any options and any events, of each call that returns. The claims about several calls are in proved.stet.
-- **The outline** is an unbroken chain of neighboring pixels inside the picture, even in the middle of a search. While it's open, it ends at the pointer.
+- **The outline** is an unbroken chain of neighboring pixels inside the picture, even in the middle of a search. It ends at the pointer, unless it's empty, closed or still waiting to be opened again.
 - **Routes are cheapest.** Once the lasso has caught up, no chain inside the window is cheaper than a live route that clings. The same goes for the stretch that a `click` or `close` anchors, if it clings. The window has the full margin, as far as the picture goes. Cheapest means by the picture's tolls, and working those out is only tested.
 - **What's anchored stays.** Each `back_up` removes the last anchor and its stretch, if there is one, and leaves the pointer and its mode alone. Nothing else changes what's anchored.
 - **The budget changes only the wait.** Two lassos with the same picture, options and events have the same outline, anchors, window and mask once both have caught up, whatever their budgets were and whenever they worked.

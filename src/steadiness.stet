@@ -46,6 +46,8 @@ pub fn Steadiness.observe(edit self, route: [Point]) {
   }
 
   @watch = proof_only(@watch.observe(route))
+
+  // A pixel before the first change keeps its least gap so far, and one after it starts afresh.
   prove every i in 0..@route.size { sums_up(@route[i], @watch, i) } by {
     observing(old self, route, unchanged, i)
   }
