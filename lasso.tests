@@ -185,6 +185,22 @@ test "anchors are laid by themselves, on the edge and behind the pointer" {
   expect lasso.outline().last() == at(110, 7)
 }
 
+test "a shaky hand selects a bar that's a little askew in a clean scan" {
+  picture = draw(400, 80, (x, y) => {
+    if 20 <= x < 380 and 0 <= y - 20 - x / 10 < 12 { 20 } else { 230 }
+  })
+
+  // The hand goes along the top and back along the bottom, up to 3 pixels to either side.
+  var lasso = Lasso.new(picture)
+  lasso.click(at(20, 22))
+  for x in 23..380 by 3 { lasso.move_to(at(x, 20 + x / 10 + x % 7 - 3)) }
+  for x in reverse 20..380 by 3 { lasso.move_to(at(x, 31 + x / 10 + x % 7 - 3)) }
+  lasso.close()
+  lasso.catch_up()
+  selection = lasso.mask() else panic("it's closed")
+  for x in 22..378 { expect selection.has(at(x, 26 + x / 10)) }
+}
+
 test "the defaults are those in README.md" {
   auto_anchors = AutoAnchors { steady_for: 20, min_stretch: 24 }
   expect Options {} == Options { margin: 32, auto_anchors }
