@@ -34,7 +34,8 @@
   that was removed only comes back if the pointer goes on away from it.
 - A window extends twice the margin to each side of the anchor, and doubles on a side until the pointer
   has its margin.
-- Of equally cheap routes, the lasso prefers steps near the straight line to the pointer.
+- Of equally cheap routes across flat ground, the lasso prefers steps near the straight line to the
+  pointer. On an edge its choice doesn't depend on the pointer, so a shaky hand doesn't shake the route.
 - The picture's border isn't an edge.
 - The mask has no soft edge, and includes the outline's own pixels. The outline may run on either side
   of a sharp edge, and cuts one pixel off a sharp corner.

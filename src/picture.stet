@@ -62,6 +62,14 @@ internal fn Picture.toll(self, point: Point) -> Toll {
   @tolls[@bounds.index_of(point)]
 }
 
+// Whether a pixel has no edge at all.
+internal fn Picture.is_flat(self, point: Point) -> Bool {
+  require @bounds.has(point)
+  claim result == (@price(point, point) == 5 * 255)
+
+  @toll(point) == flat_toll
+}
+
 // The cost of a step from a pixel to its neighbor.
 internal inline fn Picture.step_cost(self, from: Point, to: Point) -> Int {
   require @bounds.has(from)

@@ -8,9 +8,12 @@ part search_proof
 import ./budget { Steps, cells_prepared_per_step, levels_tried_per_step }
 import ./cost_table { CostTable, unreached }
 import ./frontier { Cost, Frontier, ring_size }
-import ./geometry { Point, Window, are_neighbors, joins, neighbors, stays_in }
+import ./geometry { Point, Window, are_neighbors, joins, neighbors, stays_in, steps_between }
 import ./picture { Picture }
-import ./task { Task, detour, ranks_first, route_is_cheapest }
+import ./task { Task, route_is_cheapest }
+
+// For how many pixels along an edge one kind of step is preferred, before the other has its turn.
+const turn_length = 4
 
 pub type Search {
   pub readonly picture: Picture,
@@ -135,8 +138,7 @@ fn Search.next_in_trail(self, goal: Point) -> Point {
   before
 }
 
-// A neighbor from which a cheapest route comes to point. Of several, it picks the one nearest to
-// the line from the start to goal, so that a route across flat ground is straight and not a dogleg.
+// A neighbor from which a cheapest route comes to point. Of several, it picks the first in rank.
 fn Search.pixel_before(self, point: Point, goal: Point) -> Point? {
   proved require @costs.is_ready() and @window().has(point)
   claim if point != @start and @has_reached(point) { result is not none }
@@ -152,24 +154,36 @@ fn Search.pixel_before(self, point: Point, goal: Point) -> Point? {
     invariant if best is some(rival) { leads_to(@picture, @costs, rival, point) }
     invariant every done in around[..i] {
       if leads_to(@picture, @costs, done, point) {
-        best is some(rival) and ranks_first(rival, done, @start, goal)
+        best is some(rival) and @task().ranks_first(rival, done, point, goal)
       }
     }
 
     if not @window().has(from) { continue }
     if @costs.get(from) > @costs.get(point) - @picture.step_cost(from, point) { continue }
-    if best is some(rival) and rank(rival, @start, goal) <= rank(from, @start, goal) { continue }
+    if best is some(rival) and @rank(rival, point, goal) <= @rank(from, point, goal) { continue }
     best = from
   }
 
   best
 }
 
-// Orders pixels by their distance from the line through a and b, and then by their place.
-fn rank(point: Point, a: Point, b: Point) -> (Int, Int, Int) {
-  claim result.0 == detour(point, a, b) and result.1 == point.y and result.2 == point.x
+// Orders equally cheap steps to a pixel, with the best first.
+fn Search.rank(self, from: Point, to: Point, goal: Point) -> (Int, Int, Int) {
+  proved require @window().has(to)
+  claim result.0 == @task().demerit(from, to, goal) and result.1 == from.y and result.2 == from.x
 
-  (((point.x - a.x) * (b.y - a.y) - (point.y - a.y) * (b.x - a.x)).abs(), point.y, point.x)
+  // A route across flat ground keeps near the line to goal, so that it's straight and not a dogleg.
+  if @picture.is_flat(to) {
+    detour = (from.x - @start.x) * (goal.y - @start.y) - (from.y - @start.y) * (goal.x - @start.x)
+    return (detour.abs(), from.y, from.x)
+  }
+
+  // On an edge the choice mustn't depend on goal, or the whole route would waver with the hand and
+  // never be anchored. Preferring each kind of step in turn soon brings routes that lie side by
+  // side together, whichever way the edge runs.
+  is_diagonal = from.x != to.x and from.y != to.y
+  prefers_diagonal = steps_between(@start, to) / turn_length % 2 == 0
+  (Int(is_diagonal != prefers_diagonal), from.y, from.x)
 }
 
 // One unit of the budget. Its work doesn't grow with the window's size.

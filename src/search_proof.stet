@@ -64,7 +64,7 @@ spec fn has_real_costs(picture: Picture, costs: CostTable, start: Point) -> Bool
 
 spec fn Search.is_first_choice(self, from: Point, to: Point, goal: Point) -> Bool {
   leads_to(@picture, @costs, from, to) and every other: Point {
-    if leads_to(@picture, @costs, other, to) { ranks_first(from, other, @start, goal) }
+    if leads_to(@picture, @costs, other, to) { @task().ranks_first(from, other, to, goal) }
   }
 }
 

@@ -2,13 +2,13 @@
 // has no part in the definition, so it can't affect the route. None of this is compiled.
 
 import ./cost_table { unreached }
-import ./geometry { Point, Window, are_neighbors, is_chain, joins, neighbors, stays_in }
+import ./geometry { Point, Window, are_neighbors, distance, is_chain, joins, neighbors, stays_in }
 import ./picture { Picture }
 
 pub spec data Task { picture: Picture, window: Window, start: Point }
 
 // The cheapest route from the start to goal. Where there are several, each step back from goal goes
-// to the pixel that's nearest to the line between the two.
+// to the pixel that ranks first.
 pub spec fn Task.route_to(self, goal: Point) -> [Point] { @route_as_far_as(goal, goal) }
 
 // The part of the route to goal that ends at point.
@@ -29,15 +29,13 @@ pub spec fn Task.first_choice(self, candidates: [Point], to: Point, goal: Point)
 
   claim if result is some(from) { @leads_to(from, to) }
   claim every other in candidates {
-    if @leads_to(other, to) {
-      result is some(from) and ranks_first(from, other, @start, goal)
-    }
+    if @leads_to(other, to) { result is some(from) and @ranks_first(from, other, to, goal) }
   }
 
   from = candidates.last() else return none
   best = @first_choice(candidates[..candidates.size - 1], to, goal)
   if not @leads_to(from, to) { return best }
-  if best is some(rival) and ranks_first(rival, from, @start, goal) { rival } else { from }
+  if best is some(rival) and @ranks_first(rival, from, to, goal) { rival } else { from }
 }
 
 // Whether some cheapest route ends with this step.
@@ -69,15 +67,22 @@ pub spec fn Task.can_reach(self, point: Point, cost: Int) -> Bool {
   }
 }
 
-// Orders pixels by their distance from the line through a and b, and then by their place.
-pub spec fn ranks_first(point: Point, other: Point, a: Point, b: Point) -> Bool {
-  if detour(point, a, b) != detour(other, a, b) { return detour(point, a, b) < detour(other, a, b) }
-  if point.y != other.y { point.y < other.y } else { point.x <= other.x }
+// Orders the pixels that lead to another by their demerit, and then by their place.
+pub spec fn Task.ranks_first(self, from: Point, other: Point, to: Point, goal: Point) -> Bool {
+  (ours, theirs) = (@demerit(from, to, goal), @demerit(other, to, goal))
+  if ours != theirs { return ours < theirs }
+  if from.y != other.y { from.y < other.y } else { from.x <= other.x }
 }
 
-pub spec fn detour(point: Point, a: Point, b: Point) -> Int {
+// On flat ground, this is how far a step begins from the line to goal. On an edge, it's whether the
+// step is out of turn.
+pub spec fn Task.demerit(self, from: Point, to: Point, goal: Point) -> Int {
   opaque
-  ((point.x - a.x) * (b.y - a.y) - (point.y - a.y) * (b.x - a.x)).abs()
+  if @picture.price(to, to) == 5 * 255 {
+    ((from.x - @start.x) * (goal.y - @start.y) - (from.y - @start.y) * (goal.x - @start.x)).abs()
+  } else {
+    Int((from.x != to.x and from.y != to.y) != (distance(@start, to) / 4 % 2 == 0))
+  }
 }
 
 // The definition is right: every goal has a route, and no chain in the window is cheaper.
