@@ -251,6 +251,17 @@ test "a long route comes out of the budget each time that it's read, even with n
   expect lasso.work(100_000) == 10 * 21  // That's a step for every 8 pixels, or part of 8.
 }
 
+test "a hand that trembles just where the window has to grow doesn't hold the lasso up" {
+  var lasso = Lasso.new(horizon())
+  lasso.click(at(0, 9))
+  lasso.move_to(at(96, 9))
+  lasso.move_to(at(97, 9))
+  lasso.catch_up()
+
+  for i in 0..20 { lasso.move_to(at(96 + i % 2, 9)) }
+  expect lasso.work(100_000) == 10 * (97 + 98)  // There's nothing to do but read the routes out.
+}
+
 test "starting a search comes out of the budget, however small its window is" {
   var lasso = Lasso.new(draw(1, 1, (_, _) => 0))
   lasso.click(at(0, 0))
