@@ -1,6 +1,6 @@
 // Checks the rules in NOTES.md on generated sessions, through the calls that a user has.
 
-import lasso { Lasso, Picture, Point }
+import lasso { Lasso, Options, Picture, Point }
 import random
 import ../src/helpers { pixels_of, plain_cost, plain_is_selected, plain_least_costs }
 import ./hand { Session, distance, route_between, send, starts_with }
@@ -159,5 +159,21 @@ test "a click or a close that clings anchors a cheapest stretch" (session: Sessi
     expect stretch.first() == from and stretch.last() == to
     expect stretch.all(pixel => window.has(pixel))
     expect plain_cost(picture, stretch) == plain_least_costs(picture, window, from).get(to)
+  }
+}
+
+test "going back over the same ground takes no more searching" (session: Session) {
+  options = Options { margin: session.margin, auto_anchors: none }
+  var tool = Lasso.new(session.sample.picture(), options)
+  track =
+    session.actions().filter_map(action => if action is :move(point, _) { point } else { none })
+  tool.click(track.first() else return)
+
+  // The first pass may outgrow some windows, and the second lets the last search take in all of it.
+  for point in track + track { tool.move_to(point) }
+  tool.catch_up()
+  for point in track {
+    tool.move_to(point)
+    expect tool.work(100_000) == tool.outline().size  // That's just a step to read each pixel out.
   }
 }
