@@ -6,7 +6,8 @@
   so the budget changes nothing but the wait. The price is that a lasso with too small a budget falls
   behind the pointer.
 - **What is the search window?** SPEC.md doesn't say. Here it's a box around the last anchor that
-  always takes in the pointer and a margin, so no pointer is too far away.
+  always takes in the pointer and a margin, so no pointer is too far away. It doesn't shrink when the
+  pointer comes back, so after an overshoot the route may take an edge that's further off.
 - **What's inside an outline that crosses itself?** We select whatever it winds around, so going
   around twice doesn't cut a hole.
 
@@ -33,7 +34,7 @@
 - A click, a `back_up` or a straight move starts the watch for steadiness again. So an automatic anchor
   that was removed only comes back if the pointer goes on away from it.
 - A window extends twice the margin to each side of the anchor, and doubles on a side until the pointer
-  has its margin.
+  has its margin. It then only grows, until an anchor is laid or removed or the route is straight.
 - Of equally cheap routes across flat ground, the lasso prefers steps near the straight line to the
   pointer. On an edge its choice doesn't depend on the pointer, so a shaky hand doesn't shake the route.
 - The picture's border isn't an edge.

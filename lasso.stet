@@ -299,7 +299,10 @@ fn Lasso.route_to(edit self, aim: Aim, edit budget: Steps) -> Bool {
   claim @traced.is_closed == old @traced.is_closed
   claim if result { has_arrived(@traced, aim) }
   spec start = (old @traced.anchored)[old @traced.anchored.size - 1]
-  claim result or @router.work_left(start, aim.point) < (old @router).work_left(start, aim.point)
+  spec window = (old self).window()
+  claim result
+    or @router.work_left(start, aim.point, window)
+      < (old @router).work_left(start, aim.point, window)
   claim @state()
     == if result { @rules().aimed((old self).state(), aim) } else { (old self).state() }
 
@@ -315,7 +318,7 @@ fn Lasso.route_to(edit self, aim: Aim, edit budget: Steps) -> Bool {
 
   anchor = @traced.anchored[@traced.anchored.size - 1]
   route = match aim.mode {
-    :cling => @router.route(anchor, aim.point, edit budget) else return false
+    :cling => @router.route(anchor, aim.point, @window(), edit budget) else return false
     :straight => {
       points = straight_line(anchor, aim.point)
       spend(edit budget, points.size.ceil_div(straight_pixels_per_step))

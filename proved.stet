@@ -112,7 +112,7 @@ proof fn stretch_is_cheapest(tool: Lasso, target: Point) {
 
   require tool.anchored().size > 0, rules.picture.bounds.has(target)
 
-  spec window = window_for(rules.picture.bounds, rules.margin, start, target)
+  spec window = window_for(rules.picture.bounds, rules.margin, start, target, tool.window())
   spec route = Task { picture: rules.picture, window, start }.route_to(target)
   claim joins(route, start, target) and rules.picture.is_cheapest(route, window)
 

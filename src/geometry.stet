@@ -19,6 +19,16 @@ pub fn Window.covers(self, inner: Window) -> Bool {
   @left <= inner.left and inner.right <= @right and @top <= inner.top and inner.bottom <= @bottom
 }
 
+// The smallest window that covers both.
+internal fn Window.joined_with(self, other: Window) -> Window {
+  Window {
+    left: min(@left, other.left),
+    top: min(@top, other.top),
+    right: max(@right, other.right),
+    bottom: max(@bottom, other.bottom),
+  }
+}
+
 // The window's pixel that's closest to a point, which may be anywhere.
 pub fn Window.nearest(self, point: Point) -> Point {
   claim @has(result)

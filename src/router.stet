@@ -16,20 +16,31 @@ pub fn Router.new(picture: Picture, margin: Margin) -> Router {
   Router { picture, margin, search: none }
 }
 
-// The window that's searched for a route. It doesn't depend on any earlier route.
-pub fn window_for(bounds: Window, margin: Margin, from: Point, to: Point) -> Window {
+// The window that's searched for a route. earlier is that of the route before, if it was from the
+// same anchor. If a window could shrink, a trembling hand could start a new search with every move.
+pub fn window_for(
+  bounds: Window,
+  margin: Margin,
+  from: Point,
+  to: Point,
+  earlier: Window? = none,
+) -> Window {
   require bounds.has(from), bounds.has(to)
   claim never panics
   claim terminates
-  claim bounds.covers(result) and result.has(from) and result.has(to)
+  claim result.has(from) and result.has(to)
+  claim if bounds.covers(earlier else bounds) { bounds.covers(result) }
+  claim if earlier is some(window) { result.covers(window) }
   claim has_margin(result, from, margin, bounds) and has_margin(result, to, margin, bounds)
 
-  Window {
+  needed = Window {
     left: from.x - reach(from.x - to.x, margin, from.x - bounds.left),
     top: from.y - reach(from.y - to.y, margin, from.y - bounds.top),
     right: from.x + reach(to.x - from.x, margin, bounds.right - from.x),
     bottom: from.y + reach(to.y - from.y, margin, bounds.bottom - from.y),
   }
+
+  needed.joined_with(earlier else needed)
 }
 
 // How far a window extends to one side, to leave a margin beyond a goal that's this far away. A new
@@ -44,9 +55,15 @@ fn reach(distance: Int, margin: Margin, room: Size) -> Size {
 
 // Returns the cheapest route, and takes the steps that it needed out of budget. If that runs out it
 // returns none, and a call for the same route carries on from there.
-pub fn Router.route(edit self, from: Point, to: Point, edit budget: Steps) -> Route? {
+pub fn Router.route(
+  edit self,
+  from: Point,
+  to: Point,
+  earlier: Window?,
+  edit budget: Steps,
+) -> Route? {
   require @picture.bounds.has(from), @picture.bounds.has(to)
-  proved require budget > 0
+  proved require budget > 0 and @picture.bounds.covers(earlier else @picture.bounds)
   claim @has_setup_of(old self)
   claim budget < old budget and (result is not none or budget == 0)
   claim if result is some(route) {
@@ -54,17 +71,19 @@ pub fn Router.route(edit self, from: Point, to: Point, edit budget: Steps) -> Ro
       and stays_in(route.points, @picture.bounds)
       and route.window is some(window)
       and @is_best(route.points, window)
-      and window == window_for(@picture.bounds, @margin, from, to)
+      and window == window_for(@picture.bounds, @margin, from, to, earlier)
       and route.points == Task { picture: @picture, window, start: from }.route_to(to)
   }
 
-  claim if result is none { @work_left(from, to) < (old self).work_left(from, to) }
+  claim if result is none {
+    @work_left(from, to, earlier) < (old self).work_left(from, to, earlier)
+  }
 
   // Each pixel of a route is paid for, by this call or an earlier one.
   claim @pixels_read() + (if result is some(route) { route.points.size } else { 0 })
     <= (old self).pixels_read() + old budget - budget
 
-  window = window_for(@picture.bounds, @margin, from, to)
+  window = window_for(@picture.bounds, @margin, from, to, earlier)
   if not (@search is some(last) and last.start == from and last.window() == window) {
     @search = Search.new(@picture, window, from)
     spend(edit budget, steps_to_start_search)
@@ -78,12 +97,17 @@ pub fn Router.route(edit self, from: Point, to: Point, edit budget: Steps) -> Ro
 }
 
 // The searches that have to be started for a route, and then what's left of the one under way.
-pub spec fn Router.work_left(self, from: Point, to: Point) -> (Int, Int, Int, Int, Int) {
+pub spec fn Router.work_left(
+  self,
+  from: Point,
+  to: Point,
+  earlier: Window?,
+) -> (Int, Int, Int, Int, Int) {
   if @picture.bounds.has(from)
       and @picture.bounds.has(to)
       and @search is some(search)
       and search.start == from
-      and search.window() == window_for(@picture.bounds, @margin, from, to) {
+      and search.window() == window_for(@picture.bounds, @margin, from, to, earlier) {
     (cells, levels, waiting, unread) = search.work_left(to)
     return (0, cells, levels, waiting, unread)
   }
@@ -102,6 +126,7 @@ pub spec fn Router.has_setup_of(self, other: Router) -> Bool {
 // Whether route is the cheapest in a window that leaves the margin around both of its ends.
 pub spec fn Router.is_best(self, route: [Point], window: Window) -> Bool {
   route.size > 0
+    and @picture.bounds.covers(window)
     and @picture.is_cheapest(route, window)
     and has_margin(window, route[0], @margin, @picture.bounds)
     and has_margin(window, route[route.size - 1], @margin, @picture.bounds)

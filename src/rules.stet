@@ -47,7 +47,7 @@ internal spec fn Lasso.work_left(self) -> (Int, Int, Int, Int, Int, Int, Int) {
   from = @traced.anchored.last() else return (@events.size, 0, 0, 0, 0, 0, 0)
   to = if event is :move(aim) | :click(aim) { aim.point } else { @traced.anchored[0] }
   is_due = event is :move(aim) and @rules().is_anchor_due(@state(), aim)
-  (searches, cells, levels, waiting, unread) = @router.work_left(from, to)
+  (searches, cells, levels, waiting, unread) = @router.work_left(from, to, @window())
   (@events.size, Int(is_due), searches, cells, levels, waiting, unread)
 }
 
@@ -87,7 +87,7 @@ spec fn Rules.aimed(self, state: State, aim: Aim) -> State {
   match aim.mode {
     :straight => State { ..state, live: straight_line(from, aim.point), window: none }
     :cling => {
-      window = window_for(@picture.bounds, @margin, from, aim.point)
+      window = window_for(@picture.bounds, @margin, from, aim.point, state.window)
       State {
         ..state,
         live: Task { picture: @picture, window, start: from }.route_to(aim.point),

@@ -88,7 +88,8 @@ fn jump_between_corners(picture: Picture) {
   check(on_edge > 2 * radius, "the route didn't go around the disc")
 
   // Letting go of that search is work too.
-  tool.move_to(Point { x: 5, y: 5 })
+  tool.click(Point { x: 5, y: 5 }, :straight)
+  tool.move_to(Point { x: 9, y: 9 })
   frames.run(edit tool)
   frames.print("jumping between corners")
 }

@@ -1,10 +1,12 @@
 // Compares the lasso with a plain one, which has no queue, no budget and no search to reuse. It
 // keeps every outline that it has seen, and works out from those what's steady.
 
-import lasso { Lasso, Mode, Options, Picture, Point, Window }
+import lasso { Lasso, Mode, Options, Picture, Point, Steps, Window }
 import random
+import ../src/geometry { straight_line }
 import ../src/helpers { Texture, at }
-import ./hand { Action, Session, distance, long_walk, route_between, send, starts_with }
+import ../src/search { Search }
+import ./hand { Action, Session, distance, long_walk, plain_window, send, starts_with }
 
 type PlainLasso {
   picture: Picture,
@@ -62,9 +64,18 @@ fn PlainLasso.anchor(edit self, position: Int) {
 
 fn PlainLasso.route_to(edit self, to: Point, mode: Mode) {
   last = @anchored_size() - 1
-  found = route_between(@picture, @options.margin, @outline[last], to, mode)
-  @outline = @outline[..last] + found.outline()
-  @window = found.window()
+  from = @outline[last]
+  if mode == :straight {
+    @outline = @outline[..last] + straight_line(from, to)
+    @window = none
+    return
+  }
+
+  window = plain_window(@picture.bounds, @options.margin, from, to, @window)
+  var search = Search.new(@picture, window, from), budget: Steps = Int.max_value()
+  _ = search.advance(to, budget)
+  @outline = @outline[..last] + (search.read_route(to, edit budget) else panic("it has no limit"))
+  @window = window
 }
 
 fn PlainLasso.follow_pointer(edit self) {

@@ -3,7 +3,7 @@
 import lasso { Lasso, Options, Picture, Point }
 import random
 import ../src/helpers { pixels_of, plain_cost, plain_is_selected, plain_least_costs }
-import ./hand { Session, distance, route_between, send, starts_with }
+import ./hand { Session, distance, plain_window, send, starts_with }
 
 fn expect_unbroken(tool: Lasso, picture: Picture) {
   outline = tool.outline()
@@ -142,7 +142,7 @@ test "a click or a close that clings anchors a cheapest stretch" (session: Sessi
   picture = session.sample.picture()
   var tool = session.lasso()
   for action in session.actions() {
-    (before, was_closed) = (copy tool.anchored(), tool.is_closed())
+    (before, was_closed, earlier) = (copy tool.anchored(), tool.is_closed(), tool.window())
     send(edit tool, action)
     tool.catch_up()
     from = before.last() else continue
@@ -152,9 +152,8 @@ test "a click or a close that clings anchors a cheapest stretch" (session: Sessi
       else => continue
     }
 
-    // An anchored stretch has no window on show, so another lasso is asked for it.
-    window = route_between(picture, session.margin, from, to, :cling).window()
-      else panic("a route that clings has a window")
+    // An anchored stretch has no window on show, so it's worked out here.
+    window = plain_window(picture.bounds, session.margin, from, to, earlier)
     stretch = tool.anchored()[before.size - 1..]
     expect stretch.first() == from and stretch.last() == to
     expect stretch.all(pixel => window.has(pixel))
