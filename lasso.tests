@@ -262,6 +262,19 @@ test "a hand that trembles just where the window has to grow doesn't hold the la
   expect lasso.work(100_000) == 10 * (97 + 98)  // There's nothing to do but read the routes out.
 }
 
+test "backing up over several anchors at once takes just one search" {
+  var lasso = along_horizon(199)
+  expect lasso.anchors().size == 8
+  for _ in 0..7 { lasso.back_up() }
+
+  var direct = Lasso.new(horizon())
+  direct.click(at(0, 9))
+  direct.catch_up()
+  direct.move_to(at(199, 7))
+  expect lasso.work(1_000_000) == 7 + direct.work(1_000_000)
+  expect lasso.outline() == direct.outline()
+}
+
 test "starting a search comes out of the budget, however small its window is" {
   var lasso = Lasso.new(draw(1, 1, (_, _) => 0))
   lasso.click(at(0, 0))
