@@ -1,9 +1,9 @@
 // Checks the rules in NOTES.md on generated sessions, through the calls that a user has.
 
-import lasso { Lasso, Options, Picture, Point }
+import lasso { AutoAnchors, Lasso, Options, Picture, Point }
 import random
-import ../src/helpers { pixels_of, plain_cost, plain_is_selected, plain_least_costs }
-import ./hand { Session, distance, plain_window, send, starts_with }
+import ../src/helpers { at, pixels_of, plain_cost, plain_is_selected, plain_least_costs }
+import ./hand { Session, Small, distance, plain_window, send, starts_with }
 
 fn expect_unbroken(tool: Lasso, picture: Picture) {
   outline = tool.outline()
@@ -175,4 +175,38 @@ test "going back over the same ground takes no more searching" (session: Session
     tool.move_to(point)
     expect tool.work(100_000) == tool.outline().size  // That's just a step to read each pixel out.
   }
+}
+
+test "backing up with a resting hand only searches for the route that's left" (
+  session: Session,
+  extra_presses: Small,
+  has_auto_anchors: Bool,
+  works_between: Bool,
+) {
+  picture = session.sample.picture()
+  auto_anchors = if has_auto_anchors { AutoAnchors { steady_for: 5, min_stretch: 1 } } else { none }
+  options = Options { margin: session.margin, auto_anchors }
+  var tool = Lasso.new(picture, options), rng = random.new(session.seed), pointer = at(0, 0)
+  for _ in 0..5 { tool.click(at(rng.below(12), rng.below(12))) }
+  tool.move_to(pointer)
+  tool.catch_up()
+
+  // The hand trembles by up to 2 pixels between one press and the next.
+  tool.back_up()
+  for _ in 0..extra_presses {
+    if works_between { tool.work(1) }
+    for _ in 0..rng.below(4) {
+      pointer = at(rng.below(3), rng.below(3))
+      tool.move_to(pointer)
+    }
+
+    tool.back_up()
+  }
+
+  taken = tool.work(1_000_000)
+  var direct = Lasso.new(picture, options)
+  if tool.anchors().last() is some(anchor) { direct.click(anchor) }
+  direct.catch_up()
+  direct.move_to(pointer)
+  expect taken <= 1 + extra_presses + direct.work(1_000_000)
 }
