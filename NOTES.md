@@ -2,9 +2,9 @@
 
 ## Open questions
 - **May the work budget change where automatic anchors land?** SPEC.md only says that it can't
-  change a finished route. We take the stricter reading: events wait in a queue and none is skipped,
-  so the budget changes nothing but the wait. The price is that a lasso with too small a budget falls
-  behind the pointer.
+  change a finished route. We take the stricter reading: events wait in a queue and none that could
+  matter is skipped, so the budget changes nothing but the wait. The price is that a lasso with too
+  small a budget falls behind the pointer.
 - **What is the search window?** SPEC.md doesn't say. Here it's a box around the last anchor that
   always takes in the pointer and a margin, so no pointer is too far away. It doesn't shrink when the
   pointer comes back, so after an overshoot the route may take an edge that's further off.

@@ -72,7 +72,7 @@ These times are for 6000 by 4000 pixels and a budget of 100,000 (test/photograph
 | A jump from corner to corner, which is the largest search | 400 such frames, a few of them up to 50 ms, and about 200 MB |
 | `mask()` | 15 ms |
 
-No event is skipped, so a pointer that's flung across a large picture leaves the lasso a second or more behind.
+No event that could matter is skipped, so a pointer that's flung across a large picture leaves the lasso seconds behind. Several calls of `back_up` in a row take just one search, as long as the pointer moves less than half of `steady_for` between them.
 
 ## What's proved
 These hold for every picture, any options and any events, of each call that returns. The claims about several calls are in proved.stet.

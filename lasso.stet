@@ -1,22 +1,22 @@
 // A selection outline that clings to the edges in a picture as the pointer moves.
 //
 // Tell a Lasso about each pointer event as it comes. Then, once a frame, call `work` with a budget
-// and draw `outline()`. Events wait in a queue and none is skipped, so the budget decides only how
-// soon the outline is ready, and never what it is.
+// and draw `outline()`. Events wait in a queue and none that matters is skipped, so the budget
+// decides only how soon the outline is ready, and never what it is.
 
 pub module
 
 part src/rules
 
 import ./src/budget as budgets { spend, straight_pixels_per_step }
-import ./src/geometry { is_chain, joins, stays_in, straight_line }
+import ./src/geometry { distance, is_chain, joins, stays_in, steps_between, straight_line }
 import ./src/mask
 import ./src/outline { Outline, Route }
 import ./src/picture
 import ./src/router { Router, window_for }
 import ./src/steadiness { Steadiness }
 import ./src/task { Task }
-import ./src/watch { Watch, nothing_steady_is_left }
+import ./src/watch { Watch, nothing_steady_is_left, rested_at, resting_makes_nothing_steady }
 
 pub type Point = geometry.Point
 pub type Window = geometry.Window
@@ -129,6 +129,16 @@ pub fn Lasso.back_up(edit self) {
   claim @pointer == old @pointer
   claim @outcome() == @rules().after((old self).outcome().backed_up(), :move(@pointer))
 
+  // Holding a key down would otherwise queue a search for each anchor, only to throw its route
+  // away.
+  kept = @events.size - @needless_moves()
+  while @events.size > kept {
+    invariant @events.items() == (old @events).items()[..@events.size] and @events.size >= kept
+    invariant @lasting_anchors() == (old self).lasting_anchors()
+
+    @events.pop_back()
+  }
+
   @events.push_back(:back_up)
   @events.push_back(:move(@pointer))
 }
@@ -229,6 +239,30 @@ pub fn Lasso.mask(self) -> Mask? {
   }
 
   if @is_closed() { mask.fill(@traced.bounds, @traced.anchored) } else { none }
+}
+
+// How many moves at the end of the queue a `back_up` would leave no trace of. Those are a whole run
+// of moves that's too close to the pointer to lay an anchor.
+fn Lasso.needless_moves(self) -> Size {
+  claim result <= @events.size
+  claim every i in @events.size - result..@events.size { @events[i] is :move(_) }
+  claim @rules().after_all(@state(), @events.items()[..@events.size - result]).backed_up()
+    == @outcome().backed_up()
+
+  var start = @events.size
+  while start > 0 and @events[start - 1] is :move(aim) {
+    invariant start <= @events.size and @rules().rests_at(@pointer.point, @events.items()[start..])
+
+    // It's at most this far from any other move that's as near to the pointer.
+    spread = 2 * steps_between(aim.point, @pointer.point)
+    if @auto_anchors is some(rule) and spread >= rule.steady_for { return 0 }
+    start -= 1
+  }
+
+  // The run may have begun with moves that were handled already.
+  if start == 0 and not @steadiness.is_new() { return 0 }
+  proof rest_leaves_no_trace(@rules(), @state(), @events.items(), start, @pointer.point)
+  @events.size - start
 }
 
 // Returns false if the event has to be handled again, as when the budget runs out.

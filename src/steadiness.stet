@@ -16,11 +16,19 @@ pub type Steadiness {
 }
   claim @watch.fixed.is_prefix_of(@watch.newest()) and @route.size == @watch.live_size()
   claim every i in 0..@route.size { sums_up(@route[i], @watch, i) }
+  claim if @route.is_empty() { @watch == Watch {} }
 
 pub fn Steadiness.new() -> Steadiness {
   claim result.watch == Watch {}
 
   Steadiness { route: [] }
+}
+
+// Whether it has yet to see a route.
+pub fn Steadiness.is_new(self) -> Bool {
+  claim if result { @watch == Watch {} }
+
+  @route.is_empty()
 }
 
 pub spec fn Steadiness.size(self) -> Int { @route.size }
@@ -72,7 +80,7 @@ pub fn Steadiness.last_steady(self, steady_for: Int) -> Size? {
 
 // Forgets the pixels before a new anchor. The rest keep their record.
 pub fn Steadiness.start_at(edit self, position: Size) {
-  proved require position <= @size()
+  proved require position < @size()
   claim @watch == (old @watch).start_at(position)
 
   @route.remove_range(0, position)

@@ -77,3 +77,28 @@ pub proof fn nothing_steady_is_left(watch: Watch, steady_for: Int, end: Int, rou
     prove part.is_prefix_of(watch.newest())
   }
 }
+
+// Whether each route ended less than half of steady_for from center.
+pub spec fn rested_at(seen: [List<Point>], center: Point, steady_for: Int) -> Bool {
+  every route in seen {
+    route.last() is some(pointer) and 2 * distance(pointer, center) < steady_for
+  }
+}
+
+pub proof fn resting_makes_nothing_steady(watch: Watch, center: Point, steady_for: Int) {
+  require rested_at(watch.seen, center, steady_for)
+  claim watch.last_steady(steady_for) is none
+
+  if watch.last_steady(steady_for) is some(position) {
+    gap_stays_wide(watch.newest()[..=watch.fixed.size + position], watch.seen, center, steady_for)
+  }
+}
+
+proof fn gap_stays_wide(part: [Point], seen: [List<Point>], center: Point, steady_for: Int) {
+  require part.size > 0, seen.size > 0, rested_at(seen, center, steady_for)
+  claim 2 * least_gap(part, seen) > 2 * distance(part[part.size - 1], center) - steady_for
+
+  if seen.size > 1 {
+    gap_stays_wide(part, seen[..seen.size - 1], center, steady_for)
+  }
+}
