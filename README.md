@@ -83,7 +83,7 @@ These hold for every picture, any options and any events, of each call that retu
 - **Each event does just what src/rules.stet says.** In particular, a move that clings lays an anchor if and only if a stretch of at least `min_stretch` is steady, and lays it at the last steady pixel. src/watch.stet defines steady. Those rules call the package's own code to size a window and to draw a straight line.
 - **A frame keeps to its budget.** `work` takes no more steps than it's given, and stops short only if it has caught up. Every route is paid for by its length, at the rates under Costs, apart from a straight one that uses up a frame's budget. That a step takes little time is only tested.
 - **The lasso catches up** in the end, on any budget of at least 1.
-- **The mask** has the outline's own pixels and those that it winds around, and no others. There's a mask just when `is_closed()`, and no event that's still waiting can change it.
+- **The mask** has the closed `outline()`'s own pixels and those that it winds around, and no others. There's a mask just when `is_closed()`, and no event that's still waiting can change it.
 
 ## What's only tested
 - The tolls, which are compared with a plain version of Sobel's measure, and that cheap routes follow real edges.

@@ -196,6 +196,9 @@ pub fn Lasso.is_caught_up(self) -> Bool { @events.is_empty() }
 pub fn Lasso.outline(self) -> List<Point> {
   claim is_chain(result) and stays_in(result, @router.picture.bounds)
   claim @anchored().is_prefix_of(result)
+
+  // So a closed outline is the very chain that the mask is made from.
+  claim if @state().is_closed or @anchored().is_empty() { result == @anchored() }
   claim if not @state().is_closed and result.size > 0 { result.last() == @pointer.point }
   claim if @is_caught_up() and not @is_closed() and result.size > 0 {
     result == @state().anchored + @state().live[1..]
