@@ -55,8 +55,9 @@ pub fn Steadiness.observe(edit self, route: [Point]) {
 
   @watch = proof_only(@watch.observe(route))
 
-  // A pixel before the first change keeps its least gap so far, and one after it starts afresh.
+  // Each pixel's record still sums up the routes that have been seen.
   prove every i in 0..@route.size { sums_up(@route[i], @watch, i) } by {
+    // A pixel before the first change keeps its least gap so far, and one after it starts afresh.
     observing(old self, route, unchanged, i)
   }
 }
