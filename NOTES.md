@@ -4,7 +4,19 @@
 - **May the work budget change where automatic anchors land?** SPEC.md only says that it can't
   change a finished route. We take the stricter reading: events wait in a queue and none that could
   matter is skipped, so the budget changes nothing but the wait. The price is that a lasso with too
-  small a budget falls behind the pointer.
+  small a budget falls behind the pointer. On 24 megapixels a fling takes up to 950 frames, and
+  holding the key that backs up while the hand sweeps away took 3,400. Skipping stale moves would
+  end that, but a slow machine would then lay other anchors than a fast one.
+- **Should `back_up` remove the last anchor that's on show?** It waits its turn like any event, so
+  if the lasso is behind, it may remove an automatic anchor that nobody has seen, and seem to do
+  nothing. The alternative also makes the outline depend on the budget.
+- **Should a small object get automatic anchors?** With the default options, one that's under about
+  50 pixels across may get none. The route then flips to the near side when the hand is halfway
+  around, and the mask is a thin line. The person has to click, or the caller has to lower
+  `steady_for` and `min_stretch`. Lower defaults would leave more anchors to back up over.
+- **Should the picture's border be an edge?** It isn't, so where it cuts off a small object, the
+  route goes back around the object and not along the border, unless it's straight. If it were,
+  routes near the border would be drawn to it.
 - **What is the search window?** SPEC.md doesn't say. Here it's a box around the last anchor that
   always takes in the pointer and a margin, so no pointer is too far away. It doesn't shrink when the
   pointer comes back, so after an overshoot the route may take an edge that's further off.
@@ -28,15 +40,16 @@
   calls `close`.
 - `close` adds an anchor on top of the first, and does nothing if there's no first. A closed outline
   ignores moves and clicks.
-- `back_up` waits its turn like any event. If the lasso is behind, the anchor that it removes may be
-  an automatic one that wasn't on show yet.
 - After a `back_up`, the route to the pointer is straight if the last move or click was.
-- A click, a `back_up` or a straight move starts the watch for steadiness again. So an automatic anchor
-  that was removed only comes back if the pointer goes on away from it.
-- A window extends twice the margin to each side of the anchor, and doubles on a side until the pointer
-  has its margin. It then only grows, until an anchor is laid or removed or the route is straight.
+- A click, a `back_up` or a straight move starts the watch for steadiness again. So an automatic
+  anchor that was removed only comes back if the pointer goes on away from it.
+- A window extends twice the margin to each side of the anchor, and doubles on a side until the
+  pointer has its margin. It then only grows, until an anchor is laid or removed or the route is
+  straight.
 - Of equally cheap routes across flat ground, the lasso prefers steps near the straight line to the
-  pointer. On an edge its choice doesn't depend on the pointer, so a shaky hand doesn't shake the route.
-- The picture's border isn't an edge.
-- The mask has no soft edge, and includes the outline's own pixels. The outline may run on either side
-  of a sharp edge, and cuts one pixel off a sharp corner.
+  pointer. On an edge its choice doesn't depend on the pointer, so a shaky hand doesn't shake the
+  route.
+- Where an edge is blurred over 8 pixels or more, or offers two routes that cost nearly the same, the
+  route can still waver with the hand. The last anchor may then be some hundreds of pixels behind.
+- The mask has no soft edge, and includes the outline's own pixels. The outline may run on either
+  side of a sharp edge, and cuts one pixel off a sharp corner.

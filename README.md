@@ -60,7 +60,7 @@ For a straight segment, pass `:straight` to `move_to`, `click` or `close`, as in
 ## Costs
 Each pixel has a toll, from 255 on flat ground down to 3 on the sharpest edge (by Sobel's measure). A step costs the toll of the pixel that it leaves, times 5 to the side or 7 diagonally.
 
-One step of the budget is about the work of visiting a pixel. Reading a route out takes a step for each of its pixels, even if there was nothing left to search, and a straight segment takes one for every 8. Starting a search takes 64. A frame can overrun by starting one search or drawing one straight segment, and by copying a route whose pixels earlier frames paid for. Only `work` has a budget, so `outline()` and `mask()` aren't part of it.
+One step of the budget is about the work of visiting a pixel. Reading a route out takes a step for each of its pixels, even if there was nothing left to search, and a straight segment takes one for every 8. Starting a search takes 64. Preparing its window takes one for every 8 pixels, so a large `margin` makes every anchor cost more. A frame can overrun by starting one search or drawing one straight segment, and by copying a route whose pixels earlier frames paid for. Only `work` has a budget, so `outline()` and `mask()` aren't part of it.
 
 These times are for 6000 by 4000 pixels and a budget of 100,000 (test/photograph.stet and test/frame_times.stet):
 
@@ -69,7 +69,7 @@ These times are for 6000 by 4000 pixels and a budget of 100,000 (test/photograph
 | `Picture.new` | 40 ms |
 | A frame of ordinary tracing | 0.2 ms, and 4 ms at worst |
 | A frame that spends its whole budget, on any kind of work | 3 to 15 ms |
-| A jump from corner to corner, which is the largest search | 400 such frames, a few of them up to 50 ms, and about 200 MB |
+| A jump from corner to corner, which is the largest search | 400 such frames, and about 200 MB |
 | `mask()` | 15 ms |
 
 No event that could matter is skipped, so a pointer that's flung across a large picture leaves the lasso seconds behind. Several calls of `back_up` in a row take just one search, as long as the pointer moves less than half of `steady_for` between them.
@@ -87,6 +87,8 @@ These hold for every picture, any options and any events, of each call that retu
 
 ## What's only tested
 - The tolls, which are compared with a plain version of Sobel's measure, and that cheap routes follow real edges.
+- That the route along a clean edge holds still when the hand wavers, so that it gets anchored. That's tested on edges that are blurred over up to 4 pixels.
+- That no search is wasted when the hand goes back over the same ground, or rests while it backs up.
 - How long a frame takes, and what starting a search costs. On 24 megapixels, no kind of work may take more than 8 times as long as a usual frame of searching.
 - The options' defaults, and how far a window goes beyond its margin.
 - That straight segments are straight. It's only proved that they join their ends without a gap.
