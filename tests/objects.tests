@@ -1,7 +1,7 @@
 // Traces all the way around objects, and checks that the mask is the object.
 
 import lasso { Lasso, Options, Picture, Point, Window }
-import ../src/geometry { straight_line }
+import ../src/geometry { neighbors, straight_line }
 import ../src/helpers { at, draw, pixels_of }
 import ./hand { distance }
 
@@ -68,4 +68,63 @@ test "a close runs along the border to a first anchor that's on it" {
     Lasso.new(picture_of(120, 300, pixel => bar.has(pixel)), Options { auto_anchors: none })
   for point in [at(0, 50), at(39, 150), at(1, 249)] { tool.click(point) }
   expect_bar(closed(tool), bar)
+}
+
+// The edge runs between two pixels, so only those with neighbors on both sides of it may differ.
+fn expect_object(selected: Set<Point>, bounds: Window, is_object: fn(Point) -> Bool) {
+  wrong = pixels_of(bounds).filter(pixel => {
+    selected.has(pixel) != is_object(pixel)
+      and neighbors(pixel).all(other => is_object(other) == is_object(pixel))
+  })
+
+  // Like any sharp corner, one of the picture's may lose its pixel.
+  expect wrong.count(pixel => pixel.x % bounds.right != 0 or pixel.y % bounds.bottom != 0) == 0
+}
+
+type Shape = disc | square
+data Blob { shape: Shape, center: Point, radius: Int }
+
+fn Blob.has(self, pixel: Point) -> Bool {
+  match @shape {
+    :disc => (pixel.x - @center.x).pow(2) + (pixel.y - @center.y).pow(2) <= @radius.pow(2)
+    :square => distance(pixel, @center) <= @radius
+  }
+}
+
+// A hand that goes once around the blob's edge, even where that's outside the picture. Both angles
+// are in degrees.
+fn Blob.track(self, start: Int, step: Int) -> List<Point> {
+  List.filled_by(360 / step.abs(), i => {
+    angle = F64(start + i * step).to_radians()
+    reach = match @shape {
+      :disc => F64(@radius)
+      :square => F64(@radius) / max(angle.cos().abs(), angle.sin().abs())
+    }
+
+    at(
+      @center.x + (reach * angle.cos()).round().to_int_clamped(-@radius, @radius),
+      @center.y + (reach * angle.sin()).round().to_int_clamped(-@radius, @radius),
+    )
+  })
+}
+
+type Degrees = Int where 0 <= it < 360
+type Octant = Int where 0 <= it < 8
+type Offset = Int where -10 <= it <= 10
+
+test "an object is selected whichever side or corner of the picture cuts it off" (
+  shape: Shape,
+  place: Octant,
+  offset: (Offset, Offset),
+  start: Degrees,
+  is_clockwise: Bool,
+) {
+  set_time_limit(120s)
+
+  // The blob keeps clear of the sides that don't cut it, since those would be rival edges.
+  on_border = Blob { shape: :square, center: at(100, 100), radius: 100 }.track(45 * place, 360)[0]
+  blob = Blob { shape, center: at(on_border.x + offset.0, on_border.y + offset.1), radius: 75 }
+  picture = picture_of(201, 201, pixel => blob.has(pixel))
+  selected = traced(picture, blob.track(start, if is_clockwise { 2 } else { -2 }))
+  expect_object(selected, picture.bounds, pixel => blob.has(pixel))
 }
