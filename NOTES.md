@@ -5,14 +5,11 @@
   50 pixels across may get none. The route then flips to the near side when the hand is halfway
   around, and the mask is a thin line. The person has to click, or the caller has to lower
   `steady_for` and `min_stretch`. Lower defaults would leave more anchors to back up over.
-- **Should the picture's border be an edge?** It isn't, so where it cuts off a small object, the
-  route goes back around the object and not along the border, unless it's straight. If it were,
-  routes near the border would be drawn to it.
 
 ## Rules that must always hold
 1. My outline never has a gap, and never leaves the picture, even while a search is under way.
 2. Once the search has finished, no route inside its window is cheaper than the one that I see, or
-   the one that my click or `close` anchors.
+   the one that my click or `close` anchors, by the tolls that apply to it.
 3. What I've anchored stays exactly as it is until I back up over its anchor.
 4. I get the same outline on a slow machine as on a fast one: the budget only changes the wait. It
    never changes where an anchor lands, so no move that could matter is skipped.
@@ -20,6 +17,7 @@
    lasso catches up in the end.
 6. The lasso anchors by itself what has stopped changing, and nothing else.
 7. The mask is my outline and what it encloses, and nothing else.
+8. The border is an edge when I point at it, and never pulls on a hand that keeps off it.
 
 ## Other rules
 - A click on the last anchor adds nothing, so a double click takes one `back_up` to undo.
@@ -34,6 +32,10 @@
 - The window is a box that extends twice the margin to each side of the last anchor, and doubles on a
   side until the pointer has its margin. It then only grows, until an anchor is laid or removed or
   the route is straight. So after an overshoot the route may take an edge that's further off.
+- Pointing at one side of the picture makes an edge of all four. So if the object passes within a few
+  pixels of another side in that window, the route may take that side.
+- A click on the last anchor keeps the window. So if that anchor is on the border, a double click
+  makes the border an edge for the next stretch, where a single click doesn't.
 - Of equally cheap routes across flat ground, the lasso prefers steps near the straight line to the
   pointer. On an edge its choice doesn't depend on the pointer, so a shaky hand doesn't shake the
   route.

@@ -60,6 +60,8 @@ For a straight segment, pass `:straight` to `move_to`, `click` or `close`, as in
 ## Costs
 Each pixel has a toll, from 255 on flat ground down to 3 on the sharpest edge (by Sobel's measure). A step costs the toll of the pixel that it leaves, times 5 to the side or 7 diagonally.
 
+To trace an object that the picture cuts off, point at the border, which is the first and last row and column, or beyond it. Once a move, click or close that clings is aimed there, every border pixel has a toll of 3. That lasts as long as the window does: until an anchor is laid or removed, or the route is straight. A close is aimed at the first anchor. A last anchor on the border doesn't count by itself, and other lassos that share the picture aren't affected.
+
 One step of the budget is about the work of visiting a pixel. Reading a route out takes a step for each of its pixels, even if there was nothing left to search, and a straight segment takes one for every 8. Starting a search takes 64. Preparing its window takes one for every 8 pixels, so a large `margin` makes every anchor cost more. A frame can overrun by starting one search or drawing one straight segment, and by copying a route whose pixels earlier frames paid for. Only `work` has a budget, so `outline()` and `mask()` aren't part of it.
 
 These times are for 6000 by 4000 pixels and a budget of 100,000 (test/photograph.stet and test/frame_times.stet):
@@ -77,10 +79,11 @@ No event that could matter is skipped, so a pointer that's flung across a large 
 ## What's proved
 These hold for every picture, any options and any events, of each call that returns. The claims about several calls are in proved.stet.
 - **The outline** is an unbroken chain of neighboring pixels inside the picture, even in the middle of a search. It ends at the pointer, unless it's empty, closed or still waiting to be opened again.
-- **Routes are cheapest.** Once the lasso has caught up, no chain inside the window is cheaper than a live route that clings. The same goes for the stretch that a `click` or `close` anchors, if it clings. The window has the full margin, as far as the picture goes. Cheapest means by the picture's tolls, and working those out is only tested.
+- **Routes are cheapest.** Once the lasso has caught up, no chain inside the window is cheaper than a live route that clings. The same goes for the stretch that a `click` or `close` anchors, if it clings. The window has the full margin, as far as the picture goes. Cheapest means by the picture's tolls, with 3 for the border while it's an edge. Working out the picture's tolls is only tested.
+- **The border** is an edge for every route that clings and is aimed at it. If no move or click is aimed at it, it's never one.
 - **What's anchored stays.** Each `back_up` removes the last anchor and its stretch, if there is one, and leaves the pointer and its mode alone. Nothing else changes what's anchored.
 - **The budget changes only the wait.** Two lassos with the same picture, options and events have the same outline, anchors, window and mask once both have caught up, whatever their budgets were and whenever they worked.
-- **Each event does just what src/rules.stet says.** In particular, a move that clings lays an anchor if and only if a stretch of at least `min_stretch` is steady, and lays it at the last steady pixel. src/watch.stet defines steady. Those rules call the package's own code to size a window and to draw a straight line.
+- **Each event does just what src/rules.stet says.** In particular, a move that clings lays an anchor if and only if a stretch of at least `min_stretch` is steady, and lays it at the last steady pixel. src/watch.stet defines steady. Those rules call the package's own code to size a window, to say how long the border stays an edge, and to draw a straight line.
 - **A frame keeps to its budget.** `work` takes no more steps than it's given, and stops short only if it has caught up. Every route is paid for by its length, at the rates under Costs, apart from a straight one that uses up a frame's budget. That a step takes little time is only tested.
 - **The lasso catches up** in the end, on any budget of at least 1.
 - **The mask** has the closed `outline()`'s own pixels and those that it winds around, and no others. There's a mask just when `is_closed()`, and no event that's still waiting can change it.
@@ -88,7 +91,8 @@ These hold for every picture, any options and any events, of each call that retu
 ## What's only tested
 - The tolls, which are compared with a plain version of Sobel's measure, and that cheap routes follow real edges.
 - That the route along a clean edge holds still when the hand wavers, so that it gets anchored. That's tested on edges that are blurred over up to 4 pixels.
-- That no search is wasted when the hand goes back over the same ground, or rests while it backs up.
+- That the border stays an edge for just as long as the window lasts, and that an object which it cuts off is selected.
+- That no search is wasted when the hand goes back over the same ground, trembles on and off the border, or rests while it backs up.
 - How long a frame takes, and what starting a search costs. On 24 megapixels, no kind of work may take more than 8 times as long as a usual frame of searching.
 - The options' defaults, and how far a window goes beyond its margin.
 - That straight segments are straight. It's only proved that they join their ends without a gap.

@@ -9,13 +9,14 @@ pub module
 part src/rules
 
 import ./src/budget as budgets { spend, straight_pixels_per_step }
-import ./src/geometry { distance, is_chain, joins, stays_in, steps_between, straight_line }
+import ./src/geometry {
+  distance, is_chain, is_on_border, joins, stays_in, steps_between, straight_line,
+}
 import ./src/mask
-import ./src/outline { Outline, Route }
+import ./src/outline { Outline, Route, Scope }
 import ./src/picture
-import ./src/router { Router, window_for }
+import ./src/router { Router, scope_for, task_for }
 import ./src/steadiness { Steadiness }
-import ./src/task { Task }
 import ./src/watch { Watch, nothing_steady_is_left, rested_at, resting_makes_nothing_steady }
 
 pub type Point = geometry.Point
@@ -66,7 +67,7 @@ pub type Lasso {
     if event is :move(aim) | :click(aim) { @traced.bounds.has(aim.point) }
   }
 
-  claim if @traced.live.window is some(window) { @router.is_best(@traced.live.points, window) }
+  claim if @traced.live.scope is some(scope) { @router.is_best(@traced.live.points, scope) }
   claim match @events.last() {
     some(:move(aim)) | some(:click(aim)) => aim == @pointer
     some(:close(_)) => true
@@ -208,7 +209,10 @@ pub fn Lasso.outline(self) -> List<Point> {
   claim if @is_caught_up() and not @is_closed() and @pointer.mode == :cling and result.size > 0 {
     route = result[@anchored().size - 1..]
     route.last() == @pointer.point
-      and (route.size == 1 or @window() is some(window) and @router.is_best(route, window))
+      and (route.size == 1
+        or @state().scope is some(scope)
+          and @window() == scope.window
+          and @router.is_best(route, scope))
   }
 
   @traced.points_to(@pointer.point)
@@ -220,7 +224,7 @@ pub fn Lasso.anchored(self) -> [Point] { @traced.anchored }
 pub fn Lasso.anchors(self) -> List<Point> { @traced.anchors() }
 
 // The window that the route from the last anchor was chosen in, or none if it took no search.
-pub fn Lasso.window(self) -> Window? { @traced.live.window }
+pub fn Lasso.window(self) -> Window? { @traced.live.scope?.window }
 
 // Whether the outline has been closed, and no `back_up` is waiting to open it.
 pub fn Lasso.is_closed(self) -> Bool {
@@ -336,10 +340,9 @@ fn Lasso.route_to(edit self, aim: Aim, edit budget: Steps) -> Bool {
   claim @traced.is_closed == old @traced.is_closed
   claim if result { has_arrived(@traced, aim) }
   spec start = (old @traced.anchored)[old @traced.anchored.size - 1]
-  spec window = (old self).window()
+  spec scope = old @traced.live.scope
   claim result
-    or @router.work_left(start, aim.point, window)
-      < (old @router).work_left(start, aim.point, window)
+    or @router.work_left(start, aim.point, scope) < (old @router).work_left(start, aim.point, scope)
   claim @state()
     == if result { @rules().aimed((old self).state(), aim) } else { (old self).state() }
 
@@ -355,7 +358,7 @@ fn Lasso.route_to(edit self, aim: Aim, edit budget: Steps) -> Bool {
 
   anchor = @traced.anchored[@traced.anchored.size - 1]
   route = match aim.mode {
-    :cling => @router.route(anchor, aim.point, @window(), edit budget) else return false
+    :cling => @router.route(anchor, aim.point, @traced.live.scope, edit budget) else return false
     :straight => {
       points = straight_line(anchor, aim.point)
       spend(edit budget, points.size.ceil_div(straight_pixels_per_step))
@@ -396,5 +399,5 @@ spec fn has_arrived(traced: Outline, aim: Aim) -> Bool {
   live = traced.live
   if traced.is_closed or live.points.is_empty() { return true }
   live.points.last() == aim.point
-    and (aim.mode == :straight or live.points.size == 1 or live.window is not none)
+    and (aim.mode == :straight or live.points.size == 1 or live.scope is not none)
 }

@@ -241,7 +241,7 @@ test "an automatic anchor that was removed stays away until the pointer goes on"
 test "a long route comes out of the budget each time that it's read, even with no searching to do" {
   var lasso = Lasso.new(horizon(), Options { auto_anchors: none })
   lasso.click(at(0, 9))
-  lasso.move_to(at(199, 9))
+  lasso.move_to(at(198, 9))
   lasso.catch_up()
 
   for _ in 0..10 { lasso.move_to(at(149, 9)) }

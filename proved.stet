@@ -2,9 +2,10 @@
 // proved for all of its arguments. Nothing runs them.
 
 import ./lasso { Lasso, Mode, Options, Picture, Point, Steps }
-import ./src/geometry { Window, joins }
-import ./src/router { has_margin, window_for }
-import ./src/task { Task, route_is_cheapest }
+import ./src/geometry { Window, is_on_border, joins }
+import ./src/outline { Scope }
+import ./src/router { has_margin, scope_for, task_for }
+import ./src/task { route_is_cheapest }
 
 // With `nothing`, there can be any number of frames between two events.
 pub type Input = move(Point, Mode) | click(Point, Mode) | close(Mode) | back_up | nothing
@@ -77,7 +78,32 @@ pub fn close_anchors_cheapest(take tool: Lasso) -> ProofOnly<Bool> {
   proof_only(tool.is_closed() and adds_cheapest_stretch(before, tool, before.anchored()[0]))
 }
 
+// The border never pulls on a hand that keeps off it.
+pub fn border_waits_to_be_pointed_at(picture: Picture, options: Options, frames: [Frame]) -> Lasso {
+  require frames.all(frame => keeps_off_border(frame.input, picture.bounds))
+  claim result.has_kept_off_border()
+
+  var tool = Lasso.new(picture, options)
+  for frame in frames {
+    invariant tool.rules().picture.bounds == picture.bounds and tool.has_kept_off_border()
+
+    send(edit tool, frame.input)
+    tool.work(frame.budget_of_a)
+  }
+
+  tool
+}
+
+fn keeps_off_border(input: Input, bounds: Window) -> Bool {
+  not (input is :move(point, _) | :click(point, _) and is_on_border(bounds.nearest(point), bounds))
+}
+
 fn send(edit tool: Lasso, input: Input) {
+  claim if (old tool).has_kept_off_border()
+      and keeps_off_border(input, tool.rules().picture.bounds) {
+    tool.has_kept_off_border()
+  }
+
   match input {
     :move(point, mode) => tool.move_to(point, mode)
     :click(point, mode) => tool.click(point, mode)
@@ -93,14 +119,18 @@ fn caught_up(take tool: Lasso) -> Lasso {
 }
 
 // Whether after has anchored a route from before's last anchor to target, and that's the cheapest
-// in a window that leaves the margin around both.
+// in a window that leaves the margin around both. The border is an edge just if target is on it, or
+// it was one for the live route.
 spec fn adds_cheapest_stretch(before: Lasso, after: Lasso, target: Point) -> Bool {
   from = before.anchored().last() else return false
   if not before.anchored().is_prefix_of(after.anchored()) { return false }
   stretch = after.anchored()[before.anchored().size - 1..]
   rules = before.rules()
+  is_border_an_edge =
+    is_on_border(target, rules.picture.bounds) or before.state().scope?.is_border_an_edge == true
   joins(stretch, from, target) and any window: Window {
-    rules.picture.is_cheapest(stretch, window)
+    task_for(rules.picture, Scope { window, is_border_an_edge }, from).picture
+        .is_cheapest(stretch, window)
       and has_margin(window, from, rules.margin, rules.picture.bounds)
       and has_margin(window, target, rules.margin, rules.picture.bounds)
   }
@@ -112,9 +142,10 @@ proof fn stretch_is_cheapest(tool: Lasso, target: Point) {
 
   require tool.anchored().size > 0, rules.picture.bounds.has(target)
 
-  spec window = window_for(rules.picture.bounds, rules.margin, start, target, tool.window())
-  spec route = Task { picture: rules.picture, window, start }.route_to(target)
-  claim joins(route, start, target) and rules.picture.is_cheapest(route, window)
+  spec scope = scope_for(rules.picture.bounds, rules.margin, start, target, tool.state().scope)
+  spec task = task_for(rules.picture, scope, start)
+  spec route = task.route_to(target)
+  claim joins(route, start, target) and task.picture.is_cheapest(route, scope.window)
 
-  route_is_cheapest(Task { picture: rules.picture, window, start }, target)
+  route_is_cheapest(task, target)
 }

@@ -42,6 +42,18 @@ internal fn Window.index_of(self, point: Point) -> Int {
   (point.y - @top) * @width() + (point.x - @left)
 }
 
+// Whether a pixel is in the first or last row or column.
+pub fn is_on_border(pixel: Point, bounds: Window) -> Bool {
+  claim if bounds.has(pixel) {
+    result != (bounds.left < pixel.x < bounds.right and bounds.top < pixel.y < bounds.bottom)
+  }
+
+  pixel.x == bounds.left
+    or pixel.x == bounds.right
+    or pixel.y == bounds.top
+    or pixel.y == bounds.bottom
+}
+
 // The fewest steps from one pixel to another, where a step may be diagonal.
 pub fn steps_between(a: Point, b: Point) -> Int {
   claim result == distance(a, b)

@@ -50,6 +50,13 @@ fn step_length(a: Point, b: Point) -> Int? {
   }
 }
 
+// The picture with the tolls that apply once routes in one window have been aimed at these pixels.
+pub fn priced_for(picture: Picture, aims: [Point]) -> Picture {
+  is_inside =
+    aims.all(aim => 0 < aim.x < picture.bounds.right and 0 < aim.y < picture.bounds.bottom)
+  picture.with_border(is_an_edge: not is_inside)
+}
+
 // This is none if the route has a gap.
 pub fn plain_cost(picture: Picture, route: [Point]) -> Int? {
   var total = 0

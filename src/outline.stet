@@ -3,8 +3,11 @@
 
 import ./geometry { Point, Window, is_chain, stays_in, straight_line }
 
-// window is where the route was searched for, and is none if it wasn't.
-pub data Route { points: List<Point>, window: Window? = none }
+// Where a route was searched for, and by which tolls. The next route from that anchor builds on it.
+pub data Scope { window: Window, is_border_an_edge: Bool }
+
+// scope is none if the route wasn't searched for.
+pub data Route { points: List<Point>, scope: Scope? = none }
 
 pub type Outline {
   pub readonly bounds: Window,
@@ -66,12 +69,12 @@ pub fn Outline.anchor(edit self, position: Size) {
   proved require not @is_closed and position < @live.points.size
   claim @anchored == old @anchored + (old @live.points)[1..=position]
   claim @ends == old @ends + [@anchored.size]
-  claim @live.points == (old @live.points)[position..] and @live.window is none
+  claim @live.points == (old @live.points)[position..] and @live.scope is none
 
   @anchored.extend(@live.points[1..=position])
   @ends.push(@anchored.size)
   @live.points.remove_range(0, position)
-  @live.window = none
+  @live.scope = none
 }
 
 // Anchors a live route that has come back to the first anchor.
@@ -86,7 +89,7 @@ pub fn Outline.close(edit self) {
 pub fn Outline.back_up(edit self) {
   claim @ends == (old @ends)[..max(old @ends.size - 1, 0)]
   claim @anchored.is_prefix_of(old @anchored)
-  claim not @is_closed and @live.window is none and @live.points.size <= 1
+  claim not @is_closed and @live.scope is none and @live.points.size <= 1
 
   _ = @ends.pop()
   @anchored.truncate(@ends.last() else 0)

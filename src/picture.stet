@@ -1,6 +1,6 @@
 // Turns a grid of brightness values into the price of passing through each pixel.
 
-import ./geometry { Point, Window, is_chain, joins, stays_in }
+import ./geometry { Point, Window, is_chain, is_on_border, joins, stays_in }
 
 // An edge of this strength halves a pixel's toll. It's a change of 4 levels of brightness.
 const halving_strength = 16
@@ -10,13 +10,17 @@ const side_length = 5
 const diagonal_length = 7
 
 const flat_toll = 255
+const sharpest_toll = 3
 
 // The price of leaving a pixel, which is lowest on the strongest edges.
 pub type Toll = u8 where it >= 1
 
 // Copies of a picture share its memory, so any number of lassos can use one.
-pub type Picture { pub readonly bounds: Window, tolls: Frozen<List<Toll>> }
-  where bounds.left == 0 and bounds.top == 0, tolls.size == (bounds.right + 1) * (bounds.bottom + 1)
+pub type Picture {
+  pub readonly bounds: Window,
+  tolls: Frozen<List<Toll>>,
+  is_border_an_edge: Bool = false,  // If so, that overrides the border's tolls.
+} where bounds.left == 0 and bounds.top == 0, tolls.size == (bounds.right + 1) * (bounds.bottom + 1)
 
 pub type BadPicture = no_pixels | wrong_size(width: Int, height: Int, values: Int)
 
@@ -56,9 +60,18 @@ pub fn Picture.new(width: Int, height: Int, brightness: [u8]) -> Picture fails B
   }
 }
 
+// A copy whose border is, or isn't, as cheap as the sharpest edge.
+internal fn Picture.with_border(self, is_an_edge: Bool) -> Picture {
+  Picture { ..self, is_border_an_edge: is_an_edge }
+}
+
+internal fn Picture.has_border_edge(self) -> Bool { @is_border_an_edge }
+
 internal fn Picture.toll(self, point: Point) -> Toll {
   require @bounds.has(point)
+  claim every to: Point { step_cost(result, point, to) == @price(point, to) }
 
+  if @is_border_an_edge and is_on_border(point, @bounds) { return sharpest_toll }
   @tolls[@bounds.index_of(point)]
 }
 
@@ -70,23 +83,21 @@ internal fn Picture.is_flat(self, point: Point) -> Bool {
   @toll(point) == flat_toll
 }
 
-// The cost of a step from a pixel to its neighbor.
-internal inline fn Picture.step_cost(self, from: Point, to: Point) -> Int {
-  require @bounds.has(from)
-  claim result == @price(from, to)
-
-  Int(@toll(from)) * if from.x == to.x or from.y == to.y { side_length } else { diagonal_length }
+// The cost of a step from a pixel with this toll to its neighbor.
+pub inline fn step_cost(toll: Toll, from: Point, to: Point) -> Int {
+  Int(toll) * if from.x == to.x or from.y == to.y { side_length } else { diagonal_length }
 }
 
 // What a step costs, for claims: the toll of the pixel that it leaves, times 5 if it goes to the
-// side and 7 if it's diagonal.
+// side and 7 if it's diagonal. A border that's an edge has a toll of 3.
 pub spec fn Picture.price(self, from: Point, to: Point) -> Int {
   opaque
 
   claim 1 <= result <= 255 * 7
 
   index = from.y * (@bounds.right + 1) + from.x
-  toll = if 0 <= index < @tolls.size { Int(@tolls[index]) } else { 1 }
+  measured = if 0 <= index < @tolls.size { Int(@tolls[index]) } else { 1 }
+  toll = if @is_border_an_edge and is_on_border(from, @bounds) { 3 } else { measured }
   if from.x != to.x and from.y != to.y { 7 * toll } else { 5 * toll }
 }
 

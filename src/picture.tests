@@ -57,3 +57,20 @@ test "every toll is what a plain version gives" (width: Width, height: Height, t
     i => plain_toll(width, height, brightness, i % width, i / width),
   )
 }
+
+test "a border that's an edge has a toll of 3, and no other changes" (
+  width: Width,
+  height: Height,
+  seed: u16,
+) {
+  var rng = random.new(seed)
+  brightness = List.filled_by(width * height, _ => u8(rng.below(256)))
+  picture = Picture.new(width, height, brightness).with_border(is_an_edge: true)
+  for y in 0..height {
+    for x in 0..width {
+      is_inside = 0 < x < width - 1 and 0 < y < height - 1
+      expect picture.toll(Point { x, y })
+        == if is_inside { plain_toll(width, height, brightness, x, y) } else { 3 }
+    }
+  }
+}

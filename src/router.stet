@@ -1,8 +1,8 @@
-// Chooses the window for each route, and keeps the search going from one call to the next.
+// Chooses the window and the tolls for each route, and keeps the search going between calls.
 
 import ./budget { Steps, spend, steps_to_start_search }
-import ./geometry { Point, Window, joins, stays_in }
-import ./outline { Route }
+import ./geometry { Point, Window, is_on_border, joins, stays_in }
+import ./outline { Route, Scope }
 import ./picture { Picture }
 import ./search { Search }
 import ./task { Task }
@@ -10,10 +10,27 @@ import ./task { Task }
 pub type Margin = Int where it >= 1
 
 pub type Router { pub readonly picture: Picture, pub readonly margin: Margin, search: Search? }
-  claim if @search is some(search) { identical(search.picture, @picture) }
+  claim if @search is some(search) {
+    identical(search.picture, @picture.with_border(search.picture.has_border_edge()))
+  }
 
 pub fn Router.new(picture: Picture, margin: Margin) -> Router {
   Router { picture, margin, search: none }
+}
+
+// The border is an edge once a route is aimed at it. That lasts as long as the window does, or a
+// hand that trembles on and off the border would start a new search with every move.
+pub fn scope_for(bounds: Window, margin: Margin, from: Point, to: Point, earlier: Scope?) -> Scope {
+  require bounds.has(from), bounds.has(to)
+
+  Scope {
+    window: window_for(bounds, margin, from, to, earlier?.window),
+    is_border_an_edge: is_on_border(to, bounds) or earlier?.is_border_an_edge == true,
+  }
+}
+
+fn scope_of(search: Search) -> Scope {
+  Scope { window: search.window(), is_border_an_edge: search.picture.has_border_edge() }
 }
 
 // The window that's searched for a route. earlier is that of the route before, if it was from the
@@ -59,20 +76,20 @@ pub fn Router.route(
   edit self,
   from: Point,
   to: Point,
-  earlier: Window?,
+  earlier: Scope?,
   edit budget: Steps,
 ) -> Route? {
   require @picture.bounds.has(from), @picture.bounds.has(to)
-  proved require budget > 0 and @picture.bounds.covers(earlier else @picture.bounds)
+  proved require budget > 0 and @picture.bounds.covers(earlier?.window else @picture.bounds)
   claim @has_setup_of(old self)
   claim budget < old budget and (result is not none or budget == 0)
   claim if result is some(route) {
     joins(route.points, from, to)
       and stays_in(route.points, @picture.bounds)
-      and route.window is some(window)
-      and @is_best(route.points, window)
-      and window == window_for(@picture.bounds, @margin, from, to, earlier)
-      and route.points == Task { picture: @picture, window, start: from }.route_to(to)
+      and route.scope is some(scope)
+      and @is_best(route.points, scope)
+      and scope == scope_for(@picture.bounds, @margin, from, to, earlier)
+      and route.points == task_for(@picture, scope, from).route_to(to)
   }
 
   claim if result is none {
@@ -83,9 +100,9 @@ pub fn Router.route(
   claim @pixels_read() + (if result is some(route) { route.points.size } else { 0 })
     <= (old self).pixels_read() + old budget - budget
 
-  window = window_for(@picture.bounds, @margin, from, to, earlier)
-  if not (@search is some(last) and last.start == from and last.window() == window) {
-    @search = Search.new(@picture, window, from)
+  scope = scope_for(@picture.bounds, @margin, from, to, earlier)
+  if not (@search is some(last) and last.start == from and scope_of(last) == scope) {
+    @search = Search.new(@picture.with_border(scope.is_border_an_edge), scope.window, from)
     spend(edit budget, steps_to_start_search)
   }
 
@@ -93,7 +110,11 @@ pub fn Router.route(
   budget -= search.advance(to, budget)
   if budget == 0 { return none }
 
-  Route { points: try search.read_route(to, edit budget), window }
+  Route { points: try search.read_route(to, edit budget), scope }
+}
+
+pub spec fn task_for(picture: Picture, scope: Scope, start: Point) -> Task {
+  Task { picture: picture.with_border(scope.is_border_an_edge), window: scope.window, start }
 }
 
 // The searches that have to be started for a route, and then what's left of the one under way.
@@ -101,13 +122,13 @@ pub spec fn Router.work_left(
   self,
   from: Point,
   to: Point,
-  earlier: Window?,
+  earlier: Scope?,
 ) -> (Int, Int, Int, Int, Int) {
   if @picture.bounds.has(from)
       and @picture.bounds.has(to)
       and @search is some(search)
       and search.start == from
-      and search.window() == window_for(@picture.bounds, @margin, from, to, earlier) {
+      and scope_of(search) == scope_for(@picture.bounds, @margin, from, to, earlier) {
     (cells, levels, waiting, unread) = search.work_left(to)
     return (0, cells, levels, waiting, unread)
   }
@@ -123,13 +144,15 @@ pub spec fn Router.has_setup_of(self, other: Router) -> Bool {
   identical(@picture, other.picture) and @margin == other.margin
 }
 
-// Whether route is the cheapest in a window that leaves the margin around both of its ends.
-pub spec fn Router.is_best(self, route: [Point], window: Window) -> Bool {
+// Whether route is the cheapest in a window that leaves the margin around both of its ends. If it
+// ends on the border, that has to count as an edge.
+pub spec fn Router.is_best(self, route: [Point], scope: Scope) -> Bool {
   route.size > 0
-    and @picture.bounds.covers(window)
-    and @picture.is_cheapest(route, window)
-    and has_margin(window, route[0], @margin, @picture.bounds)
-    and has_margin(window, route[route.size - 1], @margin, @picture.bounds)
+    and @picture.bounds.covers(scope.window)
+    and @picture.with_border(scope.is_border_an_edge).is_cheapest(route, scope.window)
+    and has_margin(scope.window, route[0], @margin, @picture.bounds)
+    and has_margin(scope.window, route[route.size - 1], @margin, @picture.bounds)
+    and if is_on_border(route[route.size - 1], @picture.bounds) { scope.is_border_an_edge }
 }
 
 pub spec fn has_margin(window: Window, point: Point, margin: Int, bounds: Window) -> Bool {

@@ -11,7 +11,7 @@ internal spec data State {
   anchored: List<Point> = [],
   ends: List<Int> = [],
   live: List<Point> = [],
-  window: Window? = none,
+  scope: Scope? = none,
   is_closed: Bool = false,
   watch: Watch = Watch {},
 }
@@ -26,7 +26,7 @@ internal spec fn Lasso.state(self) -> State {
     anchored: @traced.anchored,
     ends: @traced.ends,
     live: @traced.live.points,
-    window: @traced.live.window,
+    scope: @traced.live.scope,
     is_closed: @traced.is_closed,
     watch: @steadiness.watch,
   }
@@ -40,6 +40,16 @@ internal spec fn Lasso.is_in_step_with(self, other: Lasso) -> Bool {
   identical(@rules(), other.rules()) and @outcome() == other.outcome() and @pointer == other.pointer
 }
 
+// Whether the border won't be an edge once the lasso has caught up, and neither a `back_up` nor a
+// `close` would then make it one.
+internal spec fn Lasso.has_kept_off_border(self) -> Bool {
+  bounds = @router.picture.bounds
+  @outcome().scope?.is_border_an_edge != true
+    and if @outcome().anchored.first() is some(first) {
+      not is_on_border(first, bounds) and not is_on_border(@pointer.point, bounds)
+    }
+}
+
 // What's left before the lasso has caught up: the events, an automatic anchor that the first of
 // them may lay, and the route that it waits for. A part may grow when an earlier one shrinks.
 internal spec fn Lasso.work_left(self) -> (Int, Int, Int, Int, Int, Int, Int) {
@@ -47,7 +57,7 @@ internal spec fn Lasso.work_left(self) -> (Int, Int, Int, Int, Int, Int, Int) {
   from = @traced.anchored.last() else return (@events.size, 0, 0, 0, 0, 0, 0)
   to = if event is :move(aim) | :click(aim) { aim.point } else { @traced.anchored[0] }
   is_due = event is :move(aim) and @rules().is_anchor_due(@state(), aim)
-  (searches, cells, levels, waiting, unread) = @router.work_left(from, to, @window())
+  (searches, cells, levels, waiting, unread) = @router.work_left(from, to, @traced.live.scope)
   (@events.size, Int(is_due), searches, cells, levels, waiting, unread)
 }
 
@@ -90,14 +100,10 @@ spec fn Rules.aimed(self, state: State, aim: Aim) -> State {
   }
 
   match aim.mode {
-    :straight => State { ..state, live: straight_line(from, aim.point), window: none }
+    :straight => State { ..state, live: straight_line(from, aim.point), scope: none }
     :cling => {
-      window = window_for(@picture.bounds, @margin, from, aim.point, state.window)
-      State {
-        ..state,
-        live: Task { picture: @picture, window, start: from }.route_to(aim.point),
-        window,
-      }
+      scope = scope_for(@picture.bounds, @margin, from, aim.point, state.scope)
+      State { ..state, live: task_for(@picture, scope, from).route_to(aim.point), scope }
     }
   }
 }
@@ -135,7 +141,7 @@ spec fn State.auto_anchored_at(self, position: Int) -> State {
 spec fn State.anchored_at(self, position: Int) -> State {
   if not (0 <= position < @live.size) { return self }
   anchored = @anchored + @live[1..=position]
-  State { ..self, anchored, ends: @ends + [anchored.size], live: @live[position..], window: none }
+  State { ..self, anchored, ends: @ends + [anchored.size], live: @live[position..], scope: none }
 }
 
 spec fn State.backed_up(self) -> State {

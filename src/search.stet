@@ -9,7 +9,7 @@ import ./budget { Steps, cells_prepared_per_step, levels_tried_per_step }
 import ./cost_table { CostTable, unreached }
 import ./frontier { Cost, Frontier, ring_size }
 import ./geometry { Point, Window, are_neighbors, joins, neighbors, stays_in, steps_between }
-import ./picture { Picture }
+import ./picture { Picture, step_cost }
 import ./task { Task, route_is_cheapest }
 
 // For how many pixels along an edge one kind of step is preferred, before the other has its turn.
@@ -159,7 +159,10 @@ fn Search.pixel_before(self, point: Point, goal: Point) -> Point? {
     }
 
     if not @window().has(from) { continue }
-    if @costs.get(from) > @costs.get(point) - @picture.step_cost(from, point) { continue }
+    if @costs.get(from) > @costs.get(point) - step_cost(@picture.toll(from), from, point) {
+      continue
+    }
+
     if best is some(rival) and @rank(rival, point, goal) <= @rank(from, point, goal) { continue }
     best = from
   }
@@ -235,6 +238,7 @@ fn visit(
     costs.cost(to) == (old costs).cost(to) or leads_to(picture, costs, from, to)
   }
 
+  toll = picture.toll(from)
   around = neighbors(from)
   for i, to in around {
     invariant has_only_improved(old costs, old frontier, costs, frontier, level)
@@ -244,7 +248,7 @@ fn visit(
     }
 
     if not costs.window.has(to) { continue }
-    offer = level + picture.step_cost(from, to)
+    offer = level + step_cost(toll, from, to)
     if offer < costs.get(to) {
       costs.set(to, offer)
       frontier.push(to, offer)

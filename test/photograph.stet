@@ -76,11 +76,12 @@ fn trace_disc(picture: Picture) {
   }
 }
 
-// This is the largest search that there can be, since its window is the whole picture.
+// This is the largest search that there can be, since its window is the whole picture. It stops a
+// pixel short of the border, which would be a cheaper edge than the disc.
 fn jump_between_corners(picture: Picture) {
   var tool = Lasso.new(picture), frames = Frames {}
   tool.click(Point { x: 0, y: 0 })
-  tool.move_to(Point { x: width - 1, y: height - 1 })
+  tool.move_to(Point { x: width - 2, y: height - 2 })
   while not tool.is_caught_up() { frames.run(edit tool) }
   check(tool.window() == picture.bounds, "the window isn't the whole picture")
   on_edge = tool.outline()
@@ -94,6 +95,16 @@ fn jump_between_corners(picture: Picture) {
   frames.print("jumping between corners")
 }
 
+fn jump_along_border(picture: Picture) {
+  var tool = Lasso.new(picture), frames = Frames {}
+  tool.click(Point { x: 0, y: 0 })
+  tool.move_to(Point { x: width - 1, y: height - 1 })
+  while not tool.is_caught_up() { frames.run(edit tool) }
+  strays = tool.outline().any(p => 0 < p.x < width - 1 and 0 < p.y < height - 1)
+  check(not strays, "the route left the border")
+  frames.print("jumping along the border")
+}
+
 fn main() {
   var rng = random.new(1)
   brightness = List.filled_by(width * height, i => {
@@ -105,4 +116,5 @@ fn main() {
   Console.print("finding the edges: {Clock.monotonic() - start}")
   trace_disc(picture)
   jump_between_corners(picture)
+  jump_along_border(picture)
 }

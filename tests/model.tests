@@ -4,7 +4,7 @@
 import lasso { Lasso, Mode, Options, Picture, Point, Steps, Window }
 import random
 import ../src/geometry { straight_line }
-import ../src/helpers { Texture, at }
+import ../src/helpers { Texture, at, priced_for }
 import ../src/search { Search }
 import ./hand { Action, Session, distance, long_walk, plain_window, send, starts_with }
 
@@ -14,6 +14,7 @@ type PlainLasso {
   outline: List<Point> = [],
   anchor_positions: List<Int> = [],
   window: Window? = none,
+  aims: List<Point> = [],  // Where each route has gone since the window was opened.
   is_closed: Bool = false,
   pointer: Point = at(0, 0),
   mode: Mode = :cling,
@@ -72,7 +73,10 @@ fn PlainLasso.route_to(edit self, to: Point, mode: Mode) {
   }
 
   window = plain_window(@picture.bounds, @options.margin, from, to, @window)
-  var search = Search.new(@picture, window, from), budget: Steps = Int.max_value()
+  if @window is none { @aims.clear() }
+  @aims.push(to)
+  var search = Search.new(priced_for(@picture, @aims), window, from)
+  var budget: Steps = Int.max_value()
   _ = search.advance(to, budget)
   @outline = @outline[..last] + (search.read_route(to, edit budget) else panic("it has no limit"))
   @window = window

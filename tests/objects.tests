@@ -1,6 +1,6 @@
 // Traces all the way around objects, and checks that the mask is the object.
 
-import lasso { Lasso, Options, Picture, Point, Window }
+import lasso { Lasso, Mode, Options, Picture, Point, Window }
 import ../src/geometry { neighbors, straight_line }
 import ../src/helpers { at, draw, pixels_of }
 import ./hand { distance }
@@ -63,11 +63,69 @@ test "a bar that the border cuts off is selected, on any side" {
   expect_bar(traced(picture, track), object)
 }
 
+fn bar_picture() -> Picture { picture_of(120, 300, pixel => bar.has(pixel)) }
+
+const clicks_only = Options { auto_anchors: none }
+
 test "a close runs along the border to a first anchor that's on it" {
-  var tool =
-    Lasso.new(picture_of(120, 300, pixel => bar.has(pixel)), Options { auto_anchors: none })
+  var tool = Lasso.new(bar_picture(), clicks_only)
   for point in [at(0, 50), at(39, 150), at(1, 249)] { tool.click(point) }
   expect_bar(closed(tool), bar)
+}
+
+fn outline_to(edit tool: Lasso, point: Point, mode: Mode = :cling) -> List<Point> {
+  tool.move_to(point, mode)
+  tool.catch_up()
+  tool.outline()
+}
+
+test "the border is an edge from when it's pointed at, for as long as the window lasts" {
+  var tool = Lasso.new(bar_picture(), clicks_only)
+  tool.click(at(0, 50))
+  around = outline_to(edit tool, at(1, 249))
+  expect around.has(at(39, 150))
+  expect outline_to(edit tool, at(0, 249)) == List.filled_by(200, i => at(0, 50 + i))
+
+  along = outline_to(edit tool, at(1, 249))
+  expect along.size == 200 and along.all(pixel => pixel.x <= 1)
+
+  if each(true, false) {
+    _ = outline_to(edit tool, at(1, 249), :straight)
+  } else {
+    tool.click(at(1, 249))
+    tool.catch_up()
+    expect tool.anchored() == along
+    tool.back_up()
+  }
+
+  expect outline_to(edit tool, at(1, 249)) == around
+}
+
+test "pointing at the border doesn't affect a lasso that shares the picture" {
+  picture = bar_picture()
+  var tool = Lasso.new(picture, clicks_only), other = Lasso.new(picture, clicks_only)
+  tool.click(at(0, 50))
+  other.click(at(0, 50))
+  expect outline_to(edit tool, at(0, 249)).size == 200
+  expect outline_to(edit other, at(1, 249)).has(at(39, 150))
+}
+
+test "the border counts on any budget, and trembling on and off it takes no more searching" {
+  var quick = Lasso.new(bar_picture(), clicks_only)
+  quick.click(at(0, 50))
+  var slow = copy quick
+  for x in [1, 0, 1] {
+    _ = outline_to(edit quick, at(x, 249))
+    slow.move_to(at(x, 249))
+  }
+
+  while not slow.is_caught_up() { slow.work(1) }
+  expect slow.outline() == quick.outline()
+
+  for i in 0..10 {
+    slow.move_to(at(i % 2, 249))
+    expect slow.work(100_000) == 200 and slow.outline().size == 200
+  }
 }
 
 // The edge runs between two pixels, so only those with neighbors on both sides of it may differ.
@@ -127,4 +185,11 @@ test "an object is selected whichever side or corner of the picture cuts it off"
   picture = picture_of(201, 201, pixel => blob.has(pixel))
   selected = traced(picture, blob.track(start, if is_clockwise { 2 } else { -2 }))
   expect_object(selected, picture.bounds, pixel => blob.has(pixel))
+}
+
+test "pointing at one side makes an edge of the others too" {
+  // The bottom cuts this off, and it stops a pixel short of the left side.
+  blob = Blob { shape: :disc, center: at(56, 140), radius: 55 }
+  selected = traced(picture_of(141, 141, pixel => blob.has(pixel)), blob.track(0, -2))
+  expect selected.has(at(0, 135))
 }

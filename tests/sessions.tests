@@ -2,14 +2,25 @@
 
 import lasso { AutoAnchors, Lasso, Options, Picture, Point }
 import random
-import ../src/helpers { at, pixels_of, plain_cost, plain_is_selected, plain_least_costs }
-import ./hand { Session, Small, distance, plain_window, send, starts_with }
+import ../src/helpers {
+  at, pixels_of, plain_cost, plain_is_selected, plain_least_costs, priced_for,
+}
+import ./hand { Action, Session, Small, distance, plain_window, send, starts_with }
 
 fn expect_unbroken(tool: Lasso, picture: Picture) {
   outline = tool.outline()
   expect outline.all(point => picture.bounds.has(point))
   expect plain_cost(picture, outline) is not none
   expect starts_with(outline, tool.anchored())
+}
+
+// Handles an action, and keeps in aims where each live route has gone since the window was opened.
+fn act(edit tool: Lasso, edit aims: List<Point>, action: Action) {
+  anchors = tool.anchors()
+  send(edit tool, action)
+  tool.catch_up()
+  if tool.anchors() != anchors or tool.window() is none { aims.clear() }
+  if tool.window() is not none { aims.extend(tool.outline().last_items(1)) }
 }
 
 test "whatever the budget, the outline is unbroken and ends up the same" (session: Session) {
@@ -39,10 +50,9 @@ test "whatever the budget, the outline is unbroken and ends up the same" (sessio
 
 test "the route to the pointer is the cheapest in a window with a margin" (session: Session) {
   picture = session.sample.picture()
-  var tool = session.lasso()
+  var tool = session.lasso(), aims = List<Point>()
   for action in session.actions() {
-    send(edit tool, action)
-    tool.catch_up()
+    act(edit tool, edit aims, action)
     :move(point, :cling) = action else continue
     anchor = tool.anchors().last() else continue
     if tool.is_closed() { continue }
@@ -57,7 +67,8 @@ test "the route to the pointer is the cheapest in a window with a margin" (sessi
     route = tool.outline()[tool.anchored().size - 1..]
     expect route.first() == anchor and route.last() == pointer
     expect route.all(pixel => window.has(pixel))
-    expect plain_cost(picture, route) == plain_least_costs(picture, window, anchor).get(pointer)
+    priced = priced_for(picture, aims)
+    expect plain_cost(priced, route) == plain_least_costs(priced, window, anchor).get(pointer)
   }
 }
 
@@ -140,11 +151,11 @@ test "a click where the pointer is anchors just what was on show" (session: Sess
 
 test "a click or a close that clings anchors a cheapest stretch" (session: Session) {
   picture = session.sample.picture()
-  var tool = session.lasso()
+  var tool = session.lasso(), aims = List<Point>()
   for action in session.actions() {
     (before, was_closed, earlier) = (copy tool.anchored(), tool.is_closed(), tool.window())
-    send(edit tool, action)
-    tool.catch_up()
+    earlier_aims = aims
+    act(edit tool, edit aims, action)
     from = before.last() else continue
     to = match action {
       :click(point, :cling) if not was_closed => picture.bounds.nearest(point)
@@ -157,7 +168,8 @@ test "a click or a close that clings anchors a cheapest stretch" (session: Sessi
     stretch = tool.anchored()[before.size - 1..]
     expect stretch.first() == from and stretch.last() == to
     expect stretch.all(pixel => window.has(pixel))
-    expect plain_cost(picture, stretch) == plain_least_costs(picture, window, from).get(to)
+    priced = priced_for(picture, earlier_aims + [to])
+    expect plain_cost(priced, stretch) == plain_least_costs(priced, window, from).get(to)
   }
 }
 
