@@ -62,7 +62,7 @@ Each pixel has a toll, from 255 on flat ground down to 3 on the sharpest edge (b
 
 To trace an object that the picture cuts off, point at the border, which is the first and last row and column, or beyond it. Once a move, click or close that clings is aimed there, every border pixel has a toll of 3. That lasts as long as the window does: until an anchor is laid or removed, or the route is straight. A close is aimed at the first anchor. A last anchor on the border doesn't count by itself, and other lassos that share the picture aren't affected.
 
-One step of the budget is about the work of visiting a pixel. Reading a route out takes a step for each of its pixels, even if there was nothing left to search, and a straight segment takes one for every 8. Starting a search takes 64. Preparing its window takes one for every 8 pixels, so a large `margin` makes every anchor cost more. A frame can overrun by starting one search or drawing one straight segment, and by copying a route whose pixels earlier frames paid for. Only `work` has a budget, so `outline()` and `mask()` aren't part of it.
+One step of the budget is about the work of visiting a pixel. Reading a route out takes a step for each of its pixels, even if there was nothing left to search, and a straight segment takes one for every 8. Skipping the moves of a resting hand takes one for every 32. Starting a search takes 64. Preparing its window takes one for every 8 pixels, so a large `margin` makes every anchor cost more. A frame can overrun by starting one search or drawing one straight segment, and by copying a route whose pixels earlier frames paid for. Only `work` has a budget, so `outline()` and `mask()` aren't part of it.
 
 These times are for 6000 by 4000 pixels and a budget of 100,000 (test/photograph.stet and test/frame_times.stet):
 

@@ -6,9 +6,9 @@
 
 pub module
 
-part src/rules
+part src/resting, src/rules
 
-import ./src/budget as budgets { spend, straight_pixels_per_step }
+import ./src/budget as budgets { moves_skipped_per_step, spend, straight_pixels_per_step }
 import ./src/geometry {
   distance, is_chain, is_on_border, joins, stays_in, steps_between, straight_line,
 }
@@ -58,6 +58,8 @@ pub type Lasso {
   traced: Outline,  // This is as of the events that have been handled.
   steadiness: Steadiness = Steadiness.new(),
   events: Deque<Event> = Deque(),
+  events_done: Int = 0,        // How many have left the queue.
+  runs: Deque<Run> = Deque(),  // The moves before each `back_up` that's waiting.
 
   // Where the newest event left the pointer, whether or not that has been handled.
   pointer: Aim = Aim { point: Point { x: 0, y: 0 }, mode: :cling },
@@ -67,6 +69,7 @@ pub type Lasso {
     if event is :move(aim) | :click(aim) { @traced.bounds.has(aim.point) }
   }
 
+  claim are_waiting(@runs.items(), @events.items(), @events_done)
   claim if @traced.live.scope is some(scope) { @router.is_best(@traced.live.points, scope) }
   claim match @events.last() {
     some(:move(aim)) | some(:click(aim)) => aim == @pointer
@@ -130,16 +133,7 @@ pub fn Lasso.back_up(edit self) {
   claim @pointer == old @pointer
   claim @outcome() == @rules().after((old self).outcome().backed_up(), :move(@pointer))
 
-  // Holding a key down would otherwise queue a search for each anchor, only to throw its route
-  // away.
-  kept = @events.size - @needless_moves()
-  while @events.size > kept {
-    invariant @events.items() == (old @events).items()[..@events.size] and @events.size >= kept
-    invariant @lasting_anchors() == (old self).lasting_anchors()
-
-    @events.pop_back()
-  }
-
+  @runs.push_back(@last_run())
   @events.push_back(:back_up)
   @events.push_back(:move(@pointer))
 }
@@ -153,7 +147,7 @@ pub fn Lasso.work(edit self, budget: Steps) -> ignorable Steps {
   claim @outcome() == (old self).outcome() and @pointer == old @pointer
 
   var left: Steps = budget
-  while left > 0 and @events.first() is some(event) {
+  while left > 0 and not @is_caught_up() {
     invariant @lasting_anchors() >= (old self).lasting_anchors()
     invariant @traced.keeps(old @traced, (old self).lasting_anchors())
     invariant if left == budget {
@@ -166,7 +160,11 @@ pub fn Lasso.work(edit self, budget: Steps) -> ignorable Steps {
     invariant @outcome() == (old self).outcome()
     decreases left
 
-    if @handle(event, edit left) { @events.pop_front() }
+    if not @skip_needless_moves() {
+      left -= 1
+    } else if @handle(@events[0], edit left) {
+      finish_event(edit @events, edit @events_done, edit @runs)
+    }
   }
 
   budget - left
@@ -246,30 +244,6 @@ pub fn Lasso.mask(self) -> Mask? {
   }
 
   if @is_closed() { mask.fill(@traced.bounds, @traced.anchored) } else { none }
-}
-
-// How many moves at the end of the queue a `back_up` would leave no trace of. Those are a whole run
-// of moves that's too close to the pointer to lay an anchor.
-fn Lasso.needless_moves(self) -> Size {
-  claim result <= @events.size
-  claim every i in @events.size - result..@events.size { @events[i] is :move(_) }
-  claim @rules().after_all(@state(), @events.items()[..@events.size - result]).backed_up()
-    == @outcome().backed_up()
-
-  var start = @events.size
-  while start > 0 and @events[start - 1] is :move(aim) {
-    invariant start <= @events.size and @rules().rests_at(@pointer.point, @events.items()[start..])
-
-    // It's at most this far from any other move that's as near to the pointer.
-    spread = 2 * steps_between(aim.point, @pointer.point)
-    if @auto_anchors is some(rule) and spread >= rule.steady_for { return 0 }
-    start -= 1
-  }
-
-  // The run may have begun with moves that were handled already.
-  if start == 0 and not @steadiness.is_new() { return 0 }
-  proof rest_leaves_no_trace(@rules(), @state(), @events.items(), start, @pointer.point)
-  @events.size - start
 }
 
 // Returns false if the event has to be handled again, as when the budget runs out.

@@ -275,6 +275,16 @@ test "backing up over several anchors at once takes just one search" {
   expect lasso.outline() == direct.outline()
 }
 
+test "skipping a long rest before a back_up comes out of the budget" {
+  var lasso = Lasso.new(horizon())
+  lasso.click(at(0, 9))
+  lasso.catch_up()
+  for i in 0..10 * 32 { lasso.move_to(at(150 + i % 2, 9)) }
+  lasso.back_up()
+  expect lasso.work(9) == 9 and lasso.anchors().size == 1
+  expect lasso.work(9) == 2 and lasso.anchors().is_empty()
+}
+
 test "starting a search comes out of the budget, however small its window is" {
   var lasso = Lasso.new(draw(1, 1, (_, _) => 0))
   lasso.click(at(0, 0))

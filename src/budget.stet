@@ -6,6 +6,7 @@ pub type Steps = Int where it >= 0
 pub const steps_to_start_search = 64
 pub const cells_prepared_per_step = 8
 pub const levels_tried_per_step = 16
+pub const moves_skipped_per_step = 32
 pub const straight_pixels_per_step = 8
 
 // Pays for a short job that's done in one piece. If there isn't enough, it takes all that's left,

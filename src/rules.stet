@@ -185,54 +185,3 @@ proof fn move_resumes(rules: Rules, state: State, aim: Aim, end: Int) {
     nothing_steady_is_left(watched.watch, rule.steady_for, end, again.live)
   }
 }
-
-// Whether the events are all moves, and less than half of steady_for from center if that matters.
-spec fn Rules.rests_at(self, center: Point, events: [Event]) -> Bool {
-  every event in events {
-    event is :move(aim)
-      and if @auto_anchors is some(rule) { 2 * distance(aim.point, center) < rule.steady_for }
-  }
-}
-
-// Backing up leaves no trace of a whole run of such moves.
-proof fn rest_leaves_no_trace(
-  rules: Rules,
-  state: State,
-  events: [Event],
-  start: Int,
-  center: Point,
-) {
-  require 0 <= start <= events.size, rules.rests_at(center, events[start..])
-  require if start == 0 { state.watch == Watch {} } else { events[start - 1] is not :move(_) }
-  claim rules.after_all(state, events).backed_up()
-    == rules.after_all(state, events[..start]).backed_up()
-
-  if start == 0 {
-    rest_anchors_nothing(rules, state, events, center)
-  } else {
-    rest_leaves_no_trace(rules, rules.after(state, events[0]), events[1..], start - 1, center)
-  }
-}
-
-proof fn rest_anchors_nothing(rules: Rules, state: State, moves: [Event], center: Point) {
-  require rules.rests_at(center, moves)
-  require if rules.auto_anchors is some(rule) {
-    rested_at(state.watch.seen, center, rule.steady_for)
-  }
-
-  claim rules.after_all(state, moves).backed_up() == state.backed_up()
-
-  move = moves.first() else return
-  if move is :move(aim)
-      and aim.mode == :cling
-      and state.anchored.size > 0
-      and rules.auto_anchors is some(rule) {
-    resting_makes_nothing_steady(
-      rules.watched(rules.aimed(state, aim)).watch,
-      center,
-      rule.steady_for,
-    )
-  }
-
-  rest_anchors_nothing(rules, rules.after(state, move), moves[1..], center)
-}

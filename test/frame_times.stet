@@ -76,6 +76,12 @@ fn main() {
   for _ in 0..100_000 { tool.move_to(center) }
   check("resting behind a long queue", frame_times(tool), usual)
 
+  tool = Lasso.new(picture)
+  tool.click(center)
+  for _ in 0..4_000_000 { tool.move_to(center) }
+  tool.back_up()
+  check("skipping a long rest", frame_times(tool), usual)
+
   // Each click starts a search that's over almost at once.
   tool = Lasso.new(Picture.new(2, 1, [0, 255]), Options { margin: 1 })
   for i in 0..50_000 { tool.click(Point { x: i % 2, y: 0 }) }
