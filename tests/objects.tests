@@ -193,3 +193,19 @@ test "pointing at one side makes an edge of the others too" {
   selected = traced(picture_of(141, 141, pixel => blob.has(pixel)), blob.track(0, -2))
   expect selected.has(at(0, 135))
 }
+
+test "one click is enough for a small disc" {
+  radius = each(12, 8)
+  disc = Blob { shape: :disc, center: at(30, 30), radius }
+  picture = picture_of(61, 61, pixel => disc.has(pixel))
+  selected = traced(picture, disc.track(0, 10))
+  core = pixels_of(picture.bounds).filter(pixel => Blob { ..disc, radius: radius - 1 }.has(pixel))
+  expect core.count(pixel => selected.has(pixel)) == core.size
+  expect selected.all(pixel => Blob { ..disc, radius: radius + 1 }.has(pixel))
+}
+
+test "one click is enough for the small part of a disc that shows in a corner" {
+  disc = Blob { shape: :disc, center: at(0, 166), radius: 55 }
+  picture = picture_of(161, 161, pixel => disc.has(pixel))
+  expect_object(traced(picture, disc.track(0, -2)), picture.bounds, pixel => disc.has(pixel))
+}
