@@ -209,3 +209,20 @@ test "one click is enough for the small part of a disc that shows in a corner" {
   picture = picture_of(161, 161, pixel => disc.has(pixel))
   expect_object(traced(picture, disc.track(0, -2)), picture.bounds, pixel => disc.has(pixel))
 }
+
+// README.md promises this from 13 pixels across.
+type Radius = Int where 6 <= it <= 32
+
+test "one click is enough for any object that isn't tiny" (
+  shape: Shape,
+  radius: Radius,
+  start: Degrees,
+  is_clockwise: Bool,
+  is_quick: Bool,
+) {
+  blob = Blob { shape, center: at(35, 35), radius }
+  picture = picture_of(71, 71, pixel => blob.has(pixel))
+  step = if is_quick { 10 } else { 2 }
+  selected = traced(picture, blob.track(start, if is_clockwise { step } else { -step }))
+  expect_object(selected, picture.bounds, pixel => blob.has(pixel))
+}
