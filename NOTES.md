@@ -1,10 +1,7 @@
 # Notes
 
 ## Open questions
-- **Should a small object get automatic anchors?** With the default options, one that's under about
-  50 pixels across may get none. The route then flips to the near side when the hand is halfway
-  around, and the mask is a thin line. The person has to click, or the caller has to lower
-  `steady_for` and `min_stretch`. Lower defaults would leave more anchors to back up over.
+None.
 
 ## Rules that must always hold
 1. My outline never has a gap, and never leaves the picture, even while a search is under way.

@@ -53,9 +53,12 @@ For a straight segment, pass `:straight` to `move_to`, `click` or `close`, as in
 | Option | Default | Meaning, in pixels |
 |-|-|-|
 | `margin` | 32 | The search window reaches at least this far around the last anchor and the pointer. |
-| `auto_anchors` | on | With `none`, only clicks make anchors. Otherwise it's an `AutoAnchors`, which has the next two. |
+| `auto_anchors` | on | With `none`, only clicks make anchors. Otherwise it's an `AutoAnchors`, which has the next three. |
 | `steady_for` | 20 | A stretch is fixed once it has stayed the same while the pointer drew this much further away. |
 | `min_stretch` | 24 | A shorter stretch isn't fixed by itself. |
+| `early` | true | Each of those two counts as at most 4 + n / 6, rounded down, where n is the size of `anchored()` when the move is handled. With the defaults, that makes no difference once n is 120. |
+
+With the defaults and a careful hand, one click is enough for a disc or a square that's 13 pixels across. **A smaller object still needs clicks,** or the route flips to its near side and almost nothing is selected. With `early` false, that limit is about 50 pixels.
 
 ## Costs
 Each pixel has a toll, from 255 on flat ground down to 3 on the sharpest edge (by Sobel's measure). A step costs the toll of the pixel that it leaves, times 5 to the side or 7 diagonally.
@@ -74,7 +77,7 @@ These times are for 6000 by 4000 pixels and a budget of 100,000 (test/photograph
 | A jump from corner to corner, which is the largest search | 400 such frames, and about 200 MB |
 | `mask()` | 15 ms |
 
-No event that could matter is skipped, so a pointer that's flung across a large picture leaves the lasso seconds behind. Several calls of `back_up` in a row take just one search, as long as the pointer moves less than half of `steady_for` between them.
+No event that could matter is skipped, so a pointer that's flung across a large picture leaves the lasso seconds behind. Several calls of `back_up` in a row take just one search, as long as the pointer moves less than half of `steady_for`, as it then counts, between them.
 
 ## What's proved
 These hold for every picture, any options and any events, of each call that returns. The claims about several calls are in proved.stet.
@@ -83,7 +86,7 @@ These hold for every picture, any options and any events, of each call that retu
 - **The border** is an edge for every route that clings and is aimed at it. If no move or click is aimed at it, it's never one.
 - **What's anchored stays.** Each `back_up` removes the last anchor and its stretch, if there is one, and leaves the pointer and its mode alone. Nothing else changes what's anchored.
 - **The budget changes only the wait.** Two lassos with the same picture, options and events have the same outline, anchors, window and mask once both have caught up, whatever their budgets were and whenever they worked.
-- **Each event does just what src/rules.stet says.** In particular, a move that clings lays an anchor if and only if a stretch of at least `min_stretch` is steady, and lays it at the last steady pixel. src/watch.stet defines steady. Those rules call the package's own code to size a window, to say how long the border stays an edge, and to draw a straight line.
+- **Each event does just what src/rules.stet says.** In particular, a move that clings lays an anchor if and only if a stretch of at least `min_stretch` is steady, and lays it at the last steady pixel. Both options count as `early` says. src/watch.stet defines steady. Those rules call the package's own code to size a window, to say how long the border stays an edge, and to draw a straight line.
 - **A frame keeps to its budget.** `work` takes no more steps than it's given, and stops short only if it has caught up. Every route is paid for by its length, at the rates under Costs, apart from a straight one that uses up a frame's budget. That a step takes little time is only tested.
 - **The lasso catches up** in the end, on any budget of at least 1.
 - **The mask** has the closed `outline()`'s own pixels and those that it winds around, and no others. There's a mask just when `is_closed()`, and no event that's still waiting can change it.
@@ -91,6 +94,7 @@ These hold for every picture, any options and any events, of each call that retu
 ## What's only tested
 - The tolls, which are compared with a plain version of Sobel's measure, and that cheap routes follow real edges.
 - That the route along a clean edge holds still when the hand wavers, so that it gets anchored. That's tested on edges that are blurred over up to 4 pixels.
+- That one click is enough for clean discs and squares from 13 to 65 pixels across.
 - That the border stays an edge for just as long as the window lasts, and that an object which it cuts off is selected.
 - That no search is wasted when the hand goes back over the same ground, trembles on and off the border, or rests while it backs up.
 - How long a frame takes, and what starting a search costs. On 24 megapixels, no kind of work may take more than 8 times as long as a usual frame of searching.

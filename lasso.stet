@@ -44,6 +44,20 @@ pub data AutoAnchors {
 
   // A stretch of fewer steps than this isn't fixed, so that there aren't too many to back up over.
   min_stretch: Distance = 24,
+
+  // Whether both of those count for less while the outline is short. Otherwise the hand can get
+  // halfway around a small object before any anchor is laid, and the route flips to the near side.
+  early: Bool = true,
+}
+
+// The options as they count when the anchored part has this many pixels.
+fn AutoAnchors.at_size(self, anchored_size: Size) -> AutoAnchors {
+  claim result.steady_for == @counted(@steady_for, anchored_size)
+  claim result.min_stretch == @counted(@min_stretch, anchored_size)
+
+  if not @early { return self }
+  limit = 4 + anchored_size / 6
+  AutoAnchors { ..self, steady_for: min(@steady_for, limit), min_stretch: min(@min_stretch, limit) }
 }
 
 // How the outline gets from the last anchor to a point.
@@ -353,7 +367,7 @@ fn Lasso.anchor_steady_stretch(edit self) -> Bool {
     none => not result and @state() == watched
   }
 
-  rule = @auto_anchors else return false
+  rule = @auto_anchors?.at_size(@traced.anchored.size) else return false
   @steadiness.observe(@traced.live.points)
   end = @steadiness.last_steady(rule.steady_for) else return false
   if end < rule.min_stretch { return false }

@@ -169,6 +169,8 @@ fn horizon() -> Picture {
   draw(200, 20, (_, y) => if y < 10 { 200 } else { 30 })
 }
 
+const not_early = Options { auto_anchors: AutoAnchors { early: false } }
+
 // Follows the horizon from the left, a few pixels above it.
 fn along_horizon(to: Int, options: Options = Options {}, mode: Mode = :cling) -> Lasso {
   var lasso = Lasso.new(horizon(), options)
@@ -179,10 +181,32 @@ fn along_horizon(to: Int, options: Options = Options {}, mode: Mode = :cling) ->
 }
 
 test "anchors are laid by themselves, on the edge and behind the pointer" {
-  lasso = along_horizon(110)
+  lasso = along_horizon(110, not_early)
   expect lasso.anchors() == [at(0, 9), at(24, 9), at(48, 9), at(72, 9)]
   expect lasso.anchored().all(point => point.y == 9)
   expect lasso.outline().last() == at(110, 7)
+}
+
+fn across_flat_ground(options: Options = Options {}) -> Lasso {
+  var lasso = Lasso.new(draw(200, 41, (_, _) => 80), options)
+  lasso.click(at(5, 20))
+  for x in 6..=100 { lasso.move_to(at(x, 20)) }
+  lasso.catch_up()
+  lasso
+}
+
+test "anchors come sooner while the outline is short, unless early is false" {
+  expect across_flat_ground().anchors()
+    == [5, 9, 13, 18, 24, 31, 39, 48, 59, 72].map(x => at(x, 20))
+  expect across_flat_ground(not_early).anchors() == [5, 29, 53, 77].map(x => at(x, 20))
+}
+
+test "backing up makes anchors come sooner again" {
+  var lasso = across_flat_ground()
+  for _ in 0..7 { lasso.back_up() }
+  for x in 13..=100 { lasso.move_to(at(x, 20)) }
+  lasso.catch_up()
+  expect lasso.anchors() == across_flat_ground().anchors()
 }
 
 test "a shaky hand selects a bar that's a little askew in a clean scan" {
@@ -202,7 +226,7 @@ test "a shaky hand selects a bar that's a little askew in a clean scan" {
 }
 
 test "the defaults are those in README.md" {
-  auto_anchors = AutoAnchors { steady_for: 20, min_stretch: 24 }
+  auto_anchors = AutoAnchors { steady_for: 20, min_stretch: 24, early: true }
   expect Options {} == Options { margin: 32, auto_anchors }
 
   // A lasso that's given no options has them. Its first window extends twice the margin.
@@ -212,13 +236,13 @@ test "the defaults are those in README.md" {
   lasso.catch_up()
   expect lasso.window()?.right == 2 * 32
 
-  for x in 2..=24 + 20 {
+  for x in 2..=4 + 4 {
     expect lasso.anchors() == [at(0, 9)]
     lasso.move_to(at(x, 9))
     lasso.catch_up()
   }
 
-  expect lasso.anchors() == [at(0, 9), at(24, 9)]
+  expect lasso.anchors() == [at(0, 9), at(4, 9)]
 }
 
 test "no anchors are laid when that's turned off, or along a straight segment" {
@@ -227,7 +251,7 @@ test "no anchors are laid when that's turned off, or along a straight segment" {
 }
 
 test "an automatic anchor that was removed stays away until the pointer goes on" {
-  var lasso = along_horizon(110)
+  var lasso = along_horizon(110, not_early)
   lasso.back_up()
   for x in reverse 80..110 { lasso.move_to(at(x, 7)) }
   lasso.catch_up()
@@ -263,16 +287,56 @@ test "a hand that trembles just where the window has to grow doesn't hold the la
 }
 
 test "backing up over several anchors at once takes just one search" {
-  var lasso = along_horizon(199)
-  expect lasso.anchors().size == 8
-  for _ in 0..7 { lasso.back_up() }
+  (options, presses) = each((not_early, 7), (Options {}, 14))
+  var lasso = along_horizon(199, options)
+  expect lasso.anchors().size == presses + 1
+  for _ in 0..presses { lasso.back_up() }
 
   var direct = Lasso.new(horizon())
   direct.click(at(0, 9))
   direct.catch_up()
   direct.move_to(at(199, 7))
-  expect lasso.work(1_000_000) == 7 + direct.work(1_000_000)
+  expect lasso.work(1_000_000) == presses + direct.work(1_000_000)
   expect lasso.outline() == direct.outline()
+}
+
+test "resting is measured by steady_for as it counts at the time, however far behind the lasso is" {
+  (anchored_size, tremble) = each((5, 1), (6, 2), (42, 5), (90, 9), (150, 9))
+  last = at(anchored_size, 9)
+  var lasso = Lasso.new(horizon()), direct = Lasso.new(horizon())
+  for point in [at(1, 9), at(2, 9), last, at(160, 9)] {
+    lasso.click(point, :straight)
+    direct.click(point, :straight)
+  }
+
+  if each(true, false) {
+    lasso.catch_up()
+    direct.catch_up()
+  }
+
+  lasso.back_up()
+  for x in [160 - tremble, 160 + tremble, 160] { lasso.move_to(at(x, 9)) }
+  lasso.back_up()
+  direct.back_up()
+  direct.move_to(at(160, 9))
+  direct.back_up()
+  expect lasso.work(1_000_000) == direct.work(1_000_000)
+  expect lasso.outline() == direct.outline() and lasso.anchors().size == 2
+}
+
+test "a back_up doesn't skip a few moves that lay an early anchor" {
+  var lasso = Lasso.new(horizon())
+  lasso.click(at(1, 9))
+  lasso.click(at(150, 9))
+  lasso.move_to(at(5, 9), :straight)
+  lasso.catch_up()
+
+  // These would be a rest for the long outline that's on show, but it's short by their turn.
+  lasso.back_up()
+  for x in 5..=9 { lasso.move_to(at(x, 9)) }
+  lasso.back_up()
+  lasso.catch_up()
+  expect lasso.anchors() == [at(1, 9)]
 }
 
 test "skipping a long rest before a back_up comes out of the budget" {

@@ -66,7 +66,10 @@ fn Lasso.needless_moves(self) -> Size {
 
   // The run may follow on from moves that have been watched already.
   if run.start > @events_done or not @steadiness.is_new() { return 0 }
-  if @auto_anchors is some(rule) and 2 * run.radius >= rule.steady_for { return 0 }
+  if @auto_anchors?.at_size(@traced.anchored.size) is some(rule)
+      and 2 * run.radius >= rule.steady_for {
+    return 0
+  }
 
   size = run.end - @events_done
   prove every count in 0..=size {
@@ -110,7 +113,8 @@ spec fn are_waiting(runs: [Run], events: [Event], first: Int) -> Bool {
 // Whether the run and the routes that were watched before it are too close together to be steady.
 spec fn Rules.is_resting(self, state: State, run: Run) -> Bool {
   rule = @auto_anchors else return true
-  2 * run.radius < rule.steady_for and rested_at(state.watch.seen, run.center, rule.steady_for)
+  steady_for = rule.counted(rule.steady_for, state.anchored.size)
+  2 * run.radius < steady_for and rested_at(state.watch.seen, run.center, steady_for)
 }
 
 proof fn rest_leaves_no_trace(rules: Rules, state: State, events: [Event], size: Int, run: Run) {
@@ -134,7 +138,7 @@ proof fn rest_anchors_nothing(rules: Rules, state: State, aim: Aim, run: Run) {
     resting_makes_nothing_steady(
       rules.watched(rules.aimed(state, aim)).watch,
       run.center,
-      rule.steady_for,
+      rule.counted(rule.steady_for, state.anchored.size),
     )
   }
 }

@@ -130,8 +130,13 @@ spec fn Rules.watched(self, state: State) -> State {
 // The position in the live route at which an automatic anchor is due, if one is.
 spec fn Rules.steady_end(self, state: State) -> Int? {
   rule = try @auto_anchors
-  end = try state.watch.last_steady(rule.steady_for)
-  if end >= rule.min_stretch { end } else { none }
+  end = try state.watch.last_steady(rule.counted(rule.steady_for, state.anchored.size))
+  if end >= rule.counted(rule.min_stretch, state.anchored.size) { end } else { none }
+}
+
+// What steady_for or min_stretch counts as, when the anchored part has this many pixels.
+spec fn AutoAnchors.counted(self, option: Int, anchored_size: Int) -> Int {
+  if @early { min(option, 4 + anchored_size / 6) } else { option }
 }
 
 spec fn State.auto_anchored_at(self, position: Int) -> State {
@@ -182,6 +187,11 @@ proof fn move_resumes(rules: Rules, state: State, aim: Aim, end: Int) {
 
   again = rules.aimed(watched.auto_anchored_at(end), aim)
   if rules.auto_anchors is some(rule) {
-    nothing_steady_is_left(watched.watch, rule.steady_for, end, again.live)
+    nothing_steady_is_left(
+      watched.watch,
+      rule.counted(rule.steady_for, state.anchored.size),
+      end,
+      again.live,
+    )
   }
 }

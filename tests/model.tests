@@ -1,10 +1,10 @@
 // Compares the lasso with a plain one, which has no queue, no budget and no search to reuse. It
 // keeps every outline that it has seen, and works out from those what's steady.
 
-import lasso { Lasso, Mode, Options, Picture, Point, Steps, Window }
+import lasso { AutoAnchors, Lasso, Mode, Options, Picture, Point, Steps, Window }
 import random
 import ../src/geometry { straight_line }
-import ../src/helpers { Texture, at, priced_for }
+import ../src/helpers { Sample, Texture, at, priced_for }
 import ../src/search { Search }
 import ./hand { Action, Session, distance, long_walk, plain_window, send, starts_with }
 
@@ -88,8 +88,9 @@ fn PlainLasso.follow_pointer(edit self) {
   if @mode == :straight { return }
 
   @seen.push(@outline)
-  for position in reverse @anchored_size() - 1 + rule.min_stretch..@outline.size {
-    if @has_been_left_by(rule.steady_for, position) {
+  at_most = if rule.early { 4 + @anchored_size() / 6 } else { Int.max_value() }
+  for position in reverse @anchored_size() - 1 + min(rule.min_stretch, at_most)..@outline.size {
+    if @has_been_left_by(min(rule.steady_for, at_most), position) {
       @anchor(position)
       @follow_pointer()
       return
@@ -125,6 +126,39 @@ test "the lasso does just what a plain one does, after every event" (session: Se
     tool.catch_up()
     plain.apply(action)
     expect_same(tool, plain)
+  }
+}
+
+type Medium = Int where 1 <= it <= 12
+
+// A session's own options are too small for early to lower them.
+test "with options that early can lower, it does the same however far behind it is" (
+  session: Session,
+  steady_for: Medium,
+  min_stretch: Medium,
+  early: Bool,
+) {
+  roomy = Session { ..session, sample: Sample { ..session.sample, width: 12 } }
+  picture = roomy.sample.picture()
+  options = Options {
+    margin: session.margin,
+    auto_anchors: AutoAnchors { steady_for, min_stretch, early },
+  }
+
+  var plain = PlainLasso { picture, options }, rng = random.new(session.seed)
+  var quick = Lasso.new(picture, options), slow = Lasso.new(picture, options)
+  for i, action in roomy.actions() {
+    plain.apply(action)
+    send(edit quick, action)
+    quick.catch_up()
+    expect_same(quick, plain)
+
+    send(edit slow, action)
+    slow.work(rng.below(20))
+    if i % 20 == 19 {
+      slow.catch_up()
+      expect_same(slow, plain)
+    }
   }
 }
 

@@ -1,6 +1,6 @@
 // Traces all the way around objects, and checks that the mask is the object.
 
-import lasso { Lasso, Mode, Options, Picture, Point, Window }
+import lasso { AutoAnchors, Lasso, Mode, Options, Picture, Point, Window }
 import ../src/geometry { neighbors, straight_line }
 import ../src/helpers { at, draw, pixels_of }
 import ./hand { distance }
@@ -60,7 +60,8 @@ test "a bar that the border cuts off is selected, on any side" {
   picture = picture_of(width, height, pixel => object.has(pixel))
   corners = [at(39, 150), at(39, 249), at(-5, 249), at(-5, 50), at(39, 50), at(39, 140)]
   track = track_through(corners.map(corner => turned(corner, turns)))
-  expect_bar(traced(picture, track), object)
+  options = Options { auto_anchors: AutoAnchors { early: each(true, false) } }
+  expect_bar(traced(picture, track, options), object)
 }
 
 fn bar_picture() -> Picture { picture_of(120, 300, pixel => bar.has(pixel)) }

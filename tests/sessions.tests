@@ -193,22 +193,29 @@ test "backing up with a resting hand only searches for the route that's left" (
   session: Session,
   extra_presses: Small,
   has_auto_anchors: Bool,
+  early: Bool,
   works_between: Bool,
 ) {
   picture = session.sample.picture()
-  auto_anchors = if has_auto_anchors { AutoAnchors { steady_for: 5, min_stretch: 1 } } else { none }
+  auto_anchors = if has_auto_anchors {
+    AutoAnchors { steady_for: 5, min_stretch: 1, early }
+  } else {
+    none
+  }
+
   options = Options { margin: session.margin, auto_anchors }
   var tool = Lasso.new(picture, options), rng = random.new(session.seed), pointer = at(0, 0)
   for _ in 0..5 { tool.click(at(rng.below(12), rng.below(12))) }
   tool.move_to(pointer)
   tool.catch_up()
 
-  // The hand trembles by up to 2 pixels between one press and the next.
+  // Between presses the hand trembles by less than half of steady_for, which may count as just 4.
+  tremble = if has_auto_anchors and early { 1 } else { 2 }
   tool.back_up()
   for _ in 0..extra_presses {
     if works_between { tool.work(1) }
     for _ in 0..rng.below(4) {
-      pointer = at(rng.below(3), rng.below(3))
+      pointer = at(rng.below(tremble + 1), rng.below(tremble + 1))
       tool.move_to(pointer)
     }
 
