@@ -92,7 +92,7 @@ These hold for every picture, any options and any events, of each call that retu
 - **The mask** has the closed `outline()`'s own pixels and those that it winds around, and no others. There's a mask just when `is_closed()`, and no event that's still waiting can change it.
 
 ## What's only tested
-- The tolls, which are compared with a plain version of Sobel's measure, and that cheap routes follow real edges.
+- The tolls, which are compared with a plain version of Sobel's measure with the border as an edge and without, and that cheap routes follow real edges.
 - That the route along a clean edge holds still when the hand wavers, so that it gets anchored. That's tested on edges that are blurred over up to 4 pixels.
 - That one click is enough for clean discs and squares from 13 to 65 pixels across.
 - That the border stays an edge for just as long as the window lasts, and that an object which it cuts off is selected.

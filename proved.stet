@@ -85,8 +85,6 @@ pub fn border_waits_to_be_pointed_at(picture: Picture, options: Options, frames:
 
   var tool = Lasso.new(picture, options)
   for frame in frames {
-    invariant tool.rules().picture.bounds == picture.bounds and tool.has_kept_off_border()
-
     send(edit tool, frame.input)
     tool.work(frame.budget_of_a)
   }

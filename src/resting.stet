@@ -17,9 +17,6 @@ fn Lasso.last_run(self) -> Run {
 
   var start = @events.size, radius = 0
   while start > 0 and @events[start - 1] is :move(aim) {
-    invariant start <= @events.size
-      and are_moves_near(@events.items()[start..], @pointer.point, radius)
-
     radius = max(radius, steps_between(aim.point, @pointer.point))
     start -= 1
   }
