@@ -6,12 +6,16 @@ None.
 ## Rules that must always hold
 1. My outline never has a gap, and never leaves the picture, even while a search is under way.
 2. Once the search has finished, no route inside its window is cheaper than the one that I see, or
-   the one that my click or `close` anchors, by the tolls that apply to it.
-3. What I've anchored stays exactly as it is until I back up over its anchor.
-4. I get the same outline on a slow machine as on a fast one: the budget only changes the wait. It
-   never changes where an anchor lands, so no move that could matter is skipped.
+   the one that my click or `close` anchors, by the tolls that apply to it. With a width, the band
+   takes the window's place, and no pixel of that route is outside it.
+3. What I've anchored stays exactly as it is until I back up over its anchor. Changing the width
+   never changes it.
+4. I get the same outline and trail on a slow machine as on a fast one, however I change the width:
+   the budget only changes the wait. It never changes where an anchor lands, so no move that could
+   matter is skipped.
 5. A frame never takes more steps than I allowed, no step hides a long job, and with any budget the
-   lasso catches up in the end.
+   lasso catches up in the end. That includes work on the band, however large the width or long the
+   trail.
 6. The lasso anchors by itself what has stopped changing, and nothing else.
 7. The mask is my outline and what it encloses, and nothing else.
 8. The border is an edge when I point at it, and never pulls on a hand that keeps off it.
@@ -26,13 +30,31 @@ None.
 - After a `back_up`, the route to the pointer is straight if the last move or click was.
 - A click, a `back_up` or a straight move starts the watch for steadiness again. So an automatic
   anchor that was removed only comes back if the pointer goes on away from it.
-- The window is a box that extends twice the margin to each side of the last anchor, and doubles on a
-  side until the pointer has its margin. It then only grows, until an anchor is laid or removed or
-  the route is straight. So after an overshoot the route may take an edge that's further off.
+- With no width, the window is a box that extends twice the margin to each side of the last anchor,
+  and doubles on a side until the pointer has its margin. It then only grows, until an anchor is laid
+  or removed, the route is straight or a width is set. So after an overshoot the route may take an
+  edge that's further off.
 - Pointing at one side of the picture makes an edge of all four. So if the object passes within a few
   pixels of another side in that window, the route may take that side.
 - A click on the last anchor keeps the window. So if that anchor is on the border, a double click
   makes the border an edge for the next stretch, where a single click doesn't.
+- With a width, a move, click or close that clings first extends the trail to where it's aimed, by
+  the pixels of a straight segment. Going back over the trail extends it too, so an overshoot stays
+  in the band.
+- After a straight move or a `back_up`, the trail is the straight segment from the last anchor to the
+  pointer. After a click, even one that adds no anchor, it's just that pixel.
+- An automatic anchor drops the part of the trail before its first pixel that's within the width of
+  that anchor.
+- `trail()` doesn't show a move, click or close until its route has been found.
+- A click on the last anchor leaves `window()` around the band that it searched, though the trail is
+  then one pixel.
+- A change of width aims the route at the pointer again, as a move in the pointer's last mode would.
+  A border that's an edge stays one, and `back_up` doesn't undo the change.
+- From one width to another, the trail is kept, and the straight segment from the last anchor to its
+  first pixel is put in front. From none, it begins as the straight segment to the pointer.
+- Setting the width that will be in force by its turn does nothing, and leaves nothing to wait for.
+- The search only starts again if the band, the last anchor or the tolls have changed. A different
+  trail or width that gives the same pixels is the same band.
 - Of equally cheap routes across flat ground, the lasso prefers steps near the straight line to the
   pointer. On an edge its choice doesn't depend on the pointer, so a shaky hand doesn't shake the
   route.
