@@ -9,6 +9,11 @@ pub const levels_tried_per_step = 16
 pub const moves_skipped_per_step = 32
 pub const straight_pixels_per_step = 8
 
+// These are for the band around a trail.
+pub const cells_cleared_per_step = 32
+pub const cells_read_per_step = 8
+pub const pixels_marked_per_step = 2
+
 // Pays for a short job that's done in one piece. If there isn't enough, it takes all that's left,
 // so that any budget makes progress and a frame overruns by no more than that one job.
 pub fn spend(edit budget: Steps, price: Steps) {

@@ -3,6 +3,8 @@
 import random
 import ./geometry { Point, Window }
 import ./picture { Picture }
+import ./stencil { Draft, Stencil }
+import ./track { Track }
 
 pub type Side = Int where 1 <= it <= 12
 
@@ -100,4 +102,38 @@ pub fn plain_is_selected(outline: [Point], point: Point) -> Bool {
   }
 
   angle.abs() > 3.0  // It's either 0 or at least a whole turn.
+}
+
+// Every pixel of bounds that's at most width across and down from one of the trail's.
+pub fn plain_band(bounds: Window, trail: [Point], width: Int) -> Set<Point> {
+  var band = Set<Point>()
+  for center in Set.of(trail) {
+    reach = min(width, bounds.area())
+    for y in max(center.y - reach, bounds.top)..=min(center.y + reach, bounds.bottom) {
+      for x in max(center.x - reach, bounds.left)..=min(center.x + reach, bounds.right) {
+        band.add(at(x, y))
+      }
+    }
+  }
+
+  band
+}
+
+// The smallest box around some pixels, of which there's at least one.
+pub fn plain_box(pixels: Set<Point>) -> Window {
+  (xs, ys) =
+    (pixels.keys().map(pixel => pixel.x).sorted(), pixels.keys().map(pixel => pixel.y).sorted())
+  Window { left: xs[0], top: ys[0], right: xs[xs.size - 1], bottom: ys[ys.size - 1] }
+}
+
+// Picks a pixel of the window, as evenly as the number was picked.
+pub fn pick(window: Window, number: u16) -> Point { pixels_of(window)[Int(number) % window.area()] }
+
+// The band around a trail, made in one go.
+pub fn stencil_of(bounds: Window, trail: [Point], width: Int) -> Stencil {
+  var track = Track.new()
+  track.extend(trail)
+  var draft = Draft.new(track, width, plain_box(plain_band(bounds, trail, width)), none)
+  while not draft.is_finished() { draft.step(track) }
+  draft.finish()
 }

@@ -1,4 +1,4 @@
-import ./helpers { Sample, at, draw, pixels_of, plain_cost, plain_least_costs }
+import ./helpers { Sample, at, draw, pick, pixels_of, plain_cost, plain_least_costs }
 
 type Budget = Int where 1 <= it <= 40
 
@@ -9,9 +9,6 @@ fn Search.finish(edit self, goal: Point, budget: Steps = 1_000_000) -> List<Poin
     if @read_route(goal, edit left) is some(route) { return route }
   }
 }
-
-// Picks a pixel of the window, as evenly as the number was picked.
-fn pick(window: Window, number: u16) -> Point { pixels_of(window)[Int(number) % window.area()] }
 
 test "every route is as cheap as a plain search finds" (
   sample: Sample,

@@ -1,0 +1,44 @@
+// The band around a trail: every pixel that's within a width of one of the trail's.
+
+import ./geometry { Point, Window, distance }
+
+pub type Width = Int where it >= 1
+
+pub spec data Band { trail: List<Point>, width: Width }
+
+pub spec fn Band.has(self, point: Point) -> Bool {
+  opaque
+  any pixel in @trail { distance(pixel, point) <= @width }
+}
+
+// The smallest box around the part of the band that's inside bounds.
+pub spec fn Band.box(self, bounds: Window) -> Window {
+  claim bounds.covers(result)
+  decreases @trail.size
+
+  last = @trail.last() else return bounds
+  square = square_around(bounds.nearest(last), @width, bounds)
+  if @trail.size == 1 { return square }
+  square.joined_with(@first(@trail.size - 1).box(bounds))
+}
+
+// The band around the trail's first few pixels.
+pub spec fn Band.first(self, count: Int) -> Band {
+  Band { ..self, trail: @trail[..min(max(count, 0), @trail.size)] }
+}
+
+// The pixels of bounds that are within width of center.
+pub fn square_around(center: Point, width: Width, bounds: Window) -> Window {
+  require bounds.has(center)
+  claim never panics
+  claim every point: Point {
+    result.has(point) == (bounds.has(point) and distance(center, point) <= width)
+  }
+
+  Window {
+    left: center.x - min(width, center.x - bounds.left),
+    top: center.y - min(width, center.y - bounds.top),
+    right: center.x + min(width, bounds.right - center.x),
+    bottom: center.y + min(width, bounds.bottom - center.y),
+  }
+}
