@@ -5,7 +5,7 @@ import ./lasso { Lasso, Mode, Options, Picture, Point, Steps }
 import ./src/geometry { Window, is_on_border, joins }
 import ./src/outline { Scope }
 import ./src/router { has_margin, scope_for, task_for }
-import ./src/task { route_is_cheapest }
+import ./src/task { route_is_cheapest, window_has_routes }
 
 // With `nothing`, there can be any number of frames between two events.
 pub type Input = move(Point, Mode) | click(Point, Mode) | close(Mode) | back_up | nothing
@@ -145,5 +145,6 @@ proof fn stretch_is_cheapest(tool: Lasso, target: Point) {
   spec route = task.route_to(target)
   claim joins(route, start, target) and task.picture.is_cheapest(route, scope.window)
 
+  window_has_routes(task, target)
   route_is_cheapest(task, target)
 }

@@ -27,6 +27,17 @@ pub spec fn Band.first(self, count: Int) -> Band {
   Band { ..self, trail: @trail[..min(max(count, 0), @trail.size)] }
 }
 
+// Where a route may go: anywhere in a window, or just in the part of a band that's inside it.
+pub spec data Region { window: Window, band: Band? = none }
+
+pub spec fn Region.has(self, point: Point) -> Bool {
+  @window.has(point) and if @band is some(band) { band.has(point) }
+}
+
+pub spec fn Region.has_all(self, points: [Point]) -> Bool {
+  every point in points { @has(point) }
+}
+
 // The pixels of bounds that are within width of center.
 pub fn square_around(center: Point, width: Width, bounds: Window) -> Window {
   require bounds.has(center)

@@ -70,13 +70,19 @@ pub fn plain_cost(picture: Picture, route: [Point]) -> Int? {
 }
 
 // The least cost from start to each pixel, found by trying every step until none helps.
-pub fn plain_least_costs(picture: Picture, window: Window, start: Point) -> Map<Point, Int> {
+pub fn plain_least_costs(
+  picture: Picture,
+  window: Window,
+  start: Point,
+  band: Set<Point>? = none,
+) -> Map<Point, Int> {
   var least = Map.of_pairs([(start, 0)]), has_changed = true
   while has_changed {
     has_changed = false
     for from in least.keys() {
       for y in max(from.y - 1, window.top)..=min(from.y + 1, window.bottom) {
         for x in max(from.x - 1, window.left)..=min(from.x + 1, window.right) {
+          if band?.has(at(x, y)) == false { continue }
           length = step_length(from, at(x, y)) else continue
           cost = (least.get(from) else panic("it's a key")) + Int(picture.toll(from)) * length
           if least.get(at(x, y)) is some(known) and known <= cost { continue }

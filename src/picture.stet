@@ -1,6 +1,7 @@
 // Turns a grid of brightness values into the price of passing through each pixel.
 
-import ./geometry { Point, Window, is_chain, is_on_border, joins, stays_in }
+import ./band { Region }
+import ./geometry { Point, Window, is_chain, is_on_border, joins }
 
 // An edge of this strength halves a pixel's toll. It's a change of 4 levels of brightness.
 const halving_strength = 16
@@ -109,10 +110,15 @@ pub spec fn Picture.route_cost(self, route: [Point]) -> Int {
 
 // Whether route is a chain inside window, and no other with the same ends costs less.
 pub spec fn Picture.is_cheapest(self, route: [Point], window: Window) -> Bool {
+  is_cheapest_in(self, route, Region { window })
+}
+
+// The same, for a region that may be just a band.
+pub spec fn is_cheapest_in(picture: Picture, route: [Point], region: Region) -> Bool {
   opaque
-  route.size > 0 and is_chain(route) and stays_in(route, window) and every other: List<Point> {
-    if joins(other, route[0], route[route.size - 1]) and stays_in(other, window) {
-      @route_cost(route) <= @route_cost(other)
+  route.size > 0 and is_chain(route) and region.has_all(route) and every other: List<Point> {
+    if joins(other, route[0], route[route.size - 1]) and region.has_all(other) {
+      picture.route_cost(route) <= picture.route_cost(other)
     }
   }
 }

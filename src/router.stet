@@ -1,17 +1,19 @@
 // Chooses the window and the tolls for each route, and keeps the search going between calls.
 
+import ./band { Region }
 import ./budget { Steps, spend, steps_to_start_search }
 import ./geometry { Point, Window, is_on_border, joins, stays_in }
 import ./outline { Route, Scope }
 import ./picture { Picture }
 import ./search { Search }
-import ./task { Task }
+import ./task { Task, window_has_routes }
 
 pub type Margin = Int where it >= 1
 
 pub type Router { pub readonly picture: Picture, pub readonly margin: Margin, search: Search? }
   claim if @search is some(search) {
     identical(search.picture, @picture.with_border(search.picture.has_border_edge()))
+      and search.stencil is none
   }
 
 pub fn Router.new(picture: Picture, margin: Margin) -> Router {
@@ -107,6 +109,7 @@ pub fn Router.route(
   }
 
   edit search = @search else panic("there's a search by now")
+  proof window_has_routes(search.task(), to)
   budget -= search.advance(to, budget)
   if budget == 0 { return none }
 
@@ -114,7 +117,11 @@ pub fn Router.route(
 }
 
 pub spec fn task_for(picture: Picture, scope: Scope, start: Point) -> Task {
-  Task { picture: picture.with_border(scope.is_border_an_edge), window: scope.window, start }
+  Task {
+    picture: picture.with_border(scope.is_border_an_edge),
+    region: Region { window: scope.window },
+    start,
+  }
 }
 
 // The searches that have to be started for a route, and then what's left of the one under way.

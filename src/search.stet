@@ -5,11 +5,13 @@
 
 part search_proof
 
+import ./band { Region }
 import ./budget { Steps, cells_prepared_per_step, levels_tried_per_step }
 import ./cost_table { CostTable, unreached }
 import ./frontier { Cost, Frontier, ring_size }
 import ./geometry { Point, Window, are_neighbors, joins, neighbors, stays_in, steps_between }
-import ./picture { Picture, step_cost }
+import ./picture { Picture, is_cheapest_in, step_cost }
+import ./stencil { Stencil }
 import ./task { Task, route_is_cheapest }
 
 // For how many pixels along an edge one kind of step is preferred, before the other has its turn.
@@ -20,6 +22,9 @@ pub type Search {
   pub readonly start: Point,
   costs: CostTable,
 
+  // If there's a stencil, routes keep to its pixels, and the window's others stay unreached.
+  pub readonly stencil: Stencil?,
+
   // A pixel that has got cheaper since it was added is also left here at its old cost.
   frontier: Frontier,
 
@@ -29,21 +34,39 @@ pub type Search {
   // What has been read out so far of a route, from its goal backward.
   trail: List<Point> = [],
 }
-  claim @picture.bounds.covers(@costs.window) and @costs.window.has(@start)
+  claim @picture.bounds.covers(@costs.window) and region_of(@costs.window, @stencil).has(@start)
+  claim if @stencil is some(stencil) { stencil.window() == @costs.window }
   claim if @costs.is_ready() {
     @costs.cost(@start) == 0
   } else {
     @level == 0 and every point: Point { @costs.cost(point) == unreached }
   }
-  claim overlooks_nothing(@picture, @costs, @frontier, @level)
-  claim has_real_costs(@picture, @costs, @start)
-  claim is_trail(Task { picture: @picture, window: @costs.window, start: @start }, @trail)
+  claim overlooks_nothing(@picture, region_of(@costs.window, @stencil), @costs, @frontier, @level)
+  claim has_real_costs(@picture, region_of(@costs.window, @stencil), @costs, @start)
+  claim is_trail(
+    Task { picture: @picture, region: region_of(@costs.window, @stencil), start: @start },
+    @trail,
+  )
 
-pub fn Search.new(picture: Picture, window: Window, start: Point) -> Search {
+pub fn Search.new(
+  picture: Picture,
+  window: Window,
+  start: Point,
+  stencil: Stencil? = none,
+) -> Search {
   require picture.bounds.covers(window), window.has(start)
+  proved require if stencil is some(band) { band.window() == window and band.has(start) }
   claim identical(result.picture, picture) and result.window() == window and result.start == start
+  claim identical(result.stencil, stencil)
 
-  Search { picture, start, costs: CostTable.new(window), frontier: Frontier.new(), level: 0 }
+  Search {
+    picture,
+    start,
+    costs: CostTable.new(window),
+    stencil,
+    frontier: Frontier.new(),
+    level: 0,
+  }
 }
 
 pub fn Search.window(self) -> Window { @costs.window }
@@ -56,6 +79,7 @@ pub fn Search.has_reached(self, goal: Point) -> Bool {
 // Searches until it has reached goal or the budget is spent, and returns the steps that it took.
 pub fn Search.advance(edit self, goal: Point, budget: Steps) -> Steps {
   require @window().has(goal)
+  proved require @task().has_route_to(goal)
   claim result == budget or (result < budget and @has_reached(goal))
   claim @has_task_of(old self) and @pixels_read() == (old self).pixels_read()
   claim if result == 0 {
@@ -86,7 +110,7 @@ pub fn Search.read_route(edit self, goal: Point, edit budget: Steps) -> List<Poi
     route == @task().route_to(goal)
       and joins(route, @start, goal)
       and stays_in(route, @window())
-      and @picture.is_cheapest(route, @window())
+      and is_cheapest_in(@picture, route, @task().region)
   }
 
   claim if result is none { budget == 0 } else { budget < old budget and @pixels_read() == 0 }
@@ -110,6 +134,7 @@ pub fn Search.read_route(edit self, goal: Point, edit budget: Steps) -> List<Poi
     if next == @start {
       route = @trail.reversed()
       @trail.clear()
+      proof cost_is_least(self, goal)
       proof route_is_cheapest(@task(), goal)
       return route
     }
@@ -205,12 +230,18 @@ fn Search.step(edit self) {
 
   for tried in 0..levels_tried_per_step {
     invariant @level == old @level + tried
-    invariant overlooks_nothing(@picture, @costs, @frontier, @level)
+    invariant overlooks_nothing(
+      @picture,
+      region_of(@costs.window, @stencil),
+      @costs,
+      @frontier,
+      @level,
+    )
 
     if @frontier.pop(@level) is some(point) {
       // At any other cost, it has been visited already by a cheaper route.
       if @costs.window.has(point) and @costs.get(point) == @level {
-        visit(@picture, edit @costs, edit @frontier, point, @level)
+        visit(@picture, @stencil, edit @costs, edit @frontier, point, @level)
       }
 
       return
@@ -223,6 +254,7 @@ fn Search.step(edit self) {
 // Offers each of a pixel's neighbors a route through it.
 fn visit(
   picture: Picture,
+  stencil: Stencil?,
   edit costs: CostTable,
   edit frontier: Frontier,
   from: Point,
@@ -230,12 +262,15 @@ fn visit(
 ) {
   proved require costs.is_ready() and picture.bounds.covers(costs.window)
   proved require costs.window.has(from) and costs.cost(from) == level
+  proved require if stencil is some(band) { band.window() == costs.window }
+  spec region = region_of(old costs.window, stencil)
   claim costs.is_ready() and costs.window == old costs.window
-  claim is_visited(picture, costs, from)
+  claim is_visited(picture, region, costs, from)
   claim frontier.waiting_at(level) == (old frontier).waiting_at(level)
   claim has_only_improved(old costs, old frontier, costs, frontier, level)
   claim every to: Point {
-    costs.cost(to) == (old costs).cost(to) or leads_to(picture, costs, from, to)
+    costs.cost(to) == (old costs).cost(to)
+      or (region.has(to) and leads_to(picture, costs, from, to))
   }
 
   toll = picture.toll(from)
@@ -244,12 +279,13 @@ fn visit(
     invariant has_only_improved(old costs, old frontier, costs, frontier, level)
 
     invariant every done in around[..i] {
-      if costs.window.has(done) { costs.cost(done) <= level + picture.price(from, done) }
+      if region.has(done) { costs.cost(done) <= level + picture.price(from, done) }
     }
 
     if not costs.window.has(to) { continue }
     offer = level + step_cost(toll, from, to)
     if offer < costs.get(to) {
+      if stencil is some(band) and not band.has(to) { continue }
       costs.set(to, offer)
       frontier.push(to, offer)
     }
@@ -273,11 +309,20 @@ pub spec fn Search.work_left(self, goal: Point) -> (Int, Int, Int, Int) {
 }
 
 pub spec fn Search.task(self) -> Task {
-  Task { picture: @picture, window: @costs.window, start: @start }
+  Task { picture: @picture, region: region_of(@costs.window, @stencil), start: @start }
 }
 
 pub spec fn Search.has_task_of(self, other: Search) -> Bool {
   identical(@picture, other.picture)
     and @costs.window == other.costs.window
+    and identical(@stencil, other.stencil)
     and @start == other.start
+}
+
+pub spec fn region_of(window: Window, stencil: Stencil?) -> Region {
+  if stencil is some(pixels) {
+    Region { window, band: some(pixels.band) }
+  } else {
+    Region { window }
+  }
 }

@@ -1,4 +1,7 @@
-import ./helpers { Sample, at, draw, pick, pixels_of, plain_cost, plain_least_costs }
+import ./geometry { straight_line }
+import ./helpers {
+  Sample, at, draw, pick, pixels_of, plain_band, plain_cost, plain_least_costs, stencil_of,
+}
 
 type Budget = Int where 1 <= it <= 40
 
@@ -29,6 +32,25 @@ test "every route is as cheap as a plain search finds" (
     route = search.finish(goal)
     expect route.first() == start and route.last() == goal
     expect route.all(point => window.has(point))
+    expect plain_cost(picture, route) == least.get(goal)
+  }
+}
+
+test "with a stencil, every route is the cheapest that stays in the band" (
+  sample: Sample,
+  numbers: [u16; 3],
+) {
+  picture = sample.picture()
+  corners = numbers.map(number => pick(picture.bounds, number))
+  trail = straight_line(corners[0], corners[1]) + straight_line(corners[1], corners[2])
+  (band, stencil) = (plain_band(picture.bounds, trail, 1), stencil_of(picture.bounds, trail, 1))
+  least = plain_least_costs(picture, picture.bounds, trail[0], band)
+
+  var search = Search.new(picture, stencil.window(), trail[0], stencil)
+  for goal in band {
+    route = search.finish(goal)
+    expect route.first() == trail[0] and route.last() == goal
+    expect route.all(point => band.has(point))
     expect plain_cost(picture, route) == least.get(goal)
   }
 }

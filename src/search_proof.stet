@@ -5,19 +5,21 @@ part of search
 // Each pixel has either been visited at its present cost, or is waiting for that.
 spec fn overlooks_nothing(
   picture: Picture,
+  region: Region,
   costs: CostTable,
   frontier: Frontier,
   level: Int,
 ) -> Bool {
   every point: Point {
-    is_visited(picture, costs, point) or is_waiting(frontier, level, point, costs.cost(point))
+    is_visited(picture, region, costs, point)
+      or is_waiting(frontier, level, point, costs.cost(point))
   }
 }
 
 // No neighbor would be cheaper by way of this pixel.
-spec fn is_visited(picture: Picture, costs: CostTable, from: Point) -> Bool {
+spec fn is_visited(picture: Picture, region: Region, costs: CostTable, from: Point) -> Bool {
   every to: Point {
-    if are_neighbors(from, to) and costs.window.has(from) and costs.window.has(to) {
+    if are_neighbors(from, to) and region.has(from) and region.has(to) {
       costs.cost(to) <= costs.cost(from) + picture.price(from, to)
     }
   }
@@ -52,13 +54,13 @@ spec fn leads_to(picture: Picture, costs: CostTable, from: Point, to: Point) -> 
     and costs.cost(from) + picture.price(from, to) <= costs.cost(to)
 }
 
-// Each pixel that has a cost, apart from the start, got it from a neighbor.
-spec fn has_real_costs(picture: Picture, costs: CostTable, start: Point) -> Bool {
+// Each pixel that has a cost, apart from the start, is in the region and got it from a neighbor.
+spec fn has_real_costs(picture: Picture, region: Region, costs: CostTable, start: Point) -> Bool {
   every to: Point {
     costs.cost(to) >= 0
       and (to == start
         or costs.cost(to) >= unreached
-        or any from: Point { leads_to(picture, costs, from, to) })
+        or (region.has(to) and any from: Point { leads_to(picture, costs, from, to) }))
   }
 }
 
@@ -73,7 +75,7 @@ spec fn is_trail(task: Task, trail: [Point]) -> Bool {
   last = trail.last() else return true
   goal = trail[0]
   last != task.start
-    and task.window.has(last)
+    and task.region.has(last)
     and (last == goal or task.least_cost(last) < task.least_cost(goal))
     and task.route_as_far_as(last, goal) + trail[..trail.size - 1].reversed() == task.route_to(goal)
 }

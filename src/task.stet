@@ -1,11 +1,14 @@
 // Defines the one route that a search has to find, without saying how to search for it. A budget
 // has no part in the definition, so it can't affect the route. None of this is compiled.
 
+import ./band { Band, Region }
 import ./cost_table { unreached }
-import ./geometry { Point, Window, are_neighbors, distance, is_chain, joins, neighbors, stays_in }
-import ./picture { Picture }
+import ./geometry {
+  Point, are_neighbors, distance, is_between, is_chain, joins, neighbors, stays_in,
+}
+import ./picture { Picture, is_cheapest_in }
 
-pub spec data Task { picture: Picture, window: Window, start: Point }
+pub spec data Task { picture: Picture, region: Region, start: Point }
 
 // The cheapest route from the start to goal. Where there are several, each step back from goal goes
 // to the pixel that ranks first.
@@ -18,7 +21,7 @@ pub spec fn Task.route_as_far_as(self, point: Point, goal: Point) -> [Point] {
   claim result.size > 0 and result[result.size - 1] == point
   decreases @least_cost(point)
 
-  if point == @start or not @window.has(point) { return [point] }
+  if point == @start or not @region.has(point) { return [point] }
   before = @first_choice(neighbors(point), point, goal) else return [point]
   @route_as_far_as(before, goal) + [point]
 }
@@ -41,7 +44,7 @@ pub spec fn Task.first_choice(self, candidates: [Point], to: Point, goal: Point)
 // Whether some cheapest route ends with this step.
 pub spec fn Task.leads_to(self, from: Point, to: Point) -> Bool {
   are_neighbors(from, to)
-    and @window.has(from)
+    and @region.has(from)
     and @least_cost(from) + @picture.price(from, to) <= @least_cost(to)
 }
 
@@ -55,13 +58,13 @@ pub spec fn Task.least_cost(self, point: Point) -> Int {
   range_list(0, unreached).find_where(cost => @can_reach(point, cost)) else unreached
 }
 
-// Whether some chain inside the window gets from the start to point for at most this cost.
+// Whether some chain inside the region gets from the start to point for at most this cost.
 pub spec fn Task.can_reach(self, point: Point, cost: Int) -> Bool {
   opaque
 
   decreases max(cost + 1, 0)
 
-  if cost < 0 or not @window.has(point) { return false }
+  if cost < 0 or not @region.has(point) { return false }
   point == @start or any from: Point {
     are_neighbors(from, point) and @can_reach(from, cost - @picture.price(from, point))
   }
@@ -85,20 +88,20 @@ pub spec fn Task.demerit(self, from: Point, to: Point, goal: Point) -> Int {
   }
 }
 
-// The definition is right: every goal has a route, and no chain in the window is cheaper.
+// Whether any chain in the region gets to goal.
+pub spec fn Task.has_route_to(self, goal: Point) -> Bool { @least_cost(goal) < unreached }
+
+// The definition is right: it gives a route, and no chain in the region is cheaper.
 pub proof fn route_is_cheapest(task: Task, goal: Point) {
-  require task.picture.bounds.covers(task.window),
-    task.window.has(task.start),
-    task.window.has(goal)
+  require task.has_route_to(goal)
 
   spec route = task.route_to(goal)
-  claim joins(route, task.start, goal) and stays_in(route, task.window)
-  claim task.picture.is_cheapest(route, task.window)
+  claim joins(route, task.start, goal) and task.region.has_all(route)
+  claim is_cheapest_in(task.picture, route, task.region)
 
-  all_can_be_reached(task, goal)
   route_has_least_cost(task, goal, goal)
   prove every other: List<Point> {
-    if joins(other, task.start, goal) and stays_in(other, task.window) {
+    if joins(other, task.start, goal) and task.region.has_all(other) {
       task.least_cost(goal) <= task.picture.route_cost(other)
     }
   } by {
@@ -110,12 +113,12 @@ proof fn route_has_least_cost(task: Task, point: Point, goal: Point) {
   require task.least_cost(point) < unreached
 
   spec route = task.route_as_far_as(point, goal)
-  claim joins(route, task.start, point) and stays_in(route, task.window)
+  claim joins(route, task.start, point) and task.region.has_all(route)
   claim task.picture.route_cost(route) <= task.least_cost(point)
 
   decreases task.least_cost(point)
 
-  prove task.window.has(point)
+  prove task.region.has(point)
   if point == task.start { return }
 
   if task.first_choice(neighbors(point), point, goal) is some(before) {
@@ -124,14 +127,51 @@ proof fn route_has_least_cost(task: Task, point: Point, goal: Point) {
 }
 
 proof fn chain_reaches_its_end(task: Task, chain: [Point]) {
-  require chain.size > 0, chain[0] == task.start, is_chain(chain), stays_in(chain, task.window)
+  require chain.size > 0, chain[0] == task.start, is_chain(chain), task.region.has_all(chain)
   claim task.can_reach(chain[chain.size - 1], task.picture.route_cost(chain))
 
   if chain.size > 1 { chain_reaches_its_end(task, chain[..chain.size - 1]) }
 }
 
+// With no band, every pixel of the window has a route.
+pub proof fn window_has_routes(task: Task, goal: Point) {
+  require task.region.band is none, task.picture.bounds.covers(task.region.window)
+  require task.region.has(task.start), task.region.has(goal)
+  claim task.has_route_to(goal)
+
+  all_can_be_reached(task, goal)
+}
+
+// A band is all of a piece, so a start that's near one end of its trail has a route to the other.
+pub proof fn band_has_route(task: Task, band: Band, goal: Point) {
+  require task.region.band == band, task.picture.bounds.covers(task.region.window)
+  require band.trail.last() == goal, band.trail.size <= 1 << 50
+  require is_chain(band.trail), stays_in(band.trail, task.region.window)
+  require task.region.window.has(task.start), distance(band.trail[0], task.start) <= band.width
+  claim task.has_route_to(goal)
+
+  all_can_be_reached(task, band.trail[0])
+  trail_can_be_followed(task, band, band.trail.size - 1, 255 * 7 * 2 * task.picture.bounds.area())
+}
+
+proof fn trail_can_be_followed(task: Task, band: Band, position: Int, cost: Int) {
+  require task.region.band == band, 0 <= position < band.trail.size
+  require is_chain(band.trail), stays_in(band.trail, task.region.window)
+  require every more: Int {
+    if more >= cost { task.can_reach(band.trail[0], more) }
+  }
+
+  claim every more: Int {
+    if more >= cost + 255 * 7 * position { task.can_reach(band.trail[position], more) }
+  }
+
+  if position > 0 { trail_can_be_followed(task, band, position - 1, cost) }
+}
+
 proof fn all_can_be_reached(task: Task, point: Point) {
-  require task.window.has(task.start), task.window.has(point)
+  require every between: Point {
+    if is_between(between, task.start, point) { task.region.has(between) }
+  }
 
   spec (across, down) = (point.x - task.start.x, point.y - task.start.y)
   claim every cost: Int {
