@@ -1,6 +1,6 @@
 // The band around a trail: every pixel that's within a width of one of the trail's.
 
-import ./geometry { Point, Window, distance }
+import ./geometry { Point, Window, distance, stays_in }
 
 pub type Width = Int where it >= 1
 
@@ -51,5 +51,30 @@ pub fn square_around(center: Point, width: Width, bounds: Window) -> Window {
     top: center.y - min(width, center.y - bounds.top),
     right: center.x + min(width, bounds.right - center.x),
     bottom: center.y + min(width, bounds.bottom - center.y),
+  }
+}
+
+// The box is around all of the band.
+pub proof fn box_has_band(band: Band, bounds: Window) {
+  require stays_in(band.trail, bounds)
+  claim every point: Point {
+    if bounds.has(point) and band.has(point) { band.box(bounds).has(point) }
+  }
+
+  claim stays_in(band.trail, band.box(bounds))
+  decreases band.trail.size
+
+  if band.trail.size > 1 { box_has_band(band.first(band.trail.size - 1), bounds) }
+}
+
+// Each pixel of the trail adds its square to the band, and widens the box to fit.
+pub proof fn one_more_pixel(band: Band, count: Int, bounds: Window) {
+  require 0 < count < band.trail.size, bounds.has(band.trail[count])
+
+  spec (before, after) = (band.first(count), band.first(count + 1))
+  spec square = square_around(band.trail[count], band.width, bounds)
+  claim after.box(bounds) == square.joined_with(before.box(bounds))
+  claim every point: Point {
+    if bounds.has(point) { after.has(point) == (before.has(point) or square.has(point)) }
   }
 }
