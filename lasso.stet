@@ -8,6 +8,7 @@ pub module
 
 part src/resting, src/rules
 
+import ./src/band { Band }
 import ./src/budget as budgets { moves_skipped_per_step, spend, straight_pixels_per_step }
 import ./src/geometry {
   distance, is_chain, is_on_border, joins, stays_in, steps_between, straight_line,
@@ -17,6 +18,7 @@ import ./src/outline { Outline, Route, Scope }
 import ./src/picture
 import ./src/router { Router, scope_for, task_for }
 import ./src/steadiness { Steadiness }
+import ./src/trail { Trail, extended, trimmed }
 import ./src/watch { Watch, nothing_steady_is_left, rested_at, resting_makes_nothing_steady }
 
 pub type Point = geometry.Point
@@ -36,6 +38,10 @@ pub data Options {
 
   // With none, only clicks make anchors.
   auto_anchors: AutoAnchors? = AutoAnchors {},
+
+  // With a width, a route that clings stays this near to the pointer's trail, and margin has no
+  // part.
+  width: Distance? = none,
 }
 
 pub data AutoAnchors {
@@ -64,12 +70,13 @@ fn AutoAnchors.at_size(self, anchored_size: Size) -> AutoAnchors {
 pub type Mode = cling | straight
 
 data Aim { point: Point, mode: Mode }
-type Event = move(Aim) | click(Aim) | close(Mode) | back_up
+type Event = move(Aim) | click(Aim) | close(Mode) | back_up(pointer: Point)
 
 pub type Lasso {
   router: Router,
   auto_anchors: AutoAnchors?,
   traced: Outline,  // This is as of the events that have been handled.
+  hand: Trail,      // So is this.
   steadiness: Steadiness = Steadiness.new(),
   events: Deque<Event> = Deque(),
   events_done: Int = 0,        // How many have left the queue.
@@ -80,16 +87,27 @@ pub type Lasso {
 }
   claim @traced.bounds == @router.picture.bounds and @traced.bounds.has(@pointer.point)
   claim every event in @events {
-    if event is :move(aim) | :click(aim) { @traced.bounds.has(aim.point) }
+    match event {
+      :move(aim) | :click(aim) => @traced.bounds.has(aim.point)
+      :back_up(pointer) => @traced.bounds.has(pointer)
+      :close(_) => true
+    }
   }
 
+  claim @hand.mapper.bounds == @traced.bounds
+  claim @hand.anchor
+    == if @hand.width is none or @traced.is_closed { none } else { @traced.anchored.last() }
+  claim @router.stencil() is none or identical(@router.stencil(), @hand.mapper.stencil)
+
   claim are_waiting(@runs.items(), @events.items(), @events_done)
-  claim if @traced.live.scope is some(scope) { @router.is_best(@traced.live.points, scope) }
+  claim if @traced.live.scope is some(scope) {
+    scope.is_band or @router.is_best(@traced.live.points, scope)
+  }
   claim match @events.last() {
     some(:move(aim)) | some(:click(aim)) => aim == @pointer
     some(:close(_)) => true
-    some(:back_up) => false
-    none => has_arrived(@traced, @pointer)
+    some(:back_up(_)) => false
+    none => has_arrived(@traced, @hand, @router, @pointer)
   }
 
   // Each `back_up` can take away one anchor, and nothing else touches what's anchored.
@@ -104,12 +122,13 @@ pub fn Lasso.new(picture: Picture, options: Options = Options {}) -> Lasso {
     auto_anchors: options.auto_anchors,
   })
 
-  claim result.outcome() == State {} and result.is_caught_up()
+  claim result.outcome() == State { width: options.width } and result.is_caught_up()
 
   Lasso {
     router: Router.new(picture, options.margin),
     auto_anchors: options.auto_anchors,
     traced: Outline.new(picture.bounds),
+    hand: Trail.new(picture.bounds, options.width),
   }
 }
 
@@ -145,10 +164,11 @@ pub fn Lasso.close(edit self, mode: Mode = :cling) {
 pub fn Lasso.back_up(edit self) {
   claim @lasting_anchors() == (old self).lasting_anchors() - 1
   claim @pointer == old @pointer
-  claim @outcome() == @rules().after((old self).outcome().backed_up(), :move(@pointer))
+  claim @outcome() == @rules()
+    .after(@rules().after((old self).outcome(), :back_up(@pointer.point)), :move(@pointer))
 
   @runs.push_back(@last_run())
-  @events.push_back(:back_up)
+  @events.push_back(:back_up(@pointer.point))
   @events.push_back(:move(@pointer))
 }
 
@@ -191,11 +211,26 @@ pub fn Lasso.catch_up(edit self) {
 
   while not @is_caught_up() {
     spec left = @work_left()
+    spec band = left.2.0
+    spec search = left.2.1
 
     invariant @lasting_anchors() >= (old self).lasting_anchors()
     invariant @traced.keeps(old @traced, (old self).lasting_anchors())
     invariant @outcome() == (old self).outcome()
-    decreases (left.0, left.1, left.2, left.3, left.4, left.5, left.6)
+    decreases (
+      left.0,
+      left.1,
+      band.0,
+      band.1,
+      band.2,
+      band.3,
+      band.4,
+      search.0,
+      search.1,
+      search.2,
+      search.3,
+      search.4,
+    )
 
     @work(Int.max_value())
   }
@@ -224,7 +259,11 @@ pub fn Lasso.outline(self) -> List<Point> {
       and (route.size == 1
         or @state().scope is some(scope)
           and @window() == scope.window
-          and @router.is_best(route, scope))
+          and if @state().band() is some(band) {
+            @router.is_best_in(route, scope, band)
+          } else {
+            @router.is_best(route, scope)
+          })
   }
 
   @traced.points_to(@pointer.point)
@@ -235,7 +274,19 @@ pub fn Lasso.anchored(self) -> [Point] { @traced.anchored }
 
 pub fn Lasso.anchors(self) -> List<Point> { @traced.anchors() }
 
-// The window that the route from the last anchor was chosen in, or none if it took no search.
+// The pixels that the pointer has passed through, whose band the route has to stay in. This is as
+// of the events that have been handled, and is empty unless there's a width and an open outline.
+pub fn Lasso.trail(self) -> List<Point> {
+  claim result == @state().trail and is_chain(result) and stays_in(result, @router.picture.bounds)
+  claim result.is_empty()
+    == (@state().width is none or @state().is_closed or @anchored().is_empty())
+  claim if @is_caught_up() and result.size > 0 { result.last() == @pointer.point }
+
+  @hand.points()
+}
+
+// The window that the route from the last anchor was chosen in, or none if it took no search. With
+// a width, it's the smallest box around the band.
 pub fn Lasso.window(self) -> Window? { @traced.live.scope?.window }
 
 // Whether the outline has been closed, and no `back_up` is waiting to open it.
@@ -247,7 +298,7 @@ pub fn Lasso.is_closed(self) -> Bool {
     stays_closed(@rules(), @state(), @events.items())
   }
 
-  @traced.is_closed and not @events.has(:back_up)
+  @traced.is_closed and not @events.any(event => event is :back_up(_))
 }
 
 // The outline and all that it encloses, or none if it isn't closed yet.
@@ -265,15 +316,15 @@ fn Lasso.handle(edit self, event: Event, edit budget: Steps) -> Bool {
   proved require budget > 0 and @events.first() == event
   claim budget < old budget and identical(@events, old @events) and @pointer == old @pointer
   claim @router.has_setup_of(old @router)
-  claim @traced.keeps(old @traced, old @traced.ends.size - Int(event == :back_up))
+  claim @traced.keeps(old @traced, old @traced.ends.size - Int(event is :back_up(_)))
   claim if result {
     match event {
-      :move(aim) | :click(aim) => has_arrived(@traced, aim)
+      :move(aim) | :click(aim) => has_arrived(@traced, @hand, @router, aim)
       :close(_) => @traced.is_closed or @traced.anchored.is_empty()
-      :back_up => true
+      :back_up(_) => true
     }
   } else {
-    event != :back_up
+    event is not :back_up(_)
   }
 
   claim @rules().after((old self).state(), event)
@@ -281,13 +332,15 @@ fn Lasso.handle(edit self, event: Event, edit budget: Steps) -> Bool {
   claim result or @work_left() < (old self).work_left()
 
   match event {
-    :back_up => {
+    :back_up(pointer) => {
       budget -= 1
       @traced.back_up()
+      @hand.restart(@traced.anchored.last(), pointer)
     }
     :click(aim) if @traced.anchored.is_empty() => {
       budget -= 1
       @traced.start(aim.point)
+      @hand.restart(aim.point, aim.point)
     }
     _ if @traced.anchored.is_empty() or @traced.is_closed => budget -= 1
     :move(aim) => {
@@ -306,10 +359,12 @@ fn Lasso.handle(edit self, event: Event, edit budget: Steps) -> Bool {
 
       // A second click in the same place adds no anchor.
       if @traced.live.points.size > 1 { @traced.anchor(@traced.live.points.size - 1) }
+      @hand.restart(aim.point, aim.point)
     }
     :close(mode) => {
       if not @route_to(Aim { point: @traced.anchored[0], mode }, edit budget) { return false }
       @traced.close()
+      @hand.restart(none, @pointer.point)
     }
   }
 
@@ -321,16 +376,16 @@ fn Lasso.handle(edit self, event: Event, edit budget: Steps) -> Bool {
 // Makes the live route end at aim, or returns false if the budget runs out first.
 fn Lasso.route_to(edit self, aim: Aim, edit budget: Steps) -> Bool {
   proved require budget > 0 and not @is_caught_up()
-  proved require @traced.anchored.size > 0 and @traced.bounds.has(aim.point)
+  proved require @traced.anchored.size > 0
+    and not @traced.is_closed
+    and @traced.bounds.has(aim.point)
   claim budget < old budget and identical(@events, old @events) and @pointer == old @pointer
   claim @router.has_setup_of(old @router)
   claim @traced.anchored == old @traced.anchored and @traced.ends == old @traced.ends
   claim @traced.is_closed == old @traced.is_closed
-  claim if result { has_arrived(@traced, aim) }
-  spec start = (old @traced.anchored)[old @traced.anchored.size - 1]
-  spec scope = old @traced.live.scope
-  claim result
-    or @router.work_left(start, aim.point, scope) < (old @router).work_left(start, aim.point, scope)
+  claim if result { has_arrived(@traced, @hand, @router, aim) }
+  claim if result and aim.mode == :cling { @hand.is_settled() }
+  claim result or @route_work_left(aim.point) < (old self).route_work_left(aim.point)
   claim @state()
     == if result { @rules().aimed((old self).state(), aim) } else { (old self).state() }
 
@@ -346,10 +401,21 @@ fn Lasso.route_to(edit self, aim: Aim, edit budget: Steps) -> Bool {
 
   anchor = @traced.anchored[@traced.anchored.size - 1]
   route = match aim.mode {
-    :cling => @router.route(anchor, aim.point, @traced.live.scope, edit budget) else return false
+    :cling if @hand.width is none => {
+      @router.route(anchor, aim.point, @traced.live.scope, edit budget) else return false
+    }
+    :cling => {
+      if @hand.aim_at(aim.point, edit budget) { @router.forget_search() }
+      if budget == 0 { return false }
+      found = @router.route(anchor, aim.point, @traced.live.scope, edit budget, @hand.stencil())
+        else return false
+      @hand.arrive(aim.point)
+      found
+    }
     :straight => {
       points = straight_line(anchor, aim.point)
       spend(edit budget, points.size.ceil_div(straight_pixels_per_step))
+      @hand.restart(anchor, aim.point)
       Route { points }
     }
   }
@@ -361,6 +427,11 @@ fn Lasso.route_to(edit self, aim: Aim, edit budget: Steps) -> Bool {
 // Anchors as much of the live route as has stopped changing, and returns whether there was any.
 fn Lasso.anchor_steady_stretch(edit self) -> Bool {
   proved require not @is_caught_up() and @traced.anchored.size > 0 and not @traced.is_closed
+  proved require @hand.is_settled()
+    and if @state().band() is some(band) {
+      every point in @traced.live.points { band.has(point) }
+    }
+
   spec watched = (old self).rules().watched((old self).state())
   claim match @rules().steady_end(watched) {
     some(end) => result and @state() == watched.auto_anchored_at(end)
@@ -372,6 +443,7 @@ fn Lasso.anchor_steady_stretch(edit self) -> Bool {
   end = @steadiness.last_steady(rule.steady_for) else return false
   if end < rule.min_stretch { return false }
 
+  @hand.trim(@traced.live.points[end])
   @traced.anchor(end)
   @steadiness.start_at(end)
   true
@@ -379,13 +451,17 @@ fn Lasso.anchor_steady_stretch(edit self) -> Bool {
 
 // The number of anchors that the waiting events can't remove.
 spec fn Lasso.lasting_anchors(self) -> Int {
-  @traced.ends.size - @events.items().count(event => event == :back_up)
+  @traced.ends.size - @events.items().count(event => event is :back_up(_))
 }
 
 // Whether the live route, if one is on show, ends at aim and was searched for if it had to be.
-spec fn has_arrived(traced: Outline, aim: Aim) -> Bool {
+spec fn has_arrived(traced: Outline, hand: Trail, router: Router, aim: Aim) -> Bool {
   live = traced.live
   if traced.is_closed or live.points.is_empty() { return true }
-  live.points.last() == aim.point
-    and (aim.mode == :straight or live.points.size == 1 or live.scope is not none)
+  if live.points.last() != aim.point { return false }
+  if hand.width is not none and hand.items().last() != aim.point { return false }
+  if aim.mode == :straight or live.points.size == 1 { return true }
+  scope = live.scope else return false
+  width = hand.width else return not scope.is_band
+  router.is_best_in(live.points, scope, Band { trail: hand.items(), width })
 }

@@ -227,7 +227,7 @@ test "a shaky hand selects a bar that's a little askew in a clean scan" {
 
 test "the defaults are those in README.md" {
   auto_anchors = AutoAnchors { steady_for: 20, min_stretch: 24, early: true }
-  expect Options {} == Options { margin: 32, auto_anchors }
+  expect Options {} == Options { margin: 32, auto_anchors, width: none }
 
   // A lasso that's given no options has them. Its first window extends twice the margin.
   var lasso = Lasso.new(horizon())

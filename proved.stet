@@ -31,6 +31,7 @@ pub fn budgets_change_nothing(picture: Picture, options: Options, frames: [Frame
   a.outline() == b.outline()
     and a.anchored() == b.anchored()
     and a.anchors() == b.anchors()
+    and a.trail() == b.trail()
     and a.window() == b.window()
     and a.is_closed() == b.is_closed()
     and a.mask()?.pixels == b.mask()?.pixels
@@ -43,8 +44,23 @@ pub fn catches_up(edit tool: Lasso, budget: Steps) {
 
   while not tool.is_caught_up() {
     spec left = tool.work_left()
+    spec band = left.2.0
+    spec search = left.2.1
 
-    decreases (left.0, left.1, left.2, left.3, left.4, left.5, left.6)
+    decreases (
+      left.0,
+      left.1,
+      band.0,
+      band.1,
+      band.2,
+      band.3,
+      band.4,
+      search.0,
+      search.1,
+      search.2,
+      search.3,
+      search.4,
+    )
 
     tool.work(budget)
   }
@@ -127,7 +143,7 @@ spec fn adds_cheapest_stretch(before: Lasso, after: Lasso, target: Point) -> Boo
   is_border_an_edge =
     is_on_border(target, rules.picture.bounds) or before.state().scope?.is_border_an_edge == true
   joins(stretch, from, target) and any window: Window {
-    task_for(rules.picture, Scope { window, is_border_an_edge }, from).picture
+    task_for(rules.picture, Scope { window, is_border_an_edge }, from, none).picture
         .is_cheapest(stretch, window)
       and has_margin(window, from, rules.margin, rules.picture.bounds)
       and has_margin(window, target, rules.margin, rules.picture.bounds)
@@ -140,8 +156,9 @@ proof fn stretch_is_cheapest(tool: Lasso, target: Point) {
 
   require tool.anchored().size > 0, rules.picture.bounds.has(target)
 
-  spec scope = scope_for(rules.picture.bounds, rules.margin, start, target, tool.state().scope)
-  spec task = task_for(rules.picture, scope, start)
+  spec scope =
+    scope_for(rules.picture.bounds, rules.margin, start, target, tool.state().scope, none)
+  spec task = task_for(rules.picture, scope, start, none)
   spec route = task.route_to(target)
   claim joins(route, start, target) and task.picture.is_cheapest(route, scope.window)
 

@@ -4,7 +4,11 @@
 import ./geometry { Point, Window, is_chain, stays_in, straight_line }
 
 // Where a route was searched for, and by which tolls. The next route from that anchor builds on it.
-pub data Scope { window: Window, is_border_an_edge: Bool }
+pub data Scope {
+  window: Window,
+  is_border_an_edge: Bool,
+  is_band: Bool = false,  // If so, the window is just the box around what was searched.
+}
 
 // scope is none if the route wasn't searched for.
 pub data Route { points: List<Point>, scope: Scope? = none }

@@ -40,8 +40,8 @@ fn Lasso.skip_needless_moves(edit self) -> Bool {
   count = min(needless, moves_skipped_per_step)
   for i in 0..count {
     invariant @events.items() == (old @events).items()[i..]
-    invariant @events.items().count(event => event == :back_up)
-      == (old @events).items().count(event => event == :back_up)
+    invariant @events.items().count(event => event is :back_up(_))
+      == (old @events).items().count(event => event is :back_up(_))
 
     @events.pop_front()
   }
@@ -101,7 +101,7 @@ spec fn are_waiting(runs: [Run], events: [Event], first: Int) -> Bool {
   every i, run in runs {
     (start, end) = (max(run.start - first, 0), run.end - first)
     start <= end < events.size
-      and events[end] == :back_up
+      and events[end] is :back_up(_)
       and are_moves_near(events[start..end], run.center, run.radius)
       and every earlier in runs[..i] { earlier.end < run.end }
   }
@@ -115,9 +115,10 @@ spec fn Rules.is_resting(self, state: State, run: Run) -> Bool {
 }
 
 proof fn rest_leaves_no_trace(rules: Rules, state: State, events: [Event], size: Int, run: Run) {
-  require 0 <= size < events.size, events[size] == :back_up
+  require 0 <= size < events.size, events[size] is :back_up(_)
   require are_moves_near(events[..size], run.center, run.radius), rules.is_resting(state, run)
-  claim rules.after_all(state, events) == rules.after_all(state.backed_up(), events[size + 1..])
+  claim rules.after_all(state, events)
+    == rules.after_all(rules.after(state, events[size]), events[size + 1..])
 
   if size > 0 and events[0] is :move(aim) {
     rest_anchors_nothing(rules, state, aim, run)
@@ -129,7 +130,8 @@ proof fn rest_anchors_nothing(rules: Rules, state: State, aim: Aim, run: Run) {
   require rules.is_resting(state, run), distance(aim.point, run.center) <= run.radius
 
   spec after = rules.after(state, :move(aim))
-  claim rules.is_resting(after, run) and after.backed_up() == state.backed_up()
+  claim rules.is_resting(after, run)
+  claim after.anchored == state.anchored and after.ends == state.ends and after.width == state.width
 
   if aim.mode == :cling and state.anchored.size > 0 and rules.auto_anchors is some(rule) {
     resting_makes_nothing_steady(

@@ -1,11 +1,12 @@
 // Chooses the window and the tolls for each route, and keeps the search going between calls.
 
-import ./band { Region }
+import ./band { Band, Region }
 import ./budget { Steps, spend, steps_to_start_search }
 import ./geometry { Point, Window, is_on_border, joins, stays_in }
 import ./outline { Route, Scope }
-import ./picture { Picture }
-import ./search { Search }
+import ./picture { Picture, is_cheapest_in }
+import ./search { Search, region_of }
+import ./stencil { Stencil }
 import ./task { Task, window_has_routes }
 
 pub type Margin = Int where it >= 1
@@ -13,7 +14,6 @@ pub type Margin = Int where it >= 1
 pub type Router { pub readonly picture: Picture, pub readonly margin: Margin, search: Search? }
   claim if @search is some(search) {
     identical(search.picture, @picture.with_border(search.picture.has_border_edge()))
-      and search.stencil is none
   }
 
 pub fn Router.new(picture: Picture, margin: Margin) -> Router {
@@ -22,17 +22,32 @@ pub fn Router.new(picture: Picture, margin: Margin) -> Router {
 
 // The border is an edge once a route is aimed at it. That lasts as long as the window does, or a
 // hand that trembles on and off the border would start a new search with every move.
-pub fn scope_for(bounds: Window, margin: Margin, from: Point, to: Point, earlier: Scope?) -> Scope {
+//
+// If there's a band, band_box is the box around it, which takes the window's place.
+pub fn scope_for(
+  bounds: Window,
+  margin: Margin,
+  from: Point,
+  to: Point,
+  earlier: Scope?,
+  band_box: Window?,
+) -> Scope {
   require bounds.has(from), bounds.has(to)
 
+  kept = if earlier?.is_band == true { none } else { earlier?.window }
   Scope {
-    window: window_for(bounds, margin, from, to, earlier?.window),
+    window: band_box else window_for(bounds, margin, from, to, kept),
+    is_band: band_box is not none,
     is_border_an_edge: is_on_border(to, bounds) or earlier?.is_border_an_edge == true,
   }
 }
 
 fn scope_of(search: Search) -> Scope {
-  Scope { window: search.window(), is_border_an_edge: search.picture.has_border_edge() }
+  Scope {
+    window: search.window(),
+    is_border_an_edge: search.picture.has_border_edge(),
+    is_band: search.stencil is not none,
+  }
 }
 
 // The window that's searched for a route. earlier is that of the route before, if it was from the
@@ -73,53 +88,74 @@ fn reach(distance: Int, margin: Margin, room: Size) -> Size {
 }
 
 // Returns the cheapest route, and takes the steps that it needed out of budget. If that runs out it
-// returns none, and a call for the same route carries on from there.
+// returns none, and a call for the same route carries on from there. With a stencil, the route
+// keeps to its pixels.
 pub fn Router.route(
   edit self,
   from: Point,
   to: Point,
   earlier: Scope?,
   edit budget: Steps,
+  stencil: Stencil? = none,
 ) -> Route? {
   require @picture.bounds.has(from), @picture.bounds.has(to)
   proved require budget > 0 and @picture.bounds.covers(earlier?.window else @picture.bounds)
+  proved require if stencil is some(band) {
+    @picture.bounds.covers(band.window()) and band.has(from) and band.has(to)
+  }
+
+  proved require stencil is none or @stencil() is none or identical(@stencil(), stencil)
+  spec wanted =
+    scope_for((old self).picture.bounds, (old self).margin, from, to, earlier, stencil?.window())
+  spec task = task_for((old self).picture, wanted, from, region_of(wanted.window, stencil).band)
+  proved require stencil is none or task.has_route_to(to)
   claim @has_setup_of(old self)
+  claim identical(@stencil(), stencil)
   claim budget < old budget and (result is not none or budget == 0)
   claim if result is some(route) {
     joins(route.points, from, to)
       and stays_in(route.points, @picture.bounds)
       and route.scope is some(scope)
-      and @is_best(route.points, scope)
-      and scope == scope_for(@picture.bounds, @margin, from, to, earlier)
-      and route.points == task_for(@picture, scope, from).route_to(to)
+      and (scope.is_band or @is_best(route.points, scope))
+      and scope == wanted
+      and route.points == task.route_to(to)
   }
 
   claim if result is none {
-    @work_left(from, to, earlier) < (old self).work_left(from, to, earlier)
+    @work_left(from, to, earlier, stencil?.window())
+      < (old self).work_left(from, to, earlier, stencil?.window())
   }
 
   // Each pixel of a route is paid for, by this call or an earlier one.
   claim @pixels_read() + (if result is some(route) { route.points.size } else { 0 })
     <= (old self).pixels_read() + old budget - budget
 
-  scope = scope_for(@picture.bounds, @margin, from, to, earlier)
+  scope = scope_for(@picture.bounds, @margin, from, to, earlier, stencil?.window())
   if not (@search is some(last) and last.start == from and scope_of(last) == scope) {
-    @search = Search.new(@picture.with_border(scope.is_border_an_edge), scope.window, from)
+    @search = Search.new(@picture.with_border(scope.is_border_an_edge), scope.window, from, stencil)
     spend(edit budget, steps_to_start_search)
   }
 
   edit search = @search else panic("there's a search by now")
-  proof window_has_routes(search.task(), to)
+  proof if stencil is none { window_has_routes(search.task(), to) }
   budget -= search.advance(to, budget)
   if budget == 0 { return none }
 
   Route { points: try search.read_route(to, edit budget), scope }
 }
 
-pub spec fn task_for(picture: Picture, scope: Scope, start: Point) -> Task {
+// Drops the search. This is for when the band has changed, which its box may not show.
+pub fn Router.forget_search(edit self) { @search = none }
+
+// The stencil that the search keeps to, if there is one.
+pub spec fn Router.stencil(self) -> Stencil? {
+  if @search is some(search) { search.stencil } else { none }
+}
+
+pub spec fn task_for(picture: Picture, scope: Scope, start: Point, band: Band?) -> Task {
   Task {
     picture: picture.with_border(scope.is_border_an_edge),
-    region: Region { window: scope.window },
+    region: Region { window: scope.window, band },
     start,
   }
 }
@@ -130,12 +166,13 @@ pub spec fn Router.work_left(
   from: Point,
   to: Point,
   earlier: Scope?,
+  band_box: Window?,
 ) -> (Int, Int, Int, Int, Int) {
   if @picture.bounds.has(from)
       and @picture.bounds.has(to)
       and @search is some(search)
       and search.start == from
-      and scope_of(search) == scope_for(@picture.bounds, @margin, from, to, earlier) {
+      and scope_of(search) == scope_for(@picture.bounds, @margin, from, to, earlier, band_box) {
     (cells, levels, waiting, unread) = search.work_left(to)
     return (0, cells, levels, waiting, unread)
   }
@@ -159,6 +196,15 @@ pub spec fn Router.is_best(self, route: [Point], scope: Scope) -> Bool {
     and @picture.with_border(scope.is_border_an_edge).is_cheapest(route, scope.window)
     and has_margin(scope.window, route[0], @margin, @picture.bounds)
     and has_margin(scope.window, route[route.size - 1], @margin, @picture.bounds)
+    and if is_on_border(route[route.size - 1], @picture.bounds) { scope.is_border_an_edge }
+}
+
+// The same for a route with a width, which is the cheapest in the band.
+pub spec fn Router.is_best_in(self, route: [Point], scope: Scope, band: Band) -> Bool {
+  start = route.first() else return false
+  task = task_for(@picture, scope, start, band)
+  scope.window == band.box(@picture.bounds)
+    and is_cheapest_in(task.picture, route, task.region)
     and if is_on_border(route[route.size - 1], @picture.bounds) { scope.is_border_an_edge }
 }
 

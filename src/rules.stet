@@ -14,6 +14,8 @@ internal spec data State {
   scope: Scope? = none,
   is_closed: Bool = false,
   watch: Watch = Watch {},
+  width: Distance? = none,
+  trail: List<Point> = [],
 }
 
 internal spec fn Lasso.rules(self) -> Rules {
@@ -29,6 +31,8 @@ internal spec fn Lasso.state(self) -> State {
     scope: @traced.live.scope,
     is_closed: @traced.is_closed,
     watch: @steadiness.watch,
+    width: @hand.width,
+    trail: @hand.items(),
   }
 }
 
@@ -52,13 +56,22 @@ internal spec fn Lasso.has_kept_off_border(self) -> Bool {
 
 // What's left before the lasso has caught up: the events, an automatic anchor that the first of
 // them may lay, and the route that it waits for. A part may grow when an earlier one shrinks.
-internal spec fn Lasso.work_left(self) -> (Int, Int, Int, Int, Int, Int, Int) {
-  event = @events.items().first() else return (0, 0, 0, 0, 0, 0, 0)
-  from = @traced.anchored.last() else return (@events.size, 0, 0, 0, 0, 0, 0)
+internal spec fn Lasso.work_left(self) -> (Int, Int, RouteWork) {
+  event = @events.items().first() else return (0, 0, no_route_work())
+  if @traced.anchored.is_empty() { return (@events.size, 0, no_route_work()) }
   to = if event is :move(aim) | :click(aim) { aim.point } else { @traced.anchored[0] }
   is_due = event is :move(aim) and @rules().is_anchor_due(@state(), aim)
-  (searches, cells, levels, waiting, unread) = @router.work_left(from, to, @traced.live.scope)
-  (@events.size, Int(is_due), searches, cells, levels, waiting, unread)
+  (@events.size, Int(is_due), @route_work_left(to))
+}
+
+// The work on the band, and then on the search.
+internal type RouteWork = ((Int, Int, Int, Int, Int), (Int, Int, Int, Int, Int))
+
+spec fn no_route_work() -> RouteWork { ((0, 0, 0, 0, 0), (0, 0, 0, 0, 0)) }
+
+spec fn Lasso.route_work_left(self, to: Point) -> RouteWork {
+  from = @traced.anchored.last() else return no_route_work()
+  (@hand.work_left(to), @router.work_left(from, to, @traced.live.scope, @hand.stencil()?.window()))
 }
 
 spec fn Rules.after_all(self, state: State, events: [Event]) -> State {
@@ -72,20 +85,26 @@ spec fn Rules.after(self, state: State, event: Event) -> State {
   // Only a run of moves that cling keeps its watch.
   unwatched = State { ..state, watch: Watch {} }
   match event {
-    :back_up => state.backed_up()
+    :back_up(pointer) => state.backed_up().with_straight_trail(pointer)
     :click(aim) if state.anchored.is_empty() => {
-      State { anchored: [aim.point], ends: [1], live: [aim.point] }
+      State {
+        anchored: [aim.point],
+        ends: [1],
+        live: [aim.point],
+        width: state.width,
+      }.with_straight_trail(aim.point)
     }
     _ if state.anchored.is_empty() or state.is_closed => unwatched
     :move(aim) if aim.mode == :cling => @followed(state, aim)
     :move(aim) => @aimed(unwatched, aim)
     :click(aim) => {
       aimed = @aimed(unwatched, aim)
-      if aimed.live.size > 1 { aimed.anchored_at(aimed.live.size - 1) } else { aimed }
+      clicked = if aimed.live.size > 1 { aimed.anchored_at(aimed.live.size - 1) } else { aimed }
+      clicked.with_straight_trail(aim.point)
     }
     :close(mode) => {
       aimed = @aimed(unwatched, Aim { point: state.anchored[0], mode })
-      State { ..aimed.anchored_at(aimed.live.size - 1), is_closed: true }
+      State { ..aimed.anchored_at(aimed.live.size - 1), is_closed: true, trail: [] }
     }
   }
 }
@@ -100,10 +119,19 @@ spec fn Rules.aimed(self, state: State, aim: Aim) -> State {
   }
 
   match aim.mode {
-    :straight => State { ..state, live: straight_line(from, aim.point), scope: none }
+    :straight => {
+      State {
+        ..state.with_straight_trail(aim.point),
+        live: straight_line(from, aim.point),
+        scope: none,
+      }
+    }
     :cling => {
-      scope = scope_for(@picture.bounds, @margin, from, aim.point, state.scope)
-      State { ..state, live: task_for(@picture, scope, from).route_to(aim.point), scope }
+      longer = State { ..state, trail: extended(state.trail, aim.point) }
+      band_box = longer.band()?.box(@picture.bounds)
+      scope = scope_for(@picture.bounds, @margin, from, aim.point, state.scope, band_box)
+      live = task_for(@picture, scope, from, longer.band()).route_to(aim.point)
+      State { ..longer, live, scope }
     }
   }
 }
@@ -140,8 +168,25 @@ spec fn AutoAnchors.counted(self, option: Int, anchored_size: Int) -> Int {
 }
 
 spec fn State.auto_anchored_at(self, position: Int) -> State {
-  State { ..@anchored_at(position), watch: @watch.start_at(position) }
+  trail = if @width is some(width) and @live.get(position) is some(anchor) {
+    trimmed(@trail, anchor, width)
+  } else {
+    @trail
+  }
+
+  State { ..@anchored_at(position), watch: @watch.start_at(position), trail }
 }
+
+// With a width and an anchor, the trail is the straight segment from the last anchor to pointer.
+spec fn State.with_straight_trail(self, pointer: Point) -> State {
+  if @width is not none and @anchored.last() is some(anchor) {
+    State { ..self, trail: straight_line(anchor, pointer) }
+  } else {
+    State { ..self, trail: [] }
+  }
+}
+
+internal spec fn State.band(self) -> Band? { Band { trail: @trail, width: try @width } }
 
 spec fn State.anchored_at(self, position: Int) -> State {
   if not (0 <= position < @live.size) { return self }
@@ -152,7 +197,7 @@ spec fn State.anchored_at(self, position: Int) -> State {
 spec fn State.backed_up(self) -> State {
   ends = @ends[..max(@ends.size - 1, 0)]
   anchored = @anchored[..min(max(ends.last() else 0, 0), @anchored.size)]
-  State { anchored, ends, live: anchored[max(anchored.size - 1, 0)..] }
+  State { anchored, ends, live: anchored[max(anchored.size - 1, 0)..], width: @width }
 }
 
 proof fn one_more_event(rules: Rules, state: State, events: [Event], last: Event) {
@@ -165,7 +210,7 @@ proof fn one_more_event(rules: Rules, state: State, events: [Event], last: Event
 }
 
 proof fn stays_closed(rules: Rules, state: State, events: [Event]) {
-  require state.is_closed, state.anchored.size > 0, not events.has(:back_up)
+  require state.is_closed, state.anchored.size > 0, not events.any(event => event is :back_up(_))
 
   spec after = rules.after_all(state, events)
   claim after.is_closed and after.anchored == state.anchored

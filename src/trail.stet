@@ -7,6 +7,7 @@ import ./band { Band, Width }
 import ./budget { Steps, spend, straight_pixels_per_step, trail_pixels_read_per_step }
 import ./geometry { Point, Window, distance, is_chain, stays_in, steps_between, straight_line }
 import ./mapper { Mapper }
+import ./stencil { Stencil }
 import ./track { Track }
 
 pub type Trail {
@@ -65,6 +66,11 @@ pub fn Trail.points(self) -> List<Point> {
   var points = List.filled_by(@drawn.size() - @ahead, position => @drawn.at(position))
   points.remove_range(0, points.find_where(pixel => @is_near_anchor(pixel)) else 0)
   points
+}
+
+// The band that was last worked out, if there's a width.
+pub fn Trail.stencil(self) -> Stencil? {
+  if @width is none { none } else { @mapper.stencil }
 }
 
 // Makes it the straight segment from anchor to pointer. With no anchor or no width, it's empty.

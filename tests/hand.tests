@@ -1,6 +1,6 @@
 // Generates what a person might do with a lasso.
 
-import lasso { AutoAnchors, Lasso, Mode, Options, Picture, Point, Window }
+import lasso { AutoAnchors, Distance, Lasso, Mode, Options, Picture, Point, Window }
 import math { tau }
 import random
 import ../src/helpers { Sample, at }
@@ -10,9 +10,9 @@ pub type Action = move(Point, Mode) | click(Point, Mode) | close(Mode) | back_up
 
 pub data Session { sample: Sample, margin: Small, steady_for: Small, min_stretch: Small, seed: u32 }
 
-pub fn Session.options(self) -> Options {
+pub fn Session.options(self, width: Distance? = none) -> Options {
   auto_anchors = AutoAnchors { steady_for: @steady_for, min_stretch: @min_stretch }
-  Options { margin: @margin, auto_anchors }
+  Options { margin: @margin, auto_anchors, width }
 }
 
 pub fn Session.lasso(self) -> Lasso { Lasso.new(@sample.picture(), @options()) }

@@ -4,7 +4,7 @@
 import lasso { AutoAnchors, Lasso, Mode, Options, Picture, Point, Steps, Window }
 import random
 import ../src/geometry { straight_line }
-import ../src/helpers { Sample, Texture, at, priced_for }
+import ../src/helpers { Sample, Texture, at, plain_band, plain_box, priced_for, stencil_of }
 import ../src/search { Search }
 import ./hand { Action, Session, distance, long_walk, plain_window, send, starts_with }
 
@@ -18,6 +18,7 @@ type PlainLasso {
   is_closed: Bool = false,
   pointer: Point = at(0, 0),
   mode: Mode = :cling,
+  trail: List<Point> = [],  // This is kept even with no width, and only shown with one.
 
   // The outlines of the latest run of moves that cling, oldest first.
   seen: List<List<Point>> = [],
@@ -36,21 +37,25 @@ fn PlainLasso.apply(edit self, action: Action) {
     :click(_, _) if @outline.is_empty() => {
       @outline = [@pointer]
       @anchor_positions = [0]
+      @trail = [@pointer]
     }
     :click(_, mode) => if is_tracing {
       @route_to(@pointer, mode)
       if @outline.size > @anchored_size() { @anchor(@outline.size - 1) }
+      @trail = [@pointer]
     }
     :close(mode) => if is_tracing {
       @route_to(@outline[0], mode)
       @anchor(@outline.size - 1)
       @is_closed = true
+      @trail = []
     }
     :back_up => {
       _ = @anchor_positions.pop()
       @outline.truncate(@anchored_size())
       @window = none
       @is_closed = false
+      @trail = if @outline.last() is some(anchor) { straight_line(anchor, @pointer) } else { [] }
       if not @outline.is_empty() { @follow_pointer() }
     }
   }
@@ -69,13 +74,20 @@ fn PlainLasso.route_to(edit self, to: Point, mode: Mode) {
   if mode == :straight {
     @outline = @outline[..last] + straight_line(from, to)
     @window = none
+    @trail = straight_line(from, to)
     return
   }
 
-  window = plain_window(@picture.bounds, @options.margin, from, to, @window)
+  @trail += straight_line(@trail[@trail.size - 1], to)[1..]
+  stencil = @options.width.map(width => stencil_of(@picture.bounds, @trail, width))
+  window = match @options.width {
+    some(width) => plain_box(plain_band(@picture.bounds, @trail, width))
+    none => plain_window(@picture.bounds, @options.margin, from, to, @window)
+  }
+
   if @window is none { @aims.clear() }
   @aims.push(to)
-  var search = Search.new(priced_for(@picture, @aims), window, from)
+  var search = Search.new(priced_for(@picture, @aims), window, from, stencil)
   var budget: Steps = Int.max_value()
   _ = search.advance(to, budget)
   @outline = @outline[..last] + (search.read_route(to, edit budget) else panic("it has no limit"))
@@ -92,6 +104,10 @@ fn PlainLasso.follow_pointer(edit self) {
   for position in reverse @anchored_size() - 1 + min(rule.min_stretch, at_most)..@outline.size {
     if @has_been_left_by(min(rule.steady_for, at_most), position) {
       @anchor(position)
+      while @options.width is some(width) and distance(@trail[0], @outline[position]) > width {
+        @trail.remove(0)
+      }
+
       @follow_pointer()
       return
     }
@@ -116,6 +132,7 @@ fn expect_same(tool: Lasso, plain: PlainLasso) {
   expect tool.anchored() == plain.outline[..plain.anchored_size()]
   expect tool.outline() == plain.outline
   expect tool.window() == plain.window and tool.is_closed() == plain.is_closed
+  expect tool.trail() == if plain.options.width is none { [] } else { plain.trail }
 }
 
 test "the lasso does just what a plain one does, after every event" (session: Session) {
@@ -126,6 +143,24 @@ test "the lasso does just what a plain one does, after every event" (session: Se
     tool.catch_up()
     plain.apply(action)
     expect_same(tool, plain)
+  }
+}
+
+fn expect_same_at_any_speed(picture: Picture, options: Options, actions: [Action], seed: Int) {
+  var plain = PlainLasso { picture, options }, rng = random.new(seed)
+  var quick = Lasso.new(picture, options), slow = Lasso.new(picture, options)
+  for i, action in actions {
+    plain.apply(action)
+    send(edit quick, action)
+    quick.catch_up()
+    expect_same(quick, plain)
+
+    send(edit slow, action)
+    slow.work(rng.below(20))
+    if i % 20 == 19 {
+      slow.catch_up()
+      expect_same(slow, plain)
+    }
   }
 }
 
@@ -145,21 +180,13 @@ test "with options that early can lower, it does the same however far behind it 
     auto_anchors: AutoAnchors { steady_for, min_stretch, early },
   }
 
-  var plain = PlainLasso { picture, options }, rng = random.new(session.seed)
-  var quick = Lasso.new(picture, options), slow = Lasso.new(picture, options)
-  for i, action in roomy.actions() {
-    plain.apply(action)
-    send(edit quick, action)
-    quick.catch_up()
-    expect_same(quick, plain)
+  expect_same_at_any_speed(picture, options, roomy.actions(), session.seed)
+}
 
-    send(edit slow, action)
-    slow.work(rng.below(20))
-    if i % 20 == 19 {
-      slow.catch_up()
-      expect_same(slow, plain)
-    }
-  }
+test "with a width, it does the same however far behind it is" (session: Session) {
+  roomy = Session { ..session, sample: Sample { ..session.sample, width: 12 } }
+  (picture, options) = (roomy.sample.picture(), roomy.options(width: each(1, 2, Int.max_value())))
+  expect_same_at_any_speed(picture, options, roomy.actions(), session.seed)
 }
 
 test "on a larger picture with the default options, it does the same on any budget" {

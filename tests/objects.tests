@@ -64,6 +64,12 @@ test "a bar that the border cuts off is selected, on any side" {
   expect_bar(traced(picture, track, options), object)
 }
 
+test "with a width, the part of the border that's in the band is an edge" {
+  track =
+    track_through([at(39, 150), at(39, 249), at(-5, 249), at(-5, 50), at(39, 50), at(39, 140)])
+  expect_bar(traced(bar_picture(), track, Options { width: 4 }), bar)
+}
+
 fn bar_picture() -> Picture { picture_of(120, 300, pixel => bar.has(pixel)) }
 
 const clicks_only = Options { auto_anchors: none }
@@ -226,4 +232,18 @@ test "one click is enough for any object that isn't tiny" (
   step = if is_quick { 10 } else { 2 }
   selected = traced(picture, blob.track(start, if is_clockwise { step } else { -step }))
   expect_object(selected, picture.bounds, pixel => blob.has(pixel))
+}
+
+test "a width keeps the outline of a disc off the mortar of the wall behind it" {
+  disc = Blob { shape: :disc, center: at(150, 150), radius: 100 }
+  picture = draw(300, 300, (x, y) => {
+    is_mortar = y % 24 < 3 or (x + y / 24 % 2 * 24) % 48 < 3
+    if disc.has(at(x, y)) { 130 } else if is_mortar { 230 } else { 95 }
+  })
+
+  selected = traced(picture, disc.track(0, 2), Options { width: 4 })
+  expect pixels_of(picture.bounds)
+    .all(pixel => selected.has(pixel) or not Blob { ..disc, radius: 98 }.has(pixel))
+  expect selected.all(pixel => Blob { ..disc, radius: 107 }.has(pixel))
+  expect not traced(picture, disc.track(0, 2)).all(pixel => Blob { ..disc, radius: 120 }.has(pixel))
 }

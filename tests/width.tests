@@ -1,0 +1,94 @@
+// Checks that a width keeps the route near the hand.
+
+import lasso { Distance, Lasso, Options, Picture, Point, Window }
+import ../src/geometry { straight_line }
+import ../src/helpers { at, draw, pixels_of }
+
+// A faint edge at y = 30, and a glaring one at y = 42.
+fn two_edges() -> Picture {
+  draw(200, 60, (_, y) => if y < 30 { 100 } else if y < 42 { 115 } else { 255 })
+}
+
+fn along_faint_edge(width: Distance?) -> Lasso {
+  var tool = Lasso.new(two_edges(), Options { auto_anchors: none, width })
+  tool.click(at(10, 30))
+  tool.move_to(at(190, 30))
+  tool
+}
+
+fn caught_up(take tool: Lasso) -> Lasso {
+  tool.catch_up()
+  tool
+}
+
+test "a stronger edge only takes the route if it's within the width" {
+  for (width, window) in [
+    (5, Window { left: 5, top: 25, right: 195, bottom: 35 }),
+    (10, Window { left: 0, top: 20, right: 199, bottom: 40 }),
+  ] {
+    tool = caught_up(along_faint_edge(width))
+    expect tool.outline() == List.filled_by(181, i => at(10 + i, 30)) and tool.window() == window
+  }
+
+  expect caught_up(along_faint_edge(11)).outline().map(pixel => pixel.y).max() == 41
+  expect caught_up(along_faint_edge(none)).outline().map(pixel => pixel.y).max() == 41
+  expect caught_up(along_faint_edge(none)).trail().is_empty()
+}
+
+fn on_flat_ground() -> Lasso {
+  var tool = Lasso.new(draw(100, 100, (_, _) => 80), Options { auto_anchors: none, width: 2 })
+  tool.click(at(10, 10))
+  tool
+}
+
+test "the route goes around with the hand, until a straight move cuts the trail short" {
+  var tool = on_flat_ground()
+  for point in [at(10, 80), at(60, 80), at(60, 10)] { tool.move_to(point) }
+  tool.catch_up()
+  expect tool.trail().size == 191 and tool.outline().size == 181
+  expect tool.outline().map(pixel => pixel.y).max() == 78
+
+  tool.move_to(at(60, 10), :straight)
+  tool.move_to(at(60, 10))
+  tool.catch_up()
+  expect tool.trail() == List.filled_by(51, i => at(10 + i, 10)) and tool.outline() == tool.trail()
+}
+
+test "a close keeps to the band, and backing up makes the trail straight" {
+  var tool = on_flat_ground()
+  tool.click(at(10, 80))
+  for point in [at(60, 80), at(60, 10)] { tool.move_to(point) }
+  tool.close()
+  tool.catch_up()
+  mask = tool.mask() else panic("it's closed")
+  expect tool.outline().map(pixel => pixel.x).max() == 58 and tool.trail().is_empty()
+  expect pixels_of(Window { left: 10, top: 13, right: 57, bottom: 77 })
+    .all(pixel => mask.has(pixel))
+
+  // The trail is that as soon as the anchor has gone, and doesn't wait for the new route.
+  tool.back_up()
+  if each(true, false) { tool.catch_up() } else { tool.work(1) }
+  expect tool.trail().size == 71 and tool.trail() == straight_line(at(10, 80), at(60, 10))
+}
+
+test "a click that adds no anchor still starts the trail afresh" {
+  var tool = on_flat_ground()
+  tool.move_to(at(40, 10))
+  tool.click(at(10, 10))
+  tool.catch_up()
+  expect tool.anchors().size == 1 and tool.trail() == [at(10, 10)]
+  expect tool.window() == Window { left: 8, top: 8, right: 42, bottom: 12 }
+}
+
+fn across_flat_ground() -> Lasso {
+  var tool = Lasso.new(draw(200, 41, (_, _) => 80), Options { width: 3 })
+  tool.click(at(5, 20))
+  for x in 6..=100 { tool.move_to(at(x, 20)) }
+  caught_up(tool)
+}
+
+test "an automatic anchor drops the part of the trail that it has left behind" {
+  tool = across_flat_ground()
+  expect tool.anchors().last_items(2) == [at(59, 20), at(72, 20)]
+  expect tool.trail() == straight_line(at(69, 20), at(100, 20))
+}
