@@ -18,7 +18,7 @@ import ./src/outline { Outline, Route, Scope }
 import ./src/picture
 import ./src/router { Router, scope_for, task_for }
 import ./src/steadiness { Steadiness }
-import ./src/trail { Trail, extended, trimmed }
+import ./src/trail { Trail, extended, led_in, trimmed }
 import ./src/watch { Watch, nothing_steady_is_left, rested_at, resting_makes_nothing_steady }
 
 pub type Point = geometry.Point
@@ -70,7 +70,7 @@ fn AutoAnchors.at_size(self, anchored_size: Size) -> AutoAnchors {
 pub type Mode = cling | straight
 
 data Aim { point: Point, mode: Mode }
-type Event = move(Aim) | click(Aim) | close(Mode) | back_up(pointer: Point)
+type Event = move(Aim) | click(Aim) | close(Mode) | back_up(pointer: Point) | set_width(Distance?)
 
 pub type Lasso {
   router: Router,
@@ -84,15 +84,20 @@ pub type Lasso {
 
   // Where the newest event left the pointer, whether or not that has been handled.
   pointer: Aim = Aim { point: Point { x: 0, y: 0 }, mode: :cling },
+
+  // The newest width, whether or not that has been handled.
+  width: Distance?,
 }
   claim @traced.bounds == @router.picture.bounds and @traced.bounds.has(@pointer.point)
   claim every event in @events {
     match event {
       :move(aim) | :click(aim) => @traced.bounds.has(aim.point)
       :back_up(pointer) => @traced.bounds.has(pointer)
-      :close(_) => true
+      :close(_) | :set_width(_) => true
     }
   }
+
+  claim @width == width_after(@hand.width, @events.items())
 
   claim @hand.mapper.bounds == @traced.bounds
   claim @hand.anchor
@@ -106,7 +111,7 @@ pub type Lasso {
   claim match @events.last() {
     some(:move(aim)) | some(:click(aim)) => aim == @pointer
     some(:close(_)) => true
-    some(:back_up(_)) => false
+    some(:back_up(_)) | some(:set_width(_)) => false
     none => has_arrived(@traced, @hand, @router, @pointer)
   }
 
@@ -129,6 +134,7 @@ pub fn Lasso.new(picture: Picture, options: Options = Options {}) -> Lasso {
     auto_anchors: options.auto_anchors,
     traced: Outline.new(picture.bounds),
     hand: Trail.new(picture.bounds, options.width),
+    width: options.width,
   }
 }
 
@@ -169,6 +175,24 @@ pub fn Lasso.back_up(edit self) {
 
   @runs.push_back(@last_run())
   @events.push_back(:back_up(@pointer.point))
+  @events.push_back(:move(@pointer))
+}
+
+// Sets how near to the pointer's trail a route has to stay, or with none lets it use the window.
+// The route to the pointer is then found again, unless that's the width already.
+pub fn Lasso.set_width(edit self, width: Distance?) {
+  spec before = (old self).outcome()
+  claim @pointer == old @pointer and @outcome().width == width
+  claim @outcome()
+    == if width == before.width {
+      before
+    } else {
+      @rules().after(@rules().after(before, :set_width(width)), :move(@pointer))
+    }
+
+  if width == @width { return }
+  @width = width
+  @events.push_back(:set_width(width))
   @events.push_back(:move(@pointer))
 }
 
@@ -321,7 +345,7 @@ fn Lasso.handle(edit self, event: Event, edit budget: Steps) -> Bool {
     match event {
       :move(aim) | :click(aim) => has_arrived(@traced, @hand, @router, aim)
       :close(_) => @traced.is_closed or @traced.anchored.is_empty()
-      :back_up(_) => true
+      :back_up(_) | :set_width(_) => true
     }
   } else {
     event is not :back_up(_)
@@ -336,6 +360,14 @@ fn Lasso.handle(edit self, event: Event, edit budget: Steps) -> Bool {
       budget -= 1
       @traced.back_up()
       @hand.restart(@traced.anchored.last(), pointer)
+    }
+    :set_width(width) => {
+      @hand.tidy(edit budget)
+      if budget == 0 { return false }
+      budget -= 1
+      anchor = if @traced.is_closed { none } else { @traced.anchored.last() }
+      @hand.set_width(width, anchor, @traced.live.points.last() else @pointer.point, edit budget)
+      return true
     }
     :click(aim) if @traced.anchored.is_empty() => {
       budget -= 1

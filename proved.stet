@@ -1,14 +1,20 @@
 // Claims about several calls of a lasso. Each function makes the calls that a user would, and is
 // proved for all of its arguments. Nothing runs them.
 
-import ./lasso { Lasso, Mode, Options, Picture, Point, Steps }
+import ./lasso { Distance, Lasso, Mode, Options, Picture, Point, Steps }
 import ./src/geometry { Window, is_on_border, joins }
 import ./src/outline { Scope }
 import ./src/router { has_margin, scope_for, task_for }
 import ./src/task { route_is_cheapest, window_has_routes }
 
 // With `nothing`, there can be any number of frames between two events.
-pub type Input = move(Point, Mode) | click(Point, Mode) | close(Mode) | back_up | nothing
+pub type Input =
+  | move(Point, Mode)
+  | click(Point, Mode)
+  | close(Mode)
+  | back_up
+  | set_width(Distance?)
+  | nothing
 
 // A frame on two machines. A budget may be 0, so there can be any number of events between frames.
 pub data Frame { input: Input, budget_of_a: Steps, budget_of_b: Steps }
@@ -123,6 +129,7 @@ fn send(edit tool: Lasso, input: Input) {
     :click(point, mode) => tool.click(point, mode)
     :close(mode) => tool.close(mode)
     :back_up => tool.back_up()
+    :set_width(width) => tool.set_width(width)
     :nothing => {}
   }
 }

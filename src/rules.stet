@@ -86,6 +86,7 @@ spec fn Rules.after(self, state: State, event: Event) -> State {
   unwatched = State { ..state, watch: Watch {} }
   match event {
     :back_up(pointer) => state.backed_up().with_straight_trail(pointer)
+    :set_width(width) => state.with_width(width)
     :click(aim) if state.anchored.is_empty() => {
       State {
         anchored: [aim.point],
@@ -184,6 +185,23 @@ spec fn State.with_straight_trail(self, pointer: Point) -> State {
   } else {
     State { ..self, trail: [] }
   }
+}
+
+// The move that follows this aims the route again.
+spec fn State.with_width(self, width: Distance?) -> State {
+  anchor = @anchored.last() else return State { ..self, width, trail: [] }
+  if width is none or @is_closed { return State { ..self, width, trail: [] } }
+  if @width is not none {
+    return State { ..self, width, trail: led_in(@trail, anchor) }
+  }
+
+  State { ..self, width }.with_straight_trail(@live.last() else anchor)
+}
+
+// The width that these events leave in force.
+spec fn width_after(width: Distance?, events: [Event]) -> Distance? {
+  first = events.first() else return width
+  width_after(if first is :set_width(next) { next } else { width }, events[1..])
 }
 
 internal spec fn State.band(self) -> Band? { Band { trail: @trail, width: try @width } }

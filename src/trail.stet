@@ -57,6 +57,12 @@ pub spec fn trimmed(trail: [Point], anchor: Point, width: Int) -> [Point] {
   trail[trail.find_where(pixel => distance(pixel, anchor) <= width) else 0..]
 }
 
+// A trail with the straight segment from an anchor to its first pixel put in front.
+pub spec fn led_in(trail: [Point], anchor: Point) -> [Point] {
+  first = trail.first() else return []
+  straight_line(anchor, first) + trail[1..]
+}
+
 pub fn Trail.points(self) -> List<Point> {
   claim result == @items()
   claim is_chain(result) and stays_in(result, @mapper.bounds)
@@ -128,6 +134,38 @@ pub fn Trail.trim(edit self, anchor: Point) {
     == if @width is some(width) { trimmed((old self).items(), anchor, width) } else { [] }
 
   if @anchor is not none { @anchor = anchor }
+}
+
+// From one width to another, the trail is kept, and is led in from the anchor so that the band
+// still reaches that. Otherwise it starts again, from anchor to pointer.
+pub fn Trail.set_width(
+  edit self,
+  width: Width?,
+  anchor: Point?,
+  pointer: Point,
+  edit budget: Steps,
+) {
+  proved require @is_tidy() and (@width is none or @anchor == anchor)
+  proved require @mapper.bounds.has(anchor else pointer) and @mapper.bounds.has(pointer)
+  claim @width == width and @anchor == if width is none { none } else { anchor }
+  claim @mapper.bounds == old @mapper.bounds and identical(@mapper.stencil, old @mapper.stencil)
+  claim budget <= old budget
+  claim @items() == match @anchor {
+    some(from) if old @width is none => straight_line(from, pointer)
+    some(from) => led_in((old self).items(), from)
+    none => []
+  }
+
+  if width is not none and @anchor is some(from) {
+    line = draw(from, @drawn.at(0), edit budget)
+    @drawn.prepend(line[..line.size - 1])
+    @width = width
+    @mapper.start_over()
+  } else {
+    @restart(none, pointer)
+    @width = width
+    @restart(anchor, pointer)
+  }
 }
 
 // Draws the trail if it's a straight segment, or drops what the anchor has left behind. That's done

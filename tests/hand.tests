@@ -6,7 +6,13 @@ import random
 import ../src/helpers { Sample, at }
 
 pub type Small = Int where 1 <= it <= 3
-pub type Action = move(Point, Mode) | click(Point, Mode) | close(Mode) | back_up
+
+pub type Action =
+  | move(Point, Mode)
+  | click(Point, Mode)
+  | close(Mode)
+  | back_up
+  | set_width(Distance?)
 
 pub data Session { sample: Sample, margin: Small, steady_for: Small, min_stretch: Small, seed: u32 }
 
@@ -37,6 +43,20 @@ pub fn Session.actions(self) -> List<Action> {
   })
 }
 
+// The same actions, with changes of width among them. Some of those come in a row, and some set the
+// width that's in force.
+pub fn with_widths(actions: [Action], widths: [Distance?], seed: Int) -> List<Action> {
+  var rng = random.new(seed + 1), mixed = List<Action>()
+  for action in actions {
+    while rng.below(6) == 0 { mixed.push(:set_width(widths[rng.below(widths.size)])) }
+    mixed.push(action)
+  }
+
+  mixed
+}
+
+pub const small_widths: List<Distance?> = [none, 1, 1, 2, 3, Int.max_value()]
+
 // A hand that goes once around a picture of 300 by 200, in long runs of moves.
 pub fn long_walk(seed: Int) -> List<Action> {
   var rng = random.new(seed)
@@ -64,6 +84,7 @@ pub fn send(edit tool: Lasso, action: Action) {
     :click(point, mode) => tool.click(point, mode)
     :close(mode) => tool.close(mode)
     :back_up => tool.back_up()
+    :set_width(width) => tool.set_width(width)
   }
 }
 

@@ -1,12 +1,14 @@
 // Compares the lasso with a plain one, which has no queue, no budget and no search to reuse. It
 // keeps every outline that it has seen, and works out from those what's steady.
 
-import lasso { AutoAnchors, Lasso, Mode, Options, Picture, Point, Steps, Window }
+import lasso { AutoAnchors, Distance, Lasso, Mode, Options, Picture, Point, Steps, Window }
 import random
 import ../src/geometry { straight_line }
 import ../src/helpers { Sample, Texture, at, plain_band, plain_box, priced_for, stencil_of }
 import ../src/search { Search }
-import ./hand { Action, Session, distance, long_walk, plain_window, send, starts_with }
+import ./hand {
+  Action, Session, distance, long_walk, plain_window, send, small_widths, starts_with, with_widths,
+}
 
 type PlainLasso {
   picture: Picture,
@@ -30,7 +32,7 @@ fn PlainLasso.apply(edit self, action: Action) {
     @mode = mode
   }
 
-  if action is not :move(_, :cling) { @seen.clear() }
+  if action is not :move(_, :cling) | :set_width(_) { @seen.clear() }
   is_tracing = not @outline.is_empty() and not @is_closed
   match action {
     :move(_, _) => if is_tracing { @follow_pointer() }
@@ -58,7 +60,24 @@ fn PlainLasso.apply(edit self, action: Action) {
       @trail = if @outline.last() is some(anchor) { straight_line(anchor, @pointer) } else { [] }
       if not @outline.is_empty() { @follow_pointer() }
     }
+    :set_width(width) => if width != @options.width {
+      had_width = replace(edit @options.width, width) is not none
+      if is_tracing { @aim_again(had_width) }
+    }
   }
+}
+
+fn PlainLasso.aim_again(edit self, had_width: Bool) {
+  anchor = @outline[@anchored_size() - 1]
+  @trail = if had_width {
+    straight_line(anchor, @trail[0]) + @trail[1..]
+  } else {
+    straight_line(anchor, @pointer)
+  }
+
+  // This forgets the window's size, and not where routes have been aimed while it lasted.
+  if @window is not none { @window = plain_box(Set.of([anchor])) }
+  @follow_pointer()
 }
 
 fn PlainLasso.anchored_size(self) -> Int { (@anchor_positions.last() else -1) + 1 }
@@ -187,6 +206,25 @@ test "with a width, it does the same however far behind it is" (session: Session
   roomy = Session { ..session, sample: Sample { ..session.sample, width: 12 } }
   (picture, options) = (roomy.sample.picture(), roomy.options(width: each(1, 2, Int.max_value())))
   expect_same_at_any_speed(picture, options, roomy.actions(), session.seed)
+}
+
+test "it does the same however the width is changed" (session: Session) {
+  roomy = Session { ..session, sample: Sample { ..session.sample, width: 12 } }
+  actions = with_widths(roomy.actions(), small_widths, session.seed)
+  expect_same_at_any_speed(roomy.sample.picture(), roomy.options(width: 1), actions, session.seed)
+}
+
+test "it does the same on a larger picture, with widths that a person would use" {
+  set_time_limit(120s)
+  texture = each(Texture.all)
+  widths: List<Distance?> = [none, 2, 4, 10, 25]
+  actions = with_widths(long_walk(seed: Int(texture)), widths, seed: Int(texture))
+  expect_same_at_any_speed(
+    texture.picture(300, 200, seed: 1),
+    Options { width: 6 },
+    actions,
+    seed: 2,
+  )
 }
 
 test "on a larger picture with the default options, it does the same on any budget" {

@@ -1,6 +1,6 @@
 // Traces all the way around objects, and checks that the mask is the object.
 
-import lasso { AutoAnchors, Lasso, Mode, Options, Picture, Point, Window }
+import lasso { AutoAnchors, Distance, Lasso, Mode, Options, Picture, Point, Window }
 import ../src/geometry { neighbors, straight_line }
 import ../src/helpers { at, draw, pixels_of }
 import ./hand { distance }
@@ -106,6 +106,19 @@ test "the border is an edge from when it's pointed at, for as long as the window
   }
 
   expect outline_to(edit tool, at(1, 249)) == around
+}
+
+test "a border that's an edge stays one when the width changes" {
+  var tool = Lasso.new(bar_picture(), clicks_only)
+  tool.click(at(0, 50))
+  tool.move_to(at(0, 249))
+  along = outline_to(edit tool, at(1, 249))
+  widths: List<Distance?> = [60, 3, none]
+  for width in widths {
+    tool.set_width(width)
+    tool.catch_up()
+    expect tool.outline() == along
+  }
 }
 
 test "pointing at the border doesn't affect a lasso that shares the picture" {

@@ -35,6 +35,32 @@ test "a stronger edge only takes the route if it's within the width" {
   expect caught_up(along_faint_edge(none)).trail().is_empty()
 }
 
+test "each new width gives the route and the window that it would have had from the start" {
+  var tool = caught_up(along_faint_edge(11)), slow = along_faint_edge(11)
+  widths: List<Distance?> = [5, none, 10]
+  for width in widths {
+    tool.set_width(width)
+    tool.catch_up()
+    direct = caught_up(along_faint_edge(width))
+    expect tool.outline() == direct.outline() and tool.window() == direct.window()
+    slow.set_width(width)
+  }
+
+  while not slow.is_caught_up() { slow.work(1) }
+  expect slow.outline() == tool.outline() and slow.window() == tool.window()
+  expect slow.trail() == tool.trail()
+}
+
+test "setting the width that will be in force does nothing" {
+  var tool = caught_up(along_faint_edge(5))
+  tool.set_width(5)
+  expect tool.is_caught_up()
+
+  tool.set_width(11)
+  tool.set_width(5)
+  expect caught_up(tool).window() == caught_up(along_faint_edge(5)).window()
+}
+
 fn on_flat_ground() -> Lasso {
   var tool = Lasso.new(draw(100, 100, (_, _) => 80), Options { auto_anchors: none, width: 2 })
   tool.click(at(10, 10))
@@ -91,4 +117,18 @@ test "an automatic anchor drops the part of the trail that it has left behind" {
   tool = across_flat_ground()
   expect tool.anchors().last_items(2) == [at(59, 20), at(72, 20)]
   expect tool.trail() == straight_line(at(69, 20), at(100, 20))
+}
+
+test "a new width leads the trail in from the last anchor, and backing up doesn't undo it" {
+  var tool = across_flat_ground()
+  tool.set_width(1)
+  tool.catch_up()
+  expect tool.trail().size == 35
+  expect tool.trail()
+    == [at(72, 20), at(71, 20), at(70, 20)] + straight_line(at(69, 20), at(100, 20))
+
+  tool.back_up()
+  tool.catch_up()
+  expect tool.trail() == straight_line(at(59, 20), at(100, 20))
+  expect tool.window() == Window { left: 58, top: 19, right: 101, bottom: 21 }
 }
