@@ -86,4 +86,43 @@ fn main() {
   tool = Lasso.new(Picture.new(2, 1, [0, 255]), Options { margin: 1 })
   for i in 0..50_000 { tool.click(Point { x: i % 2, y: 0 }) }
   check("starting searches", frame_times(tool), usual)
+
+  check_bands(picture, usual)
+}
+
+fn check_bands(picture: Picture, usual: Duration) {
+  var tool = Lasso.new(picture, Options { width: 10 })
+  tool.click(center)
+  for i in 1..=400 {
+    tool.move_to(Point { x: center.x - 7 * i, y: center.y - 5 * i })
+  }
+
+  check("tracing with a width", frame_times(tool), usual)
+
+  tool.catch_up()
+  tool.set_width(1_000_000)
+  tool.move_to(Point { x: 5998, y: 3998 })
+  check("a band of the whole picture", frame_times(tool), usual)
+
+  // Going down, each pixel of the trail marks new rows. Coming back across, it checks a long
+  // column.
+  tool = Lasso.new(picture, Options { width: 1000, auto_anchors: none })
+  tool.click(Point { x: 2000, y: 1 })
+  for (x, y) in [(2000, 3998), (2000, 2000), (3000, 2000), (2000, 2000), (2001, 2000)] {
+    tool.move_to(Point { x, y })
+  }
+
+  check("going back over a wide band", frame_times(tool), usual)
+
+  // This leaves a trail of 6 million pixels, which a new width then has to go through again.
+  tool = Lasso.new(Picture.new(6000, 3, List.filled(6000 * 3, u8(0))), Options {
+    width: 2,
+    auto_anchors: none,
+  })
+
+  tool.click(Point { x: 1, y: 1 })
+  for i in 1..=1000 { tool.move_to(Point { x: 1 + i % 2 * 5997, y: 1 }) }
+  tool.set_width(1)
+  tool.click(center)
+  check("a very long trail", frame_times(tool), usual)
 }

@@ -1,7 +1,7 @@
 // Runs the package on a 24-megapixel picture, checks its answers and prints how long it took.
 
 import error
-import lasso { Lasso, Picture, Point }
+import lasso { Lasso, Options, Picture, Point }
 import math { tau }
 import random
 
@@ -43,8 +43,8 @@ fn around_disc(angle: F64, reach: Int) -> Point {
 
 // The hand goes about 10 pixels a frame, and strays up to 8 from the edge. A second lasso follows
 // it on a budget that's far too small.
-fn trace_disc(picture: Picture) {
-  var tool = Lasso.new(picture), slow = Lasso.new(picture), frames = Frames {}, rng = random.new(2)
+fn trace_disc(picture: Picture, title: Str, options: Options) {
+  var tool = Lasso.new(picture, options), slow = copy tool, frames = Frames {}, rng = random.new(2)
   tool.click(around_disc(0.0, radius))
   slow.click(around_disc(0.0, radius))
   for i in 1..1100 {
@@ -56,11 +56,12 @@ fn trace_disc(picture: Picture) {
     slow.work(100)
   }
 
-  frames.print("tracing a disc")
+  frames.print(title)
   check(not slow.is_caught_up(), "the slow lasso never fell behind")
   while not slow.is_caught_up() { slow.work(7) }
   check(slow.outline() == tool.outline(), "the budget changed the outline")
   check(slow.anchors() == tool.anchors(), "the budget changed the anchors")
+  check(slow.trail() == tool.trail(), "the budget changed the trail")
 
   tool.close()
   tool.catch_up()
@@ -105,6 +106,27 @@ fn jump_along_border(picture: Picture) {
   frames.print("jumping along the border")
 }
 
+// There's no edge to follow here. The second band is the largest that there can be.
+fn cross_noise() {
+  var rng = random.new(3)
+  picture = Picture.new(width, height, List.filled_by(width * height, _ => u8(100 + rng.below(16))))
+  var tool = Lasso.new(picture, Options { width: 10 }), frames = Frames {}
+  tool.click(Point { x: 3000, y: 2000 })
+  for i in 1..=400 {
+    tool.move_to(Point { x: 3000 - 7 * i, y: 2000 - 5 * i })
+    frames.run(edit tool)
+    check(tool.is_caught_up(), "the lasso fell behind the hand")
+  }
+
+  frames.print("crossing noise with a width")
+  frames = Frames {}
+  tool.set_width(1_000_000)
+  tool.move_to(Point { x: width - 2, y: height - 2 })
+  while not tool.is_caught_up() { frames.run(edit tool) }
+  check(tool.window() == picture.bounds, "the band isn't the whole picture")
+  frames.print("jumping with a huge width")
+}
+
 fn main() {
   var rng = random.new(1)
   brightness = List.filled_by(width * height, i => {
@@ -114,7 +136,9 @@ fn main() {
   start = Clock.monotonic()
   picture = Picture.new(width, height, brightness)
   Console.print("finding the edges: {Clock.monotonic() - start}")
-  trace_disc(picture)
+  trace_disc(picture, "tracing a disc", Options {})
+  trace_disc(picture, "tracing it with a width", Options { width: 10 })
   jump_between_corners(picture)
   jump_along_border(picture)
+  cross_noise()
 }

@@ -1,8 +1,12 @@
 // Checks that a width keeps the route near the hand.
 
 import lasso { Distance, Lasso, Options, Picture, Point, Window }
+import random
 import ../src/geometry { straight_line }
-import ../src/helpers { at, draw, pixels_of }
+import ../src/helpers {
+  at, draw, pixels_of, plain_band, plain_box, plain_cost, plain_least_costs, priced_for,
+}
+import ./hand { Action, Session, send, small_widths, with_widths }
 
 // A faint edge at y = 30, and a glaring one at y = 42.
 fn two_edges() -> Picture {
@@ -131,4 +135,119 @@ test "a new width leads the trail in from the last anchor, and backing up doesn'
   tool.catch_up()
   expect tool.trail() == straight_line(at(59, 20), at(100, 20))
   expect tool.window() == Window { left: 58, top: 19, right: 101, bottom: 21 }
+}
+
+fn actions_of(session: Session) -> List<Action> {
+  with_widths(session.actions(), small_widths, session.seed)
+}
+
+test "a route that clings is the cheapest that stays in the band" (session: Session) {
+  picture = session.sample.picture()
+  var width: Distance? = 1, aims = List<Point>()
+  var tool = Lasso.new(picture, session.options(width))
+  for action in actions_of(session) {
+    (before, trail_before, anchors) = (copy tool.anchored(), tool.trail(), tool.anchors())
+    send(edit tool, action)
+    tool.catch_up()
+    if action is :set_width(next) { width = next }
+
+    if action is :click(_, :cling) | :close(:cling)
+        and width is some(reach)
+        and trail_before.last() is some(pointer) {
+      stretch = tool.anchored()[before.size - 1..]
+      end = stretch[stretch.size - 1]
+      band = plain_band(picture.bounds, trail_before + straight_line(pointer, end), reach)
+      expect_cheapest(priced_for(picture, aims + [end]), stretch, band)
+    }
+
+    // aims has where each live route has gone since the window was opened.
+    if tool.anchors() != anchors or tool.window() is none { aims.clear() }
+    if tool.window() is none { continue }
+    aims.extend(tool.outline().last_items(1))
+    if action is :click(_, _) { continue }
+    band = plain_band(picture.bounds, tool.trail(), width else continue)
+    expect_cheapest(priced_for(picture, aims), tool.outline()[tool.anchored().size - 1..], band)
+    if tool.trail().size > 1 { expect tool.window() == plain_box(band) }
+  }
+}
+
+fn expect_cheapest(picture: Picture, route: [Point], band: Set<Point>) {
+  expect route.all(pixel => band.has(pixel))
+  least = plain_least_costs(picture, picture.bounds, route[0], band)
+  expect plain_cost(picture, route) == least.get(route[route.size - 1])
+}
+
+test "changing the width never changes what's anchored" (session: Session) {
+  var tool = session.lasso()
+  for action in actions_of(session) {
+    (anchors, anchored) = (tool.anchors(), copy tool.anchored())
+    send(edit tool, action)
+    tool.catch_up()
+    if action is :set_width(_) {
+      expect tool.anchors() == anchors and tool.anchored() == anchored
+    }
+  }
+}
+
+test "however far behind the lasso is, its trail is the one after some event" (session: Session) {
+  var quick = Lasso.new(session.sample.picture(), session.options(width: 1))
+  var slow = copy quick, trails: List<List<Point>> = [[]], rng = random.new(session.seed)
+  for action in actions_of(session) {
+    send(edit quick, action)
+    quick.catch_up()
+    trails.push(quick.trail())
+    send(edit slow, action)
+  }
+
+  while not slow.is_caught_up() {
+    slow.work(1 + rng.below(10))
+    trails.remove_range(0, trails.find(slow.trail()) else panic("no event left that trail"))
+  }
+
+  expect slow.trail() == quick.trail() and slow.outline() == quick.outline()
+}
+
+test "the search isn't started again for the same band, however that came about" {
+  var tool = Lasso.new(two_edges(), Options { auto_anchors: none, width: 200 })
+  tool.click(at(10, 5))
+  tool.move_to(at(190, 5))
+  first = tool.work(1_000_000)
+
+  (first_action, second_action) = each<(Action, Action)>(
+    (:set_width(1_000_000), :move(at(189, 5), :cling)),
+    (:move(at(150, 5), :straight), :move(at(150, 6), :cling)),
+    (:click(at(10, 5), :straight), :move(at(190, 5), :cling)),
+  )
+
+  send(edit tool, first_action)
+  send(edit tool, second_action)
+
+  // That pays for making the band again, to see that it's the same, and for reading the routes out.
+  expect first > 12_000 and tool.work(1_000_000) < 2500
+}
+
+test "going back over the trail only takes a few steps for each pixel" {
+  var tool = caught_up(along_faint_edge(10))
+  for x in [189, 190, 188, 190] {
+    tool.move_to(at(x, 30))
+    expect tool.work(1_000_000) <= tool.outline().size + 10
+  }
+}
+
+test "with a width, backing up with a resting hand still takes one search" {
+  var tool = across_flat_ground()
+  presses = tool.anchors().size - 1
+  for i in 0..presses {
+    tool.back_up()
+    if i < presses - 1 { tool.move_to(at(100, 20 + i % 2)) }
+  }
+
+  var direct = Lasso.new(draw(200, 41, (_, _) => 80), Options { width: 3 })
+  direct.click(at(5, 20))
+  direct.catch_up()
+  direct.move_to(at(100, 21))
+
+  // The click's trail of one pixel took a step to draw, which a back_up's doesn't.
+  expect tool.work(1_000_000) == presses + direct.work(1_000_000) - 1
+  expect tool.outline() == direct.outline()
 }
