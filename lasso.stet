@@ -19,7 +19,10 @@ import ./src/picture
 import ./src/router { Router, scope_for, task_for }
 import ./src/steadiness { Steadiness }
 import ./src/trail { Trail, extended, led_in, trimmed }
-import ./src/watch { Watch, nothing_steady_is_left, rested_at, resting_makes_nothing_steady }
+import ./src/watch {
+  Watch, nothing_steady_is_left, rested_at, resting_makes_nothing_steady,
+  same_pointer_steadies_nothing,
+}
 
 pub type Point = geometry.Point
 pub type Window = geometry.Window
@@ -102,11 +105,12 @@ pub type Lasso {
   claim @hand.mapper.bounds == @traced.bounds
   claim @hand.anchor
     == if @hand.width is none or @traced.is_closed { none } else { @traced.anchored.last() }
-  claim @router.stencil() is none or identical(@router.stencil(), @hand.mapper.stencil)
+  claim @router.keeps_to(@hand.mapper.stencil)
 
   claim are_waiting(@runs.items(), @events.items(), @events_done)
   claim if @traced.live.scope is some(scope) {
-    scope.is_band or @router.is_best(@traced.live.points, scope)
+    @traced.bounds.covers(scope.window)
+      and (scope.is_band or @router.is_best(@traced.live.points, scope))
   }
   claim match @events.last() {
     some(:move(aim)) | some(:click(aim)) => aim == @pointer
@@ -119,6 +123,9 @@ pub type Lasso {
   claim every pub method { @traced.keeps(old @traced, (old self).lasting_anchors()) }
   claim every pub method except [back_up] { @lasting_anchors() >= (old self).lasting_anchors() }
   claim every pub method { identical(@rules(), (old self).rules()) }
+  claim every pub method {
+    if (old self).is_at_rest() { @is_at_rest() }
+  }
 
 pub fn Lasso.new(picture: Picture, options: Options = Options {}) -> Lasso {
   claim identical(result.rules(), Rules {
@@ -127,7 +134,9 @@ pub fn Lasso.new(picture: Picture, options: Options = Options {}) -> Lasso {
     auto_anchors: options.auto_anchors,
   })
 
-  claim result.outcome() == State { width: options.width } and result.is_caught_up()
+  claim result.outcome() == State { width: options.width }
+    and result.is_caught_up()
+    and result.is_at_rest()
 
   Lasso {
     router: Router.new(picture, options.margin),
@@ -190,6 +199,14 @@ pub fn Lasso.set_width(edit self, width: Distance?) {
       @rules().after(@rules().after(before, :set_width(width)), :move(@pointer))
     }
 
+  claim if (old self).is_at_rest() {
+    @outcome().anchored == before.anchored
+      and @outcome().ends == before.ends
+      and @outcome().is_closed == before.is_closed
+  }
+
+  proof only_set_width_changes_it(@rules(), @state(), @events.items())
+  proof if (old self).is_at_rest() { width_anchors_nothing(@rules(), before, width, @pointer) }
   if width == @width { return }
   @width = width
   @events.push_back(:set_width(width))
@@ -305,6 +322,11 @@ pub fn Lasso.trail(self) -> List<Point> {
   claim result.is_empty()
     == (@state().width is none or @state().is_closed or @anchored().is_empty())
   claim if @is_caught_up() and result.size > 0 { result.last() == @pointer.point }
+  claim if result.first() is some(first)
+      and @anchored().last() is some(anchor)
+      and @state().width is some(width) {
+    distance(first, anchor) <= width
+  }
 
   @hand.points()
 }
@@ -416,7 +438,7 @@ fn Lasso.route_to(edit self, aim: Aim, edit budget: Steps) -> Bool {
   claim @traced.anchored == old @traced.anchored and @traced.ends == old @traced.ends
   claim @traced.is_closed == old @traced.is_closed
   claim if result { has_arrived(@traced, @hand, @router, aim) }
-  claim if result and aim.mode == :cling { @hand.is_settled() }
+  claim if result and aim.mode == :cling { @can_anchor_anywhere() }
   claim result or @route_work_left(aim.point) < (old self).route_work_left(aim.point)
   claim @state()
     == if result { @rules().aimed((old self).state(), aim) } else { (old self).state() }
@@ -437,12 +459,8 @@ fn Lasso.route_to(edit self, aim: Aim, edit budget: Steps) -> Bool {
       @router.route(anchor, aim.point, @traced.live.scope, edit budget) else return false
     }
     :cling => {
-      if @hand.aim_at(aim.point, edit budget) { @router.forget_search() }
-      if budget == 0 { return false }
-      found = @router.route(anchor, aim.point, @traced.live.scope, edit budget, @hand.stencil())
+      @router.route_in_band(edit @hand, aim.point, @traced.live.scope, edit budget)
         else return false
-      @hand.arrive(aim.point)
-      found
     }
     :straight => {
       points = straight_line(anchor, aim.point)
@@ -459,11 +477,7 @@ fn Lasso.route_to(edit self, aim: Aim, edit budget: Steps) -> Bool {
 // Anchors as much of the live route as has stopped changing, and returns whether there was any.
 fn Lasso.anchor_steady_stretch(edit self) -> Bool {
   proved require not @is_caught_up() and @traced.anchored.size > 0 and not @traced.is_closed
-  proved require @hand.is_settled()
-    and if @state().band() is some(band) {
-      every point in @traced.live.points { band.has(point) }
-    }
-
+  proved require @can_anchor_anywhere()
   spec watched = (old self).rules().watched((old self).state())
   claim match @rules().steady_end(watched) {
     some(end) => result and @state() == watched.auto_anchored_at(end)
@@ -486,12 +500,18 @@ spec fn Lasso.lasting_anchors(self) -> Int {
   @traced.ends.size - @events.items().count(event => event is :back_up(_))
 }
 
+// Whether the trail could be trimmed for an anchor at any pixel of the live route.
+spec fn Lasso.can_anchor_anywhere(self) -> Bool {
+  band = @state().band() else return true
+  @hand.is_settled() and every point in @traced.live.points { band.has(point) }
+}
+
 // Whether the live route, if one is on show, ends at aim and was searched for if it had to be.
 spec fn has_arrived(traced: Outline, hand: Trail, router: Router, aim: Aim) -> Bool {
   live = traced.live
   if traced.is_closed or live.points.is_empty() { return true }
   if live.points.last() != aim.point { return false }
-  if hand.width is not none and hand.items().last() != aim.point { return false }
+  if hand.width is not none and hand.pointer != aim.point { return false }
   if aim.mode == :straight or live.points.size == 1 { return true }
   scope = live.scope else return false
   width = hand.width else return not scope.is_band

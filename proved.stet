@@ -2,9 +2,10 @@
 // proved for all of its arguments. Nothing runs them.
 
 import ./lasso { Distance, Lasso, Mode, Options, Picture, Point, Steps }
-import ./src/geometry { Window, is_on_border, joins }
+import ./src/band { Band }
+import ./src/geometry { Window, distance, is_chain, is_on_border, joins, stays_in, straight_line }
 import ./src/outline { Scope }
-import ./src/router { has_margin, scope_for, task_for }
+import ./src/router { band_route_is_cheapest, has_margin, is_cheapest_in_band, scope_for, task_for }
 import ./src/task { route_is_cheapest, window_has_routes }
 
 // With `nothing`, there can be any number of frames between two events.
@@ -83,8 +84,9 @@ pub fn click_anchors_cheapest(take tool: Lasso, point: Point) -> ProofOnly<Bool>
   tool.catch_up()
 
   spec target = tool.rules().picture.bounds.nearest(point)
-  proof stretch_is_cheapest(before, target)
-  proof_only(adds_cheapest_stretch(before, tool, target))
+  trail = trail_to(before, tool.anchored()[tool.anchored().size - 1])
+  proof stretch_is_cheapest(before, trail, target)
+  proof_only(adds_cheapest_stretch(before, tool, trail, target))
 }
 
 // So does a `close` that clings, to the first anchor.
@@ -96,8 +98,36 @@ pub fn close_anchors_cheapest(take tool: Lasso) -> ProofOnly<Bool> {
   tool.close()
   tool.catch_up()
 
-  proof stretch_is_cheapest(before, before.anchored()[0])
-  proof_only(tool.is_closed() and adds_cheapest_stretch(before, tool, before.anchored()[0]))
+  target = before.anchored()[0]
+  trail = trail_to(before, target)
+  proof stretch_is_cheapest(before, trail, target)
+  proof_only(tool.is_closed() and adds_cheapest_stretch(before, tool, trail, target))
+}
+
+// Changing the width never changes what's anchored, whatever came before and however far behind the
+// lasso is.
+pub fn width_leaves_anchors_alone(
+  picture: Picture,
+  options: Options,
+  frames: [Frame],
+  width: Distance?,
+) -> Bool {
+  claim result
+
+  var tool = Lasso.new(picture, options)
+  for frame in frames {
+    invariant tool.is_at_rest()
+
+    send(edit tool, frame.input)
+    tool.work(frame.budget_of_a)
+  }
+
+  before = caught_up(tool)
+  tool.set_width(width)
+  tool.catch_up()
+  tool.anchored() == before.anchored()
+    and tool.anchors() == before.anchors()
+    and tool.is_closed() == before.is_closed()
 }
 
 // The border never pulls on a hand that keeps off it.
@@ -139,16 +169,29 @@ fn caught_up(take tool: Lasso) -> Lasso {
   tool
 }
 
+// The trail, if there is one, and then the straight segment from its end to target.
+fn trail_to(tool: Lasso, target: Point) -> List<Point> {
+  trail = tool.trail()
+  last = trail.last() else return []
+  trail + straight_line(last, target)[1..]
+}
+
 // Whether after has anchored a route from before's last anchor to target, and that's the cheapest
-// in a window that leaves the margin around both. The border is an edge just if target is on it, or
-// it was one for the live route.
-spec fn adds_cheapest_stretch(before: Lasso, after: Lasso, target: Point) -> Bool {
+// in a window that leaves the margin around both. With a width, it's the cheapest in the band of
+// trail. The border is an edge just if target is on it, or it was
+// one for the live route.
+spec fn adds_cheapest_stretch(before: Lasso, after: Lasso, trail: [Point], target: Point) -> Bool {
   from = before.anchored().last() else return false
   if not before.anchored().is_prefix_of(after.anchored()) { return false }
   stretch = after.anchored()[before.anchored().size - 1..]
   rules = before.rules()
   is_border_an_edge =
     is_on_border(target, rules.picture.bounds) or before.state().scope?.is_border_an_edge == true
+  if before.state().width is some(width) {
+    return joins(stretch, from, target)
+      and is_cheapest_in_band(rules.picture, is_border_an_edge, stretch, Band { trail, width })
+  }
+
   joins(stretch, from, target) and any window: Window {
     task_for(rules.picture, Scope { window, is_border_an_edge }, from, none).picture
         .is_cheapest(stretch, window)
@@ -157,18 +200,33 @@ spec fn adds_cheapest_stretch(before: Lasso, after: Lasso, target: Point) -> Boo
   }
 }
 
-proof fn stretch_is_cheapest(tool: Lasso, target: Point) {
+proof fn stretch_is_cheapest(tool: Lasso, trail: [Point], target: Point) {
   spec rules = tool.rules()
   spec start = tool.anchored()[tool.anchored().size - 1]
 
   require tool.anchored().size > 0, rules.picture.bounds.has(target)
+  require if tool.state().width is some(width) {
+    trail.last() == target
+      and trail.size <= 1 << 50
+      and is_chain(trail)
+      and stays_in(trail, rules.picture.bounds)
+      and distance(trail[0], start) <= width
+  }
 
-  spec scope =
-    scope_for(rules.picture.bounds, rules.margin, start, target, tool.state().scope, none)
-  spec task = task_for(rules.picture, scope, start, none)
+  spec band = if tool.state().width is some(width) { some(Band { trail, width }) } else { none }
+  spec bounds = rules.picture.bounds
+  spec scope = scope_for(bounds, rules.margin, start, target, tool.state().scope, band?.box(bounds))
+  spec task = task_for(rules.picture, scope, start, band)
   spec route = task.route_to(target)
-  claim joins(route, start, target) and task.picture.is_cheapest(route, scope.window)
+  claim joins(route, start, target) and match band {
+    some(near) => is_cheapest_in_band(rules.picture, scope.is_border_an_edge, route, near)
+    none => task.picture.is_cheapest(route, scope.window)
+  }
 
-  window_has_routes(task, target)
-  route_is_cheapest(task, target)
+  if band is some(near) {
+    band_route_is_cheapest(rules.picture, scope, near, start, target)
+  } else {
+    window_has_routes(task, target)
+    route_is_cheapest(task, target)
+  }
 }

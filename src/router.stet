@@ -1,13 +1,14 @@
 // Chooses the window and the tolls for each route, and keeps the search going between calls.
 
-import ./band { Band, Region }
+import ./band { Band, Region, box_has_band }
 import ./budget { Steps, spend, steps_to_start_search }
-import ./geometry { Point, Window, is_on_border, joins, stays_in }
+import ./geometry { Point, Window, distance, is_chain, is_on_border, joins, stays_in }
 import ./outline { Route, Scope }
 import ./picture { Picture, is_cheapest_in }
 import ./search { Search, region_of }
 import ./stencil { Stencil }
-import ./task { Task, window_has_routes }
+import ./task { Task, band_has_route, route_is_cheapest, same_pixels_same_route, window_has_routes }
+import ./trail { Trail, extended, ready_band }
 
 pub type Margin = Int where it >= 1
 
@@ -104,13 +105,12 @@ pub fn Router.route(
     @picture.bounds.covers(band.window()) and band.has(from) and band.has(to)
   }
 
-  proved require stencil is none or @stencil() is none or identical(@stencil(), stencil)
+  proved require stencil is none or @keeps_to(stencil)
   spec wanted =
     scope_for((old self).picture.bounds, (old self).margin, from, to, earlier, stencil?.window())
   spec task = task_for((old self).picture, wanted, from, region_of(wanted.window, stencil).band)
   proved require stencil is none or task.has_route_to(to)
-  claim @has_setup_of(old self)
-  claim identical(@stencil(), stencil)
+  claim @has_setup_of(old self) and @keeps_to(stencil)
   claim budget < old budget and (result is not none or budget == 0)
   claim if result is some(route) {
     joins(route.points, from, to)
@@ -144,12 +144,63 @@ pub fn Router.route(
   Route { points: try search.read_route(to, edit budget), scope }
 }
 
-// Drops the search. This is for when the band has changed, which its box may not show.
-pub fn Router.forget_search(edit self) { @search = none }
+// The same, from the trail's anchor and inside the band that it has once it's extended to `to`. The
+// trail is only extended when the route has been found.
+pub fn Router.route_in_band(
+  edit self,
+  edit trail: Trail,
+  to: Point,
+  earlier: Scope?,
+  edit budget: Steps,
+) -> Route? {
+  proved require trail.anchor is not none and trail.mapper.bounds == @picture.bounds
+  proved require budget > 0 and @picture.bounds.covers(earlier?.window else @picture.bounds)
+  proved require @picture.bounds.has(to) and @keeps_to(trail.mapper.stencil)
+  claim @has_setup_of(old self) and @keeps_to(trail.mapper.stencil)
+  claim trail.width == old trail.width and trail.anchor == old trail.anchor
+  claim trail.mapper.bounds == @picture.bounds
+  claim budget < old budget and (result is not none or budget == 0)
+  claim trail.items()
+    == if result is none { (old trail).items() } else { extended((old trail).items(), to) }
 
-// The stencil that the search keeps to, if there is one.
-pub spec fn Router.stencil(self) -> Stencil? {
-  if @search is some(search) { search.stencil } else { none }
+  spec from = old trail.anchor else to
+  claim if result is some(route) and trail.width is some(width) {
+    band = Band { trail: trail.items(), width }
+    joins(route.points, from, to)
+      and stays_in(route.points, @picture.bounds)
+      and trail.is_settled()
+      and trail.pointer == to
+      and route.scope is some(scope)
+      and @is_best_in(route.points, scope, band)
+      and scope == scope_for(@picture.bounds, @margin, from, to, earlier, band.box(@picture.bounds))
+      and route.points == task_for(@picture, scope, from, band).route_to(to)
+  }
+
+  claim if result is none {
+    (trail.work_left(to), @work_left(from, to, earlier, trail.stencil()?.window()))
+      < (
+        (old trail).work_left(to),
+        (old self).work_left(from, to, earlier, (old trail).stencil()?.window()),
+      )
+  }
+
+  claim @pixels_read() + (if result is some(route) { route.points.size } else { 0 })
+    <= (old self).pixels_read() + old budget - budget
+
+  // A new band may have the same box as the old one, so the search's scope wouldn't show it.
+  if trail.aim_at(to, edit budget) { @search = none }
+  if budget == 0 { return none }
+
+  proof stencil_stands_for_band(self, trail, to, earlier)
+  anchor = trail.anchor else panic("there's a trail")
+  route = try @route(anchor, to, earlier, edit budget, trail.stencil())
+  trail.arrive(to)
+  route
+}
+
+// Whether the search, if it has a stencil, has this one.
+pub spec fn Router.keeps_to(self, stencil: Stencil?) -> Bool {
+  if @search is some(search) { search.stencil is none or identical(search.stencil, stencil) }
 }
 
 pub spec fn task_for(picture: Picture, scope: Scope, start: Point, band: Band?) -> Task {
@@ -201,11 +252,24 @@ pub spec fn Router.is_best(self, route: [Point], scope: Scope) -> Bool {
 
 // The same for a route with a width, which is the cheapest in the band.
 pub spec fn Router.is_best_in(self, route: [Point], scope: Scope, band: Band) -> Bool {
-  start = route.first() else return false
-  task = task_for(@picture, scope, start, band)
-  scope.window == band.box(@picture.bounds)
-    and is_cheapest_in(task.picture, route, task.region)
+  route.size > 0
+    and scope.window == band.box(@picture.bounds)
+    and is_cheapest_in_band(@picture, scope.is_border_an_edge, route, band)
     and if is_on_border(route[route.size - 1], @picture.bounds) { scope.is_border_an_edge }
+}
+
+// Whether route stays in the band, and no other chain of the band's pixels in the picture is
+// cheaper.
+pub spec fn is_cheapest_in_band(
+  picture: Picture,
+  is_border_an_edge: Bool,
+  route: [Point],
+  band: Band,
+) -> Bool {
+  is_cheapest_in(picture.with_border(is_border_an_edge), route, Region {
+    window: picture.bounds,
+    band,
+  })
 }
 
 pub spec fn has_margin(window: Window, point: Point, margin: Int, bounds: Window) -> Bool {
@@ -213,4 +277,57 @@ pub spec fn has_margin(window: Window, point: Point, margin: Int, bounds: Window
     and window.right >= min(point.x + margin, bounds.right)
     and window.top <= max(point.y - margin, bounds.top)
     and window.bottom >= min(point.y + margin, bounds.bottom)
+}
+
+// A search of the trail's stencil finds the cheapest route in its band.
+proof fn stencil_stands_for_band(router: Router, trail: Trail, to: Point, earlier: Scope?) {
+  spec bounds = router.picture.bounds
+
+  require trail.is_ready_for(to), trail.mapper.bounds == bounds, bounds.has(to)
+  require bounds.covers(earlier?.window else bounds)
+
+  spec from = trail.anchor else to
+  spec band = trail.drawn_band()
+  spec scope = scope_for(bounds, router.margin, from, to, earlier, band.box(bounds))
+  spec task = task_for(router.picture, scope, from, band)
+  spec searched =
+    task_for(router.picture, scope, from, region_of(scope.window, trail.stencil()).band)
+  claim trail.stencil() is some(stencil)
+    and stencil.window() == band.box(bounds)
+    and stencil.has(from)
+    and stencil.has(to)
+  claim searched.has_route_to(to) and searched.route_to(to) == task.route_to(to)
+  claim router.is_best_in(task.route_to(to), scope, band)
+
+  ready_band(trail, to)
+  box_has_band(band, bounds)
+  prove band.has(from) and band.has(to)
+  band_route_is_cheapest(router.picture, scope, band, from, to)
+  same_pixels_same_route(task, searched, to)
+}
+
+// The route that's defined in a band's box is the cheapest in all of the band.
+pub proof fn band_route_is_cheapest(
+  picture: Picture,
+  scope: Scope,
+  band: Band,
+  from: Point,
+  to: Point,
+) {
+  require band.trail.last() == to, band.trail.size <= 1 << 50
+  require is_chain(band.trail), stays_in(band.trail, picture.bounds)
+  require picture.bounds.has(from), distance(band.trail[0], from) <= band.width
+  require scope.window == band.box(picture.bounds)
+
+  spec task = task_for(picture, scope, from, band)
+  claim task.has_route_to(to) and joins(task.route_to(to), from, to)
+  claim is_cheapest_in_band(picture, scope.is_border_an_edge, task.route_to(to), band)
+
+  box_has_band(band, picture.bounds)
+  prove band.has(from)
+  band_has_route(task, band, to)
+  route_is_cheapest(task, to)
+  prove every point: Point {
+    task.region.has(point) == Region { window: picture.bounds, band }.has(point)
+  }
 }

@@ -54,6 +54,17 @@ internal spec fn Lasso.has_kept_off_border(self) -> Bool {
     }
 }
 
+// Whether, once the lasso has caught up, it will have anchored all that it can until the pointer
+// moves.
+internal spec fn Lasso.is_at_rest(self) -> Bool { @rules().is_at_rest(@outcome(), @pointer.point) }
+
+spec fn Rules.is_at_rest(self, state: State, pointer: Point) -> Bool {
+  opaque
+  state.watch.seen.is_empty()
+    or @auto_anchors is none
+    or (state.watch.newest().last() == pointer and @steady_end(state) is none)
+}
+
 // What's left before the lasso has caught up: the events, an automatic anchor that the first of
 // them may lay, and the route that it waits for. A part may grow when an earlier one shrinks.
 internal spec fn Lasso.work_left(self) -> (Int, Int, RouteWork) {
@@ -227,6 +238,24 @@ proof fn one_more_event(rules: Rules, state: State, events: [Event], last: Event
   }
 }
 
+proof fn one_more_width(width: Distance?, events: [Event], last: Event) {
+  about width_after(width, events + [last])
+  claim width_after(width, events + [last])
+    == if last is :set_width(next) { next } else { width_after(width, events) }
+
+  if events.first() is some(first) {
+    one_more_width(if first is :set_width(next) { next } else { width }, events[1..], last)
+  }
+}
+
+proof fn only_set_width_changes_it(rules: Rules, state: State, events: [Event]) {
+  claim rules.after_all(state, events).width == width_after(state.width, events)
+
+  if events.first() is some(first) {
+    only_set_width_changes_it(rules, rules.after(state, first), events[1..])
+  }
+}
+
 proof fn stays_closed(rules: Rules, state: State, events: [Event]) {
   require state.is_closed, state.anchored.size > 0, not events.any(event => event is :back_up(_))
 
@@ -255,6 +284,50 @@ proof fn move_resumes(rules: Rules, state: State, aim: Aim, end: Int) {
       rule.counted(rule.steady_for, state.anchored.size),
       end,
       again.live,
+    )
+  }
+}
+
+// A move anchors all that's steady, and a click or a close starts the watch again.
+proof fn comes_to_rest(rules: Rules, state: State, event: Event, pointer: Point) {
+  about rules.is_at_rest(rules.after(state, event), pointer)
+
+  require event is :click(_) | :close(_) or (event is :move(aim) and aim.point == pointer)
+
+  claim rules.is_at_rest(rules.after(state, event), pointer)
+
+  if event is :move(aim)
+      and aim.mode == :cling
+      and state.anchored.size > 0
+      and rules.auto_anchors is some(rule) {
+    watched = rules.watched(rules.aimed(state, aim))
+    if rules.steady_end(watched) is some(end) {
+      again = rules.aimed(watched.auto_anchored_at(end), aim)
+      nothing_steady_is_left(
+        watched.watch,
+        rule.counted(rule.steady_for, state.anchored.size),
+        end,
+        again.live,
+      )
+    }
+  }
+}
+
+// Aiming at the pointer again lays no anchor, whatever the new width does to the route.
+proof fn width_anchors_nothing(rules: Rules, state: State, width: Distance?, aim: Aim) {
+  require rules.is_at_rest(state, aim.point)
+
+  spec resized = rules.after(state, :set_width(width))
+  spec after = rules.after(resized, :move(aim))
+  claim after.anchored == state.anchored
+    and after.ends == state.ends
+    and after.is_closed == state.is_closed
+
+  if aim.mode == :cling and state.anchored.size > 0 and rules.auto_anchors is some(rule) {
+    same_pointer_steadies_nothing(
+      state.watch,
+      rule.counted(rule.steady_for, state.anchored.size),
+      rules.aimed(resized, aim).live,
     )
   }
 }

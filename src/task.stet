@@ -154,6 +154,67 @@ pub proof fn band_has_route(task: Task, band: Band, goal: Point) {
   trail_can_be_followed(task, band, band.trail.size - 1, 255 * 7 * 2 * task.picture.bounds.area())
 }
 
+// A route depends on the region's pixels, and not on the trail or the width that they came from.
+pub proof fn same_pixels_same_route(a: Task, b: Task, goal: Point) {
+  require a.is_like(b)
+  claim a.route_to(goal) == b.route_to(goal) and a.has_route_to(goal) == b.has_route_to(goal)
+
+  prove every point: Point { a.least_cost(point) == b.least_cost(point) } by {
+    same_cost(a, b, point)
+  }
+
+  same_part_of_route(a, b, goal, goal)
+}
+
+pub spec fn Task.is_like(self, other: Task) -> Bool {
+  identical(@picture, other.picture)
+    and @start == other.start
+    and every point: Point { @region.has(point) == other.region.has(point) }
+}
+
+proof fn same_reach(a: Task, b: Task, point: Point, cost: Int) {
+  require a.is_like(b), a.can_reach(point, cost)
+  claim b.can_reach(point, cost)
+  decreases max(cost + 1, 0)
+
+  prove every from: Point {
+    if are_neighbors(from, point) and a.can_reach(from, cost - a.picture.price(from, point)) {
+      b.can_reach(point, cost)
+    }
+  } by {
+    same_reach(a, b, from, cost - a.picture.price(from, point))
+  }
+}
+
+proof fn same_cost(a: Task, b: Task, point: Point) {
+  require a.is_like(b)
+  claim a.least_cost(point) == b.least_cost(point)
+
+  if a.has_route_to(point) { same_reach(a, b, point, a.least_cost(point)) }
+  if b.has_route_to(point) { same_reach(b, a, point, b.least_cost(point)) }
+}
+
+proof fn same_part_of_route(a: Task, b: Task, point: Point, goal: Point) {
+  require a.is_like(b), every pixel: Point { a.least_cost(pixel) == b.least_cost(pixel) }
+  claim a.route_as_far_as(point, goal) == b.route_as_far_as(point, goal)
+  decreases a.least_cost(point)
+
+  if not a.region.has(point) { return }
+  same_choice(a, b, neighbors(point), point, goal)
+  if a.first_choice(neighbors(point), point, goal) is some(before) {
+    same_part_of_route(a, b, before, goal)
+  }
+}
+
+proof fn same_choice(a: Task, b: Task, candidates: [Point], to: Point, goal: Point) {
+  require a.is_like(b), every pixel: Point { a.least_cost(pixel) == b.least_cost(pixel) }
+  claim a.first_choice(candidates, to, goal) == b.first_choice(candidates, to, goal)
+
+  if candidates.size > 0 {
+    same_choice(a, b, candidates[..candidates.size - 1], to, goal)
+  }
+}
+
 proof fn trail_can_be_followed(task: Task, band: Band, position: Int, cost: Int) {
   require task.region.band == band, 0 <= position < band.trail.size
   require is_chain(band.trail), stays_in(band.trail, task.region.window)

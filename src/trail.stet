@@ -13,7 +13,7 @@ import ./track { Track }
 pub type Trail {
   pub readonly width: Width?,
   pub readonly anchor: Point? = none,  // The last anchor, or none if there's no trail.
-  pointer: Point = Point { x: 0, y: 0 },
+  pub readonly pointer: Point = Point { x: 0, y: 0 },
 
   // If this is empty, the trail is the straight segment from the anchor to the pointer. Otherwise
   // it may begin with pixels that the anchor has left behind.
@@ -49,7 +49,8 @@ pub spec fn Trail.items(self) -> [Point] {
 // A trail that has gone on to another pixel, as a straight segment would.
 pub spec fn extended(trail: [Point], to: Point) -> [Point] {
   last = trail.last() else return []
-  trail + straight_line(last, to)[1..]
+  line = straight_line(last, to)
+  trail + line[min(1, line.size)..]
 }
 
 // A trail without the part before its first pixel that's within width of an anchor.
@@ -66,6 +67,10 @@ pub spec fn led_in(trail: [Point], anchor: Point) -> [Point] {
 pub fn Trail.points(self) -> List<Point> {
   claim result == @items()
   claim is_chain(result) and stays_in(result, @mapper.bounds)
+  claim result.last() == if @anchor is none { none } else { some(@pointer) }
+  claim if @anchor is some(anchor) and @width is some(width) {
+    distance(result[0], anchor) <= width
+  }
 
   anchor = @anchor else return []
   if @drawn.size() == 0 { return straight_line(anchor, @pointer) }
@@ -84,6 +89,7 @@ pub fn Trail.restart(edit self, anchor: Point?, pointer: Point) {
   proved require @mapper.bounds.has(anchor else pointer) and @mapper.bounds.has(pointer)
   claim @has_setup_of(old self) and @anchor == if @width is none { none } else { anchor }
   claim @items() == if @anchor is some(from) { straight_line(from, pointer) } else { [] }
+  claim @width is none or @pointer == pointer
 
   if @width is none { return }
   @anchor = anchor
@@ -115,8 +121,9 @@ pub fn Trail.aim_at(edit self, aim: Point, edit budget: Steps) -> Bool {
 // Extends the trail to where it was aimed.
 pub fn Trail.arrive(edit self, aim: Point) {
   proved require @is_ready_for(aim)
-  claim @has_setup_of(old self) and @anchor == old @anchor and @is_settled()
+  claim @has_setup_of(old self) and @anchor == old @anchor and @pointer == aim and @is_settled()
   claim @items() == extended((old self).items(), aim)
+  claim @items() == (old self).drawn_band().trail
 
   @pointer = aim
   @ahead = 0
@@ -267,10 +274,12 @@ pub spec fn Trail.is_tidy(self) -> Bool { @tidying_left() == (0, 0) }
 // Whether just the trail is drawn.
 pub spec fn Trail.is_settled(self) -> Bool { @is_tidy() and (@anchor is none or @ahead == 0) }
 
+// The band that the mapper is working out. With no width, there's no trail and it means nothing.
+pub spec fn Trail.drawn_band(self) -> Band { Band { trail: @drawn.items(), width: @width else 1 } }
+
 // Whether the stencil is the band that the trail will have once it's extended to aim.
 pub spec fn Trail.is_ready_for(self, aim: Point) -> Bool {
-  width = @width else return false
-  band = Band { trail: @drawn.items(), width }
+  band = @drawn_band()
   @anchor is not none
     and @is_tidy()
     and band.trail.last() == aim
@@ -282,15 +291,26 @@ pub spec fn Trail.is_ready_for(self, aim: Point) -> Bool {
 pub spec fn Trail.tidying_left(self) -> (Int, Int) {
   if @anchor is none { return (0, 0) }
   first = @drawn.items().first() else return (1, 0)
-  (0, if @is_near_anchor(first) { 0 } else { @drawn.items().size })
+  is_near = @anchor is some(anchor) and @width is some(width) and distance(first, anchor) <= width
+  (0, if is_near { 0 } else { @drawn.items().size })
 }
 
 // The tidying, the segment to aim and the band's own work.
 pub spec fn Trail.work_left(self, aim: Point) -> (Int, Int, Int, Int, Int) {
   claim result.0 >= 0 and result.1 >= 0 and result.2 >= 0 and result.3 >= 0 and result.4 >= 0
 
-  width = @width else return (0, 0, 0, 0, 0)
   (segments, pixels) = @tidying_left()
-  (unknown, cells) = @mapper.work_left(Band { trail: @drawn.items(), width })
+  (unknown, cells) = @mapper.work_left(@drawn_band())
   (segments, pixels, Int(@drawn.items().last() != aim), unknown, cells)
+}
+
+// What a search needs to know of a band that's ready.
+pub proof fn ready_band(trail: Trail, aim: Point) {
+  require trail.is_ready_for(aim)
+
+  spec band = trail.drawn_band()
+  claim trail.stencil() is some(stencil) and stencil.shows(band, band.box(trail.mapper.bounds))
+  claim band.trail.last() == aim and band.trail.size <= 1 << 50
+  claim is_chain(band.trail) and stays_in(band.trail, trail.mapper.bounds)
+  claim trail.anchor is some(anchor) and distance(band.trail[0], anchor) <= band.width
 }

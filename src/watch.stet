@@ -78,6 +78,23 @@ pub proof fn nothing_steady_is_left(watch: Watch, steady_for: Int, end: Int, rou
   }
 }
 
+// A new route to the same pointer makes nothing steady that wasn't already.
+pub proof fn same_pointer_steadies_nothing(watch: Watch, steady_for: Int, route: [Point]) {
+  require steady_for >= 1, route.size > 0
+  require watch.seen.is_empty() or route.last() == watch.newest().last()
+
+  spec after = watch.observe(route)
+  claim if after.last_steady(steady_for) is some(position) {
+    watch.last_steady(steady_for) is some(earlier) and position <= earlier
+  }
+
+  if after.last_steady(steady_for) is some(position) {
+    part = after.newest()[..=after.fixed.size + position]
+    prove part.is_prefix_of(watch.newest())
+    prove watch.is_steady(position, steady_for)
+  }
+}
+
 // Whether each route ended less than half of steady_for from center.
 pub spec fn rested_at(seen: [List<Point>], center: Point, steady_for: Int) -> Bool {
   every route in seen {
