@@ -52,14 +52,6 @@ pub fn Mapper.advance(edit self, track: Track, width: Width, edit budget: Steps)
 
   var is_replaced = false
   while budget > 0 and not @is_done(track) {
-    invariant @follows(band) and @bounds == old @bounds
-    invariant is_replaced or identical(@stencil, old @stencil)
-    invariant if budget == old budget {
-      identical(self, old self) and not is_replaced
-    } else {
-      budget < old budget and @work_left(band) < (old self).work_left(band)
-    }
-
     decreases budget
 
     budget -= 1

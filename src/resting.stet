@@ -72,7 +72,6 @@ fn Lasso.needless_moves(self) -> Size {
   prove every count in 0..=size {
     @rules().after_all(@state(), @events.items()[count..]) == @outcome()
   } by {
-    rest_leaves_no_trace(@rules(), @state(), @events.items(), size, run)
     rest_leaves_no_trace(@rules(), @state(), @events.items()[count..], size - count, run)
   }
 

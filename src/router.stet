@@ -324,7 +324,6 @@ pub proof fn band_route_is_cheapest(
   claim is_cheapest_in_band(picture, scope.is_border_an_edge, task.route_to(to), band)
 
   box_has_band(band, picture.bounds)
-  prove band.has(from)
   band_has_route(task, band, to)
   route_is_cheapest(task, to)
   prove every point: Point {

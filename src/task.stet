@@ -190,6 +190,7 @@ proof fn same_cost(a: Task, b: Task, point: Point) {
   require a.is_like(b)
   claim a.least_cost(point) == b.least_cost(point)
 
+  // Each task can reach the point for the other's least cost.
   if a.has_route_to(point) { same_reach(a, b, point, a.least_cost(point)) }
   if b.has_route_to(point) { same_reach(b, a, point, b.least_cost(point)) }
 }

@@ -194,7 +194,6 @@ pub fn Trail.tidy(edit self, edit budget: Steps) {
 
   while budget > 0 and not @is_near_anchor(@drawn.at(0)) {
     invariant @has_setup_of(old self) and @anchor == anchor and @items() == (old self).items()
-    invariant budget == 0 or @drawn.items().size > 0
     invariant if budget == old budget {
       identical(self, old self)
     } else {

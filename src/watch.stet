@@ -87,12 +87,6 @@ pub proof fn same_pointer_steadies_nothing(watch: Watch, steady_for: Int, route:
   claim if after.last_steady(steady_for) is some(position) {
     watch.last_steady(steady_for) is some(earlier) and position <= earlier
   }
-
-  if after.last_steady(steady_for) is some(position) {
-    part = after.newest()[..=after.fixed.size + position]
-    prove part.is_prefix_of(watch.newest())
-    prove watch.is_steady(position, steady_for)
-  }
 }
 
 // Whether each route ended less than half of steady_for from center.
