@@ -12,7 +12,6 @@ pub const straight_pixels_per_step = 8
 // These are for the band around a trail.
 pub const cells_cleared_per_step = 32
 pub const cells_read_per_step = 8
-pub const pixels_marked_per_step = 2
 pub const trail_pixels_read_per_step = 8
 
 // Pays for a short job that's done in one piece. If there isn't enough, it takes all that's left,

@@ -5,7 +5,7 @@
 // the trail's length plus the box's area, however large the width and however tangled the trail.
 
 import ./band { Band, Width, square_around }
-import ./budget { cells_cleared_per_step, cells_read_per_step, pixels_marked_per_step }
+import ./budget { cells_cleared_per_step, cells_read_per_step }
 import ./geometry { Point, Window, distance, stays_in }
 import ./tally { Tally }
 import ./track { Track }
@@ -87,7 +87,7 @@ pub fn Draft.step(edit self, track: Track) {
   if not @tally.is_ready() {
     @tally.prepare(cells_cleared_per_step)
   } else if @marked < @pixels {
-    for _ in 0..min(pixels_marked_per_step, @pixels - @marked) { @mark_next(track) }
+    @mark_next(track)
   } else {
     for _ in 0..cells_read_per_step {
       @sum_next()

@@ -30,5 +30,5 @@ test "the work doesn't depend on the width" {
     steps += 1
   }
 
-  expect steps == 5 + 500 + 18  // It clears 140 cells, marks 1,000 pixels and sums the cells.
+  expect steps == 5 + 1000 + 18  // It clears 140 cells, marks 1,000 pixels and sums the cells.
 }

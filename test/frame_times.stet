@@ -114,6 +114,19 @@ fn check_bands(picture: Picture, usual: Duration) {
 
   check("going back over a wide band", frame_times(tool), usual)
 
+  // The corners that each pixel marks are far apart, and seldom near the last one's.
+  tool = Lasso.new(picture, Options { width: 1_000_000, auto_anchors: none })
+  tool.click(center)
+  var rng = random.new(2)
+  for i in 0..100 {
+    tool.move_to(Point { x: 2000 + rng.below(2000), y: 1000 + i % 2 * 2000 })
+  }
+
+  tool.move_to(center)
+  tool.catch_up()
+  tool.set_width(700)
+  check("narrowing the band of a scribble", frame_times(tool), usual)
+
   // This leaves a trail of 6 million pixels, which a new width then has to go through again.
   tool = Lasso.new(Picture.new(6000, 3, List.filled(6000 * 3, u8(0))), Options {
     width: 2,

@@ -222,8 +222,9 @@ test "the search isn't started again for the same band, however that came about"
   send(edit tool, first_action)
   send(edit tool, second_action)
 
-  // That pays for making the band again, to see that it's the same, and for reading the routes out.
-  expect first > 12_000 and tool.work(1_000_000) < 2500
+  // Making the band again, to see that it's the same, takes about 2,100 steps, and each route 181.
+  // A new search would take 1,500 more just to prepare its window.
+  expect first > 12_000 and tool.work(1_000_000) < 2600
 }
 
 test "going back over the trail only takes a few steps for each pixel" {
