@@ -41,11 +41,13 @@ demo/main.stet traces a leaf with a shaky hand and prints the result. Build it w
 | `click(point)` | Anchors the route to that point. The first click starts the outline. |
 | `back_up()` | Removes the last anchor and its stretch, or opens a closed outline. |
 | `close()` | Joins the last anchor to the first. To keep the route to the pointer, click first. |
+| `set_width(width)` | Changes the option `width`, to a number or `none`, and finds the route to the pointer again. It waits its turn, like any event. |
 | `work(budget)` | Takes at most that many steps on the waiting events, and returns how many it took. |
 | `catch_up()`, `is_caught_up()` | Handles all the waiting events, or says whether that's done. |
 | `outline()` | Every pixel from the first anchor to the pointer. A straight line stands in for what hasn't been found yet. |
 | `anchored()`, `anchors()` | The fixed part of the outline, and its anchors. |
-| `window()` | The box that the live route was searched for in, if it was. |
+| `window()` | The box that the live route was searched for in, if it was. With a width, it's the smallest box around the band. |
+| `trail()` | With a width and an open outline, the pixels that the band is around, as of the events that have been handled. Otherwise it's empty. |
 | `is_closed()`, `mask()` | Whether it's closed, and if so the selection. A mask has `pixels` (255 or 0, laid out like the brightness), `has(point)` and `count()`. |
 
 For a straight segment, pass `:straight` to `move_to`, `click` or `close`, as in `tool.click(point, :straight)`.
@@ -53,6 +55,7 @@ For a straight segment, pass `:straight` to `move_to`, `click` or `close`, as in
 | Option | Default | Meaning, in pixels |
 |-|-|-|
 | `margin` | 32 | The search window reaches at least this far around the last anchor and the pointer. |
+| `width` | `none` | If there's one, it's at least 1, and a route that clings stays this near to where the pointer went. `margin` then has no part. |
 | `auto_anchors` | on | With `none`, only clicks make anchors. Otherwise it's an `AutoAnchors`, which has the next three. |
 | `steady_for` | 20 | A stretch is fixed once it has stayed the same while the pointer drew this much further away. |
 | `min_stretch` | 24 | A shorter stretch isn't fixed by itself. |
@@ -60,21 +63,41 @@ For a straight segment, pass `:straight` to `move_to`, `click` or `close`, as in
 
 With the defaults and a careful hand, one click is enough for a disc or a square that's 13 pixels across. **A smaller object still needs clicks,** or the route flips to its near side and almost nothing is selected. With `early` false, that limit is about 50 pixels.
 
+## Choosing a width
+With no width, the route ignores where the hand went, so any stronger edge in the window can take it. With one, the lasso keeps the pointer's *trail* since about the last anchor. The *band* is every pixel that's at most the width across and at most the width down from a pixel of the trail, and a route that clings is the cheapest that stays in it. NOTES.md says what each event does to the trail.
+
+- **Make it at least as large as the hand strays from the edge,** and a pixel more to be safe. Where the edge is outside the band, the route has to leave it.
+- **Make it smaller than the gap between the hand and any stronger edge.** A rival that's inside the band still wins, and an edge counts from the pixel before it.
+- So about 4 suits a careful hand among clutter, and 10 or more a quick one on a clean picture. The width is in the picture's pixels, so change it with the zoom. `set_width` can be called at any time, and never changes what's anchored.
+- The band includes every slip of the hand. A click, a `back_up` or a straight move clears those away.
+
+A move that adds a pixel to the band starts the search again. Automatic anchors keep the trail short, so that's cheap. **Without them, the trail grows until the next click, and each such move pays for all of it:** about a step for each pixel of the trail, one or two for each pixel of the band, and 9 for every 32 pixels of the box around the band. With a width of 10, one more move takes about this many steps:
+
+| The trail so far | Level | Diagonal |
+|-|-|-|
+| 100 pixels | 7,000 | 13,000 |
+| 500 | 30,000 | 120,000 |
+| 1,000 | 60,000 | 380,000 |
+| 3,000 | 180,000 | 2,800,000 |
+
+So on a budget of 100,000 and with no automatic anchors, click every few hundred pixels, or the lasso falls behind. Going back over ground that's already in the band takes no searching, though it does lengthen the trail, which takes 16 bytes for each pixel. A huge width makes the band the whole picture, and then every anchor costs as much as it would with a huge `margin`, and more.
+
 ## Costs
 Each pixel has a toll, from 255 on flat ground down to 3 on the sharpest edge (by Sobel's measure). A step costs the toll of the pixel that it leaves, times 5 to the side or 7 diagonally.
 
 To trace an object that the picture cuts off, point at the border, which is the first and last row and column, or beyond it. Once a move, click or close that clings is aimed there, every border pixel has a toll of 3. That lasts as long as the window does: until an anchor is laid or removed, or the route is straight. A close is aimed at the first anchor. A last anchor on the border doesn't count by itself, and other lassos that share the picture aren't affected.
 
-One step of the budget is about the work of visiting a pixel. Reading a route out takes a step for each of its pixels, even if there was nothing left to search, and a straight segment takes one for every 8. Skipping the moves of a resting hand takes one for every 32. Starting a search takes 64. Preparing its window takes one for every 8 pixels, so a large `margin` makes every anchor cost more. A frame can overrun by starting one search or drawing one straight segment, and by copying a route whose pixels earlier frames paid for. Only `work` has a budget, so `outline()` and `mask()` aren't part of it.
+One step of the budget is about the work of visiting a pixel. Reading a route out takes a step for each of its pixels, even if there was nothing left to search, and a straight segment takes one for every 8. Skipping the moves of a resting hand takes one for every 32. Starting a search takes 64. Preparing its window takes one for every 8 pixels, so a large `margin` makes every anchor cost more. Making a band takes 9 steps for every 8 pixels of its trail and 5 for every 32 of its box, whatever the width. Seeing that a new pixel of the trail adds nothing to the band takes a step, and one for every 8 pixels of the row and the column that it might have added. A frame can overrun by starting one search, drawing one straight segment or checking one such pixel, and by copying a route whose pixels earlier frames paid for. Only `work` has a budget, so `outline()`, `trail()` and `mask()` aren't part of it.
 
 These times are for 6000 by 4000 pixels and a budget of 100,000 (test/photograph.stet and test/frame_times.stet):
 
 | Job | Time |
 |-|-|
 | `Picture.new` | 40 ms |
-| A frame of ordinary tracing | 0.2 ms, and 4 ms at worst |
+| A frame of ordinary tracing, with no width or one of 10 | 0.2 ms, and 4 ms at worst |
 | A frame that spends its whole budget, on any kind of work | 3 to 15 ms |
 | A jump from corner to corner, which is the largest search | 400 such frames, and about 200 MB |
+| Setting a width of 1,000,000 and jumping as far, which is the largest band | 500 such frames, and about 300 MB |
 | `mask()` | 15 ms |
 
 No event that could matter is skipped, so a pointer that's flung across a large picture leaves the lasso seconds behind. Several calls of `back_up` in a row take just one search, as long as the pointer moves less than half of `steady_for`, as it then counts, between them.
@@ -82,11 +105,13 @@ No event that could matter is skipped, so a pointer that's flung across a large 
 ## What's proved
 These hold for every picture, any options and any events, of each call that returns. The claims about several calls are in proved.stet.
 - **The outline** is an unbroken chain of neighboring pixels inside the picture, even in the middle of a search. It ends at the pointer, unless it's empty, closed or still waiting to be opened again.
-- **Routes are cheapest.** Once the lasso has caught up, no chain inside the window is cheaper than a live route that clings. The same goes for the stretch that a `click` or `close` anchors, if it clings. The window has the full margin, as far as the picture goes. Cheapest means by the picture's tolls, with 3 for the border while it's an edge. Working out the picture's tolls is only tested.
+- **Routes are cheapest.** Once the lasso has caught up, and with no width, no chain inside the window is cheaper than a live route that clings. The same goes for the stretch that a `click` or `close` anchors, if it clings. The window has the full margin, as far as the picture goes. Cheapest means by the picture's tolls, with 3 for the border while it's an edge. Working out the picture's tolls is only tested.
+- **With a width, routes keep to the band.** Once the lasso has caught up, a live route that clings has no pixel outside the band around `trail()`, and no chain inside that band is cheaper. The same goes for the stretch that a `click` or `close` anchors, if it clings, with the trail extended to its end.
+- **The trail** is an unbroken chain inside the picture, and begins within the width of the last anchor. It ends at the pointer once the lasso has caught up. It's empty just when there's no width or no anchor, or the outline is closed.
 - **The border** is an edge for every route that clings and is aimed at it. If no move or click is aimed at it, it's never one.
-- **What's anchored stays.** Each `back_up` removes the last anchor and its stretch, if there is one, and leaves the pointer and its mode alone. Nothing else changes what's anchored.
-- **The budget changes only the wait.** Two lassos with the same picture, options and events have the same outline, anchors, window and mask once both have caught up, whatever their budgets were and whenever they worked.
-- **Each event does just what src/rules.stet says.** In particular, a move that clings lays an anchor if and only if a stretch of at least `min_stretch` is steady, and lays it at the last steady pixel. Both options count as `early` says. src/watch.stet defines steady. Those rules call the package's own code to size a window, to say how long the border stays an edge, and to draw a straight line.
+- **What's anchored stays.** Each `back_up` removes the last anchor and its stretch, if there is one, and leaves the pointer and its mode alone. Nothing else changes what's anchored, other than to add to it, and `set_width` doesn't even do that.
+- **The budget changes only the wait.** Two lassos with the same picture, options and events have the same outline, trail, anchors, window and mask once both have caught up, whatever their budgets were and whenever they worked. Those events may include any changes of width.
+- **Each event does just what src/rules.stet says.** In particular, a move that clings lays an anchor if and only if a stretch of at least `min_stretch` is steady, and lays it at the last steady pixel. Both options count as `early` says. src/watch.stet defines steady. Those rules call the package's own code to size a window or a band's box, to say how long the border stays an edge, and to draw a straight line.
 - **A frame keeps to its budget.** `work` takes no more steps than it's given, and stops short only if it has caught up. Every route is paid for by its length, at the rates under Costs, apart from a straight one that uses up a frame's budget. That a step takes little time is only tested.
 - **The lasso catches up** in the end, on any budget of at least 1.
 - **The mask** has the closed `outline()`'s own pixels and those that it winds around, and no others. There's a mask just when `is_closed()`, and no event that's still waiting can change it.
@@ -95,9 +120,11 @@ These hold for every picture, any options and any events, of each call that retu
 - The tolls, which are compared with a plain version of Sobel's measure with the border as an edge and without, and that cheap routes follow real edges.
 - That the route along a clean edge holds still when the hand wavers, so that it gets anchored. That's tested on edges that are blurred over up to 4 pixels.
 - That one click is enough for clean discs and squares from 13 to 65 pixels across.
-- That the border stays an edge for just as long as the window lasts, and that an object which it cuts off is selected.
+- That the border stays an edge for just as long as the window lasts, through changes of width too, and that an object which it cuts off is selected.
 - That no search is wasted when the hand goes back over the same ground, trembles on and off the border, or rests while it backs up.
-- How long a frame takes, and what starting a search costs. On 24 megapixels, no kind of work may take more than 8 times as long as a usual frame of searching.
+- That the search is kept for as long as the band has the same pixels, and that `window()` is the smallest box around the band.
+- That a lasso which is behind shows the trail as it was after some event.
+- How long a frame takes, and what starting a search or making a band costs. On 24 megapixels, no kind of work may take more than 8 times as long as a usual frame of searching.
 - The options' defaults, and how far a window goes beyond its margin.
 - That straight segments are straight. It's only proved that they join their ends without a gap.
 - That `anchors()` lists the right pixels, and the number that `Mask.count()` gives.
