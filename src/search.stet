@@ -241,7 +241,12 @@ fn Search.step(edit self) {
     if @frontier.pop(@level) is some(point) {
       // At any other cost, it has been visited already by a cheaper route.
       if @costs.window.has(point) and @costs.get(point) == @level {
-        visit(@picture, @stencil, edit @costs, edit @frontier, point, @level)
+        // Each call gets its own copy of the loop, so a search with no stencil never tests for one.
+        if @stencil is none {
+          visit(@picture, none, edit @costs, edit @frontier, point, @level)
+        } else {
+          visit(@picture, @stencil, edit @costs, edit @frontier, point, @level)
+        }
       }
 
       return
@@ -252,7 +257,7 @@ fn Search.step(edit self) {
 }
 
 // Offers each of a pixel's neighbors a route through it.
-fn visit(
+inline fn visit(
   picture: Picture,
   stencil: Stencil?,
   edit costs: CostTable,
