@@ -104,14 +104,10 @@ fn check_bands(picture: Picture, usual: Duration) {
   tool.move_to(Point { x: 5998, y: 3998 })
   check("a band of the whole picture", frame_times(tool), usual)
 
-  // Going down, each pixel of the trail marks new rows. Coming back across, it checks a long
-  // column.
+  // After the first move, each pixel of the trail only has a long column to check.
   tool = Lasso.new(picture, Options { width: 1000, auto_anchors: none })
-  tool.click(Point { x: 2000, y: 1 })
-  for (x, y) in [(2000, 3998), (2000, 2000), (3000, 2000), (2000, 2000), (2001, 2000)] {
-    tool.move_to(Point { x, y })
-  }
-
+  tool.click(center)
+  for i in 1..=8 { tool.move_to(Point { ..center, x: center.x + i % 2 * 500 }) }
   check("going back over a wide band", frame_times(tool), usual)
 
   // The corners that each pixel marks are far apart, and seldom near the last one's.
