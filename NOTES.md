@@ -1,18 +1,22 @@
 # Notes
 
 ## Open questions
-None.
+- Should `set_picture` take a picture of another size? The ticket doesn't say. For now it fails and
+  changes nothing, since the outline could be left outside the picture (rule 1), and a closed
+  outline's mask would change its shape. That goes for an empty outline too, since whether it's
+  empty by the switch's turn may not be known yet (rule 4).
 
 ## Rules that must always hold
 1. My outline never has a gap, and never leaves the picture, even while a search is under way.
 2. Once the search has finished, no route inside its window is cheaper than the one that I see, or
    the one that my click or `close` anchors, by the tolls that apply to it. With a width, the band
-   takes the window's place, and no pixel of that route is outside it.
-3. What I've anchored stays exactly as it is until I back up over its anchor. Changing the width
-   never changes it.
-4. I get the same outline and trail on a slow machine as on a fast one, however I change the width:
-   the budget only changes the wait. It never changes where an anchor lands, so no move that could
-   matter is skipped.
+   takes the window's place, and no pixel of that route is outside it. The tolls are those of the
+   picture that I set last, or for a click or `close`, last before it.
+3. What I've anchored stays exactly as it is until I back up over its anchor. Changing the width or
+   switching pictures never changes it.
+4. I get the same outline and trail on a slow machine as on a fast one, however I change the width
+   or the picture: the budget only changes the wait. It never changes where an anchor lands, so no
+   move that could matter is skipped.
 5. A frame never takes more steps than I allowed, no step hides a long job, and with any budget the
    lasso catches up in the end. That includes work on the band, however large the width or long the
    trail.
@@ -53,8 +57,17 @@ None.
 - From one width to another, the trail is kept, and the straight segment from the last anchor to its
   first pixel is put in front. From none, it begins as the straight segment to the pointer.
 - Setting the width that will be in force by its turn does nothing, and leaves nothing to wait for.
-- The search only starts again if the band, the last anchor or the tolls have changed. A different
-  trail or width that gives the same pixels is the same band.
+- A switch of pictures waits its turn, so the events before it go by the earlier picture. `back_up`
+  doesn't undo it.
+- On an open outline, a switch aims the route at the pointer again, as a move in the pointer's last
+  mode would. It lays no anchor, and keeps the trail and a border that's an edge. If the pointer is
+  on the border, as after a click there, that makes the border an edge, as the move would.
+- A switch doesn't start the watch for steadiness again. So as far as the new route is the same as
+  the old one, it's anchored as soon as it would have been.
+- A switch leaves an empty or closed outline, and its mask, as they are.
+- The search only starts again if the band, the last anchor or the tolls have changed, or a picture
+  has been set, even the one in use. A different trail or width that gives the same pixels is the
+  same band.
 - Of equally cheap routes across flat ground, the lasso prefers steps near the straight line to the
   pointer. On an edge its choice doesn't depend on the pointer, so a shaky hand doesn't shake the
   route.
