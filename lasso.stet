@@ -30,6 +30,16 @@ pub type Picture = picture.Picture
 pub type BadPicture = picture.BadPicture
 pub type Mask = mask.Mask
 
+// A lasso was given a picture that isn't the size of its own.
+pub data DifferentSize { expected: Window, given: Window }
+
+pub DifferentSize is Shown {
+  fn text(self) -> Text {
+    "a lasso on a {@expected.width()} by {@expected.height()} picture can't switch to a "
+      + "{@given.width()} by {@given.height()} one"
+  }
+}
+
 pub type Distance = Int where it >= 1  // In pixels.
 
 // An amount of work. One step is about what it takes to visit one pixel.
@@ -73,7 +83,14 @@ fn AutoAnchors.at_size(self, anchored_size: Size) -> AutoAnchors {
 pub type Mode = cling | straight
 
 data Aim { point: Point, mode: Mode }
-type Event = move(Aim) | click(Aim) | close(Mode) | back_up(pointer: Point) | set_width(Distance?)
+
+type Event =
+  | move(Aim)
+  | click(Aim)
+  | close(Mode)
+  | back_up(pointer: Point)
+  | set_width(Distance?)
+  | set_picture(Picture)
 
 pub type Lasso {
   router: Router,
@@ -96,6 +113,7 @@ pub type Lasso {
     match event {
       :move(aim) | :click(aim) => @traced.bounds.has(aim.point)
       :back_up(pointer) => @traced.bounds.has(pointer)
+      :set_picture(next) => next.bounds == @traced.bounds
       :close(_) | :set_width(_) => true
     }
   }
@@ -115,7 +133,7 @@ pub type Lasso {
   claim match @events.last() {
     some(:move(aim)) | some(:click(aim)) => aim == @pointer
     some(:close(_)) => true
-    some(:back_up(_)) | some(:set_width(_)) => false
+    some(:back_up(_)) | some(:set_width(_)) | some(:set_picture(_)) => false
     none => has_arrived(@traced, @hand, @router, @pointer)
   }
 
@@ -129,12 +147,12 @@ pub type Lasso {
 
 pub fn Lasso.new(picture: Picture, options: Options = Options {}) -> Lasso {
   claim identical(result.rules(), Rules {
-    picture,
+    bounds: picture.bounds,
     margin: options.margin,
     auto_anchors: options.auto_anchors,
   })
 
-  claim result.outcome() == State { width: options.width }
+  claim result.outcome() == State { picture, width: options.width }
     and result.is_caught_up()
     and result.is_at_rest()
 
@@ -210,6 +228,17 @@ pub fn Lasso.set_width(edit self, width: Distance?) {
   if width == @width { return }
   @width = width
   @events.push_back(:set_width(width))
+  @events.push_back(:move(@pointer))
+}
+
+// Makes every later route go by another picture of the same size, and finds the route to the
+// pointer again.
+pub fn Lasso.set_picture(edit self, picture: Picture) fails DifferentSize {
+  if picture.bounds != @traced.bounds {
+    fail DifferentSize { expected: @traced.bounds, given: picture.bounds }
+  }
+
+  @events.push_back(:set_picture(picture))
   @events.push_back(:move(@pointer))
 }
 
@@ -361,13 +390,13 @@ pub fn Lasso.mask(self) -> Mask? {
 fn Lasso.handle(edit self, event: Event, edit budget: Steps) -> Bool {
   proved require budget > 0 and @events.first() == event
   claim budget < old budget and identical(@events, old @events) and @pointer == old @pointer
-  claim @router.has_setup_of(old @router)
+  claim identical(@rules(), (old self).rules())
   claim @traced.keeps(old @traced, old @traced.ends.size - Int(event is :back_up(_)))
   claim if result {
     match event {
       :move(aim) | :click(aim) => has_arrived(@traced, @hand, @router, aim)
       :close(_) => @traced.is_closed or @traced.anchored.is_empty()
-      :back_up(_) | :set_width(_) => true
+      :back_up(_) | :set_width(_) | :set_picture(_) => true
     }
   } else {
     event is not :back_up(_)
@@ -389,6 +418,11 @@ fn Lasso.handle(edit self, event: Event, edit budget: Steps) -> Bool {
       budget -= 1
       anchor = if @traced.is_closed { none } else { @traced.anchored.last() }
       @hand.set_width(width, anchor, @traced.live.points.last() else @pointer.point, edit budget)
+      return true
+    }
+    :set_picture(next) => {
+      budget -= 1
+      @router = Router.new(next, @router.margin)
       return true
     }
     :click(aim) if @traced.anchored.is_empty() => {

@@ -83,7 +83,7 @@ pub fn click_anchors_cheapest(take tool: Lasso, point: Point) -> ProofOnly<Bool>
   tool.click(point)
   tool.catch_up()
 
-  spec target = tool.rules().picture.bounds.nearest(point)
+  spec target = tool.rules().bounds.nearest(point)
   trail = trail_to(before, tool.anchored()[tool.anchored().size - 1])
   proof stretch_is_cheapest(before, trail, target)
   proof_only(adds_cheapest_stretch(before, tool, trail, target))
@@ -149,8 +149,7 @@ fn keeps_off_border(input: Input, bounds: Window) -> Bool {
 }
 
 fn send(edit tool: Lasso, input: Input) {
-  claim if (old tool).has_kept_off_border()
-      and keeps_off_border(input, tool.rules().picture.bounds) {
+  claim if (old tool).has_kept_off_border() and keeps_off_border(input, tool.rules().bounds) {
     tool.has_kept_off_border()
   }
 
@@ -184,47 +183,47 @@ spec fn adds_cheapest_stretch(before: Lasso, after: Lasso, trail: [Point], targe
   from = before.anchored().last() else return false
   if not before.anchored().is_prefix_of(after.anchored()) { return false }
   stretch = after.anchored()[before.anchored().size - 1..]
-  rules = before.rules()
+  (rules, picture) = (before.rules(), before.state().picture)
   is_border_an_edge =
-    is_on_border(target, rules.picture.bounds) or before.state().scope?.is_border_an_edge == true
+    is_on_border(target, rules.bounds) or before.state().scope?.is_border_an_edge == true
   if before.state().width is some(width) {
     return joins(stretch, from, target)
-      and is_cheapest_in_band(rules.picture, is_border_an_edge, stretch, Band { trail, width })
+      and is_cheapest_in_band(picture, is_border_an_edge, stretch, Band { trail, width })
   }
 
   joins(stretch, from, target) and any window: Window {
-    task_for(rules.picture, Scope { window, is_border_an_edge }, from, none).picture
+    task_for(picture, Scope { window, is_border_an_edge }, from, none).picture
         .is_cheapest(stretch, window)
-      and has_margin(window, from, rules.margin, rules.picture.bounds)
-      and has_margin(window, target, rules.margin, rules.picture.bounds)
+      and has_margin(window, from, rules.margin, rules.bounds)
+      and has_margin(window, target, rules.margin, rules.bounds)
   }
 }
 
 proof fn stretch_is_cheapest(tool: Lasso, trail: [Point], target: Point) {
-  spec rules = tool.rules()
+  spec (rules, picture) = (tool.rules(), tool.state().picture)
   spec start = tool.anchored()[tool.anchored().size - 1]
 
-  require tool.anchored().size > 0, rules.picture.bounds.has(target)
+  require tool.anchored().size > 0, rules.bounds.has(target)
   require if tool.state().width is some(width) {
     trail.last() == target
       and trail.size <= 1 << 50
       and is_chain(trail)
-      and stays_in(trail, rules.picture.bounds)
+      and stays_in(trail, rules.bounds)
       and distance(trail[0], start) <= width
   }
 
   spec band = if tool.state().width is some(width) { some(Band { trail, width }) } else { none }
-  spec bounds = rules.picture.bounds
+  spec bounds = rules.bounds
   spec scope = scope_for(bounds, rules.margin, start, target, tool.state().scope, band?.box(bounds))
-  spec task = task_for(rules.picture, scope, start, band)
+  spec task = task_for(picture, scope, start, band)
   spec route = task.route_to(target)
   claim joins(route, start, target) and match band {
-    some(near) => is_cheapest_in_band(rules.picture, scope.is_border_an_edge, route, near)
+    some(near) => is_cheapest_in_band(picture, scope.is_border_an_edge, route, near)
     none => task.picture.is_cheapest(route, scope.window)
   }
 
   if band is some(near) {
-    band_route_is_cheapest(rules.picture, scope, near, start, target)
+    band_route_is_cheapest(picture, scope, near, start, target)
   } else {
     window_has_routes(task, target)
     route_is_cheapest(task, target)

@@ -3,11 +3,12 @@
 
 part of lasso
 
-internal spec data Rules { picture: Picture, margin: Distance, auto_anchors: AutoAnchors? }
+internal spec data Rules { bounds: Window, margin: Distance, auto_anchors: AutoAnchors? }
 
 // ends says how many anchored points each anchor holds in place, and live begins at the last
 // anchor.
 internal spec data State {
+  picture: Picture,
   anchored: List<Point> = [],
   ends: List<Int> = [],
   live: List<Point> = [],
@@ -19,12 +20,13 @@ internal spec data State {
 }
 
 internal spec fn Lasso.rules(self) -> Rules {
-  Rules { picture: @router.picture, margin: @router.margin, auto_anchors: @auto_anchors }
+  Rules { bounds: @router.picture.bounds, margin: @router.margin, auto_anchors: @auto_anchors }
 }
 
 // This is as of the events that have been handled.
 internal spec fn Lasso.state(self) -> State {
   State {
+    picture: @router.picture,
     anchored: @traced.anchored,
     ends: @traced.ends,
     live: @traced.live.points,
@@ -98,8 +100,10 @@ spec fn Rules.after(self, state: State, event: Event) -> State {
   match event {
     :back_up(pointer) => state.backed_up().with_straight_trail(pointer)
     :set_width(width) => state.with_width(width)
+    :set_picture(next) => State { ..state, picture: next }
     :click(aim) if state.anchored.is_empty() => {
       State {
+        picture: state.picture,
         anchored: [aim.point],
         ends: [1],
         live: [aim.point],
@@ -126,7 +130,7 @@ spec fn Rules.aimed(self, state: State, aim: Aim) -> State {
   from = state.anchored.last() else return state
 
   // No lasso has a point outside its picture. This only gives the definition a value there.
-  if not (@picture.bounds.has(from) and @picture.bounds.has(aim.point)) {
+  if not (@bounds.has(from) and @bounds.has(aim.point)) {
     return State { ..state, live: [aim.point] }
   }
 
@@ -140,9 +144,9 @@ spec fn Rules.aimed(self, state: State, aim: Aim) -> State {
     }
     :cling => {
       longer = State { ..state, trail: extended(state.trail, aim.point) }
-      band_box = longer.band()?.box(@picture.bounds)
-      scope = scope_for(@picture.bounds, @margin, from, aim.point, state.scope, band_box)
-      live = task_for(@picture, scope, from, longer.band()).route_to(aim.point)
+      band_box = longer.band()?.box(@bounds)
+      scope = scope_for(@bounds, @margin, from, aim.point, state.scope, band_box)
+      live = task_for(state.picture, scope, from, longer.band()).route_to(aim.point)
       State { ..longer, live, scope }
     }
   }
@@ -226,7 +230,13 @@ spec fn State.anchored_at(self, position: Int) -> State {
 spec fn State.backed_up(self) -> State {
   ends = @ends[..max(@ends.size - 1, 0)]
   anchored = @anchored[..min(max(ends.last() else 0, 0), @anchored.size)]
-  State { anchored, ends, live: anchored[max(anchored.size - 1, 0)..], width: @width }
+  State {
+    picture: @picture,
+    anchored,
+    ends,
+    live: anchored[max(anchored.size - 1, 0)..],
+    width: @width,
+  }
 }
 
 proof fn one_more_event(rules: Rules, state: State, events: [Event], last: Event) {
@@ -271,7 +281,7 @@ proof fn move_resumes(rules: Rules, state: State, aim: Aim, end: Int) {
   spec watched = rules.watched(rules.aimed(state, aim))
 
   require aim.mode == :cling, state.anchored.size > 0, not state.is_closed
-  require rules.picture.bounds.has(aim.point), stays_in(watched.live, rules.picture.bounds)
+  require rules.bounds.has(aim.point), stays_in(watched.live, rules.bounds)
   require watched.live.last() == aim.point, rules.steady_end(watched) == end
 
   claim rules.after(watched.auto_anchored_at(end), :move(aim)) == rules.after(state, :move(aim))

@@ -1,0 +1,172 @@
+// Checks that the picture can be switched in the middle of an outline.
+
+import lasso { DifferentSize, Distance, Lasso, Mask, Mode, Options, Picture, Point, Window }
+import ../src/geometry { straight_line }
+import ../src/helpers { at, draw, pixels_of }
+
+// Each has one level edge. A's is above the hand at y = 30, and B's is below it.
+fn picture_a() -> Picture {
+  draw(200, 60, (_, y) => if y < 20 { 50 } else { 200 })
+}
+
+fn picture_b() -> Picture {
+  draw(200, 60, (_, y) => if y < 42 { 50 } else { 200 })
+}
+
+const start = Point { x: 10, y: 30 }
+const end = Point { x: 190, y: 30 }
+
+fn started(picture: Picture, width: Distance? = none) -> Lasso {
+  var tool = Lasso.new(picture, Options { auto_anchors: none, width })
+  tool.click(start)
+  tool.catch_up()
+  tool
+}
+
+fn across(picture: Picture, mode: Mode = :cling, width: Distance? = none) -> Lasso {
+  var tool = started(picture, width)
+  tool.move_to(end, mode)
+  tool.catch_up()
+  tool
+}
+
+fn switch(edit tool: Lasso, picture: Picture) {
+  tool.set_picture(picture)
+  tool.catch_up()
+}
+
+// The first and last rows that some pixels are in.
+fn rows(pixels: [Point]) -> (Int?, Int?) {
+  (pixels.map(pixel => pixel.y).min(), pixels.map(pixel => pixel.y).max())
+}
+
+fn mask_of(tool: Lasso) -> Mask { tool.mask() else panic("it's closed") }
+
+test "the live route goes by the picture that was set last" {
+  var tool = across(picture_a())
+  first = tool.outline()
+  expect first.size == 200 and rows(first) == (20, 30)
+
+  switch(edit tool, picture_b())
+  expect tool.outline().size == 202 and rows(tool.outline()) == (30, 41)
+
+  for _ in 0..2 {
+    switch(edit tool, picture_a())
+    expect tool.outline() == first and tool.window() == across(picture_a()).window()
+  }
+}
+
+test "a switch keeps what's anchored, and backing up doesn't undo it" {
+  var tool = started(picture_a())
+  tool.click(at(100, 30))
+  tool.move_to(end)
+  tool.catch_up()
+  anchored = copy tool.anchored()
+  expect anchored.size == 110 and rows(anchored) == (20, 30)
+
+  switch(edit tool, picture_b())
+  expect tool.anchored() == anchored
+  expect tool.outline().size == 221 and rows(tool.outline()[110..]) == (30, 41)
+
+  tool.back_up()
+  tool.catch_up()
+  expect tool.outline() == across(picture_b()).outline()
+}
+
+test "a straight route stays straight, and the next one that clings goes by the new picture" {
+  var tool = across(picture_a(), :straight)
+  switch(edit tool, picture_b())
+  expect tool.outline() == List.filled_by(181, i => at(10 + i, 30)) and tool.window() is none
+
+  tool.move_to(end)
+  tool.catch_up()
+  expect tool.outline() == across(picture_b()).outline()
+}
+
+test "an empty outline stays empty, and then starts on the new picture" {
+  var tool = Lasso.new(picture_a(), Options { auto_anchors: none })
+  switch(edit tool, picture_b())
+  expect tool.outline().is_empty() and tool.window() is none
+
+  tool.click(start)
+  tool.move_to(end)
+  tool.catch_up()
+  expect tool.outline() == across(picture_b()).outline()
+}
+
+test "a closed outline keeps its mask, and goes by the new picture once it's opened" {
+  var tool = started(picture_a())
+  tool.click(end)
+  tool.close(:straight)
+  tool.catch_up()
+  (outline, before) = (tool.outline(), mask_of(tool))
+  expect before.count() == 1990
+
+  tool.set_picture(picture_b())
+  expect mask_of(tool).pixels == before.pixels
+  tool.catch_up()
+  expect tool.is_closed() and tool.outline() == outline and mask_of(tool).pixels == before.pixels
+
+  tool.back_up()
+  tool.close()
+  tool.catch_up()
+  after = mask_of(tool)
+  expect after.count() == 3980
+  expect rows(pixels_of(after.bounds).filter(pixel => after.has(pixel))) == (20, 41)
+}
+
+test "a switch keeps the width and the trail" {
+  var tool = across(picture_a(), width: 10)
+  expect rows(tool.outline()) == (20, 30)
+
+  switch(edit tool, picture_b())
+  expect tool.outline() == straight_line(start, end) and tool.trail() == tool.outline()
+  expect tool.window() == Window { left: 0, top: 20, right: 199, bottom: 40 }
+
+  tool.set_width(11)
+  tool.catch_up()
+  expect tool.outline().size == 202 and rows(tool.outline()) == (30, 41)
+}
+
+test "a switch waits its turn, so an earlier click goes by the earlier picture" {
+  var tool = started(picture_a())
+  tool.click(end)
+  tool.work(each(0, 1, 2000))
+  switch(edit tool, picture_b())
+  expect tool.anchored() == across(picture_a()).outline()
+}
+
+test "other lassos that share either picture aren't affected" {
+  (a, b) = (picture_a(), picture_b())
+  var tool = started(a), on_a = started(a), on_b = started(b)
+  tool.move_to(end)
+  tool.work(2000)
+  var twin = copy tool
+  tool.set_picture(b)
+  on_a.move_to(end)
+  on_b.move_to(end)
+  while not [tool, twin, on_a, on_b].all(each => each.is_caught_up()) {
+    tool.work(500)
+    twin.work(500)
+    on_a.work(500)
+    on_b.work(500)
+  }
+
+  expect on_a.outline() == across(picture_a()).outline() and twin.outline() == on_a.outline()
+  expect on_b.outline() == across(picture_b()).outline() and tool.outline() == on_b.outline()
+}
+
+test "a picture of another size is refused, and changes nothing" {
+  (width, height) = each((199, 60), (200, 61), (60, 200))
+  var tool = across(picture_a())
+  tool.set_picture(draw(width, height, (_, _) => 0)) catch e {
+    expect "{e}" == "a lasso on a 200 by 60 picture can't switch to a {width} by {height} one"
+    expect tool.is_caught_up()
+    tool.move_to(end)
+    tool.catch_up()
+    expect tool.outline() == across(picture_a()).outline()
+    return
+  }
+
+  panic("it was accepted")
+}
