@@ -170,3 +170,89 @@ test "a picture of another size is refused, and changes nothing" {
 
   panic("it was accepted")
 }
+
+test "a border that's an edge stays one, and a switch doesn't make it one for a hand inside" {
+  (width, points_at_border) = (each<Distance?>(none, 40), each(true, false))
+  var tool = started(picture_a(), width)
+  tool.move_to(at(190, if points_at_border { 59 } else { 58 }))
+  tool.move_to(end)
+  tool.catch_up()
+  window = tool.window()
+
+  switch(edit tool, draw(200, 60, (_, _) => 80))
+  expect tool.outline().any(pixel => pixel.y is 0 | 59) == points_at_border
+  expect tool.window() == window
+}
+
+test "a switch keeps a window that an overshoot has grown" {
+  var tool = across(picture_a())
+  tool.move_to(at(20, 30))
+  switch(edit tool, picture_b())
+  expect tool.window() == picture_b().bounds
+}
+
+// The hand follows A's edge, and the lasso is given a picture after each move.
+fn anchors_while_switching(pictures: [Picture]) -> List<Point> {
+  var tool = Lasso.new(picture_a())
+  tool.click(at(5, 20))
+  for x in 6..=150 {
+    tool.move_to(at(x, 20))
+    for picture in pictures { tool.set_picture(picture) }
+  }
+
+  tool.catch_up()
+  tool.anchors()
+}
+
+test "a switch only puts an automatic anchor off if it changes the route" {
+  usual = anchors_while_switching([])
+  expect usual.size > 10 and anchors_while_switching([picture_a()]) == usual
+
+  // A fainter edge in the same place has other tolls, and gives the same route.
+  expect anchors_while_switching([draw(200, 60, (_, y) => if y < 20 { 50 } else { 90 })]) == usual
+
+  // This edge is near enough to take every route that's long enough to be anchored.
+  rival = draw(200, 60, (_, y) => if y < 22 { 50 } else { 200 })
+  expect anchors_while_switching([rival, picture_a()]) == [at(5, 20)]
+}
+
+fn is_within(radius: Int, pixel: Point) -> Bool {
+  (pixel.x - 150).pow(2) + (pixel.y - 150).pow(2) <= radius * radius
+}
+
+fn beside_orange(degrees: Int) -> Point {
+  angle = F64(degrees).to_radians()
+  at(
+    (150.0 + 103.0 * angle.cos()).round().to_int_clamped(0, 299),
+    (150.0 + 103.0 * angle.sin()).round().to_int_clamped(0, 299),
+  )
+}
+
+// Traces the lower half on one picture, and the upper half on a second if there is one.
+fn orange_by(first: Picture, second: Picture?) -> Mask {
+  var tool = Lasso.new(first)
+  tool.click(at(250, 150))
+  for degrees in 2..=178 by 2 { tool.move_to(beside_orange(degrees)) }
+  tool.click(at(50, 150))
+  if second is some(picture) { tool.set_picture(picture) }
+  for degrees in 182..=358 by 2 { tool.move_to(beside_orange(degrees)) }
+  tool.close()
+  tool.catch_up()
+  mask_of(tool)
+}
+
+test "an orange that no one channel shows is selected by switching halfway around" {
+  red = draw(300, 300, (x, y) => if is_within(100, at(x, y)) or y < 150 { 200 } else { 60 })
+  green = draw(300, 300, (x, y) => if is_within(100, at(x, y)) or y >= 150 { 100 } else { 30 })
+  orange = pixels_of(red.bounds).filter(pixel => is_within(100, pixel))
+  expect orange.size == 31_417
+
+  mask = orange_by(red, green)
+  expect orange.all(pixel => mask.has(pixel))
+  expect pixels_of(red.bounds).all(pixel => is_within(102, pixel) or not mask.has(pixel))
+
+  for channel in [red, green] {
+    partial = orange_by(channel, none)
+    expect orange.count(pixel => not partial.has(pixel)) > 13_000
+  }
+}
