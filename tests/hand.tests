@@ -3,7 +3,7 @@
 import lasso { AutoAnchors, Distance, Lasso, Mode, Options, Picture, Point, Window }
 import math { tau }
 import random
-import ../src/helpers { Sample, at }
+import ../src/helpers { Sample, Texture, at }
 
 pub type Small = Int where 1 <= it <= 3
 
@@ -13,6 +13,7 @@ pub type Action =
   | close(Mode)
   | back_up
   | set_width(Distance?)
+  | set_picture(Picture)
 
 pub data Session { sample: Sample, margin: Small, steady_for: Small, min_stretch: Small, seed: u32 }
 
@@ -57,6 +58,19 @@ pub fn with_widths(actions: [Action], widths: [Distance?], seed: Int) -> List<Ac
 
 pub const small_widths: List<Distance?> = [none, 1, 1, 2, 3, Int.max_value()]
 
+// The same actions, with switches among a picture of each texture. Some of those come in a row, and
+// some set the picture that's in use.
+pub fn with_pictures(actions: [Action], bounds: Window, seed: Int) -> List<Action> {
+  pictures = Texture.all.map(texture => texture.picture(bounds.width(), bounds.height(), seed))
+  var rng = random.new(seed + 2), mixed = List<Action>()
+  for action in actions {
+    while rng.below(6) == 0 { mixed.push(:set_picture(pictures[rng.below(pictures.size)])) }
+    mixed.push(action)
+  }
+
+  mixed
+}
+
 // A hand that goes once around a picture of 300 by 200, in long runs of moves.
 pub fn long_walk(seed: Int) -> List<Action> {
   var rng = random.new(seed)
@@ -85,6 +99,7 @@ pub fn send(edit tool: Lasso, action: Action) {
     :close(mode) => tool.close(mode)
     :back_up => tool.back_up()
     :set_width(width) => tool.set_width(width)
+    :set_picture(picture) => tool.set_picture(picture)
   }
 }
 

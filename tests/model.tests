@@ -7,7 +7,8 @@ import ../src/geometry { straight_line }
 import ../src/helpers { Sample, Texture, at, plain_band, plain_box, priced_for, stencil_of }
 import ../src/search { Search }
 import ./hand {
-  Action, Session, distance, long_walk, plain_window, send, small_widths, starts_with, with_widths,
+  Action, Session, distance, long_walk, plain_window, send, small_widths, starts_with,
+  with_pictures, with_widths,
 }
 
 type PlainLasso {
@@ -32,7 +33,7 @@ fn PlainLasso.apply(edit self, action: Action) {
     @mode = mode
   }
 
-  if action is not :move(_, :cling) | :set_width(_) { @seen.clear() }
+  if action is not :move(_, :cling) | :set_width(_) | :set_picture(_) { @seen.clear() }
   is_tracing = not @outline.is_empty() and not @is_closed
   match action {
     :move(_, _) => if is_tracing { @follow_pointer() }
@@ -63,6 +64,13 @@ fn PlainLasso.apply(edit self, action: Action) {
     :set_width(width) => if width != @options.width {
       had_width = replace(edit @options.width, width) is not none
       if is_tracing { @aim_again(had_width) }
+    }
+    :set_picture(picture) => {
+      @picture = picture
+
+      // The new route is watched, and nothing here could lay an anchor.
+      if is_tracing { @route_to(@pointer, @mode) }
+      if is_tracing and @mode == :cling { @seen.push(@outline) }
     }
   }
 }
@@ -212,6 +220,21 @@ test "it does the same however the width is changed" (session: Session) {
   roomy = Session { ..session, sample: Sample { ..session.sample, width: 12 } }
   actions = with_widths(roomy.actions(), small_widths, session.seed)
   expect_same_at_any_speed(roomy.sample.picture(), roomy.options(width: 1), actions, session.seed)
+}
+
+test "it does the same however the picture is switched" (session: Session, has_widths: Bool) {
+  roomy = Session { ..session, sample: Sample { ..session.sample, width: 12 } }
+  picture = roomy.sample.picture()
+  var actions = with_pictures(roomy.actions(), picture.bounds, session.seed)
+  if has_widths { actions = with_widths(actions, small_widths, session.seed) }
+  expect_same_at_any_speed(picture, roomy.options(), actions, session.seed)
+}
+
+test "it does the same when larger pictures are switched, with the default anchors" {
+  set_time_limit(120s)
+  picture = Texture.noise.picture(300, 200, seed: 1)
+  actions = with_pictures(long_walk(seed: 1), picture.bounds, seed: 1)
+  expect_same_at_any_speed(picture, Options { width: each(none, 6) }, actions, seed: 2)
 }
 
 test "it does the same on a larger picture, with widths that a person would use" {

@@ -2,7 +2,8 @@
 
 import lasso { DifferentSize, Distance, Lasso, Mask, Mode, Options, Picture, Point, Window }
 import ../src/geometry { straight_line }
-import ../src/helpers { at, draw, pixels_of }
+import ../src/helpers { at, draw, pixels_of, plain_band, plain_cost, plain_least_costs, priced_for }
+import ./hand { Action, Session, send, small_widths, with_pictures, with_widths }
 
 // Each has one level edge. A's is above the hand at y = 30, and B's is below it.
 fn picture_a() -> Picture {
@@ -254,5 +255,45 @@ test "an orange that no one channel shows is selected by switching halfway aroun
   for channel in [red, green] {
     partial = orange_by(channel, none)
     expect orange.count(pixel => not partial.has(pixel)) > 13_000
+  }
+}
+
+fn actions_of(session: Session) -> List<Action> {
+  actions = with_widths(session.actions(), small_widths, session.seed)
+  with_pictures(actions, session.sample.picture().bounds, session.seed)
+}
+
+test "after a switch, the live route is the cheapest by the new picture" (session: Session) {
+  var tool = session.lasso(), width: Distance? = none, aims = List<Point>()
+  for action in actions_of(session) {
+    anchors = tool.anchors()
+    send(edit tool, action)
+    tool.catch_up()
+    if action is :set_width(next) { width = next }
+
+    // aims has where each live route has gone since the window was opened.
+    if tool.anchors() != anchors or tool.window() is none { aims.clear() }
+    window = tool.window() else continue
+    route = tool.outline()[tool.anchored().size - 1..]
+    aims.extend(route.last_items(1))
+
+    :set_picture(picture) = action else continue
+    priced = priced_for(picture, aims)
+    band = width.map(reach => plain_band(picture.bounds, tool.trail(), reach))
+    least = plain_least_costs(priced, window, route[0], band)
+    expect plain_cost(priced, route) == least.get(route[route.size - 1])
+  }
+}
+
+test "a switch never changes what's anchored, the trail or the mask" (session: Session) {
+  var tool = session.lasso()
+  for action in actions_of(session) {
+    before = copy tool
+    send(edit tool, action)
+    tool.catch_up()
+    if action is :set_picture(_) {
+      expect tool.anchors() == before.anchors() and tool.anchored() == before.anchored()
+      expect tool.trail() == before.trail() and tool.mask()?.pixels == before.mask()?.pixels
+    }
   }
 }
