@@ -90,7 +90,7 @@ type Event =
   | close(Mode)
   | back_up(pointer: Point)
   | set_width(Distance?)
-  | set_picture(Picture)
+  | set_picture(Frozen<Picture>)  // A whole Picture here would make every event larger.
 
 pub type Lasso {
   router: Router,
@@ -238,7 +238,7 @@ pub fn Lasso.set_picture(edit self, picture: Picture) fails DifferentSize {
     fail DifferentSize { expected: @traced.bounds, given: picture.bounds }
   }
 
-  @events.push_back(:set_picture(picture))
+  @events.push_back(:set_picture(Frozen.of(picture)))
   @events.push_back(:move(@pointer))
 }
 
@@ -422,7 +422,7 @@ fn Lasso.handle(edit self, event: Event, edit budget: Steps) -> Bool {
     }
     :set_picture(next) => {
       budget -= 1
-      @router = Router.new(next, @router.margin)
+      @router = Router.new(next.value, @router.margin)
       return true
     }
     :click(aim) if @traced.anchored.is_empty() => {

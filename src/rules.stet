@@ -100,7 +100,7 @@ spec fn Rules.after(self, state: State, event: Event) -> State {
   match event {
     :back_up(pointer) => state.backed_up().with_straight_trail(pointer)
     :set_width(width) => state.with_width(width)
-    :set_picture(next) => State { ..state, picture: next }
+    :set_picture(next) => State { ..state, picture: next.value }
     :click(aim) if state.anchored.is_empty() => {
       State {
         picture: state.picture,
