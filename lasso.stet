@@ -9,7 +9,9 @@ pub module
 part src/resting, src/rules
 
 import ./src/band { Band }
-import ./src/budget as budgets { moves_skipped_per_step, spend, straight_pixels_per_step }
+import ./src/budget as budgets {
+  moves_skipped_per_step, pixels_freed_per_step, spend, straight_pixels_per_step,
+}
 import ./src/geometry {
   distance, is_chain, is_on_border, joins, stays_in, steps_between, straight_line,
 }
@@ -421,7 +423,8 @@ fn Lasso.handle(edit self, event: Event, edit budget: Steps) -> Bool {
       return true
     }
     :set_picture(next) => {
-      budget -= 1
+      // This may be the last use of the earlier picture, which then has to be freed.
+      spend(edit budget, 1 + @traced.bounds.area() / pixels_freed_per_step)
       @router = Router.new(next.value, @router.margin)
       return true
     }

@@ -8,6 +8,7 @@ pub const cells_prepared_per_step = 8
 pub const levels_tried_per_step = 16
 pub const moves_skipped_per_step = 32
 pub const straight_pixels_per_step = 8
+pub const pixels_freed_per_step = 4096
 
 // These are for the band around a trail.
 pub const cells_cleared_per_step = 32

@@ -88,6 +88,24 @@ fn main() {
   check("starting searches", frame_times(tool), usual)
 
   check_bands(picture, usual)
+  check_switches(picture, usual)
+}
+
+fn check_switches(picture: Picture, usual: Duration) {
+  flat = Picture.new(6000, 4000, List.filled(6000 * 4000, u8(0)))
+  var tool = Lasso.new(picture)
+  tool.click(center)
+  tool.move_to(Point { x: 4000, y: 3000 })
+  tool.set_picture(flat)
+  check("dropping a large search for a switch", frame_times(tool), usual)
+
+  tool = Lasso.new(picture, Options { margin: 1 })
+  tool.click(center)
+  for i in 0..1000 {
+    tool.set_picture(if i % 2 == 0 { flat } else { picture })
+  }
+
+  check("switching back and forth", frame_times(tool), usual)
 }
 
 fn check_bands(picture: Picture, usual: Duration) {

@@ -157,6 +157,12 @@ test "other lassos that share either picture aren't affected" {
   expect on_b.outline() == across(picture_b()).outline() and tool.outline() == on_b.outline()
 }
 
+test "letting go of a picture comes out of the budget, by its size" {
+  var tool = Lasso.new(draw(128, 320, (_, _) => 0))
+  tool.set_picture(draw(128, 320, (_, _) => 0))
+  expect tool.work(100_000) == 10 + 2  // The switch and its move also take a step each.
+}
+
 test "a picture of another size is refused, and changes nothing" {
   (width, height) = each((199, 60), (200, 61), (60, 200))
   var tool = across(picture_a())
