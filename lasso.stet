@@ -128,10 +128,7 @@ pub type Lasso {
   claim @router.keeps_to(@hand.mapper.stencil)
 
   claim are_waiting(@runs.items(), @events.items(), @events_done)
-  claim if @traced.live.scope is some(scope) {
-    @traced.bounds.covers(scope.window)
-      and (scope.is_band or @router.is_best(@traced.live.points, scope))
-  }
+  claim if @traced.live.scope is some(scope) { @traced.bounds.covers(scope.window) }
   claim match @events.last() {
     some(:move(aim)) | some(:click(aim)) => aim == @pointer
     some(:close(_)) => true
@@ -143,6 +140,10 @@ pub type Lasso {
   claim every pub method { @traced.keeps(old @traced, (old self).lasting_anchors()) }
   claim every pub method except [back_up] { @lasting_anchors() >= (old self).lasting_anchors() }
   claim every pub method { identical(@rules(), (old self).rules()) }
+  claim every pub method except [set_picture] {
+    identical(@outcome().picture, (old self).outcome().picture)
+  }
+
   claim every pub method {
     if (old self).is_at_rest() { @is_at_rest() }
   }
@@ -219,14 +220,13 @@ pub fn Lasso.set_width(edit self, width: Distance?) {
       @rules().after(@rules().after(before, :set_width(width)), :move(@pointer))
     }
 
-  claim if (old self).is_at_rest() {
-    @outcome().anchored == before.anchored
-      and @outcome().ends == before.ends
-      and @outcome().is_closed == before.is_closed
-  }
+  claim if (old self).is_at_rest() { @outcome().has_anchors_of(before) }
 
   proof only_set_width_changes_it(@rules(), @state(), @events.items())
-  proof if (old self).is_at_rest() { width_anchors_nothing(@rules(), before, width, @pointer) }
+  proof if (old self).is_at_rest() {
+    aiming_again_anchors_nothing(@rules(), @rules().after(before, :set_width(width)), @pointer)
+  }
+
   if width == @width { return }
   @width = width
   @events.push_back(:set_width(width))
@@ -236,6 +236,21 @@ pub fn Lasso.set_width(edit self, width: Distance?) {
 // Makes every later route go by another picture of the same size, and finds the route to the
 // pointer again.
 pub fn Lasso.set_picture(edit self, picture: Picture) fails DifferentSize {
+  spec before = (old self).outcome()
+  claim fails == (picture.bounds != @rules().bounds) and @pointer == old @pointer
+  claim if fails {
+    identical(self, old self)
+  } else {
+    identical(@outcome().picture, picture)
+      and @outcome() == @rules().after(State { ..before, picture }, :move(@pointer))
+  }
+
+  claim if (old self).is_at_rest() { @outcome().has_anchors_of(before) }
+
+  proof if @is_at_rest() {
+    aiming_again_anchors_nothing(@rules(), State { ..before, picture }, @pointer)
+  }
+
   if picture.bounds != @traced.bounds {
     fail DifferentSize { expected: @traced.bounds, given: picture.bounds }
   }
@@ -551,6 +566,6 @@ spec fn has_arrived(traced: Outline, hand: Trail, router: Router, aim: Aim) -> B
   if hand.width is not none and hand.pointer != aim.point { return false }
   if aim.mode == :straight or live.points.size == 1 { return true }
   scope = live.scope else return false
-  width = hand.width else return not scope.is_band
+  width = hand.width else return not scope.is_band and router.is_best(live.points, scope)
   router.is_best_in(live.points, scope, Band { trail: hand.items(), width })
 }

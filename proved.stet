@@ -15,6 +15,7 @@ pub type Input =
   | close(Mode)
   | back_up
   | set_width(Distance?)
+  | set_picture(Picture)
   | nothing
 
 // A frame on two machines. A budget may be 0, so there can be any number of events between frames.
@@ -130,6 +131,67 @@ pub fn width_leaves_anchors_alone(
     and tool.is_closed() == before.is_closed()
 }
 
+// Nor does switching pictures.
+pub fn switch_leaves_anchors_alone(
+  picture: Picture,
+  options: Options,
+  frames: [Frame],
+  next: Picture,
+) -> Bool {
+  claim result
+
+  var tool = Lasso.new(picture, options)
+  for frame in frames {
+    invariant tool.is_at_rest()
+
+    send(edit tool, frame.input)
+    tool.work(frame.budget_of_a)
+  }
+
+  before = caught_up(tool)
+  send(edit tool, :set_picture(next))
+  tool.catch_up()
+  tool.anchored() == before.anchored()
+    and tool.anchors() == before.anchors()
+    and tool.is_closed() == before.is_closed()
+    and tool.mask()?.pixels == before.mask()?.pixels
+}
+
+// A live route that clings is the cheapest by the picture that was set last, whatever has happened
+// before or since. Only a picture of another size doesn't count.
+pub fn route_goes_by_last_picture(
+  first: Picture,
+  options: Options,
+  frames: [Frame],
+) -> ProofOnly<Bool> {
+  claim result
+
+  var tool = Lasso.new(first, options), last = first
+  for frame in frames {
+    invariant identical(tool.outcome().picture, last) and tool.rules().bounds == first.bounds
+
+    if frame.input is :set_picture(next) and next.bounds == first.bounds { last = next }
+    send(edit tool, frame.input)
+    tool.work(frame.budget_of_a)
+  }
+
+  tool.catch_up()
+  outline = tool.outline()
+  if tool.is_closed() or outline.size <= tool.anchored().size { return proof_only(true) }
+  route = outline[tool.anchored().size - 1..]
+  proof_only(if tool.is_clinging() { is_cheapest_by(last, route, tool) })
+}
+
+// Whether route is the cheapest by picture, in the tool's band or else its window.
+spec fn is_cheapest_by(picture: Picture, route: [Point], tool: Lasso) -> Bool {
+  scope = tool.state().scope else return false
+  if route.is_empty() or tool.window() != scope.window { return false }
+  match tool.state().band() {
+    some(band) => is_cheapest_in_band(picture, scope.is_border_an_edge, route, band)
+    none => task_for(picture, scope, route[0], none).picture.is_cheapest(route, scope.window)
+  }
+}
+
 // The border never pulls on a hand that keeps off it.
 pub fn border_waits_to_be_pointed_at(picture: Picture, options: Options, frames: [Frame]) -> Lasso {
   require frames.all(frame => keeps_off_border(frame.input, picture.bounds))
@@ -159,6 +221,7 @@ fn send(edit tool: Lasso, input: Input) {
     :close(mode) => tool.close(mode)
     :back_up => tool.back_up()
     :set_width(width) => tool.set_width(width)
+    :set_picture(picture) => tool.set_picture(picture) catch _ {}  // A refusal changes nothing.
     :nothing => {}
   }
 }

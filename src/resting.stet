@@ -131,6 +131,7 @@ proof fn rest_anchors_nothing(rules: Rules, state: State, aim: Aim, run: Run) {
   spec after = rules.after(state, :move(aim))
   claim rules.is_resting(after, run)
   claim after.anchored == state.anchored and after.ends == state.ends and after.width == state.width
+  claim identical(after.picture, state.picture)
 
   if aim.mode == :cling and state.anchored.size > 0 and rules.auto_anchors is some(rule) {
     resting_makes_nothing_steady(

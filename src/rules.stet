@@ -41,6 +41,9 @@ internal spec fn Lasso.state(self) -> State {
 // What the state will be once the lasso has caught up.
 internal spec fn Lasso.outcome(self) -> State { @rules().after_all(@state(), @events.items()) }
 
+// Whether the newest move or click was one that clings.
+internal spec fn Lasso.is_clinging(self) -> Bool { @pointer.mode == :cling }
+
 // Whether two lassos will come to the same, though one may be further behind.
 internal spec fn Lasso.is_in_step_with(self, other: Lasso) -> Bool {
   identical(@rules(), other.rules()) and @outcome() == other.outcome() and @pointer == other.pointer
@@ -221,6 +224,10 @@ spec fn width_after(width: Distance?, events: [Event]) -> Distance? {
 
 internal spec fn State.band(self) -> Band? { Band { trail: @trail, width: try @width } }
 
+spec fn State.has_anchors_of(self, other: State) -> Bool {
+  @anchored == other.anchored and @ends == other.ends and @is_closed == other.is_closed
+}
+
 spec fn State.anchored_at(self, position: Int) -> State {
   if not (0 <= position < @live.size) { return self }
   anchored = @anchored + @live[1..=position]
@@ -323,21 +330,16 @@ proof fn comes_to_rest(rules: Rules, state: State, event: Event, pointer: Point)
   }
 }
 
-// Aiming at the pointer again lays no anchor, whatever the new width does to the route.
-proof fn width_anchors_nothing(rules: Rules, state: State, width: Distance?, aim: Aim) {
+// Aiming at the pointer again lays no anchor, whatever a new width or picture does to the route.
+proof fn aiming_again_anchors_nothing(rules: Rules, state: State, aim: Aim) {
   require rules.is_at_rest(state, aim.point)
-
-  spec resized = rules.after(state, :set_width(width))
-  spec after = rules.after(resized, :move(aim))
-  claim after.anchored == state.anchored
-    and after.ends == state.ends
-    and after.is_closed == state.is_closed
+  claim rules.after(state, :move(aim)).has_anchors_of(state)
 
   if aim.mode == :cling and state.anchored.size > 0 and rules.auto_anchors is some(rule) {
     same_pointer_steadies_nothing(
       state.watch,
       rule.counted(rule.steady_for, state.anchored.size),
-      rules.aimed(resized, aim).live,
+      rules.aimed(state, aim).live,
     )
   }
 }
