@@ -42,6 +42,7 @@ demo/main.stet traces a leaf with a shaky hand and prints the result. Build it w
 | `back_up()` | Removes the last anchor and its stretch, or opens a closed outline. |
 | `close()` | Joins the last anchor to the first. To keep the route to the pointer, click first. |
 | `set_width(width)` | Changes the option `width`, to a number or `none`, and finds the route to the pointer again. It waits its turn, like any event. |
+| `set_picture(picture)` | Makes every later route go by that picture, and finds the route to the pointer again. It waits its turn too. It fails with `DifferentSize`, and changes nothing, if the picture isn't the size of the lasso's. |
 | `work(budget)` | Takes at most that many steps on the waiting events, and returns how many it took. |
 | `catch_up()`, `is_caught_up()` | Handles all the waiting events, or says whether that's done. |
 | `outline()` | Every pixel from the first anchor to the pointer. A straight line stands in for what hasn't been found yet. |
@@ -82,12 +83,42 @@ A move that adds a pixel to the band starts the search again. Automatic anchors 
 
 So on a budget of 100,000 and with no automatic anchors, click every few hundred pixels, or the lasso falls behind. Going back over ground that's already in the band takes no searching, though it does lengthen the trail, which takes 16 bytes for each pixel. A huge width makes the band the whole picture, and then every anchor costs as much as it would with a huge `margin`, and more.
 
+## Tracing a color photograph
+One channel seldom shows the whole edge. An orange may only stand out from leaves in the red channel, and from a red cloth in the green. So make a picture of each channel when the photograph is opened, and let the person switch between them, say with a key.
+
+```stet
+// rgb has three bytes for each pixel. 0 is red, 1 is green and 2 is blue.
+fn channel(width: Int, height: Int, rgb: [u8], which: Int) -> Picture {
+  Picture.new(width, height, List.filled_by(width * height, i => rgb[3 * i + which]))
+}
+
+// The orange is 200 pixels across, with leaves below its middle and the cloth above.
+fn trace_orange(rgb: [u8]) -> Lasso {
+  (red, green) = (channel(300, 300, rgb, 0), channel(300, 300, rgb, 1))
+  var tool = Lasso.new(red)
+  tool.click(Point { x: 250, y: 150 })
+  tool.move_to(Point { x: 150, y: 253 })
+  tool.click(Point { x: 50, y: 150 })  // This fixes what red has found.
+
+  tool.set_picture(green)
+  tool.move_to(Point { x: 150, y: 47 })
+  tool.close()
+  tool.catch_up()
+  tool
+}
+```
+
+- **Click where the background changes, and then switch.** A switch lays no anchor, so all of the route since the last anchor is found again by the new picture, which may not show that part of the edge.
+- To see which channel clings best, switch without a click. What's anchored never changes, and the options, the width and the trail are kept.
+- `back_up` doesn't bring the earlier picture back. To trace a stretch again by its own channel, switch back as well.
+- Keep the pictures and use them again. Each takes a byte for each pixel, and a switch doesn't copy it. On an open outline, every switch starts the search again.
+
 ## Costs
 Each pixel has a toll, from 255 on flat ground down to 3 on the sharpest edge (by Sobel's measure). A step costs the toll of the pixel that it leaves, times 5 to the side or 7 diagonally.
 
 To trace an object that the picture cuts off, point at the border, which is the first and last row and column, or beyond it. Once a move, click or close that clings is aimed there, every border pixel has a toll of 3. That lasts as long as the window does: until an anchor is laid or removed, or the route is straight. A close is aimed at the first anchor. A last anchor on the border doesn't count by itself, and other lassos that share the picture aren't affected.
 
-One step of the budget is about the work of visiting a pixel. Reading a route out takes a step for each of its pixels, even if there was nothing left to search, and a straight segment takes one for every 8. Skipping the moves of a resting hand takes one for every 32. Starting a search takes 64. Preparing its window takes one for every 8 pixels, so a large `margin` makes every anchor cost more. Making a band takes 9 steps for every 8 pixels of its trail and 5 for every 32 of its box, whatever the width. Seeing that a new pixel of the trail adds nothing to the band takes a step, and one for every 8 pixels of the row and the column that it might have added. A frame can overrun by starting one search, drawing one straight segment or checking one such pixel, and by copying a route whose pixels earlier frames paid for. Only `work` has a budget, so `outline()`, `trail()` and `mask()` aren't part of it.
+One step of the budget is about the work of visiting a pixel. Reading a route out takes a step for each of its pixels, even if there was nothing left to search, and a straight segment takes one for every 8. Skipping the moves of a resting hand takes one for every 32. Starting a search takes 64. A switch of pictures takes one, and another for every 4,096 pixels, since the earlier picture may have to be freed. Preparing its window takes one for every 8 pixels, so a large `margin` makes every anchor cost more. Making a band takes 9 steps for every 8 pixels of its trail and 5 for every 32 of its box, whatever the width. Seeing that a new pixel of the trail adds nothing to the band takes a step, and one for every 8 pixels of the row and the column that it might have added. A frame can overrun by starting one search, freeing one picture, drawing one straight segment or checking one such pixel, and by copying a route whose pixels earlier frames paid for. Only `work` has a budget, so `outline()`, `trail()` and `mask()` aren't part of it.
 
 These times are for 6000 by 4000 pixels and a budget of 100,000 (test/photograph.stet and test/frame_times.stet):
 
@@ -107,10 +138,11 @@ These hold for every picture, any options and any events, of each call that retu
 - **The outline** is an unbroken chain of neighboring pixels inside the picture, even in the middle of a search. It ends at the pointer, unless it's empty, closed or still waiting to be opened again.
 - **Routes are cheapest.** Once the lasso has caught up, and with no width, no chain inside the window is cheaper than a live route that clings. The same goes for the stretch that a `click` or `close` anchors, if it clings. The window has the full margin, as far as the picture goes. Cheapest means by the picture's tolls, with 3 for the border while it's an edge. Working out the picture's tolls is only tested.
 - **With a width, routes keep to the band.** Once the lasso has caught up, a live route that clings has no pixel outside the band around `trail()`, and no chain inside that band is cheaper. The same goes for the stretch that a `click` or `close` anchors, if it clings, with the trail extended to its end.
+- **The picture that was set last counts.** In both of those, the tolls are that picture's, whatever has happened since, including a `back_up`. For a `click` or `close`, it's the last one set before it. `set_picture` fails just when the size is different, and then changes nothing.
 - **The trail** is an unbroken chain inside the picture, and begins within the width of the last anchor. It ends at the pointer once the lasso has caught up. It's empty just when there's no width or no anchor, or the outline is closed.
 - **The border** is an edge for every route that clings and is aimed at it. If no move or click is aimed at it, it's never one.
-- **What's anchored stays.** Each `back_up` removes the last anchor and its stretch, if there is one, and leaves the pointer and its mode alone. Nothing else changes what's anchored, other than to add to it, and `set_width` doesn't even do that.
-- **The budget changes only the wait.** Two lassos with the same picture, options and events have the same outline, trail, anchors, window and mask once both have caught up, whatever their budgets were and whenever they worked. Those events may include any changes of width.
+- **What's anchored stays.** Each `back_up` removes the last anchor and its stretch, if there is one, and leaves the pointer and its mode alone. Nothing else changes what's anchored, other than to add to it, and `set_width` and `set_picture` don't even do that. A switch doesn't change the mask either.
+- **The budget changes only the wait.** Two lassos with the same picture, options and events have the same outline, trail, anchors, window and mask once both have caught up, whatever their budgets were and whenever they worked. Those events may include any changes of width and switches of picture.
 - **Each event does just what src/rules.stet says.** In particular, a move that clings lays an anchor if and only if a stretch of at least `min_stretch` is steady, and lays it at the last steady pixel. Both options count as `early` says. src/watch.stet defines steady. Those rules call the package's own code to size a window or a band's box, to say how long the border stays an edge, and to draw a straight line.
 - **A frame keeps to its budget.** `work` takes no more steps than it's given, and stops short only if it has caught up. Every route is paid for by its length, at the rates under Costs, apart from a straight one that uses up a frame's budget. That a step takes little time is only tested.
 - **The lasso catches up** in the end, on any budget of at least 1.
@@ -120,9 +152,10 @@ These hold for every picture, any options and any events, of each call that retu
 - The tolls, which are compared with a plain version of Sobel's measure with the border as an edge and without, and that cheap routes follow real edges.
 - That the route along a clean edge holds still when the hand wavers, so that it gets anchored. That's tested on edges that are blurred over up to 4 pixels.
 - That one click is enough for clean discs and squares from 13 to 65 pixels across.
-- That the border stays an edge for just as long as the window lasts, through changes of width too, and that an object which it cuts off is selected.
+- That the border stays an edge for just as long as the window lasts, through changes of width and switches of picture too, and that an object which it cuts off is selected.
 - That no search is wasted when the hand goes back over the same ground, trembles on and off the border, or rests while it backs up.
 - That the search is kept for as long as the band has the same pixels, and that `window()` is the smallest box around the band.
+- That a switch leaves the trail as it was. It's only proved that it does what a move to the pointer would do on the new picture.
 - That a lasso which is behind shows the trail as it was after some event.
 - How long a frame takes, and what starting a search or making a band costs. On 24 megapixels, no kind of work may take more than 8 times as long as a usual frame of searching.
 - The options' defaults, and how far a window goes beyond its margin.
