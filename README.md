@@ -134,23 +134,29 @@ These times are for 6000 by 4000 pixels and a budget of 100,000 (test/photograph
 No event that could matter is skipped, so a pointer that's flung across a large picture leaves the lasso seconds behind. Several calls of `back_up` in a row take just one search, as long as the pointer moves less than half of `steady_for`, as it then counts, between them.
 
 ## What's proved
-These hold for every picture, any options and any events, of each call that returns. The claims about several calls are in proved.stet.
+These hold for every picture, any options and any events, as long as no call panics. The claims about several calls are in proved.stet.
 - **The outline** is an unbroken chain of neighboring pixels inside the picture, even in the middle of a search. It ends at the pointer, unless it's empty, closed or still waiting to be opened again.
-- **Routes are cheapest.** Once the lasso has caught up, and with no width, no chain inside the window is cheaper than a live route that clings. The same goes for the stretch that a `click` or `close` anchors, if it clings. The window has the full margin, as far as the picture goes. Cheapest means by the picture's tolls, with 3 for the border while it's an edge. Working out the picture's tolls is only tested.
-- **With a width, routes keep to the band.** Once the lasso has caught up, a live route that clings has no pixel outside the band around `trail()`, and no chain inside that band is cheaper. The same goes for the stretch that a `click` or `close` anchors, if it clings, with the trail extended to its end.
-- **The picture that was set last counts.** In both of those, the tolls are that picture's, whatever has happened since, including a `back_up`. For a `click` or `close`, it's the last one set before it. `set_picture` fails just when the size is different, and then changes nothing.
-- **The trail** is an unbroken chain inside the picture, and begins within the width of the last anchor. It ends at the pointer once the lasso has caught up. It's empty just when there's no width or no anchor, or the outline is closed.
-- **The border** is an edge for every route that clings and is aimed at it. If no move or click is aimed at it, it's never one.
-- **What's anchored stays.** Each `back_up` removes the last anchor and its stretch, if there is one, and leaves the pointer and its mode alone. Nothing else changes what's anchored, other than to add to it, and `set_width` and `set_picture` don't even do that. A switch doesn't change the mask either.
-- **The budget changes only the wait.** Two lassos with the same picture, options and events have the same outline, trail, anchors, window and mask once both have caught up, whatever their budgets were and whenever they worked. Those events may include any changes of width and switches of picture.
-- **Each event does just what src/rules.stet says.** In particular, a move that clings lays an anchor if and only if a stretch of at least `min_stretch` is steady, and lays it at the last steady pixel. Both options count as `early` says. src/watch.stet defines steady. Those rules call the package's own code to size a window or a band's box, to say how long the border stays an edge, and to draw a straight line.
-- **A frame keeps to its budget.** `work` takes no more steps than it's given, and stops short only if it has caught up. Every route is paid for by its length, at the rates under Costs, apart from a straight one that uses up a frame's budget. That a step takes little time is only tested.
-- **The lasso catches up** in the end, on any budget of at least 1.
+- **Routes are cheapest.** With no width, once the lasso has caught up, no chain inside the window is cheaper than a live route that clings. The same goes for the stretch that a `click` or `close` anchors, if it clings. The window reaches at least `margin` around both ends, as far as the picture goes.
+- **With a width, the band takes the window's place.** Those routes have no pixel outside the band around `trail()`, and no chain inside it is cheaper. For a `click` or `close`, the trail is first extended to where that's aimed.
+- **The picture that was set last counts.** Cheapest means by that picture's tolls, even after a `back_up`. For a `click` or `close`, it's the last one set before it. `set_picture` fails just when the size is different, and then changes nothing.
+- **The trail** is an unbroken chain inside the picture, and begins within the width of the last anchor. Once the lasso has caught up, it ends at the pointer, and is empty just when there's no width or no anchor, or the outline is closed.
+- **The border** is an edge, with a toll of 3, for every route that clings and is aimed at it. If no move or click is aimed at it, it's never one.
+- **What's anchored stays.** Each `back_up` removes the last anchor and its stretch, if there is one, and leaves the pointer and its mode alone. Other events can only add to what's anchored. `set_width` and `set_picture` add nothing, and a switch doesn't change the mask either.
+- **The budget changes only the wait.** Two lassos with the same picture, options and events have the same outline, trail, anchors, window and mask once both have caught up, whatever their budgets were and whenever they worked. That includes changes of width and switches of picture.
+- **Just what's steady is anchored automatically.** A stretch is steady once it has stayed the same while the pointer drew `steady_for` further from its end. A move that clings anchors the longest steady stretch, unless that's shorter than `min_stretch`. Both options count as `early` says.
+- **Each event does just what src/rules.stet says.** That file gives the rules with no queue, search or budget.
+- **A frame keeps to its budget.** `work` counts no more steps than it's given, and stops short only if the lasso has caught up. Reading a route out is charged by its length, and so is drawing a straight one, as far as the frame's budget goes.
+- **The lasso catches up** in the end once the events stop, on any budget of at least 1.
 - **The mask** has the closed `outline()`'s own pixels and those that it winds around, and no others. There's a mask just when `is_closed()`, and no event that's still waiting can change it.
+
+The proofs stop short in three ways:
+- **They don't say that the outline follows your object,** or that any stretch ever becomes steady. If none does, no anchor is laid, and closing may select almost nothing. REVIEWS.md has such a case.
+- **They don't say how long anything takes,** whether that's one frame or catching up. The other rates under Costs aren't proved, and nor is it proved that the steps count all of the work.
+- **They rely on some code that's only tested.** It works out a picture's tolls, sizes a window or a band's box, says how long the border stays an edge, and draws a straight line.
 
 ## What's only tested
 - The tolls, which are compared with a plain version of Sobel's measure with the border as an edge and without, and that cheap routes follow real edges.
-- That the route along a clean edge holds still when the hand wavers, so that it gets anchored. That's tested on edges that are blurred over up to 4 pixels.
+- That when the hand wavers across a clean edge, the route behind it only changes to get cheaper, which helps it to get anchored. That's tested on single straight edges that are blurred over up to 4 pixels, and not on a drawn line, which has two edges.
 - That one click is enough for clean discs and squares from 13 to 65 pixels across.
 - That the border stays an edge for just as long as the window lasts, through changes of width and switches of picture too, and that an object which it cuts off is selected.
 - That no search is wasted when the hand goes back over the same ground, trembles on and off the border, or rests while it backs up.
