@@ -1,7 +1,7 @@
 // Claims about several calls of a lasso. Each function makes the calls that a user would, and is
 // proved for all of its arguments. Nothing runs them.
 
-import ./lasso { Distance, Lasso, Mode, Options, Picture, Point, Steps }
+import ./lasso { Distance, Lasso, Mode, Options, Picture, Point, Rules, Steps }
 import ./src/band { Band }
 import ./src/geometry { Window, distance, is_chain, is_on_border, joins, stays_in, straight_line }
 import ./src/outline { Scope }
@@ -155,6 +155,33 @@ pub fn switch_leaves_anchors_alone(
     and tool.anchors() == before.anchors()
     and tool.is_closed() == before.is_closed()
     and tool.mask()?.pixels == before.mask()?.pixels
+}
+
+// While the pointer stays less than half of `steady_for` from where it was at a `back_up`, no
+// anchor comes back by itself.
+pub fn removed_anchors_stay_away(take tool: Lasso, frames: [Frame]) -> Bool {
+  proved require every frame in frames { stays_near(frame.input, tool.pointed_at(), tool.rules()) }
+  claim result
+
+  tool.back_up()
+  before = caught_up(tool)
+  for frame in frames {
+    send(edit tool, frame.input)
+    tool.work(frame.budget_of_a)
+  }
+
+  tool.catch_up()
+  tool.anchored() == before.anchored() and tool.anchors() == before.anchors()
+}
+
+spec fn stays_near(input: Input, center: Point, rules: Rules) -> Bool {
+  match input {
+    :move(point, _) => if rules.auto_anchors is some(rule) {
+      2 * distance(rules.bounds.nearest(point), center) < rule.steady_for
+    }
+    :set_width(_) | :set_picture(_) | :nothing => true
+    :click(_, _) | :close(_) | :back_up => false
+  }
 }
 
 // A live route that clings is the cheapest by the picture that was set last, whatever has happened

@@ -44,6 +44,9 @@ internal spec fn Lasso.outcome(self) -> State { @rules().after_all(@state(), @ev
 // Whether the newest move or click was one that clings.
 internal spec fn Lasso.is_clinging(self) -> Bool { @pointer.mode == :cling }
 
+// Where the newest move or click left the pointer.
+internal spec fn Lasso.pointed_at(self) -> Point { @pointer.point }
+
 // Whether two lassos will come to the same, though one may be further behind.
 internal spec fn Lasso.is_in_step_with(self, other: Lasso) -> Bool {
   identical(@rules(), other.rules()) and @outcome() == other.outcome() and @pointer == other.pointer

@@ -1,7 +1,8 @@
 // Checks that an anchor that was removed stays away until the hand goes on.
 
-import lasso { Lasso }
-import ../src/helpers { at, draw }
+import lasso { AutoAnchors, Lasso, Options }
+import ../src/helpers { Sample, at, draw }
+import ./hand { Session, distance, send, small_widths, with_pictures, with_widths }
 
 fn along_horizon() -> Lasso {
   var tool = Lasso.new(draw(400, 100, (_, y) => if y < 50 { 160 } else { 80 }))
@@ -36,4 +37,33 @@ test "the move that gets half of steady_for from a back_up may lay an anchor" {
   tool.move_to(at(360, 49))
   tool.catch_up()
   expect tool.anchors().size == 2
+}
+
+type SteadyFor = Int where 1 <= it <= 24
+
+test "no anchor comes back while the hand stays near where it backed up" (
+  session: Session,
+  steady_for: SteadyFor,
+) {
+  roomy = Session { ..session, sample: Sample { ..session.sample, width: 12, height: 12 } }
+  picture = roomy.sample.picture()
+  actions = with_widths(roomy.actions(), small_widths, session.seed)
+  auto_anchors = AutoAnchors { steady_for, min_stretch: session.min_stretch }
+  var tool = Lasso.new(picture, Options { auto_anchors })
+  var pointer = at(0, 0), center = pointer, is_near = false
+  for action in with_pictures(actions, picture.bounds, session.seed) {
+    anchors = tool.anchors()
+    send(edit tool, action)
+    tool.catch_up()
+    if action is :move(point, _) | :click(point, _) { pointer = picture.bounds.nearest(point) }
+    if action is :click(_, _) | :close(_) or 2 * distance(pointer, center) >= steady_for {
+      is_near = false
+    }
+
+    if is_near { expect tool.anchors().size <= anchors.size }
+    if action == :back_up {
+      center = pointer
+      is_near = true
+    }
+  }
 }
