@@ -23,6 +23,8 @@
 6. The lasso anchors by itself what has stopped changing, and nothing else.
 7. The mask is my outline and what it encloses, and nothing else.
 8. The border is an edge when I point at it, and never pulls on a hand that keeps off it.
+9. While I stay less than half of `steady_for` from where I backed up, no anchor comes back by
+   itself.
 
 ## Other rules
 - A click on the last anchor adds nothing, so a double click takes one `back_up` to undo.
@@ -34,6 +36,8 @@
 - After a `back_up`, the route to the pointer is straight if the last move or click was.
 - A click, a `back_up` or a straight move starts the watch for steadiness again. So an automatic
   anchor that was removed only comes back if the pointer goes on away from it.
+- A straight move that gets far enough from a `back_up` lets anchors be laid again, and so does a
+  click that adds no anchor.
 - With no width, the window is a box that extends twice the margin to each side of the last anchor,
   and doubles on a side until the pointer has its margin. It then only grows, until an anchor is laid
   or removed, the route is straight or a width is set. So after an overshoot the route may take an

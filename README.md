@@ -39,7 +39,7 @@ demo/main.stet traces a leaf with a shaky hand and prints the result. Build it w
 | `Lasso.new(picture, options)` | Makes an empty lasso. The options may be left out. |
 | `move_to(point)` | Aims the live route at the pointer. A point outside the picture means its nearest pixel. |
 | `click(point)` | Anchors the route to that point. The first click starts the outline. |
-| `back_up()` | Removes the last anchor and its stretch, or opens a closed outline. |
+| `back_up()` | Removes the last anchor and its stretch, or opens a closed outline. No move then lays an anchor until there's a click, or the pointer has been at least half of `steady_for`, across or down, from where it was. That's `steady_for` as you set it, whatever `early` says. The moves in between are still watched. |
 | `close()` | Joins the last anchor to the first. To keep the route to the pointer, click first. |
 | `set_width(width)` | Changes the option `width`, to a number or `none`, and finds the route to the pointer again. It waits its turn, like any event. |
 | `set_picture(picture)` | Makes every later route go by that picture, and finds the route to the pointer again. It waits its turn too. It fails with `DifferentSize`, and changes nothing, if the picture isn't the size of the lasso's. |
@@ -144,6 +144,7 @@ These hold for every picture, any options and any events, as long as no call pan
 - **What's anchored stays.** Each `back_up` removes the last anchor and its stretch, if there is one, and leaves the pointer and its mode alone. Other events can only add to what's anchored. `set_width` and `set_picture` add nothing, and a switch doesn't change the mask either.
 - **The budget changes only the wait.** Two lassos with the same picture, options and events have the same outline, trail, anchors, window and mask once both have caught up, whatever their budgets were and whenever they worked. That includes changes of width and switches of picture.
 - **Just what's steady is anchored automatically.** A stretch is steady once it has stayed the same while the pointer drew `steady_for` further from its end. A move that clings anchors the longest steady stretch, unless that's shorter than `min_stretch`. Both options count as `early` says.
+- **A removed anchor stays away.** After a `back_up`, no move, change of width or switch anchors anything while the pointer stays less than half of `steady_for` from where it was.
 - **Each event does just what src/rules.stet says.** That file gives the rules with no queue, search or budget.
 - **A frame keeps to its budget.** `work` counts no more steps than it's given, and stops short only if the lasso has caught up. Reading a route out is charged by its length, and so is drawing a straight one, as far as the frame's budget goes.
 - **The lasso catches up** in the end once the events stop, on any budget of at least 1.

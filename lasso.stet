@@ -100,6 +100,11 @@ pub type Lasso {
   traced: Outline,  // This is as of the events that have been handled.
   hand: Trail,      // So is this.
   steadiness: Steadiness = Steadiness.new(),
+
+  // Where the pointer was at the last `back_up`, until it has left there or clicked. No anchor is
+  // laid by itself meanwhile.
+  held_at: Point? = none,
+
   events: Deque<Event> = Deque(),
   events_done: Int = 0,        // How many have left the queue.
   runs: Deque<Run> = Deque(),  // The moves before each `back_up` that's waiting.
@@ -197,6 +202,9 @@ pub fn Lasso.close(edit self, mode: Mode = :cling) {
 
 // Removes the last anchor and the stretch that led to it. The route to the pointer then starts from
 // the anchor before. Without its first anchor, the outline is empty again.
+//
+// No anchor is then laid by itself until there's a click, or the pointer has been half of
+// `steady_for` from where it is now.
 pub fn Lasso.back_up(edit self) {
   claim @lasting_anchors() == (old self).lasting_anchors() - 1
   claim @pointer == old @pointer
@@ -427,6 +435,7 @@ fn Lasso.handle(edit self, event: Event, edit budget: Steps) -> Bool {
     :back_up(pointer) => {
       budget -= 1
       @traced.back_up()
+      @held_at = pointer
       @hand.restart(@traced.anchored.last(), pointer)
     }
     :set_width(width) => {
@@ -446,11 +455,17 @@ fn Lasso.handle(edit self, event: Event, edit budget: Steps) -> Bool {
     :click(aim) if @traced.anchored.is_empty() => {
       budget -= 1
       @traced.start(aim.point)
+      @held_at = none
       @hand.restart(aim.point, aim.point)
     }
     _ if @traced.anchored.is_empty() or @traced.is_closed => budget -= 1
     :move(aim) => {
       if not @route_to(aim, edit budget) { return false }
+      if @held_at is some(center)
+          and @auto_anchors is some(rule)
+          and 2 * steps_between(aim.point, center) >= rule.steady_for {
+        @held_at = none
+      }
 
       // A new anchor has its own window, so the rest of the route then needs a new search.
       if aim.mode == :cling {
@@ -465,6 +480,7 @@ fn Lasso.handle(edit self, event: Event, edit budget: Steps) -> Bool {
 
       // A second click in the same place adds no anchor.
       if @traced.live.points.size > 1 { @traced.anchor(@traced.live.points.size - 1) }
+      @held_at = none
       @hand.restart(aim.point, aim.point)
     }
     :close(mode) => {
@@ -538,6 +554,7 @@ fn Lasso.anchor_steady_stretch(edit self) -> Bool {
 
   rule = @auto_anchors?.at_size(@traced.anchored.size) else return false
   @steadiness.observe(@traced.live.points)
+  if @held_at is not none { return false }
   end = @steadiness.last_steady(rule.steady_for) else return false
   if end < rule.min_stretch { return false }
 

@@ -331,8 +331,10 @@ test "a back_up doesn't skip a few moves that lay an early anchor" {
   lasso.move_to(at(5, 9), :straight)
   lasso.catch_up()
 
-  // These would be a rest for the long outline that's on show, but it's short by their turn.
+  // These would be a rest for the long outline that's on show, but it's short by their turn. The
+  // click adds no anchor, and only lets them be laid again.
   lasso.back_up()
+  lasso.click(at(1, 9))
   for x in 5..=9 { lasso.move_to(at(x, 9)) }
   lasso.back_up()
   lasso.catch_up()

@@ -15,6 +15,7 @@ internal spec data State {
   scope: Scope? = none,
   is_closed: Bool = false,
   watch: Watch = Watch {},
+  held_at: Point? = none,
   width: Distance? = none,
   trail: List<Point> = [],
 }
@@ -33,6 +34,7 @@ internal spec fn Lasso.state(self) -> State {
     scope: @traced.live.scope,
     is_closed: @traced.is_closed,
     watch: @steadiness.watch,
+    held_at: @held_at,
     width: @hand.width,
     trail: @hand.items(),
   }
@@ -104,7 +106,8 @@ spec fn Rules.after(self, state: State, event: Event) -> State {
   // Only a run of moves that cling keeps its watch.
   unwatched = State { ..state, watch: Watch {} }
   match event {
-    :back_up(pointer) => state.backed_up().with_straight_trail(pointer)
+    :back_up(pointer) =>
+      State { ..state.backed_up(), held_at: pointer }.with_straight_trail(pointer)
     :set_width(width) => state.with_width(width)
     :set_picture(next) => State { ..state, picture: next.value }
     :click(aim) if state.anchored.is_empty() => {
@@ -118,11 +121,11 @@ spec fn Rules.after(self, state: State, event: Event) -> State {
     }
     _ if state.anchored.is_empty() or state.is_closed => unwatched
     :move(aim) if aim.mode == :cling => @followed(state, aim)
-    :move(aim) => @aimed(unwatched, aim)
+    :move(aim) => @moved(unwatched, aim)
     :click(aim) => {
       aimed = @aimed(unwatched, aim)
       clicked = if aimed.live.size > 1 { aimed.anchored_at(aimed.live.size - 1) } else { aimed }
-      clicked.with_straight_trail(aim.point)
+      State { ..clicked, held_at: none }.with_straight_trail(aim.point)
     }
     :close(mode) => {
       aimed = @aimed(unwatched, Aim { point: state.anchored[0], mode })
@@ -158,15 +161,23 @@ spec fn Rules.aimed(self, state: State, aim: Aim) -> State {
   }
 }
 
+// A move that gets half of steady_for from a `back_up`, whatever early says, ends its hold.
+spec fn Rules.moved(self, state: State, aim: Aim) -> State {
+  has_left = state.held_at is some(center)
+    and @auto_anchors is some(rule)
+    and 2 * distance(aim.point, center) >= rule.steady_for
+  State { ..@aimed(state, aim), held_at: if has_left { none } else { state.held_at } }
+}
+
 // A move that clings anchors all that's steady, and then goes on from the new anchor.
 spec fn Rules.followed(self, state: State, aim: Aim) -> State {
-  watched = @watched(@aimed(state, aim))
+  watched = @watched(@moved(state, aim))
   end = @steady_end(watched) else return watched
   @watched(@aimed(watched.auto_anchored_at(end), aim))
 }
 
 spec fn Rules.is_anchor_due(self, state: State, aim: Aim) -> Bool {
-  @steady_end(@watched(@aimed(state, aim))) is not none
+  @steady_end(@watched(@moved(state, aim))) is not none
 }
 
 spec fn Rules.watched(self, state: State) -> State {
@@ -180,6 +191,7 @@ spec fn Rules.watched(self, state: State) -> State {
 // The position in the live route at which an automatic anchor is due, if one is.
 spec fn Rules.steady_end(self, state: State) -> Int? {
   rule = try @auto_anchors
+  if state.held_at is not none { return none }
   end = try state.watch.last_steady(rule.counted(rule.steady_for, state.anchored.size))
   if end >= rule.counted(rule.min_stretch, state.anchored.size) { end } else { none }
 }
@@ -288,7 +300,7 @@ proof fn stays_closed(rules: Rules, state: State, events: [Event]) {
 // A move that has laid an anchor stays in the queue, and is handled again. That lays no second
 // anchor, so it comes to the same as if the move had been handled in one go.
 proof fn move_resumes(rules: Rules, state: State, aim: Aim, end: Int) {
-  spec watched = rules.watched(rules.aimed(state, aim))
+  spec watched = rules.watched(rules.moved(state, aim))
 
   require aim.mode == :cling, state.anchored.size > 0, not state.is_closed
   require rules.bounds.has(aim.point), stays_in(watched.live, rules.bounds)
@@ -320,7 +332,7 @@ proof fn comes_to_rest(rules: Rules, state: State, event: Event, pointer: Point)
       and aim.mode == :cling
       and state.anchored.size > 0
       and rules.auto_anchors is some(rule) {
-    watched = rules.watched(rules.aimed(state, aim))
+    watched = rules.watched(rules.moved(state, aim))
     if rules.steady_end(watched) is some(end) {
       again = rules.aimed(watched.auto_anchored_at(end), aim)
       nothing_steady_is_left(

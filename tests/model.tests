@@ -23,6 +23,9 @@ type PlainLasso {
   mode: Mode = :cling,
   trail: List<Point> = [],  // This is kept even with no width, and only shown with one.
 
+  // Where the pointer has been since the last back_up, unless there's been a click since.
+  since_back_up: List<Point> = [],
+
   // The outlines of the latest run of moves that cling, oldest first.
   seen: List<List<Point>> = [],
 }
@@ -34,6 +37,9 @@ fn PlainLasso.apply(edit self, action: Action) {
   }
 
   if action is not :move(_, :cling) | :set_width(_) | :set_picture(_) { @seen.clear() }
+  if action is :click(_, _) | :back_up { @since_back_up.clear() }
+  if action == :back_up or not @since_back_up.is_empty() { @since_back_up.push(@pointer) }
+
   is_tracing = not @outline.is_empty() and not @is_closed
   match action {
     :move(_, _) => if is_tracing { @follow_pointer() }
@@ -127,6 +133,11 @@ fn PlainLasso.follow_pointer(edit self) {
   if @mode == :straight { return }
 
   @seen.push(@outline)
+  if @since_back_up.first() is some(center)
+      and @since_back_up.all(pointer => 2 * distance(pointer, center) < rule.steady_for) {
+    return
+  }
+
   at_most = if rule.early { 4 + @anchored_size() / 6 } else { Int.max_value() }
   for position in reverse @anchored_size() - 1 + min(rule.min_stretch, at_most)..@outline.size {
     if @has_been_left_by(min(rule.steady_for, at_most), position) {
