@@ -148,6 +148,24 @@ test "the border counts on any budget, and trembling on and off it takes no more
   }
 }
 
+fn sky() -> Picture { picture_of(900, 600, pixel => pixel.y < 50) }
+
+test "the top of the picture doesn't take a horizon until it's pointed at" {
+  var tool = Lasso.new(sky(), clicks_only)
+  tool.click(at(0, 49))
+  horizon = outline_to(edit tool, at(899, 49))
+  expect horizon.size == 900 and horizon.all(pixel => pixel.y is 49 | 50)
+
+  tool.move_to(at(899, 0))
+  expect outline_to(edit tool, at(899, 49)).has(at(450, 0))
+}
+
+test "a click at each corner of a sky selects it" {
+  var tool = Lasso.new(sky(), clicks_only)
+  for point in [at(0, 49), at(899, 49), at(899, 0), at(0, 0)] { tool.click(point) }
+  expect 45_000 <= closed(tool).size <= 45_900
+}
+
 // The edge runs between two pixels, so only those with neighbors on both sides of it may differ.
 fn expect_object(selected: Set<Point>, bounds: Window, is_object: fn(Point) -> Bool) {
   wrong = pixels_of(bounds).filter(pixel => {
