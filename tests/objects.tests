@@ -166,6 +166,26 @@ test "a click at each corner of a sky selects it" {
   expect 45_000 <= closed(tool).size <= 45_900
 }
 
+// Both ends of this are beyond a picture of 12 by 12, so the border is often pointed at.
+type Place = Int where -2 <= it <= 13
+
+test "a route keeps off each side that isn't pointed at, unless its anchor is there" (
+  first: (Place, Place),
+  moves: [(Place, Place); 4],
+) {
+  picture = draw(12, 12, (_, _) => 80)
+  var tool = Lasso.new(picture, clicks_only)
+  var touched: List<Point> = [picture.bounds.nearest(at(first.0, first.1))]
+  tool.click(touched[0])
+  for (x, y) in moves {
+    touched.push(picture.bounds.nearest(at(x, y)))
+    for pixel in outline_to(edit tool, at(x, y)) {
+      if pixel.x is 0 | 11 { expect touched.any(point => point.x == pixel.x) }
+      if pixel.y is 0 | 11 { expect touched.any(point => point.y == pixel.y) }
+    }
+  }
+}
+
 // The edge runs between two pixels, so only those with neighbors on both sides of it may differ.
 fn expect_object(selected: Set<Point>, bounds: Window, is_object: fn(Point) -> Bool) {
   wrong = pixels_of(bounds).filter(pixel => {
