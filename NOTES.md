@@ -22,7 +22,8 @@
    trail.
 6. The lasso anchors by itself what has stopped changing, and nothing else.
 7. The mask is my outline and what it encloses, and nothing else.
-8. The border is an edge when I point at it, and never pulls on a hand that keeps off it.
+8. A side of the picture is an edge when I point at it, and never pulls unless I've pointed at it or
+   my last anchor is on it. No side pulls on a hand that keeps off the border.
 9. While I stay less than half of `steady_for` from where I backed up, no anchor comes back by
    itself.
 
@@ -42,10 +43,8 @@
   and doubles on a side until the pointer has its margin. It then only grows, until an anchor is laid
   or removed, the route is straight or a width is set. So after an overshoot the route may take an
   edge that's further off.
-- Pointing at one side of the picture makes an edge of all four. So if the object passes within a few
-  pixels of another side in that window, the route may take that side.
 - A click on the last anchor keeps the window. So if that anchor is on the border, a double click
-  makes the border an edge for the next stretch, where a single click doesn't.
+  makes its side an edge for the next stretch, where a single click doesn't.
 - With a width, a move, click or close that clings first extends the trail to where it's aimed, by
   the pixels of a straight segment. Going back over the trail extends it too, so an overshoot stays
   in the band.
@@ -57,15 +56,15 @@
 - A click on the last anchor leaves `window()` around the band that it searched, though the trail is
   then one pixel.
 - A change of width aims the route at the pointer again, as a move in the pointer's last mode would.
-  A border that's an edge stays one, and `back_up` doesn't undo the change.
+  A side that's an edge stays one, and `back_up` doesn't undo the change.
 - From one width to another, the trail is kept, and the straight segment from the last anchor to its
   first pixel is put in front. From none, it begins as the straight segment to the pointer.
 - Setting the width that will be in force by its turn does nothing, and leaves nothing to wait for.
 - A switch of pictures waits its turn, so the events before it go by the earlier picture. `back_up`
   doesn't undo it.
 - On an open outline, a switch aims the route at the pointer again, as a move in the pointer's last
-  mode would. It lays no anchor, and keeps the trail and a border that's an edge. If the pointer is
-  on the border, as after a click there, that makes the border an edge, as the move would.
+  mode would. It lays no anchor, and keeps the trail and the sides that are edges. If the pointer is
+  on the border, as after a click there, that counts as aiming at it.
 - A switch doesn't start the watch for steadiness again. So as far as the new route is the same as
   the old one, it's anchored as soon as it would have been.
 - A switch leaves an empty or closed outline, and its mask, as they are.

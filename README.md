@@ -116,7 +116,7 @@ fn trace_orange(rgb: [u8]) -> Lasso {
 ## Costs
 Each pixel has a toll, from 255 on flat ground down to 3 on the sharpest edge (by Sobel's measure). A step costs the toll of the pixel that it leaves, times 5 to the side or 7 diagonally.
 
-To trace an object that the picture cuts off, point at the border, which is the first and last row and column, or beyond it. Once a move, click or close that clings is aimed there, every border pixel has a toll of 3. That lasts as long as the window does: until an anchor is laid or removed, or the route is straight. A close is aimed at the first anchor. A last anchor on the border doesn't count by itself, and other lassos that share the picture aren't affected.
+To trace an object that the picture cuts off, point at the border, which is the first and last row and column, or beyond it. A move, click or close that clings and is aimed there makes an edge of that side, and of any side that the last anchor is on. A corner is on two sides. Every pixel of those sides then has a toll of 3. Sides add up, and stay edges for as long as the window lasts: until an anchor is laid or removed, or the route is straight. A close is aimed at the first anchor. A last anchor on the border doesn't count by itself, and other lassos that share the picture aren't affected.
 
 One step of the budget is about the work of visiting a pixel. Reading a route out takes a step for each of its pixels, even if there was nothing left to search, and a straight segment takes one for every 8. Skipping the moves of a resting hand takes one for every 32. Starting a search takes 64. A switch of pictures takes one, and another for every 4,096 pixels, since the earlier picture may have to be freed. Preparing its window takes one for every 8 pixels, so a large `margin` makes every anchor cost more. Making a band takes 9 steps for every 8 pixels of its trail and 5 for every 32 of its box, whatever the width. Seeing that a new pixel of the trail adds nothing to the band takes a step, and one for every 8 pixels of the row and the column that it might have added. A frame can overrun by starting one search, freeing one picture, drawing one straight segment or checking one such pixel, and by copying a route whose pixels earlier frames paid for. Only `work` has a budget, so `outline()`, `trail()` and `mask()` aren't part of it.
 
@@ -140,7 +140,7 @@ These hold for every picture, any options and any events, as long as no call pan
 - **With a width, the band takes the window's place.** Those routes have no pixel outside the band around `trail()`, and no chain inside it is cheaper. For a `click` or `close`, the trail is first extended to where that's aimed.
 - **The picture that was set last counts.** Cheapest means by that picture's tolls, even after a `back_up`. For a `click` or `close`, it's the last one set before it. `set_picture` fails just when the size is different, and then changes nothing.
 - **The trail** is an unbroken chain inside the picture, and begins within the width of the last anchor. Once the lasso has caught up, it ends at the pointer, and is empty just when there's no width or no anchor, or the outline is closed.
-- **The border** is an edge, with a toll of 3, for every route that clings and is aimed at it. If no move or click is aimed at it, it's never one.
+- **The border.** For a route that clings and is aimed at the border, each side that either of its ends is on is an edge, with a toll of 3. A side that no move or click has been aimed at is only ever an edge while the last anchor is on it. If none has been aimed at the border, no side is.
 - **What's anchored stays.** Each `back_up` removes the last anchor and its stretch, if there is one, and leaves the pointer and its mode alone. Other events can only add to what's anchored. `set_width` and `set_picture` add nothing, and a switch doesn't change the mask either.
 - **The budget changes only the wait.** Two lassos with the same picture, options and events have the same outline, trail, anchors, window and mask once both have caught up, whatever their budgets were and whenever they worked. That includes changes of width and switches of picture.
 - **Just what's steady is anchored automatically.** A stretch is steady once it has stayed the same while the pointer drew `steady_for` further from its end. A move that clings anchors the longest steady stretch, unless that's shorter than `min_stretch`. Both options count as `early` says.
@@ -153,13 +153,13 @@ These hold for every picture, any options and any events, as long as no call pan
 The proofs stop short in three ways:
 - **They don't say that the outline follows your object,** or that any stretch ever becomes steady. If none does, no anchor is laid, and closing may select almost nothing. REVIEWS.md has such a case.
 - **They don't say how long anything takes,** whether that's one frame or catching up. The other rates under Costs aren't proved, and nor is it proved that the steps count all of the work.
-- **They rely on some code that's only tested.** It works out a picture's tolls, sizes a window or a band's box, says how long the border stays an edge, and draws a straight line.
+- **They rely on some code that's only tested.** It works out a picture's tolls, sizes a window or a band's box, says how long a side stays an edge, and draws a straight line.
 
 ## What's only tested
-- The tolls, which are compared with a plain version of Sobel's measure with the border as an edge and without, and that cheap routes follow real edges.
+- The tolls, which are compared with a plain version of Sobel's measure with any of the sides as edges, and that cheap routes follow real edges.
 - That when the hand wavers across a clean edge, the route behind it only changes to get cheaper, which helps it to get anchored. That's tested on single straight edges that are blurred over up to 4 pixels, and not on a drawn line, which has two edges.
 - That one click is enough for clean discs and squares from 13 to 65 pixels across.
-- That the border stays an edge for just as long as the window lasts, through changes of width and switches of picture too, and that an object which it cuts off is selected.
+- That a side stays an edge for just as long as the window lasts, through changes of width and switches of picture too, and that an object which it cuts off is selected.
 - That no search is wasted when the hand goes back over the same ground, trembles on and off the border, or rests while it backs up.
 - That the search is kept for as long as the band has the same pixels, and that `window()` is the smallest box around the band.
 - That a switch leaves the trail as it was. It's only proved that it does what a move to the pointer would do on the new picture.

@@ -13,7 +13,7 @@ import ./src/budget as budgets {
   moves_skipped_per_step, pixels_freed_per_step, spend, straight_pixels_per_step,
 }
 import ./src/geometry {
-  distance, is_chain, is_on_border, joins, stays_in, steps_between, straight_line,
+  Sides, distance, is_chain, is_on_border, joins, sides_of, stays_in, steps_between, straight_line,
 }
 import ./src/mask
 import ./src/outline { Outline, Route, Scope }

@@ -3,7 +3,9 @@
 
 import ./lasso { Distance, Lasso, Mode, Options, Picture, Point, Rules, Steps }
 import ./src/band { Band }
-import ./src/geometry { Window, distance, is_chain, is_on_border, joins, stays_in, straight_line }
+import ./src/geometry {
+  Sides, Window, distance, is_chain, is_on_border, joins, sides_of, stays_in, straight_line,
+}
 import ./src/outline { Scope }
 import ./src/router { band_route_is_cheapest, has_margin, is_cheapest_in_band, scope_for, task_for }
 import ./src/task { route_is_cheapest, window_has_routes }
@@ -214,7 +216,7 @@ spec fn is_cheapest_by(picture: Picture, route: [Point], tool: Lasso) -> Bool {
   scope = tool.state().scope else return false
   if route.is_empty() or tool.window() != scope.window { return false }
   match tool.state().band() {
-    some(band) => is_cheapest_in_band(picture, scope.is_border_an_edge, route, band)
+    some(band) => is_cheapest_in_band(picture, scope.border, route, band)
     none => task_for(picture, scope, route[0], none).picture.is_cheapest(route, scope.window)
   }
 }
@@ -237,7 +239,38 @@ fn keeps_off_border(input: Input, bounds: Window) -> Bool {
   not (input is :move(point, _) | :click(point, _) and is_on_border(bounds.nearest(point), bounds))
 }
 
+// A side never pulls unless it has been pointed at, or the last anchor is on it.
+pub fn sides_wait_to_be_pointed_at(
+  picture: Picture,
+  options: Options,
+  frames: [Frame],
+  sides: Sides,
+) -> Lasso {
+  proved require every frame in frames { only_points_at(sides, frame.input, picture.bounds) }
+  claim result.has_only_pointed_at(sides)
+
+  var tool = Lasso.new(picture, options)
+  for frame in frames {
+    send(edit tool, frame.input)
+    tool.work(frame.budget_of_a)
+  }
+
+  tool
+}
+
+spec fn only_points_at(sides: Sides, input: Input, bounds: Window) -> Bool {
+  if input is :move(point, _) | :click(point, _) {
+    sides.covers(sides_of(bounds.nearest(point), bounds))
+  }
+}
+
 fn send(edit tool: Lasso, input: Input) {
+  claim every sides: Sides {
+    if (old tool).has_only_pointed_at(sides) and only_points_at(sides, input, tool.rules().bounds) {
+      tool.has_only_pointed_at(sides)
+    }
+  }
+
   claim if (old tool).has_kept_off_border() and keeps_off_border(input, tool.rules().bounds) {
     tool.has_kept_off_border()
   }
@@ -267,23 +300,27 @@ fn trail_to(tool: Lasso, target: Point) -> List<Point> {
 
 // Whether after has anchored a route from before's last anchor to target, and that's the cheapest
 // in a window that leaves the margin around both. With a width, it's the cheapest in the band of
-// trail. The border is an edge just if target is on it, or it was
-// one for the live route.
+// trail. A side is an edge just if it was one for the live route, or target is on the border and
+// either end is on that side.
 spec fn adds_cheapest_stretch(before: Lasso, after: Lasso, trail: [Point], target: Point) -> Bool {
   from = before.anchored().last() else return false
   if not before.anchored().is_prefix_of(after.anchored()) { return false }
   stretch = after.anchored()[before.anchored().size - 1..]
   (rules, picture) = (before.rules(), before.state().picture)
-  is_border_an_edge =
-    is_on_border(target, rules.bounds) or before.state().scope?.is_border_an_edge == true
+  earlier = before.state().scope?.border else Sides {}
+  border = if is_on_border(target, rules.bounds) {
+    earlier.joined_with(sides_of(from, rules.bounds)).joined_with(sides_of(target, rules.bounds))
+  } else {
+    earlier
+  }
+
   if before.state().width is some(width) {
     return joins(stretch, from, target)
-      and is_cheapest_in_band(picture, is_border_an_edge, stretch, Band { trail, width })
+      and is_cheapest_in_band(picture, border, stretch, Band { trail, width })
   }
 
   joins(stretch, from, target) and any window: Window {
-    task_for(picture, Scope { window, is_border_an_edge }, from, none).picture
-        .is_cheapest(stretch, window)
+    task_for(picture, Scope { window, border }, from, none).picture.is_cheapest(stretch, window)
       and has_margin(window, from, rules.margin, rules.bounds)
       and has_margin(window, target, rules.margin, rules.bounds)
   }
@@ -308,7 +345,7 @@ proof fn stretch_is_cheapest(tool: Lasso, trail: [Point], target: Point) {
   spec task = task_for(picture, scope, start, band)
   spec route = task.route_to(target)
   claim joins(route, start, target) and match band {
-    some(near) => is_cheapest_in_band(picture, scope.is_border_an_edge, route, near)
+    some(near) => is_cheapest_in_band(picture, scope.border, route, near)
     none => task.picture.is_cheapest(route, scope.window)
   }
 

@@ -54,6 +54,39 @@ pub fn is_on_border(pixel: Point, bounds: Window) -> Bool {
     or pixel.y == bounds.bottom
 }
 
+// Some of the four sides of a picture.
+pub data Sides { left: Bool = false, top: Bool = false, right: Bool = false, bottom: Bool = false }
+
+// The sides that a pixel is on. A corner is on two.
+pub fn sides_of(pixel: Point, bounds: Window) -> Sides {
+  claim (result != Sides {}) == is_on_border(pixel, bounds)
+
+  Sides {
+    left: pixel.x == bounds.left,
+    top: pixel.y == bounds.top,
+    right: pixel.x == bounds.right,
+    bottom: pixel.y == bounds.bottom,
+  }
+}
+
+pub fn Sides.joined_with(self, other: Sides) -> Sides {
+  Sides {
+    left: @left or other.left,
+    top: @top or other.top,
+    right: @right or other.right,
+    bottom: @bottom or other.bottom,
+  }
+}
+
+pub fn Sides.overlaps(self, other: Sides) -> Bool {
+  (@left and other.left)
+    or (@top and other.top)
+    or (@right and other.right)
+    or (@bottom and other.bottom)
+}
+
+pub spec fn Sides.covers(self, other: Sides) -> Bool { @joined_with(other) == self }
+
 // The fewest steps from one pixel to another, where a step may be diagonal.
 pub fn steps_between(a: Point, b: Point) -> Int {
   claim result == distance(a, b)

@@ -1,7 +1,7 @@
 // Sample pictures, and slow, plain versions of the package's rules.
 
 import random
-import ./geometry { Point, Window }
+import ./geometry { Point, Sides, Window }
 import ./picture { Picture }
 import ./stencil { Draft, Stencil }
 import ./track { Track }
@@ -52,11 +52,18 @@ fn step_length(a: Point, b: Point) -> Int? {
   }
 }
 
-// The picture with the tolls that apply once routes in one window have been aimed at these pixels.
-pub fn priced_for(picture: Picture, aims: [Point]) -> Picture {
-  is_inside =
-    aims.all(aim => 0 < aim.x < picture.bounds.right and 0 < aim.y < picture.bounds.bottom)
-  picture.with_border(is_an_edge: not is_inside)
+// The picture with the tolls that apply once routes from an anchor, in one window, have been aimed
+// at these pixels.
+pub fn priced_for(picture: Picture, anchor: Point, aims: [Point]) -> Picture {
+  Window { right, bottom, .. } = picture.bounds
+  if aims.all(aim => 0 < aim.x < right and 0 < aim.y < bottom) { return picture }
+  ends = aims + [anchor]
+  picture.with_border(Sides {
+    left: ends.any(end => end.x == 0),
+    top: ends.any(end => end.y == 0),
+    right: ends.any(end => end.x == right),
+    bottom: ends.any(end => end.y == bottom),
+  })
 }
 
 // This is none if the route has a gap.

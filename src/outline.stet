@@ -1,12 +1,12 @@
 // An outline: a chain of anchored stretches, and then a live route that follows the pointer. A
 // stretch can be added to the chain's end or taken off, and never edited.
 
-import ./geometry { Point, Window, is_chain, stays_in, straight_line }
+import ./geometry { Point, Sides, Window, is_chain, stays_in, straight_line }
 
 // Where a route was searched for, and by which tolls. The next route from that anchor builds on it.
 pub data Scope {
   window: Window,
-  is_border_an_edge: Bool,
+  border: Sides,          // The sides of the picture that count as edges.
   is_band: Bool = false,  // If so, the window is just the box around what was searched.
 }
 

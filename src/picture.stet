@@ -1,7 +1,7 @@
 // Turns a grid of brightness values into the price of passing through each pixel.
 
 import ./band { Region }
-import ./geometry { Point, Window, is_chain, is_on_border, joins }
+import ./geometry { Point, Sides, Window, is_chain, joins, sides_of }
 
 // An edge of this strength halves a pixel's toll. It's a change of 4 levels of brightness.
 const halving_strength = 16
@@ -20,7 +20,7 @@ pub type Toll = u8 where it >= 1
 pub type Picture {
   pub readonly bounds: Window,
   tolls: Frozen<List<Toll>>,
-  is_border_an_edge: Bool = false,  // If so, that overrides the border's tolls.
+  border: Sides = Sides {},  // These sides are edges, whatever their tolls say.
 } where bounds.left == 0 and bounds.top == 0, tolls.size == (bounds.right + 1) * (bounds.bottom + 1)
 
 pub type BadPicture = no_pixels | wrong_size(width: Int, height: Int, values: Int)
@@ -61,18 +61,16 @@ pub fn Picture.new(width: Int, height: Int, brightness: [u8]) -> Picture fails B
   }
 }
 
-// A copy whose border is, or isn't, as cheap as the sharpest edge.
-internal fn Picture.with_border(self, is_an_edge: Bool) -> Picture {
-  Picture { ..self, is_border_an_edge: is_an_edge }
-}
+// A copy in which just these sides are as cheap as the sharpest edge.
+internal fn Picture.with_border(self, border: Sides) -> Picture { Picture { ..self, border } }
 
-internal fn Picture.has_border_edge(self) -> Bool { @is_border_an_edge }
+internal fn Picture.border_edges(self) -> Sides { @border }
 
 internal fn Picture.toll(self, point: Point) -> Toll {
   require @bounds.has(point)
   claim every to: Point { step_cost(result, point, to) == @price(point, to) }
 
-  if @is_border_an_edge and is_on_border(point, @bounds) { return sharpest_toll }
+  if @border.overlaps(sides_of(point, @bounds)) { return sharpest_toll }
   @tolls[@bounds.index_of(point)]
 }
 
@@ -90,7 +88,7 @@ pub inline fn step_cost(toll: Toll, from: Point, to: Point) -> Int {
 }
 
 // What a step costs, for claims: the toll of the pixel that it leaves, times 5 if it goes to the
-// side and 7 if it's diagonal. A border that's an edge has a toll of 3.
+// side and 7 if it's diagonal. A side that's an edge has a toll of 3.
 pub spec fn Picture.price(self, from: Point, to: Point) -> Int {
   opaque
 
@@ -98,7 +96,7 @@ pub spec fn Picture.price(self, from: Point, to: Point) -> Int {
 
   index = from.y * (@bounds.right + 1) + from.x
   measured = if 0 <= index < @tolls.size { Int(@tolls[index]) } else { 1 }
-  toll = if @is_border_an_edge and is_on_border(from, @bounds) { 3 } else { measured }
+  toll = if @border.overlaps(sides_of(from, @bounds)) { 3 } else { measured }
   if from.x != to.x and from.y != to.y { 7 * toll } else { 5 * toll }
 }
 

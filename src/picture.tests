@@ -58,19 +58,23 @@ test "every toll is what a plain version gives" (width: Width, height: Height, t
   )
 }
 
-test "a border that's an edge has a toll of 3, and no other changes" (
+test "each side that's an edge has a toll of 3, and no other changes" (
+  sides: Sides,
   width: Width,
   height: Height,
   seed: u16,
 ) {
   var rng = random.new(seed)
   brightness = List.filled_by(width * height, _ => u8(rng.below(256)))
-  picture = Picture.new(width, height, brightness).with_border(is_an_edge: true)
+  picture = Picture.new(width, height, brightness).with_border(sides)
   for y in 0..height {
     for x in 0..width {
-      is_inside = 0 < x < width - 1 and 0 < y < height - 1
+      is_on_edge = (sides.left and x == 0)
+        or (sides.top and y == 0)
+        or (sides.right and x == width - 1)
+        or (sides.bottom and y == height - 1)
       expect picture.toll(Point { x, y })
-        == if is_inside { plain_toll(width, height, brightness, x, y) } else { 3 }
+        == if is_on_edge { 3 } else { plain_toll(width, height, brightness, x, y) }
     }
   }
 }

@@ -2,7 +2,9 @@
 
 import ./band { Band, Region, box_has_band }
 import ./budget { Steps, spend, steps_to_start_search }
-import ./geometry { Point, Window, distance, is_chain, is_on_border, joins, stays_in }
+import ./geometry {
+  Point, Sides, Window, distance, is_chain, is_on_border, joins, sides_of, stays_in,
+}
 import ./outline { Route, Scope }
 import ./picture { Picture, is_cheapest_in }
 import ./search { Search, region_of }
@@ -14,15 +16,16 @@ pub type Margin = Int where it >= 1
 
 pub type Router { pub readonly picture: Picture, pub readonly margin: Margin, search: Search? }
   claim if @search is some(search) {
-    identical(search.picture, @picture.with_border(search.picture.has_border_edge()))
+    identical(search.picture, @picture.with_border(search.picture.border_edges()))
   }
 
 pub fn Router.new(picture: Picture, margin: Margin) -> Router {
   Router { picture, margin, search: none }
 }
 
-// The border is an edge once a route is aimed at it. That lasts as long as the window does, or a
-// hand that trembles on and off the border would start a new search with every move.
+// A route that's aimed at the border makes an edge of each side that either of its ends is on. That
+// lasts as long as the window does, or a hand that trembles on and off the border would start a new
+// search with every move.
 //
 // If there's a band, band_box is the box around it, which takes the window's place.
 pub fn scope_for(
@@ -36,17 +39,23 @@ pub fn scope_for(
   require bounds.has(from), bounds.has(to)
 
   kept = if earlier?.is_band == true { none } else { earlier?.window }
+  aimed_at = if is_on_border(to, bounds) {
+    sides_of(to, bounds).joined_with(sides_of(from, bounds))
+  } else {
+    Sides {}
+  }
+
   Scope {
     window: band_box else window_for(bounds, margin, from, to, kept),
     is_band: band_box is not none,
-    is_border_an_edge: is_on_border(to, bounds) or earlier?.is_border_an_edge == true,
+    border: aimed_at.joined_with(earlier?.border else Sides {}),
   }
 }
 
 fn scope_of(search: Search) -> Scope {
   Scope {
     window: search.window(),
-    is_border_an_edge: search.picture.has_border_edge(),
+    border: search.picture.border_edges(),
     is_band: search.stencil is not none,
   }
 }
@@ -132,7 +141,7 @@ pub fn Router.route(
 
   scope = scope_for(@picture.bounds, @margin, from, to, earlier, stencil?.window())
   if not (@search is some(last) and last.start == from and scope_of(last) == scope) {
-    @search = Search.new(@picture.with_border(scope.is_border_an_edge), scope.window, from, stencil)
+    @search = Search.new(@picture.with_border(scope.border), scope.window, from, stencil)
     spend(edit budget, steps_to_start_search)
   }
 
@@ -205,7 +214,7 @@ pub spec fn Router.keeps_to(self, stencil: Stencil?) -> Bool {
 
 pub spec fn task_for(picture: Picture, scope: Scope, start: Point, band: Band?) -> Task {
   Task {
-    picture: picture.with_border(scope.is_border_an_edge),
+    picture: picture.with_border(scope.border),
     region: Region { window: scope.window, band },
     start,
   }
@@ -240,36 +249,39 @@ pub spec fn Router.has_setup_of(self, other: Router) -> Bool {
 }
 
 // Whether route is the cheapest in a window that leaves the margin around both of its ends. If it
-// ends on the border, that has to count as an edge.
+// ends on the border, the sides that its ends are on have to count as edges.
 pub spec fn Router.is_best(self, route: [Point], scope: Scope) -> Bool {
   route.size > 0
     and @picture.bounds.covers(scope.window)
-    and @picture.with_border(scope.is_border_an_edge).is_cheapest(route, scope.window)
+    and @picture.with_border(scope.border).is_cheapest(route, scope.window)
     and has_margin(scope.window, route[0], @margin, @picture.bounds)
     and has_margin(scope.window, route[route.size - 1], @margin, @picture.bounds)
-    and if is_on_border(route[route.size - 1], @picture.bounds) { scope.is_border_an_edge }
+    and has_edges_for(scope.border, route[0], route[route.size - 1], @picture.bounds)
 }
 
 // The same for a route with a width, which is the cheapest in the band.
 pub spec fn Router.is_best_in(self, route: [Point], scope: Scope, band: Band) -> Bool {
   route.size > 0
     and scope.window == band.box(@picture.bounds)
-    and is_cheapest_in_band(@picture, scope.is_border_an_edge, route, band)
-    and if is_on_border(route[route.size - 1], @picture.bounds) { scope.is_border_an_edge }
+    and is_cheapest_in_band(@picture, scope.border, route, band)
+    and has_edges_for(scope.border, route[0], route[route.size - 1], @picture.bounds)
+}
+
+spec fn has_edges_for(border: Sides, from: Point, to: Point, bounds: Window) -> Bool {
+  if is_on_border(to, bounds) {
+    border.covers(sides_of(to, bounds)) and border.covers(sides_of(from, bounds))
+  }
 }
 
 // Whether route stays in the band, and no other chain of the band's pixels in the picture is
 // cheaper.
 pub spec fn is_cheapest_in_band(
   picture: Picture,
-  is_border_an_edge: Bool,
+  border: Sides,
   route: [Point],
   band: Band,
 ) -> Bool {
-  is_cheapest_in(picture.with_border(is_border_an_edge), route, Region {
-    window: picture.bounds,
-    band,
-  })
+  is_cheapest_in(picture.with_border(border), route, Region { window: picture.bounds, band })
 }
 
 pub spec fn has_margin(window: Window, point: Point, margin: Int, bounds: Window) -> Bool {
@@ -321,7 +333,7 @@ pub proof fn band_route_is_cheapest(
 
   spec task = task_for(picture, scope, from, band)
   claim task.has_route_to(to) and joins(task.route_to(to), from, to)
-  claim is_cheapest_in_band(picture, scope.is_border_an_edge, task.route_to(to), band)
+  claim is_cheapest_in_band(picture, scope.border, task.route_to(to), band)
 
   box_has_band(band, picture.bounds)
   band_has_route(task, band, to)

@@ -58,10 +58,21 @@ internal spec fn Lasso.is_in_step_with(self, other: Lasso) -> Bool {
 // `close` would then make it one.
 internal spec fn Lasso.has_kept_off_border(self) -> Bool {
   bounds = @router.picture.bounds
-  @outcome().scope?.is_border_an_edge != true
+  (@outcome().scope?.border else Sides {}) == Sides {}
     and if @outcome().anchored.first() is some(first) {
       not is_on_border(first, bounds) and not is_on_border(@pointer.point, bounds)
     }
+}
+
+// Whether, once the lasso has caught up, no side will be an edge but these and the last anchor's,
+// and neither a `back_up` nor a `close` would then be aimed at another.
+internal spec fn Lasso.has_only_pointed_at(self, sides: Sides) -> Bool {
+  (state, bounds) = (@outcome(), @router.picture.bounds)
+  border = state.scope?.border else Sides {}
+  last = state.anchored.last() else return border == Sides {}
+  sides.joined_with(sides_of(last, bounds)).covers(border)
+    and sides.covers(sides_of(state.anchored[0], bounds))
+    and sides.covers(sides_of(@pointer.point, bounds))
 }
 
 // Whether, once the lasso has caught up, it will have anchored all that it can until the pointer

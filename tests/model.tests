@@ -120,7 +120,7 @@ fn PlainLasso.route_to(edit self, to: Point, mode: Mode) {
 
   if @window is none { @aims.clear() }
   @aims.push(to)
-  var search = Search.new(priced_for(@picture, @aims), window, from, stencil)
+  var search = Search.new(priced_for(@picture, from, @aims), window, from, stencil)
   var budget: Steps = Int.max_value()
   _ = search.advance(to, budget)
   @outline = @outline[..last] + (search.read_route(to, edit budget) else panic("it has no limit"))

@@ -245,11 +245,15 @@ test "an object is selected whichever side or corner of the picture cuts it off"
   expect_object(selected, picture.bounds, pixel => blob.has(pixel))
 }
 
-test "pointing at one side makes an edge of the others too" {
+test "pointing at one side doesn't make an edge of another that the object is near" {
   // The bottom cuts this off, and it stops a pixel short of the left side.
   blob = Blob { shape: :disc, center: at(56, 140), radius: 55 }
   selected = traced(picture_of(141, 141, pixel => blob.has(pixel)), blob.track(0, -2))
-  expect selected.has(at(0, 135))
+  expect_object(
+    selected,
+    Window { left: 0, top: 0, right: 140, bottom: 140 },
+    pixel => blob.has(pixel),
+  )
 }
 
 test "one click is enough for a small disc" {

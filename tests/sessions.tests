@@ -67,7 +67,7 @@ test "the route to the pointer is the cheapest in a window with a margin" (sessi
     route = tool.outline()[tool.anchored().size - 1..]
     expect route.first() == anchor and route.last() == pointer
     expect route.all(pixel => window.has(pixel))
-    priced = priced_for(picture, aims)
+    priced = priced_for(picture, anchor, aims)
     expect plain_cost(priced, route) == plain_least_costs(priced, window, anchor).get(pointer)
   }
 }
@@ -168,7 +168,7 @@ test "a click or a close that clings anchors a cheapest stretch" (session: Sessi
     stretch = tool.anchored()[before.size - 1..]
     expect stretch.first() == from and stretch.last() == to
     expect stretch.all(pixel => window.has(pixel))
-    priced = priced_for(picture, earlier_aims + [to])
+    priced = priced_for(picture, from, earlier_aims + [to])
     expect plain_cost(priced, stretch) == plain_least_costs(priced, window, from).get(to)
   }
 }

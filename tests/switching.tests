@@ -284,7 +284,7 @@ test "after a switch, the live route is the cheapest by the new picture" (sessio
     aims.extend(route.last_items(1))
 
     :set_picture(picture) = action else continue
-    priced = priced_for(picture, aims)
+    priced = priced_for(picture, route[0], aims)
     band = width.map(reach => plain_band(picture.bounds, tool.trail(), reach))
     least = plain_least_costs(priced, window, route[0], band)
     expect plain_cost(priced, route) == least.get(route[route.size - 1])

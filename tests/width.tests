@@ -157,7 +157,7 @@ test "a route that clings is the cheapest that stays in the band" (session: Sess
       stretch = tool.anchored()[before.size - 1..]
       end = stretch[stretch.size - 1]
       band = plain_band(picture.bounds, trail_before + straight_line(pointer, end), reach)
-      expect_cheapest(priced_for(picture, aims + [end]), stretch, band)
+      expect_cheapest(priced_for(picture, stretch[0], aims + [end]), stretch, band)
     }
 
     // aims has where each live route has gone since the window was opened.
@@ -166,7 +166,8 @@ test "a route that clings is the cheapest that stays in the band" (session: Sess
     aims.extend(tool.outline().last_items(1))
     if action is :click(_, _) { continue }
     band = plain_band(picture.bounds, tool.trail(), width else continue)
-    expect_cheapest(priced_for(picture, aims), tool.outline()[tool.anchored().size - 1..], band)
+    route = tool.outline()[tool.anchored().size - 1..]
+    expect_cheapest(priced_for(picture, route[0], aims), route, band)
     if tool.trail().size > 1 { expect tool.window() == plain_box(band) }
   }
 }
