@@ -3,6 +3,7 @@
 import lasso { AutoAnchors, Distance, Lasso, Mode, Options, Picture, Point, Window }
 import math { tau }
 import random
+import ../src/geometry { straight_line }
 import ../src/helpers { Sample, Texture, at }
 
 pub type Small = Int where 1 <= it <= 3
@@ -90,6 +91,13 @@ pub fn long_walk(seed: Int) -> List<Action> {
       else => Action.move(pointer, :cling)
     }
   })
+}
+
+// Every pixel on the way from each corner to the next.
+pub fn track_through(corners: [Point]) -> List<Point> {
+  var track: List<Point> = [corners[0]]
+  for i in 1..corners.size { track.extend(straight_line(corners[i - 1], corners[i])[1..]) }
+  track
 }
 
 pub fn send(edit tool: Lasso, action: Action) {

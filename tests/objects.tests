@@ -1,19 +1,12 @@
 // Traces all the way around objects, and checks that the mask is the object.
 
 import lasso { AutoAnchors, Distance, Lasso, Mode, Options, Picture, Point, Window }
-import ../src/geometry { neighbors, straight_line }
+import ../src/geometry { neighbors }
 import ../src/helpers { at, draw, pixels_of }
-import ./hand { distance }
+import ./hand { distance, track_through }
 
 fn picture_of(width: Int, height: Int, is_object: fn(Point) -> Bool) -> Picture {
   draw(width, height, (x, y) => if is_object(at(x, y)) { 160 } else { 80 })
-}
-
-// Every pixel on the way from each corner to the next.
-fn track_through(corners: [Point]) -> List<Point> {
-  var track: List<Point> = [corners[0]]
-  for i in 1..corners.size { track.extend(straight_line(corners[i - 1], corners[i])[1..]) }
-  track
 }
 
 // The pixels that are selected by a click at the track's start, moves along it and a close.

@@ -1,0 +1,75 @@
+// Checks that anchors keep coming when the hand shakes, though the route flips about with it.
+
+import lasso { Distance, Lasso, Mask, Options, Picture, Point, Window }
+import math { tau }
+import random
+import ../src/helpers { at, draw, pixels_of }
+import ./hand { distance, track_through }
+
+fn sway(i: Int, period: Int = 20) -> Int {
+  (tau * F64(i) / F64(period)).sin().round().to_int_clamped(-1, 1)
+}
+
+fn zigzag(i: Int) -> Int {
+  if i % 2 == 0 { 1 } else { -1 }
+}
+
+fn closed(take tool: Lasso) -> Mask {
+  tool.close()
+  tool.catch_up()
+  tool.mask() else panic("it's closed")
+}
+
+// A square that's drawn with a pen of 3.
+fn pen_frame() -> Picture {
+  draw(260, 260, (x, y) => if 98 <= distance(at(x, y), at(130, 130)) <= 100 { 0 } else { 255 })
+}
+
+// The hand goes around the middle of the ink, with a move every few pixels. off says how far it
+// strays at each pixel.
+fn around_frame(picture: Picture, width: Distance?, stride: Int, off: fn(Int) -> Int) -> Mask {
+  track =
+    track_through([at(130, 31), at(229, 31), at(229, 229), at(31, 229), at(31, 31), at(129, 31)])
+  var tool = Lasso.new(picture, Options { width })
+  tool.click(track[0])
+  for i in stride..track.size by stride {
+    Point { x, y } = track[i]
+    tool.move_to(if y is 31 | 229 { at(x, y + off(i)) } else { at(x + off(i), y) })
+  }
+
+  closed(tool)
+}
+
+test "a shaky hand selects a shape that's drawn with a pen" {
+  set_time_limit(120s)
+  (width, sways) = (each<Distance?>(none, 4, 10), each(true, false))
+  mask = around_frame(pen_frame(), width, 1, i => if sways { sway(i) } else { zigzag(i) })
+  expect 38_000 <= mask.count() <= 41_300
+  expect pixels_of(Window { left: 34, top: 34, right: 226, bottom: 226 })
+    .all(pixel => mask.has(pixel))
+}
+
+test "so does a quicker hand that strays off the ink" {
+  set_time_limit(120s)
+  (picture, width) = (pen_frame(), each<Distance?>(none, 4, 10))
+  for seed in 0..50 {
+    var rng = random.new(seed)
+    expect 38_000 <= around_frame(picture, width, 3, _ => rng.below(5) - 2).count() <= 41_300
+  }
+}
+
+test "a swaying hand selects a sky after a click on the border" {
+  set_time_limit(120s)
+  picture = draw(900, 600, (_, y) => if y < 50 { 160 } else { 80 })
+  var tool = Lasso.new(picture, Options { width: each(none, 10) })
+  tool.click(at(899, 49))
+  for point in track_through([at(899, 49), at(899, 0), at(0, 0), at(0, 49)])[1..] {
+    tool.move_to(point)
+  }
+
+  tool.click(at(0, 49))
+  for i in 0..=899 { tool.move_to(at(i, 49 + sway(i))) }
+  tool.catch_up()
+  expect distance(tool.anchored()[tool.anchored().size - 1], at(899, 49)) <= 200
+  expect 44_900 <= closed(tool).count() <= 46_000
+}
