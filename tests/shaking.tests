@@ -73,3 +73,71 @@ test "a swaying hand selects a sky after a click on the border" {
   expect distance(tool.anchored()[tool.anchored().size - 1], at(899, 49)) <= 200
   expect 44_900 <= closed(tool).count() <= 46_000
 }
+
+type Ground = flat | edge | pen_line
+type Shake = zigzag | sway | random_across | random_all_ways
+type Degrees = Int where 0 <= it < 360
+type Thickness = Int where 1 <= it <= 12
+type Period = Int where 4 <= it <= 40
+
+// How far the hand goes with each move, in quarters of a pixel.
+type Pace = Int where 1 <= it <= 20
+
+const side = 700
+
+// A straight course through the picture's center.
+data Course { angle: F64 }
+
+fn Course.picture(self, ground: Ground, thickness: Int) -> Picture {
+  (sin, cos) = (@angle.sin(), @angle.cos())
+  draw(side, side, (x, y) => {
+    across = F64(y - side / 2) * cos - F64(x - side / 2) * sin
+    is_dark = match ground {
+      :flat => false
+      :edge => across > 0.5
+      :pen_line => -F64(thickness) < 2.0 * across <= F64(thickness)
+    }
+
+    if is_dark { 40 } else { 220 }
+  })
+}
+
+fn Course.pixel(self, along: F64, across: F64) -> Point {
+  at(
+    side / 2 + (along * @angle.cos() - across * @angle.sin()).round().to_int_clamped(-side, side),
+    side / 2 + (along * @angle.sin() + across * @angle.cos()).round().to_int_clamped(-side, side),
+  )
+}
+
+test "anchors keep coming along an edge, a pen line or flat ground, however the hand shakes" (
+  ground: Ground,
+  thickness: Thickness,
+  degrees: Degrees,
+  shake: Shake,
+  period: Period,
+  pace: Pace,
+  has_width: Bool,
+  seed: u16,
+) {
+  set_time_limit(120s)
+  course = Course { angle: F64(degrees).to_radians() }
+  var rng = random.new(seed)
+  var tool = Lasso.new(course.picture(ground, thickness), Options {
+    width: if has_width { 10 } else { none },
+  })
+
+  tool.click(course.pixel(-320.0, 0.0))
+  for i in 1..=4 * 640 / pace {
+    (ahead, across) = match shake {
+      :zigzag => (0, zigzag(i))
+      :sway => (0, sway(i, period))
+      :random_across => (0, rng.below(3) - 1)
+      :random_all_ways => (rng.below(3) - 1, rng.below(3) - 1)
+    }
+
+    pointer = course.pixel(F64(i * pace) / 4.0 - 320.0 + F64(ahead), F64(across))
+    tool.move_to(pointer)
+    tool.catch_up()
+    expect distance(tool.anchored()[tool.anchored().size - 1], pointer) <= 200
+  }
+}
