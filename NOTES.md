@@ -20,12 +20,15 @@
 5. A frame never takes more steps than I allowed, no step hides a long job, and with any budget the
    lasso catches up in the end. That includes work on the band, however large the width or long the
    trail.
-6. The lasso anchors by itself what has stopped changing, and nothing else.
+6. The lasso anchors by itself what's steady, and nothing else. A stretch that has been shown only
+   once never is.
 7. The mask is my outline and what it encloses, and nothing else.
 8. A side of the picture is an edge when I point at it, and never pulls unless I've pointed at it or
    my last anchor is on it. No side pulls on a hand that keeps off the border.
 9. While I stay less than half of `steady_for` from where I backed up, no anchor comes back by
    itself.
+10. A shake of one pixel doesn't stop anchors from being laid as I go along a clean edge, a pen line
+    or flat ground.
 
 ## Other rules
 - A click on the last anchor adds nothing, so a double click takes one `back_up` to undo.
@@ -65,17 +68,14 @@
 - On an open outline, a switch aims the route at the pointer again, as a move in the pointer's last
   mode would. It lays no anchor, and keeps the trail and the sides that are edges. If the pointer is
   on the border, as after a click there, that counts as aiming at it.
-- A switch doesn't start the watch for steadiness again. So as far as the new route is the same as
-  the old one, it's anchored as soon as it would have been.
+- A switch doesn't start the watch for steadiness again. So as far as the new route is one that was
+  shown before, on any picture, it's anchored as soon as it would have been.
 - A switch leaves an empty or closed outline, and its mask, as they are.
 - The search only starts again if the band, the last anchor or the tolls have changed, or a picture
   has been set, even the one in use. A different trail or width that gives the same pixels is the
   same band.
 - Of equally cheap routes across flat ground, the lasso prefers steps near the straight line to the
-  pointer. On an edge its choice doesn't depend on the pointer, so a shaky hand doesn't shake the
-  route.
-- Where an edge is blurred over 8 pixels or more, or offers two routes that cost nearly the same, the
-  route can still waver with the hand. The last anchor may then be some hundreds of pixels behind.
+  pointer. On an edge its choice doesn't depend on the pointer.
 - An outline that crosses itself selects all that it winds around, so going around twice doesn't cut
   a hole.
 - The mask has no soft edge, and includes the outline's own pixels. The outline may run on either

@@ -1,5 +1,5 @@
 # lasso
-A Stet package for tracing an object in a photograph or a scan. You give it a grid of brightness values and the pointer's events. It makes the outline cling to the picture's edges, lays anchors by itself wherever the route has stopped changing, and gives you a mask at the end. It uses no ports, and does its searching a little at a time, under a budget that you set for each frame.
+A Stet package for tracing an object in a photograph or a scan. You give it a grid of brightness values and the pointer's events. It makes the outline cling to the picture's edges, lays anchors by itself wherever the route has settled, and gives you a mask at the end. It uses no ports, and does its searching a little at a time, under a budget that you set for each frame.
 
 Add it with `stet add DIR local/lasso`, where DIR is this folder.
 
@@ -58,9 +58,16 @@ For a straight segment, pass `:straight` to `move_to`, `click` or `close`, as in
 | `margin` | 32 | The search window reaches at least this far around the last anchor and the pointer. |
 | `width` | `none` | If there's one, it's at least 1, and a route that clings stays this near to where the pointer went. `margin` then has no part. |
 | `auto_anchors` | on | With `none`, only clicks make anchors. Otherwise it's an `AutoAnchors`, which has the next three. |
-| `steady_for` | 20 | A stretch is fixed once it has stayed the same while the pointer drew this much further away. |
+| `steady_for` | 20 | A stretch is fixed once it's shown again with the pointer this much further from its end. |
 | `min_stretch` | 24 | A shorter stretch isn't fixed by itself. |
 | `early` | true | Each of those two counts as at most 4 + n / 6, rounded down, where n is the size of `anchored()` when the move is handled. With the defaults, that makes no difference once n is 120. |
+
+## When anchors are laid
+**A stretch is *steady* once it's shown again, pixel for pixel, with the pointer `steady_for` further from its end than at an earlier showing.** The route may have gone other ways in between, as it does when a shaky hand flips it between the two sides of a pen line. A move that clings anchors the longest steady stretch, unless that's shorter than `min_stretch`, or the pointer is still at the same pixel. The rule has these limits:
+
+- Where the route flips between two edges, either may be the one that's anchored. Along a pen line, the outline may run on either side of the ink.
+- A stretch is forgotten once 64 different routes have been shown without it. A click, a `back_up` or a straight move forgets them all.
+- On flat ground the whole route swings with the pointer, so a stretch takes longer to come back. Along a straight course, the last anchor may be 200 pixels behind, or 80 moves if that's more. On a curve with no width, none may be laid until the hand straightens out.
 
 With the defaults and a careful hand, one click is enough for a disc or a square that's 13 pixels across. **A smaller object still needs clicks,** or the route flips to its near side and almost nothing is selected. With `early` false, that limit is about 50 pixels.
 
@@ -118,7 +125,7 @@ Each pixel has a toll, from 255 on flat ground down to 3 on the sharpest edge (b
 
 To trace an object that the picture cuts off, point at the border, which is the first and last row and column, or beyond it. A move, click or close that clings and is aimed there makes an edge of that side, and of any side that the last anchor is on. A corner is on two sides. Every pixel of those sides then has a toll of 3. Sides add up, and stay edges for as long as the window lasts: until an anchor is laid or removed, or the route is straight. A close is aimed at the first anchor. A last anchor on the border doesn't count by itself, and other lassos that share the picture aren't affected.
 
-One step of the budget is about the work of visiting a pixel. Reading a route out takes a step for each of its pixels, even if there was nothing left to search, and a straight segment takes one for every 8. Skipping the moves of a resting hand takes one for every 32. Starting a search takes 64. A switch of pictures takes one, and another for every 4,096 pixels, since the earlier picture may have to be freed. Preparing its window takes one for every 8 pixels, so a large `margin` makes every anchor cost more. Making a band takes 9 steps for every 8 pixels of its trail and 5 for every 32 of its box, whatever the width. Seeing that a new pixel of the trail adds nothing to the band takes a step, and one for every 8 pixels of the row and the column that it might have added. A frame can overrun by starting one search, freeing one picture, drawing one straight segment or checking one such pixel, and by copying a route whose pixels earlier frames paid for. Only `work` has a budget, so `outline()`, `trail()` and `mask()` aren't part of it.
+One step of the budget is about the work of visiting a pixel. Reading a route out takes a step for each of its pixels, even if there was nothing left to search, and a straight segment takes one for every 8. Skipping the moves of a resting hand takes one for every 32. Starting a search takes 64. A switch of pictures takes one, and another for every 4,096 pixels, since the earlier picture may have to be freed. Preparing its window takes one for every 8 pixels, so a large `margin` makes every anchor cost more. Making a band takes 9 steps for every 8 pixels of its trail and 5 for every 32 of its box, whatever the width. Seeing that a new pixel of the trail adds nothing to the band takes a step, and one for every 8 pixels of the row and the column that it might have added. A frame can overrun by starting one search, freeing one picture, drawing one straight segment or checking one such pixel, and by copying a route whose pixels earlier frames paid for. Watching a route for steadiness is paid for by reading it out, and keeps 24 bytes for each pixel of the last 64 routes. Only `work` has a budget, so `outline()`, `trail()` and `mask()` aren't part of it.
 
 These times are for 6000 by 4000 pixels and a budget of 100,000 (test/photograph.stet and test/frame_times.stet):
 
@@ -127,8 +134,8 @@ These times are for 6000 by 4000 pixels and a budget of 100,000 (test/photograph
 | `Picture.new` | 40 ms |
 | A frame of ordinary tracing, with no width or one of 10 | 0.2 ms, and 4 ms at worst |
 | A frame that spends its whole budget, on any kind of work | 3 to 15 ms |
-| A jump from corner to corner, which is the largest search | 400 such frames, and about 200 MB |
-| Setting a width of 1,000,000 and jumping as far, which is the largest band | 500 such frames, and about 300 MB |
+| A jump from corner to corner, which is the largest search | 400 such frames, and about 250 MB |
+| Setting a width of 1,000,000 and jumping as far, which is the largest band | 500 such frames, or 820 if it lays an anchor, and about 350 MB |
 | `mask()` | 15 ms |
 
 No event that could matter is skipped, so a pointer that's flung across a large picture leaves the lasso seconds behind. Several calls of `back_up` in a row take just one search, as long as the pointer moves less than half of `steady_for`, as it then counts, between them.
@@ -143,7 +150,7 @@ These hold for every picture, any options and any events, as long as no call pan
 - **The border.** For a route that clings and is aimed at the border, each side that either of its ends is on is an edge, with a toll of 3. A side that no move or click has been aimed at is only ever an edge while the last anchor is on it. If none has been aimed at the border, no side is.
 - **What's anchored stays.** Each `back_up` removes the last anchor and its stretch, if there is one, and leaves the pointer and its mode alone. Other events can only add to what's anchored. `set_width` and `set_picture` add nothing, and a switch doesn't change the mask either.
 - **The budget changes only the wait.** Two lassos with the same picture, options and events have the same outline, trail, anchors, window and mask once both have caught up, whatever their budgets were and whenever they worked. That includes changes of width and switches of picture.
-- **Just what's steady is anchored automatically.** A stretch is steady once it has stayed the same while the pointer drew `steady_for` further from its end. A move that clings anchors the longest steady stretch, unless that's shorter than `min_stretch`. Both options count as `early` says.
+- **Just what's steady is anchored automatically.** That's by the rule under "When anchors are laid", with both options as `early` says, and not while a `back_up` holds anchors off. A steady stretch is always one that was shown before.
 - **A removed anchor stays away.** After a `back_up`, no move, change of width or switch anchors anything while the pointer stays less than half of `steady_for` from where it was.
 - **Each event does just what src/rules.stet says.** That file gives the rules with no queue, search or budget.
 - **A frame keeps to its budget.** `work` counts no more steps than it's given, and stops short only if the lasso has caught up. Reading a route out is charged by its length, and so is drawing a straight one, as far as the frame's budget goes.
@@ -151,13 +158,14 @@ These hold for every picture, any options and any events, as long as no call pan
 - **The mask** has the closed `outline()`'s own pixels and those that it winds around, and no others. There's a mask just when `is_closed()`, and no event that's still waiting can change it.
 
 The proofs stop short in three ways:
-- **They don't say that the outline follows your object,** or that any stretch ever becomes steady. If none does, no anchor is laid, and closing may select almost nothing. REVIEWS.md has such a case.
+- **They don't say that the outline follows your object,** or that any stretch ever becomes steady. If none does, no anchor is laid, and closing may select almost nothing.
 - **They don't say how long anything takes,** whether that's one frame or catching up. The other rates under Costs aren't proved, and nor is it proved that the steps count all of the work.
 - **They rely on some code that's only tested.** It works out a picture's tolls, sizes a window or a band's box, says how long a side stays an edge, and draws a straight line.
 
 ## What's only tested
 - The tolls, which are compared with a plain version of Sobel's measure with any of the sides as edges, and that cheap routes follow real edges.
 - That when the hand wavers across a clean edge, the route behind it only changes to get cheaper, which helps it to get anchored. That's tested on single straight edges that are blurred over up to 4 pixels, and not on a drawn line, which has two edges.
+- That anchors keep coming with a shake of one pixel, along straight edges, pen lines up to 12 pixels thick and flat ground, at any angle, and that a lasso with a width of 10 then keeps up.
 - That one click is enough for clean discs and squares from 13 to 65 pixels across.
 - That a side stays an edge for just as long as the window lasts, through changes of width and switches of picture too, and that an object which it cuts off is selected.
 - That no search is wasted when the hand goes back over the same ground, trembles on and off the border, or rests while it backs up.

@@ -21,10 +21,7 @@ import ./src/picture
 import ./src/router { Router, scope_for, task_for }
 import ./src/steadiness { Steadiness }
 import ./src/trail { Trail, extended, led_in, trimmed }
-import ./src/watch {
-  Watch, nothing_steady_is_left, rested_at, resting_makes_nothing_steady,
-  same_pointer_steadies_nothing,
-}
+import ./src/watch { Watch, rested_at, resting_makes_nothing_steady }
 
 pub type Point = geometry.Point
 pub type Window = geometry.Window
@@ -60,7 +57,7 @@ pub data Options {
 }
 
 pub data AutoAnchors {
-  // A stretch is fixed once it has stayed the same while the pointer drew this much further away.
+  // A stretch is fixed once it's shown again with the pointer this much further from its end.
   steady_for: Distance = 20,
 
   // A stretch of fewer steps than this isn't fixed, so that there aren't too many to back up over.
@@ -460,6 +457,7 @@ fn Lasso.handle(edit self, event: Event, edit budget: Steps) -> Bool {
     }
     _ if @traced.anchored.is_empty() or @traced.is_closed => budget -= 1
     :move(aim) => {
+      has_moved = @traced.live.points.last() != aim.point
       if not @route_to(aim, edit budget) { return false }
       if @held_at is some(center)
           and @auto_anchors is some(rule)
@@ -467,12 +465,11 @@ fn Lasso.handle(edit self, event: Event, edit budget: Steps) -> Bool {
         @held_at = none
       }
 
-      // A new anchor has its own window, so the rest of the route then needs a new search.
       if aim.mode == :cling {
-        spec due = @rules().steady_end(@rules().watched(@state()))
-        has_anchored = @anchor_steady_stretch()
-        proof if due is some(end) { move_resumes(@rules(), (old self).state(), aim, end) }
-        return not has_anchored
+        // A new anchor has its own window, so the rest of the route then needs a new search.
+        if has_moved and @anchor_steady_stretch() { return false }
+        if @auto_anchors is not none { @steadiness.observe(@traced.live.points) }
+        return true
       }
     }
     :click(aim) => {
@@ -542,25 +539,24 @@ fn Lasso.route_to(edit self, aim: Aim, edit budget: Steps) -> Bool {
   true
 }
 
-// Anchors as much of the live route as has stopped changing, and returns whether there was any.
+// Anchors as much of the live route as is steady, and returns whether there was any.
 fn Lasso.anchor_steady_stretch(edit self) -> Bool {
   proved require not @is_caught_up() and @traced.anchored.size > 0 and not @traced.is_closed
   proved require @can_anchor_anywhere()
-  spec watched = (old self).rules().watched((old self).state())
-  claim match @rules().steady_end(watched) {
-    some(end) => result and @state() == watched.auto_anchored_at(end)
-    none => not result and @state() == watched
+  spec before = (old self).state()
+  claim match @rules().steady_end(before) {
+    some(end) => result and @state() == before.auto_anchored_at(end)
+    none => not result and @state() == before
   }
 
   rule = @auto_anchors?.at_size(@traced.anchored.size) else return false
-  @steadiness.observe(@traced.live.points)
-  if @held_at is not none { return false }
-  end = @steadiness.last_steady(rule.steady_for) else return false
+  if @held_at is not none or @traced.live.points.size <= rule.min_stretch { return false }
+  end = @steadiness.last_steady(@traced.live.points, rule.steady_for) else return false
   if end < rule.min_stretch { return false }
 
   @hand.trim(@traced.live.points[end])
+  @steadiness.start_after(@traced.live.points[..end])
   @traced.anchor(end)
-  @steadiness.start_at(end)
   true
 }
 

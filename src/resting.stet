@@ -135,7 +135,8 @@ proof fn rest_anchors_nothing(rules: Rules, state: State, aim: Aim, run: Run) {
 
   if aim.mode == :cling and state.anchored.size > 0 and rules.auto_anchors is some(rule) {
     resting_makes_nothing_steady(
-      rules.watched(rules.aimed(state, aim)).watch,
+      state.watch,
+      rules.aimed(state, aim).live,
       run.center,
       rule.counted(rule.steady_for, state.anchored.size),
     )

@@ -81,9 +81,7 @@ internal spec fn Lasso.is_at_rest(self) -> Bool { @rules().is_at_rest(@outcome()
 
 spec fn Rules.is_at_rest(self, state: State, pointer: Point) -> Bool {
   opaque
-  state.watch.seen.is_empty()
-    or @auto_anchors is none
-    or (state.watch.newest().last() == pointer and @steady_end(state) is none)
+  state.watch.seen.is_empty() or state.live.last() == pointer
 }
 
 // What's left before the lasso has caught up: the events, an automatic anchor that the first of
@@ -92,7 +90,7 @@ internal spec fn Lasso.work_left(self) -> (Int, Int, RouteWork) {
   event = @events.items().first() else return (0, 0, no_route_work())
   if @traced.anchored.is_empty() { return (@events.size, 0, no_route_work()) }
   to = if event is :move(aim) | :click(aim) { aim.point } else { @traced.anchored[0] }
-  is_due = event is :move(aim) and @rules().is_anchor_due(@state(), aim)
+  is_due = event is :move(aim) and @rules().due_end(@state(), aim) is not none
   (@events.size, Int(is_due), @route_work_left(to))
 }
 
@@ -182,13 +180,15 @@ spec fn Rules.moved(self, state: State, aim: Aim) -> State {
 
 // A move that clings anchors all that's steady, and then goes on from the new anchor.
 spec fn Rules.followed(self, state: State, aim: Aim) -> State {
-  watched = @watched(@moved(state, aim))
-  end = @steady_end(watched) else return watched
-  @watched(@aimed(watched.auto_anchored_at(end), aim))
+  moved = @moved(state, aim)
+  end = @due_end(state, aim) else return @watched(moved)
+  @watched(@aimed(moved.auto_anchored_at(end), aim))
 }
 
-spec fn Rules.is_anchor_due(self, state: State, aim: Aim) -> Bool {
-  @steady_end(@watched(@moved(state, aim))) is not none
+// Where in its route a move lays an anchor. One to where the pointer is already lays none, so
+// neither does a new width or picture that brings an earlier route back.
+spec fn Rules.due_end(self, state: State, aim: Aim) -> Int? {
+  if state.live.last() == aim.point { none } else { @steady_end(@moved(state, aim)) }
 }
 
 spec fn Rules.watched(self, state: State) -> State {
@@ -203,7 +203,7 @@ spec fn Rules.watched(self, state: State) -> State {
 spec fn Rules.steady_end(self, state: State) -> Int? {
   rule = try @auto_anchors
   if state.held_at is not none { return none }
-  end = try state.watch.last_steady(rule.counted(rule.steady_for, state.anchored.size))
+  end = try state.watch.last_steady(state.live, rule.counted(rule.steady_for, state.anchored.size))
   if end >= rule.counted(rule.min_stretch, state.anchored.size) { end } else { none }
 }
 
@@ -219,7 +219,8 @@ spec fn State.auto_anchored_at(self, position: Int) -> State {
     @trail
   }
 
-  State { ..@anchored_at(position), watch: @watch.start_at(position), trail }
+  watch = @watch.start_after(@live[..min(max(position, 0), @live.size)])
+  State { ..@anchored_at(position), watch, trail }
 }
 
 // With a width and an anchor, the trail is the straight segment from the last anchor to pointer.
@@ -308,64 +309,17 @@ proof fn stays_closed(rules: Rules, state: State, events: [Event]) {
   if events.first() is some(first) { stays_closed(rules, rules.after(state, first), events[1..]) }
 }
 
-// A move that has laid an anchor stays in the queue, and is handled again. That lays no second
-// anchor, so it comes to the same as if the move had been handled in one go.
-proof fn move_resumes(rules: Rules, state: State, aim: Aim, end: Int) {
-  spec watched = rules.watched(rules.moved(state, aim))
-
-  require aim.mode == :cling, state.anchored.size > 0, not state.is_closed
-  require rules.bounds.has(aim.point), stays_in(watched.live, rules.bounds)
-  require watched.live.last() == aim.point, rules.steady_end(watched) == end
-
-  claim rules.after(watched.auto_anchored_at(end), :move(aim)) == rules.after(state, :move(aim))
-  claim not rules.is_anchor_due(watched.auto_anchored_at(end), aim)
-
-  again = rules.aimed(watched.auto_anchored_at(end), aim)
-  if rules.auto_anchors is some(rule) {
-    nothing_steady_is_left(
-      watched.watch,
-      rule.counted(rule.steady_for, state.anchored.size),
-      end,
-      again.live,
-    )
-  }
-}
-
-// A move anchors all that's steady, and a click or a close starts the watch again.
+// A move leaves the live route at the pointer, and a click or a close starts the watch again.
 proof fn comes_to_rest(rules: Rules, state: State, event: Event, pointer: Point) {
   about rules.is_at_rest(rules.after(state, event), pointer)
 
   require event is :click(_) | :close(_) or (event is :move(aim) and aim.point == pointer)
 
   claim rules.is_at_rest(rules.after(state, event), pointer)
-
-  if event is :move(aim)
-      and aim.mode == :cling
-      and state.anchored.size > 0
-      and rules.auto_anchors is some(rule) {
-    watched = rules.watched(rules.moved(state, aim))
-    if rules.steady_end(watched) is some(end) {
-      again = rules.aimed(watched.auto_anchored_at(end), aim)
-      nothing_steady_is_left(
-        watched.watch,
-        rule.counted(rule.steady_for, state.anchored.size),
-        end,
-        again.live,
-      )
-    }
-  }
 }
 
 // Aiming at the pointer again lays no anchor, whatever a new width or picture does to the route.
 proof fn aiming_again_anchors_nothing(rules: Rules, state: State, aim: Aim) {
   require rules.is_at_rest(state, aim.point)
   claim rules.after(state, :move(aim)).has_anchors_of(state)
-
-  if aim.mode == :cling and state.anchored.size > 0 and rules.auto_anchors is some(rule) {
-    same_pointer_steadies_nothing(
-      state.watch,
-      rule.counted(rule.steady_for, state.anchored.size),
-      rules.aimed(state, aim).live,
-    )
-  }
 }

@@ -1,109 +1,113 @@
-// Watches the route to the pointer, to see how much of it has stopped changing.
+// Watches the route to the pointer, to see how much of it has settled.
 //
-// A pixel is steady once the route up to it has stayed the same while the pointer drew a set
-// distance further away from it. That's measured in pixels, and not in time or events, so a hand
-// that rests, trembles or goes back over its track doesn't make anything steady.
+// A stretch is steady once it's shown again with the pointer a set distance further from its end.
+// The route may have gone other ways in between, as it does when a shaky hand flips it between the
+// two sides of a pen line. The distance is in pixels, and not in time or events, so a hand that
+// rests, trembles or goes back over its track doesn't make anything steady.
 
 import ./geometry { Point, distance, steps_between }
 import ./watch { Watch, least_gap }
 
-// nearest is the closest that the pointer has been since the route up to here last changed.
+// A route across flat ground is new with nearly every move, so keeping them all would take memory
+// without end.
+const routes_kept = 64
+
+// nearest is the closest that the pointer had been, while the route up to here was on show.
 data Watched { point: Point, nearest: Int }
 
 pub type Steadiness {
-  route: List<Watched>,
+  // The latest different routes, oldest first. Each begins at the last anchor, or is empty if it
+  // came another way.
+  shown: List<List<Watched>>,
   pub readonly watch: ProofOnly<Watch> = proof_only(Watch {}),
 }
-  claim @watch.fixed.is_prefix_of(@watch.newest()) and @route.size == @watch.live_size()
-  claim every i in 0..@route.size { sums_up(@route[i], @watch, i) }
-  claim if @route.is_empty() { @watch == Watch {} }
 
 pub fn Steadiness.new() -> Steadiness {
   claim result.watch == Watch {}
 
-  Steadiness { route: [] }
+  Steadiness { shown: [] }
 }
 
 // Whether it has yet to see a route.
 pub fn Steadiness.is_new(self) -> Bool {
-  claim if result { @watch == Watch {} }
+  claim if result { @watch.seen.is_empty() }
 
-  @route.is_empty()
+  @shown.is_empty()
 }
 
-pub spec fn Steadiness.size(self) -> Int { @route.size }
-
-// Takes note of the newest route, which ends at the pointer.
+// Takes note of the route that's now on show, which ends at the pointer.
 pub fn Steadiness.observe(edit self, route: [Point]) {
   require route.size > 0
-  claim @size() == route.size and @watch == (old @watch).observe(route)
+  claim @watch == (old @watch).observe(route)
 
-  var unchanged = 0
-  while unchanged < min(route.size, @route.size) and @route[unchanged].point == route[unchanged] {
-    unchanged += 1
+  earlier = @recall(route)
+  watched = List.filled_by(route.size, i => {
+    gap = steps_between(route[i], route[route.size - 1])
+    Watched { point: route[i], nearest: min(gap, earlier.get(i) else gap) }
+  })
+
+  if @shown.find_where(other => is_same(other, route)) is some(position) {
+    _ = @shown.remove(position)
+  } else if @shown.size == routes_kept {
+    _ = @shown.remove(0)
   }
 
-  @route.truncate(unchanged)
-  pointer = route[route.size - 1]
-  for edit watched in @route {
-    watched.nearest = min(watched.nearest, steps_between(watched.point, pointer))
-  }
-
-  for point in route[unchanged..] {
-    @route.push(Watched { point, nearest: steps_between(point, pointer) })
-  }
-
+  @shown.push(watched)
   @watch = proof_only(@watch.observe(route))
-
-  // Each pixel's record still sums up the routes that have been seen.
-  prove every i in 0..@route.size { sums_up(@route[i], @watch, i) } by {
-    // A pixel before the first change keeps its least gap so far, and one after it starts afresh.
-    observing(old self, route, unchanged, i)
-  }
 }
 
-// The position in the newest route of its last steady pixel.
-pub fn Steadiness.last_steady(self, steady_for: Int) -> Size? {
-  claim if result is some(position) { position < @size() }
-  claim result == @watch.last_steady(steady_for)
+// The position of the last steady pixel in a route that's about to be shown.
+pub fn Steadiness.last_steady(self, route: [Point], steady_for: Int) -> Size? {
+  require route.size > 0
+  claim result == @watch.last_steady(route, steady_for)
 
-  prove every i in 0..@route.size {
-    @watch.is_steady(i, steady_for)
-      == (distance(@route[i].point, @route[@route.size - 1].point) - @route[i].nearest
-        >= steady_for)
+  nearest = @recall(route)
+  for i in reverse 0..nearest.size {
+    if steps_between(route[i], route[route.size - 1]) - nearest[i] >= steady_for { return i }
   }
 
-  pointer = (try @route.last()).point
-  @route.find_last_where(
-    watched => steps_between(watched.point, pointer) - watched.nearest >= steady_for
-  )
+  none
 }
 
-// Forgets the pixels before a new anchor. The rest keep their record.
-pub fn Steadiness.start_at(edit self, position: Size) {
-  proved require position < @size()
-  claim @watch == (old @watch).start_at(position)
+// Forgets these pixels, which come before a new anchor. The rest keep their record.
+pub fn Steadiness.start_after(edit self, pixels: [Point]) {
+  claim @watch == (old @watch).start_after(pixels)
 
-  @route.remove_range(0, position)
-  @watch = proof_only(@watch.start_at(position))
+  for edit route in @shown {
+    if shared_size(route, pixels) == pixels.size {
+      route.remove_range(0, pixels.size)
+    } else {
+      route.clear()
+    }
+  }
+
+  @watch = proof_only(@watch.start_after(pixels))
 }
 
-spec fn sums_up(watched: Watched, watch: Watch, position: Int) -> Bool {
-  at = watch.fixed.size + position
-  0 <= at < watch.newest().size
-    and watched.point == watch.newest()[at]
-    and watched.nearest == least_gap(watch.newest()[..=at], watch.seen)
+// For as much of route as has been shown, the closest that the pointer has been to each pixel.
+fn Steadiness.recall(self, route: [Point]) -> List<Int> {
+  var nearest = List<Int>()
+  for _, earlier in reverse @shown {
+    // Each record takes in those before it, so an older route only matters if it goes further.
+    known = nearest.size
+    if known == route.size { break }
+    if known >= earlier.size or earlier[known].point != route[known] { continue }
+    for i in known..shared_size(earlier, route) { nearest.push(earlier[i].nearest) }
+  }
+
+  nearest
 }
 
-// What a new route does to one pixel's record, if its first pixels are unchanged.
-proof fn observing(before: Steadiness, route: [Point], unchanged: Int, position: Int) {
-  require 0 <= position < route.size, 0 <= unchanged <= min(route.size, before.route.size)
-  require every i in 0..unchanged { before.route[i].point == route[i] }
-  require unchanged == min(route.size, before.route.size)
-    or before.route[unchanged].point != route[unchanged]
+fn is_same(earlier: [Watched], route: [Point]) -> Bool {
+  // Routes that differ nearly always end differently, which is quick to see.
+  earlier.size == route.size
+    and earlier.last()?.point == route.last()
+    and shared_size(earlier, route) == route.size
+}
 
-  spec after = before.watch.observe(route)
-  spec gap = distance(route[position], route[route.size - 1])
-  claim least_gap(after.newest()[..=after.fixed.size + position], after.seen)
-    == if position < unchanged { min(before.route[position].nearest, gap) } else { gap }
+// How many pixels two routes have in common before they part.
+fn shared_size(earlier: [Watched], route: [Point]) -> Size {
+  var size = 0
+  while size < min(earlier.size, route.size) and earlier[size].point == route[size] { size += 1 }
+  size
 }

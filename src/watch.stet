@@ -1,4 +1,4 @@
-// Defines what's steady, from every route that has been seen. Steadiness keeps only a summary of
+// Defines what's steady, from every route that has been shown. Steadiness keeps only a summary of
 // those, and is proved to give the same answers. None of this is compiled.
 
 import ./geometry { Point, distance }
@@ -7,51 +7,53 @@ pub spec data Watch {
   // Each route since the watch began, oldest first, from where it began to the pointer.
   seen: List<List<Point>> = [],
 
-  // What has been anchored of the newest route, up to but not including the last anchor.
+  // What has been anchored since it began, up to but not including the last anchor.
   fixed: List<Point> = [],
 }
 
-// route goes from the last anchor to the pointer.
+// Here and below, route goes from the last anchor to the pointer.
 pub spec fn Watch.observe(self, route: [Point]) -> Watch {
   Watch { ..self, seen: @seen + [@fixed + route] }
 }
 
-// An anchor has been laid at this position in the live route.
-pub spec fn Watch.start_at(self, position: Int) -> Watch {
-  Watch { ..self, fixed: @newest()[..min(@fixed.size + max(position, 0), @newest().size)] }
+// An anchor has been laid just past these pixels.
+pub spec fn Watch.start_after(self, pixels: [Point]) -> Watch {
+  Watch { ..self, fixed: @fixed + pixels }
 }
 
-pub spec fn Watch.newest(self) -> [Point] { @seen.last() else [] }
-
-pub spec fn Watch.live_size(self) -> Int { max(@newest().size - @fixed.size, 0) }
-
-// The position in the live route of its last steady pixel.
-pub spec fn Watch.last_steady(self, steady_for: Int) -> Int? {
+// The position of the last steady pixel in a route that's about to be shown.
+pub spec fn Watch.last_steady(self, route: [Point], steady_for: Int) -> Int? {
   opaque
 
-  claim if result is some(position) { @is_steady(position, steady_for) }
-  claim every later in (result else -1) + 1..@live_size() { not @is_steady(later, steady_for) }
+  claim if result is some(position) { @is_steady(route, position, steady_for) }
+  claim every later in (result else -1) + 1..route.size { not @is_steady(route, later, steady_for) }
 
-  range_list(0, @live_size()).find_last_where(position => @is_steady(position, steady_for))
+  range_list(0, route.size).find_last_where(position => @is_steady(route, position, steady_for))
 }
 
-// Whether the pointer has drawn this much further from a pixel of the live route, while the route
-// up to that pixel stayed the same.
-pub spec fn Watch.is_steady(self, position: Int, steady_for: Int) -> Bool {
-  if not (0 <= position < @live_size()) { return false }
-  part = @newest()[..=@fixed.size + position]
-  gap(part, @newest()) - least_gap(part, @seen) >= steady_for
+// Whether the route up to a pixel has been shown before, with the pointer this much nearer to it.
+pub spec fn Watch.is_steady(self, route: [Point], position: Int, steady_for: Int) -> Bool {
+  if not (0 <= position < route.size) { return false }
+  part = @fixed + route[..=position]
+  least_gap(part, @seen) is some(least) and gap(part, route) - least >= steady_for
 }
 
-// The closest that the pointer has been to the end of part, since part last changed.
-pub spec fn least_gap(part: [Point], seen: [List<Point>]) -> Int {
-  newest = seen.last() else return 0
-  earlier = seen[..seen.size - 1]
-  if earlier.last() is some(previous) and part.is_prefix_of(previous) {
-    min(gap(part, newest), least_gap(part, earlier))
-  } else {
-    gap(part, newest)
-  }
+// The closest that the pointer has been to the end of part, while part was on show. That's
+// forgotten once none of the recent routes has it.
+pub spec fn least_gap(part: [Point], seen: [List<Point>]) -> Int? {
+  newest = try seen.last()
+  if not any route in recent(seen) { part.is_prefix_of(route) } { return none }
+  earlier = least_gap(part, seen[..seen.size - 1])
+  if not part.is_prefix_of(newest) { return earlier }
+  min(gap(part, newest), earlier else gap(part, newest))
+}
+
+// The last 64 different routes, in the order that they were last shown.
+pub spec fn recent(seen: [List<Point>]) -> [List<Point>] {
+  newest = seen.last() else return []
+  earlier = recent(seen[..seen.size - 1])
+  if earlier.find(newest) is some(at) { return earlier[..at] + earlier[at + 1..] + [newest] }
+  earlier[Int(earlier.size == 64)..] + [newest]
 }
 
 // How far the pointer, at the end of route, is from the end of part.
@@ -63,29 +65,13 @@ pub spec fn gap(part: [Point], route: [Point]) -> Int {
   }
 }
 
-// Once the last steady pixel has been anchored, nothing past it is steady until the pointer moves.
-pub proof fn nothing_steady_is_left(watch: Watch, steady_for: Int, end: Int, route: [Point]) {
-  require steady_for >= 1,
-    watch.last_steady(steady_for) == end,
-    route.last() == watch.newest().last()
+// Nothing is steady that hasn't been shown before, with the pointer that much nearer.
+pub proof fn steady_was_shown(watch: Watch, route: [Point], position: Int, steady_for: Int) {
+  require watch.is_steady(route, position, steady_for)
 
-  spec after = watch.start_at(end).observe(route)
-  claim (after.last_steady(steady_for) else 0) == 0
-
-  if after.last_steady(steady_for) is some(position) and position > 0 {
-    part = after.newest()[..=after.fixed.size + position]
-    prove part.is_prefix_of(watch.newest())
-  }
-}
-
-// A new route to the same pointer makes nothing steady that wasn't already.
-pub proof fn same_pointer_steadies_nothing(watch: Watch, steady_for: Int, route: [Point]) {
-  require steady_for >= 1, route.size > 0
-  require watch.seen.is_empty() or route.last() == watch.newest().last()
-
-  spec after = watch.observe(route)
-  claim if after.last_steady(steady_for) is some(position) {
-    watch.last_steady(steady_for) is some(earlier) and position <= earlier
+  spec part = watch.fixed + route[..=position]
+  claim any earlier in watch.seen {
+    part.is_prefix_of(earlier) and gap(part, route) - gap(part, earlier) >= steady_for
   }
 }
 
@@ -96,20 +82,16 @@ pub spec fn rested_at(seen: [List<Point>], center: Point, steady_for: Int) -> Bo
   }
 }
 
-pub proof fn resting_makes_nothing_steady(watch: Watch, center: Point, steady_for: Int) {
-  require rested_at(watch.seen, center, steady_for)
-  claim watch.last_steady(steady_for) is none
+pub proof fn resting_makes_nothing_steady(
+  watch: Watch,
+  route: [Point],
+  center: Point,
+  steady_for: Int,
+) {
+  require rested_at(watch.seen + [route], center, steady_for)
+  claim watch.last_steady(route, steady_for) is none
 
-  if watch.last_steady(steady_for) is some(position) {
-    gap_stays_wide(watch.newest()[..=watch.fixed.size + position], watch.seen, center, steady_for)
-  }
-}
-
-proof fn gap_stays_wide(part: [Point], seen: [List<Point>], center: Point, steady_for: Int) {
-  require part.size > 0, seen.size > 0, rested_at(seen, center, steady_for)
-  claim 2 * least_gap(part, seen) > 2 * distance(part[part.size - 1], center) - steady_for
-
-  if seen.size > 1 {
-    gap_stays_wide(part, seen[..seen.size - 1], center, steady_for)
+  if watch.last_steady(route, steady_for) is some(position) {
+    steady_was_shown(watch, route, position, steady_for)
   }
 }

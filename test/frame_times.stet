@@ -2,7 +2,7 @@
 // 24-megapixel picture, that frame may not take much longer than one that's spent searching.
 
 import error
-import lasso { Lasso, Options, Picture, Point }
+import lasso { AutoAnchors, Lasso, Options, Picture, Point }
 import random
 
 const steps_per_frame = 100_000
@@ -89,6 +89,25 @@ fn main() {
 
   check_bands(picture, usual)
   check_switches(picture, usual)
+  check_watch(usual)
+}
+
+// On flat ground each of these moves shows another route, so the lasso has all that it can keep to
+// compare it with. Neither hand goes far enough to lay an anchor.
+fn check_watch(usual: Duration) {
+  flat = Picture.new(6000, 4000, List.filled(6000 * 4000, u8(0)))
+  options = Options { auto_anchors: AutoAnchors { early: false } }
+  for (x, moves) in [(center.x - 4, 100_000), (5000, 1000)] {
+    var tool = Lasso.new(flat, options), rng = random.new(3)
+    tool.click(center)
+    tool.move_to(Point { x: x + 9, y: center.y })
+    tool.catch_up()
+    for _ in 0..moves {
+      tool.move_to(Point { x: x + rng.below(9), y: center.y - 4 + rng.below(9) })
+    }
+
+    check("wandering around x = {x}", frame_times(tool), usual)
+  }
 }
 
 fn check_switches(picture: Picture, usual: Duration) {

@@ -26,7 +26,7 @@ type PlainLasso {
   // Where the pointer has been since the last back_up, unless there's been a click since.
   since_back_up: List<Point> = [],
 
-  // The outlines of the latest run of moves that cling, oldest first.
+  // The outlines that the latest run of moves that cling has shown, oldest first.
   seen: List<List<Point>> = [],
 }
 
@@ -128,11 +128,15 @@ fn PlainLasso.route_to(edit self, to: Point, mode: Mode) {
 }
 
 fn PlainLasso.follow_pointer(edit self) {
+  has_moved = @outline.last() != @pointer
   @route_to(@pointer, @mode)
-  rule = @options.auto_anchors else return
   if @mode == :straight { return }
-
+  if has_moved { @anchor_by_itself() }
   @seen.push(@outline)
+}
+
+fn PlainLasso.anchor_by_itself(edit self) {
+  rule = @options.auto_anchors else return
   if @since_back_up.first() is some(center)
       and @since_back_up.all(pointer => 2 * distance(pointer, center) < rule.steady_for) {
     return
@@ -146,17 +150,25 @@ fn PlainLasso.follow_pointer(edit self) {
         @trail.remove(0)
       }
 
-      @follow_pointer()
+      @route_to(@pointer, :cling)
       return
     }
   }
 }
 
-// Whether the pointer has drawn this far away from a pixel, with no change to the outline up to it.
+// Whether the pointer has drawn this far away from a pixel, since a time when the outline up to it
+// was on show. It mustn't have been away while 64 different outlines were shown.
 fn PlainLasso.has_been_left_by(self, gain: Int, position: Int) -> Bool {
   pixel = @outline[position]
+  var others = List<List<Point>>()
   for _, earlier in reverse @seen {
-    if not starts_with(earlier, @outline[..=position]) { return false }
+    if not starts_with(earlier, @outline[..=position]) {
+      others.push_unique(earlier)
+      if others.size == 64 { return false }
+      continue
+    }
+
+    others.clear()
     if distance(pixel, @pointer) - distance(pixel, earlier[earlier.size - 1]) >= gain {
       return true
     }

@@ -89,7 +89,7 @@ test "only backing up undoes anything, and it goes back exactly one anchor" (ses
   }
 }
 
-test "a move only anchors what has been on show unchanged" (session: Session) {
+test "a move only anchors what was shown before, with the pointer nearer" (session: Session) {
   var tool = session.lasso(), shown = List<List<Point>>()
   for action in session.actions() {
     size_before = tool.anchored().size
@@ -101,10 +101,11 @@ test "a move only anchors what has been on show unchanged" (session: Session) {
       expect anchored.size - size_before >= session.min_stretch
 
       anchor = anchored[anchored.size - 1]
-      changed_at = shown.find_last_where(earlier => not starts_with(earlier, anchored)) else -1
-      gaps =
-        (shown[changed_at + 1..] + [outline]).map(each => distance(anchor, each[each.size - 1]))
-      expect gaps.any(gap => gaps[gaps.size - 1] - gap >= session.steady_for)
+      gap = distance(anchor, outline[outline.size - 1])
+      expect shown.any(earlier => {
+        starts_with(earlier, anchored)
+          and gap - distance(anchor, earlier[earlier.size - 1]) >= session.steady_for
+      })
     }
 
     shown.push(outline)

@@ -126,6 +126,8 @@ test "anchors keep coming along an edge, a pen line or flat ground, however the 
     width: if has_width { 10 } else { none },
   })
 
+  // On flat ground the route swings with the hand, and it takes more moves for one to come back.
+  greatest_lag = if ground == :flat { max(200, 80 * pace / 4) } else { 100 }
   tool.click(course.pixel(-320.0, 0.0))
   for i in 1..=4 * 640 / pace {
     (ahead, across) = match shake {
@@ -138,6 +140,6 @@ test "anchors keep coming along an edge, a pen line or flat ground, however the 
     pointer = course.pixel(F64(i * pace) / 4.0 - 320.0 + F64(ahead), F64(across))
     tool.move_to(pointer)
     tool.catch_up()
-    expect distance(tool.anchored()[tool.anchored().size - 1], pointer) <= 200
+    expect distance(tool.anchored()[tool.anchored().size - 1], pointer) <= greatest_lag
   }
 }

@@ -1,6 +1,8 @@
 // Checks that the picture can be switched in the middle of an outline.
 
-import lasso { DifferentSize, Distance, Lasso, Mask, Mode, Options, Picture, Point, Window }
+import lasso {
+  AutoAnchors, DifferentSize, Distance, Lasso, Mask, Mode, Options, Picture, Point, Window,
+}
 import ../src/geometry { straight_line }
 import ../src/helpers { at, draw, pixels_of, plain_band, plain_cost, plain_least_costs, priced_for }
 import ./hand { Action, Session, send, small_widths, with_pictures, with_widths }
@@ -211,7 +213,7 @@ fn anchors_while_switching(pictures: [Picture]) -> List<Point> {
   tool.anchors()
 }
 
-test "a switch only puts an automatic anchor off if it changes the route" {
+test "switching doesn't put an automatic anchor off, so long as the route comes back" {
   usual = anchors_while_switching([])
   expect usual.size > 10 and anchors_while_switching([picture_a()]) == usual
 
@@ -220,7 +222,22 @@ test "a switch only puts an automatic anchor off if it changes the route" {
 
   // This edge is near enough to take every route that's long enough to be anchored.
   rival = draw(200, 60, (_, y) => if y < 22 { 50 } else { 200 })
-  expect anchors_while_switching([rival, picture_a()]) == [at(5, 20)]
+  expect anchors_while_switching([rival, picture_a()]) == usual
+}
+
+test "a switch lays no anchor, even if it brings back a route that the pointer has left behind" {
+  var tool = Lasso.new(picture_a(), Options { auto_anchors: AutoAnchors { early: false } })
+  tool.click(start)
+  tool.move_to(at(100, 30))
+  tool.move_to(start)
+  tool.set_picture(picture_b())
+  tool.move_to(end)
+  switch(edit tool, picture_a())
+  expect tool.anchors() == [start]
+
+  tool.move_to(at(191, 30))
+  tool.catch_up()
+  expect tool.anchors().size == 2
 }
 
 fn is_within(radius: Int, pixel: Point) -> Bool {
