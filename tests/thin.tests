@@ -1,6 +1,7 @@
 // Checks that the outline of a long, thin object comes back along the side that the hand follows.
 
 import lasso { Lasso, Picture, Point }
+import random
 import ../src/helpers { at, draw }
 import ./hand { track_through }
 
@@ -40,3 +41,55 @@ test "one click selects most of a thin bar, from any start on its top" {
 test "a click at each tip selects all of it" {
   expect selected_from(bar(), 250, [at(449, 53), at(50, 53)]) >= 3190
 }
+
+type Thickness = Int where 3 <= it <= 16
+type Contrast = Int where 5 <= it <= 150
+type Start = Int where 21 <= it <= 279
+
+// One of the eight ways to turn or mirror a picture of 300 by 300.
+data Turn { flips_x: Bool, flips_y: Bool, swaps: Bool }
+
+fn Turn.of(self, x: Int, y: Int) -> Point {
+  point = at(if @flips_x { 299 - x } else { x }, if @flips_y { 299 - y } else { y })
+  if @swaps { at(point.y, point.x) } else { point }
+}
+
+test "a thin bar is selected from side to side, except near its tips" (
+  thickness: Thickness,
+  contrast: Contrast,
+  start: Start,
+  turn: Turn,
+  is_shaky: Bool,
+  seed: u16,
+) {
+  set_time_limit(120s)
+  (top, bottom) = (140, 139 + thickness)
+  (a, b) = (turn.of(20, top), turn.of(279, bottom))
+  picture = draw(300, 300, (x, y) => if is_between(x, a.x, b.x) and is_between(y, a.y, b.y) {
+    100 + contrast
+  } else {
+    100
+  })
+
+  var tool = Lasso.new(picture), rng = random.new(seed)
+  tool.click(turn.of(start, top))
+  for point in track_through([
+    at(start, top),
+    at(279, top),
+    at(279, bottom),
+    at(20, bottom),
+    at(20, top),
+    at(start - 1, top),
+  ])[1..] {
+    tool.move_to(turn.of(point.x, point.y + if is_shaky { rng.below(3) - 1 } else { 0 }))
+  }
+
+  tool.close()
+  tool.catch_up()
+  mask = tool.mask() else panic("it's closed")
+  for x in 20 + 60..=279 - 60 {
+    for y in top..=bottom { expect mask.has(turn.of(x, y)) }
+  }
+}
+
+fn is_between(n: Int, a: Int, b: Int) -> Bool { min(a, b) <= n <= max(a, b) }
