@@ -74,8 +74,8 @@
 - The search only starts again if the band, the last anchor or the tolls have changed, or a picture
   has been set, even the one in use. A different trail or width that gives the same pixels is the
   same band.
-- Of equally cheap routes across flat ground, the lasso prefers steps near the straight line to the
-  pointer. On an edge its choice doesn't depend on the pointer.
+- Where equally cheap routes have equally strong edges too, the lasso prefers steps near the straight
+  line to the pointer on flat ground. On an edge its choice doesn't depend on the pointer.
 - An outline that crosses itself selects all that it winds around, so going around twice doesn't cut
   a hole.
 - The mask has no soft edge, and includes the outline's own pixels. The outline may run on either

@@ -71,6 +71,12 @@ For a straight segment, pass `:straight` to `move_to`, `click` or `close`, as in
 
 With the defaults and a careful hand, one click is enough for a disc or a square that's 13 pixels across. **A smaller object still needs clicks,** or the route flips to its near side and almost nothing is selected. With `early` false, that limit is about 50 pixels.
 
+## Tracing a long, thin object
+**Of equally cheap routes, the lasso takes the one that keeps to the strongest edge, going back a step at a time from the pointer.** So a route that has to cross an object does so early, and comes along the side that the hand is following. That has two limits:
+
+- The cheapest route may cut across near a tip, from the last anchor before it. With the defaults, that loses up to about 60 pixels of the length at each end. **Click at each tip** to keep them.
+- It only settles ties. If the first side is really cheaper, the route still goes back along that, and may be anchored there. That can happen if it's the stronger edge, if the picture is noisy or the object slants, or while the hand is inside the object. So keep on the edge or just outside it, and if the route stays on the first side, click on the second or set a width that leaves the first out.
+
 ## Choosing a width
 With no width, the route ignores where the hand went, so any stronger edge in the window can take it. With one, the lasso keeps the pointer's *trail* since about the last anchor. The *band* is every pixel that's at most the width across and at most the width down from a pixel of the trail, and a route that clings is the cheapest that stays in it. NOTES.md says what each event does to the trail.
 
@@ -166,6 +172,7 @@ The proofs stop short in three ways:
 - The tolls, which are compared with a plain version of Sobel's measure with any of the sides as edges, and that cheap routes follow real edges.
 - That when the hand wavers across a clean edge, the route behind it only changes to get cheaper, which helps it to get anchored. That's tested on single straight edges that are blurred over up to 4 pixels, and not on a drawn line, which has two edges.
 - That anchors keep coming with a shake of one pixel, along straight edges, pen lines up to 12 pixels thick and flat ground, at any angle, and that a lasso with a width of 10 then keeps up.
+- That a clean bar, level or upright and from 3 to 16 pixels thick, is selected from side to side except near its tips.
 - That one click is enough for clean discs and squares from 13 to 65 pixels across.
 - That a side stays an edge for just as long as the window lasts, through changes of width and switches of picture too, and that an object which it cuts off is selected.
 - That no search is wasted when the hand goes back over the same ground, trembles on and off the border, or rests while it backs up.

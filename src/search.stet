@@ -196,14 +196,21 @@ fn Search.pixel_before(self, point: Point, goal: Point) -> Point? {
 }
 
 // Orders equally cheap steps to a pixel, with the best first.
-fn Search.rank(self, from: Point, to: Point, goal: Point) -> (Int, Int, Int) {
-  proved require @window().has(to)
-  claim result.0 == @task().demerit(from, to, goal) and result.1 == from.y and result.2 == from.x
+//
+// The strongest edge comes first. Routes are read backward, so that keeps one on the edge that goal
+// is on for as long as it can be. Otherwise it could run back along the far side of a thin object,
+// and only cross at the pointer.
+fn Search.rank(self, from: Point, to: Point, goal: Point) -> (Int, Int, Int, Int) {
+  proved require @window().has(from) and @window().has(to)
+  claim 5 * result.0 == @picture.price(from, from) and result.1 == @task().demerit(from, to, goal)
+  claim result.2 == from.y and result.3 == from.x
+
+  toll = Int(@picture.toll(from))
 
   // A route across flat ground keeps near the line to goal, so that it's straight and not a dogleg.
   if @picture.is_flat(to) {
     detour = (from.x - @start.x) * (goal.y - @start.y) - (from.y - @start.y) * (goal.x - @start.x)
-    return (detour.abs(), from.y, from.x)
+    return (toll, detour.abs(), from.y, from.x)
   }
 
   // On an edge the choice mustn't depend on goal, or the whole route would waver with the hand and
@@ -211,7 +218,7 @@ fn Search.rank(self, from: Point, to: Point, goal: Point) -> (Int, Int, Int) {
   // side together, whichever way the edge runs.
   is_diagonal = from.x != to.x and from.y != to.y
   prefers_diagonal = steps_between(@start, to) / turn_length % 2 == 0
-  (Int(is_diagonal != prefers_diagonal), from.y, from.x)
+  (toll, Int(is_diagonal != prefers_diagonal), from.y, from.x)
 }
 
 // One unit of the budget. Its work doesn't grow with the window's size.

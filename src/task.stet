@@ -70,8 +70,10 @@ pub spec fn Task.can_reach(self, point: Point, cost: Int) -> Bool {
   }
 }
 
-// Orders the pixels that lead to another by their demerit, and then by their place.
+// Orders the pixels that lead to another by their toll, then their demerit, and then their place.
 pub spec fn Task.ranks_first(self, from: Point, other: Point, to: Point, goal: Point) -> Bool {
+  (our_price, their_price) = (@picture.price(from, from), @picture.price(other, other))
+  if our_price != their_price { return our_price < their_price }
   (ours, theirs) = (@demerit(from, to, goal), @demerit(other, to, goal))
   if ours != theirs { return ours < theirs }
   if from.y != other.y { from.y < other.y } else { from.x <= other.x }

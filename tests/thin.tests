@@ -10,8 +10,9 @@ fn bar() -> Picture {
   draw(500, 130, (x, y) => if 50 <= x <= 449 and 50 <= y <= 57 { 120 } else { 100 })
 }
 
-// How many pixels are selected by going around the bar from this far along its top.
-fn selected_from(picture: Picture, start: Int, clicks: [Point] = []) -> Int {
+// How many pixels are selected by going around the bar from this far along its top. With a
+// seed, the hand shakes by a pixel.
+fn selected_from(picture: Picture, start: Int, clicks: [Point] = [], seed: Int? = none) -> Int {
   track = track_through([
     at(start, 50),
     at(449, 50),
@@ -20,10 +21,11 @@ fn selected_from(picture: Picture, start: Int, clicks: [Point] = []) -> Int {
     at(50, 50),
     at(start - 1, 50),
   ])
-  var tool = Lasso.new(picture)
+  var tool = Lasso.new(picture), rng = random.new(seed else 0)
   tool.click(track[0])
   for point in track[1..] {
-    if clicks.has(point) { tool.click(point) } else { tool.move_to(point) }
+    shake = if seed is none { 0 } else { rng.below(3) - 1 }
+    if clicks.has(point) { tool.click(point) } else { tool.move_to(at(point.x, point.y + shake)) }
   }
 
   tool.close()
@@ -36,6 +38,11 @@ test "one click selects most of a thin bar, from any start on its top" {
   picture = bar()
   expect selected_from(picture, 250) >= 2400
   for start in 51..=449 { expect selected_from(picture, start) >= 2400 }
+}
+
+test "so it does with a hand that shakes in and out of the bar" {
+  picture = bar()
+  for seed in 0..50 { expect selected_from(picture, 250, seed: seed) >= 2400 }
 }
 
 test "a click at each tip selects all of it" {
@@ -81,7 +88,9 @@ test "a thin bar is selected from side to side, except near its tips" (
     at(20, top),
     at(start - 1, top),
   ])[1..] {
-    tool.move_to(turn.of(point.x, point.y + if is_shaky { rng.below(3) - 1 } else { 0 }))
+    // To a pixel inside the bar, the route along the first side really is the cheapest.
+    outward = Int(point.y == bottom) - Int(point.y == top)
+    tool.move_to(turn.of(point.x, point.y + if is_shaky { outward * rng.below(2) } else { 0 }))
   }
 
   tool.close()
