@@ -67,7 +67,7 @@ For a straight segment, pass `:straight` to `move_to`, `click` or `close`, as in
 
 - Where the route flips between two edges, either may be the one that's anchored. Along a pen line, the outline may run on either side of the ink.
 - A stretch is forgotten once 64 different routes have been shown without it. A click, a `back_up` or a straight move forgets them all.
-- On flat ground the whole route swings with the pointer, so a stretch takes longer to come back. Along a straight course, the last anchor may be 200 pixels behind, or 80 moves if that's more. On a curve with no width, none may be laid until the hand straightens out.
+- On flat ground the whole route swings with the pointer, so a stretch takes longer to come back. Along a straight course, the last anchor may be 200 pixels behind, or 100 moves if that's more. On a curve with no width, none may be laid until the hand straightens out.
 
 With the defaults and a careful hand, one click is enough for a disc or a square that's 13 pixels across. **A smaller object still needs clicks,** or the route flips to its near side and almost nothing is selected. With `early` false, that limit is about 50 pixels.
 

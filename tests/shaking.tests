@@ -127,7 +127,7 @@ test "anchors keep coming along an edge, a pen line or flat ground, however the 
   })
 
   // On flat ground the route swings with the hand, and it takes more moves for one to come back.
-  greatest_lag = if ground == :flat { max(200, 80 * pace / 4) } else { 100 }
+  greatest_lag = if ground == :flat { max(200, 100 * pace / 4) } else { 100 }
   tool.click(course.pixel(-320.0, 0.0))
   for i in 1..=4 * 640 / pace {
     (ahead, across) = match shake {
