@@ -153,6 +153,7 @@ pub fn switch_leaves_anchors_alone(
   before = caught_up(tool)
   send(edit tool, :set_picture(next))
   tool.catch_up()
+  prove tool.state().has_anchors_of(before.state())
   tool.anchored() == before.anchored()
     and tool.anchors() == before.anchors()
     and tool.is_closed() == before.is_closed()
@@ -165,9 +166,13 @@ pub fn removed_anchors_stay_away(take tool: Lasso, frames: [Frame]) -> Bool {
   proved require every frame in frames { stays_near(frame.input, tool.pointed_at(), tool.rules()) }
   claim result
 
+  spec center = tool.pointed_at()
   tool.back_up()
   before = caught_up(tool)
   for frame in frames {
+    invariant tool.is_held_at(center) and tool.outcome().has_anchors_of(before.state())
+    invariant identical(tool.rules(), (old tool).rules())
+
     send(edit tool, frame.input)
     tool.work(frame.budget_of_a)
   }
@@ -265,6 +270,12 @@ spec fn only_points_at(sides: Sides, input: Input, bounds: Window) -> Bool {
 }
 
 fn send(edit tool: Lasso, input: Input) {
+  claim every center: Point {
+    if (old tool).is_held_at(center) and stays_near(input, center, tool.rules()) {
+      tool.is_held_at(center) and tool.outcome().has_anchors_of((old tool).outcome())
+    }
+  }
+
   claim every sides: Sides {
     if (old tool).has_only_pointed_at(sides) and only_points_at(sides, input, tool.rules().bounds) {
       tool.has_only_pointed_at(sides)

@@ -49,6 +49,16 @@ internal spec fn Lasso.is_clinging(self) -> Bool { @pointer.mode == :cling }
 // Where the newest move or click left the pointer.
 internal spec fn Lasso.pointed_at(self) -> Point { @pointer.point }
 
+// Whether a `back_up` at center will still be holding anchors off, once the lasso has caught up.
+internal spec fn Lasso.is_held_at(self, center: Point) -> Bool {
+  @outcome().held_at == center and @rules().is_near(@pointer.point, center)
+}
+
+// Whether a point is less than half of steady_for from center, whatever early says.
+internal spec fn Rules.is_near(self, point: Point, center: Point) -> Bool {
+  if @auto_anchors is some(rule) { 2 * distance(point, center) < rule.steady_for }
+}
+
 // Whether two lassos will come to the same, though one may be further behind.
 internal spec fn Lasso.is_in_step_with(self, other: Lasso) -> Bool {
   identical(@rules(), other.rules()) and @outcome() == other.outcome() and @pointer == other.pointer
@@ -170,11 +180,9 @@ spec fn Rules.aimed(self, state: State, aim: Aim) -> State {
   }
 }
 
-// A move that gets half of steady_for from a `back_up`, whatever early says, ends its hold.
+// A move that gets far enough from a `back_up` ends its hold.
 spec fn Rules.moved(self, state: State, aim: Aim) -> State {
-  has_left = state.held_at is some(center)
-    and @auto_anchors is some(rule)
-    and 2 * distance(aim.point, center) >= rule.steady_for
+  has_left = state.held_at is some(center) and not @is_near(aim.point, center)
   State { ..@aimed(state, aim), held_at: if has_left { none } else { state.held_at } }
 }
 
@@ -251,7 +259,7 @@ spec fn width_after(width: Distance?, events: [Event]) -> Distance? {
 
 internal spec fn State.band(self) -> Band? { Band { trail: @trail, width: try @width } }
 
-spec fn State.has_anchors_of(self, other: State) -> Bool {
+internal spec fn State.has_anchors_of(self, other: State) -> Bool {
   @anchored == other.anchored and @ends == other.ends and @is_closed == other.is_closed
 }
 

@@ -5,34 +5,39 @@
 // two sides of a pen line. The distance is in pixels, and not in time or events, so a hand that
 // rests, trembles or goes back over its track doesn't make anything steady.
 
+part steadiness_proof
+
 import ./geometry { Point, distance, steps_between }
-import ./watch { Watch, least_gap }
+import ./watch { Watch, gap, least_gap, recent }
 
 // A route across flat ground is new with nearly every move, so keeping them all would take memory
 // without end.
 const routes_kept = 64
 
-// nearest is the closest that the pointer had been, while the route up to here was on show.
-data Watched { point: Point, nearest: Int }
+// For each pixel, nearest is the closest that the pointer had been while the route up to there was
+// on show.
+data Record { route: List<Point>, nearest: List<Int> } where route.size == nearest.size
 
 pub type Steadiness {
   // The latest different routes, oldest first. Each begins at the last anchor, or is empty if it
   // came another way.
-  shown: List<List<Watched>>,
+  records: List<Record>,
   pub readonly watch: ProofOnly<Watch> = proof_only(Watch {}),
 }
+  claim has_routes(@records, @watch) and has_gaps(@records, @watch)
+  claim if @records.is_empty() { @watch.seen.is_empty() }
 
 pub fn Steadiness.new() -> Steadiness {
   claim result.watch == Watch {}
 
-  Steadiness { shown: [] }
+  Steadiness { records: [] }
 }
 
 // Whether it has yet to see a route.
 pub fn Steadiness.is_new(self) -> Bool {
   claim if result { @watch.seen.is_empty() }
 
-  @shown.is_empty()
+  @records.is_empty()
 }
 
 // Takes note of the route that's now on show, which ends at the pointer.
@@ -41,19 +46,22 @@ pub fn Steadiness.observe(edit self, route: [Point]) {
   claim @watch == (old @watch).observe(route)
 
   earlier = @recall(route)
-  watched = List.filled_by(route.size, i => {
-    gap = steps_between(route[i], route[route.size - 1])
-    Watched { point: route[i], nearest: min(gap, earlier.get(i) else gap) }
+  nearest = List.filled_by(route.size, i => {
+    now = steps_between(route[i], route[route.size - 1])
+    min(now, earlier.get(i) else now)
   })
 
-  if @shown.find_where(other => is_same(other, route)) is some(position) {
-    _ = @shown.remove(position)
-  } else if @shown.size == routes_kept {
-    _ = @shown.remove(0)
+  // Routes that differ nearly always end differently, which is quick to see.
+  same = @records.find_where(other => other.route.last() == route.last() and other.route == route)
+  if same is some(position) {
+    _ = @records.remove(position)
+  } else if @records.size == routes_kept {
+    _ = @records.remove(0)
   }
 
-  @shown.push(watched)
+  @records.push(Record { route, nearest })
   @watch = proof_only(@watch.observe(route))
+  proof observing(old self, route, @records[@records.size - 1].nearest, same, @records)
 }
 
 // The position of the last steady pixel in a route that's about to be shown.
@@ -62,7 +70,14 @@ pub fn Steadiness.last_steady(self, route: [Point], steady_for: Int) -> Size? {
   claim result == @watch.last_steady(route, steady_for)
 
   nearest = @recall(route)
+  prove every i in 0..route.size {
+    @watch.is_steady(route, i, steady_for)
+      == (i < nearest.size and distance(route[i], route[route.size - 1]) - nearest[i] >= steady_for)
+  }
+
   for i in reverse 0..nearest.size {
+    invariant every later in i..route.size { not @watch.is_steady(route, later, steady_for) }
+
     if steps_between(route[i], route[route.size - 1]) - nearest[i] >= steady_for { return i }
   }
 
@@ -73,41 +88,65 @@ pub fn Steadiness.last_steady(self, route: [Point], steady_for: Int) -> Size? {
 pub fn Steadiness.start_after(edit self, pixels: [Point]) {
   claim @watch == (old @watch).start_after(pixels)
 
-  for edit route in @shown {
-    if shared_size(route, pixels) == pixels.size {
-      route.remove_range(0, pixels.size)
-    } else {
-      route.clear()
-    }
-  }
-
+  for edit record in @records { record.start_after(pixels) }
   @watch = proof_only(@watch.start_after(pixels))
+  proof anchoring(old self, pixels, @records)
+}
+
+fn Record.start_after(edit self, pixels: [Point]) {
+  claim is_rest_of(self, old self, pixels)
+
+  dropped = if shared_size(@route, pixels) == pixels.size { pixels.size } else { @route.size }
+  @route.remove_range(0, dropped)
+  @nearest.remove_range(0, dropped)
 }
 
 // For as much of route as has been shown, the closest that the pointer has been to each pixel.
 fn Steadiness.recall(self, route: [Point]) -> List<Int> {
+  claim result.size <= route.size
+  claim every i in 0..route.size {
+    least_gap(@watch.fixed + route[..=i], @watch.seen) == result.get(i)
+  }
+
   var nearest = List<Int>()
-  for _, earlier in reverse @shown {
+  for k, record in reverse @records {
+    invariant nearest.size <= route.size
+    invariant every i in 0..nearest.size {
+      least_gap(@watch.fixed + route[..=i], @watch.seen) == nearest[i]
+    }
+
+    invariant every later in k..@records.size {
+      nearest.size == route.size or not route[..=nearest.size].is_prefix_of(@records[later].route)
+    }
+
     // Each record takes in those before it, so an older route only matters if it goes further.
     known = nearest.size
-    if known == route.size { break }
-    if known >= earlier.size or earlier[known].point != route[known] { continue }
-    for i in known..shared_size(earlier, route) { nearest.push(earlier[i].nearest) }
+    if known == route.size { return nearest }
+    if record.route.get(known) != route[known] { continue }
+    shared = shared_size(record.route, route)
+    if shared > known { nearest.extend(record.nearest[known..shared]) }
+    prove every i in known..shared {
+      least_gap(@watch.fixed + route[..=i], @watch.seen) == record.nearest[i]
+    } by {
+      latest_has_gap(self, k, route[..=i])
+    }
+  }
+
+  prove every i in nearest.size..route.size {
+    least_gap(@watch.fixed + route[..=i], @watch.seen) is none
+  } by {
+    unrecorded_has_no_gap(self, route[..=i])
   }
 
   nearest
 }
 
-fn is_same(earlier: [Watched], route: [Point]) -> Bool {
-  // Routes that differ nearly always end differently, which is quick to see.
-  earlier.size == route.size
-    and earlier.last()?.point == route.last()
-    and shared_size(earlier, route) == route.size
-}
-
 // How many pixels two routes have in common before they part.
-fn shared_size(earlier: [Watched], route: [Point]) -> Size {
+fn shared_size(a: [Point], b: [Point]) -> Size {
+  claim result <= min(a.size, b.size) and a[..result] == b[..result]
+  claim result == min(a.size, b.size) or a[result] != b[result]
+
   var size = 0
-  while size < min(earlier.size, route.size) and earlier[size].point == route[size] { size += 1 }
+  while size < min(a.size, b.size) and a[size] == b[size] { size += 1 }
   size
 }

@@ -41,6 +41,13 @@ pub spec fn Watch.is_steady(self, route: [Point], position: Int, steady_for: Int
 // The closest that the pointer has been to the end of part, while part was on show. That's
 // forgotten once none of the recent routes has it.
 pub spec fn least_gap(part: [Point], seen: [List<Point>]) -> Int? {
+  opaque
+
+  // The gap is a real one, from a time when part was on show.
+  claim if result is some(least) {
+    any route in seen { part.is_prefix_of(route) and gap(part, route) == least }
+  }
+
   newest = try seen.last()
   if not any route in recent(seen) { part.is_prefix_of(route) } { return none }
   earlier = least_gap(part, seen[..seen.size - 1])
@@ -50,6 +57,8 @@ pub spec fn least_gap(part: [Point], seen: [List<Point>]) -> Int? {
 
 // The last 64 different routes, in the order that they were last shown.
 pub spec fn recent(seen: [List<Point>]) -> [List<Point>] {
+  opaque
+
   newest = seen.last() else return []
   earlier = recent(seen[..seen.size - 1])
   if earlier.find(newest) is some(at) { return earlier[..at] + earlier[at + 1..] + [newest] }
