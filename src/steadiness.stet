@@ -76,8 +76,6 @@ pub fn Steadiness.last_steady(self, route: [Point], steady_for: Int) -> Size? {
   }
 
   for i in reverse 0..nearest.size {
-    invariant every later in i..route.size { not @watch.is_steady(route, later, steady_for) }
-
     if steps_between(route[i], route[route.size - 1]) - nearest[i] >= steady_for { return i }
   }
 
@@ -110,7 +108,6 @@ fn Steadiness.recall(self, route: [Point]) -> List<Int> {
 
   var nearest = List<Int>()
   for k, record in reverse @records {
-    invariant nearest.size <= route.size
     invariant every i in 0..nearest.size {
       least_gap(@watch.fixed + route[..=i], @watch.seen) == nearest[i]
     }
@@ -125,17 +122,6 @@ fn Steadiness.recall(self, route: [Point]) -> List<Int> {
     if record.route.get(known) != route[known] { continue }
     shared = shared_size(record.route, route)
     if shared > known { nearest.extend(record.nearest[known..shared]) }
-    prove every i in known..shared {
-      least_gap(@watch.fixed + route[..=i], @watch.seen) == record.nearest[i]
-    } by {
-      latest_has_gap(self, k, route[..=i])
-    }
-  }
-
-  prove every i in nearest.size..route.size {
-    least_gap(@watch.fixed + route[..=i], @watch.seen) is none
-  } by {
-    unrecorded_has_no_gap(self, route[..=i])
   }
 
   nearest

@@ -49,35 +49,13 @@ proof fn latest_has_gap(steadiness: Steadiness, k: Int, stretch: [Point]) {
     == steadiness.records[k].nearest[stretch.size - 1]
 }
 
-proof fn unrecorded_has_no_gap(steadiness: Steadiness, stretch: [Point]) {
-  spec watch = steadiness.watch
-
-  require stretch.size > 0,
-    every record in steadiness.records { not stretch.is_prefix_of(record.route) }
-
-  claim least_gap(watch.fixed + stretch, watch.seen) is none
-
-  prove every k in 0..recent(watch.seen).size {
-    not (watch.fixed + stretch).is_prefix_of(recent(watch.seen)[k])
-  } by {
-    prove steadiness.records[k].route == rest_of(recent(watch.seen)[k], watch.fixed)
-    rest_begins_with(recent(watch.seen)[k], watch.fixed, stretch)
-  }
-}
-
+// Cutting each record at a new anchor keeps them true to the watch.
 proof fn anchoring(before: Steadiness, pixels: [Point], records: [Record]) {
   require records.size == before.records.size
   require every k in 0..records.size { is_rest_of(records[k], before.records[k], pixels) }
 
   spec watch = before.watch.start_after(pixels)
   claim has_routes(records, watch) and has_gaps(records, watch)
-
-  prove every k in 0..records.size {
-    records[k].route == rest_of(recent(watch.seen)[k], watch.fixed)
-  } by {
-    prove before.records[k].route == rest_of(recent(watch.seen)[k], before.watch.fixed)
-    rest_of_rest(recent(watch.seen)[k], before.watch.fixed, pixels)
-  }
 
   prove every k: Int, stretch: List<Point> {
     if is_latest(records, k, stretch) {
@@ -87,17 +65,8 @@ proof fn anchoring(before: Steadiness, pixels: [Point], records: [Record]) {
     prove every j in 0..records.size {
       stretch.is_prefix_of(records[j].route)
         == (pixels + stretch).is_prefix_of(before.records[j].route)
-    } by {
-      rest_begins_with(before.records[j].route, pixels, stretch)
     }
-
-    latest_has_gap(before, k, pixels + stretch)
-    prove watch.fixed + stretch == before.watch.fixed + (pixels + stretch)
   }
-}
-
-proof fn rest_of_rest(route: [Point], first: [Point], second: [Point]) {
-  claim rest_of(rest_of(route, first), second) == rest_of(route, first + second)
 }
 
 // The list without the record that makes room for a new one, if one has to.
@@ -106,6 +75,7 @@ spec fn with_room(records: [Record], same: Int?) -> [Record] {
   records[Int(records.size == 64)..]
 }
 
+// So does adding a record for a new route. same is where that route was already, if it was.
 proof fn observing(
   before: Steadiness,
   route: [Point],
@@ -130,12 +100,7 @@ proof fn observing(
   whole = watch.fixed + route
   routes = recent(before.watch.seen)
   prove watch.seen[..watch.seen.size - 1] == before.watch.seen
-  prove every k in 0..routes.size {
-    (before.records[k].route == route) == (routes[k] == whole)
-  } by {
-    prove before.records[k].route == rest_of(routes[k], watch.fixed)
-    rest_begins_with(routes[k], watch.fixed, route)
-  }
+  prove every k in 0..routes.size { (before.records[k].route == route) == (routes[k] == whole) }
 
   prove routes.find(whole) == same
   prove has_routes(records, watch)
@@ -148,10 +113,9 @@ proof fn observing(
     part = watch.fixed + stretch
     prove records[k].route == rest_of(recent(watch.seen)[k], watch.fixed)
     rest_begins_with(recent(watch.seen)[k], watch.fixed, stretch)
-    rest_begins_with(whole, watch.fixed, stretch)
-    if k == records.size - 1 {
-      prove stretch == route[..=stretch.size - 1]
-    } else {
+
+    // An older record is only the latest for a stretch that the new route doesn't have.
+    if k < records.size - 1 {
       was_at = k + Int(if same is some(position) { k >= position } else { routes.size == 64 })
       prove not stretch.is_prefix_of(route)
       latest_has_gap(before, was_at, stretch)

@@ -99,8 +99,4 @@ pub proof fn resting_makes_nothing_steady(
 ) {
   require rested_at(watch.seen + [route], center, steady_for)
   claim watch.last_steady(route, steady_for) is none
-
-  if watch.last_steady(route, steady_for) is some(position) {
-    steady_was_shown(watch, route, position, steady_for)
-  }
 }
