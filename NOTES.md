@@ -1,10 +1,7 @@
 # Notes
 
 ## Open questions
-- Should `set_picture` take a picture of another size? The ticket doesn't say. For now it fails and
-  changes nothing, since the outline could be left outside the picture (rule 1), and a closed
-  outline's mask would change its shape. That goes for an empty outline too, since whether it's
-  empty by the switch's turn may not be known yet (rule 4).
+None.
 
 ## Rules that must always hold
 1. My outline never has a gap, and never leaves the picture, even while a search is under way.
@@ -70,12 +67,14 @@
   on the border, as after a click there, that counts as aiming at it.
 - A switch doesn't start the watch for steadiness again. So as far as the new route is one that was
   shown before, on any picture, it's anchored as soon as it would have been.
+- A picture of another size is refused even on an empty outline.
+- Switches in a row each finish their own search.
 - A switch leaves an empty or closed outline, and its mask, as they are.
 - The search only starts again if the band, the last anchor or the tolls have changed, or a picture
   has been set, even the one in use. A different trail or width that gives the same pixels is the
   same band.
-- Where equally cheap routes have equally strong edges too, the lasso prefers steps near the straight
-  line to the pointer on flat ground. On an edge its choice doesn't depend on the pointer.
+- Where equally cheap routes have equally strong edges too, the lasso prefers steps near the
+  straight line to the pointer on flat ground. On an edge its choice doesn't depend on the pointer.
 - An outline that crosses itself selects all that it winds around, so going around twice doesn't cut
   a hole.
 - The mask has no soft edge, and includes the outline's own pixels. The outline may run on either

@@ -67,9 +67,9 @@ For a straight segment, pass `:straight` to `move_to`, `click` or `close`, as in
 
 - Where the route flips between two edges, either may be the one that's anchored. Along a pen line, the outline may run on either side of the ink.
 - A stretch is forgotten once 64 different routes have been shown without it. A click, a `back_up` or a straight move forgets them all.
-- On flat ground the whole route swings with the pointer, so a stretch takes longer to come back. Along a straight course, the last anchor may be 200 pixels behind, or 100 moves if that's more. On a curve with no width, none may be laid until the hand straightens out.
+- On flat ground the whole route swings with the pointer, so a stretch takes longer to come back. Along a straight course, the last anchor may be 200 pixels behind, or 100 moves if that's more. On a curve it may be 500 pixels behind with a width, and with no width there may be no anchor until the hand straightens out. That goes for a steady hand too.
 
-With the defaults and a careful hand, one click is enough for a disc or a square that's 13 pixels across. **A smaller object still needs clicks,** or the route flips to its near side and almost nothing is selected. With `early` false, that limit is about 50 pixels.
+With the defaults and a careful hand, one click is enough for a disc or a square that's 13 pixels across. **A smaller object still needs clicks,** or the route flips to its near side and almost nothing is selected. With `early` false, that limit is about 50 pixels. A small object with a soft edge may need clicks too.
 
 ## Tracing a long, thin object
 **Of equally cheap routes, the lasso takes the one that keeps to the strongest edge, going back a step at a time from the pointer.** So a route that has to cross an object does so early, and comes along the side that the hand is following. That has two limits:
@@ -85,7 +85,7 @@ With no width, the route ignores where the hand went, so any stronger edge in th
 - So about 4 suits a careful hand among clutter, and 10 or more a quick one on a clean picture. The width is in the picture's pixels, so change it with the zoom. `set_width` can be called at any time, and never changes what's anchored.
 - The band includes every slip of the hand. A click, a `back_up` or a straight move clears those away.
 
-A move that adds a pixel to the band starts the search again. Automatic anchors keep the trail short, so that's cheap. **Without them, the trail grows until the next click, and each such move pays for all of it:** about a step for each pixel of the trail, one or two for each pixel of the band, and 9 for every 32 pixels of the box around the band. With a width of 10, one more move takes about this many steps:
+A move that adds a pixel to the band starts the search again. Automatic anchors keep the trail short, so that's cheap. **Without them, the trail grows until the next click, and each such move pays for all of it:** about a step for each pixel of the trail, one or two for each pixel of the band, and 9 for every 32 pixels of the box around the band. Where there's no edge, the search can take 80 more for each pixel of the route. With a width of 10, one more move takes about this many steps:
 
 | The trail so far | Level | Diagonal |
 |-|-|-|
@@ -94,7 +94,7 @@ A move that adds a pixel to the band starts the search again. Automatic anchors 
 | 1,000 | 60,000 | 380,000 |
 | 3,000 | 180,000 | 2,800,000 |
 
-So on a budget of 100,000 and with no automatic anchors, click every few hundred pixels, or the lasso falls behind. Going back over ground that's already in the band takes no searching, though it does lengthen the trail, which takes 16 bytes for each pixel. A huge width makes the band the whole picture, and then every anchor costs as much as it would with a huge `margin`, and more.
+So on a budget of 100,000 and with no automatic anchors, click every few hundred pixels, or the lasso falls behind. Going back over ground that's already in the band takes no searching, though it does lengthen the trail, which takes 16 bytes for each pixel. A width of 100 or more may fall behind even with automatic anchors. A huge width makes the band the whole picture, and then every anchor costs as much as it would with a huge `margin`, and more.
 
 ## Tracing a color photograph
 One channel seldom shows the whole edge. An orange may only stand out from leaves in the red channel, and from a red cloth in the green. So make a picture of each channel when the photograph is opened, and let the person switch between them, say with a key.
@@ -156,7 +156,7 @@ These hold for every picture, any options and any events, as long as no call pan
 - **The border.** For a route that clings and is aimed at the border, each side that either of its ends is on is an edge, with a toll of 3. A side that no move or click has been aimed at is only ever an edge while the last anchor is on it. If none has been aimed at the border, no side is.
 - **What's anchored stays.** Each `back_up` removes the last anchor and its stretch, if there is one, and leaves the pointer and its mode alone. Other events can only add to what's anchored. `set_width` and `set_picture` add nothing, and a switch doesn't change the mask either.
 - **The budget changes only the wait.** Two lassos with the same picture, options and events have the same outline, trail, anchors, window and mask once both have caught up, whatever their budgets were and whenever they worked. That includes changes of width and switches of picture.
-- **Just what's steady is anchored automatically.** That's by the rule under "When anchors are laid", with both options as `early` says, and not while a `back_up` holds anchors off. A steady stretch is always one that was shown before.
+- **Just what's steady is anchored automatically.** That's by the rule under "When anchors are laid", with both options as `early` says, and not while a `back_up` holds anchors off. A steady stretch is always one that was shown before, with the pointer that much nearer.
 - **A removed anchor stays away.** After a `back_up`, no move, change of width or switch anchors anything while the pointer stays less than half of `steady_for` from where it was.
 - **Each event does just what src/rules.stet says.** That file gives the rules with no queue, search or budget.
 - **A frame keeps to its budget.** `work` counts no more steps than it's given, and stops short only if the lasso has caught up. Reading a route out is charged by its length, and so is drawing a straight one, as far as the frame's budget goes.
@@ -166,12 +166,12 @@ These hold for every picture, any options and any events, as long as no call pan
 The proofs stop short in three ways:
 - **They don't say that the outline follows your object,** or that any stretch ever becomes steady. If none does, no anchor is laid, and closing may select almost nothing.
 - **They don't say how long anything takes,** whether that's one frame or catching up. The other rates under Costs aren't proved, and nor is it proved that the steps count all of the work.
-- **They rely on some code that's only tested.** It works out a picture's tolls, sizes a window or a band's box, says how long a side stays an edge, and draws a straight line.
+- **They rely on some code that's only tested.** It works out a picture's tolls, sizes a window or a band's box, says which sides a pixel is on and how long a side stays an edge, and draws a straight line.
 
 ## What's only tested
 - The tolls, which are compared with a plain version of Sobel's measure with any of the sides as edges, and that cheap routes follow real edges.
 - That when the hand wavers across a clean edge, the route behind it only changes to get cheaper, which helps it to get anchored. That's tested on single straight edges that are blurred over up to 4 pixels, and not on a drawn line, which has two edges.
-- That anchors keep coming with a shake of one pixel, along straight edges, pen lines up to 12 pixels thick and flat ground, at any angle, and that a lasso with a width of 10 then keeps up.
+- That anchors keep coming with a shake of one pixel, along straight edges, pen lines up to 12 pixels thick and flat ground, at any angle. That a lasso with a width of 10 then keeps up is tested along one horizon and one slant on blank paper.
 - That a clean bar, level or upright and from 3 to 16 pixels thick, is selected from side to side except near its tips.
 - That one click is enough for clean discs and squares from 13 to 65 pixels across.
 - That a side stays an edge for just as long as the window lasts, through changes of width and switches of picture too, and that an object which it cuts off is selected.

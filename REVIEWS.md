@@ -1,4 +1,5 @@
 # Reviews
+These describe the code as it was. Bugs 1, 2, 4, 5 and 6 have since been fixed, README.md now gives the cost in bug 3, and the owner has settled each question.
 
 ## 2027-01-09, after `set_picture` (a2e4a9b)
 Everything was run through a separate program that imports the package. Points are (x, y), options are the defaults and events cling, unless it says otherwise.
