@@ -28,54 +28,47 @@ None.
     or flat ground.
 
 ## Other rules
-- A click on the last anchor adds nothing, so a double click takes one `back_up` to undo.
+### Clicks and backing up
+- A click on the last anchor adds no anchor, so a double click takes one `back_up` to undo. It keeps
+  the window, or with a width the box around the band that it searched. So if that anchor is on the
+  border, a double click makes its side an edge for the next stretch, where a single click doesn't.
 - A click on the first anchor doesn't close the outline. The caller decides what's near enough, and
-  calls `close`.
-- `close` adds an anchor on top of the first, and does nothing if there's no first. A closed outline
-  ignores moves and clicks.
-- `back_up` waits its turn, even if the anchor that it removes hasn't been shown yet.
-- After a `back_up`, the route to the pointer is straight if the last move or click was.
-- A click, a `back_up` or a straight move starts the watch for steadiness again. So an automatic
-  anchor that was removed only comes back if the pointer goes on away from it.
-- A straight move that gets far enough from a `back_up` lets anchors be laid again, and so does a
-  click that adds no anchor.
+  calls `close`. That adds an anchor on top of the first, or does nothing if there's no first. A
+  closed outline ignores moves and clicks.
+- `back_up` waits its turn, even if the anchor that it removes hasn't been shown yet. It undoes no
+  change of width or picture.
+- Any click ends the hold that a `back_up` puts on automatic anchors, even one that adds no anchor.
+  So does any move that gets far enough, even a straight one.
+
+### Aiming again
+- After a `back_up`, a change of width or a switch of pictures, the route is aimed at the pointer
+  again, as by a move in the pointer's last mode. If that clings and the pointer is on the border,
+  as after a click there, it counts as pointing at that side.
+- Setting the width that will be in force by its turn does nothing, and leaves nothing to wait for.
+- The search only starts again if the window, the band, the last anchor or the tolls have changed,
+  or a picture has been set, even the one in use. So switches in a row each finish their own search.
+  A different trail or width that gives the same pixels is the same band.
+
+### The window and the route
 - With no width, the window is a box that extends twice the margin to each side of the last anchor,
   and doubles on a side until the pointer has its margin. It then only grows, until an anchor is laid
   or removed, the route is straight or a width is set. So after an overshoot the route may take an
   edge that's further off.
-- A click on the last anchor keeps the window. So if that anchor is on the border, a double click
-  makes its side an edge for the next stretch, where a single click doesn't.
-- With a width, a move, click or close that clings first extends the trail to where it's aimed, by
-  the pixels of a straight segment. Going back over the trail extends it too, so an overshoot stays
-  in the band.
-- After a straight move or a `back_up`, the trail is the straight segment from the last anchor to the
-  pointer. After a click, even one that adds no anchor, it's just that pixel.
-- An automatic anchor drops the part of the trail before its first pixel that's within the width of
-  that anchor.
-- `trail()` doesn't show a move, click or close until its route has been found.
-- A click on the last anchor leaves `window()` around the band that it searched, though the trail is
-  then one pixel.
-- A change of width aims the route at the pointer again, as a move in the pointer's last mode would.
-  A side that's an edge stays one, and `back_up` doesn't undo the change.
-- From one width to another, the trail is kept, and the straight segment from the last anchor to its
-  first pixel is put in front. From none, it begins as the straight segment to the pointer.
-- Setting the width that will be in force by its turn does nothing, and leaves nothing to wait for.
-- A switch of pictures waits its turn, so the events before it go by the earlier picture. `back_up`
-  doesn't undo it.
-- On an open outline, a switch aims the route at the pointer again, as a move in the pointer's last
-  mode would. It lays no anchor, and keeps the trail and the sides that are edges. If the pointer is
-  on the border, as after a click there, that counts as aiming at it.
-- A switch doesn't start the watch for steadiness again. So as far as the new route is one that was
-  shown before, on any picture, it's anchored as soon as it would have been.
-- A picture of another size is refused even on an empty outline.
-- Switches in a row each finish their own search.
-- A switch leaves an empty or closed outline, and its mask, as they are.
-- The search only starts again if the band, the last anchor or the tolls have changed, or a picture
-  has been set, even the one in use. A different trail or width that gives the same pixels is the
-  same band.
 - Where equally cheap routes have equally strong edges too, the lasso prefers steps near the
   straight line to the pointer on flat ground. On an edge its choice doesn't depend on the pointer.
+
+### The trail
+- With a width, a move, click or close that clings first extends the trail to where it's aimed, by
+  the pixels of a straight segment, even over ground that it has covered. `trail()` shows that once
+  the route has been found.
+- After a straight move or a `back_up`, or when there was no width before, the trail is the straight
+  segment from the last anchor to the pointer. After any click, it's just that pixel.
+- An automatic anchor drops the part of the trail before its first pixel that's within the width of
+  that anchor.
+- From one width to another, the straight segment from the last anchor to the trail's first pixel is
+  put in front of it.
+
+### The mask
 - An outline that crosses itself selects all that it winds around, so going around twice doesn't cut
   a hole.
-- The mask has no soft edge, and includes the outline's own pixels. The outline may run on either
-  side of a sharp edge, and cuts one pixel off a sharp corner.
+- The outline may run on either side of a sharp edge, and cuts one pixel off a sharp corner.
