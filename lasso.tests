@@ -1,4 +1,5 @@
 import ./src/helpers { at, draw, pixels_of }
+import ./tests/hand { close_and_mask, mask_of }
 
 // A bright square on a dark ground, from (10, 10) to (29, 29).
 fn square() -> Picture {
@@ -110,7 +111,7 @@ test "closing the outline gives a mask of the square" {
 
   lasso.catch_up()
   expect lasso.anchors() == [at(20, 10), at(29, 24), at(10, 24), at(20, 10)]
-  selection = lasso.mask() else panic("it's closed")
+  selection = mask_of(lasso)
 
   // One diagonal step is cheaper than two straight ones, so each corner's pixel is cut off.
   for point in pixels_of(selection.bounds) {
@@ -155,9 +156,7 @@ test "closing takes at least one anchor" {
   lasso.catch_up()
   expect not lasso.is_closed()
 
-  lasso.close()
-  lasso.catch_up()
-  expect lasso.mask()?.count() == 1
+  expect close_and_mask(edit lasso).count() == 1
 
   lasso.back_up()
   lasso.catch_up()
@@ -219,9 +218,7 @@ test "a shaky hand selects a bar that's a little askew in a clean scan" {
   lasso.click(at(20, 22))
   for x in 23..380 by 3 { lasso.move_to(at(x, 20 + x / 10 + x % 7 - 3)) }
   for x in reverse 20..380 by 3 { lasso.move_to(at(x, 31 + x / 10 + x % 7 - 3)) }
-  lasso.close()
-  lasso.catch_up()
-  selection = lasso.mask() else panic("it's closed")
+  selection = close_and_mask(edit lasso)
   for x in 22..378 { expect selection.has(at(x, 26 + x / 10)) }
 }
 

@@ -66,6 +66,27 @@ pub fn priced_for(picture: Picture, anchor: Point, aims: [Point]) -> Picture {
   })
 }
 
+// The window that NOTES.md describes. earlier is the one on show, which it has to keep.
+pub fn plain_window(
+  bounds: Window,
+  margin: Int,
+  from: Point,
+  to: Point,
+  earlier: Window?,
+) -> Window {
+  var left = 2 * margin, top = 2 * margin, right = 2 * margin, bottom = 2 * margin
+  while from.x - left > to.x - margin { left *= 2 }
+  while from.y - top > to.y - margin { top *= 2 }
+  while from.x + right < to.x + margin { right *= 2 }
+  while from.y + bottom < to.y + margin { bottom *= 2 }
+  Window {
+    left: (from.x - left).clamp(0, earlier?.left else from.x),
+    top: (from.y - top).clamp(0, earlier?.top else from.y),
+    right: (from.x + right).clamp(earlier?.right else from.x, bounds.right),
+    bottom: (from.y + bottom).clamp(earlier?.bottom else from.y, bounds.bottom),
+  }
+}
+
 // This is none if the route has a gap.
 pub fn plain_cost(picture: Picture, route: [Point]) -> Int? {
   var total = 0

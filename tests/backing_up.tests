@@ -1,7 +1,7 @@
 // Checks that an anchor that was removed stays away until the hand goes on.
 
 import lasso { AutoAnchors, Lasso, Options }
-import ../src/helpers { Sample, at, draw }
+import ../src/helpers { at, draw }
 import ./hand { Session, distance, send, small_widths, with_pictures, with_widths }
 
 fn along_horizon() -> Lasso {
@@ -45,7 +45,7 @@ test "no anchor comes back while the hand stays near where it backed up" (
   session: Session,
   steady_for: SteadyFor,
 ) {
-  roomy = Session { ..session, sample: Sample { ..session.sample, width: 12, height: 12 } }
+  roomy = session.roomy(height: 12)
   picture = roomy.sample.picture()
   actions = with_widths(roomy.actions(), small_widths, session.seed)
   auto_anchors = AutoAnchors { steady_for, min_stretch: session.min_stretch }

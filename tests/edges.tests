@@ -2,30 +2,23 @@
 // same there, and nothing gets anchored if the choice among them keeps changing.
 
 import lasso { Picture, Point }
-import ../src/helpers { at, draw, plain_cost }
-import ./hand { route_between }
+import ../src/helpers { draw, plain_cost }
+import ./hand { Course, route_between }
 
 const side = 160
 
 // Two routes may lie apart for this many pixels where they could have been together.
 const slack = 24
 
-// A straight edge through the picture's center. blur is its width in pixels.
-data Edge { angle: F64, blur: F64, contrast: F64 }
+// blur is the edge's width in pixels.
+data Edge { course: Course, blur: F64, contrast: F64 }
 
 fn Edge.picture(self) -> Picture {
+  angle = @course.angle
   draw(side, side, (x, y) => {
-    depth = (F64(y - side / 2) + 0.5) * @angle.cos() - F64(x - side / 2) * @angle.sin()
+    depth = (F64(y - side / 2) + 0.5) * angle.cos() - F64(x - side / 2) * angle.sin()
     (@contrast * (0.5 + depth / @blur).clamp(0.0, 1.0)).round().to_int_clamped(0, 255)
   })
-}
-
-// The pixel that's this far along the edge from the center, and this far to one side.
-fn Edge.pixel(self, along: F64, across: F64) -> Point {
-  at(
-    side / 2 + (along * @angle.cos() - across * @angle.sin()).round().to_int_clamped(-side, side),
-    side / 2 + (along * @angle.sin() + across * @angle.cos()).round().to_int_clamped(-side, side),
-  )
 }
 
 // The window is the whole picture.
@@ -46,17 +39,12 @@ fn shared_size(a: [Point], b: [Point]) -> Int {
 
 test "when the hand crosses an edge, the route behind it only changes to get cheaper" {
   set_time_limit(120s)
-  edge = Edge {
-    angle: F64(45 * each(0..8) + each(0, 2, 10, 27)).to_radians(),
-    blur: each(0.1, 4.0),
-    contrast: each(8.0, 200.0),
-  }
-
-  picture = edge.picture()
-  anchor = edge.pixel(-70.0, 0.0)
+  course = Course { side, angle: F64(45 * each(0..8) + each(0, 2, 10, 27)).to_radians() }
+  picture = Edge { course, blur: each(0.1, 4.0), contrast: each(8.0, 200.0) }.picture()
+  anchor = course.pixel(-70.0, 0.0)
   routes = [
-    route(picture, anchor, edge.pixel(70.0, -6.0)),
-    route(picture, anchor, edge.pixel(70.0, 6.0)),
+    route(picture, anchor, course.pixel(70.0, -6.0)),
+    route(picture, anchor, course.pixel(70.0, 6.0)),
   ]
   for (before, after) in [(routes[0], routes[1]), (routes[1], routes[0])] {
     kept = shared_size(before, after) + slack

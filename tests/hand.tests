@@ -1,10 +1,10 @@
-// Generates what a person might do with a lasso.
+// Generates what a person might do with a lasso, and does it to one.
 
-import lasso { AutoAnchors, Distance, Lasso, Mode, Options, Picture, Point, Window }
+import lasso { AutoAnchors, Distance, Lasso, Mask, Mode, Options, Picture, Point, Window }
 import math { tau }
 import random
 import ../src/geometry { straight_line }
-import ../src/helpers { Sample, Texture, at }
+import ../src/helpers { Sample, Side, Texture, at, pixels_of }
 
 pub type Small = Int where 1 <= it <= 3
 
@@ -21,6 +21,11 @@ pub data Session { sample: Sample, margin: Small, steady_for: Small, min_stretch
 pub fn Session.options(self, width: Distance? = none) -> Options {
   auto_anchors = AutoAnchors { steady_for: @steady_for, min_stretch: @min_stretch }
   Options { margin: @margin, auto_anchors, width }
+}
+
+// The same session on a picture that's as wide as a sample can be, and maybe of another height.
+pub fn Session.roomy(self, height: Side? = none) -> Session {
+  Session { ..self, sample: Sample { ..@sample, width: 12, height: height else @sample.height } }
 }
 
 pub fn Session.lasso(self) -> Lasso { Lasso.new(@sample.picture(), @options()) }
@@ -100,6 +105,19 @@ pub fn track_through(corners: [Point]) -> List<Point> {
   track
 }
 
+// A straight course through the center of a square picture.
+pub data Course { side: Int, angle: F64 }
+
+// The pixel that's this far along the course from the center, and this far to one side.
+pub fn Course.pixel(self, along: F64, across: F64) -> Point {
+  (x, y) =
+    (along * @angle.cos() - across * @angle.sin(), along * @angle.sin() + across * @angle.cos())
+  at(
+    @side / 2 + x.round().to_int_clamped(-@side, @side),
+    @side / 2 + y.round().to_int_clamped(-@side, @side),
+  )
+}
+
 pub fn send(edit tool: Lasso, action: Action) {
   match action {
     :move(point, mode) => tool.move_to(point, mode)
@@ -111,6 +129,32 @@ pub fn send(edit tool: Lasso, action: Action) {
   }
 }
 
+// Handles an action, and keeps in aims where each live route has gone since the window was opened.
+pub fn act(edit tool: Lasso, edit aims: List<Point>, action: Action) {
+  anchors = tool.anchors()
+  send(edit tool, action)
+  tool.catch_up()
+  if tool.anchors() != anchors or tool.window() is none { aims.clear() }
+  if tool.window() is not none { aims.extend(tool.outline().last_items(1)) }
+}
+
+pub fn caught_up(take tool: Lasso) -> Lasso {
+  tool.catch_up()
+  tool
+}
+
+pub fn close_and_mask(edit tool: Lasso) -> Mask {
+  tool.close()
+  tool.catch_up()
+  mask_of(tool)
+}
+
+pub fn mask_of(tool: Lasso) -> Mask { tool.mask() else panic("it's closed") }
+
+pub fn selected_pixels(mask: Mask) -> Set<Point> {
+  Set.of(pixels_of(mask.bounds).filter(pixel => mask.has(pixel)))
+}
+
 // A new lasso that has found this one route, and nothing else.
 pub fn route_between(picture: Picture, margin: Int, from: Point, to: Point, mode: Mode) -> Lasso {
   var tool = Lasso.new(picture, Options { margin, auto_anchors: none })
@@ -118,27 +162,6 @@ pub fn route_between(picture: Picture, margin: Int, from: Point, to: Point, mode
   tool.move_to(to, mode)
   tool.catch_up()
   tool
-}
-
-// The window that NOTES.md describes. earlier is the one on show, which it has to keep.
-pub fn plain_window(
-  bounds: Window,
-  margin: Int,
-  from: Point,
-  to: Point,
-  earlier: Window?,
-) -> Window {
-  var left = 2 * margin, top = 2 * margin, right = 2 * margin, bottom = 2 * margin
-  while from.x - left > to.x - margin { left *= 2 }
-  while from.y - top > to.y - margin { top *= 2 }
-  while from.x + right < to.x + margin { right *= 2 }
-  while from.y + bottom < to.y + margin { bottom *= 2 }
-  Window {
-    left: (from.x - left).clamp(0, earlier?.left else from.x),
-    top: (from.y - top).clamp(0, earlier?.top else from.y),
-    right: (from.x + right).clamp(earlier?.right else from.x, bounds.right),
-    bottom: (from.y + bottom).clamp(earlier?.bottom else from.y, bounds.bottom),
-  }
 }
 
 pub fn starts_with(points: [Point], prefix: [Point]) -> Bool {

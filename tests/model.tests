@@ -4,11 +4,10 @@
 import lasso { AutoAnchors, Distance, Lasso, Mode, Options, Picture, Point, Steps, Window }
 import random
 import ../src/geometry { straight_line }
-import ../src/helpers { Sample, Texture, at, plain_band, plain_box, priced_for, stencil_of }
+import ../src/helpers { Texture, at, plain_band, plain_box, plain_window, priced_for, stencil_of }
 import ../src/search { Search }
 import ./hand {
-  Action, Session, distance, long_walk, plain_window, send, small_widths, starts_with,
-  with_pictures, with_widths,
+  Action, Session, distance, long_walk, send, small_widths, starts_with, with_pictures, with_widths,
 }
 
 type PlainLasso {
@@ -223,7 +222,7 @@ test "with options that early can lower, it does the same however far behind it 
   min_stretch: Medium,
   early: Bool,
 ) {
-  roomy = Session { ..session, sample: Sample { ..session.sample, width: 12 } }
+  roomy = session.roomy()
   picture = roomy.sample.picture()
   options = Options {
     margin: session.margin,
@@ -234,19 +233,19 @@ test "with options that early can lower, it does the same however far behind it 
 }
 
 test "with a width, it does the same however far behind it is" (session: Session) {
-  roomy = Session { ..session, sample: Sample { ..session.sample, width: 12 } }
+  roomy = session.roomy()
   (picture, options) = (roomy.sample.picture(), roomy.options(width: each(1, 2, Int.max_value())))
   expect_same_at_any_speed(picture, options, roomy.actions(), session.seed)
 }
 
 test "it does the same however the width is changed" (session: Session) {
-  roomy = Session { ..session, sample: Sample { ..session.sample, width: 12 } }
+  roomy = session.roomy()
   actions = with_widths(roomy.actions(), small_widths, session.seed)
   expect_same_at_any_speed(roomy.sample.picture(), roomy.options(width: 1), actions, session.seed)
 }
 
 test "it does the same however the picture is switched" (session: Session, has_widths: Bool) {
-  roomy = Session { ..session, sample: Sample { ..session.sample, width: 12 } }
+  roomy = session.roomy()
   picture = roomy.sample.picture()
   var actions = with_pictures(roomy.actions(), picture.bounds, session.seed)
   if has_widths { actions = with_widths(actions, small_widths, session.seed) }

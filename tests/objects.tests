@@ -3,7 +3,7 @@
 import lasso { AutoAnchors, Distance, Lasso, Mode, Options, Picture, Point, Window }
 import ../src/geometry { neighbors }
 import ../src/helpers { at, draw, pixels_of }
-import ./hand { distance, track_through }
+import ./hand { close_and_mask, distance, selected_pixels, track_through }
 
 fn picture_of(width: Int, height: Int, is_object: fn(Point) -> Bool) -> Picture {
   draw(width, height, (x, y) => if is_object(at(x, y)) { 160 } else { 80 })
@@ -14,14 +14,7 @@ fn traced(picture: Picture, track: [Point], options: Options = Options {}) -> Se
   var tool = Lasso.new(picture, options)
   tool.click(track[0])
   for point in track[1..] { tool.move_to(point) }
-  closed(tool)
-}
-
-fn closed(take tool: Lasso) -> Set<Point> {
-  tool.close()
-  tool.catch_up()
-  mask = tool.mask() else panic("it's closed")
-  Set.of(pixels_of(mask.bounds).filter(pixel => mask.has(pixel)))
+  selected_pixels(close_and_mask(edit tool))
 }
 
 // This touches the left side of a picture of 120 by 300.
@@ -70,7 +63,7 @@ const clicks_only = Options { auto_anchors: none }
 test "a close runs along the border to a first anchor that's on it" {
   var tool = Lasso.new(bar_picture(), clicks_only)
   for point in [at(0, 50), at(39, 150), at(1, 249)] { tool.click(point) }
-  expect_bar(closed(tool), bar)
+  expect_bar(selected_pixels(close_and_mask(edit tool)), bar)
 }
 
 fn outline_to(edit tool: Lasso, point: Point, mode: Mode = :cling) -> List<Point> {
@@ -156,7 +149,7 @@ test "the top of the picture doesn't take a horizon until it's pointed at" {
 test "a click at each corner of a sky selects it" {
   var tool = Lasso.new(sky(), clicks_only)
   for point in [at(0, 49), at(899, 49), at(899, 0), at(0, 0)] { tool.click(point) }
-  expect 45_000 <= closed(tool).size <= 45_900
+  expect 45_000 <= close_and_mask(edit tool).count() <= 45_900
 }
 
 // Both ends of this are beyond a picture of 12 by 12, so the border is often pointed at.

@@ -3,24 +3,15 @@
 import lasso { AutoAnchors, Lasso, Options, Picture, Point }
 import random
 import ../src/helpers {
-  at, pixels_of, plain_cost, plain_is_selected, plain_least_costs, priced_for,
+  at, pixels_of, plain_cost, plain_is_selected, plain_least_costs, plain_window, priced_for,
 }
-import ./hand { Action, Session, Small, distance, plain_window, send, starts_with }
+import ./hand { Session, Small, act, distance, send, starts_with }
 
 fn expect_unbroken(tool: Lasso, picture: Picture) {
   outline = tool.outline()
   expect outline.all(point => picture.bounds.has(point))
   expect plain_cost(picture, outline) is not none
   expect starts_with(outline, tool.anchored())
-}
-
-// Handles an action, and keeps in aims where each live route has gone since the window was opened.
-fn act(edit tool: Lasso, edit aims: List<Point>, action: Action) {
-  anchors = tool.anchors()
-  send(edit tool, action)
-  tool.catch_up()
-  if tool.anchors() != anchors or tool.window() is none { aims.clear() }
-  if tool.window() is not none { aims.extend(tool.outline().last_items(1)) }
 }
 
 test "whatever the budget, the outline is unbroken and ends up the same" (session: Session) {

@@ -4,7 +4,7 @@ import lasso { Distance, Lasso, Mask, Options, Picture, Point, Window }
 import math { tau }
 import random
 import ../src/helpers { at, draw, pixels_of }
-import ./hand { distance, track_through }
+import ./hand { Course, close_and_mask, distance, track_through }
 
 fn sway(i: Int, period: Int = 20) -> Int {
   (tau * F64(i) / F64(period)).sin().round().to_int_clamped(-1, 1)
@@ -12,12 +12,6 @@ fn sway(i: Int, period: Int = 20) -> Int {
 
 fn zigzag(i: Int) -> Int {
   if i % 2 == 0 { 1 } else { -1 }
-}
-
-fn closed(take tool: Lasso) -> Mask {
-  tool.close()
-  tool.catch_up()
-  tool.mask() else panic("it's closed")
 }
 
 // A square that's drawn with a pen of 3.
@@ -37,7 +31,7 @@ fn around_frame(picture: Picture, width: Distance?, stride: Int, off: fn(Int) ->
     tool.move_to(if y is 31 | 229 { at(x, y + off(i)) } else { at(x + off(i), y) })
   }
 
-  closed(tool)
+  close_and_mask(edit tool)
 }
 
 test "a shaky hand selects a shape that's drawn with a pen" {
@@ -71,7 +65,7 @@ test "a swaying hand selects a sky after a click on the border" {
   for i in 0..=899 { tool.move_to(at(i, 49 + sway(i))) }
   tool.catch_up()
   expect distance(tool.anchored()[tool.anchored().size - 1], at(899, 49)) <= 200
-  expect 44_900 <= closed(tool).count() <= 46_000
+  expect 44_900 <= close_and_mask(edit tool).count() <= 46_000
 }
 
 type Ground = flat | edge | pen_line
@@ -85,11 +79,8 @@ type Pace = Int where 1 <= it <= 20
 
 const side = 700
 
-// A straight course through the picture's center.
-data Course { angle: F64 }
-
-fn Course.picture(self, ground: Ground, thickness: Int) -> Picture {
-  (sin, cos) = (@angle.sin(), @angle.cos())
+fn picture_along(course: Course, ground: Ground, thickness: Int) -> Picture {
+  (sin, cos) = (course.angle.sin(), course.angle.cos())
   draw(side, side, (x, y) => {
     across = F64(y - side / 2) * cos - F64(x - side / 2) * sin
     is_dark = match ground {
@@ -100,13 +91,6 @@ fn Course.picture(self, ground: Ground, thickness: Int) -> Picture {
 
     if is_dark { 40 } else { 220 }
   })
-}
-
-fn Course.pixel(self, along: F64, across: F64) -> Point {
-  at(
-    side / 2 + (along * @angle.cos() - across * @angle.sin()).round().to_int_clamped(-side, side),
-    side / 2 + (along * @angle.sin() + across * @angle.cos()).round().to_int_clamped(-side, side),
-  )
 }
 
 test "anchors keep coming along an edge, a pen line or flat ground, however the hand shakes" (
@@ -120,9 +104,9 @@ test "anchors keep coming along an edge, a pen line or flat ground, however the 
   seed: u16,
 ) {
   set_time_limit(120s)
-  course = Course { angle: F64(degrees).to_radians() }
+  course = Course { side, angle: F64(degrees).to_radians() }
   var rng = random.new(seed)
-  var tool = Lasso.new(course.picture(ground, thickness), Options {
+  var tool = Lasso.new(picture_along(course, ground, thickness), Options {
     width: if has_width { 10 } else { none },
   })
 

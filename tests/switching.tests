@@ -5,7 +5,9 @@ import lasso {
 }
 import ../src/geometry { straight_line }
 import ../src/helpers { at, draw, pixels_of, plain_band, plain_cost, plain_least_costs, priced_for }
-import ./hand { Action, Session, send, small_widths, with_pictures, with_widths }
+import ./hand {
+  Action, Session, act, close_and_mask, mask_of, send, small_widths, with_pictures, with_widths,
+}
 
 // Each has one level edge. A's is above the hand at y = 30, and B's is below it.
 fn picture_a() -> Picture {
@@ -42,8 +44,6 @@ fn switch(edit tool: Lasso, picture: Picture) {
 fn rows(pixels: [Point]) -> (Int?, Int?) {
   (pixels.map(pixel => pixel.y).min(), pixels.map(pixel => pixel.y).max())
 }
-
-fn mask_of(tool: Lasso) -> Mask { tool.mask() else panic("it's closed") }
 
 test "the live route goes by the picture that was set last" {
   var tool = across(picture_a())
@@ -111,9 +111,7 @@ test "a closed outline keeps its mask, and goes by the new picture once it's ope
   expect tool.is_closed() and tool.outline() == outline and mask_of(tool).pixels == before.pixels
 
   tool.back_up()
-  tool.close()
-  tool.catch_up()
-  after = mask_of(tool)
+  after = close_and_mask(edit tool)
   expect after.count() == 3980
   expect rows(pixels_of(after.bounds).filter(pixel => after.has(pixel))) == (20, 41)
 }
@@ -260,9 +258,7 @@ fn orange_by(first: Picture, second: Picture?) -> Mask {
   tool.click(at(50, 150))
   if second is some(picture) { tool.set_picture(picture) }
   for degrees in 182..=358 by 2 { tool.move_to(beside_orange(degrees)) }
-  tool.close()
-  tool.catch_up()
-  mask_of(tool)
+  close_and_mask(edit tool)
 }
 
 test "an orange that no one channel shows is selected by switching halfway around" {
@@ -289,18 +285,12 @@ fn actions_of(session: Session) -> List<Action> {
 test "after a switch, the live route is the cheapest by the new picture" (session: Session) {
   var tool = session.lasso(), width: Distance? = none, aims = List<Point>()
   for action in actions_of(session) {
-    anchors = tool.anchors()
-    send(edit tool, action)
-    tool.catch_up()
+    act(edit tool, edit aims, action)
     if action is :set_width(next) { width = next }
-
-    // aims has where each live route has gone since the window was opened.
-    if tool.anchors() != anchors or tool.window() is none { aims.clear() }
-    window = tool.window() else continue
-    route = tool.outline()[tool.anchored().size - 1..]
-    aims.extend(route.last_items(1))
-
     :set_picture(picture) = action else continue
+    window = tool.window() else continue
+
+    route = tool.outline()[tool.anchored().size - 1..]
     priced = priced_for(picture, route[0], aims)
     band = width.map(reach => plain_band(picture.bounds, tool.trail(), reach))
     least = plain_least_costs(priced, window, route[0], band)

@@ -3,7 +3,7 @@
 import lasso { Lasso, Picture, Point }
 import random
 import ../src/helpers { at, draw }
-import ./hand { track_through }
+import ./hand { close_and_mask, track_through }
 
 // This is 400 by 8.
 fn bar() -> Picture {
@@ -28,9 +28,7 @@ fn selected_from(picture: Picture, start: Int, clicks: [Point] = [], seed: Int? 
     if clicks.has(point) { tool.click(point) } else { tool.move_to(at(point.x, point.y + shake)) }
   }
 
-  tool.close()
-  tool.catch_up()
-  (tool.mask() else panic("it's closed")).count()
+  close_and_mask(edit tool).count()
 }
 
 test "one click selects most of a thin bar, from any start on its top" {
@@ -93,9 +91,7 @@ test "a thin bar is selected from side to side, except near its tips" (
     tool.move_to(turn.of(point.x, point.y + if is_shaky { outward * rng.below(2) } else { 0 }))
   }
 
-  tool.close()
-  tool.catch_up()
-  mask = tool.mask() else panic("it's closed")
+  mask = close_and_mask(edit tool)
   for x in 20 + 60..=279 - 60 {
     for y in top..=bottom { expect mask.has(turn.of(x, y)) }
   }

@@ -6,7 +6,7 @@ import ../src/geometry { straight_line }
 import ../src/helpers {
   at, draw, pixels_of, plain_band, plain_box, plain_cost, plain_least_costs, priced_for,
 }
-import ./hand { Action, Session, send, small_widths, with_widths }
+import ./hand { Action, Session, act, caught_up, close_and_mask, send, small_widths, with_widths }
 
 // A faint edge at y = 30, and a glaring one at y = 42.
 fn two_edges() -> Picture {
@@ -17,11 +17,6 @@ fn along_faint_edge(width: Distance?) -> Lasso {
   var tool = Lasso.new(two_edges(), Options { auto_anchors: none, width })
   tool.click(at(10, 30))
   tool.move_to(at(190, 30))
-  tool
-}
-
-fn caught_up(take tool: Lasso) -> Lasso {
-  tool.catch_up()
   tool
 }
 
@@ -88,9 +83,7 @@ test "a close keeps to the band, and backing up makes the trail straight" {
   var tool = on_flat_ground()
   tool.click(at(10, 80))
   for point in [at(60, 80), at(60, 10)] { tool.move_to(point) }
-  tool.close()
-  tool.catch_up()
-  mask = tool.mask() else panic("it's closed")
+  mask = close_and_mask(edit tool)
   expect tool.outline().map(pixel => pixel.x).max() == 58 and tool.trail().is_empty()
   expect pixels_of(Window { left: 10, top: 13, right: 57, bottom: 77 })
     .all(pixel => mask.has(pixel))
@@ -146,9 +139,8 @@ test "a route that clings is the cheapest that stays in the band" (session: Sess
   var width: Distance? = 1, aims = List<Point>()
   var tool = Lasso.new(picture, session.options(width))
   for action in actions_of(session) {
-    (before, trail_before, anchors) = (copy tool.anchored(), tool.trail(), tool.anchors())
-    send(edit tool, action)
-    tool.catch_up()
+    (before, trail_before, earlier_aims) = (copy tool.anchored(), tool.trail(), copy aims)
+    act(edit tool, edit aims, action)
     if action is :set_width(next) { width = next }
 
     if action is :click(_, :cling) | :close(:cling)
@@ -157,14 +149,10 @@ test "a route that clings is the cheapest that stays in the band" (session: Sess
       stretch = tool.anchored()[before.size - 1..]
       end = stretch[stretch.size - 1]
       band = plain_band(picture.bounds, trail_before + straight_line(pointer, end), reach)
-      expect_cheapest(priced_for(picture, stretch[0], aims + [end]), stretch, band)
+      expect_cheapest(priced_for(picture, stretch[0], earlier_aims + [end]), stretch, band)
     }
 
-    // aims has where each live route has gone since the window was opened.
-    if tool.anchors() != anchors or tool.window() is none { aims.clear() }
-    if tool.window() is none { continue }
-    aims.extend(tool.outline().last_items(1))
-    if action is :click(_, _) { continue }
+    if tool.window() is none or action is :click(_, _) { continue }
     band = plain_band(picture.bounds, tool.trail(), width else continue)
     route = tool.outline()[tool.anchored().size - 1..]
     expect_cheapest(priced_for(picture, route[0], aims), route, band)
