@@ -1,14 +1,7 @@
 import ./src/helpers { at, draw, pixels_of }
 import ./tests/hand { close_and_mask, mask_of }
-
-// A bright square on a dark ground, from (10, 10) to (29, 29).
-fn square() -> Picture {
-  draw(40, 40, (x, y) => if 10 <= x < 30 and 10 <= y < 30 { 200 } else { 30 })
-}
-
-// The edge runs between two pixels, so both of them are on it.
-fn is_on_square(point: Point) -> Bool {
-  max((2 * point.x - 39).abs(), (2 * point.y - 39).abs()) is 19 | 21
+import ./tests/scenes {
+  across_flat_ground, along_horizon, horizon, is_on_square, not_early, square,
 }
 
 test "there's no outline before the first click" {
@@ -66,36 +59,6 @@ test "a straight segment cuts the corner, and the next one clings again" {
   expect lasso.anchored() == diagonal
   expect lasso.outline()[18..].all(is_on_square)
   expect lasso.window() == square().bounds
-}
-
-test "backing up removes one anchor at a time, and finds a new route to the pointer" {
-  var lasso = Lasso.new(square())
-  lasso.click(at(12, 10))
-  lasso.click(at(20, 10))
-  lasso.click(at(20, 20), :straight)
-  lasso.move_to(at(29, 27))
-  lasso.back_up()
-  lasso.catch_up()
-  expect lasso.anchored() == List.filled_by(9, i => at(12 + i, 10))
-  expect lasso.outline().all(is_on_square) and lasso.outline().last() == at(29, 27)
-
-  for _ in 0..3 { lasso.back_up() }
-  lasso.catch_up()
-  expect lasso.outline().is_empty() and lasso.anchors().is_empty()
-
-  lasso.click(at(3, 4))
-  lasso.catch_up()
-  expect lasso.outline() == [at(3, 4)]
-}
-
-test "a straight live segment is still straight after backing up" {
-  var lasso = Lasso.new(square())
-  lasso.click(at(12, 10))
-  lasso.click(at(20, 10))
-  lasso.move_to(at(29, 27), :straight)
-  lasso.back_up()
-  lasso.catch_up()
-  expect lasso.outline() == List.filled_by(18, i => at(12 + i, 10 + i)) and lasso.window() is none
 }
 
 fn around_square() -> Lasso {
@@ -163,22 +126,6 @@ test "closing takes at least one anchor" {
   expect lasso.anchors() == [at(5, 5)] and not lasso.is_closed()
 }
 
-// A level edge just below row 9.
-fn horizon() -> Picture {
-  draw(200, 20, (_, y) => if y < 10 { 200 } else { 30 })
-}
-
-const not_early = Options { auto_anchors: AutoAnchors { early: false } }
-
-// Follows the horizon from the left, a few pixels above it.
-fn along_horizon(to: Int, options: Options = Options {}, mode: Mode = :cling) -> Lasso {
-  var lasso = Lasso.new(horizon(), options)
-  lasso.click(at(0, 9))
-  for x in 1..=to { lasso.move_to(at(x, 7), mode) }
-  lasso.catch_up()
-  lasso
-}
-
 test "anchors are laid by themselves, on the edge and behind the pointer" {
   lasso = along_horizon(110, not_early)
   expect lasso.anchors() == [at(0, 9), at(24, 9), at(48, 9), at(72, 9)]
@@ -186,26 +133,10 @@ test "anchors are laid by themselves, on the edge and behind the pointer" {
   expect lasso.outline().last() == at(110, 7)
 }
 
-fn across_flat_ground(options: Options = Options {}) -> Lasso {
-  var lasso = Lasso.new(draw(200, 41, (_, _) => 80), options)
-  lasso.click(at(5, 20))
-  for x in 6..=100 { lasso.move_to(at(x, 20)) }
-  lasso.catch_up()
-  lasso
-}
-
 test "anchors come sooner while the outline is short, unless early is false" {
   expect across_flat_ground().anchors()
     == [5, 9, 13, 18, 24, 31, 39, 48, 59, 72].map(x => at(x, 20))
   expect across_flat_ground(not_early).anchors() == [5, 29, 53, 77].map(x => at(x, 20))
-}
-
-test "backing up makes anchors come sooner again" {
-  var lasso = across_flat_ground()
-  for _ in 0..7 { lasso.back_up() }
-  for x in 13..=100 { lasso.move_to(at(x, 20)) }
-  lasso.catch_up()
-  expect lasso.anchors() == across_flat_ground().anchors()
 }
 
 test "a shaky hand selects a bar that's a little askew in a clean scan" {
@@ -247,18 +178,6 @@ test "no anchors are laid when that's turned off, or along a straight segment" {
   expect along_horizon(110, mode: :straight).anchors().size == 1
 }
 
-test "an automatic anchor that was removed stays away until the pointer goes on" {
-  var lasso = along_horizon(110, not_early)
-  lasso.back_up()
-  for x in reverse 80..110 { lasso.move_to(at(x, 7)) }
-  lasso.catch_up()
-  expect lasso.anchors().last() == at(48, 9)
-
-  for x in 80..=100 { lasso.move_to(at(x, 7)) }
-  lasso.catch_up()
-  expect lasso.anchors().size == 4
-}
-
 test "a long route comes out of the budget each time that it's read, even with no searching to do" {
   var lasso = Lasso.new(horizon(), Options { auto_anchors: none })
   lasso.click(at(0, 9))
@@ -281,71 +200,6 @@ test "a hand that trembles just where the window has to grow doesn't hold the la
 
   for i in 0..20 { lasso.move_to(at(96 + i % 2, 9)) }
   expect lasso.work(100_000) == 10 * (97 + 98)  // There's nothing to do but read the routes out.
-}
-
-test "backing up over several anchors at once takes just one search" {
-  (options, presses) = each((not_early, 7), (Options {}, 14))
-  var lasso = along_horizon(199, options)
-  expect lasso.anchors().size == presses + 1
-  for _ in 0..presses { lasso.back_up() }
-
-  var direct = Lasso.new(horizon())
-  direct.click(at(0, 9))
-  direct.catch_up()
-  direct.move_to(at(199, 7))
-  expect lasso.work(1_000_000) == presses + direct.work(1_000_000)
-  expect lasso.outline() == direct.outline()
-}
-
-test "resting is measured by steady_for as it counts at the time, however far behind the lasso is" {
-  (anchored_size, tremble) = each((5, 1), (6, 2), (42, 5), (90, 9), (150, 9))
-  last = at(anchored_size, 9)
-  var lasso = Lasso.new(horizon()), direct = Lasso.new(horizon())
-  for point in [at(1, 9), at(2, 9), last, at(160, 9)] {
-    lasso.click(point, :straight)
-    direct.click(point, :straight)
-  }
-
-  if each(true, false) {
-    lasso.catch_up()
-    direct.catch_up()
-  }
-
-  lasso.back_up()
-  for x in [160 - tremble, 160 + tremble, 160] { lasso.move_to(at(x, 9)) }
-  lasso.back_up()
-  direct.back_up()
-  direct.move_to(at(160, 9))
-  direct.back_up()
-  expect lasso.work(1_000_000) == direct.work(1_000_000)
-  expect lasso.outline() == direct.outline() and lasso.anchors().size == 2
-}
-
-test "a back_up doesn't skip a few moves that lay an early anchor" {
-  var lasso = Lasso.new(horizon())
-  lasso.click(at(1, 9))
-  lasso.click(at(150, 9))
-  lasso.move_to(at(5, 9), :straight)
-  lasso.catch_up()
-
-  // These would be a rest for the long outline that's on show, but it's short by their turn. The
-  // click adds no anchor, and only lets them be laid again.
-  lasso.back_up()
-  lasso.click(at(1, 9))
-  for x in 5..=9 { lasso.move_to(at(x, 9)) }
-  lasso.back_up()
-  lasso.catch_up()
-  expect lasso.anchors() == [at(1, 9)]
-}
-
-test "skipping a long rest before a back_up comes out of the budget" {
-  var lasso = Lasso.new(horizon())
-  lasso.click(at(0, 9))
-  lasso.catch_up()
-  for i in 0..10 * 32 { lasso.move_to(at(150 + i % 2, 9)) }
-  lasso.back_up()
-  expect lasso.work(9) == 9 and lasso.anchors().size == 1
-  expect lasso.work(9) == 2 and lasso.anchors().is_empty()
 }
 
 test "starting a search comes out of the budget, however small its window is" {

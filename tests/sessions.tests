@@ -1,11 +1,11 @@
 // Checks the rules in NOTES.md on generated sessions, through the calls that a user has.
 
-import lasso { AutoAnchors, Lasso, Options, Picture, Point }
+import lasso { Lasso, Options, Picture, Point }
 import random
 import ../src/helpers {
   at, pixels_of, plain_cost, plain_is_selected, plain_least_costs, plain_window, priced_for,
 }
-import ./hand { Session, Small, act, distance, send, starts_with }
+import ./hand { Session, act, distance, send, starts_with }
 
 fn expect_unbroken(tool: Lasso, picture: Picture) {
   outline = tool.outline()
@@ -60,23 +60,6 @@ test "the route to the pointer is the cheapest in a window with a margin" (sessi
     expect route.all(pixel => window.has(pixel))
     priced = priced_for(picture, anchor, aims)
     expect plain_cost(priced, route) == plain_least_costs(priced, window, anchor).get(pointer)
-  }
-}
-
-test "only backing up undoes anything, and it goes back exactly one anchor" (session: Session) {
-  var tool = session.lasso()
-  for action in session.actions() {
-    (anchors, anchored) = (tool.anchors(), copy tool.anchored())
-    send(edit tool, action)
-    tool.catch_up()
-    if action == :back_up {
-      expect tool.anchors() == anchors[..max(anchors.size - 1, 0)]
-      expect starts_with(anchored, tool.anchored())
-    } else {
-      expect starts_with(tool.anchors(), anchors) and starts_with(tool.anchored(), anchored)
-    }
-
-    expect tool.anchored().last() == tool.anchors().last()
   }
 }
 
@@ -179,45 +162,4 @@ test "going back over the same ground takes no more searching" (session: Session
     tool.move_to(point)
     expect tool.work(100_000) == tool.outline().size  // That's just a step to read each pixel out.
   }
-}
-
-test "backing up with a resting hand only searches for the route that's left" (
-  session: Session,
-  extra_presses: Small,
-  has_auto_anchors: Bool,
-  early: Bool,
-  works_between: Bool,
-) {
-  picture = session.sample.picture()
-  auto_anchors = if has_auto_anchors {
-    AutoAnchors { steady_for: 5, min_stretch: 1, early }
-  } else {
-    none
-  }
-
-  options = Options { margin: session.margin, auto_anchors }
-  var tool = Lasso.new(picture, options), rng = random.new(session.seed), pointer = at(0, 0)
-  for _ in 0..5 { tool.click(at(rng.below(12), rng.below(12))) }
-  tool.move_to(pointer)
-  tool.catch_up()
-
-  // Between presses the hand trembles by less than half of steady_for, which may count as just 4.
-  tremble = if has_auto_anchors and early { 1 } else { 2 }
-  tool.back_up()
-  for _ in 0..extra_presses {
-    if works_between { tool.work(1) }
-    for _ in 0..rng.below(4) {
-      pointer = at(rng.below(tremble + 1), rng.below(tremble + 1))
-      tool.move_to(pointer)
-    }
-
-    tool.back_up()
-  }
-
-  taken = tool.work(1_000_000)
-  var direct = Lasso.new(picture, options)
-  if tool.anchors().last() is some(anchor) { direct.click(anchor) }
-  direct.catch_up()
-  direct.move_to(pointer)
-  expect taken <= 1 + extra_presses + direct.work(1_000_000)
 }

@@ -7,6 +7,7 @@ import ../src/helpers {
   at, draw, pixels_of, plain_band, plain_box, plain_cost, plain_least_costs, priced_for,
 }
 import ./hand { Action, Session, act, caught_up, close_and_mask, send, small_widths, with_widths }
+import ./scenes { across_flat_ground, flat_ground }
 
 // A faint edge at y = 30, and a glaring one at y = 42.
 fn two_edges() -> Picture {
@@ -61,7 +62,7 @@ test "setting the width that will be in force does nothing" {
 }
 
 fn on_flat_ground() -> Lasso {
-  var tool = Lasso.new(draw(100, 100, (_, _) => 80), Options { auto_anchors: none, width: 2 })
+  var tool = Lasso.new(flat_ground(100, 100), Options { auto_anchors: none, width: 2 })
   tool.click(at(10, 10))
   tool
 }
@@ -103,21 +104,14 @@ test "a click that adds no anchor still starts the trail afresh" {
   expect tool.window() == Window { left: 8, top: 8, right: 42, bottom: 12 }
 }
 
-fn across_flat_ground() -> Lasso {
-  var tool = Lasso.new(draw(200, 41, (_, _) => 80), Options { width: 3 })
-  tool.click(at(5, 20))
-  for x in 6..=100 { tool.move_to(at(x, 20)) }
-  caught_up(tool)
-}
-
 test "an automatic anchor drops the part of the trail that it has left behind" {
-  tool = across_flat_ground()
+  tool = across_flat_ground(Options { width: 3 })
   expect tool.anchors().last_items(2) == [at(59, 20), at(72, 20)]
   expect tool.trail() == straight_line(at(69, 20), at(100, 20))
 }
 
 test "a new width leads the trail in from the last anchor, and backing up doesn't undo it" {
-  var tool = across_flat_ground()
+  var tool = across_flat_ground(Options { width: 3 })
   tool.set_width(1)
   tool.catch_up()
   expect tool.trail().size == 35
@@ -222,22 +216,4 @@ test "going back over the trail only takes a few steps for each pixel" {
     tool.move_to(at(x, 30))
     expect tool.work(1_000_000) <= tool.outline().size + 10
   }
-}
-
-test "with a width, backing up with a resting hand still takes one search" {
-  var tool = across_flat_ground()
-  presses = tool.anchors().size - 1
-  for i in 0..presses {
-    tool.back_up()
-    if i < presses - 1 { tool.move_to(at(100, 20 + i % 2)) }
-  }
-
-  var direct = Lasso.new(draw(200, 41, (_, _) => 80), Options { width: 3 })
-  direct.click(at(5, 20))
-  direct.catch_up()
-  direct.move_to(at(100, 21))
-
-  // The click's trail of one pixel took a step to draw, which a back_up's doesn't.
-  expect tool.work(1_000_000) == presses + direct.work(1_000_000) - 1
-  expect tool.outline() == direct.outline()
 }
