@@ -155,6 +155,14 @@ pub fn selected_pixels(mask: Mask) -> Set<Point> {
   Set.of(pixels_of(mask.bounds).filter(pixel => mask.has(pixel)))
 }
 
+// The pixels that are selected by a click at the track's start, moves along it and a close.
+pub fn traced(picture: Picture, track: [Point], options: Options = Options {}) -> Set<Point> {
+  var tool = Lasso.new(picture, options)
+  tool.click(track[0])
+  for point in track[1..] { tool.move_to(point) }
+  selected_pixels(close_and_mask(edit tool))
+}
+
 // A new lasso that has found this one route, and nothing else.
 pub fn route_between(picture: Picture, margin: Int, from: Point, to: Point, mode: Mode) -> Lasso {
   var tool = Lasso.new(picture, Options { margin, auto_anchors: none })

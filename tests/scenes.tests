@@ -3,7 +3,13 @@
 import lasso { AutoAnchors, Lasso, Mode, Options, Picture, Point }
 import ../src/helpers { at, draw }
 
+pub const clicks_only = Options { auto_anchors: none }
+
 pub const not_early = Options { auto_anchors: AutoAnchors { early: false } }
+
+pub fn picture_of(width: Int, height: Int, is_object: fn(Point) -> Bool) -> Picture {
+  draw(width, height, (x, y) => if is_object(at(x, y)) { 160 } else { 80 })
+}
 
 // A bright square on a dark ground, from (10, 10) to (29, 29).
 pub fn square() -> Picture {
