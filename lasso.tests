@@ -1,7 +1,8 @@
 import ./src/helpers { at, draw, pixels_of }
 import ./tests/hand { close_and_mask, mask_of }
 import ./tests/scenes {
-  across_flat_ground, along_horizon, horizon, is_on_square, not_early, square,
+  across_flat_ground, along_horizon, clicks_only, flat_ground, horizon, is_on_square, not_early,
+  square,
 }
 
 test "there's no outline before the first click" {
@@ -112,6 +113,20 @@ test "there's no mask while a back_up is waiting, even behind other events" {
   expect not lasso.is_closed() and lasso.mask() is none
 }
 
+test "a click on the first anchor doesn't close the outline, and a close adds one more anchor" {
+  var lasso = Lasso.new(flat_ground(100, 100), clicks_only)
+  for point in [at(10, 10), at(50, 10), at(50, 50), at(10, 10)] { lasso.click(point, :straight) }
+  lasso.catch_up()
+  expect lasso.anchors().size == 4 and lasso.outline().size == 121 and not lasso.is_closed()
+
+  expect close_and_mask(edit lasso).count() == 861
+  expect lasso.anchors().size == 5 and lasso.outline().size == 121
+
+  lasso.back_up()
+  lasso.catch_up()
+  expect lasso.anchors().size == 4 and not lasso.is_closed()
+}
+
 test "closing takes at least one anchor" {
   var lasso = Lasso.new(square())
   lasso.close()
@@ -174,12 +189,12 @@ test "the defaults are those in README.md" {
 }
 
 test "no anchors are laid when that's turned off, or along a straight segment" {
-  expect along_horizon(110, Options { auto_anchors: none }).anchors().size == 1
+  expect along_horizon(110, clicks_only).anchors().size == 1
   expect along_horizon(110, mode: :straight).anchors().size == 1
 }
 
 test "a long route comes out of the budget each time that it's read, even with no searching to do" {
-  var lasso = Lasso.new(horizon(), Options { auto_anchors: none })
+  var lasso = Lasso.new(horizon(), clicks_only)
   lasso.click(at(0, 9))
   lasso.move_to(at(198, 9))
   lasso.catch_up()

@@ -4,7 +4,7 @@ import lasso { AutoAnchors, Lasso, Options, Picture }
 import random
 import ../src/helpers { at, draw }
 import ./hand {
-  Session, Small, distance, send, small_widths, starts_with, with_pictures, with_widths,
+  Session, Small, caught_up, distance, send, small_widths, starts_with, with_pictures, with_widths,
 }
 import ./scenes {
   across_flat_ground, along_horizon, flat_ground, horizon, is_on_square, not_early, square,
@@ -115,6 +115,35 @@ test "the move that gets half of steady_for from a back_up may lay an anchor" {
   tool.move_to(at(360, 49))
   tool.catch_up()
   expect tool.anchors().size == 2
+}
+
+// The pointer is left at (350, 49), with just the first anchor.
+fn backed_up(options: Options = Options {}) -> Lasso {
+  var tool = Lasso.new(wide_horizon(), options)
+  tool.click(at(50, 49))
+  tool.click(at(350, 49))
+  tool.back_up()
+  tool
+}
+
+test "a straight move that gets far enough from a back_up lets anchors be laid again" {
+  (reach, is_far_enough) = each((359, false), (360, true))
+  var tool = backed_up()
+  tool.move_to(at(reach, 49), :straight)
+  for x in 350..=353 { tool.move_to(at(x, 49)) }
+  expect caught_up(tool).anchors() == [at(50, 49)]
+
+  tool.move_to(at(354, 49))
+  expect caught_up(tool).anchors()[1..] == if is_far_enough { [at(350, 49)] } else { [] }
+}
+
+test "half of an odd steady_for is rounded up" {
+  var tool = backed_up(Options { auto_anchors: AutoAnchors { steady_for: 21 } })
+  for x in 351..=360 { tool.move_to(at(x, 49)) }
+  expect caught_up(tool).anchors() == [at(50, 49)]
+
+  tool.move_to(at(361, 49))
+  expect caught_up(tool).anchors() == [at(50, 49), at(357, 49)]
 }
 
 type SteadyFor = Int where 1 <= it <= 24

@@ -80,6 +80,36 @@ test "the border is an edge from when it's pointed at, for as long as the window
   expect outline_to(edit tool, at(1, 249)) == around
 }
 
+test "a second click on the border, or a switch after the first, makes that side an edge" {
+  var once = Lasso.new(bar_picture(), clicks_only)
+  once.click(at(0, 50))
+  var again = copy once
+  if each(true, false) { again.click(at(0, 50)) } else { again.set_picture(bar_picture()) }
+
+  around = outline_to(edit once, at(1, 249))
+  expect around.size == 275 and around.map(pixel => pixel.x).max() == 39
+  along = outline_to(edit again, at(1, 249))
+  expect along.size == 200 and along.all(pixel => pixel.x is 0 | 1)
+}
+
+test "a corner makes edges of both its sides, and sides that are pointed at in turn add up" {
+  var by_corner = Lasso.new(flat_ground(100, 100), clicks_only)
+  by_corner.click(at(90, 5))
+  var in_turn = copy by_corner
+  expect outline_to(edit by_corner, at(5, 90)).size == 86
+
+  by_corner.move_to(at(0, 0))
+  along_both = outline_to(edit by_corner, at(5, 90))
+  expect along_both.size == 189 and along_both.has(at(50, 0)) and along_both.has(at(0, 50))
+
+  in_turn.move_to(at(0, 50))
+  along_left = outline_to(edit in_turn, at(5, 90))
+  expect along_left.size == 180 and along_left.all(pixel => pixel.y >= 5)
+
+  in_turn.move_to(at(50, 0))
+  expect outline_to(edit in_turn, at(5, 90)).size == 189
+}
+
 test "a border that's an edge stays one when the width changes" {
   var tool = Lasso.new(bar_picture(), clicks_only)
   tool.click(at(0, 50))

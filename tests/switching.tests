@@ -8,6 +8,7 @@ import ../src/helpers { at, draw, pixels_of, plain_band, plain_cost, plain_least
 import ./hand {
   Action, Session, act, close_and_mask, mask_of, send, small_widths, with_pictures, with_widths,
 }
+import ./scenes { clicks_only, flat_ground }
 
 // Each has one level edge. A's is above the hand at y = 30, and B's is below it.
 fn picture_a() -> Picture {
@@ -87,7 +88,7 @@ test "a straight route stays straight, and the next one that clings goes by the 
 }
 
 test "an empty outline stays empty, and then starts on the new picture" {
-  var tool = Lasso.new(picture_a(), Options { auto_anchors: none })
+  var tool = Lasso.new(picture_a(), clicks_only)
   switch(edit tool, picture_b())
   expect tool.outline().is_empty() and tool.window() is none
 
@@ -178,6 +179,30 @@ test "a picture of another size is refused, and changes nothing" {
   panic("it was accepted")
 }
 
+test "an empty or closed outline refuses another size too" {
+  var tool = Lasso.new(flat_ground(100, 100), clicks_only)
+  expect tool.set_picture(flat_ground(99, 100)) fails DifferentSize { .. }
+  expect tool.outline().is_empty() and tool.is_caught_up()
+
+  for point in [at(10, 10), at(50, 10), at(50, 50)] { tool.click(point, :straight) }
+  tool.close(:straight)
+  tool.catch_up()
+  expect mask_of(tool).count() == 861
+  expect tool.set_picture(flat_ground(99, 100)) fails DifferentSize { .. }
+  expect tool.is_caught_up() and mask_of(tool).count() == 861
+}
+
+test "switches in a row each finish their own search" {
+  (switches, steps) = each((1, 19_491), (3, 58_473))
+  picture = flat_ground(100, 100)
+  var tool = Lasso.new(picture, clicks_only)
+  tool.click(at(10, 10))
+  tool.move_to(at(90, 90))
+  tool.catch_up()
+  for _ in 0..switches { tool.set_picture(picture) }
+  expect tool.work(1_000_000) == steps
+}
+
 test "a border that's an edge stays one, and a switch doesn't make it one for a hand inside" {
   (width, points_at_border) = (each<Distance?>(none, 40), each(true, false))
   var tool = started(picture_a(), width)
@@ -186,7 +211,7 @@ test "a border that's an edge stays one, and a switch doesn't make it one for a 
   tool.catch_up()
   window = tool.window()
 
-  switch(edit tool, draw(200, 60, (_, _) => 80))
+  switch(edit tool, flat_ground(200, 60))
   expect tool.outline().any(pixel => pixel.y is 0 | 59) == points_at_border
   expect tool.window() == window
 }
