@@ -95,7 +95,7 @@ pub type Lasso {
   router: Router,
   auto_anchors: AutoAnchors?,
   traced: Outline,  // This is as of the events that have been handled.
-  hand: Trail,      // So is this.
+  trail: Trail,     // So is this.
   steadiness: Steadiness = Steadiness.new(),
 
   // Where the pointer was at the last `back_up`, until it has left there or clicked. No anchor is
@@ -122,12 +122,12 @@ pub type Lasso {
     }
   }
 
-  claim @width == width_after(@hand.width, @events.items())
+  claim @width == width_after(@trail.width, @events.items())
 
-  claim @hand.mapper.bounds == @traced.bounds
-  claim @hand.anchor
-    == if @hand.width is none or @traced.is_closed { none } else { @traced.anchored.last() }
-  claim @router.keeps_to(@hand.mapper.stencil)
+  claim @trail.mapper.bounds == @traced.bounds
+  claim @trail.anchor
+    == if @trail.width is none or @traced.is_closed { none } else { @traced.anchored.last() }
+  claim @router.keeps_to(@trail.mapper.stencil)
 
   claim are_waiting(@runs.items(), @events.items(), @events_done)
   claim if @traced.live.scope is some(scope) { @traced.bounds.covers(scope.window) }
@@ -135,7 +135,7 @@ pub type Lasso {
     some(:move(aim)) | some(:click(aim)) => aim == @pointer
     some(:close(_)) => true
     some(:back_up(_)) | some(:set_width(_)) | some(:set_picture(_)) => false
-    none => has_arrived(@traced, @hand, @router, @pointer)
+    none => has_arrived(@traced, @trail, @router, @pointer)
   }
 
   // Each `back_up` can take away one anchor, and nothing else touches what's anchored.
@@ -147,7 +147,7 @@ pub type Lasso {
   }
 
   claim every pub method {
-    if (old self).is_at_rest() { @is_at_rest() }
+    if (old self).has_no_anchor_due() { @has_no_anchor_due() }
   }
 
 pub fn Lasso.new(picture: Picture, options: Options = Options {}) -> Lasso {
@@ -159,13 +159,13 @@ pub fn Lasso.new(picture: Picture, options: Options = Options {}) -> Lasso {
 
   claim result.outcome() == State { picture, width: options.width }
     and result.is_caught_up()
-    and result.is_at_rest()
+    and result.has_no_anchor_due()
 
   Lasso {
     router: Router.new(picture, options.margin),
     auto_anchors: options.auto_anchors,
     traced: Outline.new(picture.bounds),
-    hand: Trail.new(picture.bounds, options.width),
+    trail: Trail.new(picture.bounds, options.width),
     width: options.width,
   }
 }
@@ -225,10 +225,10 @@ pub fn Lasso.set_width(edit self, width: Distance?) {
       @rules().after(@rules().after(before, :set_width(width)), :move(@pointer))
     }
 
-  claim if (old self).is_at_rest() { @outcome().has_anchors_of(before) }
+  claim if (old self).has_no_anchor_due() { @outcome().has_anchors_of(before) }
 
   proof only_set_width_changes_it(@rules(), @state(), @events.items())
-  proof if (old self).is_at_rest() {
+  proof if (old self).has_no_anchor_due() {
     aiming_again_anchors_nothing(@rules(), @rules().after(before, :set_width(width)), @pointer)
   }
 
@@ -250,9 +250,9 @@ pub fn Lasso.set_picture(edit self, picture: Picture) fails DifferentSize {
       and @outcome() == @rules().after(State { ..before, picture }, :move(@pointer))
   }
 
-  claim if (old self).is_at_rest() { @outcome().has_anchors_of(before) }
+  claim if (old self).has_no_anchor_due() { @outcome().has_anchors_of(before) }
 
-  proof if @is_at_rest() {
+  proof if @has_no_anchor_due() {
     aiming_again_anchors_nothing(@rules(), State { ..before, picture }, @pointer)
   }
 
@@ -379,7 +379,7 @@ pub fn Lasso.trail(self) -> List<Point> {
     distance(first, anchor) <= width
   }
 
-  @hand.points()
+  @trail.points()
 }
 
 // The window that the route from the last anchor was chosen in, or none if it took no search. With
@@ -416,7 +416,7 @@ fn Lasso.handle(edit self, event: Event, edit budget: Steps) -> Bool {
   claim @traced.keeps(old @traced, old @traced.ends.size - Int(event is :back_up(_)))
   claim if result {
     match event {
-      :move(aim) | :click(aim) => has_arrived(@traced, @hand, @router, aim)
+      :move(aim) | :click(aim) => has_arrived(@traced, @trail, @router, aim)
       :close(_) => @traced.is_closed or @traced.anchored.is_empty()
       :back_up(_) | :set_width(_) | :set_picture(_) => true
     }
@@ -433,14 +433,14 @@ fn Lasso.handle(edit self, event: Event, edit budget: Steps) -> Bool {
       budget -= 1
       @traced.back_up()
       @held_at = pointer
-      @hand.restart(@traced.anchored.last(), pointer)
+      @trail.restart(@traced.anchored.last(), pointer)
     }
     :set_width(width) => {
-      @hand.tidy(edit budget)
+      @trail.tidy(edit budget)
       if budget == 0 { return false }
       budget -= 1
       anchor = if @traced.is_closed { none } else { @traced.anchored.last() }
-      @hand.set_width(width, anchor, @traced.live.points.last() else @pointer.point, edit budget)
+      @trail.set_width(width, anchor, @traced.live.points.last() else @pointer.point, edit budget)
       return true
     }
     :set_picture(next) => {
@@ -453,7 +453,7 @@ fn Lasso.handle(edit self, event: Event, edit budget: Steps) -> Bool {
       budget -= 1
       @traced.start(aim.point)
       @held_at = none
-      @hand.restart(aim.point, aim.point)
+      @trail.restart(aim.point, aim.point)
     }
     _ if @traced.anchored.is_empty() or @traced.is_closed => budget -= 1
     :move(aim) => {
@@ -478,12 +478,12 @@ fn Lasso.handle(edit self, event: Event, edit budget: Steps) -> Bool {
       // A second click in the same place adds no anchor.
       if @traced.live.points.size > 1 { @traced.anchor(@traced.live.points.size - 1) }
       @held_at = none
-      @hand.restart(aim.point, aim.point)
+      @trail.restart(aim.point, aim.point)
     }
     :close(mode) => {
       if not @route_to(Aim { point: @traced.anchored[0], mode }, edit budget) { return false }
       @traced.close()
-      @hand.restart(none, @pointer.point)
+      @trail.restart(none, @pointer.point)
     }
   }
 
@@ -502,7 +502,7 @@ fn Lasso.route_to(edit self, aim: Aim, edit budget: Steps) -> Bool {
   claim @router.has_setup_of(old @router)
   claim @traced.anchored == old @traced.anchored and @traced.ends == old @traced.ends
   claim @traced.is_closed == old @traced.is_closed
-  claim if result { has_arrived(@traced, @hand, @router, aim) }
+  claim if result { has_arrived(@traced, @trail, @router, aim) }
   claim if result and aim.mode == :cling { @can_anchor_anywhere() }
   claim result or @route_work_left(aim.point) < (old self).route_work_left(aim.point)
   claim @state()
@@ -520,17 +520,17 @@ fn Lasso.route_to(edit self, aim: Aim, edit budget: Steps) -> Bool {
 
   anchor = @traced.anchored[@traced.anchored.size - 1]
   route = match aim.mode {
-    :cling if @hand.width is none => {
+    :cling if @trail.width is none => {
       @router.route(anchor, aim.point, @traced.live.scope, edit budget) else return false
     }
     :cling => {
-      @router.route_in_band(edit @hand, aim.point, @traced.live.scope, edit budget)
+      @router.route_in_band(edit @trail, aim.point, @traced.live.scope, edit budget)
         else return false
     }
     :straight => {
       points = straight_line(anchor, aim.point)
       spend(edit budget, points.size.ceil_div(straight_pixels_per_step))
-      @hand.restart(anchor, aim.point)
+      @trail.restart(anchor, aim.point)
       Route { points }
     }
   }
@@ -554,7 +554,7 @@ fn Lasso.anchor_steady_stretch(edit self) -> Bool {
   end = @steadiness.last_steady(@traced.live.points, rule.steady_for) else return false
   if end < rule.min_stretch { return false }
 
-  @hand.trim(@traced.live.points[end])
+  @trail.trim(@traced.live.points[end])
   @steadiness.start_after(@traced.live.points[..end])
   @traced.anchor(end)
   true
@@ -568,17 +568,17 @@ spec fn Lasso.lasting_anchors(self) -> Int {
 // Whether the trail could be trimmed for an anchor at any pixel of the live route.
 spec fn Lasso.can_anchor_anywhere(self) -> Bool {
   band = @state().band() else return true
-  @hand.is_settled() and every point in @traced.live.points { band.has(point) }
+  @trail.is_settled() and every point in @traced.live.points { band.has(point) }
 }
 
 // Whether the live route, if one is on show, ends at aim and was searched for if it had to be.
-spec fn has_arrived(traced: Outline, hand: Trail, router: Router, aim: Aim) -> Bool {
+spec fn has_arrived(traced: Outline, trail: Trail, router: Router, aim: Aim) -> Bool {
   live = traced.live
   if traced.is_closed or live.points.is_empty() { return true }
   if live.points.last() != aim.point { return false }
-  if hand.width is not none and hand.pointer != aim.point { return false }
+  if trail.width is not none and trail.pointer != aim.point { return false }
   if aim.mode == :straight or live.points.size == 1 { return true }
   scope = live.scope else return false
-  width = hand.width else return not scope.is_band and router.is_best(live.points, scope)
-  router.is_best_in(live.points, scope, Band { trail: hand.items(), width })
+  width = trail.width else return not scope.is_band and router.is_best(live.points, scope)
+  router.is_best_in(live.points, scope, Band { trail: trail.items(), width })
 }

@@ -119,7 +119,7 @@ pub fn width_leaves_anchors_alone(
 
   var tool = Lasso.new(picture, options)
   for frame in frames {
-    invariant tool.is_at_rest()
+    invariant tool.has_no_anchor_due()
 
     send(edit tool, frame.input)
     tool.work(frame.budget_of_a)
@@ -144,7 +144,7 @@ pub fn switch_leaves_anchors_alone(
 
   var tool = Lasso.new(picture, options)
   for frame in frames {
-    invariant tool.is_at_rest()
+    invariant tool.has_no_anchor_due()
 
     send(edit tool, frame.input)
     tool.work(frame.budget_of_a)

@@ -35,8 +35,8 @@ internal spec fn Lasso.state(self) -> State {
     is_closed: @traced.is_closed,
     watch: @steadiness.watch,
     held_at: @held_at,
-    width: @hand.width,
-    trail: @hand.items(),
+    width: @trail.width,
+    trail: @trail.items(),
   }
 }
 
@@ -87,9 +87,11 @@ internal spec fn Lasso.has_only_pointed_at(self, sides: Sides) -> Bool {
 
 // Whether, once the lasso has caught up, it will have anchored all that it can until the pointer
 // moves.
-internal spec fn Lasso.is_at_rest(self) -> Bool { @rules().is_at_rest(@outcome(), @pointer.point) }
+internal spec fn Lasso.has_no_anchor_due(self) -> Bool {
+  @rules().has_no_anchor_due(@outcome(), @pointer.point)
+}
 
-spec fn Rules.is_at_rest(self, state: State, pointer: Point) -> Bool {
+spec fn Rules.has_no_anchor_due(self, state: State, pointer: Point) -> Bool {
   opaque
   state.watch.seen.is_empty() or state.live.last() == pointer
 }
@@ -111,7 +113,10 @@ spec fn no_route_work() -> RouteWork { ((0, 0, 0, 0, 0), (0, 0, 0, 0, 0)) }
 
 spec fn Lasso.route_work_left(self, to: Point) -> RouteWork {
   from = @traced.anchored.last() else return no_route_work()
-  (@hand.work_left(to), @router.work_left(from, to, @traced.live.scope, @hand.stencil()?.window()))
+  (
+    @trail.work_left(to),
+    @router.work_left(from, to, @traced.live.scope, @trail.stencil()?.window()),
+  )
 }
 
 spec fn Rules.after_all(self, state: State, events: [Event]) -> State {
@@ -318,16 +323,16 @@ proof fn stays_closed(rules: Rules, state: State, events: [Event]) {
 }
 
 // A move leaves the live route at the pointer, and a click or a close starts the watch again.
-proof fn comes_to_rest(rules: Rules, state: State, event: Event, pointer: Point) {
-  about rules.is_at_rest(rules.after(state, event), pointer)
+proof fn leaves_no_anchor_due(rules: Rules, state: State, event: Event, pointer: Point) {
+  about rules.has_no_anchor_due(rules.after(state, event), pointer)
 
   require event is :click(_) | :close(_) or (event is :move(aim) and aim.point == pointer)
 
-  claim rules.is_at_rest(rules.after(state, event), pointer)
+  claim rules.has_no_anchor_due(rules.after(state, event), pointer)
 }
 
 // Aiming at the pointer again lays no anchor, whatever a new width or picture does to the route.
 proof fn aiming_again_anchors_nothing(rules: Rules, state: State, aim: Aim) {
-  require rules.is_at_rest(state, aim.point)
+  require rules.has_no_anchor_due(state, aim.point)
   claim rules.after(state, :move(aim)).has_anchors_of(state)
 }

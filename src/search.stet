@@ -32,7 +32,7 @@ pub type Search {
   level: Cost,
 
   // What has been read out so far of a route, from its goal backward.
-  trail: List<Point> = [],
+  half_read: List<Point> = [],
 }
   claim @picture.bounds.covers(@costs.window) and region_of(@costs.window, @stencil).has(@start)
   claim if @stencil is some(stencil) { stencil.window() == @costs.window }
@@ -43,9 +43,9 @@ pub type Search {
   }
   claim overlooks_nothing(@picture, region_of(@costs.window, @stencil), @costs, @frontier, @level)
   claim has_real_costs(@picture, region_of(@costs.window, @stencil), @costs, @start)
-  claim is_trail(
+  claim is_half_read(
     Task { picture: @picture, region: region_of(@costs.window, @stencil), start: @start },
-    @trail,
+    @half_read,
   )
 
 pub fn Search.new(
@@ -120,20 +120,20 @@ pub fn Search.read_route(edit self, goal: Point, edit budget: Steps) -> List<Poi
   claim @pixels_read() + (if result is some(route) { route.size } else { 0 })
     <= (old self).pixels_read() + old budget - budget
 
-  if @trail.first() != goal { @trail.clear() }
+  if @half_read.first() != goal { @half_read.clear() }
   while budget > 0 {
-    invariant @trail.is_empty() or @trail[0] == goal
+    invariant @half_read.is_empty() or @half_read[0] == goal
 
     // What's been read is always the end of the one right route, so it's safe to stop anywhere.
-    invariant is_trail(@task(), @trail)
+    invariant is_half_read(@task(), @half_read)
     decreases budget
 
     budget -= 1
-    next = @next_in_trail(goal)
-    @trail.push(next)
+    next = @next_to_read(goal)
+    @half_read.push(next)
     if next == @start {
-      route = @trail.reversed()
-      @trail.clear()
+      route = @half_read.reversed()
+      @half_read.clear()
       proof cost_is_least(self, goal)
       proof route_is_cheapest(@task(), goal)
       return route
@@ -143,16 +143,16 @@ pub fn Search.read_route(edit self, goal: Point, edit budget: Steps) -> List<Poi
   none
 }
 
-fn Search.next_in_trail(self, goal: Point) -> Point {
-  proved require @has_reached(goal) and (@trail.is_empty() or @trail[0] == goal)
+fn Search.next_to_read(self, goal: Point) -> Point {
+  proved require @has_reached(goal) and (@half_read.is_empty() or @half_read[0] == goal)
   claim if result == @start {
-    (@trail + [result]).reversed() == @task().route_to(goal)
+    (@half_read + [result]).reversed() == @task().route_to(goal)
   } else {
-    is_trail(@task(), @trail + [result])
+    is_half_read(@task(), @half_read + [result])
   }
 
-  last = @trail.last() else return goal
-  proof trail_is_reached(self)
+  last = @half_read.last() else return goal
+  proof half_read_is_reached(self)
   before = @pixel_before(last, goal) else panic("a pixel gets its cost from one of its neighbors")
   proof step_back(self, before, last, goal)
   prove @task().least_cost(before) < @task().least_cost(last) by {
@@ -305,7 +305,7 @@ inline fn visit(
 }
 
 // How much has been read out, and paid for, of a route that isn't finished yet.
-pub spec fn Search.pixels_read(self) -> Int { @trail.size }
+pub spec fn Search.pixels_read(self) -> Int { @half_read.size }
 
 // What's left to do before the route to goal has been read out: cells to prepare, levels to visit,
 // pixels that wait at this level, and pixels to read. A part may grow when an earlier one shrinks.

@@ -70,14 +70,15 @@ spec fn Search.is_first_choice(self, from: Point, to: Point, goal: Point) -> Boo
   }
 }
 
-// Whether trail is the end of a route, backward, with more of it still to be read.
-spec fn is_trail(task: Task, trail: [Point]) -> Bool {
-  last = trail.last() else return true
-  goal = trail[0]
+// Whether pixels are the end of a route, backward, with more of it still to be read.
+spec fn is_half_read(task: Task, pixels: [Point]) -> Bool {
+  last = pixels.last() else return true
+  goal = pixels[0]
   last != task.start
     and task.region.has(last)
     and (last == goal or task.least_cost(last) < task.least_cost(goal))
-    and task.route_as_far_as(last, goal) + trail[..trail.size - 1].reversed() == task.route_to(goal)
+    and task.route_as_far_as(last, goal) + pixels[..pixels.size - 1].reversed()
+      == task.route_to(goal)
 }
 
 // A cost in the table is that of some real chain.
@@ -127,10 +128,10 @@ proof fn cost_is_least(search: Search, point: Point) {
   if least < unreached { nothing_is_missed(search, point, least) }
 }
 
-proof fn trail_is_reached(search: Search) {
-  require search.trail.size > 0, search.has_reached(search.trail[0])
+proof fn half_read_is_reached(search: Search) {
+  require search.half_read.size > 0, search.has_reached(search.half_read[0])
 
-  spec (goal, last) = (search.trail[0], search.trail[search.trail.size - 1])
+  spec (goal, last) = (search.half_read[0], search.half_read[search.half_read.size - 1])
   claim search.costs.cost(last) <= search.level
 
   cost_is_least(search, goal)
@@ -158,7 +159,7 @@ proof fn step_back(search: Search, from: Point, to: Point, goal: Point) {
 }
 
 spec fn Search.pixels_read_of(self, goal: Point) -> Int {
-  if @trail.first() == goal { @trail.size } else { 0 }
+  if @half_read.first() == goal { @half_read.size } else { 0 }
 }
 
 spec fn Search.is_further_than(self, before: Search) -> Bool {

@@ -92,7 +92,7 @@ pub fn Steadiness.start_after(edit self, pixels: [Point]) {
 }
 
 fn Record.start_after(edit self, pixels: [Point]) {
-  claim is_rest_of(self, old self, pixels)
+  claim is_remainder_of(self, old self, pixels)
 
   dropped = if shared_size(@route, pixels) == pixels.size { pixels.size } else { @route.size }
   @route.remove_range(0, dropped)

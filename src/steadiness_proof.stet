@@ -6,7 +6,7 @@ part of steadiness
 spec fn has_routes(records: [Record], watch: Watch) -> Bool {
   opaque
   records.size == recent(watch.seen).size and every k in 0..records.size {
-    records[k].route == rest_of(recent(watch.seen)[k], watch.fixed)
+    records[k].route == remainder_of(recent(watch.seen)[k], watch.fixed)
   }
 }
 
@@ -28,19 +28,19 @@ spec fn is_latest(records: [Record], k: Int, stretch: [Point]) -> Bool {
 }
 
 // What comes after these pixels in a route, or nothing if it doesn't begin with them.
-spec fn rest_of(route: [Point], pixels: [Point]) -> [Point] {
+spec fn remainder_of(route: [Point], pixels: [Point]) -> [Point] {
   if pixels.is_prefix_of(route) { route[pixels.size..] } else { [] }
 }
 
-spec fn is_rest_of(record: Record, whole: Record, pixels: [Point]) -> Bool {
-  record.route == rest_of(whole.route, pixels)
+spec fn is_remainder_of(record: Record, whole: Record, pixels: [Point]) -> Bool {
+  record.route == remainder_of(whole.route, pixels)
     and record.nearest == whole.nearest[whole.nearest.size - record.route.size..]
 }
 
-proof fn rest_begins_with(route: [Point], pixels: [Point], stretch: [Point]) {
+proof fn remainder_begins_with(route: [Point], pixels: [Point], stretch: [Point]) {
   require stretch.size > 0
-  claim stretch.is_prefix_of(rest_of(route, pixels)) == (pixels + stretch).is_prefix_of(route)
-  claim (stretch == rest_of(route, pixels)) == (pixels + stretch == route)
+  claim stretch.is_prefix_of(remainder_of(route, pixels)) == (pixels + stretch).is_prefix_of(route)
+  claim (stretch == remainder_of(route, pixels)) == (pixels + stretch == route)
 }
 
 proof fn latest_has_gap(steadiness: Steadiness, k: Int, stretch: [Point]) {
@@ -52,7 +52,7 @@ proof fn latest_has_gap(steadiness: Steadiness, k: Int, stretch: [Point]) {
 // Cutting each record at a new anchor keeps them true to the watch.
 proof fn anchoring(before: Steadiness, pixels: [Point], records: [Record]) {
   require records.size == before.records.size
-  require every k in 0..records.size { is_rest_of(records[k], before.records[k], pixels) }
+  require every k in 0..records.size { is_remainder_of(records[k], before.records[k], pixels) }
 
   spec watch = before.watch.start_after(pixels)
   claim has_routes(records, watch) and has_gaps(records, watch)
@@ -111,8 +111,8 @@ proof fn observing(
     }
   } by {
     part = watch.fixed + stretch
-    prove records[k].route == rest_of(recent(watch.seen)[k], watch.fixed)
-    rest_begins_with(recent(watch.seen)[k], watch.fixed, stretch)
+    prove records[k].route == remainder_of(recent(watch.seen)[k], watch.fixed)
+    remainder_begins_with(recent(watch.seen)[k], watch.fixed, stretch)
 
     // An older record is only the latest for a stretch that the new route doesn't have.
     if k < records.size - 1 {
