@@ -9,9 +9,7 @@ pub module
 part src/resting, src/rules
 
 import ./src/band { Band }
-import ./src/budget as budgets {
-  moves_skipped_per_step, pixels_freed_per_step, spend, straight_pixels_per_step,
-}
+import ./src/budget as budgets { draw_line, moves_skipped_per_step, pixels_freed_per_step, spend }
 import ./src/geometry {
   Sides, distance, is_chain, is_on_border, joins, sides_of, stays_in, steps_between, straight_line,
 }
@@ -24,6 +22,7 @@ import ./src/trail { Trail, extended, led_in, trimmed }
 import ./src/watch { Watch, rested_at, resting_makes_nothing_steady }
 
 pub type Point = geometry.Point
+pub type Distance = geometry.Distance
 pub type Window = geometry.Window
 pub type Picture = picture.Picture
 pub type BadPicture = picture.BadPicture
@@ -38,8 +37,6 @@ pub DifferentSize is Shown {
       + "{@given.width()} by {@given.height()} one"
   }
 }
-
-pub type Distance = Int where it >= 1  // In pixels.
 
 // An amount of work. One step is about what it takes to visit one pixel.
 pub type Steps = budgets.Steps
@@ -528,8 +525,7 @@ fn Lasso.route_to(edit self, aim: Aim, edit budget: Steps) -> Bool {
         else return false
     }
     :straight => {
-      points = straight_line(anchor, aim.point)
-      spend(edit budget, points.size.ceil_div(straight_pixels_per_step))
+      points = draw_line(anchor, aim.point, edit budget)
       @trail.restart(anchor, aim.point)
       Route { points }
     }

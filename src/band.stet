@@ -1,10 +1,8 @@
 // The band around a trail: every pixel that's within a width of one of the trail's.
 
-import ./geometry { Point, Window, distance, stays_in }
+import ./geometry { Distance, Point, Window, distance, stays_in }
 
-pub type Width = Int where it >= 1
-
-pub spec data Band { trail: List<Point>, width: Width }
+pub spec data Band { trail: List<Point>, width: Distance }
 
 pub spec fn Band.has(self, point: Point) -> Bool {
   opaque
@@ -39,7 +37,7 @@ pub spec fn Region.has_all(self, points: [Point]) -> Bool {
 }
 
 // The pixels of bounds that are within width of center.
-pub fn square_around(center: Point, width: Width, bounds: Window) -> Window {
+pub fn square_around(center: Point, width: Distance, bounds: Window) -> Window {
   require bounds.has(center)
   claim never panics
   claim every point: Point {

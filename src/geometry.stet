@@ -3,6 +3,8 @@
 // A pixel. x counts columns from the left, and y counts rows from the top.
 pub data Point { x: Int, y: Int }
 
+pub type Distance = Int where it >= 1  // In pixels.
+
 // A box of pixels, which includes all four of its sides.
 pub data Window { left: Size, top: Size, right: Size, bottom: Size }
   where left <= right and top <= bottom

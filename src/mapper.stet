@@ -3,9 +3,9 @@
 // A pixel that's added to the track often adds nothing to the band, so that's checked first. If it
 // does add something, or the track has changed in any other way, a new stencil is made.
 
-import ./band { Band, Width, box_has_band, one_more_pixel, square_around }
+import ./band { Band, box_has_band, one_more_pixel, square_around }
 import ./budget { Steps, cells_read_per_step, spend, trail_pixels_read_per_step }
-import ./geometry { Point, Window, are_neighbors, is_chain, stays_in }
+import ./geometry { Distance, Point, Window, are_neighbors, is_chain, stays_in }
 import ./stencil { Draft, Stencil }
 import ./track { Track }
 
@@ -33,7 +33,7 @@ pub fn Mapper.start_over(edit self) {
 pub fn Mapper.is_done(self, track: Track) -> Bool { @stage is :checking and @known == track.size() }
 
 // Works until it's done or the budget is spent, and returns whether the stencil was replaced.
-pub fn Mapper.advance(edit self, track: Track, width: Width, edit budget: Steps) -> Bool {
+pub fn Mapper.advance(edit self, track: Track, width: Distance, edit budget: Steps) -> Bool {
   spec band = Band { trail: track.items(), width }
 
   proved require is_chain(band.trail) and stays_in(band.trail, @bounds) and band.trail.size > 0
@@ -66,7 +66,7 @@ pub fn Mapper.advance(edit self, track: Track, width: Width, edit budget: Steps)
 }
 
 // Widens the box for a few more pixels, or begins a draft if there are no more.
-fn Mapper.measure(edit self, track: Track, width: Width, so_far: Window?) {
+fn Mapper.measure(edit self, track: Track, width: Distance, so_far: Window?) {
   spec band = Band { trail: track.items(), width }
 
   proved require stays_in(band.trail, @bounds) and band.trail.size > 0
@@ -112,7 +112,7 @@ fn Mapper.draft(edit self, track: Track, band: ProofOnly<Band>) -> Bool {
 
 // Finds out whether the next pixel adds anything to the band, and returns how many cells that may
 // have read.
-fn Mapper.check_next(edit self, track: Track, width: Width) -> Size {
+fn Mapper.check_next(edit self, track: Track, width: Distance) -> Size {
   spec band = Band { trail: track.items(), width }
 
   proved require is_chain(band.trail) and stays_in(band.trail, @bounds)

@@ -6,7 +6,7 @@ const bounds = Window { left: 0, top: 0, right: 9, bottom: 7 }
 type Budget = Int where 1 <= it <= 40
 type Change = extend(u16) | replace(u16) | set_width(Budget)
 
-fn Mapper.finish(edit self, track: Track, width: Width, budget: Steps) -> Bool {
+fn Mapper.finish(edit self, track: Track, width: Distance, budget: Steps) -> Bool {
   var is_replaced = false
   while not @is_done(track) {
     var left: Steps = budget

@@ -3,7 +3,7 @@
 import ./band { Band, Region, box_has_band }
 import ./budget { Steps, spend, steps_to_start_search }
 import ./geometry {
-  Point, Sides, Window, distance, is_chain, is_on_border, joins, sides_of, stays_in,
+  Distance, Point, Sides, Window, distance, is_chain, is_on_border, joins, sides_of, stays_in,
 }
 import ./outline { Route, Scope }
 import ./picture { Picture, is_cheapest_in }
@@ -12,14 +12,12 @@ import ./stencil { Stencil }
 import ./task { Task, band_has_route, route_is_cheapest, same_pixels_same_route, window_has_routes }
 import ./trail { Trail, extended, ready_band }
 
-pub type Margin = Int where it >= 1
-
-pub type Router { pub readonly picture: Picture, pub readonly margin: Margin, search: Search? }
+pub type Router { pub readonly picture: Picture, pub readonly margin: Distance, search: Search? }
   claim if @search is some(search) {
     identical(search.picture, @picture.with_border(search.picture.border_edges()))
   }
 
-pub fn Router.new(picture: Picture, margin: Margin) -> Router {
+pub fn Router.new(picture: Picture, margin: Distance) -> Router {
   Router { picture, margin, search: none }
 }
 
@@ -30,7 +28,7 @@ pub fn Router.new(picture: Picture, margin: Margin) -> Router {
 // If there's a band, band_box is the box around it, which takes the window's place.
 pub fn scope_for(
   bounds: Window,
-  margin: Margin,
+  margin: Distance,
   from: Point,
   to: Point,
   earlier: Scope?,
@@ -64,7 +62,7 @@ fn scope_of(search: Search) -> Scope {
 // same anchor. If a window could shrink, a trembling hand could start a new search with every move.
 pub fn window_for(
   bounds: Window,
-  margin: Margin,
+  margin: Distance,
   from: Point,
   to: Point,
   earlier: Window? = none,
@@ -89,7 +87,7 @@ pub fn window_for(
 
 // How far a window extends to one side, to leave a margin beyond a goal that's this far away. A new
 // window means a new search, so it grows by doubling, and most moves of the pointer leave it alone.
-fn reach(distance: Int, margin: Margin, room: Size) -> Size {
+fn reach(distance: Int, margin: Distance, room: Size) -> Size {
   claim min(max(distance, 0) + margin, room) <= result <= room
 
   var reach: Int = margin

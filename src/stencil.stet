@@ -4,9 +4,9 @@
 // marks just the corners of its square, and one sweep then adds the marks up. So the work goes with
 // the trail's length plus the box's area, however large the width and however tangled the trail.
 
-import ./band { Band, Width, square_around }
+import ./band { Band, square_around }
 import ./budget { cells_cleared_per_step, cells_read_per_step }
-import ./geometry { Point, Window, distance, stays_in }
+import ./geometry { Distance, Point, Window, distance, stays_in }
 import ./tally { Tally }
 import ./track { Track }
 
@@ -35,7 +35,7 @@ pub spec fn Stencil.shows(self, band: Band, window: Window) -> Bool {
 // A stencil that's being made, from the first few pixels of a track.
 pub type Draft {
   pub readonly band: ProofOnly<Band>,
-  width: Width,
+  width: Distance,
   pixels: Size,
   marked: Size = 0,  // How many of the pixels have left their marks.
   tally: Tally,
@@ -58,7 +58,7 @@ pub type Draft {
     }
   }
 
-pub fn Draft.new(track: Track, width: Width, window: Window, earlier: Stencil?) -> Draft {
+pub fn Draft.new(track: Track, width: Distance, window: Window, earlier: Stencil?) -> Draft {
   proved require stays_in(track.items(), window)
   claim result.band == Band { trail: track.items(), width } and result.window() == window
   claim result.twin is none or identical(result.twin, earlier)

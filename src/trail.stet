@@ -3,15 +3,17 @@
 // A trail can be of any length, so a change to it only takes note of what's to be done. The pixels
 // are drawn or dropped later, out of the budget, when a route needs their band.
 
-import ./band { Band, Width }
-import ./budget { Steps, spend, straight_pixels_per_step, trail_pixels_read_per_step }
-import ./geometry { Point, Window, distance, is_chain, stays_in, steps_between, straight_line }
+import ./band { Band }
+import ./budget { Steps, draw_line, trail_pixels_read_per_step }
+import ./geometry {
+  Distance, Point, Window, distance, is_chain, stays_in, steps_between, straight_line,
+}
 import ./mapper { Mapper }
 import ./stencil { Stencil }
 import ./track { Track }
 
 pub type Trail {
-  pub readonly width: Width?,
+  pub readonly width: Distance?,
   pub readonly anchor: Point? = none,  // The last anchor, or none if there's no trail.
   pub readonly pointer: Point = Point { x: 0, y: 0 },
 
@@ -32,7 +34,7 @@ pub type Trail {
       and is_drawn(@drawn.items(), @ahead, anchor, @pointer, width)
   }
 
-pub fn Trail.new(bounds: Window, width: Width?) -> Trail {
+pub fn Trail.new(bounds: Window, width: Distance?) -> Trail {
   Trail { width, mapper: Mapper.new(bounds) }
 }
 
@@ -147,7 +149,7 @@ pub fn Trail.trim(edit self, anchor: Point) {
 // still reaches that. Otherwise it starts again, from anchor to pointer.
 pub fn Trail.set_width(
   edit self,
-  width: Width?,
+  width: Distance?,
   anchor: Point?,
   pointer: Point,
   edit budget: Steps,
@@ -164,7 +166,7 @@ pub fn Trail.set_width(
   }
 
   if width is not none and @anchor is some(from) {
-    line = draw(from, @drawn.at(0), edit budget)
+    line = draw_line(from, @drawn.at(0), edit budget)
     @drawn.prepend(line[..line.size - 1])
     @width = width
     @mapper.start_over()
@@ -188,7 +190,7 @@ pub fn Trail.tidy(edit self, edit budget: Steps) {
 
   anchor = @anchor else return
   if budget > 0 and @drawn.size() == 0 {
-    @drawn.extend(draw(anchor, @pointer, edit budget))
+    @drawn.extend(draw_line(anchor, @pointer, edit budget))
     return
   }
 
@@ -230,21 +232,13 @@ fn Trail.draw_ahead(edit self, aim: Point, edit budget: Steps) {
     @mapper.start_over()
   }
 
-  line = draw(@pointer, aim, edit budget)
+  line = draw_line(@pointer, aim, edit budget)
   @drawn.extend(line[1..])
   @ahead = line.size - 1
 }
 
 fn Trail.is_near_anchor(self, pixel: Point) -> Bool {
   @anchor is some(anchor) and @width is some(width) and steps_between(pixel, anchor) <= width
-}
-
-fn draw(from: Point, to: Point, edit budget: Steps) -> List<Point> {
-  claim result == straight_line(from, to) and (budget < old budget or budget == 0)
-
-  line = straight_line(from, to)
-  spend(edit budget, line.size.ceil_div(straight_pixels_per_step))
-  line
 }
 
 // What drawn has to be, for a trail that has an anchor.

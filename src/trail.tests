@@ -11,7 +11,7 @@ fn Trail.go_to(edit self, aim: Point) -> ignorable Steps {
 }
 
 test "there's no trail without a width or an anchor" {
-  (width, anchor) = each<(Width?, Point?)>((none, at(5, 5)), (2, none))
+  (width, anchor) = each<(Distance?, Point?)>((none, at(5, 5)), (2, none))
   var trail = Trail.new(bounds, width)
   trail.restart(anchor, at(9, 5))
   expect trail.points().is_empty()
