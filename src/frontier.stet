@@ -7,7 +7,10 @@ import ./geometry { Point }
 
 pub const ring_size = 2048
 
-pub type Cost = Int where 0 <= it < Int.max_value()
+// What a pixel costs until a route to it has been found.
+pub const unreached = Int.max_value()
+
+pub type Cost = Int where 0 <= it < unreached
 pub type Frontier { buckets: List<List<Point>> } where buckets.size == ring_size
 
 pub fn Frontier.new() -> Frontier { Frontier { buckets: List.filled(ring_size, List<Point>()) } }

@@ -7,15 +7,18 @@ part search_proof
 
 import ./band { Region }
 import ./budget { Steps, cells_prepared_per_step, levels_tried_per_step }
-import ./cost_table { CostTable, unreached }
-import ./frontier { Cost, Frontier, ring_size }
+import ./frontier { Cost, Frontier, ring_size, unreached }
 import ./geometry { Point, Window, are_neighbors, joins, neighbors, stays_in, steps_between }
+import ./grid { Grid }
 import ./picture { Picture, is_cheapest_in, step_cost }
 import ./stencil { Stencil }
 import ./task { Task, route_is_cheapest }
 
 // For how many pixels along an edge one kind of step is preferred, before the other has its turn.
 const turn_length = 4
+
+// The cost of the best route so far to each pixel of a window.
+type CostTable = Grid<Int>
 
 pub type Search {
   pub readonly picture: Picture,
@@ -36,10 +39,11 @@ pub type Search {
 }
   claim @picture.bounds.covers(@costs.window) and region_of(@costs.window, @stencil).has(@start)
   claim if @stencil is some(stencil) { stencil.window() == @costs.window }
+  claim @costs.blank == unreached
   claim if @costs.is_ready() {
-    @costs.cost(@start) == 0
+    @costs.at(@start) == 0
   } else {
-    @level == 0 and every point: Point { @costs.cost(point) == unreached }
+    @level == 0 and every point: Point { @costs.at(point) == unreached }
   }
   claim overlooks_nothing(@picture, region_of(@costs.window, @stencil), @costs, @frontier, @level)
   claim has_real_costs(@picture, region_of(@costs.window, @stencil), @costs, @start)
@@ -62,7 +66,7 @@ pub fn Search.new(
   Search {
     picture,
     start,
-    costs: CostTable.new(window),
+    costs: CostTable.new(window, unreached),
     stencil,
     frontier: Frontier.new(),
     level: 0,
@@ -226,7 +230,7 @@ fn Search.step(edit self) {
   claim @has_task_of(old self) and @is_further_than(old self)
 
   if not @costs.is_ready() {
-    @costs.prepare(cells_prepared_per_step)
+    @costs.prepare(cells_prepared_per_step, unreached)
     if @costs.is_ready() {
       @costs.set(@start, 0)
       @frontier.push(@start, 0)
@@ -273,7 +277,7 @@ inline fn visit(
   level: Cost,
 ) {
   proved require costs.is_ready() and picture.bounds.covers(costs.window)
-  proved require costs.window.has(from) and costs.cost(from) == level
+  proved require costs.window.has(from) and costs.at(from) == level
   proved require if stencil is some(band) { band.window() == costs.window }
   spec region = region_of(old costs.window, stencil)
   claim costs.is_ready() and costs.window == old costs.window
@@ -281,8 +285,7 @@ inline fn visit(
   claim frontier.waiting_at(level) == (old frontier).waiting_at(level)
   claim has_only_improved(old costs, old frontier, costs, frontier, level)
   claim every to: Point {
-    costs.cost(to) == (old costs).cost(to)
-      or (region.has(to) and leads_to(picture, costs, from, to))
+    costs.at(to) == (old costs).at(to) or (region.has(to) and leads_to(picture, costs, from, to))
   }
 
   toll = picture.toll(from)
@@ -291,7 +294,7 @@ inline fn visit(
     invariant has_only_improved(old costs, old frontier, costs, frontier, level)
 
     invariant every done in around[..i] {
-      if region.has(done) { costs.cost(done) <= level + picture.price(from, done) }
+      if region.has(done) { costs.at(done) <= level + picture.price(from, done) }
     }
 
     if not costs.window.has(to) { continue }
@@ -313,7 +316,7 @@ pub spec fn Search.work_left(self, goal: Point) -> (Int, Int, Int, Int) {
   claim result.0 >= 0 and result.1 >= 0 and result.2 >= 0 and result.3 >= 0
 
   if @costs.cells_left() > 0 { return (@costs.cells_left(), 0, 0, 0) }
-  if @costs.cost(goal) > @level {
+  if @costs.at(goal) > @level {
     return (0, max(@task().least_cost(goal) - @level, 0) + 1, @frontier.waiting_at(@level), 0)
   }
 

@@ -11,8 +11,7 @@ spec fn overlooks_nothing(
   level: Int,
 ) -> Bool {
   every point: Point {
-    is_visited(picture, region, costs, point)
-      or is_waiting(frontier, level, point, costs.cost(point))
+    is_visited(picture, region, costs, point) or is_waiting(frontier, level, point, costs.at(point))
   }
 }
 
@@ -20,7 +19,7 @@ spec fn overlooks_nothing(
 spec fn is_visited(picture: Picture, region: Region, costs: CostTable, from: Point) -> Bool {
   every to: Point {
     if are_neighbors(from, to) and region.has(from) and region.has(to) {
-      costs.cost(to) <= costs.cost(from) + picture.price(from, to)
+      costs.at(to) <= costs.at(from) + picture.price(from, to)
     }
   }
 }
@@ -38,7 +37,7 @@ spec fn has_only_improved(
   level: Int,
 ) -> Bool {
   every point: Point {
-    (before, now) = (costs_before.cost(point), costs.cost(point))
+    (before, now) = (costs_before.at(point), costs.at(point))
     if now == before {
       if is_waiting(frontier_before, level, point, now) { is_waiting(frontier, level, point, now) }
     } else {
@@ -51,15 +50,15 @@ spec fn has_only_improved(
 spec fn leads_to(picture: Picture, costs: CostTable, from: Point, to: Point) -> Bool {
   are_neighbors(from, to)
     and costs.window.has(from)
-    and costs.cost(from) + picture.price(from, to) <= costs.cost(to)
+    and costs.at(from) + picture.price(from, to) <= costs.at(to)
 }
 
 // Each pixel that has a cost, apart from the start, is in the region and got it from a neighbor.
 spec fn has_real_costs(picture: Picture, region: Region, costs: CostTable, start: Point) -> Bool {
   every to: Point {
-    costs.cost(to) >= 0
+    costs.at(to) >= 0
       and (to == start
-        or costs.cost(to) >= unreached
+        or costs.at(to) >= unreached
         or (region.has(to) and any from: Point { leads_to(picture, costs, from, to) }))
   }
 }
@@ -83,17 +82,17 @@ spec fn is_half_read(task: Task, pixels: [Point]) -> Bool {
 
 // A cost in the table is that of some real chain.
 proof fn cost_is_real(search: Search, point: Point) {
-  require search.costs.window.has(point), search.costs.cost(point) <= search.level
+  require search.costs.window.has(point), search.costs.at(point) <= search.level
   claim every cost: Int {
-    if cost >= search.costs.cost(point) { search.task().can_reach(point, cost) }
+    if cost >= search.costs.at(point) { search.task().can_reach(point, cost) }
   }
 
-  decreases search.costs.cost(point)
+  decreases search.costs.at(point)
 
   prove every from: Point {
     if leads_to(search.picture, search.costs, from, point) {
       every cost: Int {
-        if cost >= search.costs.cost(point) { search.task().can_reach(point, cost) }
+        if cost >= search.costs.at(point) { search.task().can_reach(point, cost) }
       }
     }
   } by {
@@ -104,13 +103,13 @@ proof fn cost_is_real(search: Search, point: Point) {
 // The search has found whatever can be reached for less than its level.
 proof fn nothing_is_missed(search: Search, point: Point, cost: Int) {
   require search.costs.is_ready(), search.task().can_reach(point, cost)
-  claim cost >= min(search.costs.cost(point), search.level)
+  claim cost >= min(search.costs.at(point), search.level)
   decreases max(cost + 1, 0)
 
   prove every from: Point {
     rest = cost - search.picture.price(from, point)
     if are_neighbors(from, point) and search.task().can_reach(from, rest) {
-      cost >= min(search.costs.cost(point), search.level)
+      cost >= min(search.costs.at(point), search.level)
     }
   } by {
     nothing_is_missed(search, from, cost - search.picture.price(from, point))
@@ -121,7 +120,7 @@ proof fn nothing_is_missed(search: Search, point: Point, cost: Int) {
 proof fn cost_is_least(search: Search, point: Point) {
   require search.costs.is_ready(), search.costs.window.has(point)
 
-  spec (found, least) = (search.costs.cost(point), search.task().least_cost(point))
+  spec (found, least) = (search.costs.at(point), search.task().least_cost(point))
   claim if found <= search.level or least < search.level { found == least }
 
   if found <= search.level { cost_is_real(search, point) }
@@ -132,7 +131,7 @@ proof fn half_read_is_reached(search: Search) {
   require search.half_read.size > 0, search.has_reached(search.half_read[0])
 
   spec (goal, last) = (search.half_read[0], search.half_read[search.half_read.size - 1])
-  claim search.costs.cost(last) <= search.level
+  claim search.costs.at(last) <= search.level
 
   cost_is_least(search, goal)
 }
@@ -140,7 +139,7 @@ proof fn half_read_is_reached(search: Search) {
 // A pixel that the search has reached has the same pixel before it as it has in the task.
 proof fn choices_agree(search: Search, to: Point, goal: Point) {
   require search.costs.is_ready(), search.costs.window.has(to), to != search.start
-  require search.costs.cost(to) <= search.level
+  require search.costs.at(to) <= search.level
   claim search.task().first_choice(neighbors(to), to, goal) is some(from)
     and search.is_first_choice(from, to, goal)
 
@@ -152,7 +151,7 @@ proof fn choices_agree(search: Search, to: Point, goal: Point) {
 
 proof fn step_back(search: Search, from: Point, to: Point, goal: Point) {
   require search.costs.is_ready(), search.costs.window.has(to), to != search.start
-  require search.costs.cost(to) <= search.level, search.is_first_choice(from, to, goal)
+  require search.costs.at(to) <= search.level, search.is_first_choice(from, to, goal)
   claim search.task().route_as_far_as(to, goal) == search.task().route_as_far_as(from, goal) + [to]
 
   choices_agree(search, to, goal)

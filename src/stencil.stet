@@ -7,14 +7,17 @@
 import ./band { Band, square_around }
 import ./budget { cells_cleared_per_step, cells_read_per_step }
 import ./geometry { Distance, Point, Window, distance, stays_in }
-import ./tally { Tally }
+import ./grid { Grid }
 import ./track { Track }
+
+// Its blank is 0, which is what the sweep takes for a pixel outside the window.
+type Tally = Grid<i32>
 
 // The pixels of a band that are in a window. Copies share their memory.
 pub type Stencil { counts: Frozen<Tally>, pub readonly band: ProofOnly<Band> }
-  claim @counts.is_ready()
+  claim @counts.is_ready() and @counts.blank == 0
   claim every point: Point {
-    (@counts.count(point) > 0) == (@counts.window.has(point) and @band.has(point))
+    (@counts.at(point) > 0) == (@counts.window.has(point) and @band.has(point))
   }
 
 pub fn Stencil.window(self) -> Window { @counts.window }
@@ -22,7 +25,7 @@ pub fn Stencil.window(self) -> Window { @counts.window }
 pub fn Stencil.has(self, point: Point) -> Bool {
   claim result == (@window().has(point) and @band.has(point))
 
-  @counts.get(point) > 0
+  count_at(@counts, point) > 0
 }
 
 // Whether this has just band's pixels, though it may have been made from another trail or width.
@@ -45,7 +48,7 @@ pub type Draft {
   pub readonly twin: Stencil?,
 }
   claim @band.width == @width and @band.trail.size == @pixels and @marked <= @pixels
-  claim stays_in(@band.trail, @tally.window)
+  claim stays_in(@band.trail, @tally.window) and @tally.blank == 0
   claim @tally.window.has(@next) or @next == end_of(@tally.window)
   claim @tally.is_ready() or @marked == 0
   claim @next == start_of(@tally.window) or (@marked == @pixels and @tally.is_ready())
@@ -67,7 +70,7 @@ pub fn Draft.new(track: Track, width: Distance, window: Window, earlier: Stencil
     band: proof_only(Band { trail: track.items(), width }),
     width,
     pixels: track.size(),
-    tally: Tally.new(window),
+    tally: Tally.new(window, 0),
     next: start_of(window),
     twin: if earlier?.window() == window { earlier } else { none },
   }
@@ -85,7 +88,7 @@ pub fn Draft.step(edit self, track: Track) {
   claim @work_left() < (old self).work_left()
 
   if not @tally.is_ready() {
-    @tally.prepare(cells_cleared_per_step)
+    @tally.prepare(cells_cleared_per_step, 0)
   } else if @marked < @pixels {
     @mark_next(track)
   } else {
@@ -112,10 +115,10 @@ fn Draft.mark_next(edit self, track: Track) {
   claim @tally.is_ready() and @window() == (old self).window()
 
   Window { left, top, right, bottom } = square_around(track.at(@marked), @width, @tally.window)
-  @tally.add(Point { x: left, y: top }, 1)
-  @tally.add(Point { x: right + 1, y: top }, -1)
-  @tally.add(Point { x: left, y: bottom + 1 }, -1)
-  @tally.add(Point { x: right + 1, y: bottom + 1 }, 1)
+  add_at(edit @tally, Point { x: left, y: top }, 1)
+  add_at(edit @tally, Point { x: right + 1, y: top }, -1)
+  add_at(edit @tally, Point { x: left, y: bottom + 1 }, -1)
+  add_at(edit @tally, Point { x: right + 1, y: bottom + 1 }, 1)
   @marked += 1
 }
 
@@ -127,14 +130,33 @@ fn Draft.sum_next(edit self) {
   claim @work_left() < (old self).work_left()
 
   Point { x, y } = @next
-  above = @tally.get(Point { x, y: y - 1 }) - @tally.get(Point { x: x - 1, y: y - 1 })
-  @tally.add(@next, above + @tally.get(Point { x: x - 1, y }))
-  if @twin is some(twin) and twin.has(@next) != (@tally.get(@next) > 0) { @twin = none }
+  above = count_at(@tally, Point { x, y: y - 1 }) - count_at(@tally, Point { x: x - 1, y: y - 1 })
+  add_at(edit @tally, @next, above + count_at(@tally, Point { x: x - 1, y }))
+  if @twin is some(twin) and twin.has(@next) != (count_at(@tally, @next) > 0) { @twin = none }
   @next = if x < @tally.window.right {
     Point { x: x + 1, y }
   } else {
     Point { x: @tally.window.left, y: y + 1 }
   }
+}
+
+fn count_at(tally: Tally, point: Point) -> i32 {
+  proved require tally.is_ready() and tally.blank == 0
+  claim result == tally.at(point)
+
+  if tally.window.has(point) { tally.get(point) } else { 0 }
+}
+
+// A mark outside the window is dropped, since the sweep never gets there.
+fn add_at(edit tally: Tally, point: Point, amount: i32) {
+  proved require tally.is_ready()
+  claim tally.window == old tally.window and tally.is_ready()
+  claim every other: Point {
+    tally.at(other)
+      == (old tally).at(other) + if other == point and tally.window.has(point) { amount } else { 0 }
+  }
+
+  if tally.window.has(point) { tally.set(point, tally.get(point) + amount) }
 }
 
 // Where the sweep begins, and where it is once it has left the last row.
@@ -167,7 +189,7 @@ spec fn is_summed_up_to(tally: Tally, band: Band, next: Point) -> Bool {
   every point: Point {
     Point { x, y } = point
     if window.has(point) {
-      tally.count(point)
+      tally.at(point)
         == near_count(band, window, x, y)
           - if is_before(point, next) {
             0

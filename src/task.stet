@@ -2,7 +2,7 @@
 // has no part in the definition, so it can't affect the route. None of this is compiled.
 
 import ./band { Band, Region }
-import ./cost_table { unreached }
+import ./frontier { unreached }
 import ./geometry {
   Point, are_neighbors, distance, is_between, is_chain, joins, neighbors, stays_in,
 }
