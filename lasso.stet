@@ -3,10 +3,13 @@
 // Tell a Lasso about each pointer event as it comes. Then, once a frame, call `work` with a budget
 // and draw `outline()`. Events wait in a queue and none that matters is skipped, so the budget
 // decides only how soon the outline is ready, and never what it is.
+//
+// This file has the public calls. Their options are in src/options.stet, and the code that handles
+// each event is in src/events.stet.
 
 pub module
 
-part src/resting, src/rules
+part src/events, src/lasso_proof, src/options, src/resting, src/rules
 
 import ./src/band { Band }
 import ./src/budget as budgets { draw_line, moves_skipped_per_step, pixels_freed_per_step, spend }
@@ -41,52 +44,8 @@ pub DifferentSize is Shown {
 // An amount of work. One step is about what it takes to visit one pixel.
 pub type Steps = budgets.Steps
 
-pub data Options {
-  // The search window extends at least this far around the last anchor and the pointer.
-  margin: Distance = 32,
-
-  // With none, only clicks make anchors.
-  auto_anchors: AutoAnchors? = AutoAnchors {},
-
-  // With a width, a route that clings stays this near to the pointer's trail, and margin has no
-  // part.
-  width: Distance? = none,
-}
-
-pub data AutoAnchors {
-  // A stretch is fixed once it's shown again with the pointer this much further from its end.
-  steady_for: Distance = 20,
-
-  // A stretch of fewer steps than this isn't fixed, so that there aren't too many to back up over.
-  min_stretch: Distance = 24,
-
-  // Whether both of those count for less while the outline is short. Otherwise the hand can get
-  // halfway around a small object before any anchor is laid, and the route flips to the near side.
-  early: Bool = true,
-}
-
-// The options as they count when the anchored part has this many pixels.
-fn AutoAnchors.at_size(self, anchored_size: Size) -> AutoAnchors {
-  claim result.steady_for == @counted(@steady_for, anchored_size)
-  claim result.min_stretch == @counted(@min_stretch, anchored_size)
-
-  if not @early { return self }
-  limit = 4 + anchored_size / 6
-  AutoAnchors { ..self, steady_for: min(@steady_for, limit), min_stretch: min(@min_stretch, limit) }
-}
-
 // How the outline gets from the last anchor to a point.
 pub type Mode = cling | straight
-
-data Aim { point: Point, mode: Mode }
-
-type Event =
-  | move(Aim)
-  | click(Aim)
-  | close(Mode)
-  | back_up(pointer: Point)
-  | set_width(Distance?)
-  | set_picture(Frozen<Picture>)  // A whole Picture here would make every event larger.
 
 pub type Lasso {
   router: Router,
@@ -403,178 +362,4 @@ pub fn Lasso.mask(self) -> Mask? {
   }
 
   if @is_closed() { mask.fill(@traced.bounds, @traced.anchored) } else { none }
-}
-
-// Returns false if the event has to be handled again, as when the budget runs out.
-fn Lasso.handle(edit self, event: Event, edit budget: Steps) -> Bool {
-  proved require budget > 0 and @events.first() == event
-  claim budget < old budget and identical(@events, old @events) and @pointer == old @pointer
-  claim identical(@rules(), (old self).rules())
-  claim @traced.keeps(old @traced, old @traced.ends.size - Int(event is :back_up(_)))
-  claim if result {
-    match event {
-      :move(aim) | :click(aim) => has_arrived(@traced, @trail, @router, aim)
-      :close(_) => @traced.is_closed or @traced.anchored.is_empty()
-      :back_up(_) | :set_width(_) | :set_picture(_) => true
-    }
-  } else {
-    event is not :back_up(_)
-  }
-
-  claim @rules().after((old self).state(), event)
-    == if result { @state() } else { @rules().after(@state(), event) }
-  claim result or @work_left() < (old self).work_left()
-
-  match event {
-    :back_up(pointer) => {
-      budget -= 1
-      @traced.back_up()
-      @held_at = pointer
-      @trail.restart(@traced.anchored.last(), pointer)
-    }
-    :set_width(width) => {
-      @trail.tidy(edit budget)
-      if budget == 0 { return false }
-      budget -= 1
-      anchor = if @traced.is_closed { none } else { @traced.anchored.last() }
-      @trail.set_width(width, anchor, @traced.live.points.last() else @pointer.point, edit budget)
-      return true
-    }
-    :set_picture(next) => {
-      // This may be the last use of the earlier picture, which then has to be freed.
-      spend(edit budget, 1 + @traced.bounds.area() / pixels_freed_per_step)
-      @router = Router.new(next.value, @router.margin)
-      return true
-    }
-    :click(aim) if @traced.anchored.is_empty() => {
-      budget -= 1
-      @traced.start(aim.point)
-      @held_at = none
-      @trail.restart(aim.point, aim.point)
-    }
-    _ if @traced.anchored.is_empty() or @traced.is_closed => budget -= 1
-    :move(aim) => {
-      has_moved = @traced.live.points.last() != aim.point
-      if not @route_to(aim, edit budget) { return false }
-      if @held_at is some(center)
-          and @auto_anchors is some(rule)
-          and 2 * steps_between(aim.point, center) >= rule.steady_for {
-        @held_at = none
-      }
-
-      if aim.mode == :cling {
-        // A new anchor has its own window, so the rest of the route then needs a new search.
-        if has_moved and @anchor_steady_stretch() { return false }
-        if @auto_anchors is not none { @steadiness.observe(@traced.live.points) }
-        return true
-      }
-    }
-    :click(aim) => {
-      if not @route_to(aim, edit budget) { return false }
-
-      // A second click in the same place adds no anchor.
-      if @traced.live.points.size > 1 { @traced.anchor(@traced.live.points.size - 1) }
-      @held_at = none
-      @trail.restart(aim.point, aim.point)
-    }
-    :close(mode) => {
-      if not @route_to(Aim { point: @traced.anchored[0], mode }, edit budget) { return false }
-      @traced.close()
-      @trail.restart(none, @pointer.point)
-    }
-  }
-
-  // Only a run of moves that cling can show that a route is steady.
-  @steadiness = Steadiness.new()
-  true
-}
-
-// Makes the live route end at aim, or returns false if the budget runs out first.
-fn Lasso.route_to(edit self, aim: Aim, edit budget: Steps) -> Bool {
-  proved require budget > 0 and not @is_caught_up()
-  proved require @traced.anchored.size > 0
-    and not @traced.is_closed
-    and @traced.bounds.has(aim.point)
-  claim budget < old budget and identical(@events, old @events) and @pointer == old @pointer
-  claim @router.has_setup_of(old @router)
-  claim @traced.anchored == old @traced.anchored and @traced.ends == old @traced.ends
-  claim @traced.is_closed == old @traced.is_closed
-  claim if result { has_arrived(@traced, @trail, @router, aim) }
-  claim if result and aim.mode == :cling { @can_anchor_anywhere() }
-  claim result or @route_work_left(aim.point) < (old self).route_work_left(aim.point)
-  claim @state()
-    == if result { @rules().aimed((old self).state(), aim) } else { (old self).state() }
-
-  // Every route is paid for by its length. Only the last straight one of a frame can get off for
-  // less.
-  claim if result {
-    (size, spent) = (@traced.live.points.size, old budget - budget)
-    match aim.mode {
-      :cling => size + @router.pixels_read() <= spent + (old @router).pixels_read()
-      :straight => size <= 8 * spent or budget == 0
-    }
-  }
-
-  anchor = @traced.anchored[@traced.anchored.size - 1]
-  route = match aim.mode {
-    :cling if @trail.width is none => {
-      @router.route(anchor, aim.point, @traced.live.scope, edit budget) else return false
-    }
-    :cling => {
-      @router.route_in_band(edit @trail, aim.point, @traced.live.scope, edit budget)
-        else return false
-    }
-    :straight => {
-      points = draw_line(anchor, aim.point, edit budget)
-      @trail.restart(anchor, aim.point)
-      Route { points }
-    }
-  }
-
-  @traced.follow(route)
-  true
-}
-
-// Anchors as much of the live route as is steady, and returns whether there was any.
-fn Lasso.anchor_steady_stretch(edit self) -> Bool {
-  proved require not @is_caught_up() and @traced.anchored.size > 0 and not @traced.is_closed
-  proved require @can_anchor_anywhere()
-  spec before = (old self).state()
-  claim match @rules().steady_end(before) {
-    some(end) => result and @state() == before.auto_anchored_at(end)
-    none => not result and @state() == before
-  }
-
-  rule = @auto_anchors?.at_size(@traced.anchored.size) else return false
-  if @held_at is not none or @traced.live.points.size <= rule.min_stretch { return false }
-  end = @steadiness.last_steady(@traced.live.points, rule.steady_for) else return false
-  if end < rule.min_stretch { return false }
-
-  @trail.trim(@traced.live.points[end])
-  @steadiness.start_after(@traced.live.points[..end])
-  @traced.anchor(end)
-  true
-}
-
-// The number of anchors that the waiting events can't remove.
-spec fn Lasso.lasting_anchors(self) -> Int {
-  @traced.ends.size - @events.items().count(event => event is :back_up(_))
-}
-
-// Whether the trail could be trimmed for an anchor at any pixel of the live route.
-spec fn Lasso.can_anchor_anywhere(self) -> Bool {
-  band = @state().band() else return true
-  @trail.is_settled() and every point in @traced.live.points { band.has(point) }
-}
-
-// Whether the live route, if one is on show, ends at aim and was searched for if it had to be.
-spec fn has_arrived(traced: Outline, trail: Trail, router: Router, aim: Aim) -> Bool {
-  live = traced.live
-  if traced.is_closed or live.points.is_empty() { return true }
-  if live.points.last() != aim.point { return false }
-  if trail.width is not none and trail.pointer != aim.point { return false }
-  if aim.mode == :straight or live.points.size == 1 { return true }
-  scope = live.scope else return false
-  width = trail.width else return not scope.is_band and router.is_best(live.points, scope)
-  router.is_best_in(live.points, scope, Band { trail: trail.items(), width })
 }
