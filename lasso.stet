@@ -244,7 +244,7 @@ pub fn Lasso.work(edit self, budget: Steps) -> ignorable Steps {
 
     if not @skip_needless_moves() {
       left -= 1
-    } else if @handle(@events[0], edit left) {
+    } else if @handle(@events[0], edit left) == :finished {
       finish_event(edit @events, edit @events_done, edit @runs)
     }
   }
