@@ -9,7 +9,7 @@
 
 pub module
 
-part src/events, src/lasso_proof, src/options, src/resting, src/rules
+part src/catching_up, src/events, src/lasso_proof, src/options, src/resting, src/rules
 
 import ./src/band { Band }
 import ./src/budget as budgets { draw_line, moves_skipped_per_step, pixels_freed_per_step, spend }
@@ -23,6 +23,7 @@ import ./src/router { Router, scope_for, task_for }
 import ./src/steadiness { Steadiness }
 import ./src/trail { Trail, extended, led_in, trimmed }
 import ./src/watch { Watch, rested_at, resting_makes_nothing_steady }
+import ./src/work_left { RouteWork, WorkLeft }
 
 pub type Point = geometry.Point
 pub type Distance = geometry.Distance
@@ -225,7 +226,10 @@ pub fn Lasso.work(edit self, budget: Steps) -> ignorable Steps {
   claim result == budget or (result < budget and @is_caught_up())
 
   // Any work brings the outcome nearer, and never changes it.
-  claim if budget > 0 and not (old self).is_caught_up() { @work_left() < (old self).work_left() }
+  claim if budget > 0 and not (old self).is_caught_up() {
+    @work_left().is_less_than((old self).work_left())
+  }
+
   claim @outcome() == (old self).outcome() and @pointer == old @pointer
 
   var left: Steps = budget
@@ -235,18 +239,22 @@ pub fn Lasso.work(edit self, budget: Steps) -> ignorable Steps {
     invariant if left == budget {
       identical(self, old self)
     } else {
-      @work_left() < (old self).work_left()
+      @work_left().is_less_than((old self).work_left())
     }
 
     // Wherever the budget runs out, the events that are left still lead to the same outcome.
     invariant @outcome() == (old self).outcome()
     decreases left
 
+    spec before = self
     if not @skip_needless_moves() {
       left -= 1
     } else if @handle(@events[0], edit left) == :finished {
       finish_event(edit @events, edit @events_done, edit @runs)
     }
+
+    // Skipping moves or finishing an event shortens the queue, and `handle` accounts for the rest.
+    prove @work_left().is_less_than(before.work_left())
   }
 
   budget - left
@@ -257,31 +265,7 @@ pub fn Lasso.catch_up(edit self) {
   claim @is_caught_up() and @state() == (old self).outcome() and @pointer == old @pointer
   claim terminates
 
-  while not @is_caught_up() {
-    spec left = @work_left()
-    spec band = left.2.0
-    spec search = left.2.1
-
-    invariant @lasting_anchors() >= (old self).lasting_anchors()
-    invariant @traced.keeps(old @traced, (old self).lasting_anchors())
-    invariant @outcome() == (old self).outcome()
-    decreases (
-      left.0,
-      left.1,
-      band.0,
-      band.1,
-      band.2,
-      band.3,
-      band.4,
-      search.0,
-      search.1,
-      search.2,
-      search.3,
-      search.4,
-    )
-
-    @work(Int.max_value())
-  }
+  @work_until_caught_up(Int.max_value())
 }
 
 // Whether every event has been handled, so that the search has finished.

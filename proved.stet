@@ -51,29 +51,9 @@ pub fn budgets_change_nothing(picture: Picture, options: Options, frames: [Frame
 pub fn catches_up(edit tool: Lasso, budget: Steps) {
   require budget > 0
   claim terminates
+  claim tool.is_caught_up()
 
-  while not tool.is_caught_up() {
-    spec left = tool.work_left()
-    spec band = left.2.0
-    spec search = left.2.1
-
-    decreases (
-      left.0,
-      left.1,
-      band.0,
-      band.1,
-      band.2,
-      band.3,
-      band.4,
-      search.0,
-      search.1,
-      search.2,
-      search.3,
-      search.4,
-    )
-
-    tool.work(budget)
-  }
+  tool.work_until_caught_up(budget)
 }
 
 // A click that clings anchors a cheapest route from the last anchor, however far behind the lasso

@@ -36,7 +36,7 @@ fn Lasso.handle(edit self, event: Event, edit budget: Steps) -> Progress {
 
   claim @rules().after((old self).state(), event)
     == if result == :finished { @state() } else { @rules().after(@state(), event) }
-  claim result == :finished or @work_left() < (old self).work_left()
+  claim result == :finished or @work_left().is_less_than((old self).work_left())
 
   progress = match event {
     :move(aim) => @handle_move(aim, edit budget)
@@ -162,7 +162,7 @@ fn Lasso.route_to(edit self, aim: Aim, edit budget: Steps) -> Bool {
   claim @traced.is_closed == old @traced.is_closed
   claim if result { has_arrived(@traced, @trail, @router, aim) }
   claim if result and aim.mode == :cling { @can_anchor_anywhere() }
-  claim result or @route_work_left(aim.point) < (old self).route_work_left(aim.point)
+  claim result or @route_work_left(aim.point).is_less_than((old self).route_work_left(aim.point))
   claim @state()
     == if result { @rules().aimed((old self).state(), aim) } else { (old self).state() }
 

@@ -8,6 +8,7 @@ import ./budget { Steps, cells_read_per_step, spend, trail_pixels_read_per_step 
 import ./geometry { Distance, Point, Window, are_neighbors, is_chain, stays_in }
 import ./stencil { Draft, Stencil }
 import ./track { Track }
+import ./work_left { BandWork }
 
 pub type Mapper {
   pub readonly bounds: Window,
@@ -47,7 +48,7 @@ pub fn Mapper.advance(edit self, track: Track, width: Distance, edit budget: Ste
   claim if budget == old budget {
     identical(self, old self) and not result
   } else {
-    budget < old budget and @work_left(band) < (old self).work_left(band)
+    budget < old budget and @work_left(band).is_less_than((old self).work_left(band))
   }
 
   var is_replaced = false
@@ -72,7 +73,7 @@ fn Mapper.measure(edit self, track: Track, width: Distance, so_far: Window?) {
   proved require stays_in(band.trail, @bounds) and band.trail.size > 0
   proved require @follows(band) and @stage is :measuring(box) and box == so_far
   claim @follows(band) and @bounds == old @bounds and identical(@stencil, old @stencil)
-  claim @work_left(band) < (old self).work_left(band)
+  claim @work_left(band).is_less_than((old self).work_left(band))
 
   if @known == track.size() and so_far is some(window) {
     proof box_has_band(band, @bounds)
@@ -97,7 +98,7 @@ fn Mapper.measure(edit self, track: Track, width: Distance, so_far: Window?) {
 fn Mapper.draft(edit self, track: Track, band: ProofOnly<Band>) -> Bool {
   proved require band.trail == track.items() and @follows(band) and @stage is :drafting(_)
   claim @follows(band) and @bounds == old @bounds and (result or identical(@stencil, old @stencil))
-  claim @work_left(band) < (old self).work_left(band)
+  claim @work_left(band).is_less_than((old self).work_left(band))
 
   if edit @stage is :drafting(draft) and not draft.is_finished() {
     draft.step(track)
@@ -118,7 +119,7 @@ fn Mapper.check_next(edit self, track: Track, width: Distance) -> Size {
   proved require is_chain(band.trail) and stays_in(band.trail, @bounds)
   proved require @follows(band) and @stage is :checking and @known < band.trail.size
   claim @follows(band) and @bounds == old @bounds and identical(@stencil, old @stencil)
-  claim @work_left(band) < (old self).work_left(band)
+  claim @work_left(band).is_less_than((old self).work_left(band))
 
   stencil = @stencil else panic("it's only checked once there's a stencil")
   before = square_around(track.at(@known - 1), width, @bounds)
@@ -195,15 +196,13 @@ pub spec fn Mapper.follows(self, band: Band) -> Bool {
 
 pub spec fn Mapper.is_fresh(self) -> Bool { @known == 0 and @stage is :measuring(none) }
 
-// The pixels that it has yet to look at, and then what's left of a draft.
-pub spec fn Mapper.work_left(self, band: Band) -> (Int, Int) {
-  claim result.0 >= 0 and result.1 >= 0
-
-  unknown = 2 * max(band.trail.size - @known, 0)
+// The mapper's share of the work on a band.
+pub spec fn Mapper.work_left(self, band: Band) -> BandWork {
+  mapping_left = 2 * max(band.trail.size - @known, 0)
   match @stage {
-    :measuring(_) => (unknown + 1, 0)
-    :drafting(draft) => (unknown, draft.work_left() + 1)
-    :checking => (unknown, 0)
+    :measuring(_) => BandWork { mapping_left: mapping_left + 1 }
+    :drafting(draft) => BandWork { mapping_left, draft_left: draft.work_left() + 1 }
+    :checking => BandWork { mapping_left }
   }
 }
 

@@ -11,6 +11,7 @@ import ./search { Search, region_of }
 import ./stencil { Stencil }
 import ./task { Task, band_has_route, route_is_cheapest, same_pixels_same_route, window_has_routes }
 import ./trail { Trail, extended, ready_band }
+import ./work_left { RouteWork, SearchWork }
 
 pub type Router { pub readonly picture: Picture, pub readonly margin: Distance, search: Search? }
   claim if @search is some(search) {
@@ -130,7 +131,7 @@ pub fn Router.route(
 
   claim if result is none {
     @work_left(from, to, earlier, stencil?.window())
-      < (old self).work_left(from, to, earlier, stencil?.window())
+      .is_less_than((old self).work_left(from, to, earlier, stencil?.window()))
   }
 
   // Each pixel of a route is paid for, by this call or an earlier one.
@@ -184,11 +185,8 @@ pub fn Router.route_in_band(
   }
 
   claim if result is none {
-    (trail.work_left(to), @work_left(from, to, earlier, trail.stencil()?.window()))
-      < (
-        (old trail).work_left(to),
-        (old self).work_left(from, to, earlier, (old trail).stencil()?.window()),
-      )
+    @route_work_left(trail, from, to, earlier)
+      .is_less_than((old self).route_work_left(old trail, from, to, earlier))
   }
 
   claim @pixels_read() + (if result is some(route) { route.points.size } else { 0 })
@@ -218,24 +216,36 @@ pub spec fn task_for(picture: Picture, scope: Scope, start: Point, band: Band?) 
   }
 }
 
-// The searches that have to be started for a route, and then what's left of the one under way.
+pub spec fn Router.route_work_left(
+  self,
+  trail: Trail,
+  from: Point,
+  to: Point,
+  earlier: Scope?,
+) -> RouteWork {
+  RouteWork {
+    band: trail.work_left(to),
+    search: @work_left(from, to, earlier, trail.stencil()?.window()),
+  }
+}
+
+// The search that's under way only counts if it's the one that the route needs.
 pub spec fn Router.work_left(
   self,
   from: Point,
   to: Point,
   earlier: Scope?,
   band_box: Window?,
-) -> (Int, Int, Int, Int, Int) {
+) -> SearchWork {
   if @picture.bounds.has(from)
       and @picture.bounds.has(to)
       and @search is some(search)
       and search.start == from
       and scope_of(search) == scope_for(@picture.bounds, @margin, from, to, earlier, band_box) {
-    (cells, levels, waiting, unread) = search.work_left(to)
-    return (0, cells, levels, waiting, unread)
+    return search.work_left(to)
   }
 
-  (1, 0, 0, 0, 0)
+  SearchWork { searches_to_start: 1 }
 }
 
 pub spec fn Router.pixels_read(self) -> Int {

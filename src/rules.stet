@@ -96,29 +96,6 @@ spec fn Rules.has_no_anchor_due(self, state: State, pointer: Point) -> Bool {
   state.watch.seen.is_empty() or state.live.last() == pointer
 }
 
-// What's left before the lasso has caught up: the events, an automatic anchor that the first of
-// them may lay, and the route that it waits for. A part may grow when an earlier one shrinks.
-internal spec fn Lasso.work_left(self) -> (Int, Int, RouteWork) {
-  event = @events.items().first() else return (0, 0, no_route_work())
-  if @traced.anchored.is_empty() { return (@events.size, 0, no_route_work()) }
-  to = if event is :move(aim) | :click(aim) { aim.point } else { @traced.anchored[0] }
-  is_due = event is :move(aim) and @rules().due_end(@state(), aim) is not none
-  (@events.size, Int(is_due), @route_work_left(to))
-}
-
-// The work on the band, and then on the search.
-internal type RouteWork = ((Int, Int, Int, Int, Int), (Int, Int, Int, Int, Int))
-
-spec fn no_route_work() -> RouteWork { ((0, 0, 0, 0, 0), (0, 0, 0, 0, 0)) }
-
-spec fn Lasso.route_work_left(self, to: Point) -> RouteWork {
-  from = @traced.anchored.last() else return no_route_work()
-  (
-    @trail.work_left(to),
-    @router.work_left(from, to, @traced.live.scope, @trail.stencil()?.window()),
-  )
-}
-
 spec fn Rules.after_all(self, state: State, events: [Event]) -> State {
   first = events.first() else return state
   @after_all(@after(state, first), events[1..])

@@ -13,6 +13,7 @@ import ./grid { Grid }
 import ./picture { Picture, is_cheapest_in, step_cost }
 import ./stencil { Stencil }
 import ./task { Task, route_is_cheapest }
+import ./work_left { SearchWork }
 
 // For how many pixels along an edge one kind of step is preferred, before the other has its turn.
 const turn_length = 4
@@ -89,7 +90,7 @@ pub fn Search.advance(edit self, goal: Point, budget: Steps) -> Steps {
   claim if result == 0 {
     identical(self, old self)
   } else {
-    @work_left(goal) < (old self).work_left(goal)
+    @work_left(goal).is_less_than((old self).work_left(goal))
   }
 
   for taken in 0..budget {
@@ -118,7 +119,9 @@ pub fn Search.read_route(edit self, goal: Point, edit budget: Steps) -> List<Poi
   }
 
   claim if result is none { budget == 0 } else { budget < old budget and @pixels_read() == 0 }
-  claim if result is none and old budget > 0 { @work_left(goal) < (old self).work_left(goal) }
+  claim if result is none and old budget > 0 {
+    @work_left(goal).is_less_than((old self).work_left(goal))
+  }
 
   // No pixel is read out for nothing.
   claim @pixels_read() + (if result is some(route) { route.size } else { 0 })
@@ -310,17 +313,17 @@ inline fn visit(
 // How much has been read out, and paid for, of a route that isn't finished yet.
 pub spec fn Search.pixels_read(self) -> Int { @half_read.size }
 
-// What's left to do before the route to goal has been read out: cells to prepare, levels to visit,
-// pixels that wait at this level, and pixels to read. A part may grow when an earlier one shrinks.
-pub spec fn Search.work_left(self, goal: Point) -> (Int, Int, Int, Int) {
-  claim result.0 >= 0 and result.1 >= 0 and result.2 >= 0 and result.3 >= 0
-
-  if @costs.cells_left() > 0 { return (@costs.cells_left(), 0, 0, 0) }
+// What's left to do before the route to goal has been read out.
+pub spec fn Search.work_left(self, goal: Point) -> SearchWork {
+  if @costs.cells_left() > 0 { return SearchWork { cells_to_prepare: @costs.cells_left() } }
   if @costs.at(goal) > @level {
-    return (0, max(@task().least_cost(goal) - @level, 0) + 1, @frontier.waiting_at(@level), 0)
+    return SearchWork {
+      levels_to_visit: max(@task().least_cost(goal) - @level, 0) + 1,
+      pixels_to_visit: @frontier.waiting_at(@level),
+    }
   }
 
-  (0, 0, 0, max(@task().route_to(goal).size - @pixels_read_of(goal), 0))
+  SearchWork { pixels_to_read: max(@task().route_to(goal).size - @pixels_read_of(goal), 0) }
 }
 
 pub spec fn Search.task(self) -> Task {

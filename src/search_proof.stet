@@ -173,7 +173,7 @@ spec fn Search.is_further_than(self, before: Search) -> Bool {
 proof fn step_is_progress(before: Search, after: Search, goal: Point) {
   require after.has_task_of(before), after.is_further_than(before)
   require before.costs.window.has(goal), not before.has_reached(goal)
-  claim after.work_left(goal) < before.work_left(goal)
+  claim after.work_left(goal).is_less_than(before.work_left(goal))
 
   if after.costs.is_ready() { cost_is_least(after, goal) }
 }

@@ -11,6 +11,7 @@ import ./geometry {
 import ./mapper { Mapper }
 import ./stencil { Stencil }
 import ./track { Track }
+import ./work_left { BandWork }
 
 pub type Trail {
   pub readonly width: Distance?,
@@ -111,7 +112,7 @@ pub fn Trail.aim_at(edit self, aim: Point, edit budget: Steps) -> Bool {
   claim if budget == old budget {
     identical(self, old self) and not result
   } else {
-    budget < old budget and @work_left(aim) < (old self).work_left(aim)
+    budget < old budget and @work_left(aim).is_less_than((old self).work_left(aim))
   }
 
   @tidy(edit budget)
@@ -185,7 +186,7 @@ pub fn Trail.tidy(edit self, edit budget: Steps) {
   claim if budget == old budget {
     identical(self, old self)
   } else {
-    budget < old budget and @tidying_left() < (old self).tidying_left()
+    budget < old budget and @tidying_left().is_less_than((old self).tidying_left())
   }
 
   anchor = @anchor else return
@@ -199,7 +200,7 @@ pub fn Trail.tidy(edit self, edit budget: Steps) {
     invariant if budget == old budget {
       identical(self, old self)
     } else {
-      budget < old budget and @tidying_left() < (old self).tidying_left()
+      budget < old budget and @tidying_left().is_less_than((old self).tidying_left())
     }
 
     decreases budget
@@ -262,7 +263,7 @@ pub spec fn Trail.has_setup_of(self, other: Trail) -> Bool {
 }
 
 // Whether there's nothing to draw or to drop.
-pub spec fn Trail.is_tidy(self) -> Bool { @tidying_left() == (0, 0) }
+pub spec fn Trail.is_tidy(self) -> Bool { @tidying_left() == BandWork {} }
 
 // Whether just the trail is drawn.
 pub spec fn Trail.is_settled(self) -> Bool { @is_tidy() and (@anchor is none or @ahead == 0) }
@@ -280,21 +281,23 @@ pub spec fn Trail.is_ready_for(self, aim: Point) -> Bool {
     and stencil.shows(band, band.box(@mapper.bounds))
 }
 
-// The straight segments to draw, and then the pixels that may have to be dropped.
-pub spec fn Trail.tidying_left(self) -> (Int, Int) {
-  if @anchor is none { return (0, 0) }
-  first = @drawn.items().first() else return (1, 0)
+// The share of the work on a band that `tidy` does.
+pub spec fn Trail.tidying_left(self) -> BandWork {
+  if @anchor is none { return BandWork {} }
+  first = @drawn.items().first() else return BandWork { segments_to_draw: 1 }
   is_near = @anchor is some(anchor) and @width is some(width) and distance(first, anchor) <= width
-  (0, if is_near { 0 } else { @drawn.items().size })
+  BandWork { pixels_to_drop: if is_near { 0 } else { @drawn.items().size } }
 }
 
-// The tidying, the segment to aim and the band's own work.
-pub spec fn Trail.work_left(self, aim: Point) -> (Int, Int, Int, Int, Int) {
-  claim result.0 >= 0 and result.1 >= 0 and result.2 >= 0 and result.3 >= 0 and result.4 >= 0
-
-  (segments, pixels) = @tidying_left()
-  (unknown, cells) = @mapper.work_left(@drawn_band())
-  (segments, pixels, Int(@drawn.items().last() != aim), unknown, cells)
+// What's left to do before the band is ready for aim.
+pub spec fn Trail.work_left(self, aim: Point) -> BandWork {
+  mapping = @mapper.work_left(@drawn_band())
+  BandWork {
+    ..@tidying_left(),
+    segments_to_aim: Int(@drawn.items().last() != aim),
+    mapping_left: mapping.mapping_left,
+    draft_left: mapping.draft_left,
+  }
 }
 
 // What a search needs to know of a band that's ready.
