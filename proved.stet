@@ -20,11 +20,14 @@ pub type Input =
   | set_picture(Picture)
   | nothing
 
-// A frame on two machines. A budget may be 0, so there can be any number of events between frames.
-pub data Frame { input: Input, budget_of_a: Steps, budget_of_b: Steps }
+// A budget may be 0, so there can be any number of events between frames.
+pub data Frame { input: Input, budget: Steps }
+
+// The same frame on two machines.
+pub data TwinFrame { input: Input, budget_of_a: Steps, budget_of_b: Steps }
 
 // Two lassos that get the same events show the same once they've caught up, whatever their budgets.
-pub fn budgets_change_nothing(picture: Picture, options: Options, frames: [Frame]) -> Bool {
+pub fn budgets_change_nothing(picture: Picture, options: Options, frames: [TwinFrame]) -> Bool {
   claim result
 
   var a = Lasso.new(picture, options), b = Lasso.new(picture, options)
@@ -87,14 +90,15 @@ pub fn close_anchors_cheapest(take tool: Lasso) -> ProofOnly<Bool> {
   proof_only(tool.is_closed() and adds_cheapest_stretch(before, tool, trail, target))
 }
 
-// Changing the width never changes what's anchored, whatever came before and however far behind the
-// lasso is.
-pub fn width_leaves_anchors_alone(
+// Neither a change of width nor a switch of pictures changes what's anchored or the mask, whatever
+// came before and however far behind the lasso is.
+pub fn settings_leave_anchors_alone(
   picture: Picture,
   options: Options,
   frames: [Frame],
-  width: Distance?,
+  setting: Input,
 ) -> Bool {
+  proved require setting is :set_width(_) | :set_picture(_)
   claim result
 
   var tool = Lasso.new(picture, options)
@@ -102,36 +106,11 @@ pub fn width_leaves_anchors_alone(
     invariant tool.has_no_anchor_due()
 
     send(edit tool, frame.input)
-    tool.work(frame.budget_of_a)
+    tool.work(frame.budget)
   }
 
   before = caught_up(tool)
-  tool.set_width(width)
-  tool.catch_up()
-  tool.anchored() == before.anchored()
-    and tool.anchors() == before.anchors()
-    and tool.is_closed() == before.is_closed()
-}
-
-// Nor does switching pictures.
-pub fn switch_leaves_anchors_alone(
-  picture: Picture,
-  options: Options,
-  frames: [Frame],
-  next: Picture,
-) -> Bool {
-  claim result
-
-  var tool = Lasso.new(picture, options)
-  for frame in frames {
-    invariant tool.has_no_anchor_due()
-
-    send(edit tool, frame.input)
-    tool.work(frame.budget_of_a)
-  }
-
-  before = caught_up(tool)
-  send(edit tool, :set_picture(next))
+  send(edit tool, setting)
   tool.catch_up()
   prove tool.state().has_anchors_of(before.state())
   tool.anchored() == before.anchored()
@@ -154,7 +133,7 @@ pub fn removed_anchors_stay_away(take tool: Lasso, frames: [Frame]) -> Bool {
     invariant identical(tool.rules(), (old tool).rules())
 
     send(edit tool, frame.input)
-    tool.work(frame.budget_of_a)
+    tool.work(frame.budget)
   }
 
   tool.catch_up()
@@ -186,7 +165,7 @@ pub fn route_goes_by_last_picture(
 
     if frame.input is :set_picture(next) and next.bounds == first.bounds { last = next }
     send(edit tool, frame.input)
-    tool.work(frame.budget_of_a)
+    tool.work(frame.budget)
   }
 
   tool.catch_up()
@@ -214,7 +193,7 @@ pub fn border_waits_to_be_pointed_at(picture: Picture, options: Options, frames:
   var tool = Lasso.new(picture, options)
   for frame in frames {
     send(edit tool, frame.input)
-    tool.work(frame.budget_of_a)
+    tool.work(frame.budget)
   }
 
   tool
@@ -237,7 +216,7 @@ pub fn sides_wait_to_be_pointed_at(
   var tool = Lasso.new(picture, options)
   for frame in frames {
     send(edit tool, frame.input)
-    tool.work(frame.budget_of_a)
+    tool.work(frame.budget)
   }
 
   tool
