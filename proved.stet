@@ -185,7 +185,8 @@ spec fn is_cheapest_by(picture: Picture, route: [Point], tool: Lasso) -> Bool {
   }
 }
 
-// The border never pulls on a hand that keeps off it.
+// No side pulls on a hand that keeps off the border, even if an automatic anchor lands there. The
+// next claim doesn't say that, since it allows the last anchor's sides.
 pub fn border_waits_to_be_pointed_at(picture: Picture, options: Options, frames: [Frame]) -> Lasso {
   require frames.all(frame => keeps_off_border(frame.input, picture.bounds))
   claim result.has_kept_off_border()

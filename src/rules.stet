@@ -64,8 +64,8 @@ internal spec fn Lasso.is_in_step_with(self, other: Lasso) -> Bool {
   identical(@rules(), other.rules()) and @outcome() == other.outcome() and @pointer == other.pointer
 }
 
-// Whether the border won't be an edge once the lasso has caught up, and neither a `back_up` nor a
-// `close` would then make it one.
+// Whether no side will be an edge once the lasso has caught up, and neither a `back_up` nor a
+// `close` would then make one.
 internal spec fn Lasso.has_kept_off_border(self) -> Bool {
   bounds = @router.picture.bounds
   (@outcome().scope?.border else Sides {}) == Sides {}
@@ -104,7 +104,7 @@ spec fn Rules.after_all(self, state: State, events: [Event]) -> State {
 spec fn Rules.after(self, state: State, event: Event) -> State {
   opaque
 
-  // Only a run of moves that cling keeps its watch.
+  // Only a move that clings, a new width or a new picture keeps the watch.
   unwatched = State { ..state, watch: Watch {} }
   match event {
     :back_up(pointer) =>

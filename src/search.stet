@@ -221,8 +221,8 @@ fn Search.rank(self, from: Point, to: Point, goal: Point) -> (Int, Int, Int, Int
   }
 
   // On an edge the choice mustn't depend on goal, or the whole route would waver with the hand and
-  // never be anchored. Preferring each kind of step in turn soon brings routes that lie side by
-  // side together, whichever way the edge runs.
+  // be anchored late. Preferring each kind of step in turn soon brings routes that lie side by side
+  // together, whichever way the edge runs.
   is_diagonal = from.x != to.x and from.y != to.y
   prefers_diagonal = steps_between(@start, to) / turn_length % 2 == 0
   (toll, Int(is_diagonal != prefers_diagonal), from.y, from.x)

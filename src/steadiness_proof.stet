@@ -72,7 +72,7 @@ proof fn anchoring(before: Steadiness, pixels: [Point], records: [Record]) {
 // The list without the record that makes room for a new one, if one has to.
 spec fn with_room(records: [Record], same: Int?) -> [Record] {
   if same is some(k) and 0 <= k < records.size { return records[..k] + records[k + 1..] }
-  records[Int(records.size == 64)..]
+  records[Int(records.size == routes_kept)..]
 }
 
 // So does adding a record for a new route. same is where that route was already, if it was.
@@ -116,7 +116,8 @@ proof fn observing(
 
     // An older record is only the latest for a stretch that the new route doesn't have.
     if k < records.size - 1 {
-      was_at = k + Int(if same is some(position) { k >= position } else { routes.size == 64 })
+      was_at =
+        k + Int(if same is some(position) { k >= position } else { routes.size == routes_kept })
       prove not stretch.is_prefix_of(route)
       latest_has_gap(before, was_at, stretch)
     }

@@ -78,7 +78,7 @@ fn trace_disc(picture: Picture, title: Str, options: Options) {
 }
 
 // This is the largest search that there can be, since its window is the whole picture. It stops a
-// pixel short of the border, which would be a cheaper edge than the disc.
+// pixel short of the corner, where it would make the sides cheaper edges than the disc.
 fn jump_between_corners(picture: Picture) {
   var tool = Lasso.new(picture), frames = Frames {}
   tool.click(Point { x: 0, y: 0 })

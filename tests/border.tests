@@ -38,7 +38,7 @@ test "a bar that the border cuts off is selected, on any side" {
   expect_bar(traced(picture, track, options), object)
 }
 
-test "with a width, the part of the border that's in the band is an edge" {
+test "with a width, the part of a side that's in the band is an edge" {
   track =
     track_through([at(39, 150), at(39, 249), at(-5, 249), at(-5, 50), at(39, 50), at(39, 140)])
   expect_bar(traced(bar_picture(), track, Options { width: 4 }), bar)
@@ -58,7 +58,7 @@ fn outline_to(edit tool: Lasso, point: Point, mode: Mode = :cling) -> List<Point
   tool.outline()
 }
 
-test "the border is an edge from when it's pointed at, for as long as the window lasts" {
+test "a side is an edge from when it's pointed at, for as long as the window lasts" {
   var tool = Lasso.new(bar_picture(), clicks_only)
   tool.click(at(0, 50))
   around = outline_to(edit tool, at(1, 249))
@@ -110,7 +110,7 @@ test "a corner makes edges of both its sides, and sides that are pointed at in t
   expect outline_to(edit in_turn, at(5, 90)).size == 189
 }
 
-test "a border that's an edge stays one when the width changes" {
+test "a side that's an edge stays one when the width changes" {
   var tool = Lasso.new(bar_picture(), clicks_only)
   tool.click(at(0, 50))
   tool.move_to(at(0, 249))

@@ -1,5 +1,5 @@
 // Checks that the route along a clean edge holds still when the hand wavers. Many routes cost the
-// same there, and nothing gets anchored if the choice among them keeps changing.
+// same there, and anchors come late if the choice among them keeps changing.
 
 import lasso { Picture, Point }
 import ../src/helpers { draw, plain_cost }

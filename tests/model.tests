@@ -293,8 +293,6 @@ test "on a larger picture with the default options, it does the same on any budg
     }
   }
 
-  // The walk's clicks and close lay 4 anchors, so any more are automatic. That takes some grain,
-  // since on flat ground the whole route swings with the pointer.
-  expect plain.is_closed
-  if texture is :faint_noise | :noise { expect plain.anchor_positions.size > 4 }
+  // The walk's clicks and close lay 4 anchors, so any more are automatic.
+  expect plain.is_closed and plain.anchor_positions.size > 4
 }

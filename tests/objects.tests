@@ -57,7 +57,7 @@ test "an object is selected whichever side or corner of the picture cuts it off"
 ) {
   set_time_limit(120s)
 
-  // The blob keeps clear of the sides that don't cut it, since those would be rival edges.
+  // The blob's center is near a corner of the picture, or the middle of a side.
   on_border = Blob { shape: :square, center: at(100, 100), radius: 100 }.track(45 * place, 360)[0]
   blob = Blob { shape, center: at(on_border.x + offset.0, on_border.y + offset.1), radius: 75 }
   picture = picture_of(201, 201, pixel => blob.has(pixel))

@@ -1,4 +1,4 @@
-// Checks the rules in NOTES.md on generated sessions, through the calls that a user has.
+// Checks the rules that must always hold on generated sessions, through the calls that a user has.
 
 import lasso { Lasso, Options, Picture, Point }
 import random

@@ -203,7 +203,7 @@ test "switches in a row each finish their own search" {
   expect tool.work(1_000_000) == steps
 }
 
-test "a border that's an edge stays one, and a switch doesn't make it one for a hand inside" {
+test "a side that's an edge stays one, and a switch doesn't make it one for a hand inside" {
   (width, points_at_border) = (each<Distance?>(none, 40), each(true, false))
   var tool = started(picture_a(), width)
   tool.move_to(at(190, if points_at_border { 59 } else { 58 }))
