@@ -36,7 +36,7 @@ None.
   calls `close`. That adds an anchor on top of the first, or does nothing if there's no first. A
   closed outline ignores moves and clicks.
 - `back_up` waits its turn, even if the anchor that it removes hasn't been shown yet. It undoes no
-  change of width or picture.
+  change of width.
 - Any click ends the hold that a `back_up` puts on automatic anchors, even one that adds no anchor.
   So does any move that gets far enough, even a straight one.
 
