@@ -99,7 +99,6 @@ proof fn observing(
 
   whole = watch.fixed + route
   routes = recent(before.watch.seen)
-  prove watch.seen[..watch.seen.size - 1] == before.watch.seen
   prove every k in 0..routes.size { (before.records[k].route == route) == (routes[k] == whole) }
 
   prove routes.find(whole) == same
